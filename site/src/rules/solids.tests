@@ -34,3 +34,15 @@ pub fn seam_between(mesh: Mesh, a: Size, b: Size) -> Size {
   mesh.seams.find_where(seam => seam.from == min(a, b) and seam.to == max(a, b))
     else panic("no seam joins those corners")
 }
+
+// The cuts that run along a path of corners.
+pub fn cuts_along(mesh: Mesh, path: [Size]) -> Set<Size> {
+  var cuts = Set<Size>()
+  for i in 1..path.size { cuts.add(seam_between(mesh, path[i - 1], path[i])) }
+  cuts
+}
+
+// Turns generated numbers into any cuts at all, including ones that drop pieces.
+pub fn cuts_from(mesh: Mesh, picks: [u8]) -> Set<Size> {
+  Set.of(picks.map(pick => Size(Int(pick) % mesh.seams.size)))
+}

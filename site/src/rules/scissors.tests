@@ -1,0 +1,34 @@
+import ./cuts { loose_faces }
+import ./solids { cuts_along, horned, seam_between }
+
+test "a seam is split, and then mended" {
+  mesh = horned()
+  var cuts = Cuts()
+  expect snip(mesh, edit cuts, 4) == :split and cuts == Set.of([Size(4)])
+  expect snip(mesh, edit cuts, 4) == :mended and cuts.is_empty()
+}
+
+test "a cut that would drop the horn is flagged and left unmade, however often it's tried" {
+  mesh = horned()
+  var cuts = cuts_along(mesh, [0, 1, 2])
+  last = seam_between(mesh, 2, 0)
+  for _ in 0..2 {
+    expect snip(mesh, edit cuts, last) == :flagged and cuts.size == 2
+  }
+
+  expect faces_at_risk(mesh, cuts, last) == [7, 8, 9]
+  expect faces_at_risk(mesh, cuts, seam_between(mesh, 2, 3)).is_empty()
+}
+
+test "the faces at risk are the ones that the cut then drops" (picks: List<u8>) {
+  mesh = horned()
+  var cuts = Cuts()
+  for pick in picks {
+    number = Int(pick) % mesh.seams.size
+    if snip(mesh, edit cuts, number) != :flagged { continue }
+    at_risk = faces_at_risk(mesh, cuts, number)
+    for face, is_loose in loose_faces(mesh, with_cut(cuts, number)) {
+      expect is_loose == at_risk.has(face)
+    }
+  }
+}
