@@ -1,0 +1,86 @@
+// Triangles on the floor, and how one face is laid there without stretching it.
+import vectors { Vec2, vec2 }
+import ./mesh { Point3, Side, next, previous }
+
+pub type Point2 = Vec2<F64>
+pub type Triangle = [Point2; 3]
+
+// The limits on sizes in this file are far beyond any dragon's. They bound the rounding, for
+// proofs.
+type Coordinate = F64 where -1000.0 <= it <= 1000.0
+type Length = F64 where -100.0 <= it <= 100.0
+type SquaredLength = F64 where 0.001 <= it <= 1000.0
+
+// A place on the floor, and a direction from there whose length is 1.
+pub data Heading { x: Coordinate, y: Coordinate, dx: F64, dy: F64 }
+  where dx.abs() <= 1.1 and dy.abs() <= 1.1 and (dx * dx + dy * dy - 1.0).abs() <= 1e-14
+
+pub fn Heading.new(from: Point2, toward: Point2) -> Heading {
+  direction = (toward - from).normalize() else vec2(1.0, 0.0)
+  Heading { x: from.x, y: from.y, dx: direction.x, dy: direction.y }
+}
+
+fn Heading.go(self, ahead: Length, left: Length) -> Point2 {
+  vec2(@x + @dx * ahead - @dy * left, @y + @dy * ahead + @dx * left)
+}
+
+// Whether each side of the flat triangle is as long as that side of the face, but for rounding.
+pub spec fn is_true_shape(flat: Triangle, face: [Point3; 3]) -> Bool {
+  is_same_length(flat[0], flat[1], face[0], face[1])
+    and is_same_length(flat[1], flat[2], face[1], face[2])
+    and is_same_length(flat[2], flat[0], face[2], face[0])
+}
+
+spec fn is_same_length(a: Point2, b: Point2, p: Point3, q: Point3) -> Bool {
+  ((b - a).length_squared() - (q - p).length_squared()).abs() <= 1e-5
+}
+
+// Lays a face right side up, so that the given side of it starts at the heading and runs along it.
+pub fn lay(face: [Point3; 3], side: Side, heading: Heading) -> Triangle {
+  claim is_true_shape(result, face)
+
+  lengths = [
+    (face[1] - face[0]).length_squared(),
+    (face[2] - face[1]).length_squared(),
+    (face[0] - face[2]).length_squared(),
+  ]
+  [a, b, c] = outline(lengths[side], lengths[next(side)], lengths[previous(side)], heading)
+  match side {
+    0 => [a, b, c]
+    1 => [c, a, b]
+    else => [b, c, a]
+  }
+}
+
+// The triangle whose sides have these squared lengths, with its first side along the heading.
+fn outline(
+  first: SquaredLength,
+  second: SquaredLength,
+  third: SquaredLength,
+  heading: Heading,
+) -> Triangle {
+  claim ((result[1] - result[0]).length_squared() - first).abs() <= 1e-5
+  claim ((result[2] - result[1]).length_squared() - second).abs() <= 1e-5
+  claim ((result[0] - result[2]).length_squared() - third).abs() <= 1e-5
+
+  base: Length = first.sqrt()
+  along: Length = (first + third - second) / (2.0 * base)
+  squared_height: SquaredLength = third - along * along
+  [heading.go(0.0, 0.0), heading.go(base, 0.0), heading.go(along, squared_height.sqrt())]
+}
+
+// An upright box round some points.
+pub data Box2 { low: Point2, high: Point2 }
+
+pub fn box_around(points: [Point2]) -> Box2 {
+  first = points.first() else vec2(0.0, 0.0)
+  var box = Box2 { low: first, high: first }
+  for point in points {
+    box = Box2 { low: box.low.min(point), high: box.high.max(point) }
+  }
+
+  box
+}
+
+pub fn Box2.size(self) -> Point2 { @high - @low }
+pub fn Box2.middle(self) -> Point2 { (@low + @high) / 2.0 }
