@@ -84,3 +84,32 @@ pub fn box_around(points: [Point2]) -> Box2 {
 
 pub fn Box2.size(self) -> Point2 { @high - @low }
 pub fn Box2.middle(self) -> Point2 { (@low + @high) / 2.0 }
+
+// The part of the floor that two counterclockwise triangles share, as a polygon.
+pub fn common_part(one: Triangle, other: Triangle) -> List<Point2> {
+  var polygon: List<Point2> = [one[0], one[1], one[2]]
+  for side in 0..3 {
+    polygon = part_to_left(polygon, other[side], other[next(side)])
+  }
+
+  polygon
+}
+
+fn part_to_left(polygon: [Point2], from: Point2, to: Point2) -> List<Point2> {
+  var kept = List<Point2>()
+  for i, point in polygon {
+    following = polygon[(i + 1) % polygon.size]
+    (here, there) = ((to - from).cross(point - from), (to - from).cross(following - from))
+    if here >= 0.0 { kept.push(point) }
+    if here * there < 0.0 { kept.push(point.mix(following, here / (here - there))) }
+  }
+
+  kept
+}
+
+// This is negative if the corners run clockwise.
+pub fn area_of(polygon: [Point2]) -> F64 {
+  var twice = 0.0
+  for i, point in polygon { twice += point.cross(polygon[(i + 1) % polygon.size]) }
+  twice / 2.0
+}

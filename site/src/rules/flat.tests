@@ -11,3 +11,9 @@ test "a 3-4-5 face is laid along a heading by any of its sides" {
 fn is_near(a: Triangle, b: Triangle) -> Bool {
   every k in 0..3 { (a[k] - b[k]).length() < 1e-9 }
 }
+
+test "two triangles that are offset by half share a quarter of one" {
+  one = [vec2(0.0, 0.0), vec2(4.0, 0.0), vec2(0.0, 4.0)]
+  expect area_of(common_part(one, [vec2(2.0, 0.0), vec2(6.0, 0.0), vec2(2.0, 4.0)])) == 2.0
+  expect common_part(one, [vec2(5.0, 0.0), vec2(9.0, 0.0), vec2(5.0, 4.0)]).is_empty()
+}
