@@ -46,3 +46,7 @@ pub fn cuts_along(mesh: Mesh, path: [Size]) -> Set<Size> {
 pub fn cuts_from(mesh: Mesh, picks: [u8]) -> Set<Size> {
   Set.of(picks.map(pick => Size(Int(pick) % mesh.seams.size)))
 }
+
+// Cuts that unroll the horned solid cleanly, and ones that land the horn on itself.
+pub fn clean_cuts() -> Set<Size> { cuts_along(horned(), [4, 0, 6, 1, 5, 2, 3]) }
+pub fn tangled_cuts() -> Set<Size> { cuts_along(horned(), [0, 6, 1, 5, 2, 3, 4]) }

@@ -1,0 +1,63 @@
+// How far a shed has got: everything that follows from one set of cuts.
+import ./cuts { Cuts, SeamState, freed_faces, loose_faces, seam_states, slits }
+import ./mesh { Mesh }
+import ./overlap { Collision, collisions }
+import ./rug { Rug, unroll }
+
+// What stands between the skin and a clean rug, with the worst trouble first.
+pub type Stage = torn | curved | tangled | clean
+
+pub data Shed {
+  seams: List<SeamState>,
+  // These two have an item for each face.
+  is_freed: List<Bool>,
+  is_loose: List<Bool>,
+  // For each corner, whether no cut reaches it yet.
+  is_pinched: List<Bool>,
+  slit_count: Size,
+  rug: Rug,
+  // Only the faces that are down on the floor can collide.
+  collisions: List<Collision>,
+}
+
+pub fn Shed.new(mesh: Mesh, cuts: Cuts) -> Shed {
+  seams = seam_states(mesh, cuts)
+  is_freed = freed_faces(mesh, seams)
+  rug = unroll(mesh, cuts)
+  leaders = slits(mesh, cuts)
+  Shed {
+    seams,
+    is_freed,
+    is_loose: loose_faces(mesh, cuts),
+    is_pinched: leaders.map(leader => leaders.count(other => other == leader) == 1),
+    slit_count: Set.of(leaders).size,
+    rug,
+    collisions: collisions(rug.triangles)
+      .filter(pair => is_freed[pair.first] and is_freed[pair.second]),
+  }
+}
+
+pub fn Shed.stage(self) -> Stage {
+  if @is_loose.has(true) { return :torn }
+  if @is_freed.has(false) { return :curved }
+  if @collisions.is_empty() { :clean } else { :tangled }
+}
+
+// Each useful cut joins two slits, and the skin lies flat when there's only one.
+pub fn Shed.cuts_to_go(self) -> Int { @slit_count - 1 }
+pub fn Shed.freed_count(self) -> Size { @is_freed.count(is_freed => is_freed) }
+pub fn Shed.piece_count(self) -> Size { @rug.steps.count(step => step.hinge is none) }
+
+pub fn Shed.is_colliding(self, face: Size) -> Bool {
+  @collisions.any(pair => pair.first == face or pair.second == face)
+}
+
+// The faces that are still on the body, but through which the freed ones are joined to the rest.
+pub fn Shed.linking_faces(self, mesh: Mesh) -> List<Size> {
+  var is_needed = @is_freed
+  for step in reverse @rug.steps {
+    if is_needed[step.face] and step.holder(mesh) is some(holder) { is_needed[holder] = true }
+  }
+
+  @rug.steps.map(step => step.face).filter(face => is_needed[face] and not @is_freed[face])
+}
