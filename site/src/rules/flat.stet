@@ -113,3 +113,11 @@ pub fn area_of(polygon: [Point2]) -> F64 {
   for i, point in polygon { twice += point.cross(polygon[(i + 1) % polygon.size]) }
   twice / 2.0
 }
+
+// The center and the radius of the largest circle that fits in a triangle.
+pub fn incircle(triangle: Triangle) -> (Point2, F64) {
+  [a, b, c] = triangle
+  (across_a, across_b, across_c) = ((c - b).length(), (a - c).length(), (b - a).length())
+  around = across_a + across_b + across_c
+  ((a * across_a + b * across_b + c * across_c) / around, 2.0 * area_of(triangle).abs() / around)
+}

@@ -17,3 +17,5 @@ test "two triangles that are offset by half share a quarter of one" {
   expect area_of(common_part(one, [vec2(2.0, 0.0), vec2(6.0, 0.0), vec2(2.0, 4.0)])) == 2.0
   expect common_part(one, [vec2(5.0, 0.0), vec2(9.0, 0.0), vec2(5.0, 4.0)]).is_empty()
 }
+
+expect incircle([vec2(0.0, 0.0), vec2(3.0, 0.0), vec2(0.0, 4.0)]) == (vec2(1.0, 1.0), 1.0)

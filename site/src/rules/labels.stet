@@ -1,0 +1,52 @@
+// The numbers that say which two edges of a printed pattern are glued together.
+import ./cuts { Cuts }
+import ./mesh { Edge, Mesh }
+
+pub data Label { number: Size, edge: Edge }
+
+// Whether the numbers run from 1 up, and each is on exactly two edges.
+pub spec fn are_paired(labels: [Label]) -> Bool {
+  (every number: Int {
+    labels.count(label => label.number == number)
+      == if 1 <= number <= labels.size / 2 { 2 } else { 0 }
+  })
+    and every later in 0..labels.size {
+      every earlier in 0..later { labels[earlier].edge != labels[later].edge }
+    }
+}
+
+spec fn glue_like_to_like(mesh: Mesh, labels: [Label]) -> Bool {
+  every one in labels {
+    every other in labels {
+      if one.number == other.number { mesh.seam_at(one.edge) == mesh.seam_at(other.edge) }
+    }
+  }
+}
+
+pub fn label_cuts(mesh: Mesh, cuts: Cuts) -> List<Label> {
+  claim are_paired(result)
+
+  // Both edges of each cut are numbered, and no others.
+  claim every label in result { cuts.has(mesh.seam_at(label.edge)) }
+  claim every index, seam in mesh.seams {
+    if cuts.has(index) {
+      result.any(label => label.edge == seam.left) and result.any(label => label.edge == seam.right)
+    }
+  }
+
+  // Whoever glues like numbers together never joins two edges that were apart on the dragon.
+  claim glue_like_to_like(mesh, result)
+
+  var labels = List<Label>()
+  for index, seam in mesh.seams {
+    invariant every label in labels { label.number <= labels.size / 2 }
+    invariant glue_like_to_like(mesh, labels)
+
+    if not cuts.has(index) { continue }
+    number = labels.size / 2 + 1
+    labels.push(Label { number, edge: seam.left })
+    labels.push(Label { number, edge: seam.right })
+  }
+
+  labels
+}
