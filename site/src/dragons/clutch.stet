@@ -1,0 +1,12 @@
+// The dragons that there are to choose from.
+import ./clay { Body }
+import ./pip
+
+// The hues, in degrees, are those of the old skin and of the new one under it.
+pub table Dragon | title: Str | kind: Str   | old_hue: F64 | new_hue: F64 {
+  pip            | "Pip"      | "hatchling" | 88.0         | 165.0
+}
+
+const bodies: List<Body> = [pip.sculpt()]
+
+pub fn Dragon.body(self) -> read Body { bodies[Int(self)] }
