@@ -18,7 +18,7 @@ pub fn add_head(edit clay: Clay, x: F64, y: F64, snout: F64 = 2.7) -> Head {
   cheek = clay.corner(x, y - 0.1, z: 1.5)
   throat = clay.corner(x + 0.3, y - 0.9)
 
-  clay.fan(:snout, lip, [nose, bridge, cheek])
+  clay.fan(:scales, lip, [nose, bridge, cheek])
   clay.fan(:snout, nose, [lip, clay.twin(lip)])
   clay.fan(:eye, bridge, [brow, cheek])
   clay.fan(:scales, brow, [bridge, crown, skull, nape, cheek])

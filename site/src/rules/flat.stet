@@ -85,6 +85,13 @@ pub fn box_around(points: [Point2]) -> Box2 {
 pub fn Box2.size(self) -> Point2 { @high - @low }
 pub fn Box2.middle(self) -> Point2 { (@low + @high) / 2.0 }
 
+pub fn Box2.meets(self, other: Box2) -> Bool {
+  @low.x < other.high.x
+    and other.low.x < @high.x
+    and @low.y < other.high.y
+    and other.low.y < @high.y
+}
+
 // The part of the floor that two counterclockwise triangles share, as a polygon.
 pub fn common_part(one: Triangle, other: Triangle) -> List<Point2> {
   var polygon: List<Point2> = [one[0], one[1], one[2]]

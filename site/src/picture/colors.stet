@@ -1,0 +1,32 @@
+// The colors of each kind of skin, and how the light falls on them.
+import ../dragons/clay { Patch }
+import ../dragons/clutch { Dragon }
+import ./facets { Layer }
+
+// The hue is in degrees, and the others are percentages.
+pub data Color { hue: F64, saturation: F64, lightness: F64 }
+
+pub fn Color.css(self) -> Text {
+  "hsl({@hue.to_fixed(0)} {@saturation.to_fixed(0)}% {@lightness.to_fixed(1)}%)"
+}
+
+pub fn Color.lighter(self, points: F64) -> Color {
+  Color { ..self, lightness: @lightness + points }
+}
+
+pub fn color_of(dragon: Dragon, layer: Layer, patch: Patch) -> Color {
+  (dull, bright) = (dragon.old_hue, dragon.new_hue)
+  (hue, saturation, lightness) = match (layer, patch) {
+    (:lining, _) => (dull, 14.0, 70.0)
+    (:outside, :horn) => (44.0, 30.0, 68.0)
+    (:outside, :belly) => (52.0, 28.0, 56.0)
+    (:outside, :wing) => (dull - 22.0, 27.0, 47.0)
+    (:outside, _) => (dull, 27.0, 43.0)
+    (:fresh, :horn) => (bright, 75.0, 84.0)
+    (:fresh, :belly) => (bright - 12.0, 78.0, 72.0)
+    (:fresh, :wing) => (bright + 22.0, 85.0, 58.0)
+    (:fresh, _) => (bright, 82.0, 50.0)
+  }
+
+  Color { hue, saturation, lightness }
+}

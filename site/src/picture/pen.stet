@@ -1,0 +1,68 @@
+// Small helpers for drawing on a canvas.
+import browser
+import math { tau }
+import ../rules/flat { Point2 }
+
+pub type Pen = CanvasRenderingContext2D
+
+// Clears the canvas, and gives it a pixel for each of the screen's. The pen works in CSS pixels.
+pub fn fresh_pen(canvas: HTMLCanvasElement, size: Point2) -> Pen? {
+  ratio = window.device_pixel_ratio
+  (width, height) =
+    ((size.x * ratio).to_int_clamped(1, 8192), (size.y * ratio).to_int_clamped(1, 8192))
+  if canvas.width != width { canvas.width = width }
+  if canvas.height != height { canvas.height = height }
+
+  pen = try canvas.get_context("2d")
+  pen.set_transform(F64(width) / size.x, 0, 0, F64(height) / size.y, 0, 0)
+  pen.clear_rect(0, 0, size.x, size.y)
+  pen.line_join = :round
+  pen.line_cap = :round
+  pen
+}
+
+pub fn add_polygon(pen: Pen, points: [Point2]) {
+  for i, point in points {
+    if i == 0 { pen.move_to(point.x, point.y) } else { pen.line_to(point.x, point.y) }
+  }
+
+  pen.close_path()
+}
+
+pub fn fill_polygon(pen: Pen, points: [Point2], color: Str) {
+  pen.begin_path()
+  add_polygon(pen, points)
+  pen.fill_style = color
+  pen.fill()
+}
+
+// A dash of 0 makes a solid line.
+pub data Stroke { color: Text, width: F64, dash: F64 = 0.0 }
+
+pub fn stroke_line(pen: Pen, from: Point2, to: Point2, stroke: Stroke) {
+  pen.begin_path()
+  pen.move_to(from.x, from.y)
+  pen.line_to(to.x, to.y)
+  stroke_path(pen, stroke)
+}
+
+pub fn stroke_polygon(pen: Pen, points: [Point2], stroke: Stroke) {
+  pen.begin_path()
+  add_polygon(pen, points)
+  stroke_path(pen, stroke)
+}
+
+fn stroke_path(pen: Pen, stroke: Stroke) {
+  pen.stroke_style = stroke.color
+  pen.line_width = stroke.width
+  if stroke.dash > 0.0 { pen.set_line_dash([stroke.dash, stroke.dash * 1.4]) }
+  pen.stroke()
+  if stroke.dash > 0.0 { pen.set_line_dash(List<F64>()) }
+}
+
+pub fn fill_dot(pen: Pen, center: Point2, radius: F64, color: Str) {
+  pen.begin_path()
+  pen.arc(center.x, center.y, radius, 0, tau)
+  pen.fill_style = color
+  pen.fill()
+}
