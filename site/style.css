@@ -2,23 +2,92 @@
 
 @palette { color: #f2b134 }
 
+:root {
+  --font-heading: "Iowan Old Style", "Palatino Linotype", Palatino, Georgia, serif;
+  --night: #15111d;
+  --panel: #1e1829;
+  --rule: #372d49;
+  --faint: #b9afcb;
+  --caution: #ff9419;
+  --clash: #ff4d6a;
+  --done: #5fe3a8;
+}
+
 .game {
   display: grid;
-  grid-template-rows: auto minmax(0, 1fr);
+  grid-template: auto minmax(0, 1fr) / minmax(0, 1fr);
   height: 100dvh;
-  background: #15111d;
+  min-height: 36rem;
+  background: var(--night);
+}
+
+.game > header {
+  display: flex;
+  align-items: center;
+  gap: 0.5rem 1.5rem;
+  padding: 0.6rem 1.25rem;
+  border-bottom: 1px solid var(--rule);
+}
+
+h1 {
+  font-size: 1.5rem;
+  color: #ffe9bd;
+}
+
+main {
+  display: grid;
 }
 
 .cave {
-  position: relative;
-  height: 100%;
-  background: radial-gradient(ellipse at 50% 35%, #3d2f52, #1f182c 65%, #17121f);
+  display: grid;
+  grid-template: minmax(0, 1fr) auto / minmax(0, 1fr);
+  background: radial-gradient(ellipse at 50% 35%, #45355d, #221a31 65%, #17121f);
 }
 
-canvas {
+/* A canvas takes its size from its frame, so that its own pixels never change the layout. */
+.frame {
+  position: relative;
+}
+
+.frame canvas {
   position: absolute;
   inset: 0;
   width: 100%;
   height: 100%;
+  cursor: grab;
   touch-action: none;
+}
+
+.frame canvas.pointing {
+  cursor: pointer;
+}
+
+/* The card keeps one height, so that the dragon doesn't shift under the pointer as it changes. */
+.advice {
+  --tone: #ffe9bd;
+  display: flex;
+  align-items: center;
+  justify-content: space-between;
+  gap: 0.5rem 1.5rem;
+  height: 5.75rem;
+  padding: 0 1.25rem;
+  border-top: 1px solid var(--rule);
+  background: var(--night);
+}
+
+.advice[data-tone="warning"] { --tone: var(--caution) }
+.advice[data-tone="danger"] { --tone: var(--clash) }
+.advice[data-tone="success"] { --tone: var(--done) }
+
+.advice h2 {
+  font-size: 1.25rem;
+  color: var(--tone);
+}
+
+.advice p {
+  color: var(--faint);
+}
+
+.advice .row {
+  flex: none;
 }

@@ -1,9 +1,36 @@
 // Shed in One Piece: split a dragon's seams so that its skin unrolls flat.
+import ./advice { Advice }
+import ./frames { next_step, prefers_stillness }
+import ./game
+import ./picture/falling { Falling }
 import ./stage { Stage }
 
 view Page() {
   <div class="game dark">
     <header><h1>"Shed in One Piece"</h1></header>
-    <main><div class="cave"><Stage/></div></main>
+    <Lair/>
   </div>
+}
+
+view Lair() {
+  var in_motion = Falling(game.progress)
+
+  task let_faces_fall {
+    restart on game.progress
+
+    goal = Falling(game.progress)
+    if prefers_stillness() { @in_motion = goal }
+    var last_frame = await Window.next_frame()
+    while @in_motion != goal {
+      seconds = await next_step(edit last_frame)
+      @in_motion.advance(goal, seconds)
+    }
+  }
+
+  <main>
+    <section class="cave">
+      <div class="frame"><Stage falling={@in_motion}/></div>
+      <Advice/>
+    </section>
+  </main>
 }

@@ -1,56 +1,36 @@
 // The large canvas, where the dragon can be turned round.
 import browser
 import vectors { vec2 }
-import extra/gestures { Motion }
-import ./dragons/clutch { Dragon }
+import ./game
 import ./picture/camera { Camera }
+import ./picture/cave { paint_cave }
+import ./picture/falling { Falling }
 import ./picture/pen { fresh_pen }
-import ./picture/scene { facets_in_view, subject_of }
-import ./picture/skin { paint_facet }
+import ./picture/scene { Scene, subject_in }
+import ./surface { Surface }
 
-var camera = Camera {}
-var size = vec2(800.0, 600.0)
-var pointers = gestures.Pointers.new()
-
-live lens = @camera.lens(subject_of(Dragon.pip.body().mesh), @size)
-live facets = facets_in_view(Dragon.pip.body().mesh, @lens)
-
-fn follow(motion: Motion) {
-  @camera = @camera.dragged(motion.dx, motion.dy).zoomed(motion.scale)
-}
-
-fn measure(canvas: HTMLCanvasElement) {
-  ResizeObserver(
-    _ => @size = vec2(F64(max(canvas.client_width, 1)), F64(max(canvas.client_height, 1)))
-  ).observe(canvas)
-}
-
-pub view Stage() {
+pub view Stage(falling: Falling) {
   var canvas: HTMLCanvasElement? = none
+  var size = vec2(800.0, 600.0)
+  var viewpoint = Camera {}
+
+  live lens = @viewpoint.lens(subject_in(game.mesh, game.progress, falling.landing), @size)
+  live in_view = Scene(game.mesh, game.progress, falling, @lens)
 
   task paint {
-    restart on @canvas, @facets
+    restart on @canvas, @in_view, game.look
 
     pen = fresh_pen(@canvas else return, @size) else return
-    light = (@lens.back * 0.7 + @lens.up * 0.7 - @lens.right * 0.4).normalize_or_zero()
-    for facet in @facets { paint_facet(pen, :pip, facet, light) }
+    paint_cave(pen, game.look, @in_view, @lens)
   }
 
-  <canvas
+  <Surface
     id="stage"
     role="img"
     aria-label="The dragon"
-    on.mount={
-      @canvas = element
-      measure(element)
-    }
-    on.pointerdown={@pointers.press(event)}
-    on.pointermove={if @pointers.move(event) is some(motion) { follow(motion) }}
-    on.pointerup={@pointers.lift(event)}
-    on.pointercancel={@pointers.cancel(event)}
-    on.wheel={
-      event.prevent_default()
-      follow(gestures.wheel(event, always_zooms: true))
-    }
-  ></canvas>
+    facets={@in_view.lying + @in_view.raised}
+    element_shown={edit @canvas}
+    size={edit @size}
+    on.move={@viewpoint = @viewpoint.dragged(value.dx, value.dy).zoomed(value.scale)}
+  />
 }

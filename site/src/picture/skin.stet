@@ -1,23 +1,108 @@
-// Paints facets of skin.
+// Paints facets of skin, with their seams and whatever is wrong with them.
 import browser
 import ../dragons/clutch { Dragon }
-import ../rules/mesh { Point3, normal_of }
-import ./colors { color_of }
+import ../rules/flat { Point2 }
+import ../rules/mesh { Point3, next, normal_of }
+import ../rules/shed { Shed }
+import ./colors { Color, color_of }
 import ./facets { Facet }
 import ./marks { Mark, marks_of }
-import ./pen { Pen, Stroke, fill_polygon, stroke_polygon }
+import ./pen { Pen, Stroke, fill_dot, fill_polygon, stroke_line }
 
 const all_marks: List<List<List<Mark>>> = Dragon.all.map(dragon => marks_of(dragon.body()))
 
-// The light is the direction that it comes from.
-pub fn paint_facet(pen: Pen, dragon: Dragon, facet: Facet, light: Point3) {
-  brightness = normal_of(facet.points).dot(light)
-  color = color_of(dragon, facet.layer, dragon.body().patches[facet.face])
-    .lighter(20.0 * brightness - 11.0)
-  fill_polygon(pen, facet.screen, color.css())
-  for mark in all_marks[Int(dragon)][facet.face] {
+const seam_color = "#1d1726"
+const cut_color = "#ffffff"
+const pointed_color = "#ffe14d"
+const warning_color = "#ff9419"
+const loose_color = Color { hue: 28.0, saturation: 95.0, lightness: 56.0 }
+
+// All that decides how the skin looks, on either canvas.
+pub data Look {
+  dragon: Dragon,
+  shed: Shed,
+  pointed: Size?,
+  // The seam whose cut would drop something, and the faces that it would drop.
+  warned: Size?,
+  at_risk: List<Size>,
+}
+
+// The light is the direction that it comes from, and the weight scales the widths of lines.
+pub data Brush { light: Point3, weight: F64 }
+
+pub fn paint_facet(pen: Pen, look: Look, brush: Brush, facet: Facet) {
+  paint_surface(pen, look, brush, facet)
+  paint_seams(pen, look, brush, facet)
+  for k, corner in look.dragon.body().mesh.faces[facet.face].corners {
+    if look.shed.is_pinched[corner] { paint_pin(pen, facet.screen[k], brush.weight) }
+  }
+}
+
+fn paint_surface(pen: Pen, look: Look, brush: Brush, facet: Facet) {
+  brightness =
+    normal_of(facet.points).dot(brush.light) * (if facet.layer == :lining { -1.0 } else { 1.0 })
+  color = surface_color(look, facet)
+  fill_polygon(pen, facet.screen, color.lighter(20.0 * brightness - 11.0).css())
+  if facet.layer == :lining { return }
+
+  for mark in all_marks[Int(look.dragon)][facet.face] {
     fill_polygon(pen, mark.on(facet.screen), mark.ink.color)
   }
+}
 
-  stroke_polygon(pen, facet.screen, Stroke { color: "#1d1726", width: 1.5 })
+fn surface_color(look: Look, facet: Facet) -> Color {
+  if look.at_risk.has(facet.face) or look.shed.is_loose[facet.face] { return loose_color }
+  color_of(look.dragon, facet.layer, look.dragon.body().patches[facet.face])
+}
+
+fn paint_seams(pen: Pen, look: Look, brush: Brush, facet: Facet) {
+  face = look.dragon.body().mesh.faces[facet.face]
+  for side, seam in face.seams {
+    // Both of a seam's faces draw it. They start from the same end, so that their dashes agree.
+    (here, there) = (facet.screen[side], facet.screen[next(side)])
+    (from, to) = if face.corners[side] < face.corners[next(side)] {
+      (here, there)
+    } else {
+      (there, here)
+    }
+
+    for stroke in strokes_for(look, seam) {
+      stroke_line(pen, from, to, Stroke {
+        ..stroke,
+        width: stroke.width * brush.weight,
+        dash: stroke.dash * brush.weight,
+      })
+    }
+  }
+}
+
+// The lines that make up a seam, from the bottom one to the top.
+fn strokes_for(look: Look, seam: Size) -> List<Stroke> {
+  var strokes = List<Stroke>()
+  if look.warned == seam or look.pointed == seam {
+    strokes.push(Stroke { color: seam_color, width: 11.0 })
+    strokes.push(Stroke {
+      color: if look.warned == seam { warning_color } else { pointed_color },
+      width: 8.0,
+    })
+  }
+
+  match look.shed.seams[seam] {
+    :whole => strokes.push(Stroke { color: seam_color, width: 1.8 })
+    :hinge => strokes.push(Stroke { color: seam_color, width: 1.4, dash: 4.0 })
+    :cut => {
+      if strokes.is_empty() {
+        strokes.push(Stroke { color: color_of(look.dragon, :fresh, :scales).css(), width: 5.5 })
+      }
+
+      strokes.push(Stroke { color: cut_color, width: 2.6 })
+    }
+  }
+
+  strokes
+}
+
+fn paint_pin(pen: Pen, at: Point2, weight: F64) {
+  fill_dot(pen, at, 4.6 * weight, seam_color)
+  fill_dot(pen, at, 3.0 * weight, "#ffd98a")
 }

@@ -1,0 +1,71 @@
+// The card that says how the shed is going, and what to do next.
+import ./game
+import ./rules/shed { Shed }
+
+type Tone = plain | warning | danger | success
+
+data Message { tone: Tone, title: Text, detail: Text }
+
+fn warning_for(face_count: Size) -> Message {
+  Message {
+    tone: :warning,
+    title: "This cut would drop {face_count.with_noun("face", "faces")}",
+    detail: "It's the only seam that joins the orange part to the rest of the skin.",
+  }
+}
+
+fn message_for(progress: Shed, name: Str, cut_count: Size) -> Message {
+  match progress.stage() {
+    :torn => Message {
+      tone: :warning,
+      title: "The skin is in {progress.piece_count()} pieces",
+      detail: "Click a white cut on the edge of the orange part, to mend it back on there.",
+    }
+    :curved if cut_count == 0 => Message {
+      tone: :plain,
+      title: "{name} wants to keep this skin as a rug",
+      detail: "Click a seam to split it. Drag to turn {name} round.",
+    }
+    :curved if progress.freed_count() == 0 => Message {
+      tone: :plain,
+      title: "Keep the slit going",
+      detail: "A face comes free when one unbroken slit reaches all three of its corners.",
+    }
+    :curved => Message {
+      tone: :plain,
+      title: "The skin is still curved",
+      detail: "Split the solid seams, and leave the dashed ones as hinges. Click a cut to mend it.",
+    }
+    :tangled => Message {
+      tone: :danger,
+      title: "It's flat, but it lands on itself",
+      detail: "Mend a cut beside a red face, then split a different seam, and it will fall another way.",
+    }
+    :clean => Message {
+      tone: :success,
+      title: "Shed in one piece!",
+      detail: "All {progress.freed_count()} faces lie flat, and none overlap. {name} is delighted.",
+    }
+  }
+}
+
+pub view Advice() {
+  live message = if game.at_risk.is_empty() {
+    message_for(game.progress, game.dragon.title, game.cut_count)
+  } else {
+    warning_for(game.at_risk.size)
+  }
+
+  <div class="advice" data-tone={@message.tone.name}>
+    <div role="status">
+      <h2>{@message.title}</h2>
+      <p>{@message.detail}</p>
+    </div>
+    if game.flagged is not none {
+      <div class="row">
+        <button on.click={game.cut_anyway()}>"Cut anyway"</button>
+        <button class="primary" on.click={game.leave_flagged()}>"Leave it"</button>
+      </div>
+    }
+  </div>
+}

@@ -1,0 +1,85 @@
+// Paints the cave: its floor, the skin that has fallen there, and the dragon above.
+import browser
+import math { tau }
+import vectors { vec3 }
+import ../rules/flat { Point2, area_of }
+import ../rules/mesh { Mesh, Point3 }
+import ./camera { Lens }
+import ./pen { Pen, add_polygon, fill_polygon }
+import ./scene { Scene }
+import ./skin { Brush, Look, paint_facet }
+
+const paving_rings = 7
+const paving_width = 3.4
+
+pub fn paint_cave(pen: Pen, look: Look, scene: Scene, lens: Lens) {
+  light = (lens.back * 0.7 + lens.up * 0.7 - lens.right * 0.4).normalize_or_zero()
+  weight = (lens.focal / lens.depth(vec3(0.0, 0.0, 0.0)) / 42.0).clamp(0.55, 1.0)
+
+  // From below, the floor isn't there, so that the belly can be reached. It fades on the way down.
+  floor_opacity = ((lens.eye.y - scene.floor) / 8.0).clamp(0.0, 1.0)
+  if floor_opacity > 0.0 {
+    pen.global_alpha = floor_opacity
+    paint_paving(pen, lens, scene.floor)
+    for facet in scene.lying {
+      paint_facet(pen, look, Brush { light, weight: weight * 0.6 }, facet)
+    }
+
+    paint_shadow(pen, look.dragon.body().mesh, lens, scene.floor)
+    pen.global_alpha = 1.0
+  }
+
+  for facet in scene.raised { paint_facet(pen, look, Brush { light, weight }, facet) }
+}
+
+// Rings of flagstones, which fade into the dark.
+fn paint_paving(pen: Pen, lens: Lens, floor: F64) {
+  for ring in 0..paving_rings {
+    count = 6 + 6 * ring
+    for stone in 0..count {
+      corners = flagstone(ring, stone, count, floor)
+      if not corners.all(corner => lens.sees(corner)) { continue }
+      lightness = 34 + (stone * 7 + ring * 3) % 5
+      opacity = 0.62 * (1.0 - F64(ring) / F64(paving_rings)).pow(1.4)
+      fill_polygon(
+        pen,
+        corners.map(corner => lens.project(corner)),
+        "hsl(268 16% {lightness}% / {opacity})",
+      )
+    }
+  }
+}
+
+fn flagstone(ring: Int, stone: Int, count: Int, floor: F64) -> List<Point3> {
+  (inner, outer) = (paving_width * F64(ring) + 0.12, paving_width * F64(ring + 1))
+  joint = 0.06 / outer
+  (start, end) = (tau * F64(stone) / F64(count) + joint, tau * F64(stone + 1) / F64(count) - joint)
+  middle = (start + end) / 2.0
+  [
+    (inner, start),
+    (outer, start),
+    (outer, middle),
+    (outer, end),
+    (inner, end),
+    (inner, middle),
+  ].map(
+    ((radius, angle)) => vec3(
+      radius * (angle + F64(ring)).cos(),
+      floor,
+      radius * (angle + F64(ring)).sin(),
+    )
+  )
+}
+
+// The faces that look upward cover the whole shadow, and as one path they're darkened only once.
+fn paint_shadow(pen: Pen, mesh: Mesh, lens: Lens, floor: F64) {
+  pen.begin_path()
+  for face in 0..mesh.faces.size {
+    outline: List<Point2> =
+      mesh.points_of(face).map(point => lens.project(vec3(point.x, floor, point.z)))
+    if area_of(outline) < 0.0 { add_polygon(pen, outline) }
+  }
+
+  pen.fill_style = "rgb(12 6 22 / 0.3)"
+  pen.fill()
+}

@@ -1,0 +1,67 @@
+// Helpers that play the game through the page, by pointing at the canvas as a person would.
+import test_tabs { BrowserTab, TestColor, css, open_tab, wait }
+import vectors { vec2 }
+import ./dragons/clutch { Dragon }
+import ./picture/camera { Camera }
+import ./picture/scene { subject_of }
+import ./rules/flat { Point2 }
+import ./rules/mesh { Point3 }
+
+// Some of Pip's corners that can be seen at the start. The last three are round the right eye.
+pub const nose: Size = 0
+pub const lip: Size = 1
+pub const crown: Size = 4
+pub const bridge: Size = 3
+pub const brow: Size = 6
+pub const cheek: Size = 9
+
+pub fn open_game() -> BrowserTab {
+  tab = open_tab("/")
+  tab.resize(1200, 800)
+  wait(100ms)
+  tab
+}
+
+// Where the middle of some of Pip's corners is on the stage, before Pip has been turned.
+pub fn pixel_of(tab: BrowserTab, corners: [Size]) -> Point2 {
+  mesh = Dragon.pip.body().mesh
+  var sum = Point3.zero()
+  for corner in corners { sum += mesh.corners[corner] }
+  box = tab.bounding_box(css("#stage"))
+  Camera {}.lens(subject_of(mesh), vec2(box.width, box.height)).project(sum / F64(corners.size))
+}
+
+pub fn point_at_seam(tab: BrowserTab, from: Size, to: Size) {
+  pixel = pixel_of(tab, [from, to])
+  tab.point_at(css("#stage"), pixel.x, pixel.y)
+}
+
+// Clicks each seam along a path of corners.
+pub fn click_along(tab: BrowserTab, path: [Size]) {
+  for i in 1..path.size {
+    point_at_seam(tab, path[i - 1], path[i])
+    tab.pointer_down()
+    tab.pointer_up()
+  }
+}
+
+pub fn drag(tab: BrowserTab, canvas: Str, from: Point2, to: Point2) {
+  tab.point_at(css(canvas), from.x, from.y)
+  tab.pointer_down()
+  tab.point_at(css(canvas), to.x, to.y)
+  tab.pointer_up()
+}
+
+pub fn color_on(tab: BrowserTab, corners: [Size]) -> TestColor {
+  wait(50ms)
+  pixel = pixel_of(tab, corners)
+  tab.color_at(css("#stage"), pixel.x, pixel.y)
+}
+
+pub fn is_white(color: TestColor) -> Bool { min(color.r, min(color.g, color.b)) > 235 }
+
+pub fn is_orange(color: TestColor) -> Bool {
+  color.r > 190 and color.r > color.g + 40 and color.g > color.b + 50
+}
+
+pub fn headline(tab: BrowserTab) -> Text { tab.texts(css(".advice h2")).join("") }
