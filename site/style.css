@@ -1,6 +1,6 @@
 @import "stet/look";
 
-@palette { color: #f2b134 }
+@palette { color: #a98bf0 }
 
 :root {
   --font-heading: "Iowan Old Style", "Palatino Linotype", Palatino, Georgia, serif;
@@ -90,4 +90,11 @@ main {
 
 .advice .row {
   flex: none;
+}
+
+.tools {
+  position: absolute;
+  inset: 0.75rem auto auto 0.75rem;
+  display: flex;
+  gap: 0.4rem;
 }

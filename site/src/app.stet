@@ -1,14 +1,17 @@
 // Shed in One Piece: split a dragon's seams so that its skin unrolls flat.
+import widgets/tooltips { Tooltips }
 import ./advice { Advice }
 import ./frames { next_step, prefers_stillness }
 import ./game
 import ./picture/falling { Falling }
 import ./stage { Stage }
+import ./tools { Tools }
 
 view Page() {
   <div class="game dark">
     <header><h1>"Shed in One Piece"</h1></header>
     <Lair/>
+    <Tooltips/>
   </div>
 }
 
@@ -29,7 +32,10 @@ view Lair() {
 
   <main>
     <section class="cave">
-      <div class="frame"><Stage falling={@in_motion}/></div>
+      <div class="frame">
+        <Stage falling={@in_motion}/>
+        <Tools/>
+      </div>
       <Advice/>
     </section>
   </main>

@@ -1,12 +1,18 @@
 // The state of the game, and the moves that change it.
+import storage
+import extra/undo { History }
 import ./dragons/clutch { Dragon }
 import ./picture/skin { Look }
-import ./rules/cuts { Cuts }
+import ./rules/cuts { Cuts, with_cut }
 import ./rules/scissors { faces_at_risk, snip }
 import ./rules/shed { Shed }
+import ./saving { Saved }
 
 pub var dragon = Dragon.pip
-var made_cuts = Cuts()
+var history = History<Cuts>.new()
+
+live saved = storage.slot("shed-in-one-piece", Saved {}, on.outside_change: forget_moves())
+live made_cuts = @saved.value.cuts_of(@dragon)
 
 // The seam that the pointer is on.
 pub var pointed: Size? = none
@@ -22,6 +28,8 @@ pub var flagged: Size? = none
 pub live mesh = @dragon.body().mesh
 pub live progress = Shed(@mesh, @made_cuts)
 pub live cut_count = @made_cuts.size
+pub live can_undo = @history.can_undo()
+pub live can_redo = @history.can_redo()
 
 live suspect = if @flagged is none { @pointed } else { @flagged }
 
@@ -46,16 +54,40 @@ pub fn point_at(seam: Size?) {
 }
 
 pub fn press(seam: Size) {
+  var changed = copy @made_cuts
+  if snip(@mesh, edit changed, seam) == :flagged { @flagged = seam } else { make_move(changed) }
   @pointed = none
   @just_pressed = seam
-  outcome = snip(@mesh, edit @made_cuts, seam)
-  @flagged = if outcome == :flagged { seam } else { none }
 }
 
-pub fn cut_anyway() {
-  seam = @flagged else return
-  @made_cuts.add(seam)
+pub fn cut_anyway() { make_move(with_cut(@made_cuts, @flagged else return)) }
+pub fn leave_flagged() { @flagged = none }
+pub fn start_over() { make_move(Cuts()) }
+
+pub fn undo_move() {
+  var changed = copy @made_cuts
+  if @history.undo(edit changed) { keep(changed) }
+}
+
+pub fn redo_move() {
+  var changed = copy @made_cuts
+  if @history.redo(edit changed) { keep(changed) }
+}
+
+fn make_move(changed: Cuts) {
+  if changed == @made_cuts { return }
+  @history.record(@made_cuts)
+  keep(changed)
+}
+
+// A flag is about the cuts as they were, so any change takes it down.
+fn keep(changed: Cuts) {
+  whose = @dragon
+  @saved.change(it => it.keep(whose, changed))
   @flagged = none
 }
 
-pub fn leave_flagged() { @flagged = none }
+fn forget_moves() {
+  @history.clear()
+  @flagged = none
+}

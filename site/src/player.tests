@@ -1,6 +1,10 @@
 // Helpers that play the game through the page, by pointing at the canvas as a person would.
+import json
 import test_tabs { BrowserTab, TestColor, css, open_tab, wait }
 import vectors { vec2 }
+import ./rules/cuts { Cuts }
+import ./rules/solids { cuts_along }
+import ./saving { Saved }
 import ./dragons/clutch { Dragon }
 import ./picture/camera { Camera }
 import ./picture/scene { subject_of }
@@ -65,3 +69,14 @@ pub fn is_orange(color: TestColor) -> Bool {
 }
 
 pub fn headline(tab: BrowserTab) -> Text { tab.texts(css(".advice h2")).join("") }
+
+pub const save_key = "shed-in-one-piece"
+
+// The cuts that the browser has kept for Pip.
+pub fn saved_cuts(tab: BrowserTab) -> Cuts {
+  saved =
+    json.try_decode<Saved>(tab.stored(:local, save_key) else "\{}") else panic("it can be read")
+  saved.cuts_of(:pip)
+}
+
+pub fn pip_cuts(path: [Size]) -> Cuts { cuts_along(Dragon.pip.body().mesh, path) }

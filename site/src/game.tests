@@ -1,0 +1,56 @@
+import test_tabs
+import ./player {
+  bridge, brow, cheek, click_along, crown, headline, open_game, pip_cuts, save_key, saved_cuts,
+}
+
+with test_tabs
+
+test "moves are undone and redone one at a time, and so is starting over" {
+  tab = open_game()
+  expect tab.is_disabled("Undo") and tab.is_disabled("Redo") and tab.is_disabled("Start over")
+  click_along(tab, [bridge, crown, brow])
+  tab.click("Undo")
+  expect saved_cuts(tab) == pip_cuts([bridge, crown])
+  tab.click("Redo")
+  tab.click("Start over")
+  expect saved_cuts(tab).is_empty() and tab.is_disabled("Redo")
+  tab.click("Undo")
+  expect saved_cuts(tab) == pip_cuts([bridge, crown, brow])
+}
+
+test "a flag isn't a move, and it comes down at the next change" {
+  tab = open_game()
+  click_along(tab, [bridge, crown, brow, bridge])
+  expect tab.is_visible("Cut anyway") and saved_cuts(tab) == pip_cuts([bridge, crown, brow])
+  tab.click("Undo")
+  expect not tab.is_visible("Cut anyway") and saved_cuts(tab) == pip_cuts([bridge, crown])
+}
+
+test "cuts outlast a reload" {
+  tab = open_game()
+  click_along(tab, [bridge, crown, brow])
+  tab.reload()
+  expect headline(tab) == "The skin is still curved"
+}
+
+test "two tabs share the cuts, and one can't undo or cut by what it saw before the other's move" {
+  (first, second) = (open_game(), open_game())
+  click_along(first, [bridge, crown, brow, bridge])
+  click_along(second, [brow, cheek])
+  expect first.is_disabled("Undo") and not first.is_visible("Cut anyway")
+  expect saved_cuts(first) == pip_cuts([bridge, crown, brow, cheek])
+}
+
+test "a damaged save gives a fresh dragon" {
+  tab = open_game()
+  tab.store(:local, save_key, each(`{"cuts":{"pip":[-1,5000]}}`, "nonsense"))
+  tab.reload()
+  expect headline(tab) == "Pip wants to keep this skin as a rug"
+}
+
+test "the game goes on when nothing can be saved" {
+  tab = open_game()
+  tab.set_storage_full(true)
+  click_along(tab, [bridge, crown, brow])
+  expect headline(tab) == "The skin is still curved"
+}

@@ -1,0 +1,24 @@
+// What the browser keeps between visits.
+import json { Json }
+import ./dragons/clutch { Dragon }
+import ./rules/cuts { Cuts }
+
+// The cut seams of each dragon, by its name.
+pub data Saved { cuts: Map<Text, List<Int>> = Map() }
+pub Saved is Json
+
+// Any set of seams is a state that can be played on from, so only unknown numbers are left out.
+pub fn Saved.cuts_of(self, dragon: Dragon) -> Cuts {
+  var found = Cuts()
+  for number in @cuts.get(dragon.name) else [] {
+    if 0 <= number < dragon.body().mesh.seams.size { found.add(number) }
+  }
+
+  found
+}
+
+pub fn Saved.keep(edit self, dragon: Dragon, made: Cuts) {
+  var numbers = List<Int>()
+  for number in made { numbers.push(number) }
+  @cuts[dragon.name] = numbers
+}
