@@ -36,6 +36,7 @@ h1 {
 
 main {
   display: grid;
+  grid-template: minmax(0, 1fr) / minmax(0, 1fr) minmax(20rem, 37%);
 }
 
 .cave {
@@ -98,3 +99,51 @@ main {
   display: flex;
   gap: 0.4rem;
 }
+
+.rug {
+  display: grid;
+  grid-template: auto minmax(0, 1fr) auto / minmax(0, 1fr);
+  border-left: 1px solid var(--rule);
+  background: var(--panel);
+}
+
+.rug h2 {
+  padding: 0.9rem 1.25rem 0;
+  font-size: 1.1rem;
+  color: var(--faint);
+}
+
+.waiting {
+  position: absolute;
+  inset: auto 1.25rem 0.75rem;
+  color: var(--faint);
+  text-align: center;
+  pointer-events: none;
+}
+
+.figures {
+  display: grid;
+  grid-template-columns: 1.4fr 1.1fr 0.8fr 0.9fr;
+  align-content: center;
+  gap: 0.5rem;
+  height: 5.75rem;
+  margin: 0;
+  padding: 0 1.25rem;
+  border-top: 1px solid var(--rule);
+  white-space: nowrap;
+}
+
+.figures dt {
+  font-size: 0.8rem;
+  color: var(--faint);
+}
+
+.figures dd {
+  margin: 0;
+  font-size: 1.4rem;
+  font-weight: 600;
+  font-variant-numeric: tabular-nums;
+}
+
+.figures .caution dd { color: var(--caution) }
+.figures .clash dd { color: var(--clash) }

@@ -4,6 +4,7 @@ import ./advice { Advice }
 import ./frames { next_step, prefers_stillness }
 import ./game
 import ./picture/falling { Falling }
+import ./plan_view { Figures, RugPlan }
 import ./stage { Stage }
 import ./tools { Tools }
 
@@ -37,6 +38,11 @@ view Lair() {
         <Tools/>
       </div>
       <Advice/>
+    </section>
+    <section class="rug" aria-labelledby="rug-title">
+      <h2 id="rug-title">"The rug, from above"</h2>
+      <RugPlan falling={@in_motion}/>
+      <Figures/>
     </section>
   </main>
 }

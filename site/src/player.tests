@@ -11,13 +11,16 @@ import ./picture/scene { subject_of }
 import ./rules/flat { Point2 }
 import ./rules/mesh { Point3 }
 
-// Some of Pip's corners that can be seen at the start. The last three are round the right eye.
+// Some of Pip's corners, on the right side of the head.
 pub const nose: Size = 0
 pub const lip: Size = 1
 pub const crown: Size = 4
 pub const bridge: Size = 3
+pub const skull: Size = 5
 pub const brow: Size = 6
+pub const nape: Size = 8
 pub const cheek: Size = 9
+pub const horn_tip: Size = 21
 
 pub fn open_game() -> BrowserTab {
   tab = open_tab("/")
@@ -80,3 +83,18 @@ pub fn saved_cuts(tab: BrowserTab) -> Cuts {
 }
 
 pub fn pip_cuts(path: [Size]) -> Cuts { cuts_along(Dragon.pip.body().mesh, path) }
+
+// Opens the game as it was left with these cuts in Pip's skin.
+pub fn open_with(made: Cuts) -> BrowserTab {
+  var saved = Saved {}
+  saved.keep(:pip, made)
+  tab = open_game()
+  tab.store(:local, save_key, json.encode(saved))
+  tab.reload()
+  wait(100ms)
+  tab
+}
+
+pub fn figures(tab: BrowserTab) -> List<Text> { tab.texts(css(".figures dd")) }
+
+pub fn is_red(color: TestColor) -> Bool { color.r > 170 and color.g < 90 and color.b < 120 }

@@ -7,7 +7,7 @@ import ../rules/mesh { Mesh, Point3 }
 import ./camera { Lens }
 import ./pen { Pen, add_polygon, fill_polygon }
 import ./scene { Scene }
-import ./skin { Brush, Look, paint_facet }
+import ./skin { Brush, Look, paint_collisions, paint_facet }
 
 const paving_rings = 7
 const paving_width = 3.4
@@ -26,6 +26,7 @@ pub fn paint_cave(pen: Pen, look: Look, scene: Scene, lens: Lens) {
     }
 
     paint_shadow(pen, look.dragon.body().mesh, lens, scene.floor)
+    paint_collisions(pen, look, scene.lying)
     pen.global_alpha = 1.0
   }
 

@@ -50,8 +50,10 @@ pub fn back_to_front(lens: Lens, facets: [Facet]) -> List<Facet> {
   order.map(index => facets[index])
 }
 
+pub fn shared_part(a: Facet, b: Facet) -> List<Point2> { common_part(a.outline(), b.outline()) }
+
 fn shared_pixel(a: Facet, b: Facet) -> Point2? {
-  shared = common_part(a.outline(), b.outline())
+  shared = shared_part(a, b)
   if area_of(shared) < 0.5 { return none }
   (shared[0] + shared[shared.size / 3] + shared[shared.size * 2 / 3]) / 3.0
 }

@@ -52,6 +52,12 @@ pub fn stroke_polygon(pen: Pen, points: [Point2], stroke: Stroke) {
   stroke_path(pen, stroke)
 }
 
+pub fn stroke_circle(pen: Pen, center: Point2, radius: F64, stroke: Stroke) {
+  pen.begin_path()
+  pen.arc(center.x, center.y, radius, 0, tau)
+  stroke_path(pen, stroke)
+}
+
 fn stroke_path(pen: Pen, stroke: Stroke) {
   pen.stroke_style = stroke.color
   pen.line_width = stroke.width

@@ -1,13 +1,13 @@
 // Paints facets of skin, with their seams and whatever is wrong with them.
 import browser
 import ../dragons/clutch { Dragon }
-import ../rules/flat { Point2 }
+import ../rules/flat { Point2, area_of, box_around }
 import ../rules/mesh { Point3, next, normal_of }
 import ../rules/shed { Shed }
 import ./colors { Color, color_of }
-import ./facets { Facet }
+import ./facets { Facet, shared_part }
 import ./marks { Mark, marks_of }
-import ./pen { Pen, Stroke, fill_dot, fill_polygon, stroke_line }
+import ./pen { Pen, Stroke, fill_dot, fill_polygon, stroke_circle, stroke_line }
 
 const all_marks: List<List<List<Mark>>> = Dragon.all.map(dragon => marks_of(dragon.body()))
 
@@ -16,6 +16,8 @@ const cut_color = "#ffffff"
 const pointed_color = "#ffe14d"
 const warning_color = "#ff9419"
 const loose_color = Color { hue: 28.0, saturation: 95.0, lightness: 56.0 }
+const colliding_color = Color { hue: 350.0, saturation: 72.0, lightness: 50.0 }
+const overlap_color = "rgb(255 228 235 / 0.6)"
 
 // All that decides how the skin looks, on either canvas.
 pub data Look {
@@ -52,6 +54,7 @@ fn paint_surface(pen: Pen, look: Look, brush: Brush, facet: Facet) {
 
 fn surface_color(look: Look, facet: Facet) -> Color {
   if look.at_risk.has(facet.face) or look.shed.is_loose[facet.face] { return loose_color }
+  if look.shed.is_colliding(facet.face) { return colliding_color }
   color_of(look.dragon, facet.layer, look.dragon.body().patches[facet.face])
 }
 
@@ -105,4 +108,22 @@ fn strokes_for(look: Look, seam: Size) -> List<Stroke> {
 fn paint_pin(pen: Pen, at: Point2, weight: F64) {
   fill_dot(pen, at, 4.6 * weight, seam_color)
   fill_dot(pen, at, 3.0 * weight, "#ffd98a")
+}
+
+// Fills in just where the faces on the floor overlap. A sliver could be missed, so it gets a ring.
+pub fn paint_collisions(pen: Pen, look: Look, lying: [Facet]) {
+  for pair in look.shed.collisions {
+    first = lying.first_where(facet => facet.face == pair.first) else continue
+    second = lying.first_where(facet => facet.face == pair.second) else continue
+    shared = shared_part(first, second)
+    if shared.is_empty() { continue }
+
+    fill_polygon(pen, shared, overlap_color)
+    if area_of(shared) < 40.0 {
+      stroke_circle(pen, box_around(shared).middle(), 9.0, Stroke {
+        color: overlap_color,
+        width: 2.0,
+      })
+    }
+  }
 }

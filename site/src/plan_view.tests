@@ -1,0 +1,77 @@
+import test_tabs { BrowserTab, TestColor, css, wait }
+import ./dragons/clutch { Dragon }
+import ./player {
+  bridge, brow, cheek, click_along, color_on, crown, figures, headline, horn_tip, is_red, nape,
+  open_game, open_with, pip_cuts, saved_cuts, skull,
+}
+import ./rules/flat { Point2, Triangle, incircle }
+import ./rules/shed { Shed }
+
+with test_tabs
+
+fn face_with(corners: [Size]) -> Size {
+  Dragon.pip.body().mesh.faces.find_where(face => corners.all(corner => face.corners.has(corner)))
+    else panic("Pip has that face")
+}
+
+// Where a face comes to rest on the small canvas.
+fn outline_of(tab: BrowserTab, corners: [Size]) -> Triangle {
+  mesh = Dragon.pip.body().mesh
+  shed = Shed(mesh, saved_cuts(tab))
+  box = tab.bounding_box(css("#rug"))
+  Plan(mesh, shed, Falling(shed), vec2(box.width, box.height), Placement {}).outlines[face_with(
+    corners
+  )]
+}
+
+fn color_in(tab: BrowserTab, corners: [Size]) -> TestColor {
+  (center, _) = incircle(outline_of(tab, corners))
+  tab.color_at(css("#rug"), center.x, center.y)
+}
+
+test "a freed face is counted, and lands on the rug" {
+  tab = open_game()
+  expect figures(tab) == ["0 of 54", "28", "1", "0"]
+  expect tab.is_visible("Freed faces land here, each at its true shape.")
+  click_along(tab, [bridge, crown, brow])
+  expect figures(tab) == ["1 of 54", "26", "1", "0"]
+  expect color_in(tab, [bridge, crown, brow]).a < 50
+  wait(2s)
+  expect color_in(tab, [bridge, crown, brow]).a == 255
+  expect color_in(tab, [bridge, brow, cheek]).a < 50
+}
+
+test "a cut can be mended by clicking its edge on the rug" {
+  tab = open_with(pip_cuts([bridge, crown, brow]))
+  outline = outline_of(tab, [bridge, crown, brow])
+
+  // This face's corners are brow, bridge and crown, in that order.
+  edge = outline[1].mix(outline[2], 0.5)
+  tab.point_at(css("#rug"), edge.x, edge.y)
+  tab.pointer_down()
+  tab.pointer_up()
+  expect saved_cuts(tab) == pip_cuts([crown, brow])
+}
+
+test "with one cut into the brow, the faces beside that cut collide and turn red" {
+  tab = open_with(pip_cuts([bridge, crown, horn_tip, skull, nape, cheek, brow]))
+  expect figures(tab) == ["7 of 54", "22", "1", "1"]
+  expect is_red(color_on(tab, [brow, brow, brow, nape, nape, cheek]))
+  expect not is_red(color_on(tab, [bridge, crown, brow]))
+
+  // Without that cut, the six faces round the brow go back on.
+  click_along(tab, [cheek, brow])
+  expect figures(tab) == ["1 of 54", "23", "1", "0"]
+}
+
+test "the rug can be zoomed in on, and shown whole again" {
+  tab = open_with(pip_cuts([bridge, crown, brow]))
+  expect tab.is_disabled("Zoom out")
+  tab.click("Zoom in")
+  tab.click("Zoom in")
+  wait(50ms)
+  expect color_in(tab, [bridge, crown, brow]).a < 255
+  tab.click("Show all")
+  wait(50ms)
+  expect color_in(tab, [bridge, crown, brow]).a == 255
+}
