@@ -26,7 +26,7 @@ var just_pressed: Size? = none
 pub var flagged: Size? = none
 
 pub live mesh = @dragon.body().mesh
-pub live progress = Shed(@mesh, @made_cuts)
+pub live progress = Shed(@mesh, @made_cuts, guide: @dragon.guide())
 pub live cut_count = @made_cuts.size
 pub live can_undo = @history.can_undo()
 pub live can_redo = @history.can_redo()

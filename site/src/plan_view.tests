@@ -17,7 +17,7 @@ fn face_with(corners: [Size]) -> Size {
 // Where a face comes to rest on the small canvas.
 fn outline_of(tab: BrowserTab, corners: [Size]) -> Triangle {
   mesh = Dragon.pip.body().mesh
-  shed = Shed(mesh, saved_cuts(tab))
+  shed = Shed(mesh, saved_cuts(tab), guide: Dragon.pip.guide())
   box = tab.bounding_box(css("#rug"))
   Plan(mesh, shed, Falling(shed), vec2(box.width, box.height), Placement {}).outlines[face_with(
     corners

@@ -1,5 +1,7 @@
 import math { tau }
 import extra/space/shapes { Ray }
+import ../rules/cuts { Cuts }
+import ../rules/shed { Shed }
 import ../rules/mesh { Mesh, next }
 
 test "each dragon is a ball, with no handles, and its faces look outward" {
@@ -47,4 +49,16 @@ test "no corner is flat already, so each one really needs a cut" {
   for corner in 0..mesh.corners.size {
     expect (turn_round(mesh, corner) - tau).abs().to_degrees() > 3.0
   }
+}
+
+test "each dragon can be shed cleanly, with no collision on the way" {
+  dragon = each(Dragon.all)
+  var made = Cuts()
+  for number in dragon.guide() {
+    expect Shed(dragon.body().mesh, made, guide: dragon.guide()).stage() == :curved
+    made.add(number)
+    expect Shed(dragon.body().mesh, made, guide: dragon.guide()).collisions.is_empty()
+  }
+
+  expect Shed(dragon.body().mesh, made).stage() == :clean
 }

@@ -50,6 +50,12 @@ pub fn with_cut(take cuts: Cuts, number: Size) -> Cuts {
   cuts
 }
 
+pub fn numbers_in(cuts: Cuts) -> List<Size> {
+  var numbers = List<Size>()
+  for number in cuts { numbers.push(number) }
+  numbers.sorted()
+}
+
 // For each face, whether it has come away from the largest piece.
 pub fn loose_faces(mesh: Mesh, cuts: Cuts) -> List<Bool> {
   leaders = pieces(mesh, cuts)

@@ -114,3 +114,7 @@ fn walk(mesh: Mesh, cuts: Cuts, first: Size, edit is_reached: List<Bool>) -> Lis
 pub fn Step.holder(self, mesh: Mesh) -> Size? {
   mesh.across(Edge { face: @face, side: try @hinge }).face
 }
+
+pub fn Step.hinge_seam(self, mesh: Mesh) -> Size? {
+  mesh.seam_at(Edge { face: @face, side: try @hinge })
+}

@@ -1,8 +1,10 @@
 // How far a shed has got: everything that follows from one set of cuts.
+import random
 import ./cuts { Cuts, SeamState, freed_faces, loose_faces, seam_states, slits }
 import ./mesh { Mesh }
-import ./overlap { Collision, collisions }
-import ./rug { Rug, unroll }
+import ./overlap { Collision }
+import ./rug { Rug }
+import ./search { Attempt, Goal, completed, untangle }
 
 // What stands between the skin and a clean rug, with the worst trouble first.
 pub type Stage = torn | curved | tangled | clean
@@ -20,10 +22,11 @@ pub data Shed {
   collisions: List<Collision>,
 }
 
-pub fn Shed.new(mesh: Mesh, cuts: Cuts) -> Shed {
+// The guide is some clean way to cut this skin, if one is known.
+pub fn Shed.new(mesh: Mesh, cuts: Cuts, guide: [Size] = []) -> Shed {
   seams = seam_states(mesh, cuts)
   is_freed = freed_faces(mesh, seams)
-  rug = unroll(mesh, cuts)
+  arranged = arrange(mesh, cuts, is_freed, guide)
   leaders = slits(mesh, cuts)
   Shed {
     seams,
@@ -31,10 +34,26 @@ pub fn Shed.new(mesh: Mesh, cuts: Cuts) -> Shed {
     is_loose: loose_faces(mesh, cuts),
     is_pinched: leaders.map(leader => leaders.count(other => other == leader) == 1),
     slit_count: Set.of(leaders).size,
-    rug,
-    collisions: collisions(rug.triangles)
-      .filter(pair => is_freed[pair.first] and is_freed[pair.second]),
+    rug: arranged.rug,
+    collisions: arranged.collisions,
   }
+}
+
+// Where a freed face ends up can depend on cuts that haven't been made yet. This guesses at those
+// in a way that keeps the freed faces apart, so that the player is seldom blamed for the guess.
+fn arrange(mesh: Mesh, cuts: Cuts, is_freed: [Bool], guide: [Size]) -> Attempt {
+  var held = Set<Size>()
+  for face, is_down in is_freed {
+    if not is_down { held.add(face) }
+  }
+
+  var rng = random.new(1)
+  untangle(
+    mesh,
+    completed(mesh, cuts, guide),
+    Goal { fixed: cuts, ignored: held, tries: 60 },
+    edit rng,
+  )
 }
 
 pub fn Shed.stage(self) -> Stage {

@@ -1,0 +1,117 @@
+// Finishes the player's cuts in ways that avoid collisions. Nothing here is trusted: what it finds
+// is only a suggestion, and is judged like any other cuts.
+import random { Rng }
+import ./cuts { Cuts, SeamState, numbers_in, pieces, seam_states, slits, with_cut }
+import ./groups
+import ./mesh { Mesh }
+import ./overlap { Collision, collisions }
+import ./rug { Rug, unroll }
+
+// How readily a change for the worse is kept, which is what gets a search out of a dead end.
+const temperature = 0.4
+
+// Adds cuts until the skin lies flat, without dropping anything. It uses the favorites if it can.
+pub fn completed(mesh: Mesh, take cuts: Cuts, favorites: [Size]) -> Cuts {
+  var leaders = slits(mesh, cuts)
+  for number in favorites + List.filled_by(mesh.seams.size, number => Size(number)) {
+    seam = mesh.seams[number]
+    if leaders[seam.from] == leaders[seam.to] { continue }
+    groups.join(edit leaders, seam.from, seam.to)
+    cuts.add(number)
+  }
+
+  cuts
+}
+
+pub data Goal {
+  // Cuts that have to stay, and cuts that should stay if they can.
+  fixed: Cuts = Cuts(),
+  wanted: Cuts = Cuts(),
+  // Faces whose collisions don't matter.
+  ignored: Set<Size> = Set(),
+  // The search ends once there are this few collisions.
+  tolerated: Size = 0,
+  tries: Size,
+}
+
+// Cuts that leave the skin flat, with the rug and the collisions that they give.
+pub data Attempt { cuts: Cuts, rug: Rug, collisions: List<Collision> }
+
+fn attempt(mesh: Mesh, goal: Goal, take cuts: Cuts) -> Attempt {
+  rug = unroll(mesh, cuts)
+  found = collisions(rug.triangles)
+    .filter(pair => not goal.ignored.has(pair.first) and not goal.ignored.has(pair.second))
+  Attempt { cuts, rug, collisions: found }
+}
+
+// The last collision is worth moving several cuts to be rid of, and one among many is worth less.
+fn Attempt.cost(self, goal: Goal) -> F64 {
+  var moved = 0
+  for number in goal.wanted {
+    if not @cuts.has(number) { moved += 1 }
+  }
+
+  3.0 * F64(@collisions.size).sqrt() + 0.6 * F64(moved)
+}
+
+// Starts from cuts that leave the skin flat, and moves one hinge at a time. Returns the attempt
+// with the fewest collisions.
+pub fn untangle(mesh: Mesh, start: Cuts, goal: Goal, edit rng: Rng) -> Attempt {
+  states = seam_states(mesh, goal.fixed)
+  var current = attempt(mesh, goal, start)
+  var best = current
+  for _ in 0..goal.tries {
+    if best.collisions.size <= goal.tolerated { break }
+    trial = attempt(mesh, goal, with_hinge_moved(mesh, current, states, edit rng) else continue)
+    if trial.collisions.size < best.collisions.size { best = trial }
+    if rng.float() < ((current.cost(goal) - trial.cost(goal)) / temperature).exp() {
+      current = trial
+    }
+  }
+
+  best
+}
+
+// Cuts one of the hinges between two faces that collide, and mends what falls off on elsewhere. It
+// only touches the seams that are whole in `states`.
+fn with_hinge_moved(mesh: Mesh, current: Attempt, states: [SeamState], edit rng: Rng) -> Cuts? {
+  collision = try rng.choice(current.collisions)
+  hinge = try rng.choice(
+    hinges_between(mesh, current.rug, collision).filter(number => states[number] == :whole)
+  )
+
+  var cuts = with_cut(current.cuts, hinge)
+  leaders = pieces(mesh, cuts)
+  var border = List<Size>()
+  for number, seam in mesh.seams {
+    is_between = leaders[seam.left.face] != leaders[seam.right.face]
+    if is_between and number != hinge and states[number] == :whole { border.push(number) }
+  }
+
+  _ = cuts.swap_remove(try rng.choice(border))
+  cuts
+}
+
+fn hinges_between(mesh: Mesh, rug: Rug, pair: Collision) -> List<Size> {
+  (one, other) = (hinges_above(mesh, rug, pair.first), hinges_above(mesh, rug, pair.second))
+  one.filter(hinge => not other.has(hinge)) + other.filter(hinge => not one.has(hinge))
+}
+
+// The hinges on the way from a face to the first one of its piece.
+fn hinges_above(mesh: Mesh, rug: Rug, start: Size) -> List<Size> {
+  var hinges = List<Size>(), face = start
+  for step in reverse rug.steps {
+    if step.face != face { continue }
+    hinges.push(step.hinge_seam(mesh) else break)
+    face = step.holder(mesh) else break
+  }
+
+  hinges
+}
+
+// Some way to shed this skin cleanly, if a long search finds one.
+pub fn solve(mesh: Mesh) -> List<Size>? {
+  var rng = random.new(1)
+  found = untangle(mesh, completed(mesh, Cuts(), []), Goal { tries: 5000 }, edit rng)
+  if found.collisions.is_empty() { numbers_in(found.cuts) } else { none }
+}
