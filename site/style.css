@@ -34,6 +34,24 @@ h1 {
   color: #ffe9bd;
 }
 
+.game [role="tablist"] {
+  margin-inline: auto 0;
+  border: 0;
+  box-shadow: none;
+}
+
+.game [role="tab"] small {
+  color: var(--faint);
+  font-weight: 400;
+}
+
+.game [role="tabpanel"] {
+  display: grid;
+  grid-template: minmax(0, 1fr) / minmax(0, 1fr);
+  margin: 0;
+  padding: 0;
+}
+
 main {
   display: grid;
   grid-template: minmax(0, 1fr) / minmax(0, 1fr) minmax(20rem, 37%);

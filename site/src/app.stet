@@ -1,6 +1,8 @@
 // Shed in One Piece: split a dragon's seams so that its skin unrolls flat.
+import widgets/tabs
 import widgets/tooltips { Tooltips }
 import ./advice { Advice }
+import ./dragons/clutch { Dragon }
 import ./frames { next_step, prefers_stillness }
 import ./game
 import ./picture/falling { Falling }
@@ -10,8 +12,22 @@ import ./tools { Tools }
 
 view Page() {
   <div class="game dark">
-    <header><h1>"Shed in One Piece"</h1></header>
-    <Lair/>
+    <header>
+      <h1>"Shed in One Piece"</h1>
+      <tabs.Tabs
+        id="dragons"
+        aria-label="Dragons"
+        items={Dragon.all}
+        selected={game.dragon}
+        on.select={game.choose(value)}
+      >
+        view label(dragon) {
+          <span>{dragon.title}</span>
+          <small>"{dragon.body().mesh.faces.size} faces"</small>
+        }
+      </tabs.Tabs>
+    </header>
+    <tabs.Panel id="dragons"><Lair key={game.dragon}/></tabs.Panel>
     <Tooltips/>
   </div>
 }

@@ -8,10 +8,12 @@ import ./rules/scissors { faces_at_risk, snip }
 import ./rules/shed { Shed }
 import ./saving { Saved }
 
-pub var dragon = Dragon.pip
 var history = History<Cuts>.new()
 
 live saved = storage.slot("shed-in-one-piece", Saved {}, on.outside_change: forget_moves())
+
+// Each tab has its own dragon, which starts as the one that was last chosen in any.
+pub var dragon = Dragon.from_name(@saved.value.chosen) else Dragon.pip
 live made_cuts = @saved.value.cuts_of(@dragon)
 
 // The seam that the pointer is on.
@@ -45,6 +47,15 @@ pub live look = Look {
   pointed: @pointed,
   warned: if @at_risk.is_empty() { none } else { @suspect },
   at_risk: @at_risk,
+}
+
+pub fn choose(chosen: Dragon) {
+  if chosen == @dragon { return }
+  @dragon = chosen
+  @pointed = none
+  @just_pressed = none
+  forget_moves()
+  @saved.change(it => it.chosen = chosen.name)
 }
 
 pub fn point_at(seam: Size?) {

@@ -1,6 +1,7 @@
 import test_tabs
 import ./player {
-  bridge, brow, cheek, click_along, crown, headline, open_game, pip_cuts, save_key, saved_cuts,
+  bridge, brow, cheek, choose_dragon, click_along, figures, crown, headline, open_game, pip_cuts,
+  save_key, saved_cuts,
 }
 
 with test_tabs
@@ -53,4 +54,16 @@ test "the game goes on when nothing can be saved" {
   tab.set_storage_full(true)
   click_along(tab, [bridge, crown, brow])
   expect headline(tab) == "The skin is still curved"
+}
+
+test "each dragon keeps its own cuts, and a flag or an undo never crosses to another" {
+  tab = open_game()
+  click_along(tab, [bridge, crown, brow, bridge])
+  choose_dragon(tab, :thistle)
+  expect headline(tab) == "Thistle wants to keep this skin as a rug" and tab.is_disabled("Undo")
+  expect figures(tab) == ["0 of 104", "53", "1", "0"]
+  tab.reload()
+  expect figures(tab)[0] == "0 of 104"
+  choose_dragon(tab, :pip)
+  expect figures(tab) == ["1 of 46", "22", "1", "0"]
 }

@@ -31,10 +31,10 @@ fn color_in(tab: BrowserTab, corners: [Size]) -> TestColor {
 
 test "a freed face is counted, and lands on the rug" {
   tab = open_game()
-  expect figures(tab) == ["0 of 54", "28", "1", "0"]
+  expect figures(tab) == ["0 of 46", "24", "1", "0"]
   expect tab.is_visible("Freed faces land here, each at its true shape.")
   click_along(tab, [bridge, crown, brow])
-  expect figures(tab) == ["1 of 54", "26", "1", "0"]
+  expect figures(tab) == ["1 of 46", "22", "1", "0"]
   expect color_in(tab, [bridge, crown, brow]).a < 50
   wait(2s)
   expect color_in(tab, [bridge, crown, brow]).a == 255
@@ -55,13 +55,13 @@ test "a cut can be mended by clicking its edge on the rug" {
 
 test "with one cut into the brow, the faces beside that cut collide and turn red" {
   tab = open_with(pip_cuts([bridge, crown, horn_tip, skull, nape, cheek, brow]))
-  expect figures(tab) == ["7 of 54", "22", "1", "1"]
+  expect figures(tab) == ["7 of 46", "18", "1", "1"]
   expect is_red(color_on(tab, [brow, brow, brow, nape, nape, cheek]))
   expect not is_red(color_on(tab, [bridge, crown, brow]))
 
   // Without that cut, the six faces round the brow go back on.
   click_along(tab, [cheek, brow])
-  expect figures(tab) == ["1 of 54", "23", "1", "0"]
+  expect figures(tab) == ["1 of 46", "19", "1", "0"]
 }
 
 test "the rug can be zoomed in on, and shown whole again" {

@@ -98,3 +98,8 @@ pub fn open_with(made: Cuts) -> BrowserTab {
 pub fn figures(tab: BrowserTab) -> List<Text> { tab.texts(css(".figures dd")) }
 
 pub fn is_red(color: TestColor) -> Bool { color.r > 170 and color.g < 90 and color.b < 120 }
+
+pub fn choose_dragon(tab: BrowserTab, dragon: Dragon) {
+  tab.click(css("[role=tab] span", text: dragon.title))
+  wait(100ms)
+}

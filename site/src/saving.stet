@@ -3,8 +3,8 @@ import json { Json }
 import ./dragons/clutch { Dragon }
 import ./rules/cuts { Cuts }
 
-// The cut seams of each dragon, by its name.
-pub data Saved { cuts: Map<Text, List<Int>> = Map() }
+// Dragons are saved by their names: the one that was last chosen, and the cut seams of each.
+pub data Saved { chosen: Text = "", cuts: Map<Text, List<Int>> = Map() }
 pub Saved is Json
 
 // Any set of seams is a state that can be played on from, so only unknown numbers are left out.

@@ -65,3 +65,8 @@ pub fn add_wing(edit clay: Clay, base: [Size; 3], outline: [[F64; 3]]) {
 pub fn add_spike(edit clay: Clay, patch: Patch, base: [Size; 3], tip: [F64; 3]) {
   clay.spike(patch, base, clay.corner(tip[0], tip[1], z: tip[2]))
 }
+
+// Raises a point on the back, between the first two corners of the base.
+pub fn add_crest(edit clay: Clay, base: [Size; 3], x: F64, y: F64) {
+  clay.crest(:wing, base, clay.corner(x, y))
+}

@@ -1,20 +1,21 @@
 // The dragons that there are to choose from.
-import ../rules/search { solve }
 import ./clay { Body }
+import ./juniper
 import ./pip
+import ./thistle
 
 // The hues, in degrees, are those of the old skin and of the new one under it.
 pub table Dragon | title: Str | kind: Str   | old_hue: F64 | new_hue: F64 {
   pip            | "Pip"      | "hatchling" | 88.0         | 165.0
+  juniper        | "Juniper"  | "fledgling" | 222.0        | 192.0
+  thistle        | "Thistle"  | "yearling"  | 290.0        | 255.0
 }
 
-const bodies: List<Body> = [pip.sculpt()]
+const bodies: List<Body> = [pip.sculpt(), juniper.sculpt(), thistle.sculpt()]
+const guides: List<List<Size>> = [pip.guide, juniper.guide, thistle.guide]
 
 pub fn Dragon.body(self) -> read Body { bodies[Int(self)] }
 
-// These are found while the page is built, so a dragon that can't be shed can't be released.
-const guides: List<List<Size>> =
-  bodies.map(body => solve(body.mesh) else panic("no clean shed was found"))
-
-// One set of cuts that gives a clean rug.
+// One set of cuts that gives a clean rug. If a dragon's shape is changed, `find_guide` in
+// clutch.tests finds it a new one.
 pub fn Dragon.guide(self) -> [Size] { guides[Int(self)] }

@@ -1,6 +1,10 @@
 import math { tau }
+import random
+import vectors { vec2 }
 import extra/space/shapes { Ray }
-import ../rules/cuts { Cuts }
+import ../rules/cuts { Cuts, numbers_in }
+import ../rules/flat { Heading, incircle, lay }
+import ../rules/search { Goal, completed, untangle }
 import ../rules/shed { Shed }
 import ../rules/mesh { Mesh, next }
 
@@ -61,4 +65,22 @@ test "each dragon can be shed cleanly, with no collision on the way" {
   }
 
   expect Shed(dragon.body().mesh, made).stage() == :clean
+}
+
+// Run this with `stet eval`, and try other seeds if it gives none.
+fn find_guide(dragon: Dragon, seed: Int) -> List<Size>? {
+  mesh = dragon.body().mesh
+  var rng = random.new(seed)
+  found = untangle(mesh, completed(mesh, Cuts(), []), Goal { tries: 5000 }, edit rng)
+  if found.collisions.is_empty() { numbers_in(found.cuts) } else { none }
+}
+
+expect find_guide(:pip, 1) is not none
+
+test "no face is too thin to click or to number" {
+  mesh = each(Dragon.all).body().mesh
+  for face in 0..mesh.faces.size {
+    (_, radius) = incircle(lay(mesh.points_of(face), 0, Heading(vec2(0.0, 0.0), vec2(1.0, 0.0))))
+    expect radius > 0.3
+  }
 }

@@ -9,7 +9,7 @@ const steepest_pitch = 1.45
 const radians_per_pixel = 0.009
 
 // Yaw is the angle round from the dragon's right toward its nose, and pitch is the angle above it.
-pub data Camera { yaw: F64 = 0.62, pitch: F64 = 0.38, zoom: F64 = 1.0 }
+pub data Camera { yaw: F64 = 0.4, pitch: F64 = 0.36, zoom: F64 = 1.0 }
 
 // The camera after the dragon has been dragged by so many pixels.
 pub fn Camera.dragged(self, dx: F64, dy: F64) -> Camera {

@@ -20,7 +20,7 @@ pub fn floor_height(mesh: Mesh, landing: F64) -> F64 {
 pub fn subject_of(mesh: Mesh) -> Subject {
   center = Bounds.from_points(mesh.corners).center()
   radius = mesh.corners.map(corner => (corner - center).length()).max() else 1.0
-  Subject { center: center - vec3(0.0, 1.7, 0.0), radius: radius * 1.25 }
+  Subject { center: center - vec3(0.0, 1.7, 0.0), radius: radius + 1.6 }
 }
 
 // As the dragon lands, the camera draws back to take in the rug.

@@ -1,7 +1,7 @@
 // Finishes the player's cuts in ways that avoid collisions. Nothing here is trusted: what it finds
 // is only a suggestion, and is judged like any other cuts.
 import random { Rng }
-import ./cuts { Cuts, SeamState, numbers_in, pieces, seam_states, slits, with_cut }
+import ./cuts { Cuts, SeamState, pieces, seam_states, slits, with_cut }
 import ./groups
 import ./mesh { Mesh }
 import ./overlap { Collision, collisions }
@@ -107,11 +107,4 @@ fn hinges_above(mesh: Mesh, rug: Rug, start: Size) -> List<Size> {
   }
 
   hinges
-}
-
-// Some way to shed this skin cleanly, if a long search finds one.
-pub fn solve(mesh: Mesh) -> List<Size>? {
-  var rng = random.new(1)
-  found = untangle(mesh, completed(mesh, Cuts(), []), Goal { tries: 5000 }, edit rng)
-  if found.collisions.is_empty() { numbers_in(found.cuts) } else { none }
 }

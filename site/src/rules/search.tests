@@ -1,3 +1,4 @@
+import ./cuts { numbers_in }
 import ./shed { Shed }
 import ./solids { cuts_from, horned, tangled_cuts }
 
