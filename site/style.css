@@ -31,6 +31,7 @@
 
 h1 {
   font-size: 1.5rem;
+  margin: 0;
   color: #ffe9bd;
 }
 
@@ -165,3 +166,77 @@ main {
 
 .figures .caution dd { color: var(--caution) }
 .figures .clash dd { color: var(--clash) }
+
+dialog.printout {
+  display: grid;
+  grid-template-columns: minmax(0, 1fr) 21rem;
+  align-items: center;
+  gap: 1.75rem;
+  width: min(60rem, 96vw);
+  max-width: none;
+  background: var(--panel);
+}
+
+.sheets {
+  display: grid;
+  gap: 4px;
+  justify-self: center;
+  width: min(100%, 78dvh * 190 / 255);
+}
+
+.sheets.four {
+  grid-template-columns: 1fr 1fr;
+}
+
+.sheets svg {
+  display: block;
+  width: 100%;
+  background: white;
+}
+
+.choices {
+  display: grid;
+  gap: 1.1rem;
+}
+
+.choices ol {
+  display: grid;
+  gap: 0.5rem;
+  margin: 0;
+  padding-inline-start: 1.25rem;
+  color: var(--faint);
+}
+
+@page {
+  margin: 10mm;
+}
+
+/* Letter paper has only 4 mm to spare, so nothing may add to a sheet's height. */
+@media print {
+  dialog.printout,
+  .sheets,
+  .sheets.four {
+    display: block;
+    width: auto;
+    margin: 0;
+    padding: 0;
+    border: 0;
+    background: none;
+  }
+
+  .choices,
+  .game:has(.printout) > header {
+    display: none;
+  }
+
+  .sheets svg {
+    width: 190mm;
+    height: 255mm;
+    break-inside: avoid;
+  }
+
+  .sheets.four svg {
+    outline: 0.2mm solid #999;
+    outline-offset: -0.2mm;
+  }
+}

@@ -1,5 +1,8 @@
 // The card that says how the shed is going, and what to do next.
+import icons { Icon }
 import ./game
+import ./printout { Printout }
+import ./rules/pattern { Pattern }
 import ./rules/shed { Shed }
 
 type Tone = plain | warning | danger | success
@@ -66,6 +69,23 @@ pub view Advice() {
         <button on.click={game.cut_anyway()}>"Cut anyway"</button>
         <button class="primary" on.click={game.leave_flagged()}>"Leave it"</button>
       </div>
+    } else if game.printable is some(pattern) {
+      <PrintButton pattern={pattern}/>
     }
   </div>
+}
+
+// This goes when the pattern does, as it can by a move in another tab, and takes its dialog with
+// it.
+view PrintButton(pattern: Pattern) {
+  var is_open = false
+
+  <div class="row">
+    <button class="primary" on.click={@is_open = true}>
+      <Icon name={icons.printer}/>"Print the model"
+    </button>
+  </div>
+  if @is_open {
+    <Printout dragon={game.dragon} pattern={pattern} on.close={@is_open = false}/>
+  }
 }

@@ -4,6 +4,7 @@ import extra/undo { History }
 import ./dragons/clutch { Dragon }
 import ./picture/skin { Look }
 import ./rules/cuts { Cuts, with_cut }
+import ./rules/pattern { pattern_for }
 import ./rules/scissors { faces_at_risk, snip }
 import ./rules/shed { Shed }
 import ./saving { Saved }
@@ -29,6 +30,7 @@ pub var flagged: Size? = none
 
 pub live mesh = @dragon.body().mesh
 pub live progress = Shed(@mesh, @made_cuts, guide: @dragon.guide())
+pub live printable = pattern_for(@mesh, @made_cuts)
 pub live cut_count = @made_cuts.size
 pub live can_undo = @history.can_undo()
 pub live can_redo = @history.can_redo()

@@ -84,10 +84,10 @@ pub fn saved_cuts(tab: BrowserTab) -> Cuts {
 
 pub fn pip_cuts(path: [Size]) -> Cuts { cuts_along(Dragon.pip.body().mesh, path) }
 
-// Opens the game as it was left with these cuts in Pip's skin.
-pub fn open_with(made: Cuts) -> BrowserTab {
-  var saved = Saved {}
-  saved.keep(:pip, made)
+// Opens the game as it was left with these cuts in a dragon's skin.
+pub fn open_with(made: Cuts, dragon: Dragon = :pip) -> BrowserTab {
+  var saved = Saved { chosen: dragon.name }
+  saved.keep(dragon, made)
   tab = open_game()
   tab.store(:local, save_key, json.encode(saved))
   tab.reload()
@@ -102,4 +102,8 @@ pub fn is_red(color: TestColor) -> Bool { color.r > 170 and color.g < 90 and col
 pub fn choose_dragon(tab: BrowserTab, dragon: Dragon) {
   tab.click(css("[role=tab] span", text: dragon.title))
   wait(100ms)
+}
+
+pub fn open_finished(dragon: Dragon) -> BrowserTab {
+  open_with(Set.of(dragon.guide()), dragon: dragon)
 }

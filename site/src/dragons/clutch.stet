@@ -4,11 +4,12 @@ import ./juniper
 import ./pip
 import ./thistle
 
-// The hues, in degrees, are those of the old skin and of the new one under it.
-pub table Dragon | title: Str | kind: Str   | old_hue: F64 | new_hue: F64 {
-  pip            | "Pip"      | "hatchling" | 88.0         | 165.0
-  juniper        | "Juniper"  | "fledgling" | 222.0        | 192.0
-  thistle        | "Thistle"  | "yearling"  | 290.0        | 255.0
+// The hues, in degrees, are those of the old skin and of the new one under it. Some hues need to be
+// lighter than others to look as bright.
+pub table Dragon | title: Str | old_hue: F64 | new_hue: F64 | new_lightness: F64 {
+  pip            | "Pip"      | 88.0         | 165.0        | 45.0
+  juniper        | "Juniper"  | 222.0        | 188.0        | 52.0
+  thistle        | "Thistle"  | 272.0        | 284.0        | 67.0
 }
 
 const bodies: List<Body> = [pip.sculpt(), juniper.sculpt(), thistle.sculpt()]

@@ -22,10 +22,10 @@ pub fn color_of(dragon: Dragon, layer: Layer, patch: Patch) -> Color {
     (:outside, :belly) => (52.0, 28.0, 56.0)
     (:outside, :wing) => (dull - 22.0, 27.0, 47.0)
     (:outside, _) => (dull, 27.0, 43.0)
-    (:fresh, :horn) => (bright, 60.0, 74.0)
-    (:fresh, :belly) => (bright - 12.0, 62.0, 64.0)
-    (:fresh, :wing) => (bright + 22.0, 72.0, 52.0)
-    (:fresh, _) => (bright, 68.0, 45.0)
+    (:fresh, :horn) => (bright, 60.0, 78.0)
+    (:fresh, :belly) => (bright - 12.0, 66.0, dragon.new_lightness + 14.0)
+    (:fresh, :wing) => (bright + 22.0, 76.0, dragon.new_lightness + 5.0)
+    (:fresh, _) => (bright, 72.0, dragon.new_lightness)
   }
 
   Color { hue, saturation, lightness }

@@ -1,0 +1,74 @@
+// A pattern as SVG. It's styled only by attributes, so that it looks the same in a file of its own.
+import ./dragons/clutch { Dragon }
+import ./picture/colors { color_of }
+import ./picture/marks { marks_of }
+import ./picture/sheet { LineKind, Sheet, paper }
+import ./rules/flat { Point2 }
+
+// The lines are thinner when the drawing is spread over more sheets, so that they print the same.
+pub view Drawing(dragon: Dragon, sheet: Sheet, is_colored: Bool, spread: Int) {
+  <g class="drawing" font-family="Arial, sans-serif" stroke-width={0.25 / F64(spread)}>
+    for i, tab in sheet.tabs key i {
+      <polygon class="tab" points={points_text(tab)} fill="#d9d9d9"/>
+    }
+    <Faces dragon={dragon} sheet={sheet} is_colored={is_colored}/>
+    for i, line in sheet.lines key i {
+      <polyline
+        class={line.kind.name}
+        points={points_text([line.from, line.to])}
+        stroke="black"
+        stroke-dasharray={line.kind.dashes}
+      />
+    }
+    for i, numeral in sheet.numerals key i {
+      <text
+        class="seam-number"
+        transform="translate({points_text([numeral.at])}) rotate({numeral.degrees.to_fixed(1)})"
+        y={numeral.height * 0.35}
+        font-size={numeral.height}
+        text-anchor="middle"
+        fill="black"
+        stroke="white"
+        stroke-width={numeral.height * 0.2}
+        stroke-linejoin="round"
+        paint-order="stroke"
+        text-decoration={if numeral.number is 6 | 9 { "underline" } else { "none" }}
+      >
+        "{numeral.number}"
+      </text>
+    }
+    <Caption name={dragon.title}/>
+  </g>
+}
+
+view Faces(dragon: Dragon, sheet: Sheet, is_colored: Bool) {
+  all_marks = marks_of(dragon.body())
+
+  for face, triangle in sheet.faces key face {
+    color = color_of(dragon, :outside, dragon.body().patches[face])
+    lightness = if is_colored { color.lightness + 20.0 } else { 100.0 }
+    <polygon class="face" points={points_text(triangle)} fill="hsl({color.hue} 48% {lightness}%)"/>
+    for i, mark in all_marks[face] key i {
+      if mark.ink == :shade { continue }
+      <polygon
+        points={points_text(mark.on(triangle))}
+        fill={if is_colored or mark.ink == :dark { mark.ink.color } else { "white" }}
+      />
+    }
+  }
+}
+
+view Caption(name: Str) {
+  <g transform="translate(4 {paper.y - 5.0})" font-size="3" fill="black">
+    <text font-size="4.5" font-family="Georgia, serif">"{name}, shed in one piece"</text>
+    for i, kind in LineKind.all key i {
+      x = 84.0 + 33.0 * F64(i)
+      <polyline points="{x},-1 {x + 9.0},-1" stroke="black" stroke-dasharray={kind.dashes}/>
+      <text x={x + 10.5}>{kind.meaning}</text>
+    }
+  </g>
+}
+
+fn points_text(points: [Point2]) -> Text {
+  points.map(point => "{point.x.to_fixed(3)},{point.y.to_fixed(3)}").join(" ")
+}

@@ -1,0 +1,90 @@
+// The dialog in which a pattern is printed or downloaded.
+import browser
+import icons { Icon }
+import widgets/dialog { Dialog }
+import ./dragons/clutch { Dragon }
+import ./drawing { Drawing }
+import ./picture/sheet { Sheet, paper }
+import ./rules/pattern { Pattern }
+
+// Below this length, in millimeters, a face is too small to fold, so four sheets are suggested.
+const least_length_per_face = 1.6
+
+pub view Printout(dragon: Dragon, pattern: Pattern, on.close) {
+  live layout = Sheet(dragon.body().mesh, pattern)
+
+  // The pattern is spread over this many sheets across, and as many down.
+  var spread = if @layout.model_length < least_length_per_face * F64(@layout.faces.size) {
+    2
+  } else {
+    1
+  }
+
+  var is_colored = true
+
+  live part = paper / F64(@spread)
+
+  <Dialog class="printout" aria-labelledby="printout-title" on.close={on.close()}>
+    <div class="sheets" class.four={@spread == 2}>
+      for number in 0..@spread * @spread {
+        (x, y) = (@part.x * F64(number % @spread), @part.y * F64(number / @spread))
+        <svg
+          viewBox="{x} {y} {@part.x} {@part.y}"
+          role="img"
+          aria-label="Sheet {number + 1} of the pattern"
+        >
+          <Drawing dragon={dragon} sheet={@layout} is_colored={@is_colored} spread={@spread}/>
+        </svg>
+      }
+    </div>
+    <div class="choices">
+      <h2 id="printout-title">"A paper {dragon.title}"</h2>
+      <Instructions seam_count={pattern.labels.size / 2} tabless_count={pattern.tabless_count()}/>
+      <label>
+        "Size"
+        <select value={edit @spread}>
+          <option value="1">"One sheet, {centimeters(@layout.model_length)} long"</option>
+          <option value="2">"Four sheets, {centimeters(2.0 * @layout.model_length)} long"</option>
+        </select>
+        if @spread == 2 {
+          <small>"Trim the sheets to their frames, and tape them together first."</small>
+        }
+      </label>
+      <label><input type="checkbox" role="switch" checked={edit @is_colored}/>"In color"</label>
+      <div class="row">
+        <button class="primary" autofocus on.click={Window.print()}>
+          <Icon name={icons.printer}/>"Print"
+        </button>
+        <button on.click={download(dragon, @spread)}>
+          <Icon name={icons.download}/>"Download SVG"
+        </button>
+        <button class="ghost" on.click={on.close()}>"Close"</button>
+      </div>
+    </div>
+  </Dialog>
+}
+
+view Instructions(seam_count: Size, tabless_count: Int) {
+  <ol>
+    <li>"Cut along the solid outline, keeping the gray tabs."</li>
+    <li>"Fold the dashed lines away from you, and the dash-dot lines toward you."</li>
+    <li>"Glue each tab under the other edge with its number, from 1 to {seam_count}."</li>
+    if tabless_count > 0 {
+      <li>"Use tape for the {tabless_count.with_noun("seam", "seams")} with no room for a tab."</li>
+    }
+  </ol>
+}
+
+fn centimeters(millimeters: F64) -> Text { "{(millimeters / 10.0).to_fixed(1)} cm" }
+
+// The file is the very drawing that's on the screen, whole, at the size that was chosen.
+fn download(dragon: Dragon, spread: Int) {
+  shown = document.query_selector(".sheets .drawing") else return
+  size = paper * F64(spread)
+  text = """
+    <svg xmlns="http://www.w3.org/2000/svg" width="{size.x}mm" height="{size.y}mm" viewBox="0 0 {paper.x} {paper.y}">
+    {shown.outer_html}
+    </svg>
+    """
+  Files.download(File([text], "{dragon.name}-pattern.svg", type: "image/svg+xml"))
+}

@@ -1,0 +1,140 @@
+import test_tabs { BrowserTab, css }
+import vectors { vec2 }
+import ./player { bridge, brow, click_along, crown, headline, open_finished, open_game, open_with }
+import ./rules/flat { Point2, area_of, common_part, incircle }
+import ./rules/mesh { next }
+import ./rules/search { completed }
+
+with test_tabs
+
+test "printing isn't offered for a skin that's curved, tangled or torn" {
+  mesh = Dragon.pip.body().mesh
+  var torn = Set.of(Dragon.pip.guide())
+  torn.add(mesh.seams.size - 1)
+  (made, words) = each(
+    (Set.of(Dragon.pip.guide()[1..]), "The skin is still curved"),
+    (completed(mesh, Set(), []), "It's flat, but it lands on itself"),
+    (torn, "The skin is in 2 pieces"),
+  )
+  tab = open_with(made)
+  expect headline(tab) == words and not tab.is_visible("Print the model")
+}
+
+test "an open pattern is withdrawn when another tab spoils the shed, and doesn't spring back" {
+  (first, second) = (open_finished(:pip), open_game())
+  first.click("Print the model")
+  expect first.is_visible("Download SVG")
+  second.click("Start over")
+  expect not first.is_visible("Download SVG") and not first.is_visible("Print the model")
+  second.click("Undo")
+  expect first.is_visible("Print the model") and not first.is_visible("Download SVG")
+}
+
+test "the sheet on the screen has each face once, and each number twice" {
+  tab = open_finished(:pip)
+  tab.click("Print the model")
+  expect tab.count(css(".sheets .face")) == 46 and tab.count(css(".sheets .tab")) == 24
+  numbers = tab.texts(css(".seam-number")).filter_map(text => text.to_int())
+  expect numbers.sorted() == List.filled_by(48, i => i / 2 + 1)
+
+  // Each of the 45 hinges is a fold, and so is the base of each tab.
+  expect tab.count(css(".sheets .ridge")) + tab.count(css(".sheets .valley")) == 45 + 24
+}
+
+test "only the sheets go to the printer, at their stated size" {
+  tab = open_finished(:pip)
+  tab.click("Print the model")
+  tab.type(css("select"), "2")
+  tab.set_printing(true)
+  expect not tab.is_visible("Download SVG") and not tab.is_visible("Shed in One Piece")
+  expect tab.attribute(css(".sheets svg:last-child"), "viewBox") == "95 127.5 95 127.5"
+  boxes = tab.bounding_boxes(css(".sheets svg"))
+  expect boxes.size == 4 and boxes.all(box => box.width.is_near(190.0 * 96.0 / 25.4, 1.0))
+  expect boxes[0].y == 0.0
+}
+
+// What follows `start` in each place that it's found, up to `end`.
+fn between(text: Str, start: Str, end: Str) -> List<Text> {
+  text.split_text(start).list()[1..].map(rest => Text(rest.cut_text(end).0))
+}
+
+fn points_in(text: Str) -> List<Point2> {
+  text.split(' ').list().map(pair => {
+    (x, y) = pair.cut(',')
+    vec2(x.to_float() else F64.nan(), y?.to_float() else F64.nan())
+  })
+}
+
+fn downloaded(dragon: Dragon) -> (BrowserTab, Text) {
+  tab = open_finished(dragon)
+  tab.click("Print the model")
+  tab.type(css("select"), "1")
+  tab.click("Download SVG")
+  expect tab.downloads().map(file => file.name) == ["{dragon.name}-pattern.svg"]
+  (tab, tab.downloads()[0].text())
+}
+
+fn faces_in(svg: Str) -> List<[Point2; 3]> {
+  between(svg, `class="face"`, ">").map(tag => {
+    [a, b, c] = points_in(between(tag, `points="`, `"`)[0]) else panic("a face has three corners")
+    [a, c, b]
+  })
+}
+
+test "the file has every face at one scale, on the paper, and on no other face" {
+  set_time_limit(120s)
+  dragon = each(Dragon.all)
+  mesh = dragon.body().mesh
+  (tab, svg) = downloaded(dragon)
+  faces = faces_in(svg)
+  expect faces.size == mesh.faces.size and svg.contains(`width="190mm" height="255mm"`)
+
+  scale =
+    (faces[0][2] - faces[0][0]).length() / (mesh.points_of(0)[1] - mesh.points_of(0)[0]).length()
+  for face, drawn in faces {
+    [a, b, c] = mesh.points_of(face)
+    for k, length in [(c - a).length(), (b - c).length(), (a - b).length()] {
+      expect (drawn[next(k)] - drawn[k]).length().is_near(length * scale, 0.01)
+      expect 0.0 < drawn[k].x < 190.0 and 0.0 < drawn[k].y < 241.0
+    }
+
+    expect area_of(drawn) > 0.0
+    for other in faces[..face] { expect area_of(common_part(drawn, other)) < 0.05 }
+  }
+
+  lengths = mesh.corners.map(corner => corner.x * scale / 10.0).sorted()
+  stated = (lengths[lengths.size - 1] - lengths[0]).to_fixed(1)
+  expect tab.has_text(css("select"), "One sheet, {stated} cm long")
+}
+
+// The seam of the edge that a spot is nearest to, in the face that it's on.
+fn seam_beside(dragon: Dragon, faces: [[Point2; 3]], spot: Point2) -> (Size, Size) {
+  for face, drawn in faces {
+    gaps =
+      List.filled_by(3, k => (drawn[next(k)] - drawn[k]).normalize_or_zero().cross(spot - drawn[k]))
+    if gaps.any(gap => gap < 0.0) { continue }
+
+    // `faces_in` reversed the corners, and so the sides.
+    nearest = gaps.find(gaps.min() else 0.0) else 0
+    return (dragon.body().mesh.faces[face].seams[2 - nearest], face)
+  }
+
+  panic("a number isn't on any face")
+}
+
+test "in the file, each number is beside the two edges of one cut" {
+  set_time_limit(120s)
+  dragon = each(Dragon.all)
+  (_, svg) = downloaded(dragon)
+  var places = Map<Text, List<(Size, Size)>>()
+  for tag in between(svg, `class="seam-number"`, "</text>") {
+    spot = points_in(between(tag, "translate(", ")")[0])[0]
+    places.get_or_insert(between(tag, ">", "<")[0], [])
+      .push(seam_beside(dragon, faces_in(svg), spot))
+  }
+
+  expect places.values().map(pair => pair[0].0).sorted() == dragon.guide()
+  for _, pair in places {
+    expect pair.size == 2 and pair[0].0 == pair[1].0 and pair[0].1 != pair[1].1
+  }
+}
