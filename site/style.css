@@ -114,9 +114,18 @@ main {
 
 .tools {
   position: absolute;
-  inset: 0.75rem auto auto 0.75rem;
+  inset: 0.75rem 0.75rem auto;
   display: flex;
   gap: 0.4rem;
+  pointer-events: none;
+}
+
+.tools button {
+  pointer-events: auto;
+}
+
+.tools .end {
+  margin-inline-start: auto;
 }
 
 .rug {

@@ -17,6 +17,18 @@ fn warning_for(face_count: Size) -> Message {
   }
 }
 
+fn hint_for(hint: game.Hint, progress: Shed) -> Message {
+  Message {
+    tone: :plain,
+    title: if progress.seams[hint.seam] == :cut {
+      "Mend the ringed cut"
+    } else {
+      "Split the ringed seam"
+    },
+    detail: "That way, a clean rug is {hint.clicks_left.with_noun("click", "clicks")} from here.",
+  }
+}
+
 fn message_for(progress: Shed, name: Str, cut_count: Size) -> Message {
   match progress.stage() {
     :torn => Message {
@@ -53,10 +65,12 @@ fn message_for(progress: Shed, name: Str, cut_count: Size) -> Message {
 }
 
 pub view Advice() {
-  live message = if game.at_risk.is_empty() {
-    message_for(game.progress, game.dragon.title, game.cut_count)
-  } else {
+  live message = if not game.at_risk.is_empty() {
     warning_for(game.at_risk.size)
+  } else if game.hint is some(hint) {
+    hint_for(hint, game.progress)
+  } else {
+    message_for(game.progress, game.dragon.title, game.cut_count)
   }
 
   <div class="advice" data-tone={@message.tone.name}>
@@ -69,6 +83,8 @@ pub view Advice() {
         <button on.click={game.cut_anyway()}>"Cut anyway"</button>
         <button class="primary" on.click={game.leave_flagged()}>"Leave it"</button>
       </div>
+    } else if game.hint is some(hint) {
+      <div class="row"><button on.click={game.press(hint.seam)}>"Do it for me"</button></div>
     } else if game.printable is some(pattern) {
       <PrintButton pattern={pattern}/>
     }

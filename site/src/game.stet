@@ -1,9 +1,11 @@
 // The state of the game, and the moves that change it.
+import random
 import storage
 import extra/undo { History }
 import ./dragons/clutch { Dragon }
 import ./picture/skin { Look }
 import ./rules/cuts { Cuts, with_cut }
+import ./rules/help { clean_target, clicks_between, next_step, wriggled }
 import ./rules/pattern { pattern_for }
 import ./rules/scissors { faces_at_risk, snip }
 import ./rules/shed { Shed }
@@ -28,12 +30,22 @@ var just_pressed: Size? = none
 // piece.
 pub var flagged: Size? = none
 
+// A seam that a hint has singled out, and how many clicks are left on the hints' way to a clean
+// rug.
+pub data Hint { seam: Size, clicks_left: Int }
+pub var hint: Hint? = none
+
+// The clean rug that the hints lead to. It's kept for as long as each move gets nearer to it.
+var target: Cuts? = none
+
 pub live mesh = @dragon.body().mesh
 pub live progress = Shed(@mesh, @made_cuts, guide: @dragon.guide())
 pub live printable = pattern_for(@mesh, @made_cuts)
 pub live cut_count = @made_cuts.size
 pub live can_undo = @history.can_undo()
 pub live can_redo = @history.can_redo()
+
+pub live spotlit = @hint?.seam
 
 live suspect = if @flagged is none { @pointed } else { @flagged }
 
@@ -47,6 +59,7 @@ pub live look = Look {
   dragon: @dragon,
   shed: @progress,
   pointed: @pointed,
+  spotlit: @spotlit,
   warned: if @at_risk.is_empty() { none } else { @suspect },
   at_risk: @at_risk,
 }
@@ -77,6 +90,21 @@ pub fn cut_anyway() { make_move(with_cut(@made_cuts, @flagged else return)) }
 pub fn leave_flagged() { @flagged = none }
 pub fn start_over() { make_move(Cuts()) }
 
+pub fn wriggle() {
+  var rng = random.new(Random.below(1_000_000))
+  make_move(wriggled(@mesh, @made_cuts, edit rng))
+}
+
+pub fn give_hint() {
+  if @progress.stage() == :clean { return }
+  var rng = random.new(Random.below(1_000_000))
+  aim = @target else clean_target(@mesh, @made_cuts, @dragon.guide(), edit rng)
+  @target = aim
+  @flagged = none
+  @hint = next_step(@progress.seams, aim)
+    .map(seam => Hint { seam, clicks_left: clicks_between(@made_cuts, aim) })
+}
+
 pub fn undo_move() {
   var changed = copy @made_cuts
   if @history.undo(edit changed) { keep(changed) }
@@ -93,8 +121,13 @@ fn make_move(changed: Cuts) {
   keep(changed)
 }
 
-// A flag is about the cuts as they were, so any change takes it down.
+// A flag or a hint is about the cuts as they were, so any change takes it down.
 fn keep(changed: Cuts) {
+  if @target is some(aim) and clicks_between(changed, aim) > clicks_between(@made_cuts, aim) {
+    @target = none
+  }
+
+  @hint = none
   whose = @dragon
   @saved.change(it => it.keep(whose, changed))
   @flagged = none
@@ -102,5 +135,7 @@ fn keep(changed: Cuts) {
 
 fn forget_moves() {
   @history.clear()
+  @target = none
+  @hint = none
   @flagged = none
 }

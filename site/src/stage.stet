@@ -1,6 +1,10 @@
 // The large canvas, where the dragon can be turned round.
 import browser
 import vectors { vec2 }
+import extra/gestures { Motion }
+import ./frames { next_step, prefers_stillness }
+import ./picture/swing { ease }
+import ./picture/viewpoints { viewpoint_for }
 import ./game
 import ./picture/camera { Camera }
 import ./picture/cave { paint_cave }
@@ -8,6 +12,8 @@ import ./picture/falling { Falling }
 import ./picture/pen { fresh_pen }
 import ./picture/scene { Scene, subject_in }
 import ./surface { Surface }
+
+const seconds_to_turn = 0.55
 
 pub view Stage(falling: Falling) {
   var canvas: HTMLCanvasElement? = none
@@ -24,6 +30,31 @@ pub view Stage(falling: Falling) {
     paint_cave(pen, game.look, @in_view, @lens)
   }
 
+  action turn_to(goal: Camera) {
+    restart if running
+
+    start = @viewpoint
+    var share = if prefers_stillness() { 1.0 } else { 0.0 }
+    var last_frame = await Window.next_frame()
+    while share < 1.0 {
+      share += (await next_step(edit last_frame)) / seconds_to_turn
+      @viewpoint = start.mix(goal, ease(share))
+    }
+
+    @viewpoint = goal
+  }
+
+  task follow_spotlight {
+    restart on game.spotlit
+
+    turn_to(viewpoint_for(game.mesh, game.spotlit else return, @viewpoint))
+  }
+
+  fn follow(motion: Motion) {
+    turn_to.stop()
+    @viewpoint = @viewpoint.dragged(motion.dx, motion.dy).zoomed(motion.scale)
+  }
+
   <Surface
     id="stage"
     role="img"
@@ -31,6 +62,6 @@ pub view Stage(falling: Falling) {
     facets={@in_view.lying + @in_view.raised}
     element_shown={edit @canvas}
     size={edit @size}
-    on.move={@viewpoint = @viewpoint.dragged(value.dx, value.dy).zoomed(value.scale)}
+    on.move={follow(value)}
   />
 }

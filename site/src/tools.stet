@@ -31,5 +31,16 @@ pub view Tools() {
     >
       <Icon name={icons.rotate_ccw}/>
     </button>
+    <button
+      class="end"
+      data-tip="Split all the other seams, a little carelessly"
+      disabled={game.progress.stage() != :curved}
+      on.click={game.wriggle()}
+    >
+      <Icon name={icons.wind}/>"Wriggle out"
+    </button>
+    <button disabled={game.progress.stage() == :clean} on.click={game.give_hint()}>
+      <Icon name={icons.lightbulb}/>"Hint"
+    </button>
   </div>
 }

@@ -21,6 +21,14 @@ pub fn Camera.zoomed(self, scale: F64) -> Camera {
   Camera { ..self, zoom: (@zoom * scale).clamp(0.35, 2.5) }
 }
 
+pub fn Camera.mix(self, other: Camera, share: F64) -> Camera {
+  Camera {
+    yaw: @yaw + (other.yaw - @yaw) * share,
+    pitch: @pitch + (other.pitch - @pitch) * share,
+    zoom: @zoom + (other.zoom - @zoom) * share,
+  }
+}
+
 // The direction from the subject to the eye.
 pub fn Camera.direction(self) -> Point3 {
   vec3(@yaw.sin() * @pitch.cos(), @pitch.sin(), @yaw.cos() * @pitch.cos())

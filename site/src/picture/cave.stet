@@ -7,7 +7,7 @@ import ../rules/mesh { Mesh, Point3 }
 import ./camera { Lens }
 import ./pen { Pen, add_polygon, fill_polygon }
 import ./scene { Scene }
-import ./skin { Brush, Look, paint_collisions, paint_facet }
+import ./skin { Brush, Look, paint_collisions, paint_facet, paint_spotlight }
 
 const paving_rings = 7
 const paving_width = 3.4
@@ -31,6 +31,7 @@ pub fn paint_cave(pen: Pen, look: Look, scene: Scene, lens: Lens) {
   }
 
   for facet in scene.raised { paint_facet(pen, look, Brush { light, weight }, facet) }
+  paint_spotlight(pen, look, scene.raised)
 }
 
 // Rings of flagstones, which fade into the dark.

@@ -8,7 +8,7 @@ import ../rules/shed { Shed }
 import ./facets { Facet }
 import ./falling { Falling }
 import ./pen { Pen, Stroke, add_polygon, stroke_polygon }
-import ./skin { Brush, Look, paint_collisions, paint_facet }
+import ./skin { Brush, Look, paint_collisions, paint_facet, paint_spotlight }
 import ./swing { laid_on_floor }
 
 const margin = 22.0
@@ -72,4 +72,5 @@ pub fn paint_plan(pen: Pen, look: Look, plan: Plan) {
 
   pen.global_alpha = 1.0
   paint_collisions(pen, look, plan.lying)
+  paint_spotlight(pen, look, plan.lying)
 }

@@ -24,6 +24,7 @@ pub data Look {
   dragon: Dragon,
   shed: Shed,
   pointed: Size?,
+  spotlit: Size?,
   // The seam whose cut would drop something, and the faces that it would drop.
   warned: Size?,
   at_risk: List<Size>,
@@ -82,7 +83,7 @@ fn paint_seams(pen: Pen, look: Look, brush: Brush, facet: Facet) {
 // The lines that make up a seam, from the bottom one to the top.
 fn strokes_for(look: Look, seam: Size) -> List<Stroke> {
   var strokes = List<Stroke>()
-  if look.warned == seam or look.pointed == seam {
+  if look.warned == seam or look.pointed == seam or look.spotlit == seam {
     strokes.push(Stroke { color: seam_color, width: 11.0 })
     strokes.push(Stroke {
       color: if look.warned == seam { warning_color } else { pointed_color },
@@ -124,6 +125,18 @@ pub fn paint_collisions(pen: Pen, look: Look, lying: [Facet]) {
         color: overlap_color,
         width: 2.0,
       })
+    }
+  }
+}
+
+// Rings a seam wherever one of its edges is painted.
+pub fn paint_spotlight(pen: Pen, look: Look, facets: [Facet]) {
+  seam = look.dragon.body().mesh.seams[look.spotlit else return]
+  for edge in [seam.left, seam.right] {
+    for facet in facets.filter(facet => facet.face == edge.face) {
+      middle = facet.screen[edge.side].mix(facet.screen[next(edge.side)], 0.5)
+      stroke_circle(pen, middle, 15.0, Stroke { color: seam_color, width: 6.0 })
+      stroke_circle(pen, middle, 15.0, Stroke { color: pointed_color, width: 3.0 })
     }
   }
 }

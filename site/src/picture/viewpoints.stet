@@ -1,0 +1,55 @@
+// Finds somewhere to look at a seam from.
+import math { tau }
+import vectors { vec2 }
+import extra/space/shapes { Ray }
+import ../rules/mesh { Mesh, Point3, Seam, normal_of }
+import ./camera { Camera }
+import ./scene { subject_of }
+
+const yaw_steps = 18
+const pitches = [-1.3, -0.9, -0.45, 0.0, 0.36, 0.8, 1.3]
+const clear_enough = 0.4
+
+// The camera stays put if it has a clear view. Otherwise it turns, and prefers not to turn far.
+pub fn viewpoint_for(mesh: Mesh, number: Size, current: Camera) -> Camera {
+  seam = mesh.seams[number]
+  if clarity(mesh, seam, current) >= clear_enough { return current }
+
+  var choices = List<Camera>()
+  for step in -yaw_steps / 2..yaw_steps / 2 {
+    yaw = current.yaw + tau * F64(step) / F64(yaw_steps)
+    for pitch in pitches {
+      choices.push(Camera { yaw, pitch, zoom: min(current.zoom, 1.0) })
+    }
+  }
+
+  choices.max_by(choice => {
+    min(clarity(mesh, seam, choice), 0.7) + 0.08 * choice.direction().dot(current.direction())
+  }) else current
+}
+
+// From 0, for a seam that's hidden or seen edge on, to 1 for one on a face that's seen square on.
+fn clarity(mesh: Mesh, seam: Seam, camera: Camera) -> F64 {
+  eye = camera.lens(subject_of(mesh), vec2(1.0, 1.0)).eye
+  (from, to) = (mesh.corners[seam.from], mesh.corners[seam.to])
+  if [0.3, 0.5, 0.7].any(share => is_hidden(mesh, seam, from.mix(to, share), eye)) { return 0.0 }
+
+  toward_eye = (eye - from.mix(to, 0.5)).normalize_or_zero()
+  left = normal_of(mesh.points_of(seam.left.face)).dot(toward_eye)
+  right = normal_of(mesh.points_of(seam.right.face)).dot(toward_eye)
+
+  // A face that's seen nearly edge on crowds its other seams against this one.
+  if min(left.abs(), right.abs()) < 0.15 { return 0.1 * max(left, right) }
+  max(left, right)
+}
+
+fn is_hidden(mesh: Mesh, seam: Seam, point: Point3, eye: Point3) -> Bool {
+  ray = Ray(point, eye - point) else return false
+  for face in 0..mesh.faces.size {
+    if face == seam.left.face or face == seam.right.face { continue }
+    [a, b, c] = mesh.points_of(face)
+    if ray.intersect_triangle(a, b, c) is not none { return true }
+  }
+
+  false
+}

@@ -1,0 +1,40 @@
+import test_tabs { css }
+import ./dragons/clutch { Dragon }
+import ./player {
+  bridge, click_along, crown, figures, headline, open_game, open_with, pip_cuts, saved_cuts,
+}
+
+with test_tabs
+
+test "a wriggle frees every face as one move, and hints then count down to a printable rug" {
+  set_time_limit(120s)
+  tab = open_game()
+  click_along(tab, [bridge, crown])
+  tab.click("Wriggle out")
+  expect figures(tab)[..3] == ["46 of 46", "0", "1"] and tab.is_disabled("Wriggle out")
+  expect headline(tab) == "It's flat, but it lands on itself"
+  tab.click("Undo")
+  expect saved_cuts(tab) == pip_cuts([bridge, crown])
+  tab.click("Redo")
+
+  tab.click("Hint")
+  expect headline(tab) == "Mend the ringed cut"
+  promise = tab.texts(css(".advice p"))[0].words().filter_map(word => word.to_int())[0]
+  for left in reverse 1..=promise {
+    tab.click("Hint")
+    expect tab.is_visible("That way, a clean rug is {left.with_noun("click", "clicks")} from here.")
+    tab.click("Do it for me")
+  }
+
+  expect headline(tab) == "Shed in one piece!" and figures(tab) == ["46 of 46", "0", "1", "0"]
+  expect tab.is_disabled("Hint") and tab.is_visible("Print the model")
+}
+
+test "a hint goes when the cuts change some other way" {
+  tab = open_with(Set.of(Dragon.pip.guide()[1..]))
+  tab.click("Hint")
+  expect headline(tab) == "Split the ringed seam"
+  expect tab.is_visible("That way, a clean rug is 1 click from here.")
+  tab.click("Start over")
+  expect not tab.is_visible("Do it for me")
+}
