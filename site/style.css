@@ -128,6 +128,48 @@ main {
   margin-inline-start: auto;
 }
 
+.forecast,
+.legend {
+  position: absolute;
+  margin: 0;
+  padding: 0.3rem 0.8rem;
+  border-radius: 1rem;
+  background: rgb(21 17 29 / 0.82);
+  pointer-events: none;
+}
+
+.forecast {
+  inset: auto auto 3rem 0.75rem;
+  color: #ffe14d;
+  font-weight: 600;
+}
+
+.forecast.clash {
+  color: var(--clash);
+}
+
+.legend {
+  inset: auto auto 0.75rem 0.75rem;
+  display: flex;
+  gap: 0.9rem;
+  list-style: none;
+  font-size: 0.8rem;
+  color: var(--faint);
+  white-space: nowrap;
+}
+
+.legend li {
+  display: flex;
+  align-items: center;
+  gap: 0.4rem;
+  margin: 0;
+}
+
+.swatch.pinched { width: 8px; height: 8px; border-radius: 50%; background: #ffd98a }
+.swatch.crowded { width: 8px; height: 8px; rotate: 45deg; background: #ff9ecb }
+.swatch.cut { width: 16px; border-top: 3px solid white }
+.swatch.hinge { width: 16px; border-top: 2px dashed var(--faint) }
+
 .rug {
   display: grid;
   grid-template: auto minmax(0, 1fr) auto / minmax(0, 1fr);

@@ -51,6 +51,11 @@ fn message_for(progress: Shed, name: Str, cut_count: Size) -> Message {
       title: "The skin is still curved",
       detail: "Split the solid seams, and leave the dashed ones as hinges. Click a cut to mend it.",
     }
+    :tangled if progress.pins.has(:crowded) => Message {
+      tone: :danger,
+      title: "It's flat, but it lands on itself",
+      detail: "A pink corner needs another cut. Mend a cut near one, and then split a seam into it.",
+    }
     :tangled => Message {
       tone: :danger,
       title: "It's flat, but it lands on itself",

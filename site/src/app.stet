@@ -5,6 +5,7 @@ import ./advice { Advice }
 import ./dragons/clutch { Dragon }
 import ./frames { next_step, prefers_stillness }
 import ./game
+import ./legend { Forecast, Legend }
 import ./picture/falling { Falling }
 import ./plan_view { Figures, RugPlan }
 import ./stage { Stage }
@@ -52,6 +53,8 @@ view Lair() {
       <div class="frame">
         <Stage falling={@in_motion}/>
         <Tools/>
+        <Forecast/>
+        <Legend/>
       </div>
       <Advice/>
     </section>

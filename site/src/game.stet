@@ -55,6 +55,19 @@ pub live at_risk = if @suspect is some(seam) and not @made_cuts.has(seam) {
   List<Size>()
 }
 
+// The seam that's being pointed at, and the shed that a click on it would give.
+pub live forecast = if @pointed is some(seam) and @at_risk.is_empty() {
+  some((seam, shed_after(seam)))
+} else {
+  none
+}
+
+fn shed_after(seam: Size) -> Shed {
+  var changed = copy @made_cuts
+  _ = snip(@mesh, edit changed, seam)
+  Shed(@mesh, changed, guide: @dragon.guide())
+}
+
 pub live look = Look {
   dragon: @dragon,
   shed: @progress,

@@ -2,7 +2,7 @@ import test_tabs { BrowserTab, TestColor, css, wait }
 import ./dragons/clutch { Dragon }
 import ./player {
   bridge, brow, cheek, click_along, color_on, crown, figures, headline, horn_tip, is_red, nape,
-  open_game, open_with, pip_cuts, saved_cuts, skull,
+  open_game, open_with, pip_cuts, point_at_seam, saved_cuts, skull,
 }
 import ./rules/flat { Point2, Triangle, incircle }
 import ./rules/shed { Shed }
@@ -74,4 +74,15 @@ test "the rug can be zoomed in on, and shown whole again" {
   tab.click("Show all")
   wait(50ms)
   expect color_in(tab, [bridge, crown, brow]).a == 255
+}
+
+test "pointing at a seam says what a click on it would do" {
+  tab = open_with(pip_cuts([bridge, crown, horn_tip, skull, nape, cheek]))
+  point_at_seam(tab, cheek, brow)
+  expect tab.texts(css(".forecast")) == ["Split · frees 6 faces · adds 1 overlap"]
+  click_along(tab, [cheek, brow])
+  point_at_seam(tab, bridge, brow)
+  expect tab.count(css(".forecast")) == 0
+  point_at_seam(tab, cheek, brow)
+  expect tab.texts(css(".forecast")) == ["Mend · puts back 6 faces · clears 1 overlap"]
 }

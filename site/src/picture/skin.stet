@@ -1,8 +1,10 @@
 // Paints facets of skin, with their seams and whatever is wrong with them.
 import browser
+import vectors { vec2 }
 import ../dragons/clutch { Dragon }
 import ../rules/flat { Point2, area_of, box_around }
 import ../rules/mesh { Point3, next, normal_of }
+import ../rules/pins { Pin }
 import ../rules/shed { Shed }
 import ./colors { Color, color_of }
 import ./facets { Facet, shared_part }
@@ -37,7 +39,7 @@ pub fn paint_facet(pen: Pen, look: Look, brush: Brush, facet: Facet) {
   paint_surface(pen, look, brush, facet)
   paint_seams(pen, look, brush, facet)
   for k, corner in look.dragon.body().mesh.faces[facet.face].corners {
-    if look.shed.is_pinched[corner] { paint_pin(pen, facet.screen[k], brush.weight) }
+    if look.shed.pins[corner] is some(pin) { paint_pin(pen, pin, facet.screen[k], brush.weight) }
   }
 }
 
@@ -106,9 +108,23 @@ fn strokes_for(look: Look, seam: Size) -> List<Stroke> {
   strokes
 }
 
-fn paint_pin(pen: Pen, at: Point2, weight: F64) {
-  fill_dot(pen, at, 4.6 * weight, seam_color)
-  fill_dot(pen, at, 3.0 * weight, "#ffd98a")
+fn paint_pin(pen: Pen, pin: Pin, at: Point2, weight: F64) {
+  match pin {
+    :pinched => {
+      fill_dot(pen, at, 5.0 * weight, seam_color)
+      fill_dot(pen, at, 3.3 * weight, "#ffd98a")
+    }
+    :crowded => {
+      fill_polygon(pen, diamond(at, 8.0 * weight), seam_color)
+      fill_polygon(pen, diamond(at, 5.6 * weight), "#ff9ecb")
+    }
+  }
+}
+
+fn diamond(center: Point2, radius: F64) -> List<Point2> {
+  [vec2(1.0, 0.0), vec2(0.0, 1.0), vec2(-1.0, 0.0), vec2(0.0, -1.0)].map(
+    way => center + way * radius
+  )
 }
 
 // Fills in just where the faces on the floor overlap. A sliver could be missed, so it gets a ring.

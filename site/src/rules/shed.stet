@@ -3,6 +3,7 @@ import random
 import ./cuts { Cuts, SeamState, freed_faces, loose_faces, seam_states, slits }
 import ./mesh { Mesh }
 import ./overlap { Collision }
+import ./pins { Pin, pins_of }
 import ./rug { Rug }
 import ./search { Attempt, Goal, completed, untangle }
 
@@ -14,8 +15,8 @@ pub data Shed {
   // These two have an item for each face.
   is_freed: List<Bool>,
   is_loose: List<Bool>,
-  // For each corner, whether no cut reaches it yet.
-  is_pinched: List<Bool>,
+  // This has an item for each corner.
+  pins: List<Pin?>,
   slit_count: Size,
   rug: Rug,
   // Only the faces that are down on the floor can collide.
@@ -27,13 +28,12 @@ pub fn Shed.new(mesh: Mesh, cuts: Cuts, guide: [Size] = []) -> Shed {
   seams = seam_states(mesh, cuts)
   is_freed = freed_faces(mesh, seams)
   arranged = arrange(mesh, cuts, is_freed, guide)
-  leaders = slits(mesh, cuts)
   Shed {
     seams,
     is_freed,
     is_loose: loose_faces(mesh, cuts),
-    is_pinched: leaders.map(leader => leaders.count(other => other == leader) == 1),
-    slit_count: Set.of(leaders).size,
+    pins: pins_of(mesh, cuts),
+    slit_count: Set.of(slits(mesh, cuts)).size,
     rug: arranged.rug,
     collisions: arranged.collisions,
   }

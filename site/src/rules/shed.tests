@@ -1,16 +1,16 @@
 import ./solids { clean_cuts, cuts_along, horned, tangled_cuts }
 
-test "an uncut skin is curved, with every corner pinched" {
+test "an uncut skin is curved, with a pin in every corner" {
   shed = Shed(horned(), Cuts())
   expect shed.stage() == :curved and shed.cuts_to_go() == 6 and shed.freed_count() == 0
-  expect shed.piece_count() == 1 and shed.collisions.is_empty() and not shed.is_pinched.has(false)
+  expect shed.piece_count() == 1 and shed.collisions.is_empty() and not shed.pins.has(none)
 }
 
 test "a freed face is linked to the first one through faces that are still on the body" {
   mesh = horned()
   shed = Shed(mesh, cuts_along(mesh, [3, 5, 4]))
   expect shed.freed_count() == 1 and shed.is_freed[5] and shed.cuts_to_go() == 4
-  expect shed.is_pinched == [true, true, true, false, false, false, true]
+  expect shed.pins.map(pin => pin is not none) == [true, true, true, false, false, false, true]
   expect shed.linking_faces(mesh) == [0, 1]
 }
 
