@@ -74,6 +74,7 @@ main {
   inset: 0;
   width: 100%;
   height: 100%;
+  outline-offset: -3px;
   cursor: grab;
   touch-action: none;
 }
@@ -217,6 +218,31 @@ main {
 
 .figures .caution dd { color: var(--caution) }
 .figures .clash dd { color: var(--clash) }
+
+dialog.how-to {
+  width: min(38rem, 94vw);
+  max-width: none;
+  background: var(--panel);
+}
+
+.how-to h2 {
+  outline: none;
+}
+
+.how-to ol {
+  display: grid;
+  gap: 0.6rem;
+  padding-inline-start: 1.25rem;
+}
+
+.how-to li,
+.how-to p {
+  color: var(--faint);
+}
+
+.how-to strong {
+  color: #ffe9bd;
+}
 
 dialog.printout {
   display: grid;

@@ -86,7 +86,7 @@ pub view Advice() {
     if game.flagged is not none {
       <div class="row">
         <button on.click={game.cut_anyway()}>"Cut anyway"</button>
-        <button class="primary" on.click={game.leave_flagged()}>"Leave it"</button>
+        <button class="primary" on.click={game.dismiss()}>"Leave it"</button>
       </div>
     } else if game.hint is some(hint) {
       <div class="row"><button on.click={game.press(hint.seam)}>"Do it for me"</button></div>

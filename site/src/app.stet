@@ -5,6 +5,8 @@ import ./advice { Advice }
 import ./dragons/clutch { Dragon }
 import ./frames { next_step, prefers_stillness }
 import ./game
+import ./how_to { HowToPlay }
+import ./keys
 import ./legend { Forecast, Legend }
 import ./picture/falling { Falling }
 import ./plan_view { Figures, RugPlan }
@@ -12,7 +14,7 @@ import ./stage { Stage }
 import ./tools { Tools }
 
 view Page() {
-  <div class="game dark">
+  <div class="game dark" on.keydown={keys.hear(event)}>
     <header>
       <h1>"Shed in One Piece"</h1>
       <tabs.Tabs
@@ -27,6 +29,7 @@ view Page() {
           <small>"{dragon.body().mesh.faces.size} faces"</small>
         }
       </tabs.Tabs>
+      <HowToPlay/>
     </header>
     <tabs.Panel id="dragons"><Lair key={game.dragon}/></tabs.Panel>
     <Tooltips/>

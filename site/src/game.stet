@@ -26,6 +26,9 @@ pub var pointed: Size? = none
 // warning about a freshly mended hinge would hide what the mending did.
 var just_pressed: Size? = none
 
+// The seam that the keyboard has picked.
+pub var picked: Size? = none
+
 // A seam that was clicked, but that won't be cut unless the player insists, as it would drop a
 // piece.
 pub var flagged: Size? = none
@@ -45,9 +48,10 @@ pub live cut_count = @made_cuts.size
 pub live can_undo = @history.can_undo()
 pub live can_redo = @history.can_redo()
 
-pub live spotlit = @hint?.seam
+pub live spotlit = if @hint is some(given) { some(given.seam) } else { @picked }
 
-live suspect = if @flagged is none { @pointed } else { @flagged }
+live considered = if @pointed is none { @picked } else { @pointed }
+live suspect = if @flagged is none { @considered } else { @flagged }
 
 pub live at_risk = if @suspect is some(seam) and not @made_cuts.has(seam) {
   faces_at_risk(@mesh, @made_cuts, seam)
@@ -55,8 +59,8 @@ pub live at_risk = if @suspect is some(seam) and not @made_cuts.has(seam) {
   List<Size>()
 }
 
-// The seam that's being pointed at, and the shed that a click on it would give.
-pub live forecast = if @pointed is some(seam) and @at_risk.is_empty() {
+// The seam that's pointed at or picked, and the shed that a click on it would give.
+pub live forecast = if @considered is some(seam) and @at_risk.is_empty() {
   some((seam, shed_after(seam)))
 } else {
   none
@@ -80,7 +84,6 @@ pub live look = Look {
 pub fn choose(chosen: Dragon) {
   if chosen == @dragon { return }
   @dragon = chosen
-  @pointed = none
   @just_pressed = none
   forget_moves()
   @saved.change(it => it.chosen = chosen.name)
@@ -89,7 +92,22 @@ pub fn choose(chosen: Dragon) {
 pub fn point_at(seam: Size?) {
   if seam is not none and seam == @just_pressed { return }
   @pointed = seam
+  if seam is not none { @picked = none }
   @just_pressed = none
+}
+
+pub fn pick_along(step: Int) {
+  count = @mesh.seams.size
+  next = if @spotlit is some(seam) { seam + step } else { min(step, 0) }
+  dismiss()
+  @picked = next.floor_mod(count)
+}
+
+pub fn dismiss() {
+  @pointed = none
+  @picked = none
+  @flagged = none
+  @hint = none
 }
 
 pub fn press(seam: Size) {
@@ -100,7 +118,6 @@ pub fn press(seam: Size) {
 }
 
 pub fn cut_anyway() { make_move(with_cut(@made_cuts, @flagged else return)) }
-pub fn leave_flagged() { @flagged = none }
 pub fn start_over() { make_move(Cuts()) }
 
 pub fn wriggle() {
@@ -113,7 +130,7 @@ pub fn give_hint() {
   var rng = random.new(Random.below(1_000_000))
   aim = @target else clean_target(@mesh, @made_cuts, @dragon.guide(), edit rng)
   @target = aim
-  @flagged = none
+  dismiss()
   @hint = next_step(@progress.seams, aim)
     .map(seam => Hint { seam, clicks_left: clicks_between(@made_cuts, aim) })
 }
@@ -144,11 +161,11 @@ fn keep(changed: Cuts) {
   whose = @dragon
   @saved.change(it => it.keep(whose, changed))
   @flagged = none
+  if @progress.stage() == :clean { dismiss() }
 }
 
 fn forget_moves() {
   @history.clear()
   @target = none
-  @hint = none
-  @flagged = none
+  dismiss()
 }

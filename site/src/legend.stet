@@ -12,11 +12,16 @@ pub view Legend() {
 }
 
 pub view Forecast() {
-  if game.forecast is some((seam, after)) {
-    <p class="forecast" class.clash={after.collisions.size > game.progress.collisions.size}>
-      {forecast_text(seam, game.progress, after)}
-    </p>
-  }
+  <div aria-live="polite">
+    if game.picked is some(seam) {
+      <p class="sr-only">"Seam {seam + 1} of {game.mesh.seams.size}"</p>
+    }
+    if game.forecast is some((seam, after)) {
+      <p class="forecast" class.clash={after.collisions.size > game.progress.collisions.size}>
+        {forecast_text(seam, game.progress, after)}
+      </p>
+    }
+  </div>
 }
 
 fn forecast_text(seam: Size, before: Shed, after: Shed) -> Text {

@@ -7,7 +7,7 @@ import ./picture/facets { Facet }
 import ./picture/picking { seam_under }
 import ./rules/flat { Point2 }
 
-// Drags, pinches and the wheel go to `on.move`. The parent does the painting.
+// Drags, pinches, the wheel and the arrow keys go to `on.move`. The parent does the painting.
 pub view Surface(
   facets: [Facet],
   edit element_shown: HTMLCanvasElement?,
@@ -30,7 +30,7 @@ pub view Surface(
 
   fn lift(event: PointerEvent) {
     if not @pointers.lift(event) { return }
-    if seam_at(event) is some(seam) { game.press(seam) } else { game.leave_flagged() }
+    if seam_at(event) is some(seam) { game.press(seam) } else { game.dismiss() }
   }
 
   fn watch(element: HTMLCanvasElement) {
@@ -39,6 +39,7 @@ pub view Surface(
   }
 
   <canvas
+    tabindex="0"
     class.pointing={game.pointed is not none}
     on.mount={watch(element)}
     on.pointerdown={if event.button == 0 { @pointers.press(event) }}
@@ -46,6 +47,11 @@ pub view Surface(
     on.pointerup={lift(event)}
     on.pointercancel={@pointers.cancel(event)}
     on.pointerleave={game.point_at(none)}
+    on.keydown={
+      motion = gestures.key(event, @size.x, @size.y) else return
+      event.prevent_default()
+      on.move(motion)
+    }
     on.wheel={
       event.prevent_default()
       on.move(gestures.wheel(event, always_zooms: true))

@@ -10,7 +10,8 @@ const yaw_steps = 18
 const pitches = [-1.3, -0.9, -0.45, 0.0, 0.36, 0.8, 1.3]
 const clear_enough = 0.4
 
-// The camera stays put if it has a clear view. Otherwise it turns, and prefers not to turn far.
+// The camera stays put if it has a clear view. Otherwise it turns, and prefers to stay near and
+// level.
 pub fn viewpoint_for(mesh: Mesh, number: Size, current: Camera) -> Camera {
   seam = mesh.seams[number]
   if clarity(mesh, seam, current) >= clear_enough { return current }
@@ -24,7 +25,9 @@ pub fn viewpoint_for(mesh: Mesh, number: Size, current: Camera) -> Camera {
   }
 
   choices.max_by(choice => {
-    min(clarity(mesh, seam, choice), 0.7) + 0.08 * choice.direction().dot(current.direction())
+    min(clarity(mesh, seam, choice), 0.7)
+      + 0.08 * choice.direction().dot(current.direction())
+      - 0.15 * choice.pitch.abs()
   }) else current
 }
 
