@@ -140,7 +140,7 @@ main {
 }
 
 .forecast {
-  inset: auto auto 3rem 0.75rem;
+  inset: auto auto 3.5rem 0.75rem;
   color: #ffe14d;
   font-weight: 600;
 }
@@ -170,6 +170,29 @@ main {
 .swatch.crowded { width: 8px; height: 8px; rotate: 45deg; background: #ff9ecb }
 .swatch.cut { width: 16px; border-top: 3px solid white }
 .swatch.hinge { width: 16px; border-top: 2px dashed var(--faint) }
+
+.fold {
+  position: absolute;
+  inset: auto 0.75rem 0.75rem;
+  display: flex;
+  align-items: center;
+  gap: 0.75rem;
+  max-width: 22rem;
+  margin-inline: auto;
+  padding: 0.3rem 0.9rem 0.3rem 0.3rem;
+  border-radius: 0.6rem;
+  background: rgb(21 17 29 / 0.82);
+}
+
+.fold input {
+  flex: 1;
+  min-width: 0;
+}
+
+.fold button {
+  flex: none;
+  width: 5.75rem;
+}
 
 .rug {
   display: grid;

@@ -3,6 +3,7 @@ import widgets/tabs
 import widgets/tooltips { Tooltips }
 import ./advice { Advice }
 import ./dragons/clutch { Dragon }
+import ./fold_control { FoldControl }
 import ./frames { next_step, prefers_stillness }
 import ./game
 import ./how_to { HowToPlay }
@@ -38,10 +39,12 @@ view Page() {
 
 view Lair() {
   var in_motion = Falling(game.progress)
+  var percent_folded = 0.0
 
   task let_faces_fall {
     restart on game.progress
 
+    @percent_folded = 0.0
     goal = Falling(game.progress)
     if prefers_stillness() { @in_motion = goal }
     var last_frame = await Window.next_frame()
@@ -54,10 +57,14 @@ view Lair() {
   <main>
     <section class="cave">
       <div class="frame">
-        <Stage falling={@in_motion}/>
+        <Stage falling={@in_motion} fold={@percent_folded / 100.0}/>
         <Tools/>
         <Forecast/>
-        <Legend/>
+        if game.progress.stage() == :clean {
+          <FoldControl percent={edit @percent_folded}/>
+        } else {
+          <Legend/>
+        }
       </div>
       <Advice/>
     </section>

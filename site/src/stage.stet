@@ -15,13 +15,13 @@ import ./surface { Surface }
 
 const seconds_to_turn = 0.55
 
-pub view Stage(falling: Falling) {
+pub view Stage(falling: Falling, fold: F64) {
   var canvas: HTMLCanvasElement? = none
   var size = vec2(800.0, 600.0)
   var viewpoint = Camera {}
 
-  live lens = @viewpoint.lens(subject_in(game.mesh, game.progress, falling.landing), @size)
-  live in_view = Scene(game.mesh, game.progress, falling, @lens)
+  live lens = @viewpoint.lens(subject_in(game.mesh, game.progress, falling.landing, fold), @size)
+  live in_view = Scene(game.mesh, game.progress, falling, @lens, fold: fold)
 
   task paint {
     restart on @canvas, @in_view, game.look

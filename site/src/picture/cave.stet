@@ -2,8 +2,8 @@
 import browser
 import math { tau }
 import vectors { vec3 }
-import ../rules/flat { Point2, area_of }
-import ../rules/mesh { Mesh, Point3 }
+import ../rules/flat { area_of }
+import ../rules/mesh { Point3 }
 import ./camera { Lens }
 import ./pen { Pen, add_polygon, fill_polygon }
 import ./scene { Scene }
@@ -25,7 +25,7 @@ pub fn paint_cave(pen: Pen, look: Look, scene: Scene, lens: Lens) {
       paint_facet(pen, look, Brush { light, weight: weight * 0.6 }, facet)
     }
 
-    paint_shadow(pen, look.dragon.body().mesh, lens, scene.floor)
+    paint_shadows(pen, scene, lens)
     paint_collisions(pen, look, scene.lying)
     pen.global_alpha = 1.0
   }
@@ -73,13 +73,14 @@ fn flagstone(ring: Int, stone: Int, count: Int, floor: F64) -> List<Point3> {
   )
 }
 
-// The faces that look upward cover the whole shadow, and as one path they're darkened only once.
-fn paint_shadow(pen: Pen, mesh: Mesh, lens: Lens, floor: F64) {
+// The outlines make one path and all run the same way, so that where they overlap it's no darker.
+fn paint_shadows(pen: Pen, scene: Scene, lens: Lens) {
   pen.begin_path()
-  for face in 0..mesh.faces.size {
-    outline: List<Point2> =
-      mesh.points_of(face).map(point => lens.project(vec3(point.x, floor, point.z)))
-    if area_of(outline) < 0.0 { add_polygon(pen, outline) }
+  for points in scene.casting_shadows {
+    below = points.map(point => vec3(point.x, scene.floor, point.z))
+    if not below.all(point => lens.sees(point)) { continue }
+    outline = below.map(point => lens.project(point))
+    add_polygon(pen, if area_of(outline) < 0.0 { outline } else { outline.reversed() })
   }
 
   pen.fill_style = "rgb(12 6 22 / 0.3)"

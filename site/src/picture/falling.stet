@@ -38,10 +38,12 @@ pub fn Falling.new(shed: Shed) -> Falling {
 
 pub fn Falling.progress(self, face: Size) -> F64 { max(@flakes[face].progress, 0.0) }
 
-// Where a face lies on the floor just now, or will when it gets there.
-pub fn Falling.triangle(self, mesh: Mesh, face: Size) -> Triangle {
-  flake = @flakes[face]
-  lay(mesh.points_of(face), 0, Heading(flake.at, flake.at + direction(flake.angle)))
+// Where each face lies on the floor just now, or will when it gets there.
+pub fn Falling.triangles(self, mesh: Mesh) -> List<Triangle> {
+  List.filled_by(@flakes.size, face => {
+    flake = @flakes[face]
+    lay(mesh.points_of(face), 0, Heading(flake.at, flake.at + direction(flake.angle)))
+  })
 }
 
 pub fn Falling.advance(edit self, goal: Falling, seconds: F64) {

@@ -13,7 +13,7 @@ test "however a fall is interrupted, everything comes to rest where the rug has 
   expect falling == Falling(shed)
   for face, triangle in shed.rug.triangles {
     for k in 0..3 {
-      expect (falling.triangle(mesh, face)[k] - triangle[k]).length() < 1e-9
+      expect (falling.triangles(mesh)[face][k] - triangle[k]).length() < 1e-9
     }
   }
 }

@@ -26,7 +26,7 @@ pub data Plan {
 }
 
 pub fn Plan.new(mesh: Mesh, shed: Shed, falling: Falling, size: Point2, zoom: Placement) -> Plan {
-  triangles = List.filled_by(mesh.faces.size, face => falling.triangle(mesh, face))
+  triangles = falling.triangles(mesh)
   box = box_around(triangles.flat_map(triangle => triangle))
   room = (size - vec2(margin, margin) * 2.0).max(vec2(1.0, 1.0))
   scale = min(room.x / box.size().x, room.y / box.size().y) * zoom.scale

@@ -7,7 +7,7 @@ import ../rules/mesh { Point3, Side, middle_of, next, normal_of }
 // How far a face swings open before it lets go, in radians.
 const widest_swing = 1.5
 
-pub fn on_floor(point: Point2, floor: F64) -> Point3 { vec3(point.x, floor, -point.y) }
+fn on_floor(point: Point2, floor: F64) -> Point3 { vec3(point.x, floor, -point.y) }
 
 pub fn laid_on_floor(triangle: Triangle, floor: F64) -> [Point3; 3] {
   [on_floor(triangle[0], floor), on_floor(triangle[1], floor), on_floor(triangle[2], floor)]
