@@ -46,6 +46,13 @@ h1 {
   font-weight: 400;
 }
 
+.game [role="tab"] .finished {
+  display: flex;
+  align-items: center;
+  gap: 0.15rem;
+  color: var(--done);
+}
+
 .game [role="tabpanel"] {
   display: grid;
   grid-template: minmax(0, 1fr) / minmax(0, 1fr);
@@ -102,10 +109,12 @@ main {
 
 .advice h2 {
   font-size: 1.25rem;
+  margin: 0;
   color: var(--tone);
 }
 
 .advice p {
+  margin: 0.3rem 0 0;
   color: var(--faint);
 }
 
@@ -209,7 +218,8 @@ main {
 
 .waiting {
   position: absolute;
-  inset: auto 1.25rem 0.75rem;
+  inset: auto 0 0.75rem;
+  margin: 0;
   color: var(--faint);
   text-align: center;
   pointer-events: none;
@@ -234,7 +244,7 @@ main {
 
 .figures dd {
   margin: 0;
-  font-size: 1.4rem;
+  font-size: clamp(1.1rem, 1.8vw, 1.4rem);
   font-weight: 600;
   font-variant-numeric: tabular-nums;
 }
@@ -305,6 +315,83 @@ dialog.printout {
   margin: 0;
   padding-inline-start: 1.25rem;
   color: var(--faint);
+}
+
+/* On a narrow screen the rug goes under the dragon, and the page scrolls. */
+@media screen and (max-width: 52rem) {
+  .game {
+    grid-template-rows: auto auto;
+    height: auto;
+  }
+
+  .game > header {
+    display: grid;
+    grid-template-columns: minmax(0, 1fr) auto;
+    gap: 0;
+    padding: 0.4rem 0.75rem 0;
+  }
+
+  .game [role="tablist"] {
+    grid-area: 2 / 1 / 3 / 3;
+    justify-content: space-between;
+    gap: 0;
+    margin: 0;
+  }
+
+  .tools button:not(.icon) svg {
+    display: none;
+  }
+
+  main {
+    grid-template: max(29rem, 72svh) min(100vw + 4rem, 34rem) / minmax(0, 1fr);
+  }
+
+  .advice {
+    height: 7rem;
+    padding: 0 0.75rem;
+    gap: 0.75rem;
+  }
+
+  .advice h2 {
+    font-size: 1.05rem;
+  }
+
+  .advice .row {
+    flex-direction: column;
+    align-items: stretch;
+  }
+
+  .legend {
+    gap: 0.6rem;
+    font-size: 0.7rem;
+  }
+
+  .rug {
+    border-top: 1px solid var(--rule);
+    border-left: 0;
+  }
+
+  .rug h2,
+  .figures {
+    padding-inline: 0.75rem;
+  }
+
+  .figures {
+    height: 4.5rem;
+  }
+
+  /* A finger that's on the rug can still scroll the page. */
+  .rug canvas {
+    touch-action: pan-y;
+  }
+
+  dialog.printout {
+    grid-template-columns: minmax(0, 1fr);
+  }
+
+  .sheets {
+    width: min(100%, 42dvh * 190 / 255);
+  }
 }
 
 @page {

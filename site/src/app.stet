@@ -1,4 +1,5 @@
 // Shed in One Piece: split a dragon's seams so that its skin unrolls flat.
+import icons { Icon }
 import widgets/tabs
 import widgets/tooltips { Tooltips }
 import ./advice { Advice }
@@ -27,7 +28,11 @@ view Page() {
       >
         view label(dragon) {
           <span>{dragon.title}</span>
-          <small>"{dragon.body().mesh.faces.size} faces"</small>
+          if game.finished.has(dragon) {
+            <small class="finished"><Icon name={icons.check}/>"shed"</small>
+          } else {
+            <small>"{dragon.body().mesh.faces.size} faces"</small>
+          }
         }
       </tabs.Tabs>
       <HowToPlay/>

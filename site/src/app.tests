@@ -1,4 +1,4 @@
-import test_tabs { css, wait }
+import test_tabs { BrowserTab, css, open_blank_tab, wait }
 import vectors { vec2 }
 import ./player {
   bridge, brow, cheek, click_along, color_on, crown, drag, headline, is_orange, is_white, open_game,
@@ -55,4 +55,48 @@ test "a face can be dropped on purpose, and mended back on by another side" {
   expect headline(tab) == "The skin is in 2 pieces" and is_orange(color_on(tab, forehead))
   click_along(tab, [crown, brow])
   expect headline(tab) == "The skin is still curved"
+}
+
+fn open_on_phone() -> BrowserTab {
+  tab = open_blank_tab()
+  tab.add_touch_screen()
+  tab.resize(360, 740)
+  tab.visit("/")
+  wait(100ms)
+  tab
+}
+
+test "on a phone the page fits, and a tap cuts or flags a seam" {
+  tab = open_on_phone()
+  expect not tab.overflows_horizontally(css("html"))
+  for (from, to) in [(bridge, crown), (crown, brow), (brow, bridge)] {
+    pixel = pixel_of(tab, [from, to])
+    tab.finger_down(css("#stage"), pixel.x, pixel.y)
+    tab.finger_up()
+  }
+
+  expect headline(tab) == "This cut would drop 1 face" and tab.is_visible("Cut anyway")
+  expect not tab.overflows_horizontally(css("html"))
+}
+
+test "a touch that's interrupted, or that becomes a pinch, cuts nothing" {
+  tab = open_on_phone()
+  pixel = pixel_of(tab, [bridge, brow])
+  tab.finger_down(css("#stage"), pixel.x, pixel.y)
+  if each(true, false) {
+    tab.cancel_touch()
+  } else {
+    tab.finger_down(css("#stage"), pixel.x - 60.0, pixel.y, finger: 2)
+    tab.finger_up(finger: 2)
+    tab.finger_up()
+  }
+
+  expect tab.is_disabled("Undo")
+}
+
+test "clicking about at random breaks nothing" {
+  set_time_limit(120s)
+  tab = open_game()
+  tab.set_frame_rate(5)
+  tab.run_random_steps(60)
 }

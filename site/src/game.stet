@@ -44,6 +44,7 @@ var target: Cuts? = none
 pub live mesh = @dragon.body().mesh
 pub live progress = Shed(@mesh, @made_cuts, guide: @dragon.guide())
 pub live printable = pattern_for(@mesh, @made_cuts)
+pub live finished = Dragon.all.filter(each_one => @saved.value.is_finished(each_one))
 pub live cut_count = @made_cuts.size
 pub live can_undo = @history.can_undo()
 pub live can_redo = @history.can_redo()

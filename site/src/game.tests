@@ -1,7 +1,7 @@
-import test_tabs
+import test_tabs { css }
 import ./player {
-  bridge, brow, cheek, choose_dragon, click_along, figures, crown, headline, open_game, pip_cuts,
-  save_key, saved_cuts,
+  bridge, brow, cheek, choose_dragon, click_along, figures, crown, headline, open_finished,
+  open_game, pip_cuts, save_key, saved_cuts,
 }
 
 with test_tabs
@@ -66,4 +66,11 @@ test "each dragon keeps its own cuts, and a flag or an undo never crosses to ano
   expect figures(tab)[0] == "0 of 104"
   choose_dragon(tab, :pip)
   expect figures(tab) == ["1 of 46", "22", "1", "0"]
+}
+
+test "a dragon is ticked for as long as its shed is clean" {
+  tab = open_finished(:juniper)
+  expect tab.texts(css("[role=tab] small")) == ["46 faces", "shed", "104 faces"]
+  tab.click("Start over")
+  expect tab.texts(css("[role=tab] small")) == ["46 faces", "74 faces", "104 faces"]
 }

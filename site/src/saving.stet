@@ -1,5 +1,6 @@
 // What the browser keeps between visits.
 import json { Json }
+import ./rules/shed { Shed }
 import ./dragons/clutch { Dragon }
 import ./rules/cuts { Cuts }
 
@@ -15,6 +16,10 @@ pub fn Saved.cuts_of(self, dragon: Dragon) -> Cuts {
   }
 
   found
+}
+
+pub fn Saved.is_finished(self, dragon: Dragon) -> Bool {
+  Shed(dragon.body().mesh, @cuts_of(dragon), guide: dragon.guide()).stage() == :clean
 }
 
 pub fn Saved.keep(edit self, dragon: Dragon, made: Cuts) {

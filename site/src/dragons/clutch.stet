@@ -9,7 +9,7 @@ import ./thistle
 pub table Dragon | title: Str | old_hue: F64 | new_hue: F64 | new_lightness: F64 {
   pip            | "Pip"      | 88.0         | 165.0        | 45.0
   juniper        | "Juniper"  | 222.0        | 188.0        | 52.0
-  thistle        | "Thistle"  | 272.0        | 284.0        | 67.0
+  thistle        | "Thistle"  | 272.0        | 264.0        | 68.0
 }
 
 const bodies: List<Body> = [pip.sculpt(), juniper.sculpt(), thistle.sculpt()]
