@@ -34,7 +34,7 @@ fn message_for(progress: Shed, name: Str, cut_count: Size) -> Message {
     :torn => Message {
       tone: :warning,
       title: "The skin is in {progress.piece_count()} pieces",
-      detail: "Click a white cut on the edge of the orange part, to mend it back on there.",
+      detail: "Mend any cut between the orange part and the rest, and it will hang from there.",
     }
     :curved if cut_count == 0 => Message {
       tone: :plain,

@@ -1,8 +1,8 @@
 import test_tabs { BrowserTab, css, open_blank_tab, wait }
 import vectors { vec2 }
 import ./player {
-  bridge, brow, cheek, click_along, color_on, crown, drag, headline, is_orange, is_white, open_game,
-  pixel_of, point_at_seam,
+  bridge, brow, cheek, click_along, color_on, crown, drag, headline, is_orange, is_white, figures,
+  open_game, open_with, saved_cuts, pixel_of, point_at_seam,
 }
 
 with test_tabs
@@ -53,8 +53,24 @@ test "a face can be dropped on purpose, and mended back on by another side" {
   click_along(tab, [bridge, crown, brow, bridge])
   tab.click("Cut anyway")
   expect headline(tab) == "The skin is in 2 pieces" and is_orange(color_on(tab, forehead))
+  point_at_seam(tab, crown, brow)
+  expect tab.texts(css(".forecast")) == ["Mend · joins two pieces"]
   click_along(tab, [crown, brow])
   expect headline(tab) == "The skin is still curved"
+}
+
+test "a face that's swinging open doesn't take a click from the seam behind it" {
+  tab = open_game()
+  click_along(tab, [bridge, cheek, brow])
+  wait(each(350ms, 500ms, 650ms))
+  click_along(tab, [each(bridge, brow), cheek])
+  expect saved_cuts(tab).size == 1 and not tab.is_visible("Cut anyway")
+}
+
+test "a skin that's been cut to bits is still shown" {
+  tab = open_with(Set.of(List.filled_by(156, number => Size(number))), dragon: :thistle)
+  expect figures(tab) == ["104 of 104", "0", "104", "0"]
+  expect headline(tab) == "The skin is in 104 pieces"
 }
 
 fn open_on_phone() -> BrowserTab {

@@ -38,6 +38,9 @@ pub var flagged: Size? = none
 pub data Hint { seam: Size, clicks_left: Int }
 pub var hint: Hint? = none
 
+// This lets the stage turn back to a hint that's asked for again.
+pub var hints_given = 0
+
 // The clean rug that the hints lead to. It's kept for as long as each move gets nearer to it.
 var target: Cuts? = none
 
@@ -131,6 +134,7 @@ pub fn give_hint() {
   var rng = random.new(Random.below(1_000_000))
   aim = @target else clean_target(@mesh, @made_cuts, @dragon.guide(), edit rng)
   @target = aim
+  @hints_given += 1
   dismiss()
   @hint = next_step(@progress.seams, aim)
     .map(seam => Hint { seam, clicks_left: clicks_between(@made_cuts, aim) })

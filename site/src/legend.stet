@@ -26,6 +26,8 @@ pub view Forecast() {
 
 fn forecast_text(seam: Size, before: Shed, after: Shed) -> Text {
   var parts: List<Text> = [if before.seams[seam] == :cut { "Mend" } else { "Split" }]
+  if after.piece_count() < before.piece_count() { parts.push("joins two pieces") }
+
   faces = after.freed_count() - before.freed_count()
   if faces > 0 { parts.push("frees {faces.with_noun("face", "faces")}") }
   if faces < 0 {

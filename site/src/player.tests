@@ -29,13 +29,13 @@ pub fn open_game() -> BrowserTab {
   tab
 }
 
-// Where the middle of some of Pip's corners is on the stage, before Pip has been turned.
-pub fn pixel_of(tab: BrowserTab, corners: [Size]) -> Point2 {
+// Where the middle of some of Pip's corners is on the stage.
+pub fn pixel_of(tab: BrowserTab, corners: [Size], camera: Camera = Camera {}) -> Point2 {
   mesh = Dragon.pip.body().mesh
   var sum = Point3.zero()
   for corner in corners { sum += mesh.corners[corner] }
   box = tab.bounding_box(css("#stage"))
-  Camera {}.lens(subject_of(mesh), vec2(box.width, box.height)).project(sum / F64(corners.size))
+  camera.lens(subject_of(mesh), vec2(box.width, box.height)).project(sum / F64(corners.size))
 }
 
 pub fn point_at_seam(tab: BrowserTab, from: Size, to: Size) {

@@ -3,14 +3,14 @@ import browser
 import vectors { vec2 }
 import extra/gestures { Motion }
 import ./frames { next_step, prefers_stillness }
-import ./picture/swing { ease }
-import ./picture/viewpoints { viewpoint_for }
 import ./game
 import ./picture/camera { Camera }
 import ./picture/cave { paint_cave }
 import ./picture/falling { Falling }
 import ./picture/pen { fresh_pen }
 import ./picture/scene { Scene, subject_in }
+import ./picture/swing { ease }
+import ./picture/viewpoints { viewpoint_for }
 import ./surface { Surface }
 
 const seconds_to_turn = 0.55
@@ -45,7 +45,7 @@ pub view Stage(falling: Falling, fold: F64) {
   }
 
   task follow_spotlight {
-    restart on game.spotlit
+    restart on game.spotlit, game.hints_given
 
     turn_to(viewpoint_for(game.mesh, game.spotlit else return, @viewpoint))
   }
@@ -59,7 +59,7 @@ pub view Stage(falling: Falling, fold: F64) {
     id="stage"
     role="img"
     aria-label="The dragon"
-    facets={@in_view.lying + @in_view.raised}
+    facets={@in_view.clickable(falling)}
     element_shown={edit @canvas}
     size={edit @size}
     on.move={follow(value)}

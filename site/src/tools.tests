@@ -1,7 +1,11 @@
-import test_tabs { css }
+import test_tabs { css, wait }
+import vectors { vec2 }
 import ./dragons/clutch { Dragon }
+import ./picture/camera { Camera }
+import ./picture/viewpoints { viewpoint_for }
 import ./player {
-  bridge, click_along, crown, figures, headline, open_game, open_with, pip_cuts, saved_cuts,
+  bridge, click_along, pixel_of, drag, crown, figures, headline, open_game, open_with, pip_cuts,
+  saved_cuts,
 }
 
 with test_tabs
@@ -37,4 +41,22 @@ test "a hint goes when the cuts change some other way" {
   expect tab.is_visible("That way, a clean rug is 1 click from here.")
   tab.click("Start over")
   expect not tab.is_visible("Do it for me")
+}
+
+test "a hint turns the dragon to its seam, and again if it's been turned away" {
+  tab = open_with(Set.of(Dragon.pip.guide()[1..]))
+  tab.set_reduced_motion(true)
+  tab.click("Hint")
+  wait(100ms)
+  drag(tab, "#stage", vec2(50.0, 100.0), vec2(400.0, 100.0))
+  tab.click("Hint")
+  wait(100ms)
+
+  (mesh, number) = (Dragon.pip.body().mesh, Dragon.pip.guide()[0])
+  turned_away = viewpoint_for(mesh, number, Camera {}).dragged(350.0, 0.0)
+  turned_back = viewpoint_for(mesh, number, turned_away)
+  expect turned_back != turned_away
+  pixel = pixel_of(tab, [mesh.seams[number].from, mesh.seams[number].to], camera: turned_back)
+  drag(tab, "#stage", pixel, pixel)
+  expect headline(tab) == "Shed in one piece!"
 }

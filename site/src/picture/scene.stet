@@ -66,6 +66,12 @@ pub fn Scene.new(mesh: Mesh, shed: Shed, falling: Falling, lens: Lens, fold: F64
   scene
 }
 
+// A face that's in mid fall isn't clickable, or it would steal a click that's meant for the body.
+pub fn Scene.clickable(self, falling: Falling) -> List<Facet> {
+  @lying
+    + @raised.filter(facet => facet.layer == :fresh or not 0.0 < falling.progress(facet.face) < 1.0)
+}
+
 // The rug is kept under the dragon, so that as much of it as possible is in the picture.
 fn centered_on_floor(triangles: [Triangle], floor: F64) -> List<[Point3; 3]> {
   middle = box_around(triangles.flat_map(triangle => triangle)).middle()
