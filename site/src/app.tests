@@ -2,7 +2,7 @@ import test_tabs { BrowserTab, css, open_blank_tab, wait }
 import vectors { vec2 }
 import ./player {
   bridge, brow, cheek, click_along, color_on, crown, drag, headline, is_orange, is_white, figures,
-  open_game, open_with, saved_cuts, pixel_of, point_at_seam,
+  open_game, open_with, pip_cuts, saved_cuts, pixel_of, point_at_seam,
 }
 
 with test_tabs
@@ -62,9 +62,9 @@ test "a face can be dropped on purpose, and mended back on by another side" {
 test "a face that's swinging open doesn't take a click from the seam behind it" {
   tab = open_game()
   click_along(tab, [bridge, cheek, brow])
-  wait(each(350ms, 500ms, 650ms))
-  click_along(tab, [each(bridge, brow), cheek])
-  expect saved_cuts(tab).size == 1 and not tab.is_visible("Cut anyway")
+  wait(each(450ms, 600ms, 750ms))
+  click_along(tab, [bridge, crown])
+  expect saved_cuts(tab) == pip_cuts([crown, bridge, cheek, brow])
 }
 
 test "a skin that's been cut to bits is still shown" {

@@ -4,7 +4,7 @@ import ./player {
   bridge, brow, cheek, click_along, color_on, crown, figures, headline, horn_tip, is_red, nape,
   open_game, open_with, pip_cuts, point_at_seam, saved_cuts, skull,
 }
-import ./rules/flat { Point2, Triangle, incircle }
+import ./rules/flat { Point2, Triangle, common_part, incircle }
 import ./rules/shed { Shed }
 
 with test_tabs
@@ -85,4 +85,29 @@ test "pointing at a seam says what a click on it would do" {
   expect tab.count(css(".forecast")) == 0
   point_at_seam(tab, cheek, brow)
   expect tab.texts(css(".forecast")) == ["Mend · puts back 6 faces · clears 1 overlap"]
+}
+
+test "the patch where two faces overlap is picked out" {
+  tab = open_with(pip_cuts([bridge, crown, horn_tip, skull, nape, cheek, brow]))
+  ([a, b, c], [d, e, f]) =
+    (outline_of(tab, [brow, bridge, cheek]), outline_of(tab, [brow, nape, cheek]))
+  [p, q, r, ..] = common_part([a, c, b], [d, f, e]) else panic("those faces overlap")
+  spot = (p + q + r) / 3.0
+  color = tab.color_at(css("#rug"), spot.x, spot.y)
+  expect color.r > 230 and color.g > 130
+}
+
+test "every face of the rug is shown at one scale, and within the canvas" {
+  mesh = Dragon.thistle.body().mesh
+  shed = Shed(mesh, Set.of(Dragon.thistle.guide()))
+  shown = Plan(mesh, shed, Falling(shed), vec2(400.0, 300.0), Placement {})
+  expect shown.lying.map(facet => facet.face) == List.filled_by(104, face => Size(face))
+  for facet in shown.lying {
+    points = mesh.points_of(facet.face)
+    for k, corner in facet.screen {
+      true_length = (points[(k + 1) % 3] - points[k]).length() * shown.pixels_per_unit
+      expect (facet.screen[(k + 1) % 3] - corner).length().is_near(true_length, 1e-6)
+      expect 0.0 < corner.x < 400.0 and 0.0 < corner.y < 300.0
+    }
+  }
 }

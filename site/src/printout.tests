@@ -105,6 +105,9 @@ test "the file has every face at one scale, on the paper, and on no other face" 
   lengths = mesh.corners.map(corner => corner.x * scale / 10.0).sorted()
   stated = (lengths[lengths.size - 1] - lengths[0]).to_fixed(1)
   expect tab.has_text(css("select"), "One sheet, {stated} cm long")
+  tab.type(css("select"), "2")
+  doubled = (2.0 * (lengths[lengths.size - 1] - lengths[0])).to_fixed(1)
+  expect tab.has_text(css("select"), "Four sheets, {doubled} cm long")
 }
 
 // The seam of the edge that a spot is nearest to, in the face that it's on.
