@@ -2,7 +2,7 @@ import test_tabs { BrowserTab, css, open_blank_tab, wait }
 import vectors { vec2 }
 import ./player {
   bridge, brow, cheek, click_along, color_on, crown, drag, headline, is_orange, is_white, figures,
-  open_game, open_with, pip_cuts, saved_cuts, pixel_of, point_at_seam,
+  nose, open_game, open_with, pip_cuts, saved_cuts, pixel_of, point_at_seam,
 }
 
 with test_tabs
@@ -62,9 +62,9 @@ test "a face can be dropped on purpose, and mended back on by another side" {
 test "a face that's swinging open doesn't take a click from the seam behind it" {
   tab = open_game()
   click_along(tab, [bridge, cheek, brow])
-  wait(each(450ms, 600ms, 750ms))
-  click_along(tab, [bridge, crown])
-  expect saved_cuts(tab) == pip_cuts([crown, bridge, cheek, brow])
+  wait(each(620ms, 660ms, 700ms))
+  click_along(tab, [bridge, nose])
+  expect saved_cuts(tab) == pip_cuts([nose, bridge, cheek, brow])
 }
 
 test "a skin that's been cut to bits is still shown" {
