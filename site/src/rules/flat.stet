@@ -24,12 +24,17 @@ fn Heading.go(self, ahead: Length, left: Length) -> Point2 {
   vec2(@x + @dx * ahead - @dy * left, @y + @dy * ahead + @dx * left)
 }
 
-// Whether each side of the flat triangle is as long as that side of the face, but for rounding.
+// Whether each side of the flat triangle is as long as that side of the face, but for rounding, and
+// it isn't the face's mirror image.
 pub spec fn is_true_shape(flat: Triangle, face: [Point3; 3]) -> Bool {
-  is_same_length(flat[0], flat[1], face[0], face[1])
+  is_counterclockwise(flat[0], flat[1], flat[2])
+    and is_same_length(flat[0], flat[1], face[0], face[1])
     and is_same_length(flat[1], flat[2], face[1], face[2])
     and is_same_length(flat[2], flat[0], face[2], face[0])
 }
+
+// A face's corners run counterclockwise from outside, so they do on the floor if it lies scales up.
+spec fn is_counterclockwise(a: Point2, b: Point2, c: Point2) -> Bool { (b - a).cross(c - a) > 0.0 }
 
 spec fn is_same_length(a: Point2, b: Point2, p: Point3, q: Point3) -> Bool {
   ((b - a).length_squared() - (q - p).length_squared()).abs() <= 1e-5
@@ -62,6 +67,9 @@ fn outline(
   claim ((result[1] - result[0]).length_squared() - first).abs() <= 1e-5
   claim ((result[2] - result[1]).length_squared() - second).abs() <= 1e-5
   claim ((result[0] - result[2]).length_squared() - third).abs() <= 1e-5
+  claim is_counterclockwise(result[0], result[1], result[2])
+  claim is_counterclockwise(result[1], result[2], result[0])
+  claim is_counterclockwise(result[2], result[0], result[1])
 
   base: Length = first.sqrt()
   along: Length = (first + third - second) / (2.0 * base)

@@ -8,14 +8,32 @@ const steps_per_unit = 10_000.0
 type Coordinate = Int where -20_000_000 <= it <= 20_000_000
 pub data Spot { x: Coordinate, y: Coordinate }
 
-// A triangle on the grid, with its corners counterclockwise.
-pub data Tile { a: Spot, b: Spot, c: Spot }
+// A triangle on the grid. Its corners never run clockwise, or it would cover no spot, and so be
+// apart from everything.
+pub type Tile { a: Spot, b: Spot, c: Spot }
+  claim leftness(@a, @b, @c) >= 0
 
 pub fn Tile.new(triangle: Triangle) -> Tile {
-  Tile { a: snap(triangle[0]), b: snap(triangle[1]), c: snap(triangle[2]) }
+  claim is_nearest(result.a, triangle[0])
+  claim (is_nearest(result.b, triangle[1]) and is_nearest(result.c, triangle[2]))
+    or (is_nearest(result.b, triangle[2]) and is_nearest(result.c, triangle[1]))
+
+  (a, b, c) = (snap(triangle[0]), snap(triangle[1]), snap(triangle[2]))
+  if leftness(a, b, c) >= 0 { Tile { a, b, c } } else { Tile { a, b: c, c: b } }
 }
 
-fn snap(point: Point2) -> Spot { Spot { x: to_steps(point.x), y: to_steps(point.y) } }
+spec fn is_nearest(spot: Spot, point: Point2) -> Bool {
+  opaque
+
+  (F64(spot.x) - point.x * 10_000.0).abs() <= 0.501
+    and (F64(spot.y) - point.y * 10_000.0).abs() <= 0.501
+}
+
+fn snap(point: Point2) -> Spot {
+  claim is_nearest(result, point)
+
+  Spot { x: to_steps(point.x), y: to_steps(point.y) }
+}
 
 fn to_steps(length: F64) -> Coordinate {
   (length * steps_per_unit).round().to_int() else panic("a corner on the floor is a finite number")
@@ -23,6 +41,12 @@ fn to_steps(length: F64) -> Coordinate {
 
 // This is positive if the spot is to the left of the line, and zero if it's on it.
 fn leftness(from: Spot, to: Spot, spot: Spot) -> Int {
+  // The other claims here rest on this function, so it's held to the shoelace formula.
+  claim result
+    == (from.x * to.y - to.x * from.y)
+      + (to.x * spot.y - spot.x * to.y)
+      + (spot.x * from.y - from.x * spot.y)
+
   (to.x - from.x) * (spot.y - from.y) - (to.y - from.y) * (spot.x - from.x)
 }
 

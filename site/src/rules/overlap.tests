@@ -19,6 +19,12 @@ test "a face overlaps one that's inside it, one just like it, and one that cross
   expect hits_corner_piece([vec2(1.0, -1.0), vec2(2.0, -1.0), vec2(1.0, 9.0)])
 }
 
+test "a mirrored face takes up the floor that it lies on" {
+  [a, b, c] = corner_piece
+  expect hits_corner_piece([a, c, b]) and overlap(Tile([a, c, b]), Tile([b, a, c]))
+  expect not hits_corner_piece([b, c, vec2(4.0, 4.0)])
+}
+
 // With so few places for a corner, triangles often touch or line up.
 type Peg = Int where 0 <= it <= 4
 data Pegged { a: (Peg, Peg), b: (Peg, Peg), c: (Peg, Peg) }
