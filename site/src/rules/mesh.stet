@@ -28,6 +28,10 @@ pub type Mesh {
 }
   // Each seam joins two different faces, and no edge is in two seams.
   claim every number, seam in @seams { is_sewn(@faces, number, seam) }
+  // A seam's edges run between its two ends, in opposite directions.
+  claim every seam in @seams { has_matching_edges(@faces, seam) }
+  // Every edge is in a seam, so what's claimed of all the seams leaves no edge out.
+  claim every face in 0..@faces.size { is_sewn_in(@faces, @seams, face) }
 
 fn is_sewn(faces: [Face], number: Int, seam: Seam) -> Bool {
   seam.left.face != seam.right.face
@@ -35,6 +39,29 @@ fn is_sewn(faces: [Face], number: Int, seam: Seam) -> Bool {
     and faces[seam.left.face].seams[seam.left.side] == number
     and seam.right.face < faces.size
     and faces[seam.right.face].seams[seam.right.side] == number
+}
+
+fn has_matching_edges(faces: [Face], seam: Seam) -> Bool {
+  runs_between(faces, seam.left, seam.from, seam.to)
+    and runs_between(faces, seam.right, seam.to, seam.from)
+}
+
+fn runs_between(faces: [Face], edge: Edge, from: Size, to: Size) -> Bool {
+  edge.face < faces.size
+    and faces[edge.face].corners[edge.side] == from
+    and faces[edge.face].corners[next(edge.side)] == to
+}
+
+fn is_sewn_in(faces: [Face], seams: [Seam], face: Size) -> Bool {
+  is_in_seam(faces, seams, Edge { face, side: 0 })
+    and is_in_seam(faces, seams, Edge { face, side: 1 })
+    and is_in_seam(faces, seams, Edge { face, side: 2 })
+}
+
+fn is_in_seam(faces: [Face], seams: [Seam], edge: Edge) -> Bool {
+  edge.face < faces.size
+    and seams.get(faces[edge.face].seams[edge.side]) is some(seam)
+    and (seam.left == edge or seam.right == edge)
 }
 
 pub fn Mesh.new(take corners: List<Point3>, triangles: [[Size; 3]]) -> Mesh {
@@ -47,6 +74,14 @@ pub fn Mesh.new(take corners: List<Point3>, triangles: [[Size; 3]]) -> Mesh {
 
   for number, seam in seams {
     if not is_sewn(faces, number, seam) { fail NotClosed { from: seam.from, to: seam.to } }
+  }
+
+  if not seams.all(seam => has_matching_edges(faces, seam)) {
+    panic("edges are paired by their ends")
+  }
+
+  if not every face in 0..faces.size { is_sewn_in(faces, seams, face) } {
+    panic("an edge with no partner is refused")
   }
 
   Mesh { corners, faces, seams }

@@ -1,11 +1,14 @@
 // A printable pattern. One can only be made from a clean shed, and the page prints nothing else.
 import ./cuts { Cuts, hold_together, pieces, seam_states }
-import ./flat { Triangle, is_true_shape }
+import ./flat { Point2, Triangle, is_true_shape }
 import ./labels { Label, are_paired, label_cuts }
-import ./mesh { Mesh }
+import ./mesh { Mesh, Seam, next }
 import ./overlap { collisions, lie_apart }
 import ./rug { unroll }
 import ./tabs { Tab, place_tabs }
+
+// Rounding is far less than this, and the gap that's left by a curved skin is far more.
+const widest_crack = 1e-7
 
 pub type Pattern {
   pub readonly triangles: List<Triangle>,
@@ -23,6 +26,13 @@ pub fn pattern_for(mesh: Mesh, cuts: Cuts) -> Pattern? {
     }
   }
 
+  // The paper is joined wherever the skin is, so folding it and gluing the cuts gives the body.
+  claim if result is some(pattern) {
+    every number, seam in mesh.seams {
+      cuts.has(number) or is_joined(mesh, pattern.triangles, seam)
+    }
+  }
+
   claim if result is some(pattern) { pattern.labels == label_cuts(mesh, cuts) }
   claim if result is not none {
     every face in 0..mesh.faces.size { hold_together(mesh, cuts, 0, face) }
@@ -32,9 +42,37 @@ pub fn pattern_for(mesh: Mesh, cuts: Cuts) -> Pattern? {
   if leaders.any(leader => leader != leaders[0]) { return none }
   if seam_states(mesh, cuts).has(:whole) { return none }
   triangles = unroll(mesh, cuts).triangles
-  if not collisions(triangles).is_empty() { return none }
+  if has_crack(mesh, cuts, triangles) or not collisions(triangles).is_empty() { return none }
   Pattern { triangles, labels: label_cuts(mesh, cuts), tabs: place_tabs(mesh, cuts, triangles) }
 }
+
+// Whether the faces on a seam's two sides put each of its ends in the same place.
+spec fn is_joined(mesh: Mesh, triangles: [Triangle], seam: Seam) -> Bool {
+  every corner in [seam.from, seam.to] {
+    any here in 0..3 {
+      any there in 0..3 {
+        mesh.faces[seam.left.face].corners[here] == corner
+          and mesh.faces[seam.right.face].corners[there] == corner
+          and (triangles[seam.left.face][here] - triangles[seam.right.face][there]).length() <= 1e-7
+      }
+    }
+  }
+}
+
+// Whether the two edges of some whole seam have been laid apart.
+fn has_crack(mesh: Mesh, cuts: Cuts, triangles: [Triangle]) -> Bool {
+  for number, Seam { left, right, .. } in mesh.seams {
+    if cuts.has(number) { continue }
+    (one, other) = (triangles[left.face], triangles[right.face])
+    is_closed = coincide(one[left.side], other[next(right.side)])
+      and coincide(one[next(left.side)], other[right.side])
+    if not is_closed { return true }
+  }
+
+  false
+}
+
+fn coincide(a: Point2, b: Point2) -> Bool { (a - b).length() <= widest_crack }
 
 // How many cut seams had no room for a tab.
 pub fn Pattern.tabless_count(self) -> Int { @labels.size / 2 - @tabs.size }

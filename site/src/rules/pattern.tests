@@ -20,6 +20,17 @@ test "there's a pattern just when the shed is clean" (picks: List<u8>) {
   expect (pattern_for(mesh, cuts) is not none) == (Shed(mesh, cuts).stage() == :clean)
 }
 
+test "a skin that's curved has a crack when it's laid out, and one that's flat has none" {
+  mesh = horned()
+  curved = cuts_along(mesh, [4, 0, 6, 1, 5, 2])
+  expect has_crack(mesh, curved, unroll(mesh, curved).triangles)
+
+  var triangles = unroll(mesh, clean_cuts()).triangles
+  expect not has_crack(mesh, clean_cuts(), triangles)
+  for edit corner in triangles[each(0..10)] { corner.x += 1e-6 }
+  expect has_crack(mesh, clean_cuts(), triangles)
+}
+
 test "two cuts give two pairs of numbers" {
   mesh = wedge()
   expect label_cuts(mesh, cuts_along(mesh, [2, 0, 1])) == [
