@@ -1,6 +1,7 @@
 import test_tabs { css, wait }
 import vectors { vec2 }
 import ./dragons/clutch { Dragon }
+import ./dragons/sheds { tangled_thistle }
 import ./picture/camera { Camera }
 import ./picture/viewpoints { viewpoint_for }
 import ./player {
@@ -32,6 +33,16 @@ test "a wriggle frees every face as one move, and hints then count down to a pri
 
   expect headline(tab) == "Shed in one piece!" and figures(tab) == ["46 of 46", "0", "1", "0"]
   expect tab.is_disabled("Hint") and tab.is_visible("Print the model")
+}
+
+test "a hint on a tangled Thistle is a short one, each time that it's worked out afresh" {
+  set_time_limit(120s)
+  tab = open_with(Set.of(tangled_thistle), dragon: :thistle)
+  for _ in 0..3 {
+    tab.click("Hint")
+    expect tab.texts(css(".advice p"))[0].words().filter_map(word => word.to_int())[0] <= 14
+    tab.reload()
+  }
 }
 
 test "a hint goes when the cuts change some other way" {

@@ -3,7 +3,7 @@ import random { Rng }
 import ./cuts { Cuts, SeamState, numbers_in }
 import ./mesh { Mesh }
 import ./scissors { snip }
-import ./search { Goal, completed, untangle }
+import ./search { Goal, completed, cured_by_one_move, untangle, with_cuts_restored }
 
 // A wriggle stops trying at this many collisions, to leave the player something to do.
 const wriggle_tolerance = 5
@@ -21,22 +21,25 @@ pub fn wriggled(mesh: Mesh, take cuts: Cuts, edit rng: Rng) -> Cuts {
   cuts
 }
 
-// Cuts that give a clean rug. Each search cares less about keeping the player's than the one
-// before, and the last resort is the guide.
+// Cuts that give a clean rug, and are as near to the player's as a few searches can find. The first
+// search keeps all that it can, and the last resort is to work back from the guide.
 pub fn clean_target(mesh: Mesh, cuts: Cuts, guide: [Size], edit rng: Rng) -> Cuts {
-  var best = completed(mesh, Cuts(), numbers_in(cuts) + guide)
-  kept = Set.of(numbers_in(cuts).filter(number => best.has(number)))
-  for goal in [
-    Goal { fixed: kept, tries: 150 },
-    Goal { wanted: kept, tries: 1000 },
-    Goal { tries: 1500 },
-  ] {
-    found = untangle(mesh, best, goal, edit rng)
-    if found.collisions.is_empty() { return found.cuts }
-    best = found.cuts
+  start = completed(mesh, Cuts(), numbers_in(cuts) + guide)
+  kept = Set.of(numbers_in(cuts).filter(number => start.has(number)))
+  gentle = untangle(mesh, start, Goal { fixed: kept, tries: 150 }, edit rng)
+  if gentle.collisions.is_empty() { return gentle.cuts }
+  if cured_by_one_move(mesh, gentle) is some(cured) { return with_cuts_restored(mesh, cured, cuts) }
+
+  // A search can wander, so two short ones give a second and a third opinion.
+  var nearest = Set.of(guide)
+  for tries in [1800, 250, 250] {
+    goal = Goal { wanted: copy cuts, impatience: 0.1, tries }
+    found = untangle(mesh, gentle.cuts, goal, edit rng)
+    is_nearer = clicks_between(cuts, found.cuts) < clicks_between(cuts, nearest)
+    if found.collisions.is_empty() and is_nearer { nearest = found.cuts }
   }
 
-  Set.of(guide)
+  with_cuts_restored(mesh, nearest, cuts)
 }
 
 // The next seam to click on the way to the target. It's never one that would drop a piece.

@@ -31,6 +31,9 @@ pub data Goal {
   ignored: Set<Size> = Set(),
   // The search ends once there are this few collisions.
   tolerated: Size = 0,
+  // How much worse a collision counts for each try that it outlasts. Without this, a search can
+  // settle on a last collision that no single move gets rid of.
+  impatience: F64 = 0.0,
   tries: Size,
 }
 
@@ -45,13 +48,13 @@ fn attempt(mesh: Mesh, goal: Goal, take cuts: Cuts) -> Attempt {
 }
 
 // The last collision is worth moving several cuts to be rid of, and one among many is worth less.
-fn Attempt.cost(self, goal: Goal) -> F64 {
+fn Attempt.cost(self, goal: Goal, weights: Map<Collision, F64>) -> F64 {
   var moved = 0
   for number in goal.wanted {
     if not @cuts.has(number) { moved += 1 }
   }
 
-  3.0 * F64(@collisions.size).sqrt() + 0.6 * F64(moved)
+  3.0 * @collisions.sum(pair => weights.get(pair) else 1.0).sqrt() + 1.2 * F64(moved)
 }
 
 // Starts from cuts that leave the skin flat, and moves one hinge at a time. Returns the attempt
@@ -60,16 +63,52 @@ pub fn untangle(mesh: Mesh, start: Cuts, goal: Goal, edit rng: Rng) -> Attempt {
   states = seam_states(mesh, goal.fixed)
   var current = attempt(mesh, goal, start)
   var best = current
+  var weights = Map<Collision, F64>()
   for _ in 0..goal.tries {
     if best.collisions.size <= goal.tolerated { break }
     trial = attempt(mesh, goal, with_hinge_moved(mesh, current, states, edit rng) else continue)
     if trial.collisions.size < best.collisions.size { best = trial }
-    if rng.float() < ((current.cost(goal) - trial.cost(goal)) / temperature).exp() {
-      current = trial
-    }
+    for pair in current.collisions { weights.get_or_insert(pair, 1.0) += goal.impatience }
+    gain = current.cost(goal, weights) - trial.cost(goal, weights)
+    if rng.float() < (gain / temperature).exp() { current = trial }
   }
 
   best
+}
+
+// Tries every way to get a clean rug by moving one cut. Its hinge has to part each colliding pair.
+pub fn cured_by_one_move(mesh: Mesh, tangle: Attempt) -> Cuts? {
+  paths = tangle.collisions.map(pair => hinges_between(mesh, tangle.rug, pair))
+  for hinge in try paths.first() {
+    if not paths.all(path => path.has(hinge)) { continue }
+    for mend in rejoining_cuts(mesh, tangle.cuts, hinge) {
+      if is_cure(mesh, tangle.cuts, hinge, mend) { return exchanged(tangle.cuts, hinge, mend) }
+    }
+  }
+
+  none
+}
+
+fn is_cure(mesh: Mesh, cuts: Cuts, split: Size, mended: Size) -> Bool {
+  collisions(unroll(mesh, exchanged(cuts, split, mended)).triangles).is_empty()
+}
+
+// Starts from cuts that give a clean rug, and puts back wanted ones for as long as it stays clean.
+pub fn with_cuts_restored(mesh: Mesh, take cuts: Cuts, wanted: Cuts) -> Cuts {
+  var is_improving = true
+  while is_improving {
+    is_improving = false
+    for hinge in wanted {
+      if cuts.has(hinge) { continue }
+      mend = rejoining_cuts(mesh, cuts, hinge)
+          .first_where(number => not wanted.has(number) and is_cure(mesh, cuts, hinge, number))
+        else continue
+      cuts = exchanged(cuts, hinge, mend)
+      is_improving = true
+    }
+  }
+
+  cuts
 }
 
 // Cuts one of the hinges between two faces that collide, and mends what falls off on elsewhere. It
@@ -80,15 +119,28 @@ fn with_hinge_moved(mesh: Mesh, current: Attempt, states: [SeamState], edit rng:
     hinges_between(mesh, current.rug, collision).filter(number => states[number] == :whole)
   )
 
-  var cuts = with_cut(current.cuts, hinge)
-  leaders = pieces(mesh, cuts)
+  mend = try rng.choice(
+    rejoining_cuts(mesh, current.cuts, hinge).filter(number => states[number] == :whole)
+  )
+
+  exchanged(current.cuts, hinge, mend)
+}
+
+// The cuts that run between two pieces once this hinge is cut.
+fn rejoining_cuts(mesh: Mesh, cuts: Cuts, hinge: Size) -> List<Size> {
+  leaders = pieces(mesh, with_cut(cuts, hinge))
   var border = List<Size>()
   for number, seam in mesh.seams {
     is_between = leaders[seam.left.face] != leaders[seam.right.face]
-    if is_between and number != hinge and states[number] == :whole { border.push(number) }
+    if is_between and number != hinge { border.push(number) }
   }
 
-  _ = cuts.swap_remove(try rng.choice(border))
+  border
+}
+
+fn exchanged(take cuts: Cuts, split: Size, mended: Size) -> Cuts {
+  cuts.add(split)
+  _ = cuts.swap_remove(mended)
   cuts
 }
 

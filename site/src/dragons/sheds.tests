@@ -1,0 +1,30 @@
+// Ways that players really leave a dragon, as opposed to its guide.
+import random
+import ../rules/cuts { Cuts }
+import ../rules/search { Goal, completed, untangle }
+import ./clutch { Dragon }
+
+// This is flat, with five collisions, and six clicks from a clean rug. A search that takes the easy
+// moves first is left with one collision that no single move gets rid of.
+pub const tangled_thistle: List<Size> = [
+  1, 7, 8, 9, 10, 15, 16, 18, 27, 32, 33, 38, 39, 41, 44, 48, 52, 54, 56, 63, 65, 68, 69, 71, 72,
+  74, 79, 81, 82, 90, 92, 93, 96, 97, 101, 105, 106, 113, 115, 116, 117, 120, 128, 129, 132, 133,
+  140, 145, 148, 149, 150, 153, 155,
+]
+
+// Cuts that leave the skin flat and in one piece, made with no thought for collisions.
+pub fn careless_shed(dragon: Dragon, seed: Int) -> Cuts {
+  mesh = dragon.body().mesh
+  var rng = random.new(seed), order = List.filled_by(mesh.seams.size, number => Size(number))
+  rng.shuffle(edit order)
+  completed(mesh, Cuts(), order)
+}
+
+// Cuts that give a clean rug, and owe nothing to the guide.
+pub fn clean_shed(dragon: Dragon, seed: Int) -> Cuts {
+  var rng = random.new(seed)
+  goal = Goal { impatience: 0.1, tries: 20_000 }
+  found = untangle(dragon.body().mesh, careless_shed(dragon, seed), goal, edit rng)
+  expect found.collisions.is_empty()
+  found.cuts
+}
