@@ -4,7 +4,7 @@ import storage
 import extra/undo { History }
 import ./dragons/clutch { Dragon }
 import ./picture/skin { Look }
-import ./rules/cuts { Cuts, with_cut }
+import ./rules/cuts { Cuts, drops_nothing, with_cut, would_detach }
 import ./rules/help { clean_target, clicks_between, next_step, wriggled }
 import ./rules/pattern { pattern_for }
 import ./rules/scissors { faces_at_risk, snip }
@@ -85,6 +85,11 @@ pub live look = Look {
   at_risk: @at_risk,
 }
 
+// A flag is never out of date, and its seam is the one that the player is being warned about.
+tested claim if @flagged is some(seam) {
+  not @made_cuts.has(seam) and would_detach(@mesh, @made_cuts, seam) and @look.warned == seam
+}
+
 pub fn choose(chosen: Dragon) {
   if chosen == @dragon { return }
   @dragon = chosen
@@ -121,7 +126,7 @@ pub fn press(seam: Size) {
   @just_pressed = seam
 }
 
-pub fn cut_anyway() { make_move(with_cut(@made_cuts, @flagged else return)) }
+pub fn cut_anyway() { record_move(with_cut(@made_cuts, @flagged else return)) }
 pub fn start_over() { make_move(Cuts()) }
 
 pub fn wriggle() {
@@ -151,6 +156,16 @@ pub fn redo_move() {
 }
 
 fn make_move(changed: Cuts) {
+  proved require drops_nothing(@mesh, @made_cuts, changed)
+
+  record_move(changed)
+}
+
+// The one way to drop a piece is to cut the seam that's flagged, and change no other.
+fn record_move(changed: Cuts) {
+  proved require drops_nothing(@mesh, @made_cuts, changed)
+    or (@flagged is some(seam) and changed == with_cut(@made_cuts, seam))
+
   if changed == @made_cuts { return }
   @history.record(@made_cuts)
   keep(changed)

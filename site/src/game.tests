@@ -1,7 +1,7 @@
 import test_tabs { css }
 import ./player {
   bridge, brow, cheek, choose_dragon, click_along, figures, crown, headline, open_finished,
-  open_game, pip_cuts, save_key, saved_cuts,
+  open_game, pip_cuts, point_at_seam, save_key, saved_cuts,
 }
 
 with test_tabs
@@ -25,6 +25,24 @@ test "a flag isn't a move, and it comes down at the next change" {
   expect tab.is_visible("Cut anyway") and saved_cuts(tab) == pip_cuts([bridge, crown, brow])
   tab.click("Undo")
   expect not tab.is_visible("Cut anyway") and saved_cuts(tab) == pip_cuts([bridge, crown])
+}
+
+test "Cut anyway cuts the flagged seam, wherever the pointer has gone since" {
+  tab = open_game()
+  click_along(tab, [bridge, crown, brow, bridge])
+  point_at_seam(tab, brow, cheek)
+  expect headline(tab) == "This cut would drop 1 face"
+  tab.click("Cut anyway")
+  expect saved_cuts(tab) == pip_cuts([bridge, crown, brow, bridge])
+  expect not tab.is_visible("Cut anyway")
+}
+
+test "a wriggle takes a flag down, and leaves its seam whole" {
+  tab = open_game()
+  click_along(tab, [bridge, crown, brow, bridge])
+  tab.click("Wriggle out")
+  expect figures(tab)[..3] == ["46 of 46", "0", "1"] and not tab.is_visible("Cut anyway")
+  for number in pip_cuts([brow, bridge]) { expect not saved_cuts(tab).has(number) }
 }
 
 test "cuts outlast a reload" {

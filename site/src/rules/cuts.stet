@@ -19,6 +19,15 @@ pub spec fn hold_together(mesh: Mesh, cuts: Cuts, a: Size, b: Size) -> Bool {
   }
 }
 
+// Whether all the faces that held together before a change of cuts still do after it.
+pub spec fn drops_nothing(mesh: Mesh, earlier: Cuts, later: Cuts) -> Bool {
+  every a in 0..mesh.faces.size {
+    every b in 0..mesh.faces.size {
+      if hold_together(mesh, earlier, a, b) { hold_together(mesh, later, a, b) }
+    }
+  }
+}
+
 // For each face, the leading face of the piece that it's in.
 pub fn pieces(mesh: Mesh, cuts: Cuts) -> List<Size> {
   claim is_parting(mesh, cuts, result)
@@ -46,6 +55,10 @@ pub fn would_detach(mesh: Mesh, cuts: Cuts, number: Size) -> Bool {
 }
 
 pub fn with_cut(take cuts: Cuts, number: Size) -> Cuts {
+  claim every other: Size {
+    result.has(other) == (other == number or (old cuts).has(other))
+  }
+
   cuts.add(number)
   cuts
 }

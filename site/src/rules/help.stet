@@ -1,6 +1,6 @@
 // Help for a player who's stuck, or in a hurry.
 import random { Rng }
-import ./cuts { Cuts, SeamState, numbers_in }
+import ./cuts { Cuts, SeamState, drops_nothing, numbers_in }
 import ./mesh { Mesh }
 import ./scissors { snip }
 import ./search { Goal, completed, cured_by_one_move, untangle, with_cuts_restored }
@@ -10,6 +10,9 @@ const wriggle_tolerance = 5
 
 // The player's cuts, along with enough others to free the whole skin, made a little carelessly.
 pub fn wriggled(mesh: Mesh, take cuts: Cuts, edit rng: Rng) -> Cuts {
+  claim drops_nothing(mesh, old cuts, result)
+  claim every number in old cuts { result.has(number) }
+
   var order = List.filled_by(mesh.seams.size, number => Size(number))
   rng.shuffle(edit order)
   goal = Goal { fixed: cuts, tolerated: wriggle_tolerance, tries: 3000 }

@@ -1,5 +1,5 @@
 // The only way in which the player's cuts are made, so that none drops a piece unannounced.
-import ./cuts { Cuts, hold_together, pieces, with_cut, would_detach }
+import ./cuts { Cuts, drops_nothing, pieces, with_cut, would_detach }
 import ./mesh { Mesh }
 
 pub type Snip = split | mended | flagged
@@ -15,11 +15,7 @@ pub fn snip(mesh: Mesh, edit cuts: Cuts, number: Size) -> Snip {
   claim every other: Size { other == number or cuts.has(other) == (old cuts).has(other) }
 
   // Whatever is clicked, no part of the skin falls off.
-  claim every a in 0..mesh.faces.size {
-    every b in 0..mesh.faces.size {
-      if hold_together(mesh, old cuts, a, b) { hold_together(mesh, cuts, a, b) }
-    }
-  }
+  claim drops_nothing(mesh, old cuts, cuts)
 
   if cuts.has(number) {
     _ = cuts.swap_remove(number)
