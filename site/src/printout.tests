@@ -1,5 +1,6 @@
 import test_tabs { BrowserTab, css }
 import vectors { vec2 }
+import ./dragons/sheds { cramped_thistle }
 import ./player { bridge, brow, click_along, crown, headline, open_finished, open_game, open_with }
 import ./rules/flat { Point2, area_of, common_part, incircle }
 import ./rules/mesh { next }
@@ -39,6 +40,21 @@ test "the sheet on the screen has each face once, and each number twice" {
 
   // Each of the 45 hinges is a fold, and so is the base of each tab.
   expect tab.count(css(".sheets .ridge")) + tab.count(css(".sheets .valley")) == 45 + 24
+}
+
+test "the instructions ask for tape just when a cut has no tab" {
+  set_time_limit(120s)
+  (made, tab_count, about_tape): ([Size], Int, List<Text>) = each(
+    (Dragon.thistle.guide(), 53, []),
+    (cramped_thistle[..], 52, ["Use tape for the 1 seam with no room for a tab."]),
+  )
+  tab = open_with(Set.of(made), dragon: :thistle)
+  tab.click("Print the model")
+  steps = tab.texts(css(".choices li"))
+  expect steps[2] == "Glue each tab under the other edge with its number, from 1 to 53."
+  expect steps[3..] == about_tape
+  expect tab.count(css(".sheets svg:first-child .tab")) == tab_count
+  expect tab.count(css(".sheets svg:first-child .seam-number")) == 2 * 53
 }
 
 test "only the sheets go to the printer, at their stated size" {

@@ -28,3 +28,10 @@ pub fn clean_shed(dragon: Dragon, seed: Int) -> Cuts {
   expect found.collisions.is_empty()
   found.cuts
 }
+
+// This is clean, but one of its cuts has no room for a tab on either edge.
+pub const cramped_thistle: List<Size> = [
+  1, 3, 12, 13, 19, 20, 22, 25, 26, 31, 33, 37, 38, 42, 43, 44, 49, 55, 61, 62, 66, 71, 73, 75, 77,
+  79, 83, 86, 87, 88, 89, 96, 97, 103, 104, 107, 111, 113, 115, 116, 117, 118, 122, 123, 129, 136,
+  137, 141, 146, 148, 151, 153, 155,
+]

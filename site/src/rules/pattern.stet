@@ -5,7 +5,7 @@ import ./labels { Label, are_paired, label_cuts }
 import ./mesh { Mesh, Seam, next }
 import ./overlap { collisions, lie_apart }
 import ./rug { unroll }
-import ./tabs { Tab, place_tabs }
+import ./tabs { Tab, have_room, place_tabs }
 
 // Rounding is far less than this, and the gap that's left by a curved skin is far more.
 const widest_crack = 1e-7
@@ -17,6 +17,7 @@ pub type Pattern {
 }
   claim lie_apart(@triangles)
   claim are_paired(@labels)
+  claim have_room(@tabs, @triangles)
 
 // Returns none unless the skin is in one piece, and lies flat with no face on another.
 pub fn pattern_for(mesh: Mesh, cuts: Cuts) -> Pattern? {
@@ -34,6 +35,10 @@ pub fn pattern_for(mesh: Mesh, cuts: Cuts) -> Pattern? {
   }
 
   claim if result is some(pattern) { pattern.labels == label_cuts(mesh, cuts) }
+  claim if result is some(pattern) {
+    identical(pattern.tabs, place_tabs(mesh, cuts, pattern.triangles))
+  }
+
   claim if result is not none {
     every face in 0..mesh.faces.size { hold_together(mesh, cuts, 0, face) }
   }

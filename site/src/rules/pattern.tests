@@ -1,3 +1,5 @@
+import ../dragons/clutch { Dragon }
+import ../dragons/sheds { clean_shed }
 import ./flat { area_of, common_part }
 import ./mesh { Edge }
 import ./shed { Shed }
@@ -18,6 +20,13 @@ test "there's a pattern just when the shed is clean" (picks: List<u8>) {
   mesh = each(wedge(), horned())
   cuts = cuts_from(mesh, picks)
   expect (pattern_for(mesh, cuts) is not none) == (Shed(mesh, cuts).stage() == :clean)
+}
+
+test "a dragon's clean shed always gets a pattern, however it was cut" {
+  set_time_limit(120s)
+  dragon = each(Dragon.all)
+  (mesh, cuts) = (dragon.body().mesh, clean_shed(dragon, each(0..12)))
+  expect Shed(mesh, cuts).stage() == :clean and pattern_for(mesh, cuts) is not none
 }
 
 test "a skin that's curved has a crack when it's laid out, and one that's flat has none" {

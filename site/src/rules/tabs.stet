@@ -2,7 +2,7 @@
 import ./cuts { Cuts }
 import ./flat { Point2, Triangle, area_of, incircle }
 import ./mesh { Edge, Mesh, next }
-import ./overlap { Tile, overlap }
+import ./overlap { Tile, overlap, share_no_floor }
 
 const deepest = 0.45
 
@@ -13,19 +13,73 @@ const depth_shares = [1.0, 0.6, 0.3]
 // The corners run counterclockwise, and the first and the last are on the edge.
 pub data Tab { edge: Edge, corners: [Point2; 4] }
 
+// Whether each tab grows out of its own edge, and lies on no face and no other tab.
+pub spec fn have_room(tabs: [Tab], triangles: [Triangle]) -> Bool {
+  (every tab in tabs {
+    grows_outward(tab, triangles) and covers_no_other_face(tab, triangles)
+  })
+    and every later in 0..tabs.size {
+      every earlier in 0..later { are_apart(tabs[later], tabs[earlier]) }
+    }
+}
+
+// Its base is on the edge, but for rounding, and the rest is on the side away from the face.
+spec fn grows_outward(tab: Tab, triangles: [Triangle]) -> Bool {
+  face = triangles.get(tab.edge.face) else return false
+  (from, to) = (face[tab.edge.side], face[next(tab.edge.side)])
+  (every base in [tab.corners[0], tab.corners[3]] {
+    (to - from).cross(base - from).abs() <= 1e-7 and (base - from).dot(to - base) > 0.0
+  }) and every tip in [tab.corners[1], tab.corners[2]] { (to - from).cross(tip - from) < 0.0 }
+}
+
+spec fn covers_no_other_face(tab: Tab, triangles: [Triangle]) -> Bool {
+  every face, triangle in triangles { face == tab.edge.face or is_clear_of(tab, Tile(triangle)) }
+}
+
+spec fn are_apart(one: Tab, other: Tab) -> Bool {
+  [a, b, c, d] = other.corners
+  is_clear_of(one, Tile([a, b, c])) and is_clear_of(one, Tile([a, c, d]))
+}
+
+spec fn is_clear_of(tab: Tab, tile: Tile) -> Bool {
+  [a, b, c, d] = tab.corners
+  share_no_floor(Tile([a, b, c]), tile) and share_no_floor(Tile([a, c, d]), tile)
+}
+
 // A seam is left without a tab if there's no room for even the smallest.
 pub fn place_tabs(mesh: Mesh, cuts: Cuts, triangles: [Triangle]) -> List<Tab> {
-  var taken = triangles.map(triangle => Tile(triangle))
-  var tabs = List<Tab>()
+  claim have_room(result, triangles)
+
+  // Only cuts have tabs, and none has two.
+  claim every tab in result { cuts.has(mesh.seam_at(tab.edge)) }
+  claim every later in 0..result.size {
+    every earlier in 0..later {
+      mesh.seam_at(result[earlier].edge) != mesh.seam_at(result[later].edge)
+    }
+  }
+
+  faces = triangles.map(triangle => Tile(triangle))
+  var tabs = List<Tab>(), taken = List<[Tile; 2]>()
   for number, seam in mesh.seams {
+    invariant have_room(tabs, triangles)
+    invariant taken.size == tabs.size
+      and every i, placed in tabs { placed.tiles() returns _ and taken[i] == placed.tiles() }
+    invariant every placed in tabs { mesh.seam_at(placed.edge) < number }
+
     if not cuts.has(number) { continue }
     choices =
       choices_on(seam.left, seam.right, triangles) + choices_on(seam.right, seam.left, triangles)
     tab = choices
         .sorted_by(choice => -area_of(choice.corners))
-        .first_where(choice => choice.fits(taken))
+        .first_where(
+          choice => choice.stands_on(triangles[choice.edge.face]) and choice.fits(faces, taken)
+        )
       else continue
-    taken.extend(tab.tiles())
+    prove tab.edge == seam.left or tab.edge == seam.right
+    prove grows_outward(tab, triangles)
+    prove covers_no_other_face(tab, triangles)
+    prove every placed in tabs { are_apart(tab, placed) }
+    taken.push(tab.tiles())
     tabs.push(tab)
   }
 
@@ -35,6 +89,8 @@ pub fn place_tabs(mesh: Mesh, cuts: Cuts, triangles: [Triangle]) -> List<Tab> {
 // A tab is glued under the partner's face. It tapers toward where the middle of that face will be,
 // so it can't stick out past the face, or meet another tab under it.
 fn choices_on(edge: Edge, partner: Edge, triangles: [Triangle]) -> List<Tab> {
+  claim every choice in result { choice.edge == edge }
+
   (from, to) = (triangles[edge.face][edge.side], triangles[edge.face][next(edge.side)])
   (center, radius) = incircle(triangles[partner.face])
   reach = (center - triangles[partner.face][next(partner.side)]).length()
@@ -53,14 +109,43 @@ fn choices_on(edge: Edge, partner: Edge, triangles: [Triangle]) -> List<Tab> {
   choices
 }
 
-// The faces come first among what's taken. A tab's own is skipped, since rounding may nudge it in.
-fn Tab.fits(self, taken: [Tile]) -> Bool {
-  [near, far] = @tiles()
-  for index, tile in taken {
-    if index != @edge.face and (overlap(near, tile) or overlap(far, tile)) { return false }
+fn Tab.stands_on(self, face: Triangle) -> Bool {
+  (from, to) = (face[@edge.side], face[next(@edge.side)])
+  [a, b, c, d] = @corners
+  is_between(a, from, to)
+    and is_between(d, from, to)
+    and is_to_right(b, from, to)
+    and is_to_right(c, from, to)
+}
+
+fn is_between(point: Point2, from: Point2, to: Point2) -> Bool {
+  (to - from).cross(point - from).abs() <= 1e-7 and (point - from).dot(to - point) > 0.0
+}
+
+fn is_to_right(point: Point2, from: Point2, to: Point2) -> Bool {
+  (to - from).cross(point - from) < 0.0
+}
+
+// A tab's own face is skipped, since rounding may nudge it in.
+fn Tab.fits(self, faces: [Tile], other_tabs: [[Tile; 2]]) -> Bool {
+  claim if result {
+    every face, tile in faces { face == @edge.face or is_clear_of(self, tile) }
   }
 
-  true
+  claim if result {
+    every other in other_tabs { is_clear_of(self, other[0]) and is_clear_of(self, other[1]) }
+  }
+
+  halves = @tiles()
+  for face, tile in faces {
+    if face != @edge.face and land_on(halves, tile) { return false }
+  }
+
+  not other_tabs.any(([near, far]) => land_on(halves, near) or land_on(halves, far))
+}
+
+fn land_on(halves: [Tile; 2], tile: Tile) -> Bool {
+  overlap(halves[0], tile) or overlap(halves[1], tile)
 }
 
 fn Tab.tiles(self) -> [Tile; 2] {

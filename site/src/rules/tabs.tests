@@ -1,0 +1,97 @@
+import ../dragons/clutch { Dragon }
+import ../dragons/sheds { clean_shed, cramped_thistle }
+import ./cuts { numbers_in }
+import ./flat { common_part }
+import ./pattern { Pattern, pattern_for }
+
+fn pattern_of(dragon: Dragon, cuts: Cuts) -> Pattern {
+  pattern_for(dragon.body().mesh, cuts) else panic("those cuts are clean")
+}
+
+fn halves_of(corners: [Point2; 4]) -> [Triangle; 2] {
+  [a, b, c, d] = corners
+  [[a, b, c], [a, c, d]]
+}
+
+fn share_area(one: Triangle, other: Triangle) -> Bool { area_of(common_part(one, other)) > 1e-7 }
+
+fn tabless_seams(mesh: Mesh, cuts: Cuts, pattern: Pattern) -> List<Size> {
+  numbers_in(cuts).filter(number => not pattern.tabs.any(tab => mesh.seam_at(tab.edge) == number))
+}
+
+test "on a dragon, tabs are wide enough to glue, and cover no face and no other tab" {
+  set_time_limit(120s)
+  dragon = each(Dragon.all)
+  pattern = pattern_of(dragon, clean_shed(dragon, each(0..8)))
+  var shapes = pattern.triangles
+  for tab in pattern.tabs {
+    expect area_of(tab.corners) > 0.01
+    for half in halves_of(tab.corners) {
+      expect area_of(half) > 0.0 and not shapes.any(shape => share_area(half, shape))
+      shapes.push(half)
+    }
+  }
+}
+
+// Where a tab comes to lie on its partner's face, once its seam is glued.
+fn glued(mesh: Mesh, triangles: [Triangle], tab: Tab) -> [Point2; 4] {
+  partner = mesh.across(tab.edge)
+  (own, other) = (triangles[tab.edge.face], triangles[partner.face])
+  (from, landing) = (own[tab.edge.side], other[next(partner.side)])
+  ahead = (own[next(tab.edge.side)] - from).normalize_or_zero()
+  onward = (other[partner.side] - landing).normalize_or_zero()
+  var corners = tab.corners
+  for edit corner in corners {
+    corner = landing
+      + onward * ahead.dot(corner - from)
+      + onward.perpendicular() * ahead.cross(corner - from)
+  }
+
+  corners
+}
+
+test "a glued tab is hidden under its partner's face, and meets no other tab there" {
+  set_time_limit(120s)
+  dragon = each(Dragon.all)
+  (mesh, pattern) = (dragon.body().mesh, pattern_of(dragon, clean_shed(dragon, each(0..8))))
+  var hidden = List<Triangle>()
+  for tab in pattern.tabs {
+    face = pattern.triangles[mesh.across(tab.edge).face]
+    for half in halves_of(glued(mesh, pattern.triangles, tab)) {
+      expect area_of(common_part(half, face)).is_near(area_of(half), 1e-7)
+      expect not hidden.any(other => share_area(half, other))
+      hidden.push(half)
+    }
+  }
+}
+
+test "nearly every cut gets a tab, and those that don't are counted" {
+  set_time_limit(120s)
+  (dragon, most_in_all) = each((Dragon.pip, 0), (Dragon.juniper, 0), (Dragon.thistle, 1))
+  mesh = dragon.body().mesh
+  var total = 0
+  for seed in 0..12 {
+    cuts = clean_shed(dragon, seed)
+    pattern = pattern_of(dragon, cuts)
+    expect pattern.tabless_count() == tabless_seams(mesh, cuts, pattern).size
+    total += pattern.tabless_count()
+  }
+
+  expect total <= most_in_all
+}
+
+test "a cut goes without a tab when even the smallest would land on something" {
+  (mesh, cuts) = (Dragon.thistle.body().mesh, Set.of(cramped_thistle))
+  pattern = pattern_of(:thistle, cuts)
+  [number] = tabless_seams(mesh, cuts, pattern) else panic("just one cut has no tab")
+  expect pattern.tabless_count() == 1
+
+  shapes = pattern.triangles + pattern.tabs.flat_map(tab => halves_of(tab.corners))
+  for edge in [mesh.seams[number].left, mesh.seams[number].right] {
+    choices = choices_on(edge, mesh.across(edge), pattern.triangles)
+    expect choices.size == 18
+    for choice in choices {
+      expect halves_of(choice.corners).any(half => shapes.any(shape => share_area(half, shape)))
+    }
+  }
+}
