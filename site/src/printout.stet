@@ -22,6 +22,7 @@ pub view Printout(dragon: Dragon, pattern: Pattern, on.close) {
 
   var is_colored = true
 
+  live printed = if @spread == 2 { @layout.quartered() } else { @layout }
   live part = paper / F64(@spread)
 
   <Dialog class="printout" aria-labelledby="printout-title" on.close={on.close()}>
@@ -33,7 +34,7 @@ pub view Printout(dragon: Dragon, pattern: Pattern, on.close) {
           role="img"
           aria-label="Sheet {number + 1} of the pattern"
         >
-          <Drawing dragon={dragon} sheet={@layout} is_colored={@is_colored} spread={@spread}/>
+          <Drawing dragon={dragon} sheet={@printed} is_colored={@is_colored} spread={@spread}/>
         </svg>
       }
     </div>

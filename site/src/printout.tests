@@ -1,6 +1,6 @@
 import test_tabs { BrowserTab, css }
 import vectors { vec2 }
-import ./dragons/sheds { cramped_thistle }
+import ./dragons/sheds { clean_shed, cramped_thistle }
 import ./player { bridge, brow, click_along, crown, headline, open_finished, open_game, open_with }
 import ./rules/flat { Point2, area_of, common_part, incircle }
 import ./rules/mesh { next }
@@ -67,6 +67,34 @@ test "only the sheets go to the printer, at their stated size" {
   boxes = tab.bounding_boxes(css(".sheets svg"))
   expect boxes.size == 4 and boxes.all(box => box.width.is_near(190.0 * 96.0 / 25.4, 1.0))
   expect boxes[0].y == 0.0
+}
+
+test "the larger dragons print on four sheets, and each number is whole on just one of them" {
+  set_time_limit(120s)
+  (dragon, cut_count) = each((Dragon.juniper, 38), (Dragon.thistle, 53))
+  tab = open_with(clean_shed(dragon, 2), dragon: dragon)
+  tab.click("Print the model")
+  tab.set_printing(true)
+  sheets = tab.bounding_boxes(css(".sheets svg"))
+  expect sheets.size == 4
+
+  // Each sheet has the whole drawing, and shows the quarter that's inside its frame.
+  var shown = List<Int>()
+  for i, sheet in sheets {
+    numbers = css(".sheets svg:nth-child({i + 1}) .seam-number")
+    texts = tab.texts(numbers)
+    for k, box in tab.bounding_boxes(numbers) {
+      (x, y) = (box.x - sheet.x, box.y - sheet.y)
+      if x + box.width < 0.0 or x > sheet.width or y + box.height < 0.0 or y > sheet.height {
+        continue
+      }
+
+      expect 0.0 < x < sheet.width - box.width and 0.0 < y < sheet.height - box.height
+      shown.push(texts[k].to_int() else panic("it's a number"))
+    }
+  }
+
+  expect shown.sorted() == List.filled_by(2 * cut_count, i => i / 2 + 1)
 }
 
 // What follows `start` in each place that it's found, up to `end`.

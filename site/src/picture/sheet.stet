@@ -1,16 +1,15 @@
 // A pattern, turned and scaled to fill a sheet of paper. Lengths are in millimeters, with y down.
 import vectors { vec2 }
-import extra/space { Bounds, angle_of, direction }
-import ../rules/flat { Point2, Triangle, box_around, incircle }
-import ../rules/labels { Label }
+import extra/space { Bounds, direction }
+import ../rules/flat { Point2, Triangle, box_around }
 import ../rules/mesh { Edge, Mesh, next }
 import ../rules/pattern { Pattern }
+import ./numerals { Numeral, numeral_for }
 
 // This fits both A4 and Letter, with margins of a centimeter.
 pub const paper = vec2(190.0, 255.0)
 const border = 4.0
 const caption_height = 14.0
-const largest_digits = 3.4
 
 pub table LineKind | meaning: Str  | dashes: Literal {
   cut              | "cut"         | "none"
@@ -19,9 +18,6 @@ pub table LineKind | meaning: Str  | dashes: Literal {
 }
 
 pub data Line { kind: LineKind, from: Point2, to: Point2 }
-
-// A seam's number. It stands on its edge, and is turned by so many degrees to do that.
-pub data Numeral { number: Size, at: Point2, degrees: F64, height: F64 }
 
 pub data Sheet {
   faces: List<Triangle>,
@@ -35,6 +31,10 @@ pub data Sheet {
 data Fit { turn: Point2, middle: Point2, scale: F64 }
 
 pub fn Sheet.new(mesh: Mesh, pattern: Pattern) -> Sheet {
+  claim result.faces.size == pattern.triangles.size and result.tabs.size == pattern.tabs.size
+  claim result.numerals.size == pattern.labels.size
+  claim every i, label in pattern.labels { result.numerals[i].number == label.number }
+
   fit = best_fit(
     pattern.triangles.flat_map(triangle => triangle) + pattern.tabs.flat_map(tab => tab.corners)
   )
@@ -47,6 +47,15 @@ pub fn Sheet.new(mesh: Mesh, pattern: Pattern) -> Sheet {
     numerals: pattern.labels.map(label => numeral_for(label, faces[label.edge.face])),
     model_length: Bounds.from_points(mesh.corners).size().x * fit.scale,
   }
+}
+
+// The same drawing, with no number where it would be split between two of four sheets.
+pub fn Sheet.quartered(self) -> Sheet {
+  claim identical(result, Sheet { ..self, numerals: result.numerals })
+  claim result.numerals.size == @numerals.size
+  claim every i, numeral in @numerals { result.numerals[i].number == numeral.number }
+
+  Sheet { ..self, numerals: @numerals.map(numeral => numeral.clear_of(paper / 2.0)) }
 }
 
 // Tries the pattern at each degree of a half turn, for the one at which it prints largest.
@@ -94,14 +103,4 @@ fn cut_edge(pattern: Pattern, edge: Edge, fold: LineKind) -> List<Line> {
 
 fn ends_of(triangle: Triangle, edge: Edge) -> (Point2, Point2) {
   (triangle[edge.side], triangle[next(edge.side)])
-}
-
-// The number goes between its edge and the middle of the face, where it's nearer that edge than
-// any.
-fn numeral_for(label: Label, face: Triangle) -> Numeral {
-  (from, to) = ends_of(face, label.edge)
-  (center, radius) = incircle(face)
-  height = min(radius * 0.62, largest_digits)
-  at = from.mix(to, 0.5).mix(center, 0.6 * height / radius)
-  Numeral { number: label.number, at, degrees: angle_of(to - from).to_degrees(), height }
 }
