@@ -1,9 +1,12 @@
 import test_tabs { BrowserTab, css }
 import vectors { vec2 }
 import ./dragons/sheds { clean_shed, cramped_thistle }
+import ./picture/sheet { LineKind }
 import ./player { bridge, brow, click_along, crown, headline, open_finished, open_game, open_with }
+import ./rules/cuts { Cuts, numbers_in }
 import ./rules/flat { Point2, area_of, common_part, incircle }
-import ./rules/mesh { next }
+import ./rules/mesh { Seam, next }
+import ./rules/pattern { pattern_for }
 import ./rules/search { completed }
 
 with test_tabs
@@ -109,10 +112,15 @@ fn points_in(text: Str) -> List<Point2> {
   })
 }
 
-fn downloaded(dragon: Dragon) -> (BrowserTab, Text) {
-  tab = open_finished(dragon)
+// The guide on one sheet, and some other clean cuts on four.
+fn cuts_and_spread(dragon: Dragon) -> (Cuts, Int) {
+  each((Set.of(dragon.guide()), 1), (clean_shed(dragon, 1), 2))
+}
+
+fn downloaded(dragon: Dragon, made: Cuts, spread: Int) -> (BrowserTab, Text) {
+  tab = open_with(made, dragon: dragon)
   tab.click("Print the model")
-  tab.type(css("select"), "1")
+  tab.type(css("select"), "{spread}")
   tab.click("Download SVG")
   expect tab.downloads().map(file => file.name) == ["{dragon.name}-pattern.svg"]
   (tab, tab.downloads()[0].text())
@@ -125,13 +133,17 @@ fn faces_in(svg: Str) -> List<[Point2; 3]> {
   })
 }
 
-test "the file has every face at one scale, on the paper, and on no other face" {
+test "the file has every face at one scale, on the paper, joined up, and on no other face" {
   set_time_limit(120s)
   dragon = each(Dragon.all)
   mesh = dragon.body().mesh
-  (tab, svg) = downloaded(dragon)
+  (made, spread) = cuts_and_spread(dragon)
+  (tab, svg) = downloaded(dragon, made, spread)
   faces = faces_in(svg)
-  expect faces.size == mesh.faces.size and svg.contains(`width="190mm" height="255mm"`)
+  expect faces.size == mesh.faces.size
+  expect svg.contains(
+    "width=\"{190 * spread}mm\" height=\"{255 * spread}mm\" viewBox=\"0 0 190 255\""
+  )
 
   scale =
     (faces[0][2] - faces[0][0]).length() / (mesh.points_of(0)[1] - mesh.points_of(0)[0]).length()
@@ -146,8 +158,17 @@ test "the file has every face at one scale, on the paper, and on no other face" 
     for other in faces[..face] { expect area_of(common_part(drawn, other)) < 0.05 }
   }
 
+  // `faces_in` reversed the corners, so a face's corner k is the drawn one's 3 - k.
+  for number, Seam { left, right, .. } in mesh.seams {
+    if made.has(number) { continue }
+    (one, other) = (faces[left.face], faces[right.face])
+    expect (one[(3 - left.side) % 3] - other[2 - right.side]).length() < 0.002
+    expect (one[2 - left.side] - other[(3 - right.side) % 3]).length() < 0.002
+  }
+
   lengths = mesh.corners.map(corner => corner.x * scale / 10.0).sorted()
   stated = (lengths[lengths.size - 1] - lengths[0]).to_fixed(1)
+  tab.type(css("select"), "1")
   expect tab.has_text(css("select"), "One sheet, {stated} cm long")
   tab.type(css("select"), "2")
   doubled = (2.0 * (lengths[lengths.size - 1] - lengths[0])).to_fixed(1)
@@ -172,16 +193,40 @@ fn seam_beside(dragon: Dragon, faces: [[Point2; 3]], spot: Point2) -> (Size, Siz
 test "in the file, each number is beside the two edges of one cut" {
   set_time_limit(120s)
   dragon = each(Dragon.all)
-  (_, svg) = downloaded(dragon)
+  (made, spread) = cuts_and_spread(dragon)
+  (_, svg) = downloaded(dragon, made, spread)
+  faces = faces_in(svg)
   var places = Map<Text, List<(Size, Size)>>()
   for tag in between(svg, `class="seam-number"`, "</text>") {
     spot = points_in(between(tag, "translate(", ")")[0])[0]
-    places.get_or_insert(between(tag, ">", "<")[0], [])
-      .push(seam_beside(dragon, faces_in(svg), spot))
+    places.get_or_insert(between(tag, ">", "<")[0], []).push(seam_beside(dragon, faces, spot))
   }
 
-  expect places.values().map(pair => pair[0].0).sorted() == dragon.guide()
+  expect places.values().map(pair => pair[0].0).sorted() == numbers_in(made)
   for _, pair in places {
     expect pair.size == 2 and pair[0].0 == pair[1].0 and pair[0].1 != pair[1].1
+  }
+}
+
+fn points_of_class(svg: Str, name: Str) -> List<Point2> {
+  between(svg, "class=\"{name}\"", ">").flat_map(tag => points_in(between(tag, `points="`, `"`)[0]))
+}
+
+fn are_near(drawn: [Point2], meant: [Point2]) -> Bool {
+  drawn.size == meant.size and every i, point in drawn { (point - meant[i]).length() < 0.001 }
+}
+
+test "the file's tabs, cuts and folds are those of the sheet, dashed as the instructions say" {
+  set_time_limit(120s)
+  (mesh, made) = (Dragon.thistle.body().mesh, Set.of(cramped_thistle))
+  sheet = Sheet(mesh, pattern_for(mesh, made) else panic("those cuts are clean"))
+  (_, svg) = downloaded(:thistle, made, 2)
+  expect are_near(points_of_class(svg, "tab"), sheet.tabs.flat_map(corners => corners))
+  for (kind, dashes) in [(LineKind.cut, "none"), (:ridge, "1.4 1"), (:valley, "2.2 0.8 0.3 0.8")] {
+    lines = sheet.lines.filter(line => line.kind == kind)
+    expect are_near(points_of_class(svg, kind.name), lines.flat_map(line => [line.from, line.to]))
+    for tag in between(svg, "class=\"{kind.name}\"", ">") {
+      expect between(tag, `stroke-dasharray="`, `"`) == [dashes]
+    }
   }
 }
