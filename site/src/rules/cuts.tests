@@ -1,3 +1,5 @@
+import random
+import ../dragons/clutch { Dragon }
 import ./solids { cuts_along, cuts_from, horned, seam_between, wedge }
 
 test "the cut that would close a ring round the horn is flagged, and no other" {
@@ -34,6 +36,16 @@ test "the seams shown as hinges are just those whose cut would detach something"
   cuts = cuts_from(mesh, picks)
   for number, state in seam_states(mesh, cuts) {
     expect (state == :cut) == cuts.has(number)
+    if state != :cut { expect (state == :hinge) == would_detach(mesh, cuts, number) }
+  }
+}
+
+test "on a dragon too, the hinges are just the seams whose cut would detach something" {
+  set_time_limit(120s)
+  mesh = each(Dragon.all).body().mesh
+  var rng = random.new(each(0..4)), cuts = Cuts()
+  for _ in 0..each(15, 40, 90) { cuts.add(rng.below(mesh.seams.size)) }
+  for number, state in seam_states(mesh, cuts) {
     if state != :cut { expect (state == :hinge) == would_detach(mesh, cuts, number) }
   }
 }

@@ -120,16 +120,24 @@ pub data Collision { first: Size, second: Size }
 
 pub fn collisions(triangles: [Triangle]) -> List<Collision> {
   claim if result.is_empty() { lie_apart(triangles) }
+  claim lists_every_overlap(result, triangles)
 
   tiles = triangles.map(triangle => Tile(triangle))
   var found = List<Collision>()
   for second in 0..tiles.size {
     invariant if found.is_empty() { lie_apart(triangles[..second]) }
+    invariant lists_every_overlap(found, triangles[..second])
 
     for first in 0..second {
       invariant if found.is_empty() {
         lie_apart(triangles[..second])
           and every earlier in 0..first { share_no_floor(tiles[earlier], tiles[second]) }
+      }
+
+      invariant lists_every_overlap(found, triangles[..second])
+      invariant every earlier in 0..first {
+        found.has(Collision { first: earlier, second })
+          or share_no_floor(tiles[earlier], tiles[second])
       }
 
       if overlap(tiles[first], tiles[second]) { found.push(Collision { first, second }) }
@@ -146,4 +154,21 @@ pub spec fn lie_apart(triangles: [Triangle]) -> Bool {
       share_no_floor(Tile(triangles[first]), Tile(triangles[second]))
     }
   }
+}
+
+pub spec fn lists_every_overlap(found: [Collision], triangles: [Triangle]) -> Bool {
+  every second in 0..triangles.size {
+    every first in 0..second { is_listed_or_apart(found, triangles, first, second) }
+  }
+}
+
+pub spec fn is_listed_or_apart(
+  found: [Collision],
+  triangles: [Triangle],
+  first: Int,
+  second: Int,
+) -> Bool {
+  0 <= first < second < triangles.size
+    and (found.has(Collision { first, second })
+      or share_no_floor(Tile(triangles[first]), Tile(triangles[second])))
 }

@@ -1,10 +1,10 @@
 // A printable pattern. One can only be made from a clean shed, and the page prints nothing else.
 import ./cuts { Cuts, hold_together, pieces, seam_states }
-import ./flat { Point2, Triangle, is_true_shape }
+import ./flat { Point2, Triangle }
 import ./labels { Label, are_paired, label_cuts }
 import ./mesh { Mesh, Seam, next }
 import ./overlap { collisions, lie_apart }
-import ./rug { unroll }
+import ./rug { shows_every_face, unroll }
 import ./tabs { Tab, have_room, place_tabs }
 
 // Rounding is far less than this, and the gap that's left by a curved skin is far more.
@@ -21,11 +21,7 @@ pub type Pattern {
 
 // Returns none unless the skin is in one piece, and lies flat with no face on another.
 pub fn pattern_for(mesh: Mesh, cuts: Cuts) -> Pattern? {
-  claim if result is some(pattern) {
-    pattern.triangles.size == mesh.faces.size and every face, triangle in pattern.triangles {
-      is_true_shape(triangle, mesh.points_of(face))
-    }
-  }
+  claim if result is some(pattern) { shows_every_face(mesh, pattern.triangles) }
 
   // The paper is joined wherever the skin is, so folding it and gluing the cuts gives the body.
   claim if result is some(pattern) {

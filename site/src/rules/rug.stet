@@ -17,11 +17,16 @@ pub data Rug {
   steps: List<Step>,
 }
 
+// Whether there's one triangle for each face, and it's that face's shape.
+pub spec fn shows_every_face(mesh: Mesh, triangles: [Triangle]) -> Bool {
+  triangles.size == mesh.faces.size
+    and every face, triangle in triangles { is_true_shape(triangle, mesh.points_of(face)) }
+}
+
 // Where the skin is still curved, this goes on as if the seams that it doesn't need had been cut.
 // So every face has a place, though only the faces that are freed can really lie there.
 pub fn unroll(mesh: Mesh, cuts: Cuts) -> Rug {
-  claim result.triangles.size == mesh.faces.size
-  claim every face, triangle in result.triangles { is_true_shape(triangle, mesh.points_of(face)) }
+  claim shows_every_face(mesh, result.triangles)
 
   var triangles = List.filled_by(mesh.faces.size, face => lay_below(mesh, face, vec2(0.0, 0.0)))
   var steps = List<Step>()

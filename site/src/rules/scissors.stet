@@ -29,6 +29,11 @@ pub fn snip(mesh: Mesh, edit cuts: Cuts, number: Size) -> Snip {
 
 // The faces that would fall away if this seam were cut: those on whichever side of it has fewer.
 pub fn faces_at_risk(mesh: Mesh, cuts: Cuts, number: Size) -> List<Size> {
+  require number < mesh.seams.size
+
+  // The page warns of a cut just when this isn't empty.
+  claim result.is_empty() == not would_detach(mesh, cuts, number)
+
   seam = mesh.seams[number]
   leaders = pieces(mesh, with_cut(cuts, number))
   if leaders[seam.left.face] == leaders[seam.right.face] { return [] }
@@ -41,6 +46,8 @@ pub fn faces_at_risk(mesh: Mesh, cuts: Cuts, number: Size) -> List<Size> {
 }
 
 fn members(leaders: [Size], leader: Size) -> List<Size> {
+  claim result.is_empty() == not leaders.has(leader)
+
   var faces = List<Size>()
   for face, its in leaders {
     if its == leader { faces.push(face) }

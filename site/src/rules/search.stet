@@ -4,8 +4,8 @@ import random { Rng }
 import ./cuts { Cuts, SeamState, pieces, seam_states, slits, with_cut }
 import ./groups
 import ./mesh { Mesh }
-import ./overlap { Collision, collisions }
-import ./rug { Rug, unroll }
+import ./overlap { Collision, collisions, is_listed_or_apart }
+import ./rug { Rug, shows_every_face, unroll }
 
 // How readily a change for the worse is kept, which is what gets a search out of a dead end.
 const temperature = 0.4
@@ -40,7 +40,20 @@ pub data Goal {
 // Cuts that leave the skin flat, with the rug and the collisions that they give.
 pub data Attempt { cuts: Cuts, rug: Rug, collisions: List<Collision> }
 
+// Whether its rug is the whole skin, and its collisions leave out none but those of ignored faces.
+pub spec fn is_honest(mesh: Mesh, ignored: Set<Size>, found: Attempt) -> Bool {
+  shows_every_face(mesh, found.rug.triangles) and every second in 0..found.rug.triangles.size {
+    every first in 0..second {
+      ignored.has(first)
+        or ignored.has(second)
+        or is_listed_or_apart(found.collisions, found.rug.triangles, first, second)
+    }
+  }
+}
+
 fn attempt(mesh: Mesh, goal: Goal, take cuts: Cuts) -> Attempt {
+  claim is_honest(mesh, goal.ignored, result)
+
   rug = unroll(mesh, cuts)
   found = collisions(rug.triangles)
     .filter(pair => not goal.ignored.has(pair.first) and not goal.ignored.has(pair.second))
@@ -60,6 +73,8 @@ fn Attempt.cost(self, goal: Goal, weights: Map<Collision, F64>) -> F64 {
 // Starts from cuts that leave the skin flat, and moves one hinge at a time. Returns the attempt
 // with the fewest collisions.
 pub fn untangle(mesh: Mesh, start: Cuts, goal: Goal, edit rng: Rng) -> Attempt {
+  claim is_honest(mesh, goal.ignored, result)
+
   states = seam_states(mesh, goal.fixed)
   var current = attempt(mesh, goal, start)
   var best = current

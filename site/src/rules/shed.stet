@@ -2,9 +2,9 @@
 import random
 import ./cuts { Cuts, SeamState, freed_faces, loose_faces, seam_states, slits }
 import ./mesh { Mesh }
-import ./overlap { Collision }
+import ./overlap { Collision, is_listed_or_apart }
 import ./pins { Pin, pins_of }
-import ./rug { Rug }
+import ./rug { Rug, shows_every_face }
 import ./search { Attempt, Goal, completed, untangle }
 
 // What stands between the skin and a clean rug, with the worst trouble first.
@@ -25,6 +25,12 @@ pub data Shed {
 
 // The guide is some clean way to cut this skin, if one is known.
 pub fn Shed.new(mesh: Mesh, cuts: Cuts, guide: [Size] = []) -> Shed {
+  // This rug is the one that's on the screen.
+  claim shows_every_face(mesh, result.rug.triangles)
+
+  // Two faces that are down on the floor never overlap unmarked.
+  claim marks_overlaps(result.is_freed, result.rug, result.collisions)
+
   seams = seam_states(mesh, cuts)
   is_freed = freed_faces(mesh, seams)
   arranged = arrange(mesh, cuts, is_freed, guide)
@@ -39,11 +45,27 @@ pub fn Shed.new(mesh: Mesh, cuts: Cuts, guide: [Size] = []) -> Shed {
   }
 }
 
+spec fn marks_overlaps(is_freed: [Bool], rug: Rug, found: [Collision]) -> Bool {
+  is_freed.size == rug.triangles.size and every second in 0..is_freed.size {
+    every first in 0..second {
+      if is_freed[first] and is_freed[second] {
+        is_listed_or_apart(found, rug.triangles, first, second)
+      }
+    }
+  }
+}
+
 // Where a freed face ends up can depend on cuts that haven't been made yet. This guesses at those
 // in a way that keeps the freed faces apart, so that the player is seldom blamed for the guess.
 fn arrange(mesh: Mesh, cuts: Cuts, is_freed: [Bool], guide: [Size]) -> Attempt {
+  proved require is_freed.size == mesh.faces.size
+  claim shows_every_face(mesh, result.rug.triangles)
+  claim marks_overlaps(is_freed, result.rug, result.collisions)
+
   var held = Set<Size>()
   for face, is_down in is_freed {
+    invariant every other in held { other < face and not is_freed[other] }
+
     if not is_down { held.add(face) }
   }
 
