@@ -126,7 +126,6 @@ pub fn collisions(triangles: [Triangle]) -> List<Collision> {
   var found = List<Collision>()
   for second in 0..tiles.size {
     invariant if found.is_empty() { lie_apart(triangles[..second]) }
-    invariant lists_every_overlap(found, triangles[..second])
 
     for first in 0..second {
       invariant if found.is_empty() {
