@@ -27,34 +27,63 @@ Chromium.
 
 ## Its rules
 
+"Proved" is for every input, in calls that return. "Checked" means that the code tests its own
+answer each time, by a check that's proved. Overlaps are judged on a grid of 0.0001 units, which is
+about a thousandth of a millimeter on paper. A dragon is 10 to 18 units long. No proof says what's
+drawn.
+
 **Every face appears exactly once in the flat skin, at its true shape.**
-- Proved: whatever is cut, the flat skin has one triangle for each face, and each side's squared
-  length is within 0.00001 of the face's. A dragon is 10 to 18 units long.
-- Only tested: that no face is mirrored, that faces meet at their hinges, and that the canvases and
-  the printout show those triangles.
+- Proved: whatever is cut, the rug and the pattern have one triangle for each face. None is
+  mirrored, and each side's squared length is within 0.00001 of the face's.
+- Checked: in a pattern, the faces meet along every uncut seam, to 0.0000001 units. So it's never a
+  curved skin, or scattered triangles.
+- Only tested: that faces meet at their hinges before then, that the canvases show those triangles,
+  and that the printout has them joined, unmirrored and at one scale.
 
 **A cut that would detach part of the skin is flagged beforehand.**
-- Proved: a click on a whole seam is flagged, and cuts nothing, just when its two sides could
-  otherwise be pulled apart. No click on a seam separates any two faces, or changes another seam.
-- Only tested: the warning as the pointer arrives, which faces turn orange, which seams are dashed,
-  and that a flagged cut waits for "Cut anyway". Undo and Redo bring back earlier cuts as they were,
-  so they can bring back a dropped piece with no new warning.
+- Proved: snipping a whole seam flags it, and cuts nothing, just when its two sides could otherwise
+  be pulled apart. Just then, too, some faces are found to warn about. A snip changes no other seam.
+- Proved of the page: a click, a key, Wriggle out and Start over never separate two faces. "Cut
+  anyway" adds the flagged seam, and changes no other. Nothing else saves, except Undo, Redo and
+  choosing a dragon. These proofs rest on Stet's experimental model of a page.
+- Only tested: that the page puts up the flag, warns about that very seam, and takes it down when
+  the cuts change. So are the warning as the pointer arrives, which faces turn orange, which seams
+  are dashed, and that choosing a dragon leaves the cuts alone.
+- Undo and Redo bring back earlier cuts as they were, so they can bring back a dropped piece with no
+  new warning. Another tab's moves are only warned of in that tab.
 
 **Printing is offered only when no faces overlap.**
-- Checked each time that a pattern is made, by a check that's proved: the skin is in one piece, and
-  no spot is inside two faces. Corners and spots are taken on a grid of 0.0001 units, which is about
-  a thousandth of a millimeter on paper.
+- Checked: a pattern is in one piece, and no spot is inside two of its faces.
+- Proved: if two freed faces on the rug overlap, they're listed as a collision.
 - Only tested: that faces which merely touch aren't refused, that a clean skin always gets a
-  pattern, and that the page offers to print just when there's a pattern.
+  pattern, that collisions are red, and that the page offers to print just when there's a pattern.
 
 **Each seam number appears on exactly two edges.**
 - Proved: a pattern's numbers run from 1 up, and each is on two different edges of one cut seam.
-  Both edges of every cut have a number, and no edge has two.
-- Only tested: where the numbers are drawn, and that they all reach the screen and the file.
+  Both edges of every cut have a number, and no edge has two. The layout on paper keeps every
+  number, on one sheet or four.
+- Only tested: that each is drawn nearest its own edge, that none falls across the edge of one of
+  four sheets, and that they all reach the screen and the file. The layout is tried on 20 clean
+  sheds of each dragon, and the page on a few.
 
-The rest is only tested too. That includes pairing edges into seams, the glue tabs and the folds,
-the hints, that each dragon can be shed cleanly, and that its rug folds up into that very dragon.
-Nobody has yet built one in paper.
+**Glue tabs cover nothing.**
+- Checked: each tab stands on its edge, points away from its own face, and lies on no other face and
+  no other tab.
+- Proved: only cuts have tabs, and none has two.
+- Only tested: that nearly every cut gets a tab, that a glued tab is hidden under its partner's
+  face, and that the dialog counts the seams to tape.
+
+**Hint keeps the player's cuts where it can.** All of this is only tested.
+- Its clicks drop nothing, and reach a clean rug in as many as it says.
+- If moving one cut would untangle a flat skin, it does that, as tried on every tangle of a
+  ten-faced solid. It gives up no cut that could be kept in place of one that it adds.
+- Beyond that it's a random search, which may miss the shortest way. After Wriggle out it's usually
+  4 to 8 clicks, and the tests allow 14, though a rare one is longer.
+
+As a dragon is built, it's checked that every edge is in one seam, with an edge that has the same
+two ends. The rest is only tested. That includes the folds and the outline to cut along, that each
+dragon's faces look outward, that it can be shed cleanly, and that its guide's rug folds up into
+that very dragon. Nobody has yet built one in paper.
 
 ## Where the brief was silent
 
@@ -63,16 +92,20 @@ Nobody has yet built one in paper.
 - While the skin is curved, where a freed face will end up depends on cuts that are still to come.
   The page guesses at those so as to keep the freed faces apart. So faces may slide after a cut, and
   an overlap isn't always final until the last one.
-- If neither edge of a seam has room for a tab, the print dialog says to tape it.
+- If neither edge of a seam has room for a tab, the print dialog says to tape it. That's so of about
+  one Thistle in six, and hardly ever of the others.
+- On four sheets, a number that would be split between two is moved toward one of them, and may
+  shrink to the size that it has on one sheet. If it found no room it would stay split, but none did
+  in 3,000 sheds.
 
 ## The code
 
 | In site/src | |
 |-|-|
-| rules/ | Cuts, unrolling, overlaps, patterns and the search for hints. The claims are all here |
+| rules/ | Cuts, unrolling, overlaps, patterns and the search for hints. Most claims are here |
 | dragons/ | The three dragons, and what they're modeled with |
 | picture/ | The camera, the animations, the painting, and the layout on paper |
-| game.stet | The state, and the moves that change it. The files beside it are mostly views |
+| game.stet | The state, the moves that change it, and what they must prove. The files beside it are mostly views |
 
 It uses Stet's look, dialog, tabs, tooltips, shortcuts, icons, undo and gestures, and the buttons of
 extra/zoomable. It leaves these parts:
