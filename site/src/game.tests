@@ -92,3 +92,14 @@ test "a dragon is ticked for as long as its shed is clean" {
   tab.click("Start over")
   expect tab.texts(css("[role=tab] small")) == ["46 faces", "74 faces", "104 faces"]
 }
+
+test "Start over can still be undone after a look at another dragon, in this tab or another" {
+  (tab, other) = (open_finished(:pip), open_game())
+  tab.click("Start over")
+  looker = each(tab, other)
+  choose_dragon(looker, :thistle)
+  choose_dragon(looker, :pip)
+  expect not tab.is_disabled("Undo")
+  tab.click("Undo")
+  expect headline(tab) == "Shed in one piece!"
+}
