@@ -103,3 +103,49 @@ test "Start over can still be undone after a look at another dragon, in this tab
   tab.click("Undo")
   expect headline(tab) == "Shed in one piece!"
 }
+
+test "each tab can undo its own moves on a dragon, for as long as that dragon is as it left it" {
+  set_time_limit(120s)
+  (tabs, dragons) = ([open_game(), open_game()], [Dragon.pip, Dragon.juniper])
+  for tab in tabs { tab.set_frame_rate(5) }
+  var rng = random.new(each(0..3)), shown = [0, 0], made = [Cuts(), Cuts()]
+
+  // For each tab and dragon, the cuts that its moves have led through, with the latest last.
+  var paths = List.filled(2, List.filled(2, List.filled(1, Cuts())))
+  for _ in 0..40 {
+    who = rng.below(2)
+    (tab, which) = (tabs[who], copy shown[who])
+    edit path = paths[who][which]
+    is_as_left = path.last() == made[which]
+    expect tab.is_disabled("Undo") == not (is_as_left and path.size > 1)
+
+    match rng.below(4) {
+      0 => {
+        shown[who] = 1 - which
+        choose_dragon(tab, dragons[shown[who]])
+      }
+      1 => {
+        tab.press("ctrl+z")
+        if is_as_left and path.size > 1 {
+          _ = path.pop()
+          made[which] = path[path.size - 1]
+        }
+      }
+      else => {
+        // One tab snips the first seam, and the other the last.
+        seam = if who == 0 { 0 } else { dragons[which].body().mesh.seams.size - 1 }
+        for key in ["escape", if who == 0 { "n" } else { "p" }, "x"] { tab.press(key) }
+        if not is_as_left { path = [made[which]] }
+        if made[which].has(seam) {
+          _ = made[which].swap_remove(seam)
+        } else {
+          made[which].add(seam)
+        }
+
+        path.push(made[which])
+      }
+    }
+
+    expect dragons.map(whose => saved_cuts(tab, dragon: whose)) == made
+  }
+}

@@ -75,11 +75,11 @@ pub fn headline(tab: BrowserTab) -> Text { tab.texts(css(".advice h2")).join("")
 
 pub const save_key = "shed-in-one-piece"
 
-// The cuts that the browser has kept for Pip.
-pub fn saved_cuts(tab: BrowserTab) -> Cuts {
+// The cuts that the browser has kept for a dragon.
+pub fn saved_cuts(tab: BrowserTab, dragon: Dragon = :pip) -> Cuts {
   saved =
     json.try_decode<Saved>(tab.stored(:local, save_key) else "\{}") else panic("it can be read")
-  saved.cuts_of(:pip)
+  saved.cuts_of(dragon)
 }
 
 pub fn pip_cuts(path: [Size]) -> Cuts { cuts_along(Dragon.pip.body().mesh, path) }
