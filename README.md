@@ -24,6 +24,8 @@ Chromium.
 - **A clean rug** can be folded up on the screen, printed on one sheet or four, or saved as SVG.
 - The whole game works from the keyboard, and the ? button lists the keys. Each dragon's cuts are
   kept in the browser.
+- **Undo** goes back through each dragon's own moves, until the page is reloaded or another tab
+  changes that dragon's cuts.
 
 ## Its rules
 

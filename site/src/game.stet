@@ -1,7 +1,6 @@
 // The state of the game, and the moves that change it.
 import random
 import storage
-import extra/undo { History }
 import ./dragons/clutch { Dragon }
 import ./picture/skin { Look }
 import ./rules/cuts { Cuts, drops_nothing, with_cut, would_detach }
@@ -9,15 +8,24 @@ import ./rules/help { clean_target, clicks_between, next_step, wriggled }
 import ./rules/pattern { pattern_for }
 import ./rules/scissors { faces_at_risk, snip }
 import ./rules/shed { Shed }
+import ./rules/trail { Trail }
 import ./saving { Saved }
 
-var history = History<Cuts>.new()
+// This tab's moves on each dragon.
+var trails = Map<Dragon, Trail>()
 
-live saved = storage.slot("shed-in-one-piece", Saved {}, on.outside_change: forget_moves())
+live saved = storage.slot("shed-in-one-piece", Saved {}, on.outside_change: forget_advice())
 
 // Each tab has its own dragon, which starts as the one that was last chosen in any.
 pub var dragon = Dragon.from_name(@saved.value.chosen) else Dragon.pip
 live made_cuts = @saved.value.cuts_of(@dragon)
+
+// If another tab has changed this dragon's cuts since, undoing a move here would erase its work.
+live trail_here = if @trails.get(@dragon) is some(mine) and mine.cuts == @made_cuts {
+  mine
+} else {
+  Trail(@made_cuts)
+}
 
 // The seam that the pointer is on.
 pub var pointed: Size? = none
@@ -49,8 +57,8 @@ pub live progress = Shed(@mesh, @made_cuts, guide: @dragon.guide())
 pub live printable = pattern_for(@mesh, @made_cuts)
 pub live finished = Dragon.all.filter(each_one => @saved.value.is_finished(each_one))
 pub live cut_count = @made_cuts.size
-pub live can_undo = @history.can_undo()
-pub live can_redo = @history.can_redo()
+pub live can_undo = @trail_here.can_undo()
+pub live can_redo = @trail_here.can_redo()
 
 pub live spotlit = if @hint is some(given) { some(given.seam) } else { @picked }
 
@@ -94,7 +102,7 @@ pub fn choose(chosen: Dragon) {
   if chosen == @dragon { return }
   @dragon = chosen
   @just_pressed = none
-  forget_moves()
+  forget_advice()
   @saved.change(it => it.chosen = chosen.name)
 }
 
@@ -146,13 +154,11 @@ pub fn give_hint() {
 }
 
 pub fn undo_move() {
-  var changed = copy @made_cuts
-  if @history.undo(edit changed) { keep(changed) }
+  if @can_undo { keep(@trail_here.undone()) }
 }
 
 pub fn redo_move() {
-  var changed = copy @made_cuts
-  if @history.redo(edit changed) { keep(changed) }
+  if @can_redo { keep(@trail_here.redone()) }
 }
 
 fn make_move(changed: Cuts) {
@@ -166,26 +172,24 @@ fn record_move(changed: Cuts) {
   proved require drops_nothing(@mesh, @made_cuts, changed)
     or (@flagged is some(seam) and changed == with_cut(@made_cuts, seam))
 
-  if changed == @made_cuts { return }
-  @history.record(@made_cuts)
-  keep(changed)
+  if changed != @made_cuts { keep(@trail_here.moved_to(changed)) }
 }
 
 // A flag or a hint is about the cuts as they were, so any change takes it down.
-fn keep(changed: Cuts) {
+fn keep(moved: Trail) {
+  (whose, changed) = (@dragon, moved.cuts)
   if @target is some(aim) and clicks_between(changed, aim) > clicks_between(@made_cuts, aim) {
     @target = none
   }
 
   @hint = none
-  whose = @dragon
+  @trails[whose] = moved
   @saved.change(it => it.keep(whose, changed))
   @flagged = none
   if @progress.stage() == :clean { dismiss() }
 }
 
-fn forget_moves() {
-  @history.clear()
+fn forget_advice() {
   @target = none
   dismiss()
 }

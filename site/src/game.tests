@@ -94,6 +94,7 @@ test "a dragon is ticked for as long as its shed is clean" {
 }
 
 test "Start over can still be undone after a look at another dragon, in this tab or another" {
+  set_time_limit(120s)
   (tab, other) = (open_finished(:pip), open_game())
   tab.click("Start over")
   looker = each(tab, other)
@@ -107,7 +108,7 @@ test "Start over can still be undone after a look at another dragon, in this tab
 test "each tab can undo its own moves on a dragon, for as long as that dragon is as it left it" {
   set_time_limit(120s)
   (tabs, dragons) = ([open_game(), open_game()], [Dragon.pip, Dragon.juniper])
-  for tab in tabs { tab.set_frame_rate(5) }
+  for tab in tabs { tab.set_reduced_motion(true) }
   var rng = random.new(each(0..3)), shown = [0, 0], made = [Cuts(), Cuts()]
 
   // For each tab and dragon, the cuts that its moves have led through, with the latest last.

@@ -1,0 +1,26 @@
+// Some cuts, and the moves that led to them, which can be undone and redone.
+import extra/undo { History }
+import ./cuts { Cuts }
+
+pub type Trail { pub readonly cuts: Cuts, history: History<Cuts> }
+
+pub fn Trail.new(take cuts: Cuts) -> Trail { Trail { cuts, history: History<Cuts>.new() } }
+
+pub fn Trail.can_undo(self) -> Bool { @history.can_undo() }
+pub fn Trail.can_redo(self) -> Bool { @history.can_redo() }
+
+pub fn Trail.moved_to(take self, take cuts: Cuts) -> Trail {
+  if cuts != @cuts { @history.record(@cuts) }
+  @cuts = cuts
+  self
+}
+
+pub fn Trail.undone(take self) -> Trail {
+  @history.undo(edit @cuts)
+  self
+}
+
+pub fn Trail.redone(take self) -> Trail {
+  @history.redo(edit @cuts)
+  self
+}
