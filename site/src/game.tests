@@ -1,7 +1,7 @@
 import test_tabs { css }
 import ./player {
   bridge, brow, cheek, choose_dragon, click_along, figures, crown, headline, open_finished,
-  open_game, pip_cuts, point_at_seam, save_key, saved_cuts,
+  open_game, open_with, pip_cuts, point_at_seam, save_key, saved_cuts,
 }
 
 with test_tabs
@@ -149,4 +149,14 @@ test "each tab can undo its own moves on a dragon, for as long as that dragon is
 
     expect dragons.map(whose => saved_cuts(tab, dragon: whose)) == made
   }
+}
+
+test "undoing the mend that holds a face on is flagged like any other cut" {
+  tab = open_with(pip_cuts([bridge, crown, brow, bridge]))
+  click_along(tab, [crown, brow])
+  tab.click("Undo")
+  expect saved_cuts(tab) == pip_cuts([crown, bridge, brow])
+  expect headline(tab) == "Undo would drop 1 face"
+  tab.click("Undo anyway")
+  expect saved_cuts(tab) == pip_cuts([bridge, crown, brow, bridge])
 }
