@@ -17,8 +17,7 @@ import ./tools { Tools }
 
 // The cuts are whatever is saved, so these leave no way round what game.stet requires of a move.
 claim never uses Storage.set except [game.keep, game.choose]
-claim never uses game.keep except [game.record_move, game.undo_move, game.redo_move]
-claim never uses game.record_move except [game.make_move, game.cut_anyway]
+claim never uses game.keep except [game.make_move, game.cut_anyway, game.undo_move, game.redo_move]
 claim never uses game.cut_anyway except [Advice]
 
 view Page() {

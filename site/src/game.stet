@@ -134,7 +134,10 @@ pub fn press(seam: Size) {
   @just_pressed = seam
 }
 
-pub fn cut_anyway() { record_move(with_cut(@made_cuts, @flagged else return)) }
+pub fn cut_anyway() {
+  keep(@trail_here.moved_to(with_cut(@made_cuts, @flagged else return)))
+}
+
 pub fn start_over() { make_move(Cuts()) }
 
 pub fn wriggle() {
@@ -164,19 +167,15 @@ pub fn redo_move() {
 fn make_move(changed: Cuts) {
   proved require drops_nothing(@mesh, @made_cuts, changed)
 
-  record_move(changed)
-}
-
-// The one way to drop a piece is to cut the seam that's flagged, and change no other.
-fn record_move(changed: Cuts) {
-  proved require drops_nothing(@mesh, @made_cuts, changed)
-    or (@flagged is some(seam) and changed == with_cut(@made_cuts, seam))
-
   if changed != @made_cuts { keep(@trail_here.moved_to(changed)) }
 }
 
 // A flag or a hint is about the cuts as they were, so any change takes it down.
 fn keep(moved: Trail) {
+  // The one way to drop a piece is to make the very move that's flagged.
+  proved require drops_nothing(@mesh, @made_cuts, moved.cuts)
+    or (@flagged is some(seam) and moved.cuts == with_cut(@made_cuts, seam))
+
   (whose, changed) = (@dragon, moved.cuts)
   if @target is some(aim) and clicks_between(changed, aim) > clicks_between(@made_cuts, aim) {
     @target = none

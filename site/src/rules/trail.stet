@@ -10,6 +10,8 @@ pub fn Trail.can_undo(self) -> Bool { @history.can_undo() }
 pub fn Trail.can_redo(self) -> Bool { @history.can_redo() }
 
 pub fn Trail.moved_to(take self, take cuts: Cuts) -> Trail {
+  claim identical(result.cuts, old cuts)
+
   if cuts != @cuts { @history.record(@cuts) }
   @cuts = cuts
   self
