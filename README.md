@@ -44,15 +44,16 @@ drawn.
 
 **A cut that would detach part of the skin is flagged beforehand.**
 - Proved: snipping a whole seam flags it, and cuts nothing, just when its two sides could otherwise
-  be pulled apart. Just then, too, some faces are found to warn about. A snip changes no other seam.
-- Proved of the page: a click, a key, Wriggle out and Start over never separate two faces. "Cut
-  anyway" adds the flagged seam, and changes no other. Nothing else saves, except Undo, Redo and
-  choosing a dragon. These proofs rest on Stet's experimental model of a page.
-- Only tested: that the page puts up the flag, warns about that very seam, and takes it down when
+  be pulled apart. A snip changes no other seam. Some faces are found to warn about just when a move
+  would separate two.
+- Proved of the page: a click, a key, Undo, Redo, Wriggle out and Start over never separate two
+  faces. The "anyway" button makes the flagged move, and for a cut that changes no other seam.
+  Nothing else saves, except choosing a dragon. These proofs rest on Stet's experimental model of a
+  page.
+- Only tested: that the page puts up the flag, warns about that very move, and takes it down when
   the cuts change. So are the warning as the pointer arrives, which faces turn orange, which seams
   are dashed, and that choosing a dragon leaves the cuts alone.
-- Undo and Redo bring back earlier cuts as they were, so they can bring back a dropped piece with no
-  new warning. Another tab's moves are only warned of in that tab.
+- Another tab's moves are only warned of in that tab.
 
 **Printing is offered only when no faces overlap.**
 - Checked: a pattern is in one piece, and no spot is inside two of its faces.
@@ -90,7 +91,7 @@ that very dragon. Nobody has yet built one in paper.
 ## Where the brief was silent
 
 - A flagged cut can still be made, since cutting a horn off and mending it on by another edge is a
-  good way to move it.
+  good way to move it. An Undo or a Redo that would drop a piece is flagged in the same way.
 - While the skin is curved, where a freed face will end up depends on cuts that are still to come.
   The page guesses at those so as to keep the freed faces apart. So faces may slide after a cut, and
   an overlap isn't always final until the last one.

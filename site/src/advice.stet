@@ -4,16 +4,29 @@ import ./game
 import ./printout { Printout }
 import ./rules/pattern { Pattern }
 import ./rules/shed { Shed }
+import ./rules/trail { Move }
 
 type Tone = plain | warning | danger | success
 
 data Message { tone: Tone, title: Text, detail: Text }
 
-fn warning_for(face_count: Size) -> Message {
+table verb_for(move: Move) -> Str {
+  :cut(_) => "Cut"
+  :undo   => "Undo"
+  :redo   => "Redo"
+}
+
+fn warning_for(move: Move, face_count: Size) -> Message {
+  (subject, detail): (Str, Str) = if move is :cut(_) {
+    ("This cut", "It's the only seam that joins the orange part to the rest of the skin.")
+  } else {
+    (verb_for(move), "It would cut the orange part off from the rest of the skin again.")
+  }
+
   Message {
     tone: :warning,
-    title: "This cut would drop {face_count.with_noun("face", "faces")}",
-    detail: "It's the only seam that joins the orange part to the rest of the skin.",
+    title: "{subject} would drop {face_count.with_noun("face", "faces")}",
+    detail,
   }
 }
 
@@ -70,8 +83,8 @@ fn message_for(progress: Shed, name: Str, cut_count: Size) -> Message {
 }
 
 pub view Advice() {
-  live message = if not game.at_risk.is_empty() {
-    warning_for(game.at_risk.size)
+  live message = if game.suspect is some(move) and not game.at_risk.is_empty() {
+    warning_for(move, game.at_risk.size)
   } else if game.hint is some(hint) {
     hint_for(hint, game.progress)
   } else {
@@ -83,9 +96,9 @@ pub view Advice() {
       <h2>{@message.title}</h2>
       <p>{@message.detail}</p>
     </div>
-    if game.flagged is not none {
+    if game.flagged is some(move) {
       <div class="row">
-        <button on.click={game.cut_anyway()}>"Cut anyway"</button>
+        <button on.click={game.insist()}>"{verb_for(move)} anyway"</button>
         <button class="primary" on.click={game.dismiss()}>"Leave it"</button>
       </div>
     } else if game.hint is some(hint) {

@@ -17,8 +17,8 @@ import ./tools { Tools }
 
 // The cuts are whatever is saved, so these leave no way round what game.stet requires of a move.
 claim never uses Storage.set except [game.keep, game.choose]
-claim never uses game.keep except [game.make_move, game.cut_anyway, game.undo_move, game.redo_move]
-claim never uses game.cut_anyway except [Advice]
+claim never uses game.keep except [game.make_move, game.insist]
+claim never uses game.insist except [Advice]
 
 view Page() {
   <div class="game dark" on.keydown={keys.hear(event)}>

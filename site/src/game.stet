@@ -3,12 +3,12 @@ import random
 import storage
 import ./dragons/clutch { Dragon }
 import ./picture/skin { Look }
-import ./rules/cuts { Cuts, drops_nothing, with_cut, would_detach }
+import ./rules/cuts { Cuts, drops_nothing, would_detach }
 import ./rules/help { clean_target, clicks_between, next_step, wriggled }
 import ./rules/pattern { pattern_for }
 import ./rules/scissors { faces_at_risk, snip }
 import ./rules/shed { Shed }
-import ./rules/trail { Trail }
+import ./rules/trail { Move, Trail }
 import ./saving { Saved }
 
 // This tab's moves on each dragon.
@@ -37,9 +37,9 @@ var just_pressed: Size? = none
 // The seam that the keyboard has picked.
 pub var picked: Size? = none
 
-// A seam that was clicked, but that won't be cut unless the player insists, as it would drop a
+// A move that was asked for, but that won't be made unless the player insists, as it would drop a
 // piece.
-pub var flagged: Size? = none
+pub var flagged: Move? = none
 
 // A seam that a hint has singled out, and how many clicks are left on the hints' way to a clean
 // rug.
@@ -63,10 +63,12 @@ pub live can_redo = @trail_here.can_redo()
 pub live spotlit = if @hint is some(given) { some(given.seam) } else { @picked }
 
 live considered = if @pointed is none { @picked } else { @pointed }
-live suspect = if @flagged is none { @considered } else { @flagged }
 
-pub live at_risk = if @suspect is some(seam) and not @made_cuts.has(seam) {
-  faces_at_risk(@mesh, @made_cuts, seam)
+// The move that the player is warned about, if it puts any faces at risk.
+pub live suspect = if @flagged is none { @considered.map(seam => Move.cut(seam)) } else { @flagged }
+
+pub live at_risk = if @suspect is some(move) {
+  faces_at_risk(@mesh, @made_cuts, @trail_here.after(move).cuts)
 } else {
   List<Size>()
 }
@@ -89,12 +91,14 @@ pub live look = Look {
   shed: @progress,
   pointed: @pointed,
   spotlit: @spotlit,
-  warned: if @at_risk.is_empty() { none } else { @suspect },
+  warned: if @suspect is some(:cut(seam)) and not @at_risk.is_empty() { seam } else { none },
   at_risk: @at_risk,
 }
 
-// A flag is never out of date, and its seam is the one that the player is being warned about.
-tested claim if @flagged is some(seam) {
+// A flag is never out of date, and its move is the one that the player is being warned about.
+tested claim if @flagged is some(move) { @suspect == move and not @at_risk.is_empty() }
+
+tested claim if @flagged is some(:cut(seam)) {
   not @made_cuts.has(seam) and would_detach(@mesh, @made_cuts, seam) and @look.warned == seam
 }
 
@@ -129,20 +133,22 @@ pub fn dismiss() {
 
 pub fn press(seam: Size) {
   var changed = copy @made_cuts
-  if snip(@mesh, edit changed, seam) == :flagged { @flagged = seam } else { make_move(changed) }
+  if snip(@mesh, edit changed, seam) == :flagged {
+    @flagged = :cut(seam)
+  } else {
+    make_move(@trail_here.moved_to(changed))
+  }
+
   @pointed = none
   @just_pressed = seam
 }
 
-pub fn cut_anyway() {
-  keep(@trail_here.moved_to(with_cut(@made_cuts, @flagged else return)))
-}
-
-pub fn start_over() { make_move(Cuts()) }
+pub fn insist() { keep(@trail_here.after(@flagged else return)) }
+pub fn start_over() { make_move(@trail_here.moved_to(Cuts())) }
 
 pub fn wriggle() {
   var rng = random.new(Random.below(1_000_000))
-  make_move(wriggled(@mesh, @made_cuts, edit rng))
+  make_move(@trail_here.moved_to(wriggled(@mesh, @made_cuts, edit rng)))
 }
 
 pub fn give_hint() {
@@ -156,25 +162,29 @@ pub fn give_hint() {
     .map(seam => Hint { seam, clicks_left: clicks_between(@made_cuts, aim) })
 }
 
-pub fn undo_move() {
-  if @can_undo { keep(@trail_here.undone()) }
+pub fn undo_move() { make_or_flag(:undo) }
+pub fn redo_move() { make_or_flag(:redo) }
+
+fn make_or_flag(move: Move) {
+  moved = @trail_here.after(move)
+  if faces_at_risk(@mesh, @made_cuts, moved.cuts).is_empty() {
+    make_move(moved)
+  } else {
+    @flagged = move
+  }
 }
 
-pub fn redo_move() {
-  if @can_redo { keep(@trail_here.redone()) }
-}
+fn make_move(moved: Trail) {
+  proved require drops_nothing(@mesh, @made_cuts, moved.cuts)
 
-fn make_move(changed: Cuts) {
-  proved require drops_nothing(@mesh, @made_cuts, changed)
-
-  if changed != @made_cuts { keep(@trail_here.moved_to(changed)) }
+  if moved.cuts != @made_cuts { keep(moved) }
 }
 
 // A flag or a hint is about the cuts as they were, so any change takes it down.
 fn keep(moved: Trail) {
   // The one way to drop a piece is to make the very move that's flagged.
   proved require drops_nothing(@mesh, @made_cuts, moved.cuts)
-    or (@flagged is some(seam) and moved.cuts == with_cut(@made_cuts, seam))
+    or (@flagged is some(move) and moved.cuts == @trail_here.after(move).cuts)
 
   (whose, changed) = (@dragon, moved.cuts)
   if @target is some(aim) and clicks_between(changed, aim) > clicks_between(@made_cuts, aim) {

@@ -160,3 +160,21 @@ test "undoing the mend that holds a face on is flagged like any other cut" {
   tab.click("Undo anyway")
   expect saved_cuts(tab) == pip_cuts([bridge, crown, brow, bridge])
 }
+
+test "a flagged Redo changes nothing however often it's asked for, and can be left or insisted on" {
+  tab = open_with(pip_cuts([bridge, crown, brow]))
+  click_along(tab, [brow, bridge])
+  tab.click("Cut anyway")
+  tab.click("Undo")
+  tab.click("Redo")
+  tab.press("ctrl+shift+z")
+  expect headline(tab) == "Redo would drop 1 face"
+  tab.click("Leave it")
+  expect saved_cuts(tab) == pip_cuts([bridge, crown, brow]) and tab.is_disabled("Undo")
+
+  tab.click("Redo")
+  tab.click("Redo anyway")
+  expect headline(tab) == "The skin is in 2 pieces" and tab.is_disabled("Redo")
+  tab.click("Undo")
+  expect saved_cuts(tab) == pip_cuts([bridge, crown, brow])
+}

@@ -48,6 +48,7 @@ pub fn would_detach(mesh: Mesh, cuts: Cuts, number: Size) -> Bool {
   spec parted = mesh.seams[number]
   claim result
     == not hold_together(mesh, with_cut(cuts, number), parted.left.face, parted.right.face)
+  claim cuts.has(number) or result == not drops_nothing(mesh, cuts, with_cut(cuts, number))
 
   seam = mesh.seams[number]
   leaders = pieces(mesh, with_cut(cuts, number))

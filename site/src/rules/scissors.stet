@@ -1,5 +1,6 @@
 // The only way in which the player's cuts are made, so that none drops a piece unannounced.
-import ./cuts { Cuts, drops_nothing, pieces, with_cut, would_detach }
+import ./cuts { Cuts, drops_nothing, pieces, would_detach }
+import ./groups
 import ./mesh { Mesh }
 
 pub type Snip = split | mended | flagged
@@ -27,31 +28,30 @@ pub fn snip(mesh: Mesh, edit cuts: Cuts, number: Size) -> Snip {
   :split
 }
 
-// The faces that would fall away if this seam were cut: those on whichever side of it has fewer.
-pub fn faces_at_risk(mesh: Mesh, cuts: Cuts, number: Size) -> List<Size> {
-  require number < mesh.seams.size
+// The faces that a change of cuts would drop: of each piece that it breaks, all but the largest
+// part. Of two equal parts, the one with the first face stays.
+pub fn faces_at_risk(mesh: Mesh, earlier: Cuts, later: Cuts) -> List<Size> {
+  // The page warns of a move just when this isn't empty.
+  claim result.is_empty() == drops_nothing(mesh, earlier, later)
 
-  // The page warns of a cut just when this isn't empty.
-  claim result.is_empty() == not would_detach(mesh, cuts, number)
-
-  seam = mesh.seams[number]
-  leaders = pieces(mesh, with_cut(cuts, number))
-  if leaders[seam.left.face] == leaders[seam.right.face] { return [] }
-
-  left = members(leaders, leaders[seam.left.face])
-  right = members(leaders, leaders[seam.right.face])
-
-  // Of two equal pieces, the one with the first face counts as the skin.
-  if (left.size, right[0]) < (right.size, left[0]) { left } else { right }
+  (before, after) = (pieces(mesh, earlier), pieces(mesh, later))
+  faces = groups.alone(mesh.faces.size)
+  staying = faces.map(leader => largest_part(before, leader, after))
+  faces.filter(face => after[face] != staying[before[face]])
 }
 
-fn members(leaders: [Size], leader: Size) -> List<Size> {
-  claim result.is_empty() == not leaders.has(leader)
-
-  var faces = List<Size>()
-  for face, its in leaders {
-    if its == leader { faces.push(face) }
+// The leader that most of a piece's faces have after a change.
+fn largest_part(before: [Size], leader: Size, after: [Size]) -> Size? {
+  claim if result is some(part) {
+    any face in 0..before.size { before[face] == leader and after.get(face) == part }
+  } else {
+    not before.has(leader)
   }
 
-  faces
+  var parts = List<Size>()
+  for face, its in before {
+    if its == leader { parts.push(after[face]) }
+  }
+
+  groups.largest(parts)
 }

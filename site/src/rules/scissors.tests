@@ -1,4 +1,4 @@
-import ./cuts { loose_faces }
+import ./cuts { loose_faces, with_cut }
 import ./solids { cuts_along, horned, seam_between }
 
 test "a seam is split, and then mended" {
@@ -16,8 +16,8 @@ test "a cut that would drop the horn is flagged and left unmade, however often i
     expect snip(mesh, edit cuts, last) == :flagged and cuts.size == 2
   }
 
-  expect faces_at_risk(mesh, cuts, last) == [7, 8, 9]
-  expect faces_at_risk(mesh, cuts, seam_between(mesh, 2, 3)).is_empty()
+  expect faces_at_risk(mesh, cuts, with_cut(cuts, last)) == [7, 8, 9]
+  expect faces_at_risk(mesh, cuts, with_cut(cuts, seam_between(mesh, 2, 3))).is_empty()
 }
 
 test "the faces at risk are the ones that the cut then drops" (picks: List<u8>) {
@@ -26,9 +26,18 @@ test "the faces at risk are the ones that the cut then drops" (picks: List<u8>) 
   for pick in picks {
     number = Int(pick) % mesh.seams.size
     if snip(mesh, edit cuts, number) != :flagged { continue }
-    at_risk = faces_at_risk(mesh, cuts, number)
+    at_risk = faces_at_risk(mesh, cuts, with_cut(cuts, number))
     for face, is_loose in loose_faces(mesh, with_cut(cuts, number)) {
       expect is_loose == at_risk.has(face)
     }
   }
+}
+
+test "many cuts at once put at risk what they drop, and not what was loose already" {
+  mesh = horned()
+  (horn_off, both_off) =
+    (cuts_along(mesh, [0, 1, 2, 0]), cuts_along(mesh, [0, 1, 2, 0, 3, 5, 4, 3]))
+  expect faces_at_risk(mesh, Cuts(), both_off) == [5, 7, 8, 9]
+  expect faces_at_risk(mesh, horn_off, both_off) == [5]
+  expect faces_at_risk(mesh, both_off, horn_off).is_empty()
 }

@@ -1,6 +1,9 @@
 // Some cuts, and the moves that led to them, which can be undone and redone.
 import extra/undo { History }
-import ./cuts { Cuts }
+import ./cuts { Cuts, with_cut }
+
+// The moves that can drop a piece.
+pub type Move = cut(seam: Size) | undo | redo
 
 pub type Trail { pub readonly cuts: Cuts, history: History<Cuts> }
 
@@ -17,12 +20,14 @@ pub fn Trail.moved_to(take self, take cuts: Cuts) -> Trail {
   self
 }
 
-pub fn Trail.undone(take self) -> Trail {
-  @history.undo(edit @cuts)
-  self
-}
+pub fn Trail.after(take self, move: Move) -> Trail {
+  claim if move is :cut(seam) { result.cuts == with_cut(old @cuts, seam) }
 
-pub fn Trail.redone(take self) -> Trail {
-  @history.redo(edit @cuts)
+  match move {
+    :cut(seam) => return @moved_to(with_cut(@cuts, seam))
+    :undo => @history.undo(edit @cuts)
+    :redo => @history.redo(edit @cuts)
+  }
+
   self
 }
