@@ -71,3 +71,12 @@ test "a hint turns the dragon to its seam, and again if it's been turned away" {
   drag(tab, "#stage", pixel, pixel)
   expect headline(tab) == "Shed in one piece!"
 }
+
+test "a hint that was given for other cuts doesn't lead away from a shed that's nearly done" {
+  nearly_done: List<Size> = [
+    0, 2, 3, 4, 11, 17, 20, 22, 24, 26, 31, 32, 33, 38, 39, 44, 47, 51, 52, 53, 58, 61, 62,
+  ]
+  tab = open_with(Set.of(nearly_done))
+  for button in ["Start over", "Hint", "Undo", "Hint"] { tab.click(button) }
+  expect tab.texts(css(".advice p")) == ["That way, a clean rug is 1 click from here."]
+}
