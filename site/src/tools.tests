@@ -1,13 +1,16 @@
-import test_tabs { css, wait }
+import random
+import test_tabs { css, role, wait }
 import vectors { vec2 }
 import ./dragons/clutch { Dragon }
-import ./dragons/sheds { tangled_thistle }
+import ./dragons/sheds { careless_shed, tangled_thistle }
 import ./picture/camera { Camera }
 import ./picture/viewpoints { viewpoint_for }
 import ./player {
   bridge, click_along, pixel_of, drag, crown, figures, headline, open_game, open_with, pip_cuts,
   saved_cuts,
 }
+import ./rules/cuts { numbers_in }
+import ./rules/help { clean_target }
 
 with test_tabs
 
@@ -78,5 +81,32 @@ test "a hint that was given for other cuts doesn't lead away from a shed that's 
   ]
   tab = open_with(Set.of(nearly_done))
   for button in ["Start over", "Hint", "Undo", "Hint"] { tab.click(button) }
+  expect tab.texts(css(".advice p")) == ["That way, a clean rug is 1 click from here."]
+}
+
+test "a shed is one click from clean, whatever moves and hints came on the way back to it" {
+  set_time_limit(120s)
+  seed = each(0..6)
+  var rng = random.new(seed)
+  begun = Set.of(numbers_in(careless_shed(:pip, seed))[..4 + 2 * seed])
+  clean = clean_target(Dragon.pip.body().mesh, begun, Dragon.pip.guide(), edit rng)
+  tab = open_with(Set.of(numbers_in(clean)[1..]))
+  tab.set_reduced_motion(true)
+
+  for _ in 0..4 {
+    button = role(:button, ["Start over", "Wriggle out"][rng.below(2)])
+    if rng.below(4) > 0 and not tab.is_disabled(button) {
+      tab.click(button)
+    } else {
+      for key in ["n", "x"] { tab.press(key) }
+    }
+  }
+
+  while not tab.is_disabled("Undo") {
+    tab.press("h")
+    tab.press("ctrl+z")
+  }
+
+  tab.click("Hint")
   expect tab.texts(css(".advice p")) == ["That way, a clean rug is 1 click from here."]
 }
