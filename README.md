@@ -77,7 +77,8 @@ drawn.
   face, and that the dialog counts the seams to tape.
 
 **Hint keeps the player's cuts where it can.** All of this is only tested.
-- Its clicks drop nothing, and reach a clean rug in as many as it says.
+- Its clicks drop nothing, and reach a clean rug in no more than it says. Each hint searches
+  afresh, so a later one may find a shorter way.
 - If moving one cut would untangle a flat skin, it does that, as tried on every tangle of a
   ten-faced solid. It gives up no cut that could be kept in place of one that it adds.
 - Beyond that it's a random search, which may miss the shortest way. After Wriggle out it's usually

@@ -4,7 +4,7 @@ import storage
 import ./dragons/clutch { Dragon }
 import ./picture/skin { Look }
 import ./rules/cuts { Cuts, drops_nothing, would_detach }
-import ./rules/help { clean_target, clicks_between, next_step, wriggled }
+import ./rules/help { clicks_between, next_step, revised_target, wriggled }
 import ./rules/pattern { pattern_for }
 import ./rules/scissors { faces_at_risk, snip }
 import ./rules/shed { Shed }
@@ -49,7 +49,7 @@ pub var hint: Hint? = none
 // This lets the stage turn back to a hint that's asked for again.
 pub var hints_given = 0
 
-// The clean rug that the hints lead to. It's kept for as long as each move gets nearer to it.
+// The clean rug that the last hint led toward.
 var target: Cuts? = none
 
 pub live mesh = @dragon.body().mesh
@@ -154,7 +154,7 @@ pub fn wriggle() {
 pub fn give_hint() {
   if @progress.stage() == :clean { return }
   var rng = random.new(Random.below(1_000_000))
-  aim = @target else clean_target(@mesh, @made_cuts, @dragon.guide(), edit rng)
+  aim = revised_target(@mesh, @made_cuts, @target, @dragon.guide(), edit rng)
   @target = aim
   @hints_given += 1
   dismiss()
@@ -187,10 +187,6 @@ fn keep(moved: Trail) {
     or (@flagged is some(move) and moved.cuts == @trail_here.after(move).cuts)
 
   (whose, changed) = (@dragon, moved.cuts)
-  if @target is some(aim) and clicks_between(changed, aim) > clicks_between(@made_cuts, aim) {
-    @target = none
-  }
-
   @hint = none
   @trails[whose] = moved
   @saved.change(it => it.keep(whose, changed))

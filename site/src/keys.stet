@@ -22,7 +22,7 @@ pub fn hear(event: KeyEvent) {
     :next_seam => game.pick_along(1)
     :previous_seam => game.pick_along(-1)
     :snip => if not event.repeat { game.press(game.spotlit else return) }
-    :hint => game.give_hint()
+    :hint => if not event.repeat { game.give_hint() }
     :undo => game.undo_move()
     :redo => game.redo_move()
     :dismiss => game.dismiss()

@@ -45,6 +45,20 @@ pub fn clean_target(mesh: Mesh, cuts: Cuts, guide: [Size], edit rng: Rng) -> Cut
   with_cuts_restored(mesh, nearest, cuts)
 }
 
+// Searches afresh, but stays with an earlier target unless it finds a nearer one. So a run of hints
+// always counts down, and an old hint never makes a new one longer.
+pub fn revised_target(
+  mesh: Mesh,
+  cuts: Cuts,
+  earlier: Cuts?,
+  guide: [Size],
+  edit rng: Rng,
+) -> Cuts {
+  fresh = clean_target(mesh, cuts, guide, edit rng)
+  kept = with_cuts_restored(mesh, earlier else return fresh, cuts)
+  if clicks_between(cuts, fresh) < clicks_between(cuts, kept) { fresh } else { kept }
+}
+
 // The next seam to click on the way to the target. It's never one that would drop a piece.
 pub fn next_step(states: [SeamState], target: Cuts) -> Size? {
   if numbers_in(target).first_where(number => states[number] == :whole) is some(number) {

@@ -39,6 +39,22 @@ test "hints keep most of a tangled Thistle's 53 cuts, on every try" {
   expect clicks.all(count => count <= 14) and clicks.count(count => count == 6) >= 6
 }
 
+test "hints that are revised at each click count down to a clean rug, and drop nothing" {
+  set_time_limit(120s)
+  (dragon, seed) = (each(Dragon.all), each(0..3))
+  mesh = dragon.body().mesh
+  var rng = random.new(seed), cuts = careless_shed(dragon, seed)
+  var target = revised_target(mesh, cuts, none, dragon.guide(), edit rng)
+  while next_step(seam_states(mesh, cuts), target) is some(number) {
+    promised = clicks_between(cuts, target)
+    expect snip(mesh, edit cuts, number) != :flagged
+    target = revised_target(mesh, cuts, target, dragon.guide(), edit rng)
+    expect clicks_between(cuts, target) < promised
+  }
+
+  expect pattern_for(mesh, cuts) is not none
+}
+
 test "after a wriggle, hints move only a few cuts" {
   set_time_limit(120s)
   (dragon, seed) = (each(Dragon.all), each(0..16))
