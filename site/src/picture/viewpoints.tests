@@ -1,5 +1,7 @@
 import ../dragons/clutch { Dragon }
+import ../player { brow, horn_tip }
 import ../rules/shed { Shed }
+import ../rules/solids { seam_between }
 import ./falling { Falling }
 import ./picking { seam_under }
 import ./scene { Scene }
@@ -13,4 +15,12 @@ test "every seam of every dragon can be seen and clicked from the viewpoint that
     middle = lens.project(mesh.corners[seam.from].mix(mesh.corners[seam.to], 0.5))
     expect seam_under(mesh, Scene(mesh, shed, Falling(shed), lens).raised, middle) == number
   }
+}
+
+test "a seam on Pip's horn is brought onto the canvas when the picture is zoomed in" {
+  mesh = Dragon.pip.body().mesh
+  camera = viewpoint_for(mesh, seam_between(mesh, brow, horn_tip), Camera { zoom: 2.5 })
+  ring = camera.lens(subject_of(mesh), vec2(750.0, 650.0))
+    .project(mesh.corners[brow].mix(mesh.corners[horn_tip], 0.5))
+  expect 0.0 < ring.x < 750.0 and 0.0 < ring.y < 650.0
 }
