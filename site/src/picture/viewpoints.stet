@@ -10,18 +10,22 @@ const yaw_steps = 18
 const pitches = [-1.3, -0.9, -0.45, 0.0, 0.36, 0.8, 1.3]
 const clear_enough = 0.4
 
-// The camera stays put if it has a clear view. Otherwise it turns, and prefers to stay near and
-// level.
+// The share of the picture, at each edge, that's left for a ring and for the buttons over it.
+const margin = 0.1
+
+// If the camera has a clear view it stays put, or draws back to fit the seam in. Otherwise it
+// turns, and prefers to stay near and level.
 pub fn viewpoint_for(mesh: Mesh, number: Size, current: Camera) -> Camera {
   seam = mesh.seams[number]
-  if clarity(mesh, seam, current) >= clear_enough { return current }
+  drawn_back = Camera { ..current, zoom: min(current.zoom, 1.0) }
+  if clarity(mesh, seam, current) >= clear_enough {
+    return if is_in_frame(mesh, seam, current) { current } else { drawn_back }
+  }
 
   var choices = List<Camera>()
   for step in -yaw_steps / 2..yaw_steps / 2 {
     yaw = current.yaw + tau * F64(step) / F64(yaw_steps)
-    for pitch in pitches {
-      choices.push(Camera { yaw, pitch, zoom: min(current.zoom, 1.0) })
-    }
+    for pitch in pitches { choices.push(Camera { ..drawn_back, yaw, pitch }) }
   }
 
   choices.max_by(choice => {
@@ -29,6 +33,13 @@ pub fn viewpoint_for(mesh: Mesh, number: Size, current: Camera) -> Camera {
       + 0.08 * choice.direction().dot(current.direction())
       - 0.15 * choice.pitch.abs()
   }) else current
+}
+
+// Whether the seam's middle is well within the square that a canvas of any shape has room for.
+fn is_in_frame(mesh: Mesh, seam: Seam, camera: Camera) -> Bool {
+  middle = mesh.corners[seam.from].mix(mesh.corners[seam.to], 0.5)
+  at = camera.lens(subject_of(mesh), vec2(1.0, 1.0)).project(middle)
+  margin < at.x < 1.0 - margin and margin < at.y < 1.0 - margin
 }
 
 // From 0, for a seam that's hidden or seen edge on, to 1 for one on a face that's seen square on.

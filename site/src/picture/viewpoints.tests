@@ -1,6 +1,6 @@
 import random
 import ../dragons/clutch { Dragon }
-import ../player { brow, horn_tip }
+import ../player { brow, cheek, horn_tip }
 import ../rules/shed { Shed }
 import ../rules/solids { seam_between }
 import ./falling { Falling }
@@ -24,6 +24,11 @@ test "a seam on Pip's horn is brought onto the canvas when the picture is zoomed
   ring = camera.lens(subject_of(mesh), vec2(750.0, 650.0))
     .project(mesh.corners[brow].mix(mesh.corners[horn_tip], 0.5))
   expect 0.0 < ring.x < 750.0 and 0.0 < ring.y < 650.0
+}
+
+test "a zoomed picture stays as it is for a seam that's in plain view" {
+  (mesh, zoomed) = (Dragon.pip.body().mesh, Camera { zoom: 1.3 })
+  expect viewpoint_for(mesh, seam_between(mesh, brow, cheek), zoomed) == zoomed
 }
 
 test "however the dragon is turned and zoomed, a seam's whole ring is brought into view" {
