@@ -49,7 +49,7 @@ test "the instructions ask for tape just when a cut has no tab" {
   set_time_limit(120s)
   (made, tab_count, about_tape): ([Size], Int, List<Text>) = each(
     (Dragon.thistle.guide(), 53, []),
-    (cramped_thistle[..], 52, ["Use tape for the 1 seam with no room for a tab."]),
+    (cramped_thistle[..], 52, ["Use tape for seam 23, where there's no room for a tab."]),
   )
   tab = open_with(Set.of(made), dragon: :thistle)
   tab.click("Print the model")
