@@ -230,3 +230,25 @@ test "the file's tabs, cuts and folds are those of the sheet, dashed as the inst
     }
   }
 }
+
+test "the seams that are named for tape are just those with no tab in the file" {
+  set_time_limit(120s)
+  (tab, svg) = downloaded(:thistle, clean_shed(:thistle, each(20..25)), 1)
+  faces = faces_in(svg)
+
+  // A spot just behind a tab's base is on its face, beside its seam.
+  glued = between(svg, `class="tab"`, ">").map(tag => {
+    [a, b, c, d] = points_in(between(tag, `points="`, `"`)[0]) else panic("a tab has four corners")
+    base = a.mix(d, 0.5)
+    seam_beside(:thistle, faces, base + (base - b.mix(c, 0.5)) * 0.05).0
+  })
+
+  var bare = Set<Text>()
+  for tag in between(svg, `class="seam-number"`, "</text>") {
+    spot = points_in(between(tag, "translate(", ")")[0])[0]
+    if not glued.has(seam_beside(:thistle, faces, spot).0) { bare.add(between(tag, ">", "<")[0]) }
+  }
+
+  about_tape = tab.texts(css(".choices li"))[3..].join("").replace(",", "")
+  expect Set.of(between(about_tape, "seam ", " ")) == bare
+}
