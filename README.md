@@ -72,9 +72,9 @@ drawn.
 **Glue tabs cover nothing.**
 - Checked: each tab stands on its edge, points away from its own face, and lies on no other face and
   no other tab.
-- Proved: only cuts have tabs, and none has two.
+- Proved: only cuts have tabs, and none has two. The numbers to tape are just those with no tab.
 - Only tested: that nearly every cut gets a tab, that a glued tab is hidden under its partner's
-  face, and that the dialog counts the seams to tape.
+  face, and that the dialog names the seams to tape.
 
 **Hint keeps the player's cuts where it can.** All of this is only tested.
 - Its clicks drop nothing, and reach a clean rug in no more than it says. Each hint searches
@@ -96,8 +96,8 @@ that very dragon. Nobody has yet built one in paper.
 - While the skin is curved, where a freed face will end up depends on cuts that are still to come.
   The page guesses at those so as to keep the freed faces apart. So faces may slide after a cut, and
   an overlap isn't always final until the last one.
-- If neither edge of a seam has room for a tab, the print dialog says to tape it. That's so of about
-  one Thistle in six, and hardly ever of the others.
+- If neither edge of a seam has room for a tab, the print dialog names it, to be taped. That's so of
+  about one Thistle in five, and hardly ever of the others.
 - On four sheets, a number that would be split between two is moved toward one of them, and may
   shrink to the size that it has on one sheet. If it found no room it would stay split, but none did
   in 3,000 sheds.

@@ -40,7 +40,7 @@ pub view Printout(dragon: Dragon, pattern: Pattern, on.close) {
     </div>
     <div class="choices">
       <h2 id="printout-title">"A paper {dragon.title}"</h2>
-      <Instructions seam_count={pattern.labels.size / 2} tabless_count={pattern.tabless_count()}/>
+      <Instructions seam_count={pattern.labels.size / 2} taped={pattern.numbers_to_tape()}/>
       <label>
         "Size"
         <select value={edit @spread}>
@@ -65,13 +65,14 @@ pub view Printout(dragon: Dragon, pattern: Pattern, on.close) {
   </Dialog>
 }
 
-view Instructions(seam_count: Size, tabless_count: Int) {
+view Instructions(seam_count: Size, taped: [Size]) {
   <ol>
     <li>"Cut along the solid outline, keeping the gray tabs."</li>
     <li>"Fold the dashed lines away from you, and the dash-dot lines toward you."</li>
     <li>"Glue each tab under the other edge with its number, from 1 to {seam_count}."</li>
-    if tabless_count > 0 {
-      <li>"Use tape for the {tabless_count.with_noun("seam", "seams")} with no room for a tab."</li>
+    if not taped.is_empty() {
+      names = taped.map(number => "seam {number}").join(" and ")
+      <li>"Use tape for {names}, where there's no room for a tab."</li>
     }
   </ol>
 }

@@ -75,5 +75,21 @@ fn has_crack(mesh: Mesh, cuts: Cuts, triangles: [Triangle]) -> Bool {
 
 fn coincide(a: Point2, b: Point2) -> Bool { (a - b).length() <= widest_crack }
 
-// How many cut seams had no room for a tab.
-pub fn Pattern.tabless_count(self) -> Int { @labels.size / 2 - @tabs.size }
+// The printed numbers of the cuts that had no room for a tab.
+pub fn Pattern.numbers_to_tape(self) -> List<Size> {
+  // Every seam is either glued or taped.
+  claim every number: Size {
+    result.has(number)
+      == (1 <= number <= @labels.size / 2 and every label in @labels {
+        every tab in @tabs { label.number != number or label.edge != tab.edge }
+      })
+  }
+
+  glued = @labels.filter(label => @tabs.any(tab => tab.edge == label.edge))
+  var numbers = List<Size>()
+  for number in 1..=@labels.size / 2 {
+    if not glued.any(label => label.number == number) { numbers.push(number) }
+  }
+
+  numbers
+}

@@ -54,7 +54,7 @@ test "each cut gets one tab, which covers no face and no other tab" {
   mesh = horned()
   pattern = pattern_for(mesh, clean_cuts()) else panic("those cuts are clean")
   expect Set.of(pattern.tabs.map(tab => mesh.seam_at(tab.edge))) == clean_cuts()
-  expect pattern.tabs.size == 6 and pattern.tabless_count() == 0
+  expect pattern.tabs.size == 6 and pattern.numbers_to_tape().is_empty()
 
   var shapes = pattern.triangles
   for tab in pattern.tabs {

@@ -73,8 +73,8 @@ test "nearly every cut gets a tab, and those that don't are counted" {
   for seed in 0..12 {
     cuts = clean_shed(dragon, seed)
     pattern = pattern_of(dragon, cuts)
-    expect pattern.tabless_count() == tabless_seams(mesh, cuts, pattern).size
-    total += pattern.tabless_count()
+    expect pattern.numbers_to_tape().size == tabless_seams(mesh, cuts, pattern).size
+    total += pattern.numbers_to_tape().size
   }
 
   expect total <= most_in_all
@@ -84,7 +84,7 @@ test "a cut goes without a tab when even the smallest would land on something" {
   (mesh, cuts) = (Dragon.thistle.body().mesh, Set.of(cramped_thistle))
   pattern = pattern_of(:thistle, cuts)
   [number] = tabless_seams(mesh, cuts, pattern) else panic("just one cut has no tab")
-  expect pattern.tabless_count() == 1
+  expect pattern.numbers_to_tape() == [23]
 
   shapes = pattern.triangles + pattern.tabs.flat_map(tab => halves_of(tab.corners))
   for edge in [mesh.seams[number].left, mesh.seams[number].right] {
