@@ -50,6 +50,8 @@ drawn.
   faces. The "anyway" button makes the flagged move, and for a cut that changes no other seam.
   Nothing else saves, except choosing a dragon. These proofs rest on Stet's experimental model of a
   page.
+- Proved: the record that's saved gives back just the cuts that were put in it, and leaves the other
+  dragons' alone. That the page hands it the move's cuts, and the browser keeps it, is only tested.
 - Only tested: that the page puts up the flag, warns about that very move, and takes it down when
   the cuts change. So are the warning as the pointer arrives, which faces turn orange, which seams
   are dashed, and that choosing a dragon leaves the cuts alone.
