@@ -81,7 +81,7 @@ fn centimeters(millimeters: F64) -> Text { "{(millimeters / 10.0).to_fixed(1)} c
 
 // The file is the very drawing that's on the screen, whole, at the size that was chosen.
 fn download(dragon: Dragon, spread: Int) {
-  shown = document.query_selector(".sheets .drawing") else return
+  shown = document.query_selector(".sheets .drawing") else panic("the dialog shows the drawing")
   size = paper * F64(spread)
   text = """
     <svg xmlns="http://www.w3.org/2000/svg" width="{size.x}mm" height="{size.y}mm" viewBox="0 0 {paper.x} {paper.y}">

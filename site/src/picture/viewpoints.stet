@@ -32,7 +32,7 @@ pub fn viewpoint_for(mesh: Mesh, number: Size, current: Camera) -> Camera {
     min(clarity(mesh, seam, choice), 0.7)
       + 0.08 * choice.direction().dot(current.direction())
       - 0.15 * choice.pitch.abs()
-  }) else current
+  }) else panic("there are cameras to choose from")
 }
 
 // Whether the seam's middle is well within the square that a canvas of any shape has room for.
