@@ -12,6 +12,21 @@ Chromium.
     stet prove
     stet release        # writes the site to site/dist
 
+## Questions for the owner
+
+- **How thin may a glue tab be?** Any that fits is printed. At the suggested size, about 7 in 10
+  Junipers and Thistles have one under 2 mm deep, and the thinnest seen was 0.7 mm. A least depth
+  would mean more seams to tape.
+- **Is a taped seam acceptable?** About one clean Thistle in five has one. The alternative is to
+  refuse such a rug, though no faces overlap.
+- **Should Start over ask first?** It can be undone, but not after a reload.
+- **Should overlaps show while the skin is curved?** They rest on a guess at the cuts to come. Of
+  sheds that are a few cuts short of clean, 3 to 10 in 100 show red that those cuts would clear. The
+  alternative is to show red only once the skin is flat.
+- **Must Hint find the shortest way?** It's a random search. On 3 to 7 in 100 of those same sheds it
+  moves a cut that could have stayed, and after one "Cut anyway" it may take three clicks where one
+  would do. A fuller search would be slower.
+
 ## Playing
 
 - **Click a seam** to split it, and again to mend it, on the dragon or on the rug. Drag to turn the
@@ -60,8 +75,9 @@ drawn.
 **Printing is offered only when no faces overlap.**
 - Checked: a pattern is in one piece, and no spot is inside two of its faces.
 - Proved: if two freed faces on the rug overlap, they're listed as a collision.
-- Only tested: that faces which merely touch aren't refused, that a clean skin always gets a
-  pattern, that collisions are red, and that the page offers to print just when there's a pattern.
+- Only tested: which faces are freed, that faces which merely touch aren't refused, that a clean
+  skin always gets a pattern, that collisions are red, and that the page offers to print just when
+  there's a pattern and no flag is up.
 
 **Each seam number appears on exactly two edges.**
 - Proved: a pattern's numbers run from 1 up, and each is on two different edges of one cut seam.
