@@ -12,21 +12,6 @@ Chromium.
     stet prove
     stet release        # writes the site to site/dist
 
-## Questions for the owner
-
-- **How thin may a glue tab be?** Any that fits is printed. At the suggested size, about 7 in 10
-  Junipers and Thistles have one under 2 mm deep, and the thinnest seen was 0.7 mm. A least depth
-  would mean more seams to tape.
-- **Is a taped seam acceptable?** About one clean Thistle in five has one. The alternative is to
-  refuse such a rug, though no faces overlap.
-- **Should Start over ask first?** It can be undone, but not after a reload.
-- **Should overlaps show while the skin is curved?** They rest on a guess at the cuts to come. Of
-  sheds that are a few cuts short of clean, 3 to 10 in 100 show red that those cuts would clear. The
-  alternative is to show red only once the skin is flat.
-- **Must Hint find the shortest way?** It's a random search. On 3 to 7 in 100 of those same sheds it
-  moves a cut that could have stayed, and after one "Cut anyway" it may take three clicks where one
-  would do. A fuller search would be slower.
-
 ## Playing
 
 - **Click a seam** to split it, and again to mend it, on the dragon or on the rug. Drag to turn the
@@ -87,20 +72,38 @@ drawn.
   four sheets, and that they all reach the screen and the file. The layout is tried on 20 clean
   sheds of each dragon, and the page on a few.
 
-**Glue tabs cover nothing.**
+**Every tab on the paper is at least 2 mm deep, and covers nothing.** Depth is measured square to its
+edge, at the size that's chosen.
 - Checked: each tab stands on its edge, points away from its own face, and lies on no other face and
   no other tab.
 - Proved: only cuts have tabs, and none has two. The numbers to tape are just those with no tab.
 - Only tested: that nearly every cut gets a tab, that a glued tab is hidden under its partner's
   face, and that the dialog names the seams to tape.
 
-**Hint keeps the player's cuts where it can.** All of this is only tested.
+**Every cut seam has one tab, or else is marked for tape on both edges and listed in the dialog.** A
+clean rug is never refused, however many seams need tape.
+
+**Each sheet prints whole on one page, at its stated size,** whichever way the printer was left.
+
+**The SVG's colors are written as `#rrggbb`,** for programs that only read SVG 1.1.
+
+**Start over never clears a clean rug without asking.** The question goes if the cuts change, in any
+tab, or another dragon is chosen. On any other skin, Start over acts at once.
+
+**Red shows while the skin is still curved,** and the advice then says that the red faces may still
+move apart. Of sheds that are a few cuts short of clean, 3 to 10 in 100 show red that those cuts
+would clear.
+
+**Hint keeps the player's cuts where it can, and needn't find the shortest way.** All of this is only
+tested.
 - Its clicks drop nothing, and reach a clean rug in no more than it says. Each hint searches
   afresh, so a later one may find a shorter way.
 - If moving one cut would untangle a flat skin, it does that, as tried on every tangle of a
   ten-faced solid. It gives up no cut that could be kept in place of one that it adds.
 - Beyond that it's a random search, which may miss the shortest way. After Wriggle out it's usually
-  4 to 8 clicks, and the tests allow 14, though a rare one is longer.
+  4 to 8 clicks, and the tests allow 14, though a rare one is longer. On 3 to 7 in 100 nearly clean
+  sheds it moves a cut that could have stayed, and after one "Cut anyway" it may take three clicks
+  where one would do.
 
 As a dragon is built, it's checked that every edge is in one seam, with an edge that has the same
 two ends. The rest is only tested. That includes the folds and the outline to cut along, that each
