@@ -1,6 +1,6 @@
 import test_tabs { BrowserTab, css }
 import vectors { vec2 }
-import ./dragons/sheds { clean_shed, cramped_thistle }
+import ./dragons/sheds { clean_shed, cramped_thistle, sprawling_thistle }
 import ./picture/sheet { LineKind }
 import ./player { bridge, brow, click_along, crown, headline, open_finished, open_game, open_with }
 import ./rules/cuts { Cuts, numbers_in }
@@ -251,4 +251,24 @@ test "the seams that are named for tape are just those with no tab in the file" 
 
   about_tape = tab.texts(css(".choices li"))[3..].join("").replace(",", "")
   expect Set.of(between(about_tape, "seam ", " ")) == bare
+}
+
+// The depth of each tab that's under 2 mm deep, going by the size that the file gives itself.
+fn thin_tabs_in(svg: Str) -> List<F64> {
+  width = between(svg, `width="`, "mm")[0].to_float() else panic("the file has a width")
+  points_of_class(svg, "tab")
+    .chunks(4)
+    .map(corners => {
+      [a, b, c, d] = corners else panic("a tab has four corners")
+      area = min(area_of([a, b, d]).abs(), area_of([a, c, d]).abs())
+      2.0 * area / (d - a).length() * width / 190.0
+    })
+    .filter(depth => not (depth >= 2.0))
+}
+
+test "a Thistle that prints small has no tab that's too thin to glue" {
+  set_time_limit(120s)
+  (_, svg) = downloaded(:thistle, Set.of(sprawling_thistle), each(2, 1))
+  expect svg.contains(`class="tab"`)
+  expect thin_tabs_in(svg) == []
 }

@@ -35,3 +35,10 @@ pub const cramped_thistle: List<Size> = [
   79, 83, 86, 87, 88, 89, 96, 97, 103, 104, 107, 111, 113, 115, 116, 117, 118, 122, 123, 129, 136,
   137, 141, 146, 148, 151, 153, 155,
 ]
+
+// This is clean, but so spread out that it prints small, and leaves little room for tabs.
+pub const sprawling_thistle: List<Size> = [
+  3, 11, 13, 17, 20, 22, 26, 28, 29, 30, 33, 38, 39, 47, 50, 51, 53, 54, 57, 59, 61, 62, 63, 70, 71,
+  75, 76, 80, 81, 86, 87, 88, 89, 95, 98, 102, 105, 106, 109, 111, 113, 118, 122, 123, 129, 132,
+  135, 136, 137, 146, 148, 150, 155,
+]
