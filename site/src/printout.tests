@@ -272,3 +272,11 @@ test "a Thistle that prints small has no tab that's too thin to glue" {
   expect svg.contains(`class="tab"`)
   expect thin_tabs_in(svg) == []
 }
+
+test "however a dragon is cut, and at either size, no tab in the file is under 2 mm deep" {
+  set_time_limit(120s)
+  dragon = each(Dragon.all)
+  (_, svg) = downloaded(dragon, clean_shed(dragon, each(30..32)), each(1, 2))
+  expect svg.contains(`class="tab"`)
+  expect thin_tabs_in(svg) == []
+}

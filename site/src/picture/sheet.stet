@@ -34,6 +34,7 @@ pub fn Sheet.new(mesh: Mesh, pattern: Pattern) -> Sheet {
   claim result.faces.size == pattern.triangles.size and result.tabs.size == pattern.tabs.size
   claim result.numerals.size == pattern.labels.size
   claim every i, label in pattern.labels { result.numerals[i].number == label.number }
+  claim every tab in result.tabs { can_be_glued(tab, 1) }
 
   fit = best_fit(
     pattern.triangles.flat_map(triangle => triangle) + pattern.tabs.flat_map(tab => tab.corners)
@@ -46,6 +47,14 @@ pub fn Sheet.new(mesh: Mesh, pattern: Pattern) -> Sheet {
       .map(line => Line { ..line, from: fit.place(line.from), to: fit.place(line.to) }),
     numerals: pattern.labels.map(label => numeral_for(label, faces[label.edge.face])),
     model_length: Bounds.from_points(mesh.corners).size().x * fit.scale,
+  }
+}
+
+// Whether both of a tab's tips are 2 mm from its base, when it's printed so many times as large.
+spec fn can_be_glued(corners: [Point2], spread: Int) -> Bool {
+  [a, b, c, d] = corners else return false
+  every tip in [b, c] {
+    (d - a).normalize_or_zero().cross(tip - a) * F64(spread) >= 2.0
   }
 }
 
