@@ -75,13 +75,14 @@ drawn.
 **Every tab on the paper is at least 2 mm deep, and covers nothing.** Depth is measured square to its
 edge, at the size that's chosen.
 - Checked: each tab stands on its edge, points away from its own face, and lies on no other face and
-  no other tab.
-- Proved: only cuts have tabs, and none has two. The numbers to tape are just those with no tab.
-- Only tested: that nearly every cut gets a tab, that a glued tab is hidden under its partner's
-  face, and that the dialog names the seams to tape.
+  no other tab. Once it's laid out on paper, both its tips are 2 mm from its base.
+- Only tested: that the layout keeps the tabs clear and inside the border, that the file has them at
+  that depth, that a glued tab is hidden under its partner's face, and that most cuts get a tab.
 
 **Every cut seam has one tab, or else is marked for tape on both edges and listed in the dialog.** A
 clean rug is never refused, however many seams need tape.
+- Proved: only cuts have tabs, and none has two. The numbers to tape are just those with no tab.
+- Only tested: that the dialog names the seams to tape.
 
 **Each sheet prints whole on one page, at its stated size,** whichever way the printer was left.
 
@@ -117,8 +118,16 @@ that very dragon. Nobody has yet built one in paper.
 - While the skin is curved, where a freed face will end up depends on cuts that are still to come.
   The page guesses at those so as to keep the freed faces apart. So faces may slide after a cut, and
   an overlap isn't always final until the last one.
-- If neither edge of a seam has room for a tab, the print dialog names it, to be taped. That's so of
-  about one Thistle in five, and hardly ever of the others.
+- A tab that would be too thin is deepened to 2 mm, on either edge of its seam. It never takes the
+  room of one that's deep enough, or changes the model's size. If a few shapes on each edge don't
+  fit, the seam is taped. Of 100 clean sheds of each dragon, this many seams were:
+
+  | Dragon | On one sheet | On four sheets |
+  |-|-|-|
+  | Pip, of 24 seams | none | none |
+  | Juniper, of 38 | usually 0 to 3, and at most 4 | none in 75 sheds, and at most 2 |
+  | Thistle, of 53 | usually 1 to 6, and at most 9 | none in 56 sheds, and at most 2 |
+
 - On four sheets, a number that would be split between two is moved toward one of them, and may
   shrink to the size that it has on one sheet. If it found no room it would stay split, but none did
   in 3,000 sheds.

@@ -9,7 +9,7 @@ import ./rules/flat { Point2 }
 pub view Drawing(dragon: Dragon, sheet: Sheet, is_colored: Bool, spread: Int) {
   <g class="drawing" font-family="Arial, sans-serif" stroke-width={0.25 / F64(spread)}>
     for i, tab in sheet.tabs key i {
-      <polygon class="tab" points={points_text(tab)} fill="#d9d9d9"/>
+      <polygon class="tab" points={points_text(tab.corners)} fill="#d9d9d9"/>
     }
     <Faces dragon={dragon} sheet={sheet} is_colored={is_colored}/>
     for i, line in sheet.lines key i {

@@ -4,25 +4,20 @@ import icons { Icon }
 import widgets/dialog { Dialog }
 import ./dragons/clutch { Dragon }
 import ./drawing { Drawing }
-import ./picture/sheet { Sheet, paper }
+import ./picture/sheet { Sheet, model_length, paper }
 import ./rules/pattern { Pattern }
 
 // Below this length, in millimeters, a face is too small to fold, so four sheets are suggested.
 const least_length_per_face = 1.6
 
 pub view Printout(dragon: Dragon, pattern: Pattern, on.close) {
-  live layout = Sheet(dragon.body().mesh, pattern)
+  live length = model_length(dragon.body().mesh, pattern)
 
   // The pattern is spread over this many sheets across, and as many down.
-  var spread = if @layout.model_length < least_length_per_face * F64(@layout.faces.size) {
-    2
-  } else {
-    1
-  }
-
+  var spread = if @length < least_length_per_face * F64(pattern.triangles.size) { 2 } else { 1 }
   var is_colored = true
 
-  live printed = if @spread == 2 { @layout.quartered() } else { @layout }
+  live printed = Sheet(dragon.body().mesh, pattern, @spread)
   live part = paper / F64(@spread)
 
   <Dialog class="printout" aria-labelledby="printout-title" on.close={on.close()}>
@@ -40,12 +35,12 @@ pub view Printout(dragon: Dragon, pattern: Pattern, on.close) {
     </div>
     <div class="choices">
       <h2 id="printout-title">"A paper {dragon.title}"</h2>
-      <Instructions seam_count={pattern.labels.size / 2} taped={pattern.numbers_to_tape()}/>
+      <Instructions seam_count={pattern.labels.size / 2} taped={@printed.taped}/>
       <label>
         "Size"
         <select value={edit @spread}>
-          <option value="1">"One sheet, {centimeters(@layout.model_length)} long"</option>
-          <option value="2">"Four sheets, {centimeters(2.0 * @layout.model_length)} long"</option>
+          <option value="1">"One sheet, {centimeters(@length)} long"</option>
+          <option value="2">"Four sheets, {centimeters(2.0 * @length)} long"</option>
         </select>
         if @spread == 2 {
           <small>"Trim the sheets to their frames, and tape them together first."</small>

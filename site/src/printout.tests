@@ -47,17 +47,23 @@ test "the sheet on the screen has each face once, and each number twice" {
 
 test "the instructions ask for tape just when a cut has no tab" {
   set_time_limit(120s)
-  (made, tab_count, about_tape): ([Size], Int, List<Text>) = each(
-    (Dragon.thistle.guide(), 53, []),
-    (cramped_thistle[..], 52, ["Use tape for seam 23, where there's no room for a tab."]),
+  (dragon, made, tab_count, about_tape): (Dragon, [Size], Int, List<Text>) = each(
+    (:juniper, Dragon.juniper.guide(), 38, []),
+    (
+      :thistle,
+      Dragon.thistle.guide(),
+      52,
+      ["Use tape for seam 28, where there's no room for a tab."],
+    ),
+    (:thistle, cramped_thistle[..], 52, ["Use tape for seam 23, where there's no room for a tab."]),
   )
-  tab = open_with(Set.of(made), dragon: :thistle)
+  tab = open_with(Set.of(made), dragon: dragon)
   tab.click("Print the model")
   steps = tab.texts(css(".choices li"))
-  expect steps[2] == "Glue each tab under the other edge with its number, from 1 to 53."
+  expect steps[2] == "Glue each tab under the other edge with its number, from 1 to {made.size}."
   expect steps[3..] == about_tape
   expect tab.count(css(".sheets svg:first-child .tab")) == tab_count
-  expect tab.count(css(".sheets svg:first-child .seam-number")) == 2 * 53
+  expect tab.count(css(".sheets svg:first-child .seam-number")) == 2 * made.size
 }
 
 test "only the sheets go to the printer, at their stated size" {
@@ -219,9 +225,9 @@ fn are_near(drawn: [Point2], meant: [Point2]) -> Bool {
 test "the file's tabs, cuts and folds are those of the sheet, dashed as the instructions say" {
   set_time_limit(120s)
   (mesh, made) = (Dragon.thistle.body().mesh, Set.of(cramped_thistle))
-  sheet = Sheet(mesh, pattern_for(mesh, made) else panic("those cuts are clean"))
+  sheet = Sheet(mesh, pattern_for(mesh, made) else panic("those cuts are clean"), 2)
   (_, svg) = downloaded(:thistle, made, 2)
-  expect are_near(points_of_class(svg, "tab"), sheet.tabs.flat_map(corners => corners))
+  expect are_near(points_of_class(svg, "tab"), sheet.tabs.flat_map(tab => tab.corners))
   for (kind, dashes) in [(LineKind.cut, "none"), (:ridge, "1.4 1"), (:valley, "2.2 0.8 0.3 0.8")] {
     lines = sheet.lines.filter(line => line.kind == kind)
     expect are_near(points_of_class(svg, kind.name), lines.flat_map(line => [line.from, line.to]))

@@ -1,15 +1,23 @@
 // A pattern, turned and scaled to fill a sheet of paper. Lengths are in millimeters, with y down.
+// It may be spread over so many sheets across, and as many down, and then prints that much larger.
 import vectors { vec2 }
 import extra/space { Bounds, direction }
 import ../rules/flat { Point2, Triangle, box_around }
 import ../rules/mesh { Edge, Mesh, next }
 import ../rules/pattern { Pattern }
+import ../rules/tabs { Tab, at_most_one_per_cut, choices_of_depth }
 import ./numerals { Numeral, numeral_for }
 
 // This fits both A4 and Letter, with margins of a centimeter.
 pub const paper = vec2(190.0, 255.0)
 const border = 4.0
 const caption_height = 14.0
+const room = paper - vec2(2.0 * border, 2.0 * border + caption_height)
+const middle_of_room = vec2(paper.x, paper.y - caption_height) / 2.0
+
+// As printed, a tab is at least 2 mm deep. The rest allows for the rounding of a drawing's numbers.
+const least_tab_depth = 2.01
+const deepened_tab_depth = 2.02
 
 pub table LineKind | meaning: Str  | dashes: Literal {
   cut              | "cut"         | "none"
@@ -21,55 +29,74 @@ pub data Line { kind: LineKind, from: Point2, to: Point2 }
 
 pub data Sheet {
   faces: List<Triangle>,
-  tabs: List<List<Point2>>,
+  tabs: List<Tab>,
   lines: List<Line>,
   numerals: List<Numeral>,
-  // The finished model's length, from nose to tail.
-  model_length: F64,
+  // The numbers of the seams that have no tab.
+  taped: List<Size>,
 }
 
 data Fit { turn: Point2, middle: Point2, scale: F64 }
 
-pub fn Sheet.new(mesh: Mesh, pattern: Pattern) -> Sheet {
-  claim result.faces.size == pattern.triangles.size and result.tabs.size == pattern.tabs.size
+pub fn Sheet.new(mesh: Mesh, pattern: Pattern, spread: Int) -> Sheet {
+  claim result.faces.size == pattern.triangles.size
   claim result.numerals.size == pattern.labels.size
   claim every i, label in pattern.labels { result.numerals[i].number == label.number }
-  claim every tab in result.tabs { can_be_glued(tab, 1) }
+  claim every tab in result.tabs { can_be_glued(tab, spread) }
+  claim at_most_one_per_cut(mesh, pattern.cuts, result.tabs)
 
-  fit = best_fit(
-    pattern.triangles.flat_map(triangle => triangle) + pattern.tabs.flat_map(tab => tab.corners)
-  )
+  fit = best_fit(pattern)
+  printed = with_printable_tabs(mesh, pattern, fit, spread)
   faces = pattern.triangles.map(([a, b, c]) => [fit.place(a), fit.place(b), fit.place(c)])
   Sheet {
     faces,
-    tabs: pattern.tabs.map(tab => tab.corners.map(corner => fit.place(corner))),
-    lines: lines_of(mesh, pattern)
+    tabs: printed.tabs.map(tab => fit.place_tab(tab)),
+    lines: lines_of(mesh, printed)
       .map(line => Line { ..line, from: fit.place(line.from), to: fit.place(line.to) }),
-    numerals: pattern.labels.map(label => numeral_for(label, faces[label.edge.face])),
-    model_length: Bounds.from_points(mesh.corners).size().x * fit.scale,
+    numerals: pattern.labels.map(label => {
+      numeral = numeral_for(label, faces[label.edge.face])
+      if spread == 2 { numeral.clear_of(paper / 2.0) } else { numeral }
+    }),
+    taped: printed.numbers_to_tape(),
   }
 }
 
-// Whether both of a tab's tips are 2 mm from its base, when it's printed so many times as large.
-spec fn can_be_glued(corners: [Point2], spread: Int) -> Bool {
-  [a, b, c, d] = corners else return false
+// The finished model's length on one sheet, from nose to tail.
+pub fn model_length(mesh: Mesh, pattern: Pattern) -> F64 {
+  Bounds.from_points(mesh.corners).size().x * best_fit(pattern).scale
+}
+
+// Whether both of a tab's tips are printed at least 2 mm from its base.
+spec fn can_be_glued(tab: Tab, spread: Int) -> Bool {
+  [a, b, c, d] = tab.corners
   every tip in [b, c] {
     (d - a).normalize_or_zero().cross(tip - a) * F64(spread) >= 2.0
   }
 }
 
-// The same drawing, with no number where it would be split between two of four sheets.
-pub fn Sheet.quartered(self) -> Sheet {
-  claim identical(result, Sheet { ..self, numerals: result.numerals })
-  claim result.numerals.size == @numerals.size
-  claim every i, numeral in @numerals { result.numerals[i].number == numeral.number }
+// The pattern's own tabs come first, so that one that's deep enough never gives way to another.
+fn with_printable_tabs(mesh: Mesh, pattern: Pattern, fit: Fit, spread: Int) -> Pattern {
+  depth = deepened_tab_depth / (fit.scale * F64(spread))
+  choices = pattern.tabs + choices_of_depth(mesh, pattern.cuts, pattern.triangles, depth)
+  pattern.with_tabs_from(mesh, choices.filter(tab => is_printable(fit.place_tab(tab), spread)))
+}
 
-  Sheet { ..self, numerals: @numerals.map(numeral => numeral.clear_of(paper / 2.0)) }
+// The paper was filled by the pattern's own tabs, so a deeper one may be past the border.
+fn is_printable(tab: Tab, spread: Int) -> Bool {
+  [a, b, c, d] = tab.corners
+  along = (d - a).normalize_or_zero()
+  [b, c].all(tip => along.cross(tip - a) * F64(spread) >= least_tab_depth and is_within_border(tip))
+}
+
+fn is_within_border(point: Point2) -> Bool {
+  slack = room / 2.0 - (point - middle_of_room).abs()
+  min(slack.x, slack.y) > -1e-6
 }
 
 // Tries the pattern at each degree of a half turn, for the one at which it prints largest.
-fn best_fit(points: [Point2]) -> Fit {
-  room = paper - vec2(2.0 * border, 2.0 * border + caption_height)
+fn best_fit(pattern: Pattern) -> Fit {
+  points =
+    pattern.triangles.flat_map(triangle => triangle) + pattern.tabs.flat_map(tab => tab.corners)
   fits = List.filled_by(180, degrees => {
     turn = direction(F64(degrees).to_radians())
     box = box_around(points.map(point => point.rotate(turn)))
@@ -80,8 +107,12 @@ fn best_fit(points: [Point2]) -> Fit {
 }
 
 fn Fit.place(self, point: Point2) -> Point2 {
-  (point.rotate(@turn) - @middle).times(vec2(@scale, -@scale))
-    + vec2(paper.x, paper.y - caption_height) / 2.0
+  (point.rotate(@turn) - @middle).times(vec2(@scale, -@scale)) + middle_of_room
+}
+
+fn Fit.place_tab(self, tab: Tab) -> Tab {
+  [a, b, c, d] = tab.corners
+  Tab { ..tab, corners: [@place(a), @place(b), @place(c), @place(d)] }
 }
 
 fn lines_of(mesh: Mesh, pattern: Pattern) -> List<Line> {

@@ -1,5 +1,5 @@
 import ../dragons/clutch { Dragon }
-import ../dragons/sheds { clean_shed, cramped_thistle }
+import ../dragons/sheds { clean_shed, cramped_thistle, sprawling_thistle }
 import ../player { crown, horn_tip, skull }
 import ../rules/cuts { Cuts }
 import ../rules/flat { area_of }
@@ -30,9 +30,13 @@ test "the edge of a horn is folded away, and the dip between the horns is folded
   expect folds_on(crown, skull) == [:valley]
 }
 
+fn pattern_of(dragon: Dragon, cuts: Cuts) -> Pattern {
+  pattern_for(dragon.body().mesh, cuts) else panic("those cuts are clean")
+}
+
+// This tries both sizes.
 fn finished_sheet(dragon: Dragon, cuts: Cuts) -> Sheet {
-  mesh = dragon.body().mesh
-  Sheet(mesh, pattern_for(mesh, cuts) else panic("those cuts are clean"))
+  Sheet(dragon.body().mesh, pattern_of(dragon, cuts), each(1, 2))
 }
 
 // One of several ways to finish each dragon, or the one that leaves a cut with no tab.
@@ -54,7 +58,7 @@ test "however a dragon is cut, its faces and tabs are on the paper, and none is 
   (dragon, cuts) = some_shed()
   (mesh, sheet) = (dragon.body().mesh, finished_sheet(dragon, cuts))
   xs = mesh.corners.map(corner => corner.x).sorted()
-  scale = sheet.model_length / (xs[xs.size - 1] - xs[0])
+  scale = model_length(mesh, pattern_of(dragon, cuts)) / (xs[xs.size - 1] - xs[0])
   for face, drawn in sheet.faces {
     points = mesh.points_of(face)
     for k in 0..3 {
@@ -66,7 +70,7 @@ test "however a dragon is cut, its faces and tabs are on the paper, and none is 
     expect (drawn[1] - drawn[0]).cross(drawn[2] - drawn[0]) < 0.0
   }
 
-  for point in sheet.faces.flat_map(face => face) + sheet.tabs.flat_map(tab => tab) {
+  for point in sheet.faces.flat_map(face => face) + sheet.tabs.flat_map(tab => tab.corners) {
     expect 3.99 < point.x < 186.01 and 3.99 < point.y < 237.01
   }
 }
@@ -97,6 +101,51 @@ test "the scissors go round one closed outline, which holds just the faces and t
   }
 
   expect length == outline.size
-  paper_area = sheet.faces.sum(face => area_of(face)) + sheet.tabs.sum(tab => area_of(tab))
+  paper_area = sheet.faces.sum(face => area_of(face)) + sheet.tabs.sum(tab => area_of(tab.corners))
   expect outline.sum(line => line.from.cross(line.to) / 2.0).is_near(paper_area, 1e-6)
+}
+
+test "a tab that's deep enough stays as it is, and few of the others give way to tape" {
+  set_time_limit(120s)
+  (dragon, spread, most_in_all) = each(
+    (Dragon.pip, 1, 0),
+    (Dragon.pip, 2, 0),
+    (Dragon.juniper, 1, 6),
+    (Dragon.juniper, 2, 3),
+    (Dragon.thistle, 1, 10),
+    (Dragon.thistle, 2, 1),
+  )
+  var total = 0
+  for seed in 0..6 {
+    pattern = pattern_of(dragon, clean_shed(dragon, seed))
+    (fit, sheet) = (best_fit(pattern), Sheet(dragon.body().mesh, pattern, spread))
+    for tab in pattern.tabs {
+      [a, b, _, d] = tab.corners
+      depth = 2.0 * area_of([a, b, d]) / (d - a).length() * fit.scale * F64(spread)
+      if depth > 2.011 { expect sheet.tabs.has(fit.place_tab(tab)) }
+    }
+
+    total += sheet.taped.size
+  }
+
+  expect total <= most_in_all
+}
+
+test "on four sheets, two of the three thin tabs of Thistle's guide find room, and the third is taped" {
+  sheet = Sheet(Dragon.thistle.body().mesh, pattern_of(:thistle, Set.of(Dragon.thistle.guide())), 2)
+  expect sheet.tabs.size == 52 and sheet.taped == [28]
+}
+
+test "on one sheet, the long seams of a Thistle that prints small still have tabs" {
+  (mesh, cuts) = (Dragon.thistle.body().mesh, Set.of(sprawling_thistle))
+  sheet = Sheet(mesh, pattern_of(:thistle, cuts), 1)
+  var long_count = 0
+  for number in cuts {
+    seam = mesh.seams[number]
+    if (mesh.corners[seam.to] - mesh.corners[seam.from]).length() < 4.0 { continue }
+    expect sheet.tabs.any(tab => mesh.seam_at(tab.edge) == number)
+    long_count += 1
+  }
+
+  expect long_count > 5
 }

@@ -5,12 +5,13 @@ import ./labels { Label, are_paired, label_cuts }
 import ./mesh { Mesh, Seam, next }
 import ./overlap { collisions, lie_apart }
 import ./rug { shows_every_face, unroll }
-import ./tabs { Tab, have_room, place_tabs }
+import ./tabs { Tab, at_most_one_per_cut, have_room, place_tabs, usual_choices }
 
 // Rounding is far less than this, and the gap that's left by a curved skin is far more.
 const widest_crack = 1e-7
 
 pub type Pattern {
+  pub readonly cuts: Cuts,
   pub readonly triangles: List<Triangle>,
   pub readonly labels: List<Label>,
   pub readonly tabs: List<Tab>,
@@ -32,7 +33,7 @@ pub fn pattern_for(mesh: Mesh, cuts: Cuts) -> Pattern? {
 
   claim if result is some(pattern) { pattern.labels == label_cuts(mesh, cuts) }
   claim if result is some(pattern) {
-    identical(pattern.tabs, place_tabs(mesh, cuts, pattern.triangles))
+    identical(pattern.cuts, cuts) and at_most_one_per_cut(mesh, cuts, pattern.tabs)
   }
 
   claim if result is not none {
@@ -44,7 +45,20 @@ pub fn pattern_for(mesh: Mesh, cuts: Cuts) -> Pattern? {
   if seam_states(mesh, cuts).has(:whole) { return none }
   triangles = unroll(mesh, cuts).triangles
   if has_crack(mesh, cuts, triangles) or not collisions(triangles).is_empty() { return none }
-  Pattern { triangles, labels: label_cuts(mesh, cuts), tabs: place_tabs(mesh, cuts, triangles) }
+  tabs = place_tabs(mesh, cuts, triangles, usual_choices(mesh, cuts, triangles))
+  Pattern { cuts, triangles, labels: label_cuts(mesh, cuts), tabs }
+}
+
+// The same pattern, with its tabs taken from these choices instead.
+pub fn Pattern.with_tabs_from(self, mesh: Mesh, choices: [Tab]) -> Pattern {
+  claim identical(result, Pattern { ..self, tabs: result.tabs })
+  claim every tab in result.tabs {
+    any choice in choices { identical(tab, choice) }
+  }
+
+  claim at_most_one_per_cut(mesh, @cuts, result.tabs)
+
+  Pattern { ..self, tabs: place_tabs(mesh, @cuts, @triangles, choices) }
 }
 
 // Whether the faces on a seam's two sides put each of its ends in the same place.

@@ -1,7 +1,7 @@
-// Glue tabs. Each cut seam gets one, on whichever of its two edges has the most room.
-import ./cuts { Cuts }
+// Glue tabs. Each cut seam gets one, on either of its two edges, if there's room.
+import ./cuts { Cuts, numbers_in }
 import ./flat { Point2, Triangle, area_of, incircle }
-import ./mesh { Edge, Mesh, next }
+import ./mesh { Edge, Mesh, Seam, next }
 import ./overlap { Tile, overlap, share_no_floor }
 
 const deepest = 0.45
@@ -9,6 +9,9 @@ const deepest = 0.45
 // How much of the edge a tab may leave bare at its start and its end, to get out of a tight spot.
 const trims = [(0.03, 0.03), (0.3, 0.03), (0.03, 0.3), (0.3, 0.3), (0.6, 0.03), (0.03, 0.6)]
 const depth_shares = [1.0, 0.6, 0.3]
+
+// A tab tapers toward a point. If it went more than this share of the way, it would be all tip.
+const most_of_taper = 0.95
 
 // The corners run counterclockwise, and the first and the last are on the edge.
 pub data Tab { edge: Edge, corners: [Point2; 4] }
@@ -46,36 +49,25 @@ spec fn is_clear_of(tab: Tab, tile: Tile) -> Bool {
   share_no_floor(Tile([a, b, c]), tile) and share_no_floor(Tile([a, c, d]), tile)
 }
 
-// A seam is left without a tab if there's no room for even the smallest.
-pub fn place_tabs(mesh: Mesh, cuts: Cuts, triangles: [Triangle]) -> List<Tab> {
+// Each cut gets the first of its choices that has room, and is left without a tab if none has.
+pub fn place_tabs(mesh: Mesh, cuts: Cuts, triangles: [Triangle], choices: [Tab]) -> List<Tab> {
   claim have_room(result, triangles)
-
-  // Only cuts have tabs, and none has two.
-  claim every tab in result { cuts.has(mesh.seam_at(tab.edge)) }
-  claim every later in 0..result.size {
-    every earlier in 0..later {
-      mesh.seam_at(result[earlier].edge) != mesh.seam_at(result[later].edge)
-    }
+  claim every tab in result {
+    any choice in choices { identical(tab, choice) }
   }
+
+  claim at_most_one_per_cut(mesh, cuts, result)
 
   faces = triangles.map(triangle => Tile(triangle))
   var tabs = List<Tab>(), taken = List<[Tile; 2]>()
-  for number, seam in mesh.seams {
+  for tab in choices {
     invariant have_room(tabs, triangles)
     invariant taken.size == tabs.size
       and every i, placed in tabs { placed.tiles() returns _ and taken[i] == placed.tiles() }
-    invariant every placed in tabs { mesh.seam_at(placed.edge) < number }
 
-    if not cuts.has(number) { continue }
-    choices =
-      choices_on(seam.left, seam.right, triangles) + choices_on(seam.right, seam.left, triangles)
-    tab = choices
-        .sorted_by(choice => -area_of(choice.corners))
-        .first_where(
-          choice => choice.stands_on(triangles[choice.edge.face]) and choice.fits(faces, taken)
-        )
-      else continue
-    prove tab.edge == seam.left or tab.edge == seam.right
+    number = mesh.seam_at(tab.edge)
+    if not cuts.has(number) or tabs.any(placed => mesh.seam_at(placed.edge) == number) { continue }
+    if not (tab.stands_on(triangles[tab.edge.face]) and tab.fits(faces, taken)) { continue }
     prove grows_outward(tab, triangles)
     prove covers_no_other_face(tab, triangles)
     prove every placed in tabs { are_apart(tab, placed) }
@@ -86,11 +78,53 @@ pub fn place_tabs(mesh: Mesh, cuts: Cuts, triangles: [Triangle]) -> List<Tab> {
   tabs
 }
 
-// A tab is glued under the partner's face. It tapers toward where the middle of that face will be,
-// so it can't stick out past the face, or meet another tab under it.
-fn choices_on(edge: Edge, partner: Edge, triangles: [Triangle]) -> List<Tab> {
-  claim every choice in result { choice.edge == edge }
+// Only cuts have tabs, and none has two.
+pub spec fn at_most_one_per_cut(mesh: Mesh, cuts: Cuts, tabs: [Tab]) -> Bool {
+  (every tab in tabs { cuts.has(mesh.seam_at(tab.edge)) }) and every later in 0..tabs.size {
+    every earlier in 0..later {
+      mesh.seam_at(tabs[earlier].edge) != mesh.seam_at(tabs[later].edge)
+    }
+  }
+}
 
+// Tabs that are in proportion to their faces, whatever the size of the paper.
+pub fn usual_choices(mesh: Mesh, cuts: Cuts, triangles: [Triangle]) -> List<Tab> {
+  choices_for(mesh, cuts, triangles, radius => {
+    depth_shares.map(share => min(deepest / radius, 0.75) * share)
+  })
+}
+
+// Tabs of just this depth, on the edges whose partners are large enough to hide one.
+pub fn choices_of_depth(mesh: Mesh, cuts: Cuts, triangles: [Triangle], depth: F64) -> List<Tab> {
+  choices_for(mesh, cuts, triangles, radius => {
+    if depth <= most_of_taper * radius { [depth / radius] } else { [] }
+  })
+}
+
+// The largest of each cut's choices come first.
+fn choices_for(
+  mesh: Mesh,
+  cuts: Cuts,
+  triangles: [Triangle],
+  shares_of_taper: fn(F64) -> List<F64>,
+) -> List<Tab> {
+  numbers_in(cuts).flat_map(number => {
+    Seam { left, right, .. } = mesh.seams[number]
+    choices = choices_on(left, right, triangles, shares_of_taper)
+      + choices_on(right, left, triangles, shares_of_taper)
+    choices.sorted_by(choice => -area_of(choice.corners))
+  })
+}
+
+// A tab is glued under the partner's face. It tapers toward where the middle of that face will be,
+// so it can't stick out past the face, or meet another tab under it. `shares_of_taper` is told how
+// far off that middle is, and says how much of the way the tabs go.
+fn choices_on(
+  edge: Edge,
+  partner: Edge,
+  triangles: [Triangle],
+  shares_of_taper: fn(F64) -> List<F64>,
+) -> List<Tab> {
   (from, to) = (triangles[edge.face][edge.side], triangles[edge.face][next(edge.side)])
   (center, radius) = incircle(triangles[partner.face])
   reach = (center - triangles[partner.face][next(partner.side)]).length()
@@ -100,9 +134,8 @@ fn choices_on(edge: Edge, partner: Edge, triangles: [Triangle]) -> List<Tab> {
   var choices = List<Tab>()
   for (start_trim, end_trim) in trims {
     (start, end) = (from.mix(to, start_trim), to.mix(from, end_trim))
-    for share in depth_shares {
-      depth = min(deepest / radius, 0.75) * share
-      choices.push(Tab { edge, corners: [start, start.mix(tip, depth), end.mix(tip, depth), end] })
+    for share in shares_of_taper(radius) {
+      choices.push(Tab { edge, corners: [start, start.mix(tip, share), end.mix(tip, share), end] })
     }
   }
 

@@ -1,11 +1,28 @@
 import ../dragons/clutch { Dragon }
 import ../dragons/sheds { clean_shed, cramped_thistle }
-import ./cuts { numbers_in }
+import ../picture/sheet { Sheet }
 import ./flat { common_part }
 import ./pattern { Pattern, pattern_for }
 
 fn pattern_of(dragon: Dragon, cuts: Cuts) -> Pattern {
   pattern_for(dragon.body().mesh, cuts) else panic("those cuts are clean")
+}
+
+// A pattern's faces and tabs: its own, and then as they're printed at each size, with y turned up.
+fn faces_and_tabs(dragon: Dragon, cuts: Cuts) -> (List<Triangle>, List<Tab>) {
+  pattern = pattern_of(dragon, cuts)
+  spread: Int = each(none, some(1), some(2)) else return (pattern.triangles, pattern.tabs)
+  sheet = Sheet(dragon.body().mesh, pattern, spread)
+  var faces = copy sheet.faces, tabs = copy sheet.tabs
+  for edit face in faces {
+    for edit corner in face { corner.y = -corner.y }
+  }
+
+  for edit tab in tabs {
+    for edit corner in tab.corners { corner.y = -corner.y }
+  }
+
+  (faces, tabs)
 }
 
 fn halves_of(corners: [Point2; 4]) -> [Triangle; 2] {
@@ -22,9 +39,9 @@ fn tabless_seams(mesh: Mesh, cuts: Cuts, pattern: Pattern) -> List<Size> {
 test "on a dragon, tabs are wide enough to glue, and cover no face and no other tab" {
   set_time_limit(120s)
   dragon = each(Dragon.all)
-  pattern = pattern_of(dragon, clean_shed(dragon, each(0..8)))
-  var shapes = pattern.triangles
-  for tab in pattern.tabs {
+  (faces, tabs) = faces_and_tabs(dragon, clean_shed(dragon, each(0..8)))
+  var shapes = faces
+  for tab in tabs {
     expect area_of(tab.corners) > 0.01
     for half in halves_of(tab.corners) {
       expect area_of(half) > 0.0 and not shapes.any(shape => share_area(half, shape))
@@ -53,11 +70,12 @@ fn glued(mesh: Mesh, triangles: [Triangle], tab: Tab) -> [Point2; 4] {
 test "a glued tab is hidden under its partner's face, and meets no other tab there" {
   set_time_limit(120s)
   dragon = each(Dragon.all)
-  (mesh, pattern) = (dragon.body().mesh, pattern_of(dragon, clean_shed(dragon, each(0..8))))
+  mesh = dragon.body().mesh
+  (faces, tabs) = faces_and_tabs(dragon, clean_shed(dragon, each(0..8)))
   var hidden = List<Triangle>()
-  for tab in pattern.tabs {
-    face = pattern.triangles[mesh.across(tab.edge).face]
-    for half in halves_of(glued(mesh, pattern.triangles, tab)) {
+  for tab in tabs {
+    face = faces[mesh.across(tab.edge).face]
+    for half in halves_of(glued(mesh, faces, tab)) {
       expect area_of(common_part(half, face)).is_near(area_of(half), 1e-7)
       expect not hidden.any(other => share_area(half, other))
       hidden.push(half)
@@ -88,7 +106,7 @@ test "a cut goes without a tab when even the smallest would land on something" {
 
   shapes = pattern.triangles + pattern.tabs.flat_map(tab => halves_of(tab.corners))
   for edge in [mesh.seams[number].left, mesh.seams[number].right] {
-    choices = choices_on(edge, mesh.across(edge), pattern.triangles)
+    choices = usual_choices(mesh, cuts, pattern.triangles).filter(choice => choice.edge == edge)
     expect choices.size == 18
     for choice in choices {
       expect halves_of(choice.corners).any(half => shapes.any(shape => share_area(half, shape)))
