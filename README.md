@@ -81,8 +81,11 @@ edge, at the size that's chosen.
 
 **Every cut seam has one tab, or else is marked for tape on both edges and listed in the dialog.** A
 clean rug is never refused, however many seams need tape.
-- Proved: only cuts have tabs, and none has two. The numbers to tape are just those with no tab.
-- Only tested: that the dialog names the seams to tape.
+- Proved of the layout, at either size: only cuts have tabs, and none has two. The numbers to tape
+  are just those with no tab, in rising order, and an edge has a mark just when its number is one of
+  them.
+- Only tested: that each mark is beside its own edge, hides no number and isn't split between
+  sheets, and that the marks, the key and the list reach the screen and the file.
 
 **Each sheet prints whole on one page, at its stated size,** whichever way the printer was left.
 
@@ -128,6 +131,7 @@ that very dragon. Nobody has yet built one in paper.
   | Juniper, of 38 | usually 0 to 3, and at most 4 | none in 75 sheds, and at most 2 |
   | Thistle, of 53 | usually 1 to 6, and at most 9 | none in 56 sheds, and at most 2 |
 
+- The mark for tape is a black square beside the edge's number, about as tall as the digits.
 - On four sheets, a number that would be split between two is moved toward one of them, and may
   shrink to the size that it has on one sheet. If it found no room it would stay split, but none did
   in 3,000 sheds.

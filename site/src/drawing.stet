@@ -12,6 +12,11 @@ pub view Drawing(dragon: Dragon, sheet: Sheet, is_colored: Bool, spread: Int) {
       <polygon class="tab" points={points_text(tab.corners)} fill="#d9d9d9"/>
     }
     <Faces dragon={dragon} sheet={sheet} is_colored={is_colored}/>
+    for i, mark in sheet.tape_marks key i {
+      // The white round it lets it show on an eye.
+      <polygon points={points_text(mark.corners(1.0))} fill="white"/>
+      <polygon class="tape" points={points_text(mark.corners(0.8))} fill="black"/>
+    }
     for i, line in sheet.lines key i {
       <polyline
         class={line.kind.name}
@@ -37,7 +42,7 @@ pub view Drawing(dragon: Dragon, sheet: Sheet, is_colored: Bool, spread: Int) {
         "{numeral.number}"
       </text>
     }
-    <Caption name={dragon.title}/>
+    <Caption name={dragon.title} has_tape={not sheet.taped.is_empty()}/>
   </g>
 }
 
@@ -58,13 +63,17 @@ view Faces(dragon: Dragon, sheet: Sheet, is_colored: Bool) {
   }
 }
 
-view Caption(name: Str) {
-  <g transform="translate(4 {paper.y - 5.0})" font-size="3" fill="black">
+view Caption(name: Str, has_tape: Bool) {
+  <g class="caption" transform="translate(4 {paper.y - 5.0})" font-size="3" fill="black">
     <text font-size="4.5" font-family="Georgia, serif">"{name}, shed in one piece"</text>
     for i, kind in LineKind.all key i {
       x = 84.0 + 33.0 * F64(i)
       <polyline points="{x},-1 {x + 9.0},-1" stroke="black" stroke-dasharray={kind.dashes}/>
       <text x={x + 10.5}>{kind.meaning}</text>
+    }
+    if has_tape {
+      <rect x="117" y="-7.1" width="2.2" height="2.2"/>
+      <text x="120.7" y="-5">"tape to the edge with the same number"</text>
     }
   </g>
 }

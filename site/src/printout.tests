@@ -237,26 +237,95 @@ test "the file's tabs, cuts and folds are those of the sheet, dashed as the inst
   }
 }
 
-test "the seams that are named for tape are just those with no tab in the file" {
-  set_time_limit(120s)
-  (tab, svg) = downloaded(:thistle, clean_shed(:thistle, each(20..25)), 1)
+// The seam numbers in a file that have a tab, and those that have a tape mark, once for each.
+fn glued_and_marked(dragon: Dragon, svg: Str) -> (List<Int>, List<Int>) {
   faces = faces_in(svg)
-
-  // A spot just behind a tab's base is on its face, beside its seam.
-  glued = between(svg, `class="tab"`, ">").map(tag => {
-    [a, b, c, d] = points_in(between(tag, `points="`, `"`)[0]) else panic("a tab has four corners")
-    base = a.mix(d, 0.5)
-    seam_beside(:thistle, faces, base + (base - b.mix(c, 0.5)) * 0.05).0
-  })
-
-  var bare = Set<Text>()
+  var numbers = Map<(Size, Size), Int>()
   for tag in between(svg, `class="seam-number"`, "</text>") {
     spot = points_in(between(tag, "translate(", ")")[0])[0]
-    if not glued.has(seam_beside(:thistle, faces, spot).0) { bare.add(between(tag, ">", "<")[0]) }
+    numbers[seam_beside(dragon, faces, spot)] =
+      between(tag, ">", "<")[0].to_int() else panic("it's a number")
   }
 
-  about_tape = tab.texts(css(".choices li"))[3..].join("").replace(",", "")
-  expect Set.of(between(about_tape, "seam ", " ")) == bare
+  // A spot just behind a tab's base is on its face, beside its seam.
+  glued = points_of_class(svg, "tab").chunks(4).map(corners => {
+    base = corners[0].mix(corners[3], 0.5)
+    seam_beside(dragon, faces, base + (base - corners[1].mix(corners[2], 0.5)) * 0.05)
+  })
+
+  marked = points_of_class(svg, "tape")
+    .chunks(4)
+    .map(corners => seam_beside(dragon, faces, corners[0].mix(corners[2], 0.5)))
+  expect Set.of(marked).size == marked.size
+  (numbers_on(glued, numbers), numbers_on(marked, numbers))
+}
+
+fn numbers_on(edges: [(Size, Size)], numbers: Map<(Size, Size), Int>) -> List<Int> {
+  edges.map(edge => numbers.get(edge) else panic("that edge has a number")).sorted()
+}
+
+// Downloads the drawing at this size, and holds it to the rules for tabs and tape, and to the
+// dialog.
+fn checked_download(tab: BrowserTab, dragon: Dragon, spread: Int) -> Text {
+  tab.type(css("select"), "{spread}")
+  tab.click("Download SVG")
+  svg = (tab.downloads().last() else panic("there's a file")).text()
+  (glued, marked) = glued_and_marked(dragon, svg)
+  listed = listed_for_tape(tab)
+  expect (glued + listed).sorted() == List.filled_by(dragon.guide().size, i => Int(i + 1))
+  expect marked == listed.flat_map(number => [number, number])
+  expect svg.contains("tape to the edge with the same number") == not listed.is_empty()
+  expect not glued.is_empty() and thin_tabs_in(svg) == []
+  expect tab.count(css(".sheets svg:last-child .tab")) == glued.size
+  expect tab.count(css(".sheets svg:last-child .tape")) == marked.size
+  svg
+}
+
+fn listed_for_tape(tab: BrowserTab) -> List<Int> {
+  tab.texts(css(".choices li"))[3..]
+    .join("")
+    .replace(",", "")
+    .words()
+    .filter_map(word => word.to_int())
+}
+
+test "each seam in the file has one tab, or else is marked on both edges and named for tape" {
+  set_time_limit(120s)
+  tab = open_with(clean_shed(:thistle, each(20..25)), dragon: :thistle)
+  tab.click("Print the model")
+  for spread in [2, 1] { _ = checked_download(tab, :thistle, spread) }
+}
+
+test "with no seam to tape, neither the paper nor the dialog speaks of tape" {
+  tab = open_finished(:pip)
+  tab.click("Print the model")
+  expect not checked_download(tab, :pip, 1).contains("tape")
+  expect tab.count(css(".sheets .tab")) == 24 and not tab.has_text(css(".printout"), "tape")
+}
+
+test "the tabs, the marks and the list follow the size, and come back as they were" {
+  set_time_limit(120s)
+  tab = open_with(Set.of(sprawling_thistle), dragon: :thistle)
+  tab.click("Print the model")
+  expect tab.value(css("select")) == "2" and tab.has_text(css(".printout"), "tape")
+  (at_first, steps) = (checked_download(tab, :thistle, 2), tab.texts(css(".choices li")))
+  _ = checked_download(tab, :thistle, 1)
+  expect tab.texts(css(".choices li")) != steps
+  expect checked_download(tab, :thistle, 2) == at_first and tab.texts(css(".choices li")) == steps
+}
+
+test "the tabs and the tape marks are the same with and without color" {
+  set_time_limit(120s)
+  (spread, mark_count) = each((1, 4), (2, 0))
+  tab = open_finished(:juniper)
+  tab.click("Print the model")
+  colored = checked_download(tab, :juniper, spread)
+  tab.click("In color")
+  plain = checked_download(tab, :juniper, spread)
+  expect plain != colored and between(plain, `class="tape"`, ">").size == mark_count
+  for name in [`class="tab"`, `class="tape"`] {
+    expect between(plain, name, ">") == between(colored, name, ">")
+  }
 }
 
 // The depth of each tab that's under 2 mm deep, going by the size that the file gives itself.
@@ -282,7 +351,7 @@ test "a Thistle that prints small has no tab that's too thin to glue" {
 test "however a dragon is cut, and at either size, no tab in the file is under 2 mm deep" {
   set_time_limit(120s)
   dragon = each(Dragon.all)
-  (_, svg) = downloaded(dragon, clean_shed(dragon, each(30..32)), each(1, 2))
-  expect svg.contains(`class="tab"`)
-  expect thin_tabs_in(svg) == []
+  tab = open_with(clean_shed(dragon, each(30..32)), dragon: dragon)
+  tab.click("Print the model")
+  for spread in [1, 2] { _ = checked_download(tab, dragon, spread) }
 }

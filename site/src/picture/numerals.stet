@@ -10,6 +10,7 @@ const largest_digits = 3.4
 // Half of a digit's width and height, and of the height of its line of text, for a font size of 1.
 const half_digit = vec2(0.28, 0.37)
 const half_line = 0.57
+const white_round_digits = 0.1
 
 // What's left clear beside a sheet's edge, for its frame and for the scissors.
 const trimming_margin = 0.15
@@ -54,9 +55,16 @@ pub fn Numeral.clear_of(self, meeting: Point2) -> Numeral {
   self
 }
 
-fn places_in(room: Triangle) -> List<Point2> {
+pub fn places_in(room: Triangle) -> List<Point2> {
   shares = List.filled_by(steps_across_room - 1, i => F64(i + 1) / F64(steps_across_room))
   shares.flat_map(along => shares.map(up => room[0].mix(room[1], along).mix(room[2], up)))
+}
+
+// How far a point is from the digits, along their line or across it, whichever is more.
+pub fn Numeral.gap_to(self, point: Point2) -> F64 {
+  offset = (point - @at).rotate(direction(-@degrees.to_radians())).abs()
+  gap = offset - vec2(half_digit.x * F64("{@number}".size), half_digit.y) * @height
+  max(gap.x, gap.y) - white_round_digits * @height
 }
 
 fn Numeral.straddles(self, meeting: Point2) -> Bool {

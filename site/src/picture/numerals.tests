@@ -6,7 +6,7 @@ import ./sheet { Sheet }
 
 // The corners of a number's ink, going by Arial's digits and by where drawing.stet puts the
 // baseline.
-fn ink_of(numeral: Numeral) -> List<Point2> {
+pub fn ink_of(numeral: Numeral) -> List<Point2> {
   width = if numeral.number < 10 { 0.556 } else { 1.112 }
   turn = direction(numeral.degrees.to_radians())
   [(-0.5, 0.35), (0.5, 0.35), (0.5, -0.366), (-0.5, -0.366)].map(
@@ -15,7 +15,7 @@ fn ink_of(numeral: Numeral) -> List<Point2> {
 }
 
 // Whether a point is on a face, and nearer to the given side than to the other two.
-fn is_beside(face: Triangle, side: Size, point: Point2) -> Bool {
+pub fn is_beside(face: Triangle, side: Size, point: Point2) -> Bool {
   gaps =
     List.filled_by(3, k => (point - face[k]).cross((face[next(k)] - face[k]).normalize_or_zero()))
   gaps[side] > 0.0 and gaps[side] == gaps.min()

@@ -4,9 +4,10 @@ import vectors { vec2 }
 import extra/space { Bounds, direction }
 import ../rules/flat { Point2, Triangle, box_around }
 import ../rules/mesh { Edge, Mesh, next }
-import ../rules/pattern { Pattern }
+import ../rules/pattern { Pattern, lists_the_tabless }
 import ../rules/tabs { Tab, at_most_one_per_cut, choices_of_depth }
 import ./numerals { Numeral, numeral_for }
+import ./tape { TapeMark, tape_mark_for }
 
 // This fits both A4 and Letter, with margins of a centimeter.
 pub const paper = vec2(190.0, 255.0)
@@ -34,6 +35,7 @@ pub data Sheet {
   numerals: List<Numeral>,
   // The numbers of the seams that have no tab.
   taped: List<Size>,
+  tape_marks: List<TapeMark>,
 }
 
 data Fit { turn: Point2, middle: Point2, scale: F64 }
@@ -45,19 +47,37 @@ pub fn Sheet.new(mesh: Mesh, pattern: Pattern, spread: Int) -> Sheet {
   claim every tab in result.tabs { can_be_glued(tab, spread) }
   claim at_most_one_per_cut(mesh, pattern.cuts, result.tabs)
 
+  // The seams that are listed for tape are just those with no tab, and both their edges are marked.
+  claim lists_the_tabless(result.taped, pattern.labels, result.tabs)
+  claim every label in pattern.labels {
+    result.tape_marks.any(mark => mark.edge == label.edge) == result.taped.has(label.number)
+  }
+
   fit = best_fit(pattern)
   printed = with_printable_tabs(mesh, pattern, fit, spread)
   faces = pattern.triangles.map(([a, b, c]) => [fit.place(a), fit.place(b), fit.place(c)])
+  meeting = if spread == 2 { some(paper / 2.0) } else { none }
+  numerals = pattern.labels.map(label => {
+    numeral = numeral_for(label, faces[label.edge.face])
+    if meeting is some(point) { numeral.clear_of(point) } else { numeral }
+  })
+
+  taped = printed.numbers_to_tape()
+  var tape_marks = List<TapeMark>()
+  for i, label in pattern.labels {
+    if taped.has(label.number) {
+      tape_marks.push(tape_mark_for(label.edge, numerals[i], meeting))
+    }
+  }
+
   Sheet {
     faces,
     tabs: printed.tabs.map(tab => fit.place_tab(tab)),
     lines: lines_of(mesh, printed)
       .map(line => Line { ..line, from: fit.place(line.from), to: fit.place(line.to) }),
-    numerals: pattern.labels.map(label => {
-      numeral = numeral_for(label, faces[label.edge.face])
-      if spread == 2 { numeral.clear_of(paper / 2.0) } else { numeral }
-    }),
-    taped: printed.numbers_to_tape(),
+    numerals,
+    taped,
+    tape_marks,
   }
 }
 
@@ -68,6 +88,8 @@ pub fn model_length(mesh: Mesh, pattern: Pattern) -> F64 {
 
 // Whether both of a tab's tips are printed at least 2 mm from its base.
 spec fn can_be_glued(tab: Tab, spread: Int) -> Bool {
+  opaque
+
   [a, b, c, d] = tab.corners
   every tip in [b, c] {
     (d - a).normalize_or_zero().cross(tip - a) * F64(spread) >= 2.0
@@ -76,6 +98,8 @@ spec fn can_be_glued(tab: Tab, spread: Int) -> Bool {
 
 // The pattern's own tabs come first, so that one that's deep enough never gives way to another.
 fn with_printable_tabs(mesh: Mesh, pattern: Pattern, fit: Fit, spread: Int) -> Pattern {
+  claim every tab in result.tabs { can_be_glued(fit.place_tab(tab), spread) }
+
   depth = deepened_tab_depth / (fit.scale * F64(spread))
   choices = pattern.tabs + choices_of_depth(mesh, pattern.cuts, pattern.triangles, depth)
   pattern.with_tabs_from(mesh, choices.filter(tab => is_printable(fit.place_tab(tab), spread)))
@@ -83,6 +107,8 @@ fn with_printable_tabs(mesh: Mesh, pattern: Pattern, fit: Fit, spread: Int) -> P
 
 // The paper was filled by the pattern's own tabs, so a deeper one may be past the border.
 fn is_printable(tab: Tab, spread: Int) -> Bool {
+  claim if result { can_be_glued(tab, spread) }
+
   [a, b, c, d] = tab.corners
   along = (d - a).normalize_or_zero()
   [b, c].all(tip => along.cross(tip - a) * F64(spread) >= least_tab_depth and is_within_border(tip))

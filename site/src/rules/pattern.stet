@@ -91,13 +91,7 @@ fn coincide(a: Point2, b: Point2) -> Bool { (a - b).length() <= widest_crack }
 
 // The printed numbers of the cuts that had no room for a tab.
 pub fn Pattern.numbers_to_tape(self) -> List<Size> {
-  // Every seam is either glued or taped.
-  claim every number: Size {
-    result.has(number)
-      == (1 <= number <= @labels.size / 2 and every label in @labels {
-        every tab in @tabs { label.number != number or label.edge != tab.edge }
-      })
-  }
+  claim lists_the_tabless(result, @labels, @tabs)
 
   glued = @labels.filter(label => @tabs.any(tab => tab.edge == label.edge))
   var numbers = List<Size>()
@@ -106,4 +100,14 @@ pub fn Pattern.numbers_to_tape(self) -> List<Size> {
   }
 
   numbers
+}
+
+// Whether the numbers are those of the seams that have a tab on neither edge, in rising order.
+pub spec fn lists_the_tabless(numbers: [Size], labels: [Label], tabs: [Tab]) -> Bool {
+  (every number: Size {
+    numbers.has(number)
+      == (1 <= number <= labels.size / 2 and every label in labels {
+        every tab in tabs { label.number != number or label.edge != tab.edge }
+      })
+  }) and every i in 1..numbers.size { numbers[i - 1] < numbers[i] }
 }
