@@ -66,10 +66,15 @@ view Instructions(seam_count: Size, taped: [Size]) {
     <li>"Fold the dashed lines away from you, and the dash-dot lines toward you."</li>
     <li>"Glue each tab under the other edge with its number, from 1 to {seam_count}."</li>
     if not taped.is_empty() {
-      names = taped.map(number => "seam {number}").join(" and ")
-      <li>"Use tape for {names}, where there's no room for a tab."</li>
+      <li>"Use tape for {seams_named(taped)}, where there's no room for a tab."</li>
     }
   </ol>
+}
+
+fn seams_named(numbers: [Size]) -> Text {
+  (others, last) = (numbers[..numbers.size - 1], numbers[numbers.size - 1])
+  if others.is_empty() { return "seam {last}" }
+  "seams {others.map(number => "{number}").join(", ")} and {last}"
 }
 
 fn centimeters(millimeters: F64) -> Text { "{(millimeters / 10.0).to_fixed(1)} cm" }

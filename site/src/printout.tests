@@ -66,6 +66,10 @@ test "the instructions ask for tape just when a cut has no tab" {
   expect tab.count(css(".sheets svg:first-child .seam-number")) == 2 * made.size
 }
 
+expect seams_named([7]) == "seam 7"
+expect seams_named([7, 22]) == "seams 7 and 22"
+expect seams_named([7, 22, 28]) == "seams 7, 22 and 28"
+
 test "only the sheets go to the printer, at their stated size" {
   tab = open_finished(:pip)
   tab.click("Print the model")
@@ -310,7 +314,8 @@ test "the tabs, the marks and the list follow the size, and come back as they we
   expect tab.value(css("select")) == "2" and tab.has_text(css(".printout"), "tape")
   (at_first, steps) = (checked_download(tab, :thistle, 2), tab.texts(css(".choices li")))
   _ = checked_download(tab, :thistle, 1)
-  expect tab.texts(css(".choices li")) != steps
+  expect steps[3] == "Use tape for seam 24, where there's no room for a tab."
+  expect tab.has_text(css(".choices"), "Use tape for seams 1, 4, 14, 20, 21, 24, 25, 31 and 44, ")
   expect checked_download(tab, :thistle, 2) == at_first and tab.texts(css(".choices li")) == steps
 }
 
