@@ -7,6 +7,7 @@ import { mkdtemp, readFile, rm } from "node:fs/promises"
 import { createServer } from "node:http"
 import { tmpdir } from "node:os"
 import { extname, join } from "node:path"
+import { inflateSync } from "node:zlib"
 
 const papers = { A4: [210, 297], Letter: [215.9, 279.4] }
 const media_types = { ".html": "text/html", ".js": "text/javascript", ".css": "text/css" }
@@ -66,6 +67,14 @@ async function open_printout(dragon) {
   return tab
 }
 
+async function choose_size(tab, spread) {
+  await run_until_true(tab, `
+    document.querySelector("select").value = ${spread}
+    document.querySelector("select").dispatchEvent(new Event("change", { bubbles: true }))
+    document.querySelectorAll(".sheets svg").length === ${spread * spread}
+  `)
+}
+
 async function run_until_true(tab, expression) {
   while ((await tab("Runtime.evaluate", { expression })).result.value !== true) {
     await new Promise(resolve => setTimeout(resolve, 100))
@@ -78,12 +87,28 @@ async function print(tab, paper, landscape) {
   return Buffer.from(data, "base64").toString("latin1")
 }
 
+// Chromium lays a PDF out at 300 dots to the inch, and sets a scale before each thing that it draws.
+// This counts the pages on which a unit of a drawing is so many millimeters long.
+function count_drawn_at(pdf, millimeters) {
+  const is_true = ([, scale]) => Math.abs((scale * 25.4) / 300 / millimeters - 1) < 0.001
+  return [...pdf.matchAll(/\/FlateDecode\n\/Length \d+>> stream\n(.*?)\nendstream/gs)]
+    .map(([, packed]) => inflateSync(Buffer.from(packed, "latin1")).toString("latin1"))
+    .filter(content => [...content.matchAll(/^([\d.]+) 0 0 \1 \S+ \S+ cm$/gm)].some(is_true)).length
+}
+
 try {
-  for (const [dragon, sheet_count] of [["pip", 1], ["thistle", 4]]) {
+  for (const dragon of ["pip", "juniper", "thistle"]) {
     const tab = await open_printout(dragon)
-    for (const paper in papers) {
-      const pdf = await print(tab, paper, true)
-      assert.equal(pdf.match(/\/Type \/Page\b/g).length, sheet_count, `${dragon} on ${paper}`)
+    for (const spread of [1, 2]) {
+      await choose_size(tab, spread)
+      for (const paper in papers) {
+        for (const landscape of [false, true]) {
+          const pdf = await print(tab, paper, landscape)
+          const which = JSON.stringify({ dragon, spread, paper, landscape })
+          assert.equal(pdf.match(/\/Type \/Page\b/g).length, spread * spread, `pages of ${which}`)
+          assert.equal(count_drawn_at(pdf, spread), spread * spread, `true sheets of ${which}`)
+        }
+      }
     }
   }
 } finally {
