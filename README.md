@@ -7,10 +7,10 @@ together in paper. There are three dragons, of 46, 74 and 104 faces.
 It's a web page written in Stet, and Stet's pages are experimental. It has only been tried in
 Chromium.
 
-    stet run --watch    # serves it at http://127.0.0.1:8080
-    stet test           # needs Node 22.15 or later, and Chromium
+    stet run --watch       # serves it at http://127.0.0.1:8080
+    stet test --scripts    # needs Node 22.15 or later, and Chromium
     stet prove
-    stet release        # writes the site to site/dist
+    stet release           # writes the site to site/dist
 
 ## Playing
 
@@ -87,7 +87,8 @@ clean rug is never refused, however many seams need tape.
 - Only tested: that each mark is beside its own edge, hides no number and isn't split between
   sheets, and that the marks, the key and the list reach the screen and the file.
 
-**Each sheet prints whole on one page, at its stated size,** whichever way the printer was left.
+**Each sheet prints whole on one page, at its stated size,** whichever way the printer was left. The
+page asks for portrait. That's only tested, on Chromium's PDFs of each dragon on A4 and Letter.
 
 **The SVG's colors are written as `#rrggbb`,** for programs that only read SVG 1.1.
 

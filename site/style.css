@@ -394,7 +394,9 @@ dialog.printout {
   }
 }
 
+/* A sheet is too tall for a page that's on its side, so this overrides the printer's setting. */
 @page {
+  size: portrait;
   margin: 10mm;
 }
 

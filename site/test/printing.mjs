@@ -70,15 +70,18 @@ async function open_printout(dragon) {
 async function choose_size(tab, spread) {
   await run_until_true(tab, `
     document.querySelector("select").value = ${spread}
-    document.querySelector("select").dispatchEvent(new Event("change", { bubbles: true }))
+    document.querySelector("select").dispatchEvent(new Event("input", { bubbles: true }))
     document.querySelectorAll(".sheets svg").length === ${spread * spread}
   `)
 }
 
 async function run_until_true(tab, expression) {
-  while ((await tab("Runtime.evaluate", { expression })).result.value !== true) {
+  for (let tries = 0; tries < 600; tries += 1) {
+    if ((await tab("Runtime.evaluate", { expression })).result.value === true) return
     await new Promise(resolve => setTimeout(resolve, 100))
   }
+
+  assert.fail(`this never came true: ${expression}`)
 }
 
 async function print(tab, paper, landscape) {
