@@ -178,3 +178,11 @@ test "a flagged Redo changes nothing however often it's asked for, and can be le
   tab.click("Undo")
   expect saved_cuts(tab) == pip_cuts([bridge, crown, brow])
 }
+
+test "one click on Start over, and a reload, doesn't lose a clean rug" {
+  tab = open_finished(:pip)
+  tab.click("Start over")
+  tab.reload()
+  expect saved_cuts(tab) == Set.of(Dragon.pip.guide())
+  expect headline(tab) == "Shed in one piece!" and not tab.is_visible("Start over anyway")
+}
