@@ -144,7 +144,15 @@ pub fn press(seam: Size) {
 }
 
 pub fn insist() { keep(@trail_here.after(@flagged else return)) }
-pub fn start_over() { make_move(@trail_here.moved_to(Cuts())) }
+
+pub fn start_over() {
+  // A clean rug is asked about, and no move is made on it.
+  claim if old @progress.stage() == :clean {
+    @flagged is not none and identical(@trails, old @trails)
+  }
+
+  make_move(@trail_here.moved_to(Cuts()))
+}
 
 pub fn wriggle() {
   var rng = random.new(Random.below(1_000_000))

@@ -1,8 +1,10 @@
 import test_tabs { css }
+import ./dragons/sheds { careless_shed, clean_shed }
 import ./player {
   bridge, brow, cheek, choose_dragon, click_along, figures, crown, headline, open_finished,
   open_game, open_with, pip_cuts, point_at_seam, save_key, saved_cuts,
 }
+import ./rules/cuts { numbers_in, with_cut }
 
 with test_tabs
 
@@ -185,4 +187,32 @@ test "one click on Start over, and a reload, doesn't lose a clean rug" {
   tab.reload()
   expect saved_cuts(tab) == Set.of(Dragon.pip.guide())
   expect headline(tab) == "Shed in one piece!" and not tab.is_visible("Start over anyway")
+}
+
+test "Start over clears a curved, tangled or torn skin at once, and a clean one only when confirmed" {
+  set_time_limit(120s)
+  whose = each(Dragon.pip, Dragon.juniper)
+  clean = clean_shed(whose, 3)
+  hinge =
+    Size(List.filled_by(69, i => i).first_where(i => not clean.has(i)) else panic("it has hinges"))
+  (made, words) = each(
+    (clean, "Shed in one piece!"),
+    (Set.of(numbers_in(clean)[1..]), "The skin is still curved"),
+    (careless_shed(whose, 3), "It's flat, but it lands on itself"),
+    (with_cut(clean, hinge), "The skin is in 2 pieces"),
+  )
+  tab = open_with(made, dragon: whose)
+  tab.set_reduced_motion(true)
+  expect headline(tab) == words
+  tab.click("Start over")
+  if made == clean {
+    tab.click("Start over")
+    expect saved_cuts(tab, dragon: whose) == made and tab.is_disabled("Undo")
+    expect headline(tab) == "Start over and lose this clean rug?"
+    tab.click("Start over anyway")
+  }
+
+  expect saved_cuts(tab, dragon: whose).is_empty() and not tab.is_visible("Start over anyway")
+  tab.click("Undo")
+  expect saved_cuts(tab, dragon: whose) == made and headline(tab) == words
 }
