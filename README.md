@@ -94,6 +94,8 @@ page asks for portrait. That's only tested, on Chromium's PDFs of each dragon on
 
 **Start over never clears a clean rug without asking.** The question goes if the cuts change, in any
 tab, or another dragon is chosen. On any other skin, Start over acts at once.
+- Proved of the page: on a clean rug, Start over puts up its flag and adds no move.
+- Only tested: that the question is shown, what its buttons and Escape do, and when it goes.
 
 **Red shows while the skin is still curved,** and the advice then says that the red faces may still
 move apart. Of sheds that are a few cuts short of clean, 3 to 10 in 100 show red that those cuts
@@ -119,6 +121,7 @@ that very dragon. Nobody has yet built one in paper.
 
 - A flagged cut can still be made, since cutting a horn off and mending it on by another edge is a
   good way to move it. An Undo or a Redo that would drop a piece is flagged in the same way.
+- Redo repeats a Start over that was confirmed and then undone, and doesn't ask again.
 - While the skin is curved, where a freed face will end up depends on cuts that are still to come.
   The page guesses at those so as to keep the freed faces apart. So faces may slide after a cut, and
   an overlap isn't always final until the last one.

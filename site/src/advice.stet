@@ -11,9 +11,16 @@ type Tone = plain | warning | danger | success
 data Message { tone: Tone, title: Text, detail: Text }
 
 table verb_for(move: Move) -> Str {
-  :cut(_) => "Cut"
-  :undo   => "Undo"
-  :redo   => "Redo"
+  :cut(_)     => "Cut"
+  :undo       => "Undo"
+  :redo       => "Redo"
+  :start_over => "Start over"
+}
+
+const start_over_question = Message {
+  tone: :warning,
+  title: "Start over and lose this clean rug?",
+  detail: "Undo can bring it back, but not once the page is reloaded.",
 }
 
 fn warning_for(move: Move, face_count: Size) -> Message {
@@ -83,7 +90,9 @@ fn message_for(progress: Shed, name: Str, cut_count: Size) -> Message {
 }
 
 pub view Advice() {
-  live message = if game.suspect is some(move) and not game.at_risk.is_empty() {
+  live message = if game.flagged == :start_over {
+    start_over_question
+  } else if game.suspect is some(move) and not game.at_risk.is_empty() {
     warning_for(move, game.at_risk.size)
   } else if game.hint is some(hint) {
     hint_for(hint, game.progress)

@@ -14,6 +14,7 @@ test "the rug folds up to where the dragon was, and a new shed starts unfolded" 
   model = color_on(tab, [bridge, crown, brow])
 
   tab.click("Start over")
+  tab.click("Start over anyway")
   wait(3s)
   expect not tab.is_visible("Unfold it") and color_on(tab, [bridge, crown, brow]) == model
   tab.click("Undo")

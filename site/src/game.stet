@@ -38,7 +38,7 @@ var just_pressed: Size? = none
 pub var picked: Size? = none
 
 // A move that was asked for, but that won't be made unless the player insists, as it would drop a
-// piece.
+// piece or clear a clean rug.
 pub var flagged: Move? = none
 
 // A seam that a hint has singled out, and how many clicks are left on the hints' way to a clean
@@ -74,7 +74,7 @@ pub live at_risk = if @suspect is some(move) {
 }
 
 // The seam that's pointed at or picked, and the shed that a click on it would give.
-pub live forecast = if @considered is some(seam) and @at_risk.is_empty() {
+pub live forecast = if @considered is some(seam) and @flagged is none and @at_risk.is_empty() {
   some((seam, shed_after(seam)))
 } else {
   none
@@ -96,7 +96,10 @@ pub live look = Look {
 }
 
 // A flag is never out of date, and its move is the one that the player is being warned about.
-tested claim if @flagged is some(move) { @suspect == move and not @at_risk.is_empty() }
+tested claim if @flagged is some(move) {
+  @suspect == move
+    and if move == :start_over { @progress.stage() == :clean } else { not @at_risk.is_empty() }
+}
 
 tested claim if @flagged is some(:cut(seam)) {
   not @made_cuts.has(seam) and would_detach(@mesh, @made_cuts, seam) and @look.warned == seam
@@ -148,10 +151,14 @@ pub fn insist() { keep(@trail_here.after(@flagged else return)) }
 pub fn start_over() {
   // A clean rug is asked about, and no move is made on it.
   claim if old @progress.stage() == :clean {
-    @flagged is not none and identical(@trails, old @trails)
+    @flagged == :start_over and identical(@trails, old @trails)
   }
 
-  make_move(@trail_here.moved_to(Cuts()))
+  if @progress.stage() == :clean {
+    @flagged = :start_over
+  } else {
+    make_move(@trail_here.moved_to(Cuts()))
+  }
 }
 
 pub fn wriggle() {

@@ -1,4 +1,4 @@
-import test_tabs { css }
+import test_tabs { css, role, wait }
 import ./dragons/sheds { careless_shed, clean_shed }
 import ./player {
   bridge, brow, cheek, choose_dragon, click_along, figures, crown, headline, open_finished,
@@ -92,6 +92,7 @@ test "a dragon is ticked for as long as its shed is clean" {
   tab = open_finished(:juniper)
   expect tab.texts(css("[role=tab] small")) == ["46 faces", "shed", "104 faces"]
   tab.click("Start over")
+  tab.click("Start over anyway")
   expect tab.texts(css("[role=tab] small")) == ["46 faces", "74 faces", "104 faces"]
 }
 
@@ -99,6 +100,7 @@ test "Start over can still be undone after a look at another dragon, in this tab
   set_time_limit(120s)
   (tab, other) = (open_finished(:pip), open_game())
   tab.click("Start over")
+  tab.click("Start over anyway")
   looker = each(tab, other)
   choose_dragon(looker, :thistle)
   choose_dragon(looker, :pip)
@@ -214,5 +216,63 @@ test "Start over clears a curved, tangled or torn skin at once, and a clean one 
 
   expect saved_cuts(tab, dragon: whose).is_empty() and not tab.is_visible("Start over anyway")
   tab.click("Undo")
+  if made.size > clean.size { tab.click("Undo anyway") }
   expect saved_cuts(tab, dragon: whose) == made and headline(tab) == words
+}
+
+test "the question about a clean rug can be left, and goes with a look at another dragon" {
+  set_time_limit(120s)
+  tab = open_finished(:pip)
+  tab.set_reduced_motion(true)
+  for way_out in 0..3 {
+    tab.click(role(:button, "Start over"))
+    wait(2s)
+    expect tab.is_visible("Start over anyway") and not tab.is_visible("Print the model")
+    match way_out {
+      0 => tab.click("Leave it")
+      1 => tab.press("escape")
+      else => {
+        choose_dragon(tab, :juniper)
+        expect not tab.is_visible("Start over anyway")
+        choose_dragon(tab, :pip)
+      }
+    }
+
+    expect not tab.is_visible("Start over anyway") and tab.is_visible("Print the model")
+    expect saved_cuts(tab) == Set.of(Dragon.pip.guide())
+  }
+}
+
+test "the question about a clean rug goes for good when the cuts change, in this tab or another" {
+  set_time_limit(120s)
+  (tab, other) = (open_finished(:pip), open_game())
+  mender = each(tab, other)
+  mender.press("n")
+  tab.click("Start over")
+  expect tab.is_visible("Start over anyway")
+  mender.press("x")
+  expect saved_cuts(tab).size == 23 and not tab.is_visible("Start over anyway")
+  mender.click("Undo")
+  expect headline(tab) == "Shed in one piece!" and not tab.is_visible("Start over anyway")
+}
+
+test "while Start over asks, a hinge isn't offered for splitting, and cutting it is still flagged" {
+  tab = open_finished(:pip)
+  tab.press("p")
+  tab.click("Start over")
+  expect headline(tab) == "Start over and lose this clean rug?" and tab.count(css(".forecast")) == 0
+  tab.press("x")
+  expect tab.is_visible("Cut anyway") and not tab.is_visible("Start over anyway")
+}
+
+test "the tooltip of Start over doesn't take the Escape that's meant for its question" {
+  tab = open_finished(:pip)
+  tab.hover("Start over")
+  wait(1s)
+  expect tab.is_visible(role(:tooltip))
+  tab.click(role(:button, "Start over"))
+  wait(1s)
+  expect tab.is_visible("Start over anyway")
+  tab.press("escape")
+  expect not tab.is_visible("Start over anyway") and saved_cuts(tab).size == 24
 }

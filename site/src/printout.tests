@@ -29,6 +29,7 @@ test "an open pattern is withdrawn when another tab spoils the shed, and doesn't
   first.click("Print the model")
   expect first.is_visible("Download SVG")
   second.click("Start over")
+  second.click("Start over anyway")
   expect not first.is_visible("Download SVG") and not first.is_visible("Print the model")
   second.click("Undo")
   expect first.is_visible("Print the model") and not first.is_visible("Download SVG")

@@ -2,8 +2,8 @@
 import extra/undo { History }
 import ./cuts { Cuts, with_cut }
 
-// The moves that can drop a piece.
-pub type Move = cut(seam: Size) | undo | redo
+// The moves that may have to be confirmed.
+pub type Move = cut(seam: Size) | undo | redo | start_over
 
 pub type Trail { pub readonly cuts: Cuts, history: History<Cuts> }
 
@@ -25,6 +25,7 @@ pub fn Trail.after(take self, move: Move) -> Trail {
 
   match move {
     :cut(seam) => return @moved_to(with_cut(@cuts, seam))
+    :start_over => return @moved_to(Cuts())
     :undo => @history.undo(edit @cuts)
     :redo => @history.redo(edit @cuts)
   }
