@@ -99,7 +99,7 @@ tab, or another dragon is chosen. On any other skin, Start over acts at once.
 
 **Red shows while the skin is still curved,** and the advice then says that the red faces may still
 move apart. Of sheds that are a few cuts short of clean, 3 to 10 in 100 show red that those cuts
-would clear.
+would clear. The advice is only tested.
 
 **Hint keeps the player's cuts where it can, and needn't find the shortest way.** All of this is only
 tested.

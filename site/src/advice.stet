@@ -69,7 +69,12 @@ fn message_for(progress: Shed, name: Str, cut_count: Size) -> Message {
     :curved => Message {
       tone: :plain,
       title: "The skin is still curved",
-      detail: "Split the solid seams, and leave the dashed ones as hinges. Click a cut to mend it.",
+      detail: "Split the solid seams, and leave the dashed ones as hinges. Click a cut to mend it."
+        + if progress.collisions.is_empty() {
+          ""
+        } else {
+          " The red faces may still move apart as you cut."
+        },
     }
     :tangled if progress.pins.has(:crowded) => Message {
       tone: :danger,

@@ -1,0 +1,38 @@
+import test_tabs { css }
+import ./dragons/clutch { Dragon }
+import ./dragons/sheds { careless_shed }
+import ./player { figures, headline, open_with }
+import ./rules/cuts { Cuts, with_cut }
+
+with test_tabs
+
+const usual = "Split the solid seams, and leave the dashed ones as hinges. Click a cut to mend it."
+
+// This is five cuts short of flat, with one overlap.
+const red_pip: List<Size> = [0, 3, 4, 9, 12, 18, 19, 22, 26, 31, 41, 45, 47, 50, 53, 56, 57, 63, 64]
+
+test "on a curved skin with red faces, the usual advice adds that they may move apart" {
+  tab = open_with(Set.of(red_pip))
+  expect figures(tab)[1..] == ["5", "1", "1"] and headline(tab) == "The skin is still curved"
+  expect tab.texts(css(".advice p")) == ["{usual} The red faces may still move apart as you cut."]
+
+  // The card has one height, so the longer advice has to fit it on the narrowest screens.
+  for width in [360, 840, 1200] {
+    tab.resize(width, 740)
+    expect tab.bounding_box(css(".advice [role=status]")).height
+      < tab.bounding_box(css(".advice")).height
+  }
+}
+
+test "it isn't said of a skin that has no red faces, or is flat, or is in pieces" {
+  set_time_limit(120s)
+  (made, words, has_red): (Cuts, Str, Bool) = each(
+    (with_cut(Cuts(), 0), "Keep the slit going", false),
+    (Set.of(Dragon.pip.guide()[1..]), "The skin is still curved", false),
+    (careless_shed(:pip, 3), "It's flat, but it lands on itself", true),
+    (with_cut(Set.of(red_pip), 5), "The skin is in 2 pieces", true),
+  )
+  tab = open_with(made)
+  expect headline(tab) == words and (figures(tab)[3] != "0") == has_red
+  expect not tab.has_text(css(".advice"), "move apart")
+}
