@@ -1,6 +1,7 @@
 // A pattern as SVG. It's styled only by attributes, so that it looks the same in a file of its own.
+// Its colors are all written as #rrggbb, since SVG 1.1 has no hsl().
 import ./dragons/clutch { Dragon }
-import ./picture/colors { color_of }
+import ./picture/colors { Color, color_of }
 import ./picture/marks { marks_of }
 import ./picture/sheet { LineKind, Sheet, paper }
 import ./rules/flat { Point2 }
@@ -14,14 +15,14 @@ pub view Drawing(dragon: Dragon, sheet: Sheet, is_colored: Bool, spread: Int) {
     <Faces dragon={dragon} sheet={sheet} is_colored={is_colored}/>
     for i, mark in sheet.tape_marks key i {
       // The white round it lets it show on an eye.
-      <polygon points={points_text(mark.corners(1.0))} fill="white"/>
-      <polygon class="tape" points={points_text(mark.corners(0.8))} fill="black"/>
+      <polygon points={points_text(mark.corners(1.0))} fill="#ffffff"/>
+      <polygon class="tape" points={points_text(mark.corners(0.8))} fill="#000000"/>
     }
     for i, line in sheet.lines key i {
       <polyline
         class={line.kind.name}
         points={points_text([line.from, line.to])}
-        stroke="black"
+        stroke="#000000"
         stroke-dasharray={line.kind.dashes}
       />
     }
@@ -32,8 +33,8 @@ pub view Drawing(dragon: Dragon, sheet: Sheet, is_colored: Bool, spread: Int) {
         y={numeral.height * 0.35}
         font-size={numeral.height}
         text-anchor="middle"
-        fill="black"
-        stroke="white"
+        fill="#000000"
+        stroke="#ffffff"
         stroke-width={numeral.height * 0.2}
         stroke-linejoin="round"
         paint-order="stroke"
@@ -52,23 +53,28 @@ view Faces(dragon: Dragon, sheet: Sheet, is_colored: Bool) {
   for face, triangle in sheet.faces key face {
     color = color_of(dragon, :outside, dragon.body().patches[face])
     lightness = if is_colored { color.lightness + 20.0 } else { 100.0 }
-    <polygon class="face" points={points_text(triangle)} fill="hsl({color.hue} 48% {lightness}%)"/>
+    rgb = Color { hue: color.hue, saturation: 48.0, lightness }.hex_digits()
+    <polygon
+      class="face"
+      points={points_text(triangle)}
+      fill="#{rgb[0]}{rgb[1]}{rgb[2]}{rgb[3]}{rgb[4]}{rgb[5]}"
+    />
     for i, mark in all_marks[face] key i {
       if mark.ink == :shade { continue }
       <polygon
         points={points_text(mark.on(triangle))}
-        fill={if is_colored or mark.ink == :dark { mark.ink.color } else { "white" }}
+        fill={if is_colored or mark.ink == :dark { mark.ink.color } else { "#ffffff" }}
       />
     }
   }
 }
 
 view Caption(name: Str, has_tape: Bool) {
-  <g class="caption" transform="translate(4 {paper.y - 5.0})" font-size="3" fill="black">
+  <g class="caption" transform="translate(4 {paper.y - 5.0})" font-size="3" fill="#000000">
     <text font-size="4.5" font-family="Georgia, serif">"{name}, shed in one piece"</text>
     for i, kind in LineKind.all key i {
       x = 84.0 + 33.0 * F64(i)
-      <polyline points="{x},-1 {x + 9.0},-1" stroke="black" stroke-dasharray={kind.dashes}/>
+      <polyline points="{x},-1 {x + 9.0},-1" stroke="#000000" stroke-dasharray={kind.dashes}/>
       <text x={x + 10.5}>{kind.meaning}</text>
     }
     if has_tape {

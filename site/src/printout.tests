@@ -361,3 +361,30 @@ test "however a dragon is cut, and at either size, no tab in the file is under 2
   tab.click("Print the model")
   for spread in [1, 2] { _ = checked_download(tab, dragon, spread) }
 }
+
+test "every color in the file is written as #rrggbb, with and without color" {
+  set_time_limit(120s)
+  dragon = each(Dragon.all)
+  tab = open_finished(dragon)
+  tab.click("Print the model")
+  for _ in 0..2 {
+    svg = checked_download(tab, dragon, 1)
+    expect not svg.contains("hsl(")
+    colors = between(svg, ` fill="`, `"`) + between(svg, ` stroke="`, `"`)
+    expect colors.size > 200
+    for color in colors {
+      expect color.size == 7 and color.strip_prefix("#")?.parse_digits(16) is not none
+    }
+
+    tab.click("In color")
+  }
+}
+
+test "the faces keep their colors, which are hsl(88 48% 63%) for Pip's scales, or else white" {
+  tab = open_finished(:pip)
+  tab.click("Print the model")
+  scales = Dragon.pip.body().patches.count(patch => patch is :scales | :eye | :snout)
+  expect scales > 0 and tab.count(css(`.sheets .face[fill="#a4ce73"]`)) == scales
+  tab.click("In color")
+  expect tab.count(css(`.sheets .face[fill="#ffffff"]`)) == 46
+}

@@ -1,4 +1,5 @@
 // The colors of each kind of skin, and how the light falls on them.
+import colors
 import ../dragons/clay { Patch }
 import ../dragons/clutch { Dragon }
 import ./facets { Layer }
@@ -8,6 +9,17 @@ pub data Color { hue: F64, saturation: F64, lightness: F64 }
 
 pub fn Color.css(self) -> Text {
   "hsl({@hue.to_fixed(0)} {@saturation.to_fixed(0)}% {@lightness.to_fixed(1)}%)"
+}
+
+const digits: List<Literal> = [
+  "0", "1", "2", "3", "4", "5", "6", "7", "8", "9", "a", "b", "c", "d", "e", "f",
+]
+
+// The six digits of #rrggbb. A fill can't hold other text, and Stet's own colors add two for
+// opacity.
+pub fn Color.hex_digits(self) -> List<Literal> {
+  rgb = colors.parse(@css()) else panic("that's a CSS color")
+  [rgb.red(), rgb.green(), rgb.blue()].flat_map(byte => [digits[byte / 16], digits[byte % 16]])
 }
 
 pub fn Color.lighter(self, points: F64) -> Color {
