@@ -20,7 +20,7 @@ table verb_for(move: Move) -> Str {
 const start_over_question = Message {
   tone: :warning,
   title: "Start over and lose this clean rug?",
-  detail: "Undo can bring it back, but not once the page is reloaded.",
+  detail: "A reload would make it final.",
 }
 
 fn warning_for(move: Move, face_count: Size) -> Message {

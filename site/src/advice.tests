@@ -1,4 +1,4 @@
-import test_tabs { css }
+import test_tabs { BrowserTab, css }
 import ./dragons/clutch { Dragon }
 import ./dragons/sheds { careless_shed }
 import ./player { figures, headline, open_with }
@@ -15,12 +15,23 @@ test "on a curved skin with red faces, the usual advice adds that they may move 
   tab = open_with(Set.of(red_pip))
   expect figures(tab)[1..] == ["5", "1", "1"] and headline(tab) == "The skin is still curved"
   expect tab.texts(css(".advice p")) == ["{usual} The red faces may still move apart as you cut."]
+  expect_to_fit(tab)
+}
 
-  // The card has one height, so the longer advice has to fit it on the narrowest screens.
+test "the question about a clean rug fits its card" {
+  tab = open_with(Set.of(Dragon.pip.guide()))
+  tab.click("Start over")
+  expect headline(tab) == "Start over and lose this clean rug?"
+  expect_to_fit(tab)
+}
+
+// The card has one height, and is narrowest on a phone and just before the rug moves under it.
+fn expect_to_fit(tab: BrowserTab) {
   for width in [360, 840, 1200] {
     tab.resize(width, 740)
-    expect tab.bounding_box(css(".advice [role=status]")).height
-      < tab.bounding_box(css(".advice")).height
+    (words, card) =
+      (tab.bounding_box(css(".advice [role=status]")), tab.bounding_box(css(".advice")))
+    expect words.height < card.height
   }
 }
 

@@ -70,7 +70,7 @@ view Faces(dragon: Dragon, sheet: Sheet, is_colored: Bool) {
 }
 
 view Caption(name: Str, has_tape: Bool) {
-  <g class="caption" transform="translate(4 {paper.y - 5.0})" font-size="3" fill="#000000">
+  <g transform="translate(4 {paper.y - 5.0})" font-size="3" fill="#000000">
     <text font-size="4.5" font-family="Georgia, serif">"{name}, shed in one piece"</text>
     for i, kind in LineKind.all key i {
       x = 84.0 + 33.0 * F64(i)
