@@ -76,6 +76,10 @@ spec fn is_joined(mesh: Mesh, triangles: [Triangle], seam: Seam) -> Bool {
 
 // Whether the two edges of some whole seam have been laid apart.
 fn has_crack(mesh: Mesh, cuts: Cuts, triangles: [Triangle]) -> Bool {
+  require triangles.size == mesh.faces.size
+  claim result
+    or every number, seam in mesh.seams { cuts.has(number) or is_joined(mesh, triangles, seam) }
+
   for number, Seam { left, right, .. } in mesh.seams {
     if cuts.has(number) { continue }
     (one, other) = (triangles[left.face], triangles[right.face])
