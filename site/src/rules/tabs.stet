@@ -125,6 +125,8 @@ fn choices_on(
   triangles: [Triangle],
   shares_of_taper: fn(F64) -> List<F64>,
 ) -> List<Tab> {
+  claim every choice in result { choice.edge == edge }
+
   (from, to) = (triangles[edge.face][edge.side], triangles[edge.face][next(edge.side)])
   (center, radius) = incircle(triangles[partner.face])
   reach = (center - triangles[partner.face][next(partner.side)]).length()
