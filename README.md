@@ -72,10 +72,10 @@ drawn.
   four sheets, and that they all reach the screen and the file. The layout is tried on 20 clean
   sheds of each dragon, and the page on a few.
 
-**Every tab on the paper is at least 2 mm deep, and covers nothing.** Depth is measured square to its
-edge, at the size that's chosen.
+**Every tab on the paper is at least 2 mm deep, and covers nothing.** Depth is measured square to
+its edge, at the size that's chosen.
 - Checked: each tab stands on its edge, points away from its own face, and lies on no other face and
-  no other tab. Once it's laid out on paper, both its tips are 2 mm from its base.
+  no other tab. Once it's laid out on paper, both its tips are 2 mm or more from its base.
 - Only tested: that the layout keeps the tabs clear and inside the border, that the file has them at
   that depth, that a glued tab is hidden under its partner's face, and that most cuts get a tab.
 
@@ -102,8 +102,8 @@ tab, or another dragon is chosen. On any other skin, Start over acts at once.
 move apart. Of sheds that are a few cuts short of clean, 3 to 10 in 100 show red that those cuts
 would clear. The advice is only tested.
 
-**Hint keeps the player's cuts where it can, and needn't find the shortest way.** All of this is only
-tested.
+**Hint keeps the player's cuts where it can, and needn't find the shortest way.** All of this is
+only tested.
 - Its clicks drop nothing, and reach a clean rug in no more than it says. Each hint searches
   afresh, so a later one may find a shorter way.
 - If moving one cut would untangle a flat skin, it does that, as tried on every tangle of a
@@ -150,9 +150,11 @@ that very dragon. Nobody has yet built one in paper.
 | picture/ | The camera, the animations, the painting, and the layout on paper |
 | game.stet | The state, the moves that change it, and what they must prove. The files beside it are mostly views |
 
+site/test/printing.mjs has Chromium print the built site to PDF, since a page test has no pages.
+
 It uses Stet's look, dialog, tabs, tooltips, shortcuts, icons, undo and gestures, and the buttons of
 extra/zoomable. It leaves these parts:
 - `Zoomable` itself, since the rug is painted afresh at each zoom, and the dragon turns, not pans.
 - `dialog.confirm` and toasts, since the question about a cut must leave the orange faces in view,
-  and must stay until it's answered.
+  and must stay until it's answered. Start over asks in the same place, with the rug in view.
 - extra/panes, since both pictures zoom, and on a phone they're stacked in a page that scrolls.
