@@ -13,11 +13,13 @@ const papers = { A4: [210, 297], Letter: [215.9, 279.4] }
 const media_types = { ".html": "text/html", ".js": "text/javascript", ".css": "text/css" }
 
 const server = createServer(async (request, response) => {
-  const path = new URL(request.url, process.env.URL).pathname.replace(/\/$/, "/index.html")
+  const path = new URL(request.url, address).pathname.replace(/\/$/, "/index.html")
   const body = await readFile(join(process.env.SITE, path)).catch(() => null)
   const type = media_types[extname(path)] ?? "application/octet-stream"
   response.writeHead(body ? 200 : 404, { "content-type": type }).end(body)
-}).listen(process.env.PORT, "127.0.0.1")
+}).listen(0, "127.0.0.1")
+await once(server, "listening")
+const address = `http://127.0.0.1:${server.address().port}/`
 
 // Chromium won't start as root with its sandbox on.
 const profile = await mkdtemp(join(tmpdir(), "printing-"))
@@ -59,7 +61,7 @@ async function open_printout(dragon) {
   await tab("Page.addScriptToEvaluateOnNewDocument", {
     source: `localStorage.setItem("shed-in-one-piece", ${JSON.stringify(saved)})`,
   })
-  await tab("Page.navigate", { url: process.env.URL })
+  await tab("Page.navigate", { url: address })
   await run_until_true(tab, `
     document.querySelector(".advice .primary")?.click()
     document.querySelector(".sheets") !== null
