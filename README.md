@@ -136,7 +136,8 @@ that very dragon. Nobody has yet built one in paper.
   | Juniper, of 38 | usually 0 to 3, and at most 4 | none in 75 sheds, and at most 2 |
   | Thistle, of 53 | usually 1 to 6, and at most 9 | none in 56 sheds, and at most 2 |
 
-- The mark for tape is a black square beside the edge's number, about as tall as the digits.
+- The mark for tape is a black square beside the edge's number, about as tall as the digits. On the
+  smallest faces of a Thistle on one sheet, that can be as little as half a millimeter.
 - On four sheets, a number that would be split between two is moved toward one of them, and may
   shrink to the size that it has on one sheet. If it found no room it would stay split, but none did
   in 3,000 sheds.
