@@ -22,6 +22,7 @@ Chromium.
 - **Hint** leads a click at a time to a clean rug, keeping your cuts where it can. **Wriggle out**
   splits all the other seams, and usually leaves a few collisions for you to sort out.
 - **A clean rug** can be folded up on the screen, printed on one sheet or four, or saved as SVG.
+- **Build it** walks through the paper model a seam at a time, and keeps your place.
 - The whole game works from the keyboard, and the ? button lists the keys. Each dragon's cuts are
   kept in the browser.
 - **Undo** goes back through each dragon's own moves, until the page is reloaded or another tab
@@ -72,6 +73,21 @@ drawn.
   four sheets, and that they all reach the screen and the file. The layout is tried on 20 clean
   sheds of each dragon, and the page on a few.
 
+**Following the numbers, every seam is joined from an end that's already closed.** The longest cut
+is last, and the cuts beyond a seam take the numbers just before its own. The same cuts always get
+the same numbers.
+
+**A step of the walkthrough lights just the two edges that bear its number on paper.**
+
+**The walkthrough never changes any dragon's cuts or Undo, in any tab.** It's offered just when
+printing is, and closes if another tab changes this dragon's cuts.
+
+**A step and a size are kept for the very cuts that they were chosen on.** Only opening the
+walkthrough on another rug of that dragon forgets them. A damaged place is ignored.
+
+**Each of four sheets says which it is, and its name covers nothing.** A single sheet and the SVG
+have no name.
+
 **Every tab on the paper is at least 2 mm deep, and covers nothing.** Depth is measured square to
 its edge, at the size that's chosen.
 - Checked: each tab stands on its edge, points away from its own face, and lies on no other face and
@@ -94,7 +110,8 @@ page asks for portrait. That's only tested, on Chromium's PDFs of each dragon on
 tested.
 
 **Start over never clears a clean rug without asking.** The question goes if the cuts change, in any
-tab, or another dragon is chosen. On any other skin, Start over acts at once.
+tab, or another dragon is chosen. On any other skin, Start over acts at once. Redo repeats one that
+was confirmed and then undone, and doesn't ask again.
 - Proved of the page: on a clean rug, Start over puts up its flag and adds no move.
 - Only tested: that the question is shown, what its buttons and Escape do, and when it goes.
 
@@ -122,7 +139,6 @@ that very dragon. Nobody has yet built one in paper.
 
 - A flagged cut can still be made, since cutting a horn off and mending it on by another edge is a
   good way to move it. An Undo or a Redo that would drop a piece is flagged in the same way.
-- Redo repeats a Start over that was confirmed and then undone, and doesn't ask again.
 - While the skin is curved, where a freed face will end up depends on cuts that are still to come.
   The page guesses at those so as to keep the freed faces apart. So faces may slide after a cut, and
   an overlap isn't always final until the last one.
