@@ -54,9 +54,9 @@ test "the instructions ask for tape just when a cut has no tab" {
       :thistle,
       Dragon.thistle.guide(),
       52,
-      ["Use tape for seam 28, where there's no room for a tab."],
+      ["Use tape for seam 6, where there's no room for a tab."],
     ),
-    (:thistle, cramped_thistle[..], 52, ["Use tape for seam 23, where there's no room for a tab."]),
+    (:thistle, cramped_thistle[..], 52, ["Use tape for seam 13, where there's no room for a tab."]),
   )
   tab = open_with(Set.of(made), dragon: dragon)
   tab.click("Print the model")
@@ -315,8 +315,8 @@ test "the tabs, the marks and the list follow the size, and come back as they we
   expect tab.value(css("select")) == "2" and tab.has_text(css(".printout"), "tape")
   (at_first, steps) = (checked_download(tab, :thistle, 2), tab.texts(css(".choices li")))
   _ = checked_download(tab, :thistle, 1)
-  expect steps[3] == "Use tape for seam 24, where there's no room for a tab."
-  expect tab.has_text(css(".choices"), "Use tape for seams 1, 4, 14, 20, 21, 24, 25, 31 and 44, ")
+  expect steps[3] == "Use tape for seam 4, where there's no room for a tab."
+  expect tab.has_text(css(".choices"), "Use tape for seams 1, 4, 5, 6, 15, 22, 29, 31 and 48, ")
   expect checked_download(tab, :thistle, 2) == at_first and tab.texts(css(".choices li")) == steps
 }
 

@@ -3,6 +3,7 @@ import ../dragons/sheds { clean_shed, cramped_thistle, sprawling_thistle }
 import ../player { crown, horn_tip, skull }
 import ../rules/cuts { Cuts }
 import ../rules/flat { area_of }
+import ../rules/labels { number_on_guide }
 import ../rules/mesh { middle_of, normal_of }
 import ../rules/pattern { pattern_for }
 import ../rules/solids { seam_between }
@@ -133,7 +134,7 @@ test "a tab that's deep enough stays as it is, and few of the others give way to
 
 test "on four sheets, two of the three thin tabs of Thistle's guide find room, and the third is taped" {
   sheet = Sheet(Dragon.thistle.body().mesh, pattern_of(:thistle, Set.of(Dragon.thistle.guide())), 2)
-  expect sheet.tabs.size == 52 and sheet.taped == [28]
+  expect sheet.tabs.size == 52 and sheet.taped == [number_on_guide(:thistle, 69)]
 }
 
 test "on one sheet, the long seams of a Thistle that prints small still have tabs" {

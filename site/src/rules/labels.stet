@@ -1,6 +1,7 @@
 // The numbers that say which two edges of a printed pattern are glued together.
 import ./cuts { Cuts }
 import ./mesh { Edge, Mesh }
+import ./zipper { building_order }
 
 pub data Label { number: Size, edge: Edge }
 
@@ -23,6 +24,24 @@ spec fn glue_like_to_like(mesh: Mesh, labels: [Label]) -> Bool {
   }
 }
 
+// Whether each seam has an end at which every other numbered seam has a lower number.
+pub spec fn close_like_a_zipper(mesh: Mesh, labels: [Label]) -> Bool {
+  every label in labels {
+    seam = mesh.seams[mesh.seam_at(label.edge)]
+    is_last_at(mesh, labels, label, seam.from) or is_last_at(mesh, labels, label, seam.to)
+  }
+}
+
+spec fn is_last_at(mesh: Mesh, labels: [Label], label: Label, corner: Size) -> Bool {
+  every other in labels {
+    seam = mesh.seams[mesh.seam_at(other.edge)]
+    if mesh.seam_at(other.edge) != mesh.seam_at(label.edge)
+        and (seam.from == corner or seam.to == corner) {
+      other.number < label.number
+    }
+  }
+}
+
 pub fn label_cuts(mesh: Mesh, cuts: Cuts) -> List<Label> {
   claim are_paired(result)
 
@@ -37,13 +56,15 @@ pub fn label_cuts(mesh: Mesh, cuts: Cuts) -> List<Label> {
   // Whoever glues like numbers together never joins two edges that were apart on the dragon.
   claim glue_like_to_like(mesh, result)
 
+  // Whoever follows the numbers never has to join a seam that's open at both ends.
+  claim close_like_a_zipper(mesh, result)
+
   var labels = List<Label>()
-  for index, seam in mesh.seams {
+  for index in building_order(mesh, cuts) {
     invariant every label in labels { label.number <= labels.size / 2 }
     invariant glue_like_to_like(mesh, labels)
 
-    if not cuts.has(index) { continue }
-    number = labels.size / 2 + 1
+    (seam, number) = (mesh.seams[index], labels.size / 2 + 1)
     labels.push(Label { number, edge: seam.left })
     labels.push(Label { number, edge: seam.right })
   }

@@ -40,13 +40,13 @@ test "a skin that's curved has a crack when it's laid out, and one that's flat h
   expect has_crack(mesh, clean_cuts(), triangles)
 }
 
-test "two cuts give two pairs of numbers" {
+test "two cuts give two pairs of numbers, with the longer last" {
   mesh = wedge()
   expect label_cuts(mesh, cuts_along(mesh, [2, 0, 1])) == [
-    Label { number: 1, edge: Edge { face: 0, side: 0 } },
-    Label { number: 1, edge: Edge { face: 2, side: 2 } },
-    Label { number: 2, edge: Edge { face: 1, side: 0 } },
-    Label { number: 2, edge: Edge { face: 0, side: 2 } },
+    Label { number: 1, edge: Edge { face: 1, side: 0 } },
+    Label { number: 1, edge: Edge { face: 0, side: 2 } },
+    Label { number: 2, edge: Edge { face: 0, side: 0 } },
+    Label { number: 2, edge: Edge { face: 2, side: 2 } },
   ]
 }
 

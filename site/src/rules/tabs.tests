@@ -102,7 +102,7 @@ test "a cut goes without a tab when even the smallest would land on something" {
   (mesh, cuts) = (Dragon.thistle.body().mesh, Set.of(cramped_thistle))
   pattern = pattern_of(:thistle, cuts)
   [number] = tabless_seams(mesh, cuts, pattern) else panic("just one cut has no tab")
-  expect pattern.numbers_to_tape() == [23]
+  expect pattern.numbers_to_tape() == [13]
 
   shapes = pattern.triangles + pattern.tabs.flat_map(tab => halves_of(tab.corners))
   for edge in [mesh.seams[number].left, mesh.seams[number].right] {
