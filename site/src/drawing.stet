@@ -84,6 +84,29 @@ view Caption(name: Str, has_tape: Bool) {
   </g>
 }
 
+const corner_names: List<Text> = ["top left", "top right", "bottom left", "bottom right"]
+
+// What one of four sheets is called. They're counted from 0, in reading order.
+pub fn sheet_name(index: Int) -> Text { "Sheet {index + 1} of 4, {corner_names[index]}" }
+
+// The name stands in the sheet's outer corner, in the border that the pattern and its key keep out
+// of. It's no part of the Drawing, so the file doesn't get it.
+pub view SheetName(index: Int) {
+  (is_left, is_top) = (index % 2 == 0, index < 2)
+
+  <text
+    class="sheet-name"
+    x={if is_left { 4.0 } else { paper.x - 4.0 }}
+    y={if is_top { 3.0 } else { paper.y - 1.2 }}
+    text-anchor={if is_left { "start" } else { "end" }}
+    font-family="Arial, sans-serif"
+    font-size="2.2"
+    fill="#000000"
+  >
+    {sheet_name(index)}
+  </text>
+}
+
 fn points_text(points: [Point2]) -> Text {
   points.map(point => "{point.x.to_fixed(3)},{point.y.to_fixed(3)}").join(" ")
 }

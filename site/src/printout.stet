@@ -3,7 +3,7 @@ import browser
 import icons { Icon }
 import widgets/dialog { Dialog }
 import ./dragons/clutch { Dragon }
-import ./drawing { Drawing }
+import ./drawing { Drawing, SheetName, sheet_name }
 import ./picture/sheet { Sheet, model_length, paper }
 import ./rules/pattern { Pattern }
 
@@ -27,9 +27,10 @@ pub view Printout(dragon: Dragon, pattern: Pattern, on.close) {
         <svg
           viewBox="{x} {y} {@part.x} {@part.y}"
           role="img"
-          aria-label="Sheet {number + 1} of the pattern"
+          aria-label={if @spread == 2 { sheet_name(number) } else { "Sheet 1 of the pattern" }}
         >
           <Drawing dragon={dragon} sheet={@printed} is_colored={@is_colored} spread={@spread}/>
+          if @spread == 2 { <SheetName index={number}/> }
         </svg>
       }
     </div>

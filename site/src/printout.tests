@@ -111,6 +111,32 @@ test "the larger dragons print on four sheets, and each number is whole on just 
   expect shown.sorted() == List.filled_by(2 * cut_count, i => i / 2 + 1)
 }
 
+test "each of four sheets says which it is, clear of the drawing, and one sheet and the file don't" {
+  set_time_limit(120s)
+  dragon = each(Dragon.all)
+  (tab, svg) = downloaded(dragon, each(Set.of(dragon.guide()), clean_shed(dragon, 4)), 2)
+  expect not svg.contains("Sheet")
+  tab.set_printing(true)
+  expect tab.texts(css(".sheets svg .sheet-name")) == [
+    "Sheet 1 of 4, top left",
+    "Sheet 2 of 4, top right",
+    "Sheet 3 of 4, bottom left",
+    "Sheet 4 of 4, bottom right",
+  ]
+  for i, corner in ["0 0", "95 0", "0 127.5", "95 127.5"] {
+    which = ".sheets svg:nth-child({i + 1})"
+    expect tab.attribute(css(which), "viewBox") == "{corner} 95 127.5"
+    (sheet, name) = (tab.bounding_box(css(which)), tab.bounding_box(css("{which} .sheet-name")))
+    expect sheet.x < name.x < sheet.x + sheet.width - name.width
+    expect sheet.y < name.y < sheet.y + sheet.height - name.height
+    expect not name.overlaps(tab.bounding_box(css("{which} .drawing")))
+  }
+
+  tab.set_printing(false)
+  tab.type(css("select"), "1")
+  expect tab.count(css(".sheet-name")) == 0
+}
+
 // What follows `start` in each place that it's found, up to `end`.
 fn between(text: Str, start: Str, end: Str) -> List<Text> {
   text.split_text(start).list()[1..].map(rest => Text(rest.cut_text(end).0))
