@@ -1,8 +1,6 @@
 // The card that says how the shed is going, and what to do next.
-import icons { Icon }
 import ./game
-import ./printout { Printout }
-import ./rules/pattern { Pattern }
+import ./model_buttons { ModelButtons }
 import ./rules/shed { Shed }
 import ./rules/trail { Move }
 
@@ -118,22 +116,7 @@ pub view Advice() {
     } else if game.hint is some(hint) {
       <div class="row"><button on.click={game.press(hint.seam)}>"Do it for me"</button></div>
     } else if game.printable is some(pattern) {
-      <PrintButton pattern={pattern}/>
+      <ModelButtons dragon={game.dragon} pattern={pattern}/>
     }
   </div>
-}
-
-// This goes when the pattern does, as it can by a move in another tab, and takes its dialog with
-// it.
-view PrintButton(pattern: Pattern) {
-  var is_open = false
-
-  <div class="row">
-    <button class="primary" on.click={@is_open = true}>
-      <Icon name={icons.printer}/>"Print the model"
-    </button>
-  </div>
-  if @is_open {
-    <Printout dragon={game.dragon} pattern={pattern} on.close={@is_open = false}/>
-  }
 }

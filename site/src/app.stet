@@ -3,6 +3,7 @@ import icons { Icon }
 import widgets/tabs
 import widgets/tooltips { Tooltips }
 import ./advice { Advice }
+import ./bookmark
 import ./dragons/clutch { Dragon }
 import ./fold_control { FoldControl }
 import ./frames { next_step, prefers_stillness }
@@ -16,7 +17,7 @@ import ./stage { Stage }
 import ./tools { Tools }
 
 // The cuts are whatever is saved, so these leave no way round what game.stet requires of a move.
-claim never uses Storage.set except [game.keep, game.choose]
+claim never uses Storage.set except [game.keep, game.choose, bookmark.keep]
 claim never uses game.keep except [game.make_move, game.insist]
 claim never uses game.insist except [Advice]
 

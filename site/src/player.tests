@@ -107,3 +107,12 @@ pub fn choose_dragon(tab: BrowserTab, dragon: Dragon) {
 pub fn open_finished(dragon: Dragon) -> BrowserTab {
   open_with(Set.of(dragon.guide()), dragon: dragon)
 }
+
+// Changes a dragon's cuts in one go, as another tab's moves would for a tab that was asleep.
+pub fn store_cuts(tab: BrowserTab, made: Cuts, dragon: Dragon = :pip) {
+  var saved =
+    json.try_decode<Saved>(tab.stored(:local, save_key) else "\{}") else panic("it can be read")
+  saved.keep(dragon, made)
+  tab.store(:local, save_key, json.encode(saved))
+  wait(100ms)
+}

@@ -2,21 +2,16 @@
 import browser
 import icons { Icon }
 import widgets/dialog { Dialog }
+import ./bookmark { bookmark }
 import ./dragons/clutch { Dragon }
 import ./drawing { Drawing, SheetName, sheet_name }
-import ./picture/sheet { Sheet, model_length, paper }
+import ./picture/sheet { Sheet, paper }
 import ./rules/pattern { Pattern }
 
-// Below this length, in millimeters, a face is too small to fold, so four sheets are suggested.
-const least_length_per_face = 1.6
-
-pub view Printout(dragon: Dragon, pattern: Pattern, on.close) {
-  live length = model_length(dragon.body().mesh, pattern)
-
-  // The pattern is spread over this many sheets across, and as many down.
-  var spread = if @length < least_length_per_face * F64(pattern.triangles.size) { 2 } else { 1 }
+pub view Printout(dragon: Dragon, pattern: Pattern, place: bookmark, on.close) {
   var is_colored = true
 
+  live spread = place.spread
   live printed = Sheet(dragon.body().mesh, pattern, @spread)
   live part = paper / F64(@spread)
 
@@ -39,10 +34,7 @@ pub view Printout(dragon: Dragon, pattern: Pattern, on.close) {
       <Instructions seam_count={pattern.labels.size / 2} taped={@printed.taped}/>
       <label>
         "Size"
-        <select value={edit @spread}>
-          <option value="1">"One sheet, {centimeters(@length)} long"</option>
-          <option value="2">"Four sheets, {centimeters(2.0 * @length)} long"</option>
-        </select>
+        <SizeChoice place={place}/>
         if @spread == 2 {
           <small>"Trim the sheets to their frames, and tape them together first."</small>
         }
@@ -59,6 +51,13 @@ pub view Printout(dragon: Dragon, pattern: Pattern, on.close) {
       </div>
     </div>
   </Dialog>
+}
+
+pub view SizeChoice(place: bookmark) {
+  <select value={place.spread} on.input={place.choose_size(value)}>
+    <option value="1">"One sheet, {centimeters(place.length)} long"</option>
+    <option value="2">"Four sheets, {centimeters(2.0 * place.length)} long"</option>
+  </select>
 }
 
 view Instructions(seam_count: Size, taped: [Size]) {

@@ -1,0 +1,32 @@
+// The builder's place on one rug, which the print dialog and the walkthrough share.
+import storage
+import ./dragons/clutch { Dragon }
+import ./picture/sheet { model_length }
+import ./places { Place, Places, Spread }
+import ./rules/cuts { numbers_in }
+import ./rules/pattern { Pattern }
+
+// Below this length, in millimeters, a face is too small to fold, so four sheets are suggested.
+const least_length_per_face = 1.6
+
+// The dragon is read only once.
+pub helper bookmark(dragon: Dragon, pattern: Pattern) {
+  // Each dragon's places have a key of their own, so saving or damaging them touches nothing else.
+  live saved = storage.slot("shed-in-one-piece/places/{dragon.name}", Places {})
+
+  // The model's length on one sheet, in millimeters.
+  pub live length = model_length(dragon.body().mesh, pattern)
+
+  live fresh = Place {
+    cuts: numbers_in(pattern.cuts),
+    step: 0,
+    spread: if @length < least_length_per_face * F64(pattern.triangles.size) { 2 } else { 1 },
+  }
+
+  live place = @saved.value.find(@fresh.cuts) else @fresh
+  pub live spread = @place.spread
+
+  pub fn choose_size(chosen: Spread) { keep(@saved, Place { ..@place, spread: chosen }) }
+}
+
+fn keep(saved: storage.slot<Places>, place: Place) { saved.change(it => it.keep(place)) }

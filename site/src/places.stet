@@ -1,0 +1,31 @@
+// How far a builder has got with a dragon, and at which size. The browser keeps these.
+import json { Json }
+
+// A pattern is spread over this many sheets across, and as many down.
+pub type Spread = Int where 1 <= it <= 2
+
+// The cuts are in rising order. Step 0 is getting ready, each seam's step is its number, and the
+// one after those is the finish.
+pub data Place { cuts: List<Size>, step: Size, spread: Spread } where step <= cuts.size + 1
+
+// One dragon's places. The walkthrough has been opened on one of these rugs at most, and the others
+// have only had a size chosen.
+pub data Places { rugs: List<Place> = [] }
+pub Places is Json
+
+pub fn Places.find(self, cuts: [Size]) -> Place? {
+  claim if result is some(place) { place.cuts == cuts }
+
+  @rugs.first_where(place => place.cuts == cuts)
+}
+
+pub fn Places.keep(edit self, place: Place) {
+  claim @find(place.cuts) == place
+  claim every other: List<Size> { other == place.cuts or @find(other) == (old self).find(other) }
+
+  if @rugs.find_where(kept => kept.cuts == place.cuts) is some(at) {
+    @rugs[at] = place
+  } else {
+    @rugs.push(place)
+  }
+}
