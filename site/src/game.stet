@@ -146,6 +146,10 @@ pub fn press(seam: Size) {
   @just_pressed = seam
 }
 
+pub fn tap(seam: Size?) {
+  if seam is some(number) { press(number) } else { dismiss() }
+}
+
 pub fn insist() { keep(@trail_here.after(@flagged else return)) }
 
 pub fn start_over() {

@@ -21,7 +21,9 @@ pub fn Places.find(self, cuts: [Size]) -> Place? {
 
 pub fn Places.keep(edit self, place: Place) {
   claim @find(place.cuts) == place
-  claim every other: List<Size> { other == place.cuts or @find(other) == (old self).find(other) }
+  claim every other: List<Size> {
+    other == place.cuts or @find(other) == (old self).find(other)
+  }
 
   if @rugs.find_where(kept => kept.cuts == place.cuts) is some(at) {
     @rugs[at] = place

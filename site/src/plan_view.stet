@@ -37,10 +37,14 @@ pub view RugPlan(falling: Falling) {
       id="rug"
       role="img"
       aria-label="The rug from above"
+      class.pointing={game.pointed is not none}
+      mesh={game.mesh}
       facets={@in_view.lying}
       element_shown={edit @canvas}
       size={edit @size}
       on.move={follow(value)}
+      on.point={game.point_at(value)}
+      on.tap={game.tap(value)}
     />
     if game.progress.freed_count() == 0 {
       <p class="waiting">"Freed faces land here, each at its true shape."</p>

@@ -1,5 +1,6 @@
 import test_tabs { TestColor, css }
 import ./dragons/clutch { Dragon }
+import ./picture/camera { Camera }
 import ./player { bridge, brow, click_along, color_on, crown, horn_tip, open_game, saved_cuts }
 import ./rules/flat { incircle }
 import ./rules/shed { Shed }

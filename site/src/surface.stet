@@ -2,35 +2,38 @@
 import browser
 import vectors { vec2 }
 import extra/gestures { Motion }
-import ./game
 import ./picture/facets { Facet }
 import ./picture/picking { seam_under }
 import ./rules/flat { Point2 }
+import ./rules/mesh { Mesh }
 
-// Drags, pinches, the wheel and the arrow keys go to `on.move`. The parent does the painting.
+// Drags, pinches, the wheel and the arrow keys go to `on.move`. `on.point` and `on.tap` are told
+// which seam is under the pointer, if any. The parent does the painting.
 pub view Surface(
+  mesh: Mesh,
   facets: [Facet],
   edit element_shown: HTMLCanvasElement?,
   edit size: Point2,
   on.move: Motion,
+  on.point: Size?,
+  on.tap: Size?,
   ...canvas,
 ) {
   var pointers = gestures.Pointers.new()
 
-  fn seam_at(event: PointerEvent) -> Size? { seam_under(game.mesh, facets, vec2(event.x, event.y)) }
+  fn seam_at(event: PointerEvent) -> Size? { seam_under(mesh, facets, vec2(event.x, event.y)) }
 
   fn move(event: PointerEvent) {
     if @pointers.move(event) is some(motion) {
-      game.point_at(none)
+      on.point(none)
       on.move(motion)
     } else if not event.touch {
-      game.point_at(seam_at(event))
+      on.point(seam_at(event))
     }
   }
 
   fn lift(event: PointerEvent) {
-    if not @pointers.lift(event) { return }
-    if seam_at(event) is some(seam) { game.press(seam) } else { game.dismiss() }
+    if @pointers.lift(event) { on.tap(seam_at(event)) }
   }
 
   fn watch(element: HTMLCanvasElement) {
@@ -40,13 +43,12 @@ pub view Surface(
 
   <canvas
     tabindex="0"
-    class.pointing={game.pointed is not none}
     on.mount={watch(element)}
     on.pointerdown={if event.button == 0 { @pointers.press(event) }}
     on.pointermove={move(event)}
     on.pointerup={lift(event)}
     on.pointercancel={@pointers.cancel(event)}
-    on.pointerleave={game.point_at(none)}
+    on.pointerleave={on.point(none)}
     on.keydown={
       motion = gestures.key(event, @size.x, @size.y) else return
       event.prevent_default()

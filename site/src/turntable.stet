@@ -1,0 +1,30 @@
+// A camera that can be dragged round the dragon, or sent smoothly to a viewpoint.
+import extra/gestures { Motion }
+import ./frames { next_step, prefers_stillness }
+import ./picture/camera { Camera }
+import ./picture/swing { ease }
+
+const seconds_to_turn = 0.55
+
+pub helper turntable() {
+  pub var viewpoint = Camera {}
+
+  pub action turn_to(goal: Camera) {
+    restart if running
+
+    start = @viewpoint
+    var share = if prefers_stillness() { 1.0 } else { 0.0 }
+    var last_frame = await Window.next_frame()
+    while share < 1.0 {
+      share += (await next_step(edit last_frame)) / seconds_to_turn
+      @viewpoint = start.mix(goal, ease(share))
+    }
+
+    @viewpoint = goal
+  }
+
+  pub fn follow(motion: Motion) {
+    turn_to.stop()
+    @viewpoint = @viewpoint.dragged(motion.dx, motion.dy).zoomed(motion.scale)
+  }
+}
