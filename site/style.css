@@ -317,6 +317,54 @@ dialog.printout {
   color: var(--faint);
 }
 
+/* The pictures take whatever room the words and the buttons leave, so nothing has to be scrolled. */
+dialog.walkthrough {
+  display: grid;
+  grid-template: auto minmax(0, 1fr) auto / minmax(0, 1fr);
+  gap: 0.75rem;
+  width: min(72rem, 96vw);
+  max-width: none;
+  height: min(54rem, 96dvh);
+  max-height: none;
+  background: var(--panel);
+}
+
+.walkthrough > * {
+  margin: 0;
+}
+
+.walkthrough .words {
+  display: flex;
+  align-items: start;
+  justify-content: space-between;
+  gap: 0.5rem;
+}
+
+.walkthrough .words p,
+.walkthrough .words ol {
+  margin: 0.2rem 0 0;
+  color: var(--foreground);
+}
+
+.walkthrough .words ol {
+  padding-inline-start: 1.25rem;
+}
+
+.walkthrough .controls {
+  display: flex;
+  flex-wrap: wrap;
+  gap: 0.5rem;
+}
+
+.walkthrough select {
+  width: auto;
+  margin-inline-end: auto;
+}
+
+.walkthrough .controls button {
+  min-width: 8rem;
+}
+
 /* On a narrow screen the rug goes under the dragon, and the page scrolls. */
 @media screen and (max-width: 52rem) {
   .game {
@@ -391,6 +439,24 @@ dialog.printout {
 
   .sheets {
     width: min(100%, 42dvh * 190 / 255);
+  }
+
+  dialog.walkthrough {
+    gap: 0.5rem;
+    width: 100vw;
+    height: 100dvh;
+    margin: 0;
+    padding: 0.6rem;
+    border-radius: 0;
+  }
+
+  .walkthrough select {
+    flex: 1 1 16rem;
+  }
+
+  .walkthrough .controls button {
+    flex: 1;
+    min-height: 2.75rem;
   }
 }
 

@@ -17,7 +17,7 @@ import ./stage { Stage }
 import ./tools { Tools }
 
 // The cuts are whatever is saved, so these leave no way round what game.stet requires of a move.
-claim never uses Storage.set except [game.keep, game.choose, bookmark.keep]
+claim never uses Storage.set except [game.keep, game.choose, bookmark.keep, bookmark.keep_only]
 claim never uses game.keep except [game.make_move, game.insist]
 claim never uses game.insist except [Advice]
 

@@ -25,8 +25,13 @@ pub helper bookmark(dragon: Dragon, pattern: Pattern) {
 
   live place = @saved.value.find(@fresh.cuts) else @fresh
   pub live spread = @place.spread
+  pub live step = @place.step
+  pub live seam_number = @place.seam_number()
 
+  pub fn open() { keep_only(@saved, @place) }
+  pub fn go_to(chosen: Size) { keep(@saved, Place { ..@place, step: chosen }) }
   pub fn choose_size(chosen: Spread) { keep(@saved, Place { ..@place, spread: chosen }) }
 }
 
 fn keep(saved: storage.slot<Places>, place: Place) { saved.change(it => it.keep(place)) }
+fn keep_only(saved: storage.slot<Places>, place: Place) { saved.change(it => it.open_at(place)) }

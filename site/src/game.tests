@@ -228,6 +228,7 @@ test "the question about a clean rug can be left, and goes with a look at anothe
     tab.click(role(:button, "Start over"))
     wait(2s)
     expect tab.is_visible("Start over anyway") and not tab.is_visible("Print the model")
+    expect not tab.is_visible("Build it")
     match way_out {
       0 => tab.click("Leave it")
       1 => tab.press("escape")

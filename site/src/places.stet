@@ -8,6 +8,11 @@ pub type Spread = Int where 1 <= it <= 2
 // one after those is the finish.
 pub data Place { cuts: List<Size>, step: Size, spread: Spread } where step <= cuts.size + 1
 
+// The number of the seam that's next to be joined, if this is a seam's step.
+pub fn Place.seam_number(self) -> Size? {
+  if 1 <= @step <= @cuts.size { @step } else { none }
+}
+
 // One dragon's places. The walkthrough has been opened on one of these rugs at most, and the others
 // have only had a size chosen.
 pub data Places { rugs: List<Place> = [] }
@@ -30,4 +35,13 @@ pub fn Places.keep(edit self, place: Place) {
   } else {
     @rugs.push(place)
   }
+}
+
+// Opening the walkthrough goes on from a seam, or else starts again, and forgets the other rugs.
+pub fn Places.open_at(edit self, place: Place) {
+  claim @find(place.cuts)
+    == Place { ..place, step: if place.step > place.cuts.size { 0 } else { place.step } }
+  claim every other: List<Size> { other == place.cuts or @find(other) is none }
+
+  @rugs = [Place { ..place, step: place.seam_number() else 0 }]
 }

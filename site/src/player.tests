@@ -116,3 +116,22 @@ pub fn store_cuts(tab: BrowserTab, made: Cuts, dragon: Dragon = :pip) {
   tab.store(:local, save_key, json.encode(saved))
   wait(100ms)
 }
+
+// Splits or mends a seam from the keyboard.
+pub fn snip_by_keys(tab: BrowserTab, seam: Size) {
+  tab.press("escape")
+  for _ in 0..=seam { tab.press("n") }
+  tab.press("x")
+}
+
+// The walkthrough's heading, and the sentences under it.
+pub fn step_title(tab: BrowserTab) -> Text { tab.texts(css("#walkthrough-title")).join("") }
+pub fn step_words(tab: BrowserTab) -> List<Text> { tab.texts(css(".words p, .words li")) }
+
+pub fn build_to(tab: BrowserTab, step: Int) {
+  tab.click("Build it")
+  for _ in 0..step { tab.press("right") }
+}
+
+// The buttons on the advice card.
+pub fn offers(tab: BrowserTab) -> List<Text> { tab.texts(css(".advice > .row > button")) }

@@ -53,17 +53,21 @@ pub view Printout(dragon: Dragon, pattern: Pattern, place: bookmark, on.close) {
   </Dialog>
 }
 
-pub view SizeChoice(place: bookmark) {
-  <select value={place.spread} on.input={place.choose_size(value)}>
+pub view SizeChoice(place: bookmark, ...select) {
+  <select value={place.spread} on.input={place.choose_size(value)} ...>
     <option value="1">"One sheet, {centimeters(place.length)} long"</option>
     <option value="2">"Four sheets, {centimeters(2.0 * place.length)} long"</option>
   </select>
 }
 
+pub view CutAndFold() {
+  <li>"Cut along the solid outline, keeping the gray tabs."</li>
+  <li>"Fold the dashed lines away from you, and the dash-dot lines toward you."</li>
+}
+
 view Instructions(seam_count: Size, taped: [Size]) {
   <ol>
-    <li>"Cut along the solid outline, keeping the gray tabs."</li>
-    <li>"Fold the dashed lines away from you, and the dash-dot lines toward you."</li>
+    <CutAndFold/>
     <li>"Glue each tab under the other edge with its number, from 1 to {seam_count}."</li>
     if not taped.is_empty() {
       <li>"Use tape for {seams_named(taped)}, where there's no room for a tab."</li>

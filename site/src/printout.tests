@@ -11,7 +11,7 @@ import ./rules/search { completed }
 
 with test_tabs
 
-test "printing isn't offered for a skin that's curved, tangled or torn" {
+test "neither printing nor building is offered for a skin that's curved, tangled or torn" {
   mesh = Dragon.pip.body().mesh
   var torn = Set.of(Dragon.pip.guide())
   torn.add(mesh.seams.size - 1)
@@ -22,6 +22,7 @@ test "printing isn't offered for a skin that's curved, tangled or torn" {
   )
   tab = open_with(made)
   expect headline(tab) == words and not tab.is_visible("Print the model")
+  expect not tab.is_visible("Build it")
 }
 
 test "an open pattern is withdrawn when another tab spoils the shed, and doesn't spring back" {

@@ -1,0 +1,80 @@
+// The dialog that leads a builder through the paper model, a seam at a time.
+import icons { Icon }
+import widgets/dialog { Dialog }
+import ./bookmark { bookmark }
+import ./dragons/clutch { Dragon }
+import ./picture/sheet { Sheet }
+import ./printout { CutAndFold, SizeChoice }
+import ./rules/pattern { Pattern }
+
+pub view Walkthrough(dragon: Dragon, pattern: Pattern, place: bookmark, on.close) {
+  live printed = Sheet(dragon.body().mesh, pattern, place.spread)
+  live seam_count = pattern.labels.size / 2
+  live can_go_back = place.step > 0
+  live can_go_on = place.step <= @seam_count
+
+  fn go_back() {
+    if @can_go_back { place.go_to(place.step - 1) }
+  }
+
+  fn go_on() {
+    if @can_go_on { place.go_to(place.step + 1) }
+  }
+
+  // These two keys step wherever the focus is, even on the choice of size.
+  fn hear(event: KeyEvent) {
+    if not is_stepping_key(event) { return }
+    event.prevent_default()
+    if event.key == "ArrowLeft" { go_back() } else { go_on() }
+  }
+
+  <Dialog
+    class="walkthrough"
+    aria-labelledby="walkthrough-title"
+    on.close={on.close()}
+    on.keydown={hear(event)}
+  >
+    <div class="words">
+      <div role="status">
+        if place.seam_number is some(number) {
+          <h2 id="walkthrough-title">"Seam {number} of {@seam_count}"</h2>
+          if @printed.taped.has(number) {
+            <p>"Tape the two edges together."</p>
+          } else {
+            <p>"Glue the tab under the other edge."</p>
+          }
+        } else if place.step == 0 {
+          <h2 id="walkthrough-title">"Get ready"</h2>
+          <ol>
+            if place.spread == 2 {
+              <li>
+                "Trim the four sheets to their frames, lay them out as they're named, and tape them together."
+              </li>
+            }
+            <CutAndFold/>
+          </ol>
+        } else {
+          <h2 id="walkthrough-title">"{dragon.title} is finished"</h2>
+          <p>"All {@seam_count} seams are joined."</p>
+        }
+      </div>
+      <button class="ghost" on.click={on.close()}>"Close"</button>
+    </div>
+    <div class="pictures"></div>
+    // A button that's really disabled would drop the focus, and the keys with it.
+    <div class="controls">
+      <SizeChoice aria-label="Size" place={place}/>
+      <button aria-disabled={not @can_go_back} on.click={go_back()}>
+        <Icon name={icons.arrow_left}/>"Back"
+      </button>
+      <button class="primary" autofocus aria-disabled={not @can_go_on} on.click={go_on()}>
+        "Next"<Icon name={icons.arrow_right}/>
+      </button>
+    </div>
+  </Dialog>
+}
+
+// With Alt or Meta held, an arrow is the browser's.
+fn is_stepping_key(event: KeyEvent) -> Bool {
+  event.key is "ArrowLeft" | "ArrowRight" and not (event.alt or event.meta)
+}
