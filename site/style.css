@@ -320,7 +320,7 @@ dialog.printout {
 /* The pictures take whatever room the words and the buttons leave, so nothing has to be scrolled. */
 dialog.walkthrough {
   display: grid;
-  grid-template: auto minmax(0, 1fr) auto / minmax(0, 1fr);
+  grid-template: auto minmax(0, 1fr) auto auto / minmax(0, 1fr);
   gap: 0.75rem;
   width: min(72rem, 96vw);
   max-width: none;
@@ -348,6 +348,64 @@ dialog.walkthrough {
 
 .walkthrough .words ol {
   padding-inline-start: 1.25rem;
+}
+
+.pictures {
+  display: grid;
+  grid-auto-columns: minmax(0, 1fr);
+  grid-auto-flow: column;
+  gap: 0.5rem;
+}
+
+#chart {
+  position: absolute;
+  inset: 0;
+  width: 100%;
+  height: 100%;
+  border-radius: 0.4rem;
+  background: #dcd7e5;
+  cursor: pointer;
+  user-select: none;
+}
+
+.leader { stroke: var(--night); stroke-width: 1.5 }
+.trim { stroke: #999; stroke-width: 0.4 }
+
+.tag circle {
+  fill: #ffe14d;
+  stroke: var(--night);
+  stroke-width: 1.5;
+}
+
+.tag text {
+  font: 700 16px Arial, sans-serif;
+  text-anchor: middle;
+  fill: var(--night);
+}
+
+.key {
+  display: flex;
+  justify-content: center;
+  gap: 0.9rem;
+  padding: 0;
+  list-style: none;
+  font-size: 0.8rem;
+  color: var(--faint);
+  white-space: nowrap;
+}
+
+.key li {
+  display: flex;
+  align-items: center;
+  gap: 0.4rem;
+  margin: 0;
+}
+
+.key svg {
+  width: 32px;
+  height: 14px;
+  border-radius: 3px;
+  background: white;
 }
 
 .walkthrough .controls {
@@ -457,6 +515,13 @@ dialog.walkthrough {
   .walkthrough .controls button {
     flex: 1;
     min-height: 2.75rem;
+  }
+}
+
+@media screen and (orientation: portrait) {
+  .pictures {
+    grid-auto-flow: row;
+    grid-template-rows: minmax(0, 3fr) minmax(0, 2fr);
   }
 }
 

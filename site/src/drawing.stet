@@ -107,6 +107,6 @@ pub view SheetName(index: Int) {
   </text>
 }
 
-fn points_text(points: [Point2]) -> Text {
+pub fn points_text(points: [Point2]) -> Text {
   points.map(point => "{point.x.to_fixed(3)},{point.y.to_fixed(3)}").join(" ")
 }

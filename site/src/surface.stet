@@ -62,6 +62,6 @@ pub view Surface(
   ></canvas>
 }
 
-fn size_of(canvas: HTMLCanvasElement) -> Point2 {
-  vec2(F64(max(canvas.client_width, 1)), F64(max(canvas.client_height, 1)))
+pub fn size_of(element: Element) -> Point2 {
+  vec2(F64(max(element.client_width, 1)), F64(max(element.client_height, 1)))
 }

@@ -2,13 +2,16 @@
 import icons { Icon }
 import widgets/dialog { Dialog }
 import ./bookmark { bookmark }
+import ./chart_view { JointKey, PatternChart }
 import ./dragons/clutch { Dragon }
 import ./picture/sheet { Sheet }
 import ./printout { CutAndFold, SizeChoice }
+import ./rules/joints { edges_at, number_of }
 import ./rules/pattern { Pattern }
 
 pub view Walkthrough(dragon: Dragon, pattern: Pattern, place: bookmark, on.close) {
   live printed = Sheet(dragon.body().mesh, pattern, place.spread)
+  live edges = edges_at(pattern, place.step)
   live seam_count = pattern.labels.size / 2
   live can_go_back = place.step > 0
   live can_go_on = place.step <= @seam_count
@@ -19,6 +22,11 @@ pub view Walkthrough(dragon: Dragon, pattern: Pattern, place: bookmark, on.close
 
   fn go_on() {
     if @can_go_on { place.go_to(place.step + 1) }
+  }
+
+  fn go_to_seam(seam: Size?) {
+    edge = dragon.body().mesh.seams[seam else return].left
+    place.go_to(number_of(@edges, edge) else return)
   }
 
   // These two keys step wherever the focus is, even on the choice of size.
@@ -60,7 +68,16 @@ pub view Walkthrough(dragon: Dragon, pattern: Pattern, place: bookmark, on.close
       </div>
       <button class="ghost" on.click={on.close()}>"Close"</button>
     </div>
-    <div class="pictures"></div>
+    <div class="pictures">
+      <PatternChart
+        dragon={dragon}
+        sheet={@printed}
+        spread={place.spread}
+        edges={@edges}
+        on.tap={go_to_seam(value)}
+      />
+    </div>
+    <JointKey edges={@edges}/>
     // A button that's really disabled would drop the focus, and the keys with it.
     <div class="controls">
       <SizeChoice aria-label="Size" place={place}/>

@@ -33,7 +33,7 @@ fn covers(facet: Facet, pixel: Point2) -> Bool {
   weights.x >= 0.0 and weights.y >= 0.0 and weights.z >= 0.0
 }
 
-fn distance_to_line(pixel: Point2, from: Point2, to: Point2) -> F64 {
+pub fn distance_to_line(pixel: Point2, from: Point2, to: Point2) -> F64 {
   share = (pixel - from).dot(to - from) / max((to - from).length_squared(), 1e-9)
   (pixel - from.mix(to, share.clamp(0.0, 1.0))).length()
 }

@@ -1,0 +1,99 @@
+// The walkthrough's picture of the pattern: the printed drawing, with each cut's edges marked.
+import browser
+import vectors { vec2 }
+import ./dragons/clutch { Dragon }
+import ./drawing { Drawing, SheetName, points_text }
+import ./picture/chart { Chart, tag_radius }
+import ./picture/pencils { pencil_for, rim }
+import ./picture/picking { seam_under }
+import ./picture/sheet { Sheet, paper }
+import ./rules/flat { Point2 }
+import ./rules/joints { CutEdge, Joint }
+import ./surface { size_of }
+
+// `on.tap` is told which seam was clicked, if any.
+pub view PatternChart(dragon: Dragon, sheet: Sheet, spread: Int, edges: [CutEdge], on.tap: Size?) {
+  var size = paper
+
+  live fitted = Chart(dragon.body().mesh, sheet, @size)
+  live tags = @fitted.tags_for(edges)
+
+  fn watch(frame: HTMLDivElement) { ResizeObserver(_ => @size = size_of(frame)).observe(frame) }
+
+  // A click on a tag isn't meant for a seam that's under it.
+  fn tap(pixel: Point2) {
+    if @tags.any(tag => (tag.at - pixel).length() <= tag_radius) { return }
+    on.tap(seam_under(dragon.body().mesh, @fitted.facets, pixel))
+  }
+
+  // From the keyboard, the arrows reach every seam.
+  <div
+    class="frame"
+    role="presentation"
+    on.mount={watch(element)}
+    on.click={tap(vec2(event.x, event.y))}
+  >
+    <svg id="chart" viewBox="0 0 {@size.x} {@size.y}" role="img" aria-label="The pattern">
+      <g transform="translate({points_text([@fitted.origin])}) scale({@fitted.scale})">
+        <Paper dragon={dragon} sheet={sheet} spread={spread}/>
+      </g>
+      for joint in [Joint.open, :joined, :lit] {
+        for i, cut in edges key i {
+          if cut.joint != joint { continue }
+          <JointLine joint={joint} ends={@fitted.ends_of(cut.edge)}/>
+        }
+      }
+      for i, tag in @tags key i {
+        <polyline class="leader" points={points_text([tag.at, tag.points_to])}/>
+      }
+      for i, tag in @tags key i {
+        <g class="tag" transform="translate({points_text([tag.at])})">
+          <circle r={tag_radius}/>
+          <text y="5.5">"{tag.number}"</text>
+        </g>
+      }
+    </svg>
+  </div>
+}
+
+view Paper(dragon: Dragon, sheet: Sheet, spread: Int) {
+  <rect width={paper.x} height={paper.y} fill="#ffffff"/>
+  <Drawing dragon={dragon} sheet={sheet} is_colored={true} spread={spread}/>
+  if spread == 2 {
+    <polyline class="trim" points="{paper.x / 2.0},0 {paper.x / 2.0},{paper.y}"/>
+    <polyline class="trim" points="0,{paper.y / 2.0} {paper.x},{paper.y / 2.0}"/>
+    for index in 0..4 { <SheetName index={index}/> }
+  }
+}
+
+view JointLine(joint: Joint, ends: [Point2; 2]) {
+  (pencil, points) = (pencil_for(joint), points_text(ends))
+
+  <g stroke-linecap="round">
+    if joint == :lit {
+      <polyline points={points} stroke={rim.color} stroke-width={rim.width}/>
+    }
+    <polyline
+      data-joint={joint.name}
+      points={points}
+      stroke={pencil.color}
+      stroke-width={pencil.width}
+      stroke-dasharray={pencil.dot_spacing.map(spacing => "0 {spacing}")}
+    />
+  </g>
+}
+
+pub view JointKey(edges: [CutEdge]) {
+  <ul class="key" aria-label="Key">
+    for joint in Joint.all {
+      count = edges.count(cut => cut.joint == joint) / 2
+      if joint == :lit and count == 0 { continue }
+      <li>
+        <svg viewBox="0 0 32 14" aria-hidden="true">
+          <JointLine joint={joint} ends={[vec2(6.0, 7.0), vec2(26.0, 7.0)]}/>
+        </svg>
+        if joint == :lit { "this seam" } else { "{count} {joint.name}" }
+      </li>
+    }
+  </ul>
+}
