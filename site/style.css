@@ -357,13 +357,16 @@ dialog.walkthrough {
   gap: 0.5rem;
 }
 
+.pictures .frame {
+  border-radius: 0.4rem;
+  background: #dcd7e5;
+}
+
 #chart {
   position: absolute;
   inset: 0;
   width: 100%;
   height: 100%;
-  border-radius: 0.4rem;
-  background: #dcd7e5;
   cursor: pointer;
   user-select: none;
 }

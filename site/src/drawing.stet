@@ -1,7 +1,7 @@
 // A pattern as SVG. It's styled only by attributes, so that it looks the same in a file of its own.
 // Its colors are all written as #rrggbb, since SVG 1.1 has no hsl().
 import ./dragons/clutch { Dragon }
-import ./picture/colors { Color, color_of }
+import ./picture/colors { Color, paper_color }
 import ./picture/marks { marks_of }
 import ./picture/sheet { LineKind, Sheet, paper }
 import ./rules/flat { Point2 }
@@ -51,9 +51,11 @@ view Faces(dragon: Dragon, sheet: Sheet, is_colored: Bool) {
   all_marks = marks_of(dragon.body())
 
   for face, triangle in sheet.faces key face {
-    color = color_of(dragon, :outside, dragon.body().patches[face])
-    lightness = if is_colored { color.lightness + 20.0 } else { 100.0 }
-    rgb = Color { hue: color.hue, saturation: 48.0, lightness }.hex_digits()
+    color = paper_color(dragon, dragon.body().patches[face])
+    rgb = Color {
+      ..color,
+      lightness: if is_colored { color.lightness } else { 100.0 },
+    }.hex_digits()
     <polygon
       class="face"
       points={points_text(triangle)}

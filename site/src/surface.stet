@@ -14,6 +14,7 @@ pub view Surface(
   facets: [Facet],
   edit element_shown: HTMLCanvasElement?,
   edit size: Point2,
+  leaves_left_and_right: Bool = false,
   on.move: Motion,
   on.point: Size?,
   on.tap: Size?,
@@ -50,6 +51,7 @@ pub view Surface(
     on.pointercancel={@pointers.cancel(event)}
     on.pointerleave={on.point(none)}
     on.keydown={
+      if leaves_left_and_right and is_left_or_right(event) { return }
       motion = gestures.key(event, @size.x, @size.y) else return
       event.prevent_default()
       on.move(motion)
@@ -60,6 +62,12 @@ pub view Surface(
     }
     ...
   ></canvas>
+}
+
+// Whether it's one of those two arrows by itself. With Shift they still turn a picture, and with
+// Alt or Meta they're the browser's.
+pub fn is_left_or_right(event: KeyEvent) -> Bool {
+  event.key is "ArrowLeft" | "ArrowRight" and not (event.shift or event.alt or event.meta)
 }
 
 pub fn size_of(element: Element) -> Point2 {

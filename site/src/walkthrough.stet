@@ -5,9 +5,11 @@ import ./bookmark { bookmark }
 import ./chart_view { JointKey, PatternChart }
 import ./dragons/clutch { Dragon }
 import ./picture/sheet { Sheet }
+import ./portrait_view { DragonPortrait }
 import ./printout { CutAndFold, SizeChoice }
 import ./rules/joints { edges_at, number_of }
 import ./rules/pattern { Pattern }
+import ./surface { is_left_or_right }
 
 pub view Walkthrough(dragon: Dragon, pattern: Pattern, place: bookmark, on.close) {
   live printed = Sheet(dragon.body().mesh, pattern, place.spread)
@@ -29,9 +31,9 @@ pub view Walkthrough(dragon: Dragon, pattern: Pattern, place: bookmark, on.close
     place.go_to(number_of(@edges, edge) else return)
   }
 
-  // These two keys step wherever the focus is, even on the choice of size.
+  // These two keys step wherever the focus is, even on the dragon or the choice of size.
   fn hear(event: KeyEvent) {
-    if not is_stepping_key(event) { return }
+    if not is_left_or_right(event) { return }
     event.prevent_default()
     if event.key == "ArrowLeft" { go_back() } else { go_on() }
   }
@@ -76,6 +78,7 @@ pub view Walkthrough(dragon: Dragon, pattern: Pattern, place: bookmark, on.close
         edges={@edges}
         on.tap={go_to_seam(value)}
       />
+      <DragonPortrait dragon={dragon} edges={@edges} on.tap={go_to_seam(value)}/>
     </div>
     <JointKey edges={@edges}/>
     // A button that's really disabled would drop the focus, and the keys with it.
@@ -89,9 +92,4 @@ pub view Walkthrough(dragon: Dragon, pattern: Pattern, place: bookmark, on.close
       </button>
     </div>
   </Dialog>
-}
-
-// With Alt or Meta held, an arrow is the browser's.
-fn is_stepping_key(event: KeyEvent) -> Bool {
-  event.key is "ArrowLeft" | "ArrowRight" and not (event.alt or event.meta)
 }

@@ -55,6 +55,9 @@ pub fn Camera.lens(self, subject: Subject, size: Point2) -> Lens {
 
 pub fn Lens.depth(self, point: Point3) -> F64 { (@eye - point).dot(@back) }
 
+// The direction that the light comes from, which is over the viewer's left shoulder.
+pub fn Lens.light(self) -> Point3 { (@back * 0.7 + @up * 0.7 - @right * 0.4).normalize_or_zero() }
+
 // Whether a point is far enough in front of the eye to be drawn.
 pub fn Lens.sees(self, point: Point3) -> Bool { @depth(point) > 2.0 }
 

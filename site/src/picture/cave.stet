@@ -13,7 +13,7 @@ const paving_rings = 7
 const paving_width = 3.4
 
 pub fn paint_cave(pen: Pen, look: Look, scene: Scene, lens: Lens) {
-  light = (lens.back * 0.7 + lens.up * 0.7 - lens.right * 0.4).normalize_or_zero()
+  light = lens.light()
   weight = (lens.focal / lens.depth(vec3(0.0, 0.0, 0.0)) / 42.0).clamp(0.55, 1.0)
 
   // From below, the floor isn't there, so that the belly can be reached. It fades on the way down.

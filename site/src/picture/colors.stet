@@ -26,6 +26,11 @@ pub fn Color.lighter(self, points: F64) -> Color {
   Color { ..self, lightness: @lightness + points }
 }
 
+// The old skin's color as it's printed.
+pub fn paper_color(dragon: Dragon, patch: Patch) -> Color {
+  Color { ..color_of(dragon, :outside, patch).lighter(20.0), saturation: 48.0 }
+}
+
 pub fn color_of(dragon: Dragon, layer: Layer, patch: Patch) -> Color {
   (dull, bright) = (dragon.old_hue, dragon.new_hue)
   (hue, saturation, lightness) = match (layer, patch) {

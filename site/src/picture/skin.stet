@@ -3,7 +3,7 @@ import browser
 import vectors { vec2 }
 import ../dragons/clutch { Dragon }
 import ../rules/flat { Point2, area_of, box_around }
-import ../rules/mesh { Point3, next, normal_of }
+import ../rules/mesh { Mesh, Point3, Side, next, normal_of }
 import ../rules/pins { Pin }
 import ../rules/shed { Shed }
 import ./colors { Color, color_of }
@@ -36,21 +36,20 @@ pub data Look {
 pub data Brush { light: Point3, weight: F64 }
 
 pub fn paint_facet(pen: Pen, look: Look, brush: Brush, facet: Facet) {
-  paint_surface(pen, look, brush, facet)
+  paint_skin(pen, look.dragon, surface_color(look, facet), brush.light, facet)
   paint_seams(pen, look, brush, facet)
   for k, corner in look.dragon.body().mesh.faces[facet.face].corners {
     if look.shed.pins[corner] is some(pin) { paint_pin(pen, pin, facet.screen[k], brush.weight) }
   }
 }
 
-fn paint_surface(pen: Pen, look: Look, brush: Brush, facet: Facet) {
+pub fn paint_skin(pen: Pen, dragon: Dragon, color: Color, light: Point3, facet: Facet) {
   brightness =
-    normal_of(facet.points).dot(brush.light) * (if facet.layer == :lining { -1.0 } else { 1.0 })
-  color = surface_color(look, facet)
+    normal_of(facet.points).dot(light) * (if facet.layer == :lining { -1.0 } else { 1.0 })
   fill_polygon(pen, facet.screen, color.lighter(20.0 * brightness - 11.0).css())
   if facet.layer == :lining { return }
 
-  for mark in all_marks[Int(look.dragon)][facet.face] {
+  for mark in all_marks[Int(dragon)][facet.face] {
     fill_polygon(pen, mark.on(facet.screen), mark.ink.color)
   }
 }
@@ -62,16 +61,9 @@ fn surface_color(look: Look, facet: Facet) -> Color {
 }
 
 fn paint_seams(pen: Pen, look: Look, brush: Brush, facet: Facet) {
-  face = look.dragon.body().mesh.faces[facet.face]
-  for side, seam in face.seams {
-    // Both of a seam's faces draw it. They start from the same end, so that their dashes agree.
-    (here, there) = (facet.screen[side], facet.screen[next(side)])
-    (from, to) = if face.corners[side] < face.corners[next(side)] {
-      (here, there)
-    } else {
-      (there, here)
-    }
-
+  mesh = look.dragon.body().mesh
+  for side, seam in mesh.faces[facet.face].seams {
+    (from, to) = ends_to_draw(mesh, facet, side)
     for stroke in strokes_for(look, seam) {
       stroke_line(pen, from, to, Stroke {
         ..stroke,
@@ -80,6 +72,13 @@ fn paint_seams(pen: Pen, look: Look, brush: Brush, facet: Facet) {
       })
     }
   }
+}
+
+// Both of a seam's faces draw it. They start from the same end, so that their dashes agree.
+pub fn ends_to_draw(mesh: Mesh, facet: Facet, side: Side) -> (Point2, Point2) {
+  corners = mesh.faces[facet.face].corners
+  (here, there) = (facet.screen[side], facet.screen[next(side)])
+  if corners[side] < corners[next(side)] { (here, there) } else { (there, here) }
 }
 
 // The lines that make up a seam, from the bottom one to the top.
@@ -150,9 +149,12 @@ pub fn paint_spotlight(pen: Pen, look: Look, facets: [Facet]) {
   seam = look.dragon.body().mesh.seams[look.spotlit else return]
   for edge in [seam.left, seam.right] {
     for facet in facets.filter(facet => facet.face == edge.face) {
-      middle = facet.screen[edge.side].mix(facet.screen[next(edge.side)], 0.5)
-      stroke_circle(pen, middle, 15.0, Stroke { color: seam_color, width: 6.0 })
-      stroke_circle(pen, middle, 15.0, Stroke { color: pointed_color, width: 3.0 })
+      paint_ring(pen, facet.screen[edge.side].mix(facet.screen[next(edge.side)], 0.5), 15.0)
     }
   }
+}
+
+pub fn paint_ring(pen: Pen, middle: Point2, radius: F64) {
+  stroke_circle(pen, middle, radius, Stroke { color: seam_color, width: 6.0 })
+  stroke_circle(pen, middle, radius, Stroke { color: pointed_color, width: 3.0 })
 }

@@ -1,0 +1,107 @@
+import test_tabs { BrowserTab, TestColor, css, wait }
+import ./picture/camera { Camera }
+import ./picture/picking { seam_under }
+import ./player { build_to, drag, open_finished, saved_cuts, step_title }
+import ./rules/flat { Point2 }
+import ./rules/labels { number_on_guide }
+
+with test_tabs
+
+pub const lit_color = TestColor { r: 255, g: 225, b: 77, a: 255 }
+const joined_color = TestColor { r: 6, g: 96, b: 58, a: 255 }
+
+pub fn portrait_size(tab: BrowserTab) -> Point2 {
+  box = tab.bounding_box(css("#portrait"))
+  vec2(box.width.round(), box.height.round())
+}
+
+// The colors at some spots along the middle half of a seam.
+pub fn colors_along(
+  tab: BrowserTab,
+  dragon: Dragon,
+  camera: Camera,
+  seam: Size,
+  count: Size,
+) -> List<TestColor> {
+  mesh = dragon.body().mesh
+  (from, to) = Portrait(mesh, camera, portrait_size(tab)).ends_of(mesh, seam)
+  List.filled_by(count, i => {
+    pixel = from.mix(to, 0.25 + 0.5 * (F64(i) + 0.5) / F64(count))
+    tab.color_at(css("#portrait"), pixel.x, pixel.y)
+  })
+}
+
+// Opens the walkthrough on Pip's guide, and returns the camera that it starts with.
+fn open_portrait() -> (BrowserTab, Camera) {
+  tab = open_finished(:pip)
+  tab.set_reduced_motion(true)
+  tab.click("Build it")
+  wait(100ms)
+  (tab, whole_view(Dragon.pip.body().mesh, none, Camera {}, portrait_size(tab)))
+}
+
+// Turns Pip by hand until a seam is in view, and clicks it.
+fn click_seam(tab: BrowserTab, camera: Camera, seam: Size) -> Camera {
+  (mesh, size) = (Dragon.pip.body().mesh, portrait_size(tab))
+  var turned = camera
+  for _ in 0..8 {
+    shown = Portrait(mesh, turned, size)
+    (from, to) = shown.ends_of(mesh, seam)
+    if seam_under(mesh, shown.facets, from.mix(to, 0.5)) == seam {
+      drag(tab, "#portrait", from.mix(to, 0.5), from.mix(to, 0.5))
+      wait(100ms)
+      return turned
+    }
+
+    drag(tab, "#portrait", vec2(20.0, 20.0), vec2(110.0, 20.0))
+    turned = turned.dragged(90.0, 0.0)
+  }
+
+  panic("the seam never came into view")
+}
+
+test "a click on a cut goes to its step, and one on a whole seam does nothing" {
+  (tab, start) = open_portrait()
+  turned = click_seam(tab, start, 4)
+  expect step_title(tab) == "Get ready"
+  _ = click_seam(tab, turned, 45)
+  expect step_title(tab) == "Seam 24 of 24" and saved_cuts(tab) == Set.of(Dragon.pip.guide())
+  tab.press("escape")
+  expect tab.is_disabled("Undo") and not tab.is_visible("Cut anyway")
+}
+
+test "a seam is dotted while it's open, then lit, and solid once it's joined" {
+  (tab, start) = open_portrait()
+  mesh = Dragon.pip.body().mesh
+  camera = whole_view(mesh, 45, click_seam(tab, start, 45), portrait_size(tab))
+  expect colors_along(tab, :pip, camera, 45, 12).all(color => color == lit_color)
+
+  // The focus is on the dragon now, and the arrows step without turning it.
+  tab.press("right")
+  wait(100ms)
+  expect step_title(tab) == "Pip is finished"
+  tab.press("right")
+  wait(100ms)
+  expect colors_along(tab, :pip, camera, 45, 12).all(color => color == joined_color)
+
+  for _ in 0..2 { tab.press("left") }
+  wait(100ms)
+  before = Dragon.pip.guide().first_where(cut => number_on_guide(:pip, cut) == 23)
+    else panic("there's a 23")
+  turned = whole_view(mesh, before, camera, portrait_size(tab))
+  expect colors_along(tab, :pip, turned, before, 1) == [lit_color]
+  expect 5 < colors_along(tab, :pip, turned, 45, 25).count(color => color.r > color.g + 80) < 20
+}
+
+test "the dragon can be zoomed, and the next step shows the whole of it again" {
+  (tab, start) = open_portrait()
+  size = portrait_size(tab)
+  rim = List.filled_by(20, i => vec2(size.x - 8.0, size.y * F64(i) / 20.0))
+  expect rim.all(pixel => tab.color_at(css("#portrait"), pixel.x, pixel.y).a == 0)
+  tab.scroll_by(css("#portrait"), 0.0, -400.0)
+  wait(100ms)
+  expect rim.any(pixel => tab.color_at(css("#portrait"), pixel.x, pixel.y).a == 255)
+  tab.click("Next")
+  wait(100ms)
+  expect rim.all(pixel => tab.color_at(css("#portrait"), pixel.x, pixel.y).a == 0)
+}
