@@ -426,6 +426,14 @@ dialog.walkthrough {
   min-width: 8rem;
 }
 
+/* Two buttons side by side would leave a narrow card no room for its words. */
+@media screen and (max-width: 75rem) {
+  .advice .models {
+    flex-direction: column;
+    align-items: stretch;
+  }
+}
+
 /* On a narrow screen the rug goes under the dragon, and the page scrolls. */
 @media screen and (max-width: 52rem) {
   .game {
@@ -501,7 +509,10 @@ dialog.walkthrough {
   .sheets {
     width: min(100%, 42dvh * 190 / 255);
   }
+}
 
+/* On a phone, either way up, the walkthrough fills the screen. */
+@media screen and (max-width: 52rem), screen and (max-height: 30rem) {
   dialog.walkthrough {
     gap: 0.5rem;
     width: 100vw;
@@ -517,6 +528,7 @@ dialog.walkthrough {
 
   .walkthrough .controls button {
     flex: 1;
+    min-width: 0;
     min-height: 2.75rem;
   }
 }
@@ -525,6 +537,26 @@ dialog.walkthrough {
   .pictures {
     grid-auto-flow: row;
     grid-template-rows: minmax(0, 3fr) minmax(0, 2fr);
+  }
+}
+
+/* On a phone that lies on its side, the pictures have the whole height. */
+@media screen and (orientation: landscape) and (max-height: 30rem) {
+  dialog.walkthrough {
+    grid-template: minmax(0, 1fr) auto auto / minmax(0, 1fr) 16rem;
+  }
+
+  .pictures {
+    grid-area: 1 / 1 / 4 / 2;
+  }
+
+  .walkthrough .words {
+    overflow-y: auto;
+  }
+
+  .key {
+    flex-wrap: wrap;
+    row-gap: 0.2rem;
   }
 }
 

@@ -1,7 +1,7 @@
 import test_tabs { BrowserTab, css }
 import ./dragons/clutch { Dragon }
 import ./dragons/sheds { careless_shed }
-import ./player { figures, headline, open_with }
+import ./player { build_to, figures, headline, open_with }
 import ./rules/cuts { Cuts, with_cut }
 
 with test_tabs
@@ -25,9 +25,21 @@ test "the question about a clean rug fits its card" {
   expect_to_fit(tab)
 }
 
+test "a clean rug's words fit the card beside its two buttons, and so does a warning about a hinge" {
+  tab = open_with(Set.of(Dragon.thistle.guide()), dragon: :thistle)
+  tab.set_reduced_motion(true)
+  build_to(tab, 20)
+  tab.press("escape")
+  expect tab.is_visible("Go on from seam 20")
+  expect_to_fit(tab)
+  tab.press("n")
+  expect headline(tab).starts_with("This cut would drop") and tab.is_visible("Go on from seam 20")
+  expect_to_fit(tab)
+}
+
 // The card has one height, and is narrowest on a phone and just before the rug moves under it.
 fn expect_to_fit(tab: BrowserTab) {
-  for width in [360, 840, 1200] {
+  for width in [360, 840, 1200, 1201] {
     tab.resize(width, 740)
     (words, card) =
       (tab.bounding_box(css(".advice [role=status]")), tab.bounding_box(css(".advice")))

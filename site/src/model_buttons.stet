@@ -13,7 +13,7 @@ pub view ModelButtons(dragon: Dragon, pattern: Pattern) {
   var is_printing = false
   live place = bookmark.bookmark(dragon, pattern)
 
-  <div class="row">
+  <div class="row models">
     <button class="primary" on.click={@is_printing = true}>
       <Icon name={icons.printer}/>"Print the model"
     </button>
@@ -34,7 +34,6 @@ view BuildButton(dragon: Dragon, pattern: Pattern, place: bookmark.bookmark) {
       @is_open = true
     }
   >
-    <Icon name={icons.hammer}/>
     if place.seam_number is some(number) { "Go on from seam {number}" } else { "Build it" }
   </button>
   if @is_open {

@@ -1,9 +1,13 @@
-import test_tabs { css }
+import test_tabs { BoundingBox, css, open_blank_tab, wait }
+import ./picture/camera { Camera }
+import ./picture/portrait { whole_view }
 import ./player {
-  build_to, choose_dragon, offers, open_finished, open_game, open_with, saved_cuts, snip_by_keys,
+  build_to, choose_dragon, offers, open_finished, open_game, open_with, save_key, saved_cuts, snip_by_keys,
   step_title, step_words, store_cuts,
 }
+import ./portrait_view { colors_along, lit_color, portrait_size }
 import ./rules/labels { number_on_guide, pip_moved }
+import ./rules/zipper { building_order }
 
 with test_tabs
 
@@ -150,4 +154,47 @@ test "it closes even if the cuts go straight to another clean rug, and doesn't s
   expect step_title(tab) == "" and offers(tab) == ["Print the model", "Build it"]
   store_cuts(tab, Set.of(Dragon.pip.guide()))
   expect step_title(tab) == "" and offers(tab) == ["Print the model", "Go on from seam 2"]
+}
+
+fn is_within(inner: BoundingBox, outer: BoundingBox) -> Bool {
+  outer.x <= inner.x <= outer.x + outer.width - inner.width
+    and outer.y <= inner.y <= outer.y + outer.height - inner.height
+}
+
+test "on a phone, each of Thistle's steps shows its words, its seam, its edges and the buttons" {
+  set_time_limit(240s)
+  (width, height) = each((390, 844), (844, 390))
+  tab = open_blank_tab()
+  tab.add_touch_screen()
+  tab.resize(width, height)
+  tab.set_reduced_motion(true)
+
+  // This is how the page saved it before there was a walkthrough.
+  guide = Dragon.thistle.guide()
+  listed = guide.map(cut => "{cut}").join(",")
+  tab.store(:local, save_key, `{"chosen":"thistle","cuts":{"thistle":[` + listed + `]}}`)
+  tab.visit("/")
+  tab.click("Build it")
+  wait(100ms)
+
+  screen = BoundingBox { x: 0.0, y: 0.0, width: F64(width), height: F64(height) }
+  var camera = Camera {}
+  for turn, cut in building_order(Dragon.thistle.body().mesh, Set.of(guide)) {
+    tab.tap("Next")
+    wait(100ms)
+    expect step_title(tab) == "Seam {turn + 1} of 53"
+    expect step_words(tab) == [if cut == 69 { tape } else { glue }]
+
+    parts = tab.bounding_boxes(css(".words [role=status], #chart, #portrait, .controls button"))
+    expect parts.size == 5 and parts.all(part => is_within(part, screen))
+    for i, part in parts { expect parts[..i].all(other => not part.overlaps(other)) }
+    expect min(parts[1].height, parts[2].height) > 240.0
+
+    marks = tab.bounding_boxes(css("#chart [data-joint=lit], .tag"))
+    expect marks.size == 4 and marks.all(mark => is_within(mark, parts[1]))
+    expect tab.bounding_boxes(css(".tag text")).all(digits => digits.height >= 16.0)
+
+    camera = whole_view(Dragon.thistle.body().mesh, cut, camera, portrait_size(tab))
+    expect colors_along(tab, :thistle, camera, cut, 3).all(color => color == lit_color)
+  }
 }

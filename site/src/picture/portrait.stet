@@ -5,7 +5,7 @@ import extra/space { Bounds }
 import ../dragons/clutch { Dragon }
 import ../rules/flat { Point2 }
 import ../rules/joints { CutEdge }
-import ../rules/mesh { Edge, Mesh, Side }
+import ../rules/mesh { Edge, Mesh }
 import ./camera { Camera, Lens }
 import ./colors { paper_color }
 import ./facets { Facet, back_to_front, project }
@@ -61,31 +61,24 @@ pub fn paint_portrait(pen: Pen, dragon: Dragon, edges: [CutEdge], portrait: Port
     color = paper_color(dragon, dragon.body().patches[facet.face])
     paint_skin(pen, dragon, color, portrait.lens.light(), facet)
     for side in 0..3 {
-      if edges.all(cut => cut.edge != Edge { face: facet.face, side }) {
-        draw_side(pen, mesh, facet, side, fold)
-      }
-    }
-
-    // The lit seam is the widest, and goes on top.
-    on_face = edges.filter(cut => cut.edge.face == facet.face)
-    for cut in on_face.sorted_by(cut => cut.joint == :lit) {
-      if cut.joint == :lit { draw_side(pen, mesh, facet, cut.edge.side, rim) }
-      draw_side(pen, mesh, facet, cut.edge.side, pencil_for(cut.joint))
+      cut = edges.first_where(cut => cut.edge == Edge { face: facet.face, side })
+      draw_line(pen, ends_to_draw(mesh, facet, side), cut.map(its => pencil_for(its.joint)) else fold)
     }
   }
 
   if edges.first_where(cut => cut.joint == :lit) is some(lit) {
-    ring_if_short(pen, mesh, portrait, mesh.seam_at(lit.edge))
+    paint_lit_seam(pen, mesh, portrait, mesh.seam_at(lit.edge))
   }
 }
 
-// A short seam could be missed, so it gets a ring, unless it's been turned out of sight.
-fn ring_if_short(pen: Pen, mesh: Mesh, portrait: Portrait, number: Size) {
+// Unless it's been turned out of sight, this goes over the seams that crowd it. A short one could
+// still be missed, so it gets a ring.
+fn paint_lit_seam(pen: Pen, mesh: Mesh, portrait: Portrait, number: Size) {
   (from, to) = portrait.ends_of(mesh, number)
   (middle, length) = (from.mix(to, 0.5), (to - from).length())
-  if length < short_seam and seam_under(mesh, portrait.facets, middle) == number {
-    paint_ring(pen, middle, length / 2.0 + 11.0)
-  }
+  if seam_under(mesh, portrait.facets, middle) != number { return }
+  for pencil in [rim, pencil_for(:lit)] { draw_line(pen, (from, to), pencil) }
+  if length < short_seam { paint_ring(pen, middle, length / 2.0 + 11.0) }
 }
 
 pub fn Portrait.ends_of(self, mesh: Mesh, number: Size) -> (Point2, Point2) {
@@ -93,9 +86,8 @@ pub fn Portrait.ends_of(self, mesh: Mesh, number: Size) -> (Point2, Point2) {
   (@lens.project(mesh.corners[seam.from]), @lens.project(mesh.corners[seam.to]))
 }
 
-fn draw_side(pen: Pen, mesh: Mesh, facet: Facet, side: Side, pencil: Pencil) {
-  (from, to) = ends_to_draw(mesh, facet, side)
+fn draw_line(pen: Pen, ends: (Point2, Point2), pencil: Pencil) {
   if pencil.dot_spacing is some(spacing) { pen.set_line_dash([0.0, spacing]) }
-  stroke_line(pen, from, to, Stroke { color: pencil.color, width: pencil.width })
+  stroke_line(pen, ends.0, ends.1, Stroke { color: pencil.color, width: pencil.width })
   pen.set_line_dash(List<F64>())
 }
