@@ -109,14 +109,24 @@ pub view Advice() {
       <p>{@message.detail}</p>
     </div>
     if game.flagged is some(move) {
-      <div class="row">
-        <button on.click={game.insist()}>"{verb_for(move)} anyway"</button>
-        <button class="primary" on.click={game.dismiss()}>"Leave it"</button>
-      </div>
+      <FlagButtons move={move}/>
     } else if game.hint is some(hint) {
-      <div class="row"><button on.click={game.press(hint.seam)}>"Do it for me"</button></div>
+      <HintButton seam={hint.seam}/>
     } else if game.printable is some(pattern) {
       <ModelButtons dragon={game.dragon} pattern={pattern}/>
     }
   </div>
+}
+
+// These two are views of their own so that app.stet can let them make moves, and not the whole
+// card.
+view FlagButtons(move: Move) {
+  <div class="row">
+    <button on.click={game.insist()}>"{verb_for(move)} anyway"</button>
+    <button class="primary" on.click={game.dismiss()}>"Leave it"</button>
+  </div>
+}
+
+view HintButton(seam: Size) {
+  <div class="row"><button on.click={game.press(seam)}>"Do it for me"</button></div>
 }

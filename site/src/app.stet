@@ -19,7 +19,17 @@ import ./tools { Tools }
 // The cuts are whatever is saved, so these leave no way round what game.stet requires of a move.
 claim never uses Storage.set except [game.keep, game.choose, bookmark.keep, bookmark.keep_only]
 claim never uses game.keep except [game.make_move, game.insist]
-claim never uses game.insist except [Advice]
+claim never uses game.insist except [advice.FlagButtons]
+
+// Only game.keep changes the cuts or the moves to undo, and the walkthrough has no way to it.
+claim never uses game.keep except [
+  Stage,
+  RugPlan,
+  Tools,
+  keys.hear,
+  advice.FlagButtons,
+  advice.HintButton,
+]
 
 view Page() {
   <div class="game dark" on.keydown={keys.hear(event)}>

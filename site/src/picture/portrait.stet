@@ -62,7 +62,11 @@ pub fn paint_portrait(pen: Pen, dragon: Dragon, edges: [CutEdge], portrait: Port
     paint_skin(pen, dragon, color, portrait.lens.light(), facet)
     for side in 0..3 {
       cut = edges.first_where(cut => cut.edge == Edge { face: facet.face, side })
-      draw_line(pen, ends_to_draw(mesh, facet, side), cut.map(its => pencil_for(its.joint)) else fold)
+      draw_line(
+        pen,
+        ends_to_draw(mesh, facet, side),
+        cut.map(its => pencil_for(its.joint)) else fold,
+      )
     }
   }
 
