@@ -22,7 +22,8 @@ Chromium.
 - **Hint** leads a click at a time to a clean rug, keeping your cuts where it can. **Wriggle out**
   splits all the other seams, and usually leaves a few collisions for you to sort out.
 - **A clean rug** can be folded up on the screen, printed on one sheet or four, or saved as SVG.
-- **Build it** walks through the paper model a seam at a time, and keeps your place.
+- **Build it** walks through the paper model a seam at a time, and keeps your place. The left and
+  right arrows step, and so does a click on a cut in either picture.
 - The whole game works from the keyboard, and the ? button lists the keys. Each dragon's cuts are
   kept in the browser.
 - **Undo** goes back through each dragon's own moves, until the page is reloaded or another tab
@@ -49,8 +50,8 @@ drawn.
   would separate two.
 - Proved of the page: a click, a key, Undo, Redo, Wriggle out and Start over never separate two
   faces. The "anyway" button makes the flagged move, and for a cut that changes no other seam.
-  Nothing else saves, except choosing a dragon. These proofs rest on Stet's experimental model of a
-  page.
+  Nothing else saves, except choosing a dragon and keeping a builder's place. These proofs rest on
+  Stet's experimental model of a page.
 - Proved: the record that's saved gives back just the cuts that were put in it, and leaves the other
   dragons' alone. That the page hands it the move's cuts, and the browser keeps it, is only tested.
 - Only tested: that the page puts up the flag, warns about that very move, and takes it down when
@@ -76,17 +77,33 @@ drawn.
 **Following the numbers, every seam is joined from an end that's already closed.** The longest cut
 is last, and the cuts beyond a seam take the numbers just before its own. The same cuts always get
 the same numbers.
+- Checked: in a pattern, each seam has an end at which every other cut has a lower number.
+- Only tested, on 20 sheds of each dragon: that a flat skin always passes that check, that the
+  longest is last, that a branch is finished once it's begun, and that the order in which the cuts
+  were made doesn't matter.
 
 **A step of the walkthrough lights just the two edges that bear its number on paper.**
+- Proved of the list that both pictures are drawn from: at a seam's step two edges are lit, and they
+  are those with its number. Just the lower numbers are joined. At the other steps none is lit.
+- Only tested: that the pictures show that list, that the whole dragon is turned to show the seam,
+  that the labels are clear of the lit edges and each other, that the words say glue or tape as the
+  paper does, and that it all fits a phone of 390 by 844, either way up.
 
 **The walkthrough never changes any dragon's cuts or Undo, in any tab.** It's offered just when
 printing is, and closes if another tab changes this dragon's cuts.
+- Checked by the compiler: nothing in the walkthrough can call the code that makes a move.
+- Only tested: that the game's keys don't get past it, that its saves leave the cuts' record and
+  other tabs alone, when it's offered, and when it closes.
 
 **A step and a size are kept for the very cuts that they were chosen on.** Only opening the
 walkthrough on another rug of that dragon forgets them. A damaged place is ignored.
+- Proved of the record that's saved: it gives a place back only for the same cuts. Keeping one
+  leaves other rugs' alone, and opening the walkthrough forgets them.
+- Only tested: that the page uses the record so, that both dialogs share its size, and that damage
+  to it costs no cuts and no other dragon's place.
 
 **Each of four sheets says which it is, and its name covers nothing.** A single sheet and the SVG
-have no name.
+have no name. That's only tested.
 
 **Every tab on the paper is at least 2 mm deep, and covers nothing.** Depth is measured square to
 its edge, at the size that's chosen.
@@ -157,14 +174,21 @@ that very dragon. Nobody has yet built one in paper.
 - On four sheets, a number that would be split between two is moved toward one of them, and may
   shrink to the size that it has on one sheet. If it found no room it would stay split, but none did
   in 3,000 sheds.
+- Of cuts that tie for longest, the one that's saved as the lowest is last. Branches that meet at a
+  corner are also taken in the order that they're saved as.
+- A size that's chosen in the print dialog is kept for that rug, and costs no other rug its place.
+- Two tabs that are on one rug share its step and its size, so a step in one shows in the other.
+- Each step shows the whole dragon again, however it was zoomed. In the walkthrough, Shift with the
+  left or right arrow turns it, once it has the focus.
 
 ## The code
 
 | In site/src | |
 |-|-|
-| rules/ | Cuts, unrolling, overlaps, patterns and the search for hints. Most claims are here |
+| rules/ | Cuts, unrolling, overlaps, patterns, the order of building and the search for hints. Most claims are here |
 | dragons/ | The three dragons, and what they're modeled with |
 | picture/ | The camera, the animations, the painting, and the layout on paper |
+| walkthrough.stet | The steps of building. bookmark.stet keeps the place, by the rules in places.stet |
 | game.stet | The state, the moves that change it, and what they must prove. The files beside it are mostly views |
 
 site/test/printing.mjs has Chromium print the built site to PDF, since a page test has no pages.
@@ -172,6 +196,9 @@ site/test/printing.mjs has Chromium print the built site to PDF, since a page te
 It uses Stet's look, dialog, tabs, tooltips, shortcuts, icons, undo and gestures, and the buttons of
 extra/zoomable. It leaves these parts:
 - `Zoomable` itself, since the rug is painted afresh at each zoom, and the dragon turns, not pans.
+  The walkthrough's pattern stays whole, since any step may be anywhere on it, and `Zoomable` would
+  take the arrow keys.
 - `dialog.confirm` and toasts, since the question about a cut must leave the orange faces in view,
   and must stay until it's answered. Start over asks in the same place, with the rug in view.
-- extra/panes, since both pictures zoom, and on a phone they're stacked in a page that scrolls.
+- extra/panes, since both pictures zoom, and on a phone they're stacked in a page that scrolls. The
+  walkthrough's two have to be in view together.

@@ -1,5 +1,6 @@
 // How each cut stands at one step of building. Both of the walkthrough's pictures are drawn from
 // this.
+import ./labels { Label }
 import ./mesh { Edge }
 import ./pattern { Pattern }
 
@@ -8,7 +9,7 @@ pub type Joint = joined | lit | open
 
 pub data CutEdge { edge: Edge, number: Size, joint: Joint }
 
-pub fn edges_at(pattern: Pattern, step: Size) -> List<CutEdge> {
+pub fn edges_at(pattern: Pattern, step: Int) -> List<CutEdge> {
   claim result.size == pattern.labels.size
   claim every i, label in pattern.labels {
     result[i].edge == label.edge
@@ -21,11 +22,19 @@ pub fn edges_at(pattern: Pattern, step: Size) -> List<CutEdge> {
   claim result.count(cut => cut.joint == :lit)
     == if 1 <= step <= pattern.labels.size / 2 { 2 } else { 0 }
 
-  pattern.labels.map(label => CutEdge {
-    edge: label.edge,
-    number: label.number,
-    joint: if label.number < step { :joined } else if label.number == step { :lit } else { :open },
-  })
+  prove pattern.labels.count(label => label.number == step)
+    == if 1 <= step <= pattern.labels.size / 2 { 2 } else { 0 }
+  var edges = List<CutEdge>()
+  for i, Label { edge, number } in pattern.labels {
+    invariant edges.count(cut => cut.joint == :lit)
+      == pattern.labels[..i].count(label => label.number == step)
+
+    joint: Joint = if number < step { :joined } else if number == step { :lit } else { :open }
+    edges.push(CutEdge { edge, number, joint })
+  }
+
+  prove pattern.labels[..pattern.labels.size] == pattern.labels
+  edges
 }
 
 // The printed number of the seam that this edge is in, if it's cut.

@@ -1,7 +1,7 @@
 // The numbers that say which two edges of a printed pattern are glued together.
 import ./cuts { Cuts }
 import ./mesh { Edge, Mesh }
-import ./zipper { building_order }
+import ./zipper { building_order, has_closed_end }
 
 pub data Label { number: Size, edge: Edge }
 
@@ -59,14 +59,33 @@ pub fn label_cuts(mesh: Mesh, cuts: Cuts) -> List<Label> {
   // Whoever follows the numbers never has to join a seam that's open at both ends.
   claim close_like_a_zipper(mesh, result)
 
+  order = building_order(mesh, cuts)
   var labels = List<Label>()
-  for index in building_order(mesh, cuts) {
-    invariant every label in labels { label.number <= labels.size / 2 }
+  for turn, index in order {
+    invariant labels.size == 2 * turn
+    invariant every label in labels {
+      1 <= label.number <= turn
+        and label.edge.face < mesh.faces.size
+        and mesh.seam_at(label.edge) == order[label.number - 1]
+    }
+
+    invariant every done in order[..turn] {
+      labels.any(label => label.edge == mesh.seams[done].left)
+        and labels.any(label => label.edge == mesh.seams[done].right)
+    }
+
     invariant glue_like_to_like(mesh, labels)
 
-    (seam, number) = (mesh.seams[index], labels.size / 2 + 1)
+    (seam, number) = (mesh.seams[index], turn + 1)
     labels.push(Label { number, edge: seam.left })
     labels.push(Label { number, edge: seam.right })
+  }
+
+  prove every label in labels {
+    seam = mesh.seams[mesh.seam_at(label.edge)]
+    is_last_at(mesh, labels, label, seam.from) or is_last_at(mesh, labels, label, seam.to)
+  } by {
+    prove has_closed_end(mesh, order, label.number - 1)
   }
 
   labels

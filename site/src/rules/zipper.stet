@@ -50,7 +50,7 @@ fn squared_length(mesh: Mesh, seam: Seam) -> F64 {
 }
 
 fn lists_each_cut_once(mesh: Mesh, cuts: Cuts, order: [Size]) -> Bool {
-  (order.all(number => number < mesh.seams.size and cuts.has(number)))
+  order.all(number => number < mesh.seams.size and cuts.has(number))
     and (every number in 0..mesh.seams.size { order.has(number) or not cuts.has(number) })
     and every later in 0..order.size {
       every earlier in 0..later { order[earlier] != order[later] }
@@ -58,7 +58,7 @@ fn lists_each_cut_once(mesh: Mesh, cuts: Cuts, order: [Size]) -> Bool {
 }
 
 // Whether the seam that has this turn has an end that no later one reaches.
-fn has_closed_end(mesh: Mesh, order: [Size], turn: Size) -> Bool {
+pub fn has_closed_end(mesh: Mesh, order: [Size], turn: Size) -> Bool {
   seam = mesh.seams[order[turn]]
   (every later in turn + 1..order.size { not reaches(mesh.seams[order[later]], seam.from) })
     or every later in turn + 1..order.size { not reaches(mesh.seams[order[later]], seam.to) }
