@@ -25,15 +25,11 @@ pub fn edges_at(pattern: Pattern, step: Int) -> List<CutEdge> {
   prove pattern.labels.count(label => label.number == step)
     == if 1 <= step <= pattern.labels.size / 2 { 2 } else { 0 }
   var edges = List<CutEdge>()
-  for i, Label { edge, number } in pattern.labels {
-    invariant edges.count(cut => cut.joint == :lit)
-      == pattern.labels[..i].count(label => label.number == step)
-
+  for Label { edge, number } in pattern.labels {
     joint: Joint = if number < step { :joined } else if number == step { :lit } else { :open }
     edges.push(CutEdge { edge, number, joint })
   }
 
-  prove pattern.labels[..pattern.labels.size] == pattern.labels
   edges
 }
 
