@@ -220,6 +220,12 @@ test "Start over clears a curved, tangled or torn skin at once, and a clean one 
   expect saved_cuts(tab, dragon: whose) == made and headline(tab) == words
 }
 
+test "Redo repeats a confirmed Start over without asking again" {
+  tab = open_finished(:pip)
+  for button in ["Start over", "Start over anyway", "Undo", "Redo"] { tab.click(button) }
+  expect saved_cuts(tab).is_empty() and not tab.is_visible("Start over anyway")
+}
+
 test "the question about a clean rug can be left, and goes with a look at another dragon" {
   set_time_limit(120s)
   tab = open_finished(:pip)

@@ -1,7 +1,7 @@
 import test_tabs { BrowserTab, TestColor, css, wait }
 import ./picture/camera { Camera }
 import ./picture/picking { seam_under }
-import ./player { build_to, drag, open_finished, saved_cuts, step_title }
+import ./player { drag, open_finished, saved_cuts, step_title }
 import ./rules/flat { Point2 }
 import ./rules/labels { number_on_guide }
 
@@ -94,7 +94,7 @@ test "a seam is dotted while it's open, then lit, and solid once it's joined" {
 }
 
 test "the dragon can be zoomed, and the next step shows the whole of it again" {
-  (tab, start) = open_portrait()
+  (tab, _) = open_portrait()
   size = portrait_size(tab)
   rim = List.filled_by(20, i => vec2(size.x - 8.0, size.y * F64(i) / 20.0))
   expect rim.all(pixel => tab.color_at(css("#portrait"), pixel.x, pixel.y).a == 0)
@@ -104,4 +104,12 @@ test "the dragon can be zoomed, and the next step shows the whole of it again" {
   tab.click("Next")
   wait(100ms)
   expect rim.all(pixel => tab.color_at(css("#portrait"), pixel.x, pixel.y).a == 0)
+}
+
+test "with Shift, an arrow turns the dragon and doesn't step" {
+  (tab, start) = open_portrait()
+  before = colors_along(tab, :pip, start, 4, 5)
+  tab.press_in(css("#portrait"), "shift+right")
+  wait(100ms)
+  expect step_title(tab) == "Get ready" and colors_along(tab, :pip, start, 4, 5) != before
 }
