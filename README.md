@@ -16,6 +16,8 @@ Chromium.
 
 - **Click a seam** to split it, and again to mend it, on the dragon or on the rug. Drag to turn the
   dragon, and scroll or pinch to zoom. Pointing at a seam says what a click would do.
+- **Both sides**, or B, makes a click split or mend the seam's twin too: its mirror image on the
+  dragon's other side. It's off when the page opens, and stays as set from dragon to dragon.
 - **A face falls** once one unbroken slit reaches its three corners. A gold corner needs a cut, and
   a pink one has more than a full turn of skin round it, so it needs several.
 - **Orange** is skin that a cut would drop, or has dropped. **Red** faces have landed on each other.
@@ -58,6 +60,12 @@ drawn.
   the cuts change. So are the warning as the pointer arrives, which faces turn orange, which seams
   are dashed, and that choosing a dragon leaves the cuts alone.
 - Another tab's moves are only warned of in that tab.
+
+**With Both sides on, a click that changes any cuts leaves its seam and the twin alike, and changes
+no other seam.** A seam along the middle, or straight across it, is its own twin. Following a hint
+changes that seam alone, and so does any click with the switch off.
+
+**One Undo takes back all of a click,** however the switch is set by then. Switching isn't a move.
 
 **Printing is offered only when no faces overlap.**
 - Checked: a pattern is in one piece, and no spot is inside two of its faces.
@@ -156,6 +164,13 @@ that very dragon. Nobody has yet built one in paper.
 
 - A flagged cut can still be made, since cutting a horn off and mending it on by another edge is a
   good way to move it. An Undo or a Redo that would drop a piece is flagged in the same way.
+- If a seam and its twin would drop a piece, whether by one of them or only together, the whole move
+  is flagged, and neither is cut. "Cut anyway" cuts both.
+- Switching Both sides takes down a flag about a cut, since the click would now mean something else.
+  A hint, a picked seam and the other questions stay. Each tab has its own switch.
+- The twin of a picked seam is lit, but has no ring, since the ringed one decides whether X splits
+  or mends. A hint's twin isn't lit, and a click on that twin is an ordinary one, on both sides.
+- A mend that joins pieces at both seams forecasts "leaves two fewer pieces".
 - While the skin is curved, where a freed face will end up depends on cuts that are still to come.
   The page guesses at those so as to keep the freed faces apart. So faces may slide after a cut, and
   an overlap isn't always final until the last one.
