@@ -533,6 +533,13 @@ dialog.walkthrough {
   }
 }
 
+/* Beside the choice of size, Back and Next would have no room for their words. */
+@media screen and (max-width: 32rem) {
+  .walkthrough select {
+    flex-basis: 100%;
+  }
+}
+
 @media screen and (orientation: portrait) {
   .pictures {
     grid-auto-flow: row;

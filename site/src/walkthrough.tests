@@ -198,3 +198,30 @@ test "on a phone, each of Thistle's steps shows its words, its seam, its edges a
     expect colors_along(tab, :thistle, camera, cut, 3).all(color => color == lit_color)
   }
 }
+
+test "on an upright phone, Back and Next have room for a thumb, and crowd nothing out" {
+  set_time_limit(120s)
+  (width, height) = each((360, 740), (390, 844), (430, 932), (520, 900))
+  tab = open_finished(:pip)
+  tab.set_reduced_motion(true)
+  tab.resize(width, height)
+  tab.click("Build it")
+
+  screen = BoundingBox { x: 0.0, y: 0.0, width: F64(width), height: F64(height) }
+  for (size, key) in [("1", "left"), ("1", "right"), ("2", "left"), ("2", "right")] {
+    tab.type("Size", size)
+    tab.press(key)
+    wait(100ms)
+    for name in ["Back", "Next"] {
+      button = css(".controls button", text: name)
+      box = tab.bounding_box(button)
+      expect box.width >= 80.0 and box.height >= 44.0 and not tab.overflows_horizontally(button)
+      expect tab.bounding_boxes(css(".controls svg")).count(arrow => is_within(arrow, box)) == 1
+    }
+
+    parts = tab.bounding_boxes(css(".words [role=status], #chart, #portrait, .controls > *"))
+    expect parts.size == 6 and parts.all(part => is_within(part, screen))
+    for i, part in parts { expect parts[..i].all(other => not part.overlaps(other)) }
+    expect min(parts[1].height, parts[2].height) > 150.0
+  }
+}
