@@ -1,5 +1,5 @@
 // The only way in which the player's cuts are made, so that none drops a piece unannounced.
-import ./cuts { Cuts, drops_nothing, pieces, would_detach }
+import ./cuts { Cuts, drops_nothing, pieces, with_cut, would_detach }
 import ./groups
 import ./mesh { Mesh }
 
@@ -26,6 +26,38 @@ pub fn snip(mesh: Mesh, edit cuts: Cuts, number: Size) -> Snip {
   if would_detach(mesh, cuts, number) { return :flagged }
   cuts.add(number)
   :split
+}
+
+// Snips a seam, and leaves another, which may be the same one, as that leaves the first. If the two
+// cuts would detach something, even if only together, neither is made.
+pub fn snip_pair(mesh: Mesh, edit cuts: Cuts, number: Size, twin: Size) -> Snip {
+  require number < mesh.seams.size and twin < mesh.seams.size
+
+  spec both_cut = with_cut(with_cut(old cuts, number), twin)
+  claim (result == :mended) == (old cuts).has(number)
+  claim (result == :flagged)
+    == (not (old cuts).has(number) and not drops_nothing(mesh, old cuts, both_cut))
+  claim if result == :flagged {
+    identical(cuts, old cuts)
+  } else {
+    cuts.has(number) == (result == :split) and cuts.has(twin) == cuts.has(number)
+  }
+
+  claim every other: Size {
+    other == number or other == twin or cuts.has(other) == (old cuts).has(other)
+  }
+
+  claim drops_nothing(mesh, old cuts, cuts)
+
+  var changed = copy cuts
+  outcome = snip(mesh, edit changed, number)
+  if outcome == :flagged { return :flagged }
+  if changed.has(twin) != changed.has(number) {
+    if snip(mesh, edit changed, twin) == :flagged { return :flagged }
+  }
+
+  cuts = changed
+  outcome
 }
 
 // The faces that a change of cuts would drop: of each piece that it breaks, all but the largest
