@@ -126,16 +126,28 @@ main {
   position: absolute;
   inset: 0.75rem 0.75rem auto;
   display: flex;
+  flex-wrap: wrap;
   gap: 0.4rem;
   pointer-events: none;
 }
 
-.tools button {
+.tools > * {
   pointer-events: auto;
 }
 
 .tools .end {
   margin-inline-start: auto;
+}
+
+.both-sides {
+  display: flex;
+  align-items: center;
+  gap: 0.5rem;
+  min-height: 2rem;
+  padding: 0 0.7rem;
+  border-radius: var(--radius);
+  background: rgb(21 17 29 / 0.82);
+  cursor: pointer;
 }
 
 .forecast,
@@ -457,6 +469,11 @@ dialog.walkthrough {
 
   .tools button:not(.icon) svg {
     display: none;
+  }
+
+  /* If the row is full, it's the switch that goes under it. */
+  .both-sides {
+    order: 1;
   }
 
   main {

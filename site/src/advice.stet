@@ -9,7 +9,7 @@ type Tone = plain | warning | danger | success
 data Message { tone: Tone, title: Text, detail: Text }
 
 table verb_for(move: Move) -> Str {
-  :cut(_)     => "Cut"
+  :cut(_, _)  => "Cut"
   :undo       => "Undo"
   :redo       => "Redo"
   :start_over => "Start over"
@@ -22,10 +22,12 @@ const start_over_question = Message {
 }
 
 fn warning_for(move: Move, face_count: Size) -> Message {
-  (subject, detail): (Str, Str) = if move is :cut(_) {
-    ("This cut", "It's the only seam that joins the orange part to the rest of the skin.")
-  } else {
-    (verb_for(move), "It would cut the orange part off from the rest of the skin again.")
+  (subject, detail): (Str, Str) = match move {
+    :cut(seam, twin) if seam != twin =>
+      ("This cut", "Splitting both sides would part the orange skin from the rest.")
+    :cut(_, _) =>
+      ("This cut", "It's the only seam that joins the orange part to the rest of the skin.")
+    else => (verb_for(move), "It would cut the orange part off from the rest of the skin again.")
   }
 
   Message {

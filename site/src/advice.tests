@@ -1,7 +1,7 @@
 import test_tabs { BrowserTab, css }
 import ./dragons/clutch { Dragon }
 import ./dragons/sheds { careless_shed }
-import ./player { build_to, figures, headline, open_with }
+import ./player { build_to, figures, headline, open_with, snip_by_keys }
 import ./rules/cuts { Cuts, with_cut }
 
 with test_tabs
@@ -34,6 +34,14 @@ test "a clean rug's words fit the card beside its two buttons, and so does a war
   expect_to_fit(tab)
   tab.press("n")
   expect headline(tab).starts_with("This cut would drop") and tab.is_visible("Go on from seam 20")
+  expect_to_fit(tab)
+}
+
+test "the warning about a cut on both sides fits its card" {
+  tab = open_with(Set.of([Size(10)]))
+  tab.press("b")
+  snip_by_keys(tab, 4)
+  expect tab.is_visible("Cut anyway")
   expect_to_fit(tab)
 }
 

@@ -37,7 +37,7 @@ fn click_at(tab: BrowserTab, pixel: Point2) {
   tab.pointer_up()
 }
 
-fn click_edge(tab: BrowserTab, edge: Edge) {
+pub fn click_edge(tab: BrowserTab, edge: Edge) {
   wait(50ms)
   [from, to] = chart_in(tab, :pip).ends_of(edge)
   click_at(tab, from.mix(to, 0.5))

@@ -6,9 +6,10 @@ import ./picture/skin { Look }
 import ./rules/cuts { Cuts, drops_nothing, would_detach }
 import ./rules/help { clicks_between, next_step, revised_target, wriggled }
 import ./rules/pattern { pattern_for }
-import ./rules/scissors { faces_at_risk, snip }
+import ./rules/scissors { faces_at_risk, snip_pair }
 import ./rules/shed { Shed }
 import ./rules/trail { Move, Trail }
+import ./rules/twins { twin_of }
 import ./saving { Saved }
 
 // This tab's moves on each dragon.
@@ -26,6 +27,9 @@ live trail_here = if @trails.get(@dragon) is some(mine) and mine.cuts == @made_c
 } else {
   Trail(@made_cuts)
 }
+
+// Whether a click on a seam goes for its twin too. It isn't saved.
+pub var is_on_both_sides = false
 
 // The seam that the pointer is on.
 pub var pointed: Size? = none
@@ -64,8 +68,20 @@ pub live spotlit = if @hint is some(given) { some(given.seam) } else { @picked }
 
 live considered = if @pointed is none { @picked } else { @pointed }
 
+// The seam that a click on this one goes for too, or else this one. A hint is about one seam.
+fn partner_of(seam: Size) -> Size {
+  is_hinted = @hint is some(given) and given.seam == seam
+  if @is_on_both_sides and not is_hinted { twin_of(@mesh, seam) } else { seam }
+}
+
+// A partner that's cut already is no part of a cut, and nor is the whole partner of a mend.
+fn cut_at(seam: Size) -> Move {
+  partner = partner_of(seam)
+  :cut(seam, if @made_cuts.has(partner) == @made_cuts.has(seam) { partner } else { seam })
+}
+
 // The move that the player is warned about, if it puts any faces at risk.
-pub live suspect = if @flagged is none { @considered.map(seam => Move.cut(seam)) } else { @flagged }
+pub live suspect = if @flagged is none { @considered.map(seam => cut_at(seam)) } else { @flagged }
 
 pub live at_risk = if @suspect is some(move) {
   faces_at_risk(@mesh, @made_cuts, @trail_here.after(move).cuts)
@@ -82,7 +98,7 @@ pub live forecast = if @considered is some(seam) and @flagged is none and @at_ri
 
 fn shed_after(seam: Size) -> Shed {
   var changed = copy @made_cuts
-  _ = snip(@mesh, edit changed, seam)
+  _ = snip_pair(@mesh, edit changed, seam, partner_of(seam))
   Shed(@mesh, changed, guide: @dragon.guide())
 }
 
@@ -91,7 +107,7 @@ pub live look = Look {
   shed: @progress,
   pointed: @pointed,
   spotlit: @spotlit,
-  warned: if @suspect is some(:cut(seam)) and not @at_risk.is_empty() { seam } else { none },
+  warned: if @suspect is some(:cut(seam, _)) and not @at_risk.is_empty() { seam } else { none },
   at_risk: @at_risk,
 }
 
@@ -101,8 +117,17 @@ tested claim if @flagged is some(move) {
     and if move == :start_over { @progress.stage() == :clean } else { not @at_risk.is_empty() }
 }
 
-tested claim if @flagged is some(:cut(seam)) {
-  not @made_cuts.has(seam) and would_detach(@mesh, @made_cuts, seam) and @look.warned == seam
+tested claim if @flagged is some(:cut(seam, twin)) {
+  @flagged == cut_at(seam)
+    and not @made_cuts.has(seam)
+    and (twin != seam or would_detach(@mesh, @made_cuts, seam))
+    and @look.warned == seam
+}
+
+// A flagged cut is what a click meant as the switch was, so its flag comes down.
+pub fn set_both_sides(is_on: Bool) {
+  @is_on_both_sides = is_on
+  if @flagged is some(:cut(_, _)) { @flagged = none }
 }
 
 pub fn choose(chosen: Dragon) {
@@ -136,8 +161,8 @@ pub fn dismiss() {
 
 pub fn press(seam: Size) {
   var changed = copy @made_cuts
-  if snip(@mesh, edit changed, seam) == :flagged {
-    @flagged = :cut(seam)
+  if snip_pair(@mesh, edit changed, seam, partner_of(seam)) == :flagged {
+    @flagged = cut_at(seam)
   } else {
     make_move(@trail_here.moved_to(changed))
   }

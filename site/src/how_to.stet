@@ -34,6 +34,11 @@ pub view HowToPlay() {
         </li>
       </ol>
       <p>
+        <strong>"Both sides "</strong>
+        "makes a click split or mend the seam's twin too, which is its mirror image on the dragon's other side. "
+        "That's one move to undo. A hint is still about one seam."
+      </p>
+      <p>
         "Drag to turn the dragon, and scroll or pinch to zoom. The arrow keys, + and − do that too, "
         "once a picture has the focus. You can click seams on the rug as well."
       </p>

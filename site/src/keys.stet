@@ -2,12 +2,13 @@
 import widgets/shortcuts { Command }
 import ./game
 
-pub type Order = next_seam | previous_seam | snip | hint | undo | redo | dismiss
+pub type Order = next_seam | previous_seam | snip | both_sides | hint | undo | redo | dismiss
 
 pub const commands: List<Command<Order>> = [
   Command { id: :next_seam, label: "Pick the next seam", keys: "n" },
   Command { id: :previous_seam, label: "Pick the previous seam", keys: "p" },
   Command { id: :snip, label: "Split or mend the ringed seam", keys: "x" },
+  Command { id: :both_sides, label: "Turn Both sides on or off", keys: "b" },
   Command { id: :hint, label: "Hint", keys: "h" },
   Command { id: :undo, label: "Undo", keys: "mod+z" },
   Command { id: :redo, label: "Redo", keys: "mod+shift+z" },
@@ -22,6 +23,7 @@ pub fn hear(event: KeyEvent) {
     :next_seam => game.pick_along(1)
     :previous_seam => game.pick_along(-1)
     :snip => if not event.repeat { game.press(game.spotlit else return) }
+    :both_sides => if not event.repeat { game.set_both_sides(not game.is_on_both_sides) }
     :hint => if not event.repeat { game.give_hint() }
     :undo => game.undo_move()
     :redo => game.redo_move()

@@ -8,6 +8,7 @@ import ./saving { Saved }
 import ./dragons/clutch { Dragon }
 import ./picture/camera { Camera }
 import ./picture/scene { subject_of }
+import ./picture/viewpoints { viewpoint_for }
 import ./rules/flat { Point2 }
 import ./rules/mesh { Point3 }
 
@@ -29,9 +30,9 @@ pub fn open_game() -> BrowserTab {
   tab
 }
 
-// Where the middle of some of Pip's corners is on the stage.
-pub fn pixel_of(tab: BrowserTab, corners: [Size], camera: Camera = Camera {}) -> Point2 {
-  mesh = Dragon.pip.body().mesh
+// Where the middle of some of a dragon's corners is on the stage.
+pub fn pixel_of(tab: BrowserTab, corners: [Size], camera: Camera = Camera {}, dragon: Dragon = :pip) -> Point2 {
+  mesh = dragon.body().mesh
   var sum = Point3.zero()
   for corner in corners { sum += mesh.corners[corner] }
   box = tab.bounding_box(css("#stage"))
@@ -57,6 +58,36 @@ pub fn drag(tab: BrowserTab, canvas: Str, from: Point2, to: Point2) {
   tab.pointer_down()
   tab.point_at(css(canvas), to.x, to.y)
   tab.pointer_up()
+}
+
+// Drags the dragon round from where it starts to show a seam, points at that, takes some steps and
+// drags it back.
+pub fn at_seam(tab: BrowserTab, dragon: Dragon, number: Size, steps: fn()) {
+  (mesh, start) = (dragon.body().mesh, Camera {})
+  (goal, nudged) = (viewpoint_for(mesh, number, start), start.dragged(1.0, 1.0))
+  way = vec2(
+    ((goal.yaw - start.yaw) / (nudged.yaw - start.yaw)).round(),
+    ((goal.pitch - start.pitch) / (nudged.pitch - start.pitch)).round(),
+  )
+  middle = vec2(378.0, 300.0)
+  if goal != start { drag(tab, "#stage", middle, middle + way) }
+  wait(50ms)
+
+  seam = mesh.seams[number]
+  pixel = pixel_of(tab, [seam.from, seam.to], camera: goal, dragon: dragon)
+  tab.point_at(css("#stage"), pixel.x, pixel.y)
+  steps()
+  if goal != start { drag(tab, "#stage", middle + way, middle) }
+
+  // The pointer has to leave a seam that it has clicked before it can point there again.
+  tab.hover(css("h1"))
+}
+
+pub fn click_seam(tab: BrowserTab, number: Size, dragon: Dragon = :pip) {
+  at_seam(tab, dragon, number, () => {
+    tab.pointer_down()
+    tab.pointer_up()
+  })
 }
 
 pub fn color_on(tab: BrowserTab, corners: [Size]) -> TestColor {
@@ -117,10 +148,14 @@ pub fn store_cuts(tab: BrowserTab, made: Cuts, dragon: Dragon = :pip) {
   wait(100ms)
 }
 
-// Splits or mends a seam from the keyboard.
-pub fn snip_by_keys(tab: BrowserTab, seam: Size) {
+pub fn pick_seam(tab: BrowserTab, seam: Size) {
   tab.press("escape")
   for _ in 0..=seam { tab.press("n") }
+}
+
+// Splits or mends a seam from the keyboard.
+pub fn snip_by_keys(tab: BrowserTab, seam: Size) {
+  pick_seam(tab, seam)
   tab.press("x")
 }
 

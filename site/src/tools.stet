@@ -31,6 +31,15 @@ pub view Tools() {
     >
       <Icon name={icons.rotate_ccw}/>
     </button>
+    <label class="both-sides" data-tip="Split or mend each seam's mirror image too">
+      <input
+        type="checkbox"
+        role="switch"
+        checked={game.is_on_both_sides}
+        on.change={game.set_both_sides(checked)}
+      />
+      "Both sides"
+    </label>
     <button
       class="end"
       data-tip="Split all the other seams, a little carelessly"

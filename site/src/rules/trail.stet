@@ -2,8 +2,8 @@
 import extra/undo { History }
 import ./cuts { Cuts, with_cut }
 
-// The moves that may have to be confirmed.
-pub type Move = cut(seam: Size) | undo | redo | start_over
+// The moves that may have to be confirmed. A cut of one seam has that seam as its twin.
+pub type Move = cut(seam: Size, twin: Size) | undo | redo | start_over
 
 pub type Trail { pub readonly cuts: Cuts, history: History<Cuts> }
 
@@ -21,10 +21,10 @@ pub fn Trail.moved_to(take self, take cuts: Cuts) -> Trail {
 }
 
 pub fn Trail.after(take self, move: Move) -> Trail {
-  claim if move is :cut(seam) { result.cuts == with_cut(old @cuts, seam) }
+  claim if move is :cut(seam, twin) { result.cuts == with_cut(with_cut(old @cuts, seam), twin) }
 
   match move {
-    :cut(seam) => return @moved_to(with_cut(@cuts, seam))
+    :cut(seam, twin) => return @moved_to(with_cut(with_cut(@cuts, seam), twin))
     :start_over => return @moved_to(Cuts())
     :undo => @history.undo(edit @cuts)
     :redo => @history.redo(edit @cuts)

@@ -1,0 +1,243 @@
+// Playing with the switch that cuts both sides at once.
+import random
+import test_tabs { BrowserTab, css, open_blank_tab, role, wait }
+import ./chart_view { click_edge }
+import ./dragons/clutch { Dragon }
+import ./picture/camera { Camera }
+import ./picture/viewpoints { viewpoint_for }
+import ./player {
+  at_seam, choose_dragon, click_seam, drag, figures, headline, offers, open_game, open_with,
+  pick_seam, pixel_of, saved_cuts, snip_by_keys, step_title, store_cuts,
+}
+import ./rules/cuts { Cuts, numbers_in, pieces }
+import ./rules/zipper { building_order }
+
+with test_tabs
+
+const the_switch = "Both sides"
+
+fn open_switched_on(made: [Size] = []) -> BrowserTab {
+  tab = open_with(Set.of(made))
+  tab.set_reduced_motion(true)
+  tab.click(the_switch)
+  tab
+}
+
+fn cuts_in(tab: BrowserTab, dragon: Dragon = :pip) -> List<Size> {
+  numbers_in(saved_cuts(tab, dragon: dragon))
+}
+
+test "a click splits or mends a seam and its twin, as one move however the switch is set later" {
+  tab = open_switched_on()
+  expect figures(tab)[1] == "24" and tab.is_disabled("Undo")
+  click_seam(tab, 45)
+  expect cuts_in(tab) == [45, 50] and figures(tab)[1] == "22"
+  click_seam(tab, 50)
+  expect cuts_in(tab).is_empty()
+
+  tab.click(the_switch)
+  tab.click("Undo")
+  expect cuts_in(tab) == [45, 50]
+  tab.click("Undo")
+  expect cuts_in(tab).is_empty() and tab.is_disabled("Undo")
+  tab.click("Redo")
+  expect cuts_in(tab) == [45, 50]
+}
+
+test "a seam along the middle, or across it, is cut alone" {
+  (tab, seam) = (open_switched_on(), each(Size(3), Size(10)))
+  click_seam(tab, seam)
+  expect cuts_in(tab) == [seam]
+}
+
+test "a twin that's already split, or whole, stays so" {
+  tab = open_game()
+  click_seam(tab, 45)
+  tab.press("b")
+  expect cuts_in(tab) == [45] and tab.is_checked(the_switch)
+  click_seam(tab, 50)
+  expect cuts_in(tab) == [45, 50]
+  tab.click("Undo")
+  expect cuts_in(tab) == [45]
+  click_seam(tab, 45)
+  expect cuts_in(tab).is_empty()
+}
+
+test "17 clicks shed Pip, and the walkthrough pays the switch no heed" {
+  set_time_limit(120s)
+  tab = open_switched_on()
+  for seam in [3, 8, 11, 14, 17, 24, 27, 34, 38, 40, 44, 47, 48, 51, 55, 60, 63] {
+    click_seam(tab, Size(seam))
+  }
+
+  (mesh, made) = (Dragon.pip.body().mesh, saved_cuts(tab))
+  expect made.size == 24 and offers(tab) == ["Print the model", "Build it"]
+  tab.click("Build it")
+  tab.press("b")
+  for seam in [Size(8), Size(23)] {
+    turn = building_order(mesh, made).find(seam) else panic("it's cut")
+    click_edge(tab, mesh.seams[seam].left)
+    expect step_title(tab) == "Seam {turn + 1} of 24"
+  }
+
+  tab.click("Close")
+  expect tab.is_checked(the_switch) and saved_cuts(tab) == made
+}
+
+test "each hint that's followed makes one cut, by a click, X or its button" {
+  set_time_limit(120s)
+  (tab, mesh) = (open_switched_on(), Dragon.pip.body().mesh)
+  var camera = Camera {}
+  for turn, number in Dragon.pip.guide() {
+    tab.click("Hint")
+    expect tab.is_visible(
+      "That way, a clean rug is {(24 - turn).with_noun("click", "clicks")} from here."
+    )
+    wait(100ms)
+    camera = viewpoint_for(mesh, number, camera)
+    pixel = pixel_of(tab, [mesh.seams[number].from, mesh.seams[number].to], camera: camera)
+    match turn % 3 {
+      0 => drag(tab, "#stage", pixel, pixel)
+      1 => tab.press("x")
+      else => tab.click("Do it for me")
+    }
+
+    expect cuts_in(tab) == Dragon.pip.guide()[..turn + 1]
+  }
+
+  expect headline(tab) == "Shed in one piece!" and tab.is_checked(the_switch)
+}
+
+test "while a hint is up, a click on another seam still goes for both sides" {
+  tab = open_switched_on()
+  tab.click("Hint")
+  click_seam(tab, 45)
+  expect cuts_in(tab) == [45, 50]
+}
+
+test "the switch stays as set from dragon to dragon, but not over a reload or in another tab" {
+  set_time_limit(120s)
+  tab = open_switched_on()
+  choose_dragon(tab, :juniper)
+  click_seam(tab, 91, dragon: :juniper)
+  choose_dragon(tab, :thistle)
+  click_seam(tab, 134, dragon: :thistle)
+  expect tab.is_checked(the_switch) and not open_game().is_checked(the_switch)
+
+  tab.reload()
+  wait(100ms)
+  expect cuts_in(tab, dragon: :juniper) == [91, 95] and cuts_in(tab, dragon: :thistle) == [130, 134]
+  expect not tab.is_checked(the_switch)
+  click_seam(tab, 134, dragon: :thistle)
+  expect cuts_in(tab, dragon: :thistle) == [130]
+}
+
+test "a click that would drop skin on either side, or only by both cuts, is flagged whole" {
+  // Seams 4 and 6 run from Pip's lips to the bridge of its nose.
+  (made, words): (List<Size>, Str) = each(
+    ([10], "This cut would drop 3 faces"),
+    ([3, 9], "This cut would drop 1 face"),
+    ([3, 5, 9], "This cut would drop 2 faces"),
+  )
+  tab = open_switched_on(made: made)
+  at_seam(tab, :pip, 4, () => { expect headline(tab) == words })
+  for _ in 0..2 { click_seam(tab, 4) }
+  expect headline(tab) == words and cuts_in(tab) == made and tab.is_disabled("Undo")
+  expect tab.is_visible("Splitting both sides would part the orange skin from the rest.")
+  tab.click("Cut anyway")
+  expect cuts_in(tab) == (made + [4, 6]).sorted()
+  tab.click("Undo")
+  expect cuts_in(tab) == made
+}
+
+test "a mend isn't warned about, though its twin is a hinge" {
+  tab = open_switched_on(made: [3, 4, 9])
+  pick_seam(tab, 4)
+  expect headline(tab) == "The skin is still curved"
+  tab.press("x")
+  expect cuts_in(tab) == [3, 9]
+}
+
+test "switching takes down the flag about a cut, but not the question about a clean rug" {
+  tab = open_switched_on(made: [3, 5, 9])
+  for _ in 0..2 {
+    snip_by_keys(tab, 4)
+    expect tab.is_visible("Cut anyway")
+    tab.press("b")
+    expect not tab.is_visible("Cut anyway") and cuts_in(tab) == [3, 5, 9]
+  }
+
+  store_cuts(tab, Set.of(Dragon.pip.guide()))
+  tab.click("Start over")
+  tab.press("b")
+  expect tab.is_visible("Start over anyway")
+}
+
+// The seams of Pip's snout, and their twins.
+const snout: List<(Size, Size)> = [(3, 3), (4, 6), (5, 9), (6, 4), (9, 5), (10, 10)]
+
+fn piece_count(made: Cuts) -> Size { Set.of(pieces(Dragon.pip.body().mesh, made)).size }
+
+test "any run of snips, switches and undos on Pip's snout goes as a plain model says" {
+  set_time_limit(120s)
+  tab = open_switched_on()
+  var rng = random.new(each(0..3)), is_on = true, path: List<Cuts> = [Cuts()]
+  for _ in 0..40 {
+    before = copy path[path.size - 1]
+    var wanted = copy before
+    match rng.below(5) {
+      0 => {
+        tab.press("b")
+        is_on = not is_on
+      }
+      1 => {
+        tab.press("ctrl+z")
+        if path.size > 1 { _ = path.pop() }
+        wanted = path[path.size - 1]
+      }
+      else => {
+        (seam, twin) = snout[rng.below(snout.size)]
+        snip_by_keys(tab, seam)
+        for one in [seam, if is_on { twin } else { seam }] {
+          if before.has(seam) { _ = wanted.swap_remove(one) } else { wanted.add(one) }
+        }
+
+        path.push(wanted)
+      }
+    }
+
+    if piece_count(wanted) > piece_count(before) {
+      expect saved_cuts(tab) == before
+      tab.click(css(".advice button", text: offers(tab)[0]))
+    }
+
+    expect saved_cuts(tab) == wanted and offers(tab).is_empty()
+    expect tab.is_checked(the_switch) == is_on and tab.is_disabled("Undo") == (path.size == 1)
+  }
+}
+
+test "B switches once however long it's held, wherever the focus is, and How to play says so" {
+  tab = open_switched_on()
+  tab.focus(the_switch)
+  tab.key_down("b")
+  tab.key_repeat("b")
+  tab.key_up("b")
+  expect not tab.is_checked(the_switch)
+  tab.click("How to play")
+  expect tab.has_text(css(".how-to"), "Both sides makes a click split or mend the seam's twin too")
+  expect tab.is_visible("Turn Both sides on or off")
+}
+
+test "on a phone the switch is in view, covers no button, and takes a tap" {
+  (width, height) = each((360, 740), (390, 844))
+  tab = open_blank_tab()
+  tab.add_touch_screen()
+  tab.resize(width, height)
+  tab.visit("/")
+  (box, stage) = (tab.bounding_box(css(".both-sides")), tab.bounding_box(css("#stage")))
+  expect 0.0 <= box.x <= F64(width) - box.width and stage.y <= box.y <= F64(height) - box.height
+  expect tab.bounding_boxes(css("button")).all(button => not button.overlaps(box))
+  expect not tab.is_checked(role(:switch))
+  tab.tap(the_switch)
+  expect tab.is_checked(role(:switch))
+}
