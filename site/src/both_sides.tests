@@ -1,15 +1,21 @@
 // Playing with the switch that cuts both sides at once.
 import random
-import test_tabs { BrowserTab, css, open_blank_tab, role, wait }
+import test_tabs { BrowserTab, TestColor, css, open_blank_tab, role, wait }
+import vectors { vec2 }
+import extra/gestures { Placement }
 import ./chart_view { click_edge }
 import ./dragons/clutch { Dragon }
 import ./picture/camera { Camera }
+import ./picture/falling { Falling }
+import ./picture/plan { Plan }
 import ./picture/viewpoints { viewpoint_for }
 import ./player {
   at_seam, choose_dragon, click_seam, drag, figures, headline, offers, open_game, open_with,
-  pick_seam, pixel_of, saved_cuts, snip_by_keys, step_title, store_cuts,
+  pick_seam, pixel_of, saved_cuts, snip_by_keys, step_title, store_cuts, way_between,
 }
 import ./rules/cuts { Cuts, numbers_in, pieces }
+import ./rules/mesh { next }
+import ./rules/shed { Shed }
 import ./rules/zipper { building_order }
 
 with test_tabs
@@ -27,11 +33,18 @@ fn cuts_in(tab: BrowserTab, dragon: Dragon = :pip) -> List<Size> {
   numbers_in(saved_cuts(tab, dragon: dragon))
 }
 
+fn forecast(tab: BrowserTab) -> Text { tab.texts(css(".forecast")).join("") }
+
+fn expect_forecast(tab: BrowserTab, seam: Size, words: Str) {
+  at_seam(tab, :pip, seam, () => { expect forecast(tab) == words })
+}
+
 test "a click splits or mends a seam and its twin, as one move however the switch is set later" {
   tab = open_switched_on()
   expect figures(tab)[1] == "24" and tab.is_disabled("Undo")
   click_seam(tab, 45)
   expect cuts_in(tab) == [45, 50] and figures(tab)[1] == "22"
+  expect_forecast(tab, 50, "Mend both")
   click_seam(tab, 50)
   expect cuts_in(tab).is_empty()
 
@@ -46,6 +59,7 @@ test "a click splits or mends a seam and its twin, as one move however the switc
 
 test "a seam along the middle, or across it, is cut alone" {
   (tab, seam) = (open_switched_on(), each(Size(3), Size(10)))
+  expect_forecast(tab, seam, "Split")
   click_seam(tab, seam)
   expect cuts_in(tab) == [seam]
 }
@@ -55,12 +69,110 @@ test "a twin that's already split, or whole, stays so" {
   click_seam(tab, 45)
   tab.press("b")
   expect cuts_in(tab) == [45] and tab.is_checked(the_switch)
+  expect_forecast(tab, 45, "Mend")
+  expect_forecast(tab, 50, "Split")
   click_seam(tab, 50)
   expect cuts_in(tab) == [45, 50]
   tab.click("Undo")
   expect cuts_in(tab) == [45]
   click_seam(tab, 45)
   expect cuts_in(tab).is_empty()
+}
+
+const yellow = TestColor { r: 255, g: 225, b: 77, a: 255 }
+const orange = TestColor { r: 255, g: 148, b: 25, a: 255 }
+
+// From here both sides of Pip's snout are in view.
+const head_on = Camera {}.dragged(-130.0, 50.0)
+
+fn open_head_on(made: [Size]) -> BrowserTab {
+  tab = open_switched_on(made: made)
+  drag(tab, "#stage", vec2(300.0, 100.0), vec2(170.0, 150.0))
+  tab
+}
+
+// Which seams of the snout have a band of this color beside their middles.
+fn lit_in(tab: BrowserTab, color: TestColor) -> List<Size> {
+  wait(100ms)
+  snout.map(pair => pair.0).filter(number => {
+    seam = Dragon.pip.body().mesh.seams[number]
+    (from, to) =
+      (pixel_of(tab, [seam.from], camera: head_on), pixel_of(tab, [seam.to], camera: head_on))
+    (spot, way) = (from.mix(to, 0.5), (to - from).normalize_or_zero())
+    [2.7, -2.7].any(offset => {
+      tab.color_at(css("#stage"), spot.x - way.y * offset, spot.y + way.x * offset) == color
+    })
+  })
+}
+
+fn point_head_on(tab: BrowserTab, number: Size) {
+  seam = Dragon.pip.body().mesh.seams[number]
+  pixel = pixel_of(tab, [seam.from, seam.to], camera: head_on)
+  tab.point_at(css("#stage"), pixel.x, pixel.y)
+}
+
+test "picking a seam lights its twin, and forecasts the whole move, as the switch is set just then" {
+  tab = open_switched_on()
+  click_seam(tab, 8)
+  expect cuts_in(tab) == [8, 23]
+
+  var camera = Camera {}
+  for number in 0..=4 {
+    tab.press("n")
+    wait(100ms)
+    camera = viewpoint_for(Dragon.pip.body().mesh, Size(number), camera)
+  }
+
+  // The drag begins off the dragon, since pointing at a seam would drop the pick.
+  start = vec2(700.0, 120.0)
+  drag(tab, "#stage", start, start + way_between(camera, head_on))
+  expect lit_in(tab, yellow) == [4, 6] and forecast(tab) == "Split both · frees 2 faces"
+  tab.click(the_switch)
+  expect lit_in(tab, yellow) == [4] and forecast(tab) == "Split · frees 1 face"
+  tab.click(the_switch)
+  tab.press("x")
+  expect figures(tab)[..2] == ["2 of 46", "20"]
+}
+
+test "pointing at a seam lights its twin, and a warning marks just the seams that would be cut" {
+  (made, in_yellow, in_orange): (List<Size>, List<Size>, List<Size>) =
+    each(([], [4, 6], []), ([6], [4, 6], []), ([10], [], [4, 6]), ([6, 10], [6], [4]))
+  tab = open_head_on(made)
+  point_head_on(tab, 4)
+  expect lit_in(tab, yellow) == in_yellow and lit_in(tab, orange) == in_orange
+}
+
+test "a hint's seam is lit and forecast alone, though its twin is a hinge" {
+  tab = open_head_on(Dragon.pip.guide().filter(number => number != 6))
+  tab.click("Hint")
+  point_head_on(tab, 6)
+  expect lit_in(tab, yellow) == [6] and headline(tab) == "Split the ringed seam"
+  expect forecast(tab).starts_with("Split · frees ")
+  tab.press("escape")
+  point_head_on(tab, 6)
+  expect lit_in(tab, orange) == [4, 6]
+}
+
+test "the forecast counts the pieces, faces and overlaps of both seams" {
+  (made, seam, words): (List<Size>, Size, Str) = each(
+    ([3, 4, 5, 6, 9], 4, "Mend both · leaves two fewer pieces"),
+    ([4, 6, 10], 4, "Mend both · joins two pieces"),
+    ([14, 17, 21, 29, 51, 53, 57], 12, "Split both · frees 12 faces · adds 2 overlaps"),
+  )
+  expect_forecast(open_switched_on(made: made), seam, words)
+}
+
+test "on the rug too, a click mends a seam and its twin" {
+  tab = open_switched_on(made: [4, 6, 8, 23])
+  wait(2s)
+  (mesh, box) = (Dragon.pip.body().mesh, tab.bounding_box(css("#rug")))
+  shed = Shed(mesh, saved_cuts(tab), guide: Dragon.pip.guide())
+  plan = Plan(mesh, shed, Falling(shed), vec2(box.width, box.height), Placement {})
+  edge = [mesh.seams[4].left, mesh.seams[4].right].first_where(its => shed.is_freed[its.face])
+    else panic("the face beside it is down")
+  pixel = plan.outlines[edge.face][edge.side].mix(plan.outlines[edge.face][next(edge.side)], 0.5)
+  drag(tab, "#rug", pixel, pixel)
+  expect cuts_in(tab) == [8, 23]
 }
 
 test "17 clicks shed Pip, and the walkthrough pays the switch no heed" {

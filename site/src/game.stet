@@ -102,12 +102,20 @@ fn shed_after(seam: Size) -> Shed {
   Shed(@mesh, changed, guide: @dragon.guide())
 }
 
+fn with_partner(seam: Size?) -> List<Size> {
+  if seam is some(number) { [number, partner_of(number)] } else { [] }
+}
+
 pub live look = Look {
   dragon: @dragon,
   shed: @progress,
-  pointed: @pointed,
+  lit: with_partner(@pointed) + with_partner(@spotlit),
   spotlit: @spotlit,
-  warned: if @suspect is some(:cut(seam, _)) and not @at_risk.is_empty() { seam } else { none },
+  warned: if @suspect is some(:cut(seam, twin)) and not @at_risk.is_empty() {
+    [seam, twin]
+  } else {
+    []
+  },
   at_risk: @at_risk,
 }
 
@@ -121,7 +129,7 @@ tested claim if @flagged is some(:cut(seam, twin)) {
   @flagged == cut_at(seam)
     and not @made_cuts.has(seam)
     and (twin != seam or would_detach(@mesh, @made_cuts, seam))
-    and @look.warned == seam
+    and @look.warned == [seam, twin]
 }
 
 // A flagged cut is what a click meant as the switch was, so its flag comes down.

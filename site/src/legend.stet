@@ -25,8 +25,14 @@ pub view Forecast() {
 }
 
 fn forecast_text(seam: Size, before: Shed, after: Shed) -> Text {
-  var parts: List<Text> = [if before.seams[seam] == :cut { "Mend" } else { "Split" }]
-  if after.piece_count() < before.piece_count() { parts.push("joins two pieces") }
+  verb = if before.seams[seam] == :cut { "Mend" } else { "Split" }
+  changes = after.seams.count(state => state == :cut) - before.seams.count(state => state == :cut)
+  var parts: List<Text> = [if changes.abs() == 2 { "{verb} both" } else { verb }]
+
+  // Two mends may join three pieces into one, or four into two.
+  joins = before.piece_count() - after.piece_count()
+  if joins == 1 { parts.push("joins two pieces") }
+  if joins == 2 { parts.push("leaves two fewer pieces") }
 
   faces = after.freed_count() - before.freed_count()
   if faces > 0 { parts.push("frees {faces.with_noun("face", "faces")}") }

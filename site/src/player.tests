@@ -31,7 +31,12 @@ pub fn open_game() -> BrowserTab {
 }
 
 // Where the middle of some of a dragon's corners is on the stage.
-pub fn pixel_of(tab: BrowserTab, corners: [Size], camera: Camera = Camera {}, dragon: Dragon = :pip) -> Point2 {
+pub fn pixel_of(
+  tab: BrowserTab,
+  corners: [Size],
+  camera: Camera = Camera {},
+  dragon: Dragon = :pip,
+) -> Point2 {
   mesh = dragon.body().mesh
   var sum = Point3.zero()
   for corner in corners { sum += mesh.corners[corner] }
@@ -60,15 +65,21 @@ pub fn drag(tab: BrowserTab, canvas: Str, from: Point2, to: Point2) {
   tab.pointer_up()
 }
 
+// The drag, in whole pixels, that turns one camera to another.
+pub fn way_between(start: Camera, goal: Camera) -> Point2 {
+  nudged = start.dragged(1.0, 1.0)
+  vec2(
+    ((goal.yaw - start.yaw) / (nudged.yaw - start.yaw)).round(),
+    ((goal.pitch - start.pitch) / (nudged.pitch - start.pitch)).round(),
+  )
+}
+
 // Drags the dragon round from where it starts to show a seam, points at that, takes some steps and
 // drags it back.
 pub fn at_seam(tab: BrowserTab, dragon: Dragon, number: Size, steps: fn()) {
   (mesh, start) = (dragon.body().mesh, Camera {})
-  (goal, nudged) = (viewpoint_for(mesh, number, start), start.dragged(1.0, 1.0))
-  way = vec2(
-    ((goal.yaw - start.yaw) / (nudged.yaw - start.yaw)).round(),
-    ((goal.pitch - start.pitch) / (nudged.pitch - start.pitch)).round(),
-  )
+  goal = viewpoint_for(mesh, number, start)
+  way = way_between(start, goal)
   middle = vec2(378.0, 300.0)
   if goal != start { drag(tab, "#stage", middle, middle + way) }
   wait(50ms)

@@ -25,10 +25,11 @@ const overlap_color = "rgb(255 228 235 / 0.6)"
 pub data Look {
   dragon: Dragon,
   shed: Shed,
-  pointed: Size?,
+  // The seams that are picked out in yellow, and the one of them that's ringed.
+  lit: List<Size>,
   spotlit: Size?,
-  // The seam whose cut would drop something, and the faces that it would drop.
-  warned: Size?,
+  // The seams whose cut would drop something, and the faces that it would drop.
+  warned: List<Size>,
   at_risk: List<Size>,
 }
 
@@ -84,10 +85,10 @@ pub fn ends_to_draw(mesh: Mesh, facet: Facet, side: Side) -> (Point2, Point2) {
 // The lines that make up a seam, from the bottom one to the top.
 fn strokes_for(look: Look, seam: Size) -> List<Stroke> {
   var strokes = List<Stroke>()
-  if look.warned == seam or look.pointed == seam or look.spotlit == seam {
+  if look.warned.has(seam) or look.lit.has(seam) {
     strokes.push(Stroke { color: seam_color, width: 11.0 })
     strokes.push(Stroke {
-      color: if look.warned == seam { warning_color } else { pointed_color },
+      color: if look.warned.has(seam) { warning_color } else { pointed_color },
       width: 8.0,
     })
   }
