@@ -126,7 +126,6 @@ main {
   position: absolute;
   inset: 0.75rem 0.75rem auto;
   display: flex;
-  flex-wrap: wrap;
   gap: 0.4rem;
   pointer-events: none;
 }
@@ -143,7 +142,6 @@ main {
   display: flex;
   align-items: center;
   gap: 0.5rem;
-  min-height: 2rem;
   padding: 0 0.7rem;
   border-radius: var(--radius);
   background: rgb(21 17 29 / 0.82);
@@ -446,6 +444,30 @@ dialog.walkthrough {
   }
 }
 
+@media screen and (max-width: 56rem) {
+  .tools button:not(.icon) svg {
+    display: none;
+  }
+}
+
+/* On an upright phone the row is full. The switch goes over the floor, where it hides no seam. */
+@media screen and (max-width: 32rem) {
+  .tools {
+    bottom: 4.5rem;
+    align-items: start;
+  }
+
+  .both-sides {
+    position: absolute;
+    inset: auto 0 0 auto;
+    height: 2.75rem;
+  }
+
+  .forecast {
+    max-width: calc(100% - 11rem);
+  }
+}
+
 /* On a narrow screen the rug goes under the dragon, and the page scrolls. */
 @media screen and (max-width: 52rem) {
   .game {
@@ -465,15 +487,6 @@ dialog.walkthrough {
     justify-content: space-between;
     gap: 0;
     margin: 0;
-  }
-
-  .tools button:not(.icon) svg {
-    display: none;
-  }
-
-  /* If the row is full, it's the switch that goes under it. */
-  .both-sides {
-    order: 1;
   }
 
   main {

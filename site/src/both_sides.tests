@@ -1,6 +1,6 @@
 // Playing with the switch that cuts both sides at once.
 import random
-import test_tabs { BrowserTab, TestColor, css, open_blank_tab, role, wait }
+import test_tabs { BoundingBox, BrowserTab, TestColor, css, open_blank_tab, role, wait }
 import vectors { vec2 }
 import extra/gestures { Placement }
 import ./chart_view { click_edge }
@@ -8,6 +8,7 @@ import ./dragons/clutch { Dragon }
 import ./picture/camera { Camera }
 import ./picture/falling { Falling }
 import ./picture/plan { Plan }
+import ./picture/scene { subject_of }
 import ./picture/viewpoints { viewpoint_for }
 import ./player {
   at_seam, choose_dragon, click_seam, drag, figures, headline, offers, open_game, open_with,
@@ -153,11 +154,14 @@ test "a hint's seam is lit and forecast alone, though its twin is a hinge" {
   expect lit_in(tab, orange) == [4, 6]
 }
 
+// Each of Pip's brows is ringed by the slit, but not yet reached. Seam 12 reaches one of them.
+const round_the_brows: List<Size> = [14, 17, 21, 29, 51, 53, 57]
+
 test "the forecast counts the pieces, faces and overlaps of both seams" {
   (made, seam, words): (List<Size>, Size, Str) = each(
     ([3, 4, 5, 6, 9], 4, "Mend both · leaves two fewer pieces"),
     ([4, 6, 10], 4, "Mend both · joins two pieces"),
-    ([14, 17, 21, 29, 51, 53, 57], 12, "Split both · frees 12 faces · adds 2 overlaps"),
+    (round_the_brows, 12, "Split both · frees 12 faces · adds 2 overlaps"),
   )
   expect_forecast(open_switched_on(made: made), seam, words)
 }
@@ -340,16 +344,42 @@ test "B switches once however long it's held, wherever the focus is, and How to 
   expect tab.is_visible("Turn Both sides on or off")
 }
 
-test "on a phone the switch is in view, covers no button, and takes a tap" {
-  (width, height) = each((360, 740), (390, 844))
+fn open_on_touch_screen(width: Int, height: Int) -> BrowserTab {
   tab = open_blank_tab()
   tab.add_touch_screen()
   tab.resize(width, height)
   tab.visit("/")
-  (box, stage) = (tab.bounding_box(css(".both-sides")), tab.bounding_box(css("#stage")))
-  expect 0.0 <= box.x <= F64(width) - box.width and stage.y <= box.y <= F64(height) - box.height
-  expect tab.bounding_boxes(css("button")).all(button => not button.overlaps(box))
+  tab
+}
+
+test "on a phone or a tablet the switch is in view, covers nothing, and takes a tap" {
+  set_time_limit(120s)
+  (width, height) = each((360, 740), (390, 844), (520, 900), (834, 1194), (900, 600))
+  tab = open_on_touch_screen(width, height)
   expect not tab.is_checked(role(:switch))
   tab.tap(the_switch)
   expect tab.is_checked(role(:switch))
+
+  // One of these has the legend and a long forecast, and the other has the slider that folds it.
+  for made in [round_the_brows, Dragon.pip.guide()] {
+    store_cuts(tab, Set.of(made))
+    pick_seam(tab, 12)
+    (box, stage) = (tab.bounding_box(css(".both-sides")), tab.bounding_box(css("#stage")))
+    expect 0.0 <= box.x <= stage.width - box.width and stage.y <= box.y <= F64(height) - box.height
+    expect box.height == 44.0 and not tab.overflows_horizontally(css(".tools"))
+    others = tab.bounding_boxes(css("button, .fold, .legend, .forecast"))
+    expect others.all(other => not other.overlaps(box))
+  }
+}
+
+test "on a phone, a seam that the dragon is turned to isn't under the switch" {
+  (tab, mesh) = (open_on_touch_screen(360, 740), each(Dragon.all).body().mesh)
+  (box, stage) = (tab.bounding_box(css(".both-sides")), tab.bounding_box(css("#stage")))
+  var camera = Camera {}
+  for number, seam in mesh.seams {
+    camera = viewpoint_for(mesh, number, camera)
+    ring = camera.lens(subject_of(mesh), vec2(stage.width, stage.height))
+      .project(mesh.corners[seam.from].mix(mesh.corners[seam.to], 0.5))
+    expect not box.overlaps(BoundingBox { x: ring.x, y: stage.y + ring.y, width: 1.0, height: 1.0 })
+  }
 }
