@@ -50,22 +50,36 @@ drawn.
 - Proved: snipping a whole seam flags it, and cuts nothing, just when its two sides could otherwise
   be pulled apart. A snip changes no other seam. Some faces are found to warn about just when a move
   would separate two.
+- Proved: splitting a seam with its twin is flagged, and cuts neither, just when the two cuts
+  together would separate two faces.
 - Proved of the page: a click, a key, Undo, Redo, Wriggle out and Start over never separate two
-  faces. The "anyway" button makes the flagged move, and for a cut that changes no other seam.
-  Nothing else saves, except choosing a dragon and keeping a builder's place. These proofs rest on
-  Stet's experimental model of a page.
+  faces. The "anyway" button makes the flagged move, and for a cut that changes only the flagged
+  seam or pair. Nothing else saves, except choosing a dragon and keeping a builder's place. These
+  proofs rest on Stet's experimental model of a page.
 - Proved: the record that's saved gives back just the cuts that were put in it, and leaves the other
   dragons' alone. That the page hands it the move's cuts, and the browser keeps it, is only tested.
 - Only tested: that the page puts up the flag, warns about that very move, and takes it down when
-  the cuts change. So are the warning as the pointer arrives, which faces turn orange, which seams
-  are dashed, and that choosing a dragon leaves the cuts alone.
+  the cuts change, or for a cut when Both sides is switched. So are the warning as the pointer
+  arrives, which faces turn orange, which seams are dashed, and that choosing a dragon leaves the
+  cuts alone.
 - Another tab's moves are only warned of in that tab.
 
 **With Both sides on, a click that changes any cuts leaves its seam and the twin alike, and changes
 no other seam.** A seam along the middle, or straight across it, is its own twin. Following a hint
 changes that seam alone, and so does any click with the switch off.
+- Proved of the page: the move that a click, X or "Do it for me" makes changes its seam, and no other
+  but the twin. With the switch on, and no hint on that seam, the twin ends up alike. Otherwise it's
+  left alone.
+- Checked: the seam that's taken for a twin has the mirror images of the other's two ends.
+- Only tested: that every seam of each dragon has a twin, that "Cut anyway" cuts both, which seams
+  are lit, what's forecast, when the switch is on, and that it's in view and covers nothing on
+  phones of 360 by 740 and 390 by 844.
 
 **One Undo takes back all of a click,** however the switch is set by then. Switching isn't a move.
+- Proved: one Undo gives back the cuts from before a move, and one Redo those from after it. Proved
+  of the page: a click is such a move.
+- Checked by the compiler: switching can't call the code that makes a move.
+- Only tested: that the page keeps those moves for its Undo and Redo.
 
 **Printing is offered only when no faces overlap.**
 - Checked: a pattern is in one piece, and no spot is inside two of its faces.
@@ -95,7 +109,8 @@ the same numbers.
   are those with its number. Just the lower numbers are joined. At the other steps none is lit.
 - Only tested: that the pictures show that list, that the whole dragon is turned to show the seam,
   that the labels are clear of the lit edges and each other, that the words say glue or tape as the
-  paper does, and that it all fits a phone of 390 by 844, either way up.
+  paper does, and that it all fits a phone of 390 by 844, either way up. So is that it fits one of
+  360 by 740 upright, and that on both Back and Next are at least 80 pixels by 44.
 
 **The walkthrough never changes any dragon's cuts or Undo, in any tab.** It's offered just when
 printing is, and closes if another tab changes this dragon's cuts.
@@ -170,6 +185,8 @@ that very dragon. Nobody has yet built one in paper.
   A hint, a picked seam and the other questions stay. Each tab has its own switch.
 - The twin of a picked seam is lit, but has no ring, since the ringed one decides whether X splits
   or mends. A hint's twin isn't lit, and a click on that twin is an ordinary one, on both sides.
+- On an upright phone the switch is at the foot of the stage, since under the buttons it would hide
+  some ringed seams.
 - A mend that joins pieces at both seams forecasts "leaves two fewer pieces".
 - While the skin is curved, where a freed face will end up depends on cuts that are still to come.
   The page guesses at those so as to keep the freed faces apart. So faces may slide after a cut, and
@@ -200,7 +217,7 @@ that very dragon. Nobody has yet built one in paper.
 
 | In site/src | |
 |-|-|
-| rules/ | Cuts, unrolling, overlaps, patterns, the order of building and the search for hints. Most claims are here |
+| rules/ | Cuts, twins, unrolling, overlaps, patterns, the order of building and the search for hints. Most claims are here |
 | dragons/ | The three dragons, and what they're modeled with |
 | picture/ | The camera, the animations, the painting, and the layout on paper |
 | walkthrough.stet | The steps of building. bookmark.stet keeps the place, by the rules in places.stet |

@@ -134,6 +134,8 @@ tested claim if @flagged is some(:cut(seam, twin)) {
 
 // A flagged cut is what a click meant as the switch was, so its flag comes down.
 pub fn set_both_sides(is_on: Bool) {
+  claim never uses keep
+
   @is_on_both_sides = is_on
   if @flagged is some(:cut(_, _)) { @flagged = none }
 }
@@ -172,11 +174,29 @@ pub fn press(seam: Size) {
   if snip_pair(@mesh, edit changed, seam, partner_of(seam)) == :flagged {
     @flagged = cut_at(seam)
   } else {
-    make_move(@trail_here.moved_to(changed))
+    make_click(seam, @trail_here.moved_to(changed))
   }
 
   @pointed = none
   @just_pressed = seam
+}
+
+fn make_click(seam: Size, moved: Trail) {
+  spec is_hinted = (old @hint) is some(given) and given.seam == seam
+  spec twin = if old @is_on_both_sides and not is_hinted { twin_of(old @mesh, seam) } else { seam }
+
+  // A click changes its seam, leaves the twin alike, and changes no other.
+  proved require moved.cuts.has(seam) != @made_cuts.has(seam)
+  proved require moved.cuts.has(twin) == moved.cuts.has(seam)
+  proved require every other: Size {
+    other == seam or other == twin or moved.cuts.has(other) == @made_cuts.has(other)
+  }
+
+  // One Undo takes all of that back.
+  proved require moved.after(:undo).cuts == @made_cuts
+  proved require drops_nothing(@mesh, @made_cuts, moved.cuts)
+
+  make_move(moved)
 }
 
 pub fn tap(seam: Size?) {

@@ -6,6 +6,7 @@ import ./cuts { Cuts, with_cut }
 pub type Move = cut(seam: Size, twin: Size) | undo | redo | start_over
 
 pub type Trail { pub readonly cuts: Cuts, history: History<Cuts> }
+  claim @history.max_steps > 0
 
 pub fn Trail.new(take cuts: Cuts) -> Trail { Trail { cuts, history: History<Cuts>.new() } }
 
@@ -31,4 +32,12 @@ pub fn Trail.after(take self, move: Move) -> Trail {
   }
 
   self
+}
+
+// One Undo takes back all of a move, however many seams it changed, and one Redo brings it back.
+pub proof fn undoes_whole_move(trail: Trail, cuts: Cuts) {
+  require cuts != trail.cuts
+
+  claim trail.moved_to(cuts).after(:undo).cuts == trail.cuts
+  claim trail.moved_to(cuts).after(:undo).after(:redo).cuts == cuts
 }
