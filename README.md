@@ -67,9 +67,9 @@ drawn.
 **With Both sides on, a click that changes any cuts leaves its seam and the twin alike, and changes
 no other seam.** A seam along the middle, or straight across it, is its own twin. Following a hint
 changes that seam alone, and so does any click with the switch off.
-- Proved of the page: the move that a click, X or "Do it for me" makes changes its seam, and no other
-  but the twin. With the switch on, and no hint on that seam, the twin ends up alike. Otherwise it's
-  left alone.
+- Proved of the page: the move that a click, X or "Do it for me" makes changes its seam, and no
+  other but the twin. With the switch on, and no hint on that seam, the twin ends up alike.
+  Otherwise it's left alone.
 - Checked: the seam that's taken for a twin has the mirror images of the other's two ends.
 - Only tested: that every seam of each dragon has a twin, that "Cut anyway" cuts both, which seams
   are lit, what's forecast, when the switch is on, and that it's in view and covers nothing on

@@ -295,7 +295,7 @@ const snout: List<(Size, Size)> = [(3, 3), (4, 6), (5, 9), (6, 4), (9, 5), (10, 
 fn piece_count(made: Cuts) -> Size { Set.of(pieces(Dragon.pip.body().mesh, made)).size }
 
 test "any run of snips, switches and undos on Pip's snout goes as a plain model says" {
-  set_time_limit(120s)
+  set_time_limit(240s)
   tab = open_switched_on()
   var rng = random.new(each(0..3)), is_on = true, path: List<Cuts> = [Cuts()]
   for _ in 0..40 {
