@@ -35,8 +35,11 @@ Chromium.
 
 "Proved" is for every input, in calls that return. "Checked" means that the code tests its own
 answer each time, by a check that's proved. Overlaps are judged on a grid of 0.0001 units, which is
-about a thousandth of a millimeter on paper. A dragon is 10 to 18 units long. No proof says what's
-drawn.
+about a thousandth of a millimeter on paper. A dragon is 10 to 18 units long.
+
+No proof says what's drawn, or that a button, a key or a click on a picture asks for the right move
+on the right seam. That's only tested, and so is that the move is then saved and kept for Undo.
+What's "proved of the page" rests on Stet's experimental model of a page.
 
 **Every face appears exactly once in the flat skin, at its true shape.**
 - Proved: whatever is cut, the rug and the pattern have one triangle for each face. None is
@@ -47,29 +50,25 @@ drawn.
   and that the printout has them joined, unmirrored and at one scale.
 
 **A cut that would detach part of the skin is flagged beforehand.**
-- Proved: snipping a whole seam flags it, and cuts nothing, just when its two sides could otherwise
-  be pulled apart. A snip changes no other seam. Some faces are found to warn about just when a move
-  would separate two.
-- Proved: splitting a seam with its twin is flagged, and cuts neither, just when the two cuts
-  together would separate two faces.
-- Proved of the page: a click, a key, Undo, Redo, Wriggle out and Start over never separate two
-  faces. The "anyway" button makes the flagged move, and for a cut that changes only the flagged
-  seam or pair. Nothing else saves, except choosing a dragon and keeping a builder's place. These
-  proofs rest on Stet's experimental model of a page.
+- Proved: splitting a seam, alone or with its twin, is flagged just when it would drop some skin,
+  and then nothing is cut. A warning has faces to show just when its move would drop some.
+- Proved of the page: no move drops any skin, unless it's the very move that's flagged and a button
+  on the flag makes it. A flagged cut changes only its seam or pair. Nothing but a move saves,
+  except choosing a dragon and keeping a builder's place.
 - Proved: the record that's saved gives back just the cuts that were put in it, and leaves the other
-  dragons' alone. That the page hands it the move's cuts, and the browser keeps it, is only tested.
-- Only tested: that the page puts up the flag, warns about that very move, and takes it down when
-  the cuts change, or for a cut when Both sides is switched. So are the warning as the pointer
-  arrives, which faces turn orange, which seams are dashed, and that choosing a dragon leaves the
-  cuts alone.
+  dragons' alone.
+- Only tested: that the page puts up the flag, that it warns about that very move, and that "anyway"
+  makes the move and "Leave it" doesn't. The flag comes down when the cuts change, and a cut's flag
+  when Both sides is switched.
+- Also only tested: the warning as the pointer arrives, which faces turn orange, which seams are
+  dashed, and that choosing a dragon leaves the cuts alone.
 - Another tab's moves are only warned of in that tab.
 
 **With Both sides on, a click that changes any cuts leaves its seam and the twin alike, and changes
 no other seam.** A seam along the middle, or straight across it, is its own twin. Following a hint
 changes that seam alone, and so does any click with the switch off.
-- Proved of the page: the move that a click, X or "Do it for me" makes changes its seam, and no
-  other but the twin. With the switch on, and no hint on that seam, the twin ends up alike.
-  Otherwise it's left alone.
+- Proved of the page: a click that isn't flagged changes its seam, and no other but the twin. With
+  the switch on, and no hint on that seam, the twin ends up alike. Otherwise it's left alone.
 - Checked: the seam that's taken for a twin has the mirror images of the other's two ends.
 - Only tested: that every seam of each dragon has a twin, that "Cut anyway" cuts both, which seams
   are lit, what's forecast, when the switch is on, and that it's in view and covers nothing on
@@ -77,9 +76,9 @@ changes that seam alone, and so does any click with the switch off.
 
 **One Undo takes back all of a click,** however the switch is set by then. Switching isn't a move.
 - Proved: one Undo gives back the cuts from before a move, and one Redo those from after it. Proved
-  of the page: a click is such a move.
+  of the page: a click that isn't flagged is such a move.
 - Checked by the compiler: switching can't call the code that makes a move.
-- Only tested: that the page keeps those moves for its Undo and Redo.
+- Only tested: that one Undo takes back a "Cut anyway".
 
 **Printing is offered only when no faces overlap.**
 - Checked: a pattern is in one piece, and no spot is inside two of its faces.
@@ -89,9 +88,10 @@ changes that seam alone, and so does any click with the switch off.
   there's a pattern and no flag is up.
 
 **Each seam number appears on exactly two edges.**
-- Proved: a pattern's numbers run from 1 up, and each is on two different edges of one cut seam.
-  Both edges of every cut have a number, and no edge has two. The layout on paper keeps every
-  number, on one sheet or four.
+- Checked: the order of building has every cut in it just once.
+- Proved, once that check has passed: the numbers run from 1 up, and each is on the two edges of one
+  cut. Every cut has a number, and no edge has two. The layout on paper keeps every number, on one
+  sheet or four.
 - Only tested: that each is drawn nearest its own edge, that none falls across the edge of one of
   four sheets, and that they all reach the screen and the file. The layout is tried on 20 clean
   sheds of each dragon, and the page on a few.
@@ -109,14 +109,15 @@ the same numbers.
   are those with its number. Just the lower numbers are joined. At the other steps none is lit.
 - Only tested: that the pictures show that list, that the whole dragon is turned to show the seam,
   that the labels are clear of the lit edges and each other, that the words say glue or tape as the
-  paper does, and that it all fits a phone of 390 by 844, either way up. So is that it fits one of
-  360 by 740 upright, and that on both Back and Next are at least 80 pixels by 44.
+  paper does, and that it all fits a phone of 390 by 844, either way up. On its side, only the
+  seams' steps are tested. It's also tested on one of 360 by 740 upright. On both, upright, Back and
+  Next are at least 80 pixels by 44.
 
 **The walkthrough never changes any dragon's cuts or Undo, in any tab.** It's offered just when
 printing is, and closes if another tab changes this dragon's cuts.
-- Checked by the compiler: nothing in the walkthrough can call the code that makes a move.
-- Only tested: that the game's keys don't get past it, that its saves leave the cuts' record and
-  other tabs alone, when it's offered, and when it closes.
+- Checked by the compiler: only the game's own two pictures, buttons and keys can make a move.
+- Only tested: that none of those can be used from the walkthrough, that its saves leave the cuts'
+  record and other tabs alone, when it's offered, and when it closes.
 
 **A step and a size are kept for the very cuts that they were chosen on.** Only opening the
 walkthrough on another rug of that dragon forgets them. A damaged place is ignored.
@@ -152,8 +153,9 @@ tested.
 **Start over never clears a clean rug without asking.** The question goes if the cuts change, in any
 tab, or another dragon is chosen. On any other skin, Start over acts at once. Redo repeats one that
 was confirmed and then undone, and doesn't ask again.
-- Proved of the page: on a clean rug, Start over puts up its flag and adds no move.
-- Only tested: that the question is shown, what its buttons and Escape do, and when it goes.
+- Proved of the page: on a rug that it takes for clean, Start over raises its flag and adds no move.
+- Only tested: that it knows a clean rug, that the question is shown, what its buttons and Escape
+  do, and when it goes.
 
 **Red shows while the skin is still curved,** and the advice then says that the red faces may still
 move apart. Of sheds that are a few cuts short of clean, 3 to 10 in 100 show red that those cuts
