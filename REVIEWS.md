@@ -53,3 +53,58 @@ Two bugs, neither in the game's own rules. All of this was tried on the built si
 - **Blemishes.** Choosing a dragon in one tab takes down another tab's hint. At 320 wide, Hint runs
   off the screen. With background graphics on, the PDF has a solid line down its right margin, like
   a line to cut along.
+
+## 2027-01-09, a second look, at f7cc66c
+
+Three more bugs, all about which seam a click reaches. None loses work that Undo can't bring back.
+The program hasn't changed since the review above, so its two bugs stand. This too was tried on the
+built site, in Chromium. Seams have the numbers that they're saved as.
+
+- A click in the ring of every seam of each dragon, on three screens, and 2 pixels to each side of
+  it on one. Each dragon's hints from no cuts to a clean rug, by their rings, on four screens.
+- 90 clean rugs at both sizes, for a fold too short to show its dashes, and 1,150 steps of their
+  walkthroughs, for a seam that isn't lit. There were none. No dragon passes through itself.
+- The pages in PDFs made from a phone, in dark mode, in forced colors and with large type. The keys
+  with Caps Lock, and after the focused button has gone. Double clicks, a drag out of a dialog,
+  zooming under a still pointer, 1,000 Undos, and the time that Wriggle out and Hint take.
+
+### Bugs
+
+**1. On Thistle, a click on a hint's ringed seam can cut another seam.**
+- Input: in a window of 1280 by 800, with no cuts on Thistle, press Hint and "Do it for me" 20
+  times, without turning the dragon. Press Hint again, which rings seam 49. Click on its yellow line
+  at (380, 426), a pixel or two from the middle of the ring.
+- Right: 49 is cut, and nothing else. The card says "Split the ringed seam", and TICKET.md says that
+  following a hint by a click "changes that seam alone".
+- Seen: 109, on the front leg, is cut, and 49 stays whole. With Both sides on, 109 and 113 are cut.
+  Only one line shows inside the ring. Clicks on its upper right side cut 109, and those on its
+  lower left cut 49. On a touch screen of 844 by 390, a tap on the very middle cuts 109.
+- Picking each seam in turn with N, it also happened at 360 by 740. At 1280 by 800, clicks 2 pixels
+  off Thistle's 55 and 93 cut 126 and 89. Pip and Juniper had none.
+
+**2. On a phone that lies on its side, the Both sides switch covers a hint's ring.**
+- Input: on a touch screen of 844 by 390, with no cuts on Pip, press Hint and "Do it for me" 21
+  times. Press Hint again, which rings seam 53, and tap the middle of the ring, at (203, 124).
+- Right: 53 is cut, since a hint can be followed by a click on its ringed seam. README.md says that
+  the switch was moved on an upright phone so as not to hide such seams.
+- Seen: nothing is cut, and Both sides is turned on. Picked with N, Pip's 53 and 57 and Juniper's 78
+  and 80 are ringed under the switch too.
+
+**3. After a zoom, one seam is lit and forecast, and a click cuts another.**
+- Input: in a window of 1280 by 800, with no cuts on Pip, point at (520, 390), which lights seam 38.
+  Scroll in three notches and click, without moving the pointer.
+- Right: the lit seam is the one that's cut. README.md says "Pointing at a seam says what a click
+  would do."
+- Seen: two seconds after the zoom, 38 is still lit, over 200 pixels from the pointer, and the
+  forecast is "Split". The click cuts 33. From (560, 450), nothing is lit or forecast, and the click
+  cuts 36.
+
+### For the owner to decide
+
+- **A double click on the print dialog's Close can spoil the clean rug.** The second click lands on
+  the rug behind it. On Pip's guide at 1280 by 800 it mends 31, and printing is no longer offered.
+  Undo brings it back, until a reload.
+- **Undo keeps 1,000 moves,** where README.md says that it goes back until the page is reloaded.
+  After a confirmed Start over and 1,000 snips, it no longer reaches the clean rug.
+- **With the browser's type at 20 pixels, in place of 16,** on a phone of 390 by 844, Hint runs off
+  the screen, the dragons' names run together, and a clean rug's words spill out of their card.
