@@ -415,3 +415,35 @@ test "the faces keep their colors, which are hsl(88 48% 63%) for Pip's scales, o
   tab.click("In color")
   expect tab.count(css(`.sheets .face[fill="#ffffff"]`)) == 46
 }
+
+// What SVG 1.1 paints for each number in a file, from the bottom up. It fills a text, and then
+// strokes it.
+fn coats_of_numbers(svg: Str) -> List<(Int, List<Text>)> {
+  var coats = Map<(Int, Text), List<Text>>()
+  for element in between(svg, "<text", "</text>") {
+    number = between(element, ">", "<")[0].to_int() else continue
+    place = [" transform", " y", " font-size", " text-anchor", " text-decoration"]
+      .flat_map(name => between(element, "{name}=\"", `"`))
+      .join(" ")
+    for paint in ["fill", "stroke"] {
+      for color in between(element, " {paint}=\"", `"`) {
+        coats.get_or_insert((number, place), []).push("{paint} {color}")
+      }
+    }
+  }
+
+  coats.map((key, painted) => (key.0, painted))
+}
+
+test "by SVG 1.1's rules, each number shows twice, in black over a white outline" {
+  set_time_limit(120s)
+  (dragon, is_colored, spread) =
+    each((Dragon.pip, false, 1), (Dragon.thistle, true, 1), (Dragon.thistle, true, 2))
+  tab = open_finished(dragon)
+  tab.click("Print the model")
+  if not is_colored { tab.click("In color") }
+  numbers = coats_of_numbers(checked_download(tab, dragon, spread))
+  expect numbers.map(number => number.0).sorted()
+    == List.filled_by(2 * dragon.guide().size, i => i / 2 + 1)
+  for (_, coats) in numbers { expect coats.ends_with(["stroke #ffffff", "fill #000000"]) }
+}
