@@ -447,3 +447,56 @@ test "by SVG 1.1's rules, each number shows twice, in black over a white outline
     == List.filled_by(2 * dragon.guide().size, i => i / 2 + 1)
   for (_, coats) in numbers { expect coats.ends_with(["stroke #ffffff", "fill #000000"]) }
 }
+
+// Some of SVG 1.1's elements, with attributes that its specification gives them. Any of them may
+// also have those that style it.
+const svg_1_1: List<(Text, Text)> = [
+  ("svg", "xmlns width height viewBox"),
+  ("g", "transform"),
+  ("polygon", "transform points"),
+  ("polyline", "transform points"),
+  ("rect", "transform x y width height"),
+  ("text", "transform x y"),
+]
+
+const svg_1_1_styling: List<Text> = [
+  "class", "fill", "stroke", "stroke-width", "stroke-linejoin", "stroke-dasharray", "font-family",
+  "font-size", "text-anchor", "text-decoration",
+]
+
+// The elements and attributes in a file that aren't among those.
+fn strangers_in(svg: Str) -> List<Text> {
+  var strangers = Set<Text>()
+  for tag in between(svg, "<", ">") {
+    if tag.starts_with("/") { continue }
+    (element, rest) = tag.cut(' ')
+    (_, own) = svg_1_1.first_where(known => known.0 == element) else {
+      strangers.add(element)
+      continue
+    }
+
+    // Names and values take turns between the quotes.
+    for i, part in (rest else "").split('"').list() {
+      name = part.trim().strip_suffix("=") else continue
+      if i % 2 == 0 and not svg_1_1_styling.has(name) and not own.words().list().has(name) {
+        strangers.add("{element} {name}")
+      }
+    }
+  }
+
+  strangers.keys()
+}
+
+test "the file has no element or attribute that SVG 1.1 lacks, whatever is in it" {
+  set_time_limit(120s)
+  dragon = each(Dragon.all)
+  tab = open_with(clean_shed(dragon, 6), dragon: dragon)
+  tab.click("Print the model")
+  for _ in 0..2 {
+    for spread in [1, 2] {
+      expect strangers_in(checked_download(tab, dragon, spread)) == []
+    }
+
+    tab.click("In color")
+  }
+}
