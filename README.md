@@ -147,8 +147,9 @@ clean rug is never refused, however many seams need tape.
 **Each sheet prints whole on one page, at its stated size,** whichever way the printer was left. The
 page asks for portrait. That's only tested, on Chromium's PDFs of each dragon on A4 and Letter.
 
-**The SVG's colors are written as `#rrggbb`,** for programs that only read SVG 1.1. That's only
-tested.
+**The SVG needs nothing beyond SVG 1.1.** Its colors are written as `#rrggbb`, and each number is
+black digits over a white copy of them, which is their outline. That's only tested, by reading the
+file's elements, attributes and order of painting. No program that only reads SVG 1.1 was at hand.
 
 **Start over never clears a clean rug without asking.** The question goes if the cuts change, in any
 tab, or another dragon is chosen. On any other skin, Start over acts at once. Redo repeats one that

@@ -1,8 +1,9 @@
 // A pattern as SVG. It's styled only by attributes, so that it looks the same in a file of its own.
-// Its colors are all written as #rrggbb, since SVG 1.1 has no hsl().
+// It keeps to SVG 1.1, which has no hsl(), so its colors are all written as #rrggbb.
 import ./dragons/clutch { Dragon }
 import ./picture/colors { Color, paper_color }
 import ./picture/marks { marks_of }
+import ./picture/numerals { Numeral }
 import ./picture/sheet { LineKind, Sheet, paper }
 import ./rules/flat { Point2 }
 
@@ -27,24 +28,31 @@ pub view Drawing(dragon: Dragon, sheet: Sheet, is_colored: Bool, spread: Int) {
       />
     }
     for i, numeral in sheet.numerals key i {
-      <text
-        class="seam-number"
-        transform="translate({points_text([numeral.at])}) rotate({numeral.degrees.to_fixed(1)})"
-        y={numeral.height * 0.35}
-        font-size={numeral.height}
-        text-anchor="middle"
-        fill="#000000"
+      // SVG 1.1 strokes a text over its fill, so the white outline is a text of its own.
+      <Digits
+        numeral={numeral}
+        fill="#ffffff"
         stroke="#ffffff"
         stroke-width={numeral.height * 0.2}
         stroke-linejoin="round"
-        paint-order="stroke"
-        text-decoration={if numeral.number is 6 | 9 { "underline" } else { "none" }}
-      >
-        "{numeral.number}"
-      </text>
+      />
+      <Digits class="seam-number" numeral={numeral} fill="#000000"/>
     }
     <Caption name={dragon.title} has_tape={not sheet.taped.is_empty()}/>
   </g>
+}
+
+view Digits(numeral: Numeral, ...text) {
+  <text
+    transform="translate({points_text([numeral.at])}) rotate({numeral.degrees.to_fixed(1)})"
+    y={numeral.height * 0.35}
+    font-size={numeral.height}
+    text-anchor="middle"
+    text-decoration={if numeral.number is 6 | 9 { "underline" } else { "none" }}
+    ...
+  >
+    "{numeral.number}"
+  </text>
 }
 
 view Faces(dragon: Dragon, sheet: Sheet, is_colored: Bool) {
