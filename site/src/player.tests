@@ -1,6 +1,6 @@
 // Helpers that play the game through the page, by pointing at the canvas as a person would.
 import json
-import test_tabs { BrowserTab, TestColor, css, open_tab, wait }
+import test_tabs { BoundingBox, BrowserTab, TestColor, css, open_blank_tab, open_tab, wait }
 import vectors { vec2 }
 import ./rules/cuts { Cuts }
 import ./rules/solids { cuts_along }
@@ -135,6 +135,32 @@ pub fn open_with(made: Cuts, dragon: Dragon = :pip) -> BrowserTab {
   tab.reload()
   wait(100ms)
   tab
+}
+
+pub const phones: List<(Int, Int)> = [(844, 390), (740, 360), (390, 844), (360, 740)]
+
+// The same in a window of some size, with nothing animated. A phone has a touch screen.
+pub fn open_sized(size: (Int, Int), made: [Size], dragon: Dragon = :pip) -> BrowserTab {
+  var saved = Saved { chosen: dragon.name }
+  saved.keep(dragon, Set.of(made))
+  tab = open_blank_tab()
+  if phones.has(size) { tab.add_touch_screen() }
+  tab.resize(size.0, size.1)
+  tab.set_reduced_motion(true)
+  tab.store(:local, save_key, json.encode(saved))
+  tab.visit("/")
+  wait(100ms)
+  tab
+}
+
+pub fn touch(tab: BrowserTab, picture: Str, pixel: Point2) {
+  tab.finger_down(css(picture), pixel.x, pixel.y)
+  tab.finger_up()
+}
+
+pub fn is_within(inner: BoundingBox, outer: BoundingBox) -> Bool {
+  outer.x <= inner.x <= outer.x + outer.width - inner.width
+    and outer.y <= inner.y <= outer.y + outer.height - inner.height
 }
 
 pub fn figures(tab: BrowserTab) -> List<Text> { tab.texts(css(".figures dd")) }

@@ -2,7 +2,7 @@ import test_tabs { BoundingBox, css, open_blank_tab, wait }
 import ./picture/camera { Camera }
 import ./picture/portrait { whole_view }
 import ./player {
-  build_to, choose_dragon, offers, open_finished, open_game, open_with, save_key, saved_cuts,
+  build_to, choose_dragon, is_within, offers, open_finished, open_game, open_with, save_key, saved_cuts,
   snip_by_keys, step_title, step_words, store_cuts,
 }
 import ./portrait_view { colors_along, lit_color, portrait_size }
@@ -154,11 +154,6 @@ test "it closes even if the cuts go straight to another clean rug, and doesn't s
   expect step_title(tab) == "" and offers(tab) == ["Print the model", "Build it"]
   store_cuts(tab, Set.of(Dragon.pip.guide()))
   expect step_title(tab) == "" and offers(tab) == ["Print the model", "Go on from seam 2"]
-}
-
-fn is_within(inner: BoundingBox, outer: BoundingBox) -> Bool {
-  outer.x <= inner.x <= outer.x + outer.width - inner.width
-    and outer.y <= inner.y <= outer.y + outer.height - inner.height
 }
 
 test "on a phone, each of Thistle's steps shows its words, its seam, its edges and the buttons" {

@@ -1,0 +1,42 @@
+// Being asked about a move, on a phone.
+import test_tabs { BoundingBox, BrowserTab, css, wait }
+import ./dragons/clutch { Dragon }
+import ./player {
+  bridge, color_on, headline, is_orange, is_within, lip, nose, offers, open_sized, phones, pixel_of,
+  saved_cuts, touch,
+}
+
+with test_tabs
+
+// The words, both buttons and the dragon's whole picture are on the screen, and apart.
+fn expect_in_view(tab: BrowserTab, size: (Int, Int), question: Str) {
+  wait(100ms)
+  expect headline(tab) == question and offers(tab).size == 2
+
+  // A page scrolls by whole pixels, and its parts have fractions.
+  screen = BoundingBox { x: 0.0, y: -1.0, width: F64(size.0), height: F64(size.1) + 2.0 }
+  parts = tab.bounding_boxes(css("#stage, .advice h2, .advice p, .advice button"))
+  expect parts.size == 5 and parts.filter(part => not is_within(part, screen)) == []
+  for i, part in parts { expect parts[..i].all(other => not part.overlaps(other)) }
+}
+
+test "a tap on a hinge of Pip's snout is asked about in view, with the snout orange" {
+  set_time_limit(120s)
+  size = each(phones)
+  (tab, seam) = (open_sized(size, [4, 10]), Dragon.pip.body().mesh.seams[6])
+  touch(tab, "#stage", pixel_of(tab, [seam.from, seam.to]))
+  expect_in_view(tab, size, "This cut would drop 3 faces")
+  expect is_orange(color_on(tab, [nose, lip, lip, bridge, bridge]))
+  expect tab.bounding_box(css("header")).y == 0.0
+  tab.tap("Leave it")
+  expect saved_cuts(tab) == Set.of([Size(4), 10]) and offers(tab) == []
+}
+
+test "Start over on a clean rug is asked about in view" {
+  set_time_limit(120s)
+  size = each(phones)
+  tab = open_sized(size, Dragon.pip.guide())
+  tab.tap("Start over")
+  expect_in_view(tab, size, "Start over and lose this clean rug?")
+  expect tab.bounding_box(css("header")).y == 0.0
+}
