@@ -14,14 +14,16 @@ fn face_with(corners: [Size]) -> Size {
     else panic("Pip has that face")
 }
 
-// Where a face comes to rest on the small canvas.
-fn outline_of(tab: BrowserTab, corners: [Size]) -> Triangle {
-  mesh = Dragon.pip.body().mesh
-  shed = Shed(mesh, saved_cuts(tab), guide: Dragon.pip.guide())
+// The rug as it comes to rest on the small canvas.
+pub fn plan_in(tab: BrowserTab, dragon: Dragon = :pip) -> Plan {
+  mesh = dragon.body().mesh
+  shed = Shed(mesh, saved_cuts(tab, dragon: dragon), guide: dragon.guide())
   box = tab.bounding_box(css("#rug"))
-  Plan(mesh, shed, Falling(shed), vec2(box.width, box.height), Placement {}).outlines[face_with(
-    corners
-  )]
+  Plan(mesh, shed, Falling(shed), vec2(box.width.round(), box.height.round()), Placement {})
+}
+
+fn outline_of(tab: BrowserTab, corners: [Size]) -> Triangle {
+  plan_in(tab).outlines[face_with(corners)]
 }
 
 fn color_in(tab: BrowserTab, corners: [Size]) -> TestColor {

@@ -3,8 +3,11 @@ import test_tabs { BoundingBox, BrowserTab, css, wait }
 import ./dragons/clutch { Dragon }
 import ./player {
   bridge, color_on, headline, is_orange, is_within, lip, nose, offers, open_sized, phones, pixel_of,
-  saved_cuts, touch,
+  pick_seam, saved_cuts, store_cuts, touch,
 }
+import ./plan_view { plan_in }
+import ./rules/flat { Point2 }
+import ./rules/mesh { next }
 
 with test_tabs
 
@@ -39,4 +42,46 @@ test "Start over on a clean rug is asked about in view" {
   tab.tap("Start over")
   expect_in_view(tab, size, "Start over and lose this clean rug?")
   expect tab.bounding_box(css("header")).y == 0.0
+}
+
+// The second time, the question is up already, and the page has been scrolled down to the rug.
+fn ask_twice(tab: BrowserTab, size: (Int, Int), question: Str, ask: fn()) {
+  ask()
+  expect_in_view(tab, size, question)
+  tab.scroll_by(css(".figures"), 0.0, 1000.0)
+  wait(100ms)
+  expect tab.bounding_box(css("header")).y < 0.0
+  ask()
+  expect_in_view(tab, size, question)
+}
+
+test "every question comes into view with the dragon, wherever the page was scrolled to" {
+  set_time_limit(240s)
+  size = each(phones)
+  tab = open_sized(size, [4, 10])
+  pick_seam(tab, 6)
+  ask_twice(tab, size, "This cut would drop 3 faces", () => tab.press("x"))
+  tab.tap("Cut anyway")
+  tab.press("ctrl+z")
+  ask_twice(tab, size, "Redo would drop 3 faces", () => tab.press("ctrl+shift+z"))
+  tab.tap("Redo anyway")
+  tab.press("x")
+  ask_twice(tab, size, "Undo would drop 3 faces", () => tab.press("ctrl+z"))
+
+  store_cuts(tab, Set.of([Size(10)]))
+  tab.press("b")
+  pick_seam(tab, 4)
+  ask_twice(tab, size, "This cut would drop 3 faces", () => tab.press("x"))
+
+  store_cuts(tab, Set.of(Dragon.pip.guide()))
+  ask_twice(tab, size, "Start over and lose this clean rug?", () => tab.tap("Start over"))
+  tab.press("b")
+  ask_twice(tab, size, "This cut would drop 2 faces", () => touch(tab, "#rug", hinge_on_rug(tab)))
+}
+
+// The middle of a hinge of Pip's guide, where the rug shows it.
+fn hinge_on_rug(tab: BrowserTab) -> Point2 {
+  edge = Dragon.pip.body().mesh.seams[4].left
+  corners = plan_in(tab).outlines[edge.face]
+  corners[edge.side].mix(corners[next(edge.side)], 0.5)
 }
