@@ -1,0 +1,102 @@
+// Where the ring of a hinted or picked seam comes to lie.
+import test_tabs { BoundingBox, BrowserTab, TestColor, css, wait }
+import vectors { vec2 }
+import ./dragons/clutch { Dragon }
+import ./picture/camera { Camera }
+import ./picture/falling { Falling }
+import ./picture/scene { subject_in }
+import ./picture/viewpoints { viewpoint_for }
+import ./player { open_sized, saved_cuts, touch }
+import ./rules/flat { Point2 }
+import ./rules/mesh { Mesh }
+import ./rules/shed { Shed }
+
+with test_tabs
+
+pub const yellow = TestColor { r: 255, g: 225, b: 77, a: 255 }
+
+// Follows the stage's camera from outside the page. Boxes are measured from the stage's corner.
+pub data Onlooker {
+  mesh: Mesh,
+  shed: Shed,
+  size: Point2,
+  controls: List<BoundingBox>,
+  camera: Camera = Camera {},
+}
+
+pub fn Onlooker.new(tab: BrowserTab, dragon: Dragon) -> Onlooker {
+  (mesh, stage) = (dragon.body().mesh, tab.bounding_box(css("#stage")))
+  Onlooker {
+    mesh,
+    shed: Shed(mesh, saved_cuts(tab, dragon: dragon), guide: dragon.guide()),
+    size: vec2(stage.width.round(), stage.height.round()),
+    controls: tab.bounding_boxes(css("button, input, label, .fold"))
+      .map(box => BoundingBox { ..box, x: box.x - stage.x, y: box.y - stage.y }),
+  }
+}
+
+// Turns as the game does for a seam, and returns the middle of its ring.
+pub fn Onlooker.turn_to(edit self, number: Size) -> Point2 {
+  subject = subject_in(@mesh, @shed, Falling(@shed).landing, 0.0)
+  @camera = viewpoint_for(@mesh, number, @camera)
+  (lens, seam) = (@camera.lens(subject, @size), @mesh.seams[number])
+  lens.project(@mesh.corners[seam.from]).mix(lens.project(@mesh.corners[seam.to]), 0.5)
+}
+
+fn Onlooker.covering(self, ring: Point2) -> List<BoundingBox> {
+  box = BoundingBox { x: ring.x - 18.0, y: ring.y - 18.0, width: 36.0, height: 36.0 }
+  @controls.filter(control => control.overlaps(box))
+}
+
+pub fn expect_ring_at(tab: BrowserTab, picture: Str, middle: Point2) {
+  wait(100ms)
+  for way in [vec2(15.0, 0.0), vec2(0.0, 15.0), vec2(-15.0, 0.0), vec2(0.0, -15.0)] {
+    expect tab.color_at(css(picture), middle.x + way.x, middle.y + way.y) == yellow
+  }
+}
+
+// From no cuts, the hints go through the guide. This follows all but the last of so many, and
+// returns the middle of that one's ring.
+pub fn ask_for_hints(tab: BrowserTab, dragon: Dragon, count: Size) -> Point2 {
+  var onlooker = Onlooker(tab, dragon), ring = vec2(0.0, 0.0)
+  for turn, seam in dragon.guide()[..count] {
+    if turn > 0 { tab.click("Do it for me") }
+    tab.click("Hint")
+    wait(20ms)
+    ring = onlooker.turn_to(seam)
+  }
+
+  expect_ring_at(tab, "#stage", ring)
+  ring
+}
+
+// Presses N, from no pick, until this seam is ringed. Returns the middle of each ring on the way.
+pub fn pick_up_to(tab: BrowserTab, dragon: Dragon, seam: Size) -> List<Point2> {
+  var onlooker = Onlooker(tab, dragon), rings = List<Point2>()
+  for number in 0..=seam {
+    tab.press("n")
+    wait(20ms)
+    rings.push(onlooker.turn_to(number))
+  }
+
+  expect_ring_at(tab, "#stage", rings[seam])
+  rings
+}
+
+test "on a phone on its side, the ring of Pip's 22nd hint is clear, and a tap on it cuts 53" {
+  set_time_limit(120s)
+  tab = open_sized((844, 390), [])
+  ring = ask_for_hints(tab, :pip, 22)
+  expect Onlooker(tab, :pip).covering(ring) == []
+  touch(tab, "#stage", ring)
+  expect saved_cuts(tab) == Set.of(Dragon.pip.guide()[..21] + [53])
+  expect not tab.is_checked("Both sides")
+}
+
+test "on a phone on its side, each seam that N picks has a clear ring, up to those of the horns" {
+  set_time_limit(240s)
+  (dragon, last): (Dragon, Size) = each((:pip, 57), (:juniper, 80))
+  tab = open_sized((844, 390), [], dragon: dragon)
+  onlooker = Onlooker(tab, dragon)
+  for ring in pick_up_to(tab, dragon, last) { expect onlooker.covering(ring) == [] }
+}
