@@ -1,4 +1,5 @@
 // Where the ring of a hinted or picked seam comes to lie.
+import random
 import test_tabs { BoundingBox, BrowserTab, TestColor, css, wait }
 import vectors { vec2 }
 import ./dragons/clutch { Dragon }
@@ -6,7 +7,7 @@ import ./picture/camera { Camera }
 import ./picture/falling { Falling }
 import ./picture/scene { subject_in }
 import ./picture/viewpoints { viewpoint_for }
-import ./player { open_sized, saved_cuts, touch }
+import ./player { open_sized, phones, saved_cuts, touch }
 import ./rules/flat { Point2 }
 import ./rules/mesh { Mesh }
 import ./rules/shed { Shed }
@@ -99,4 +100,23 @@ test "on a phone on its side, each seam that N picks has a clear ring, up to tho
   tab = open_sized((844, 390), [], dragon: dragon)
   onlooker = Onlooker(tab, dragon)
   for ring in pick_up_to(tab, dragon, last) { expect onlooker.covering(ring) == [] }
+}
+
+const screens: List<(Int, Int)> = phones + [(1280, 800)]
+
+test "however a dragon was turned, and clean or not, each seam's ring comes into the clear" {
+  set_time_limit(240s)
+  (dragon, screen) = (each(Dragon.all), each(screens))
+  var rng = random.new(screen.0)
+  for made in [List<Size>(), dragon.guide()] {
+    var onlooker = Onlooker(open_sized(screen, made, dragon: dragon), dragon)
+    for number in 0..onlooker.mesh.seams.size {
+      for _ in 0..3 {
+        onlooker.camera = Camera {}.dragged(700.0 * rng.float(), 320.0 * rng.float() - 200.0)
+        ring = onlooker.turn_to(number)
+        expect onlooker.covering(ring) == []
+        expect 18.0 < ring.x < onlooker.size.x - 18.0 and 18.0 < ring.y < onlooker.size.y - 18.0
+      }
+    }
+  }
 }
