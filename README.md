@@ -158,6 +158,11 @@ was confirmed and then undone, and doesn't ask again.
 - Only tested: that it knows a clean rug, that the question is shown, what its buttons and Escape
   do, and when it goes.
 
+**A question can be seen and answered.** When the game asks before a cut, an Undo, a Redo or Start
+over, its words, both its buttons and the dragon are in view. If the page was scrolled down to the
+rug, it scrolls back, and the tap or double click that asked doesn't press what comes under it.
+That's only tested, on phones of 390 by 844 and 360 by 740, either way up.
+
 **Red shows while the skin is still curved,** and the advice then says that the red faces may still
 move apart. Of sheds that are a few cuts short of clean, 3 to 10 in 100 show red that those cuts
 would clear. The advice is only tested.
@@ -188,8 +193,9 @@ that very dragon. Nobody has yet built one in paper.
   A hint, a picked seam and the other questions stay. Each tab has its own switch.
 - The twin of a picked seam is lit, but has no ring, since the ringed one decides whether X splits
   or mends. A hint's twin isn't lit, and a click on that twin is an ordinary one, on both sides.
-- On an upright phone the switch is at the foot of the stage, since under the buttons it would hide
-  some ringed seams.
+- On a phone, either way up, the switch is at the foot of the stage, since it has no room among the
+  buttons.
+- On a phone on its side, the dragon stays in view, and the card and the rug scroll beside it.
 - A mend that joins pieces at both seams forecasts "leaves two fewer pieces".
 - While the skin is curved, where a freed face will end up depends on cuts that are still to come.
   The page guesses at those so as to keep the freed faces apart. So faces may slide after a cut, and
@@ -235,5 +241,5 @@ extra/zoomable. It leaves these parts:
   take the arrow keys.
 - `dialog.confirm` and toasts, since the question about a cut must leave the orange faces in view,
   and must stay until it's answered. Start over asks in the same place, with the rug in view.
-- extra/panes, since both pictures zoom, and on a phone they're stacked in a page that scrolls. The
+- extra/panes, since both pictures zoom, and on a phone they're in a page that scrolls. The
   walkthrough's two have to be in view together.

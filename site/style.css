@@ -5,6 +5,7 @@
 :root {
   --font-heading: "Iowan Old Style", "Palatino Linotype", Palatino, Georgia, serif;
   --night: #15111d;
+  --cave: radial-gradient(ellipse at 50% 35%, #45355d, #221a31 65%, #17121f);
   --panel: #1e1829;
   --rule: #372d49;
   --faint: #b9afcb;
@@ -68,7 +69,7 @@ main {
 .cave {
   display: grid;
   grid-template: minmax(0, 1fr) auto / minmax(0, 1fr);
-  background: radial-gradient(ellipse at 50% 35%, #45355d, #221a31 65%, #17121f);
+  background: var(--cave);
 }
 
 /* A canvas takes its size from its frame, so that its own pixels never change the layout. */
@@ -450,8 +451,8 @@ dialog.walkthrough {
   }
 }
 
-/* On an upright phone the row is full. The switch goes over the floor, where it hides no seam. */
-@media screen and (max-width: 32rem) {
+/* On a phone, either way up, the row is full, so the switch goes over the floor. */
+@media screen and (max-width: 32rem), screen and (orientation: landscape) and (max-height: 30rem) {
   .tools {
     bottom: 4.5rem;
     align-items: start;
@@ -465,6 +466,11 @@ dialog.walkthrough {
 
   .forecast {
     max-width: calc(100% - 11rem);
+  }
+
+  /* A touch screen's larger type would spill out of the card. */
+  .advice > [role="status"] p {
+    font-size: 0.875rem;
   }
 }
 
@@ -538,6 +544,109 @@ dialog.walkthrough {
 
   .sheets {
     width: min(100%, 42dvh * 190 / 255);
+  }
+}
+
+/* On a phone that lies on its side, the dragon stays in view. The card and the rug scroll beside it. */
+@media screen and (orientation: landscape) and (max-height: 30rem) {
+  .game {
+    grid-template-rows: 3rem auto;
+    height: auto;
+    min-height: 0;
+  }
+
+  .game > header {
+    display: flex;
+    gap: 0.75rem;
+    padding: 0 0.75rem;
+  }
+
+  h1 {
+    font-size: 1.2rem;
+  }
+
+  .game [role="tablist"] {
+    margin-inline-start: auto;
+    gap: 1rem;
+  }
+
+  main {
+    grid-template: minmax(12rem, auto) 100svh / minmax(0, 1fr) 37%;
+  }
+
+  .cave {
+    grid-area: 1 / 1 / 3 / 3;
+    grid-template: subgrid / subgrid;
+    background: none;
+  }
+
+  .cave > .frame {
+    position: sticky;
+    top: 0;
+    grid-row: 1 / 3;
+    height: calc(100svh - 3rem);
+    background: var(--cave);
+  }
+
+  /* The buttons stand down both sides, clear of the dragon's head. */
+  .tools {
+    display: grid;
+    grid-template-rows: repeat(3, max-content);
+    grid-auto-flow: column;
+    justify-content: space-between;
+    justify-items: end;
+  }
+
+  .advice {
+    flex-direction: column;
+    align-items: stretch;
+    gap: 0.5rem;
+    height: auto;
+    padding: 0.5rem 0.75rem;
+    border-top: 0;
+    border-left: 1px solid var(--rule);
+  }
+
+  .advice > [role="status"] h2 {
+    font-size: 1.05rem;
+  }
+
+  .advice > .row,
+  .advice > .models {
+    flex-direction: row;
+  }
+
+  .advice > .row > button {
+    flex: auto;
+    padding-inline: 0.5rem;
+  }
+
+  .rug {
+    grid-area: 2 / 2;
+    border-top: 1px solid var(--rule);
+    border-left: 1px solid var(--rule);
+  }
+
+  .rug h2,
+  .figures {
+    padding-inline: 0.75rem;
+  }
+
+  .figures {
+    grid-template-columns: repeat(4, auto);
+    height: 4.5rem;
+  }
+
+  .figures dt {
+    font-size: 0.7rem;
+  }
+
+  .figures dd {
+    font-size: 0.95rem;
+  }
+
+  .rug canvas {
+    touch-action: pan-y;
   }
 }
 

@@ -105,7 +105,15 @@ pub view Advice() {
     message_for(game.progress, game.dragon.title, game.cut_count)
   }
 
-  <div class="advice" data-tone={@message.tone.name}>
+  // A phone may have been scrolled down to the rug. If there's no room for both, the card wins.
+  task show_question {
+    run while game.flagged is not none
+    restart on game.questions_asked
+
+    for id in ["stage", "advice"] { Window.scroll_into_view(id) }
+  }
+
+  <div id="advice" class="advice" data-tone={@message.tone.name}>
     <div role="status">
       <h2>{@message.title}</h2>
       <p>{@message.detail}</p>
@@ -120,12 +128,23 @@ pub view Advice() {
   </div>
 }
 
+// Call this as a finger leaves a picture. If that raised a question, the page may have scrolled,
+// and the click that follows would land on whatever is there now.
+pub fn hold_back_click(event: BasicEvent) {
+  if game.flagged is not none { event.prevent_default() }
+}
+
 // These two are views of their own so that app.stet can let them make moves, and not the whole
 // card.
 view FlagButtons(move: Move) {
+  // These may have been scrolled under the second half of a double click, which is no answer.
   <div class="row">
-    <button on.click={game.insist()}>"{verb_for(move)} anyway"</button>
-    <button class="primary" on.click={game.dismiss()}>"Leave it"</button>
+    <button on.click={if event.click_count < 2 { game.insist() }}>
+      "{verb_for(move)} anyway"
+    </button>
+    <button class="primary" on.click={if event.click_count < 2 { game.dismiss() }}>
+      "Leave it"
+    </button>
   </div>
 }
 

@@ -45,6 +45,9 @@ pub var picked: Size? = none
 // piece or clear a clean rug.
 pub var flagged: Move? = none
 
+// This lets the page scroll back to a question that's asked again.
+pub var questions_asked = 0
+
 // A seam that a hint has singled out, and how many clicks are left on the hints' way to a clean
 // rug.
 pub data Hint { seam: Size, clicks_left: Int }
@@ -172,7 +175,7 @@ pub fn dismiss() {
 pub fn press(seam: Size) {
   var changed = copy @made_cuts
   if snip_pair(@mesh, edit changed, seam, partner_of(seam)) == :flagged {
-    @flagged = cut_at(seam)
+    flag(cut_at(seam))
   } else {
     make_click(seam, @trail_here.moved_to(changed))
   }
@@ -203,6 +206,11 @@ pub fn tap(seam: Size?) {
   if seam is some(number) { press(number) } else { dismiss() }
 }
 
+fn flag(move: Move) {
+  @flagged = move
+  @questions_asked += 1
+}
+
 pub fn insist() { keep(@trail_here.after(@flagged else return)) }
 
 pub fn start_over() {
@@ -212,7 +220,7 @@ pub fn start_over() {
   }
 
   if @progress.stage() == :clean {
-    @flagged = :start_over
+    flag(:start_over)
   } else {
     make_move(@trail_here.moved_to(Cuts()))
   }
@@ -242,7 +250,7 @@ fn make_or_flag(move: Move) {
   if faces_at_risk(@mesh, @made_cuts, moved.cuts).is_empty() {
     make_move(moved)
   } else {
-    @flagged = move
+    flag(move)
   }
 }
 

@@ -3,6 +3,7 @@ import browser
 import vectors { vec2 }
 import extra/gestures { Motion, Placement }
 import extra/zoomable/buttons { Buttons }
+import ./advice { hold_back_click }
 import ./game
 import ./picture/falling { Falling }
 import ./picture/pen { fresh_pen }
@@ -45,6 +46,7 @@ pub view RugPlan(falling: Falling) {
       on.move={follow(value)}
       on.point={game.point_at(value)}
       on.tap={game.tap(value)}
+      on.touchend={hold_back_click(event)}
     />
     if game.progress.freed_count() == 0 {
       <p class="waiting">"Freed faces land here, each at its true shape."</p>

@@ -21,6 +21,7 @@ fn expect_in_view(tab: BrowserTab, size: (Int, Int), question: Str) {
   parts = tab.bounding_boxes(css("#stage, .advice h2, .advice p, .advice button"))
   expect parts.size == 5 and parts.filter(part => not is_within(part, screen)) == []
   for i, part in parts { expect parts[..i].all(other => not part.overlaps(other)) }
+  expect parts[1..].all(part => is_within(part, tab.bounding_box(css(".advice"))))
 }
 
 test "a tap on a hinge of Pip's snout is asked about in view, with the snout orange" {
@@ -44,13 +45,17 @@ test "Start over on a clean rug is asked about in view" {
   expect tab.bounding_box(css("header")).y == 0.0
 }
 
+fn scroll_to_rug(tab: BrowserTab) {
+  tab.scroll_by(css(".figures"), 0.0, 1000.0)
+  wait(100ms)
+  expect tab.bounding_box(css("header")).y < 0.0
+}
+
 // The second time, the question is up already, and the page has been scrolled down to the rug.
 fn ask_twice(tab: BrowserTab, size: (Int, Int), question: Str, ask: fn()) {
   ask()
   expect_in_view(tab, size, question)
-  tab.scroll_by(css(".figures"), 0.0, 1000.0)
-  wait(100ms)
-  expect tab.bounding_box(css("header")).y < 0.0
+  scroll_to_rug(tab)
   ask()
   expect_in_view(tab, size, question)
 }
@@ -76,12 +81,48 @@ test "every question comes into view with the dragon, wherever the page was scro
   store_cuts(tab, Set.of(Dragon.pip.guide()))
   ask_twice(tab, size, "Start over and lose this clean rug?", () => tab.tap("Start over"))
   tab.press("b")
-  ask_twice(tab, size, "This cut would drop 2 faces", () => touch(tab, "#rug", hinge_on_rug(tab)))
+  ask_twice(
+    tab,
+    size,
+    "This cut would drop 12 faces",
+    () => touch(tab, "#rug", middle_on_rug(tab, 4)),
+  )
 }
 
-// The middle of a hinge of Pip's guide, where the rug shows it.
-fn hinge_on_rug(tab: BrowserTab) -> Point2 {
-  edge = Dragon.pip.body().mesh.seams[4].left
+fn middle_on_rug(tab: BrowserTab, seam: Size) -> Point2 {
+  edge = Dragon.pip.body().mesh.seams[seam].left
   corners = plan_in(tab).outlines[edge.face]
   corners[edge.side].mix(corners[next(edge.side)], 0.5)
+}
+
+test "a tap or a double click on the rug doesn't press the button that's scrolled under it" {
+  set_time_limit(120s)
+  (tab, guide) = (open_sized((844, 390), Dragon.pip.guide()), Dragon.pip.guide())
+  scroll_to_rug(tab)
+  rug = tab.bounding_box(css("#rug"))
+  touch(tab, "#rug", middle_on_rug(tab, 4))
+  wait(100ms)
+  button = tab.bounding_box(each("Cut anyway", "Leave it"))
+  spot = List
+      .filled_by(69, seam => Size(seam))
+      .filter(seam => not guide.has(seam))
+      .map(hinge => middle_on_rug(tab, hinge))
+      .first_where(at => {
+        is_within(BoundingBox { x: rug.x + at.x, y: rug.y + at.y, width: 1.0, height: 1.0 }, button)
+      })
+    else panic("a hinge lies where the button comes to")
+
+  for is_finger in [true, false] {
+    tab.press("escape")
+    scroll_to_rug(tab)
+    if is_finger {
+      touch(tab, "#rug", spot)
+    } else {
+      tab.point_at(css("#rug"), spot.x, spot.y)
+      tab.double_click(css("#rug"))
+    }
+
+    wait(100ms)
+    expect offers(tab) == ["Cut anyway", "Leave it"] and saved_cuts(tab) == Set.of(guide)
+  }
 }

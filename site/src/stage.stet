@@ -1,6 +1,7 @@
 // The large canvas, where the dragon can be turned round.
 import browser
 import vectors { vec2 }
+import ./advice { hold_back_click }
 import ./game
 import ./picture/cave { paint_cave }
 import ./picture/falling { Falling }
@@ -44,5 +45,6 @@ pub view Stage(falling: Falling, fold: F64) {
     on.move={@turning.follow(value)}
     on.point={game.point_at(value)}
     on.tap={game.tap(value)}
+    on.touchend={hold_back_click(event)}
   />
 }

@@ -2,8 +2,8 @@ import test_tabs { BoundingBox, css, open_blank_tab, wait }
 import ./picture/camera { Camera }
 import ./picture/portrait { whole_view }
 import ./player {
-  build_to, choose_dragon, is_within, offers, open_finished, open_game, open_with, save_key, saved_cuts,
-  snip_by_keys, step_title, step_words, store_cuts,
+  build_to, choose_dragon, is_within, offers, open_finished, open_game, open_with, save_key,
+  saved_cuts, snip_by_keys, step_title, step_words, store_cuts,
 }
 import ./portrait_view { colors_along, lit_color, portrait_size }
 import ./rules/labels { number_on_guide, pip_moved }
