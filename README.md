@@ -71,8 +71,8 @@ changes that seam alone, and so does any click with the switch off.
   the switch on, and no hint on that seam, the twin ends up alike. Otherwise it's left alone.
 - Checked: the seam that's taken for a twin has the mirror images of the other's two ends.
 - Only tested: that every seam of each dragon has a twin, that "Cut anyway" cuts both, which seams
-  are lit, what's forecast, when the switch is on, and that it's in view and covers nothing on
-  phones of 360 by 740 and 390 by 844.
+  are lit, what's forecast, when the switch is on, and that it's in view and covers no button on
+  phones of 360 by 740 and 390 by 844, either way up.
 
 **One Undo takes back all of a click,** however the switch is set by then. Switching isn't a move.
 - Proved: one Undo gives back the cuts from before a move, and one Redo those from after it. Proved
@@ -162,6 +162,11 @@ was confirmed and then undone, and doesn't ask again.
 over, its words, both its buttons and the dragon are in view. If the page was scrolled down to the
 rug, it scrolls back, and the tap or double click that asked doesn't press what comes under it.
 That's only tested, on phones of 390 by 844 and 360 by 740, either way up.
+
+**No control covers the ring that the dragon is turned to,** for a hint or a picked seam. The game
+takes another view if one would, and looks again if the window is resized. That's only tested, for
+every seam of an unzoomed dragon, on those four screens and at 1280 by 800. It isn't promised of the
+rug's own rings, or of a rug that's part way through being folded up.
 
 **Red shows while the skin is still curved,** and the advice then says that the red faces may still
 move apart. Of sheds that are a few cuts short of clean, 3 to 10 in 100 show red that those cuts

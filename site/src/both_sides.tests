@@ -12,7 +12,7 @@ import ./picture/scene { subject_of }
 import ./picture/viewpoints { viewpoint_for }
 import ./player {
   at_seam, choose_dragon, click_seam, drag, figures, headline, offers, open_game, open_with,
-  pick_seam, pixel_of, saved_cuts, snip_by_keys, step_title, store_cuts, way_between,
+  phones, pick_seam, pixel_of, saved_cuts, snip_by_keys, step_title, store_cuts, way_between,
 }
 import ./rules/cuts { Cuts, numbers_in, pieces }
 import ./rules/mesh { next }
@@ -354,7 +354,7 @@ fn open_on_touch_screen(width: Int, height: Int) -> BrowserTab {
 
 test "on a phone or a tablet the switch is in view, covers nothing, and takes a tap" {
   set_time_limit(120s)
-  (width, height) = each((360, 740), (390, 844), (520, 900), (834, 1194), (900, 600))
+  (width, height) = each(phones + [(520, 900), (834, 1194), (900, 600)])
   tab = open_on_touch_screen(width, height)
   expect not tab.is_checked(role(:switch))
   tab.tap(the_switch)

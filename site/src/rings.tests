@@ -6,9 +6,9 @@ import ./dragons/clutch { Dragon }
 import ./picture/camera { Camera }
 import ./picture/falling { Falling }
 import ./picture/scene { subject_in }
-import ./picture/viewpoints { viewpoint_for }
-import ./player { open_sized, phones, saved_cuts, touch }
-import ./rules/flat { Point2 }
+import ./picture/viewpoints { Overlay, is_in_sight, viewpoint_for }
+import ./player { drag, open_sized, phones, saved_cuts, touch }
+import ./rules/flat { Box2, Point2 }
 import ./rules/mesh { Mesh }
 import ./rules/shed { Shed }
 
@@ -39,7 +39,13 @@ pub fn Onlooker.new(tab: BrowserTab, dragon: Dragon) -> Onlooker {
 // Turns as the game does for a seam, and returns the middle of its ring.
 pub fn Onlooker.turn_to(edit self, number: Size) -> Point2 {
   subject = subject_in(@mesh, @shed, Falling(@shed).landing, 0.0)
-  @camera = viewpoint_for(@mesh, number, @camera)
+  controls = @controls.map(box => Box2 {
+    low: vec2(box.x, box.y),
+    high: vec2(box.x + box.width, box.y + box.height),
+  })
+
+  @camera =
+    viewpoint_for(@mesh, number, @camera, overlay: Overlay { size: @size, subject, controls })
   (lens, seam) = (@camera.lens(subject, @size), @mesh.seams[number])
   lens.project(@mesh.corners[seam.from]).mix(lens.project(@mesh.corners[seam.to]), 0.5)
 }
@@ -116,7 +122,37 @@ test "however a dragon was turned, and clean or not, each seam's ring comes into
         ring = onlooker.turn_to(number)
         expect onlooker.covering(ring) == []
         expect 18.0 < ring.x < onlooker.size.x - 18.0 and 18.0 < ring.y < onlooker.size.y - 18.0
+        expect is_in_sight(onlooker.mesh, number, onlooker.camera)
       }
     }
   }
+}
+
+// A drag after which this seam's ring would be covered, if the game took no care over that.
+fn Onlooker.awkward_drag(self, start: Camera, seam: Size) -> Point2 {
+  List
+      .filled_by(700, i => vec2(F64(i % 35) * 20.0 - 340.0, F64(i / 35) * 10.0 - 100.0))
+      .first_where(way => {
+        var careless = Onlooker { ..self, controls: [], camera: start.dragged(way.x, way.y) }
+        @covering(careless.turn_to(seam)) != []
+      })
+    else panic("some drag leaves it covered")
+}
+
+test "the page turns a ring out from under its controls, at a hint or when the phone is turned" {
+  set_time_limit(120s)
+  (size, made) = (each((360, 740), (740, 360)), Dragon.pip.guide().filter(seam => seam != 53))
+  var upright = Onlooker(open_sized((360, 740), made), :pip)
+  tab = open_sized(size, made)
+  var at_first = Onlooker(tab, :pip)
+  tab.click("Hint")
+  expect_ring_at(tab, "#stage", at_first.turn_to(53))
+
+  way = upright.awkward_drag(at_first.camera, 53)
+  drag(tab, "#stage", vec2(180.0, 170.0) - way / 2.0, vec2(180.0, 170.0) + way / 2.0)
+  upright.camera = at_first.camera.dragged(way.x, way.y)
+  if size == (360, 740) { tab.click("Hint") } else { tab.resize(360, 740) }
+  ring = upright.turn_to(53)
+  expect_ring_at(tab, "#stage", ring)
+  expect upright.covering(ring) == []
 }

@@ -7,7 +7,8 @@ import ./picture/cave { paint_cave }
 import ./picture/falling { Falling }
 import ./picture/pen { fresh_pen }
 import ./picture/scene { Scene, subject_in }
-import ./picture/viewpoints { viewpoint_for }
+import ./picture/viewpoints { Overlay, viewpoint_for }
+import ./rules/flat { Box2 }
 import ./surface { Surface }
 import ./turntable { turntable }
 
@@ -27,10 +28,18 @@ pub view Stage(falling: Falling, fold: F64) {
     paint_cave(pen, game.look, @in_view, @lens)
   }
 
+  // A ring also moves when the canvas is resized, and when the dragon takes off from a clean rug.
   task follow_spotlight {
-    restart on game.spotlit, game.hints_given
+    restart on game.spotlit, game.hints_given, @size, game.progress.stage() == :clean
 
-    @turning.turn_to(viewpoint_for(game.mesh, game.spotlit else return, @turning.viewpoint))
+    seam = game.spotlit else return
+    overlay = Overlay {
+      size: @size,
+      subject: subject_in(game.mesh, game.progress, Falling(game.progress).landing, fold),
+      controls: controls_over(@canvas else return),
+    }
+
+    @turning.turn_to(viewpoint_for(game.mesh, seam, @turning.viewpoint, overlay: overlay))
   }
 
   <Surface
@@ -47,4 +56,14 @@ pub view Stage(falling: Falling, fold: F64) {
     on.tap={game.tap(value)}
     on.touchend={hold_back_click(event)}
   />
+}
+
+// The boxes of the stage's controls, from the canvas's corner.
+fn controls_over(canvas: HTMLCanvasElement) -> List<Box2> {
+  corner = canvas.get_bounding_client_rect()
+  document.query_selector_all(".tools > *, .fold").map(control => {
+    box = control.get_bounding_client_rect()
+    low = vec2(box.x - corner.x, box.y - corner.y)
+    Box2 { low, high: low + vec2(box.width, box.height) }
+  })
 }

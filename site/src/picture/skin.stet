@@ -21,6 +21,8 @@ const loose_color = Color { hue: 28.0, saturation: 95.0, lightness: 56.0 }
 const colliding_color = Color { hue: 350.0, saturation: 72.0, lightness: 50.0 }
 const overlap_color = "rgb(255 228 235 / 0.6)"
 
+pub const ring_radius = 15.0
+
 // All that decides how the skin looks, on either canvas.
 pub data Look {
   dragon: Dragon,
@@ -150,7 +152,7 @@ pub fn paint_spotlight(pen: Pen, look: Look, facets: [Facet]) {
   seam = look.dragon.body().mesh.seams[look.spotlit else return]
   for edge in [seam.left, seam.right] {
     for facet in facets.filter(facet => facet.face == edge.face) {
-      paint_ring(pen, facet.screen[edge.side].mix(facet.screen[next(edge.side)], 0.5), 15.0)
+      paint_ring(pen, facet.screen[edge.side].mix(facet.screen[next(edge.side)], 0.5), ring_radius)
     }
   }
 }

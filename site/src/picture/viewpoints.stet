@@ -2,9 +2,11 @@
 import math { tau }
 import vectors { vec2 }
 import extra/space/shapes { Ray }
+import ../rules/flat { Box2, Point2, box_around }
 import ../rules/mesh { Mesh, Point3, Seam, normal_of }
-import ./camera { Camera }
+import ./camera { Camera, Subject }
 import ./scene { subject_of }
+import ./skin { ring_radius }
 
 const yaw_steps = 18
 const pitches = [-1.3, -0.9, -0.45, 0.0, 0.36, 0.8, 1.3]
@@ -13,13 +15,23 @@ const clear_enough = 0.4
 // The share of the picture, at each edge, that's left for a ring and for the buttons over it.
 const margin = 0.1
 
+// How near to a ring's middle a control may come, in pixels.
+const ring_room = vec2(ring_radius + 5.0, ring_radius + 5.0)
+
+// A canvas of this size that shows the subject, and the boxes of the controls that lie over it.
+pub data Overlay { size: Point2, subject: Subject, controls: List<Box2> }
+
 // If the camera has a clear view it stays put, or draws back to fit the seam in. Otherwise it
-// turns, and prefers to stay near and level.
-pub fn viewpoint_for(mesh: Mesh, number: Size, current: Camera) -> Camera {
+// turns, and prefers to stay near and level. No view is clear if a control covers the seam's ring.
+pub fn viewpoint_for(mesh: Mesh, number: Size, current: Camera, overlay: Overlay? = none) -> Camera {
   seam = mesh.seams[number]
   drawn_back = Camera { ..current, zoom: min(current.zoom, 1.0) }
   if clarity(mesh, seam, current) >= clear_enough {
-    return if is_in_frame(mesh, seam, current) { current } else { drawn_back }
+    if is_in_frame(mesh, seam, current) and is_uncovered(mesh, seam, current, overlay) {
+      return current
+    }
+
+    if is_uncovered(mesh, seam, drawn_back, overlay) { return drawn_back }
   }
 
   var choices = List<Camera>()
@@ -29,10 +41,19 @@ pub fn viewpoint_for(mesh: Mesh, number: Size, current: Camera) -> Camera {
   }
 
   choices.max_by(choice => {
-    min(clarity(mesh, seam, choice), 0.7)
+    merit = min(clarity(mesh, seam, choice), 0.7)
       + 0.08 * choice.direction().dot(current.direction())
       - 0.15 * choice.pitch.abs()
+    (is_uncovered(mesh, seam, choice, overlay), merit)
   }) else panic("there are cameras to choose from")
+}
+
+fn is_uncovered(mesh: Mesh, seam: Seam, camera: Camera, overlay: Overlay?) -> Bool {
+  Overlay { size, subject, controls } = overlay else return true
+  lens = camera.lens(subject, size)
+  middle = lens.project(mesh.corners[seam.from]).mix(lens.project(mesh.corners[seam.to]), 0.5)
+  ring = box_around([middle - ring_room, middle + ring_room])
+  not controls.any(control => control.meets(ring))
 }
 
 // Whether the seam's middle is well within the square that a canvas of any shape has room for.

@@ -7,6 +7,11 @@ import ./falling { Falling }
 import ./picking { seam_under }
 import ./scene { Scene }
 
+// Whether no face hides the seam's middle, and one of its own two faces is shown.
+pub fn is_in_sight(mesh: Mesh, number: Size, camera: Camera) -> Bool {
+  clarity(mesh, mesh.seams[number], camera) > 0.0
+}
+
 test "every seam of every dragon can be seen and clicked from the viewpoint that's found for it" {
   set_time_limit(120s)
   mesh = each(Dragon.all).body().mesh
