@@ -1,10 +1,21 @@
 // A click goes to the seam that the game shows at that spot.
+import random
 import test_tabs { BrowserTab, css, wait }
 import vectors { vec2 }
+import extra/space { direction }
+import ./chart_view { chart_in }
 import ./dragons/clutch { Dragon }
+import ./picture/camera { Camera }
+import ./picture/facets { Facet }
+import ./picture/picking { seam_under }
+import ./picture/portrait { Portrait, whole_view }
+import ./plan_view { plan_in }
 import ./player { build_to, drag, open_sized, saved_cuts, step_title, touch }
-import ./rings { ask_for_hints, pick_up_to }
+import ./portrait_view { portrait_size }
+import ./rings { Onlooker, ask_for_hints, pick_up_to, yellow }
 import ./rules/flat { Point2 }
+import ./rules/mesh { Mesh, next }
+import ./rules/zipper { building_order }
 
 with test_tabs
 
@@ -54,4 +65,110 @@ test "taps across the paper Juniper's lit line at step 36 stay on that step" {
     touch(tab, "#portrait", spot_on(tab, "#portrait", F64(x), 561.0))
     expect step_title(tab) == "Seam 36 of 38"
   }
+}
+
+// The ends of each edge of a seam that's among these facets.
+fn edges_among(mesh: Mesh, facets: [Facet], seam: Size) -> List<(Point2, Point2)> {
+  facets.filter_map(facet => {
+    side = try mesh.faces[facet.face].seams.find(seam)
+    (facet.screen[side], facet.screen[next(side)])
+  })
+}
+
+// Random spots that are within some pixels of these lines, but that have another seam nearer, or
+// none. Those are where a click could go astray.
+fn risky_spots(
+  mesh: Mesh,
+  facets: [Facet],
+  seam: Size,
+  lines: [(Point2, Point2)],
+  radius: F64,
+  edit rng: random.Rng,
+) -> List<Point2> {
+  var spots = List<Point2>()
+  for (from, to) in lines {
+    for _ in 0..40 {
+      spot =
+        from.mix(to, rng.float()) + direction(7.0 * rng.float()) * (radius * rng.float().sqrt())
+      if seam_under(mesh, facets, spot) != seam { spots.push(spot) }
+    }
+  }
+
+  rng.shuffle(edit spots)
+  spots
+}
+
+test "any spot in a picked seam's ring, or on its yellow line, forecasts and snips that seam" {
+  set_time_limit(240s)
+  (dragon, picture) = (each(Dragon.all), each("#stage", "#rug"))
+  (mesh, made) = (dragon.body().mesh, dragon.guide()[..dragon.guide().size - 1])
+  tab = open_sized(desk, made, dragon: dragon)
+  var onlooker = Onlooker(tab, dragon), rng = random.new(7), in_rings = 0, on_lines = 0
+  for seam in 0..=made[5] {
+    tab.press("n")
+    wait(20ms)
+    _ = onlooker.turn_to(seam)
+    if not made.has(seam) { continue }
+
+    // The drag is above the dragon, since pointing at another seam would drop the pick.
+    way = vec2(F64(30 + rng.below(60)), F64(rng.below(20)))
+    drag(tab, "#stage", vec2(20.0, 70.0), vec2(20.0, 70.0) + way)
+    onlooker.camera = onlooker.camera.dragged(way.x, way.y)
+    wait(20ms)
+
+    (scene, rug) = (onlooker.scene(), plan_in(tab, dragon: dragon).lying)
+    (shown, ringed) = if picture == "#rug" {
+      (rug, rug)
+    } else {
+      (scene.lying + scene.raised, scene.raised)
+    }
+
+    middles = edges_among(mesh, ringed, seam).map(((a, b)) => (a.mix(b, 0.5), a.mix(b, 0.5)))
+    in_ring = risky_spots(mesh, shown, seam, middles, 16.0, edit rng).first()
+    on_line = risky_spots(mesh, shown, seam, edges_among(mesh, shown, seam), 4.0, edit rng)
+      .first_where(spot => tab.color_at(css(picture), spot.x, spot.y) == yellow)
+    if in_ring is not none { in_rings += 1 }
+    if on_line is not none { on_lines += 1 }
+
+    forecast = tab.texts(css(".forecast"))
+    for spot in [in_ring, on_line].filter_map(found => found) {
+      tab.point_at(css(picture), spot.x, spot.y)
+      expect tab.texts(css(".forecast")) == forecast and forecast[0].starts_with("Mend")
+      drag(tab, picture, spot, spot)
+      expect saved_cuts(tab, dragon: dragon) == Set.of(made.filter(cut => cut != seam))
+      tab.press("ctrl+z")
+      wait(20ms)
+    }
+  }
+
+  expect in_rings > 0 and on_lines > 0
+}
+
+test "at any step, a tap on a lit line in either picture stays on that step" {
+  set_time_limit(240s)
+  dragon = each(Dragon.juniper, Dragon.thistle)
+  (mesh, tab) = (dragon.body().mesh, open_sized((390, 844), dragon.guide(), dragon: dragon))
+  build_to(tab, 0)
+  var camera = Camera {}, rng = random.new(7), taps = Map<Text, Int>()
+  for turn, seam in building_order(mesh, Set.of(dragon.guide())) {
+    tab.press("right")
+    wait(50ms)
+    camera = whole_view(mesh, seam, camera, portrait_size(tab))
+    for (picture, facets) in [
+      ("#portrait", Portrait(mesh, camera, portrait_size(tab)).facets),
+      ("#chart", chart_in(tab, dragon).facets),
+    ] {
+      spot = risky_spots(mesh, facets, seam, edges_among(mesh, facets, seam), 2.25, edit rng)
+          .first_where(at => {
+            dragon.guide().any(cut => seam_under(mesh, facets, at) == cut)
+              and (picture == "#chart" or tab.color_at(css(picture), at.x, at.y) == yellow)
+          })
+        else continue
+      touch(tab, picture, spot)
+      taps.get_or_insert(picture, 0) += 1
+      expect step_title(tab) == "Seam {turn + 1} of {dragon.guide().size}"
+    }
+  }
+
+  expect taps.size == 2
 }

@@ -24,7 +24,7 @@ test "the pattern and its key show which seams are joined, by more than color" {
   expect edge_counts(tab) == [48, 0, 0] and tab.texts(css(".key li")) == ["24 joined", "0 open"]
 }
 
-fn chart_in(tab: BrowserTab, dragon: Dragon) -> Chart {
+pub fn chart_in(tab: BrowserTab, dragon: Dragon) -> Chart {
   mesh = dragon.body().mesh
   pattern = pattern_for(mesh, saved_cuts(tab, dragon: dragon)) else panic("those cuts are clean")
   box = tab.bounding_box(css("#chart"))

@@ -3,9 +3,9 @@ import random
 import test_tabs { BoundingBox, BrowserTab, TestColor, css, wait }
 import vectors { vec2 }
 import ./dragons/clutch { Dragon }
-import ./picture/camera { Camera }
+import ./picture/camera { Camera, Subject }
 import ./picture/falling { Falling }
-import ./picture/scene { subject_in }
+import ./picture/scene { Scene, subject_in }
 import ./picture/viewpoints { Overlay, is_in_sight, viewpoint_for }
 import ./player { drag, open_sized, phones, saved_cuts, touch }
 import ./rules/flat { Box2, Point2 }
@@ -36,9 +36,15 @@ pub fn Onlooker.new(tab: BrowserTab, dragon: Dragon) -> Onlooker {
   }
 }
 
+fn Onlooker.subject(self) -> Subject { subject_in(@mesh, @shed, Falling(@shed).landing, 0.0) }
+
+pub fn Onlooker.scene(self) -> Scene {
+  Scene(@mesh, @shed, Falling(@shed), @camera.lens(@subject(), @size))
+}
+
 // Turns as the game does for a seam, and returns the middle of its ring.
 pub fn Onlooker.turn_to(edit self, number: Size) -> Point2 {
-  subject = subject_in(@mesh, @shed, Falling(@shed).landing, 0.0)
+  subject = @subject()
   controls = @controls.map(box => Box2 {
     low: vec2(box.x, box.y),
     high: vec2(box.x + box.width, box.y + box.height),
