@@ -158,6 +158,12 @@ was confirmed and then undone, and doesn't ask again.
 - Only tested: that it knows a clean rug, that the question is shown, what its buttons and Escape
   do, and when it goes.
 
+**A click goes to the seam that the game shows at that spot.** On the dragon or the rug, a click in a
+seam's ring, or on that seam's yellow line where it shows, goes to that seam, whatever others lie
+there. Pointing there lights and forecasts it, and keeps its ring. In the walkthrough, a click on a
+lit line in either picture, or in the ring round a short one, stays on that step. Anywhere else, a
+click goes to the nearest side of the face that it's on. That's all only tested.
+
 **A question can be seen and answered.** When the game asks before a cut, an Undo, a Redo or Start
 over, its words, both its buttons and the dragon are in view. If the page was scrolled down to the
 rug, it scrolls back, and the tap or double click that asked doesn't press what comes under it.

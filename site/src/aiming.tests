@@ -98,6 +98,14 @@ fn risky_spots(
   spots
 }
 
+// Some of the floor is off the canvas.
+fn is_yellow_at(tab: BrowserTab, picture: Str, spot: Point2) -> Bool {
+  box = tab.bounding_box(css(picture))
+  0.0 < spot.x < box.width
+    and 0.0 < spot.y < box.height
+    and tab.color_at(css(picture), spot.x, spot.y) == yellow
+}
+
 test "any spot in a picked seam's ring, or on its yellow line, forecasts and snips that seam" {
   set_time_limit(240s)
   (dragon, picture) = (each(Dragon.all), each("#stage", "#rug"))
@@ -126,7 +134,7 @@ test "any spot in a picked seam's ring, or on its yellow line, forecasts and sni
     middles = edges_among(mesh, ringed, seam).map(((a, b)) => (a.mix(b, 0.5), a.mix(b, 0.5)))
     in_ring = risky_spots(mesh, shown, seam, middles, 16.0, edit rng).first()
     on_line = risky_spots(mesh, shown, seam, edges_among(mesh, shown, seam), 4.0, edit rng)
-      .first_where(spot => tab.color_at(css(picture), spot.x, spot.y) == yellow)
+      .first_where(spot => is_yellow_at(tab, picture, spot))
     if in_ring is not none { in_rings += 1 }
     if on_line is not none { on_lines += 1 }
 
@@ -160,8 +168,8 @@ test "at any step, a tap on a lit line in either picture stays on that step" {
     ] {
       spot = risky_spots(mesh, facets, seam, edges_among(mesh, facets, seam), 2.25, edit rng)
           .first_where(at => {
-            dragon.guide().any(cut => seam_under(mesh, facets, at) == cut)
-              and (picture == "#chart" or tab.color_at(css(picture), at.x, at.y) == yellow)
+            (seam_under(mesh, facets, at) is some(nearest) and dragon.guide().has(nearest))
+              and (picture == "#chart" or is_yellow_at(tab, picture, at))
           })
         else continue
       touch(tab, picture, spot)

@@ -15,14 +15,18 @@ import ./surface { size_of }
 pub view PatternChart(dragon: Dragon, sheet: Sheet, spread: Int, edges: [CutEdge], on.tap: Size?) {
   var size = paper
 
+  // A browser nudges a finger's click toward some nearby shape, so this is where it really was.
+  var lifted_at = vec2(0.0, 0.0)
+
   live fitted = Chart(dragon.body().mesh, sheet, @size)
   live tags = @fitted.tags_for(edges)
 
   fn watch(frame: HTMLDivElement) { ResizeObserver(_ => @size = size_of(frame)).observe(frame) }
 
-  // A click on a tag isn't meant for a seam that's under it.
+  // A click on a tag or a lit line isn't meant for a seam that's under it.
   fn tap(pixel: Point2) {
     if @tags.any(tag => (tag.at - pixel).length() <= tag_radius) { return }
+    if @fitted.is_lit_at(edges, pixel) { return }
     on.tap(seam_under(dragon.body().mesh, @fitted.facets, pixel))
   }
 
@@ -31,7 +35,8 @@ pub view PatternChart(dragon: Dragon, sheet: Sheet, spread: Int, edges: [CutEdge
     class="frame"
     role="presentation"
     on.mount={watch(element)}
-    on.click={tap(vec2(event.x, event.y))}
+    on.pointerup={@lifted_at = vec2(event.x, event.y)}
+    on.click={tap(@lifted_at)}
   >
     <svg id="chart" viewBox="0 0 {@size.x} {@size.y}" role="img" aria-label="The pattern">
       <g transform="translate({points_text([@fitted.origin])}) scale({@fitted.scale})">

@@ -154,7 +154,9 @@ pub fn choose(chosen: Dragon) {
 pub fn point_at(seam: Size?) {
   if seam is not none and seam == @just_pressed { return }
   @pointed = seam
-  if seam is not none { @picked = none }
+
+  // The picked seam keeps its ring, since that's what makes a click here go to it.
+  if seam is not none and seam != @picked { @picked = none }
   @just_pressed = none
 }
 

@@ -41,6 +41,7 @@ pub view RugPlan(falling: Falling) {
       class.pointing={game.pointed is not none}
       mesh={game.mesh}
       facets={@in_view.lying}
+      highlight={game.spotlit.map(seam => @in_view.highlight(game.mesh, seam))}
       element_shown={edit @canvas}
       size={edit @size}
       on.move={follow(value)}

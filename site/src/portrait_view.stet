@@ -40,6 +40,7 @@ pub view DragonPortrait(dragon: Dragon, edges: [CutEdge], on.tap: Size?) {
       class.pointing={@is_on_cut}
       mesh={@mesh}
       facets={@in_view.facets}
+      highlight={@lit.map(seam => @in_view.highlight(@mesh, seam))}
       element_shown={edit @canvas}
       size={edit @size}
       leaves_left_and_right={true}

@@ -3,7 +3,7 @@ import browser
 import vectors { vec2 }
 import ./advice { hold_back_click }
 import ./game
-import ./picture/cave { paint_cave }
+import ./picture/cave { highlight_in_cave, paint_cave }
 import ./picture/falling { Falling }
 import ./picture/pen { fresh_pen }
 import ./picture/scene { Scene, subject_in }
@@ -49,6 +49,7 @@ pub view Stage(falling: Falling, fold: F64) {
     class.pointing={game.pointed is not none}
     mesh={game.mesh}
     facets={@in_view.clickable(falling)}
+    highlight={game.spotlit.map(seam => highlight_in_cave(game.mesh, seam, @in_view, @lens))}
     element_shown={edit @canvas}
     size={edit @size}
     on.move={@turning.follow(value)}

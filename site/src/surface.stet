@@ -3,7 +3,7 @@ import browser
 import vectors { vec2 }
 import extra/gestures { Motion }
 import ./picture/facets { Facet }
-import ./picture/picking { seam_under }
+import ./picture/picking { Highlight, seam_under }
 import ./rules/flat { Point2 }
 import ./rules/mesh { Mesh }
 
@@ -12,6 +12,7 @@ import ./rules/mesh { Mesh }
 pub view Surface(
   mesh: Mesh,
   facets: [Facet],
+  highlight: Highlight?,
   edit element_shown: HTMLCanvasElement?,
   edit size: Point2,
   leaves_left_and_right: Bool = false,
@@ -22,7 +23,7 @@ pub view Surface(
 ) {
   var pointers = gestures.Pointers.new()
 
-  fn seam_at(event: PointerEvent) -> Size? { seam_under(mesh, facets, vec2(event.x, event.y)) }
+  fn seam_at(event: PointerEvent) -> Size? { seam_under(mesh, facets, vec2(event.x, event.y), highlight: highlight) }
 
   fn move(event: PointerEvent) {
     if @pointers.move(event) is some(motion) {

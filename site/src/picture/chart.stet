@@ -6,6 +6,7 @@ import ../rules/flat { Point2 }
 import ../rules/joints { CutEdge }
 import ../rules/mesh { Edge, Mesh, next }
 import ./facets { Facet }
+import ./pencils { rim }
 import ./picking { distance_to_line }
 import ./sheet { Sheet, paper }
 
@@ -36,6 +37,14 @@ pub fn Chart.new(mesh: Mesh, sheet: Sheet, size: Point2) -> Chart {
 pub fn Chart.ends_of(self, edge: Edge) -> [Point2; 2] {
   corners = @facets[edge.face].screen
   [corners[edge.side], corners[next(edge.side)]]
+}
+
+// The lit lines are drawn over all the others.
+pub fn Chart.is_lit_at(self, edges: [CutEdge], pixel: Point2) -> Bool {
+  edges.any(cut => {
+    [from, to] = @ends_of(cut.edge)
+    cut.joint == :lit and distance_to_line(pixel, from, to) <= rim.width / 2.0
+  })
 }
 
 fn Chart.middle_of(self, edge: Edge) -> Point2 {

@@ -20,3 +20,19 @@ test "the pointer means the nearest side that can be seen" {
   expect seam_under(mesh, [under, over], vec2(100.0, -8.0)) == mesh.faces[0].seams[0]
   expect seam_under(mesh, [under, over], vec2(100.0, -10.0)) is none
 }
+
+test "a highlight's line means its seam just where it shows, and the rest is as without it" {
+  mesh = horned()
+  under = facet(0, [vec2(0.0, 0.0), vec2(200.0, 0.0), vec2(0.0, 200.0)])
+  over = facet(5, [vec2(-50.0, 50.0), vec2(50.0, 50.0), vec2(-50.0, 150.0)])
+  seam = mesh.faces[0].seams[2]
+  lit = Highlight { seam, bands: bands_along(mesh, seam, [under, over], 10.0) }
+  for x in -20..20 {
+    for y in 0..=99 {
+      pixel = vec2(F64(x) + 0.5, F64(2 * y) + 0.25)
+      shows = pixel.x.abs() < 5.0 and (pixel.y < 50.0 or pixel.x + pixel.y > 100.0)
+      expect seam_under(mesh, [under, over], pixel, highlight: lit)
+        == if shows { some(seam) } else { seam_under(mesh, [under, over], pixel) }
+    }
+  }
+}

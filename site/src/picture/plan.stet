@@ -8,7 +8,8 @@ import ../rules/shed { Shed }
 import ./facets { Facet }
 import ./falling { Falling }
 import ./pen { Pen, Stroke, add_polygon, stroke_polygon }
-import ./skin { Brush, Look, paint_collisions, paint_facet, paint_spotlight }
+import ./picking { Highlight, bands_along }
+import ./skin { Brush, Look, lit_width, paint_collisions, paint_facet, paint_spotlight, rings_round }
 import ./swing { laid_on_floor }
 
 const margin = 22.0
@@ -50,6 +51,14 @@ fn placed(triangle: Triangle, origin: Point2, scale: F64) -> Triangle {
   [origin + a.times(flip), origin + b.times(flip), origin + c.times(flip)]
 }
 
+fn Plan.line_weight(self) -> F64 { (@pixels_per_unit / 36.0).clamp(0.45, 1.0) }
+
+// Where `paint_plan` shows a spotlit seam.
+pub fn Plan.highlight(self, mesh: Mesh, seam: Size) -> Highlight {
+  lines = bands_along(mesh, seam, @lying, lit_width * @line_weight())
+  Highlight { seam, bands: lines + rings_round(mesh, seam, @lying) }
+}
+
 pub fn paint_plan(pen: Pen, look: Look, plan: Plan) {
   pen.begin_path()
   for outline in plan.outlines { add_polygon(pen, outline) }
@@ -60,11 +69,7 @@ pub fn paint_plan(pen: Pen, look: Look, plan: Plan) {
     stroke_polygon(pen, plan.outlines[face], Stroke { color: "rgb(190 170 255 / 0.3)", width: 1.0 })
   }
 
-  brush = Brush {
-    light: vec3(0.0, 0.8, 0.0),
-    weight: (plan.pixels_per_unit / 36.0).clamp(0.45, 1.0),
-  }
-
+  brush = Brush { light: vec3(0.0, 0.8, 0.0), weight: plan.line_weight() }
   for i, facet in plan.lying {
     pen.global_alpha = plan.opacities[i]
     paint_facet(pen, look, brush, facet)

@@ -11,9 +11,9 @@ import ./colors { paper_color }
 import ./facets { Facet, back_to_front, project }
 import ./pen { Pen, Stroke, stroke_line }
 import ./pencils { Pencil, pencil_for, rim }
-import ./picking { seam_under }
+import ./picking { Band, Highlight, bands_along, seam_under }
 import ./scene { subject_of }
-import ./skin { ends_to_draw, paint_ring, paint_skin }
+import ./skin { ends_to_draw, paint_ring, paint_skin, ring_at }
 import ./viewpoints { viewpoint_for }
 
 // The stage leaves room for a floor, which a portrait hasn't got.
@@ -75,14 +75,31 @@ pub fn paint_portrait(pen: Pen, dragon: Dragon, edges: [CutEdge], portrait: Port
   }
 }
 
-// Unless it's been turned out of sight, this goes over the seams that crowd it. A short one could
-// still be missed, so it gets a ring.
 fn paint_lit_seam(pen: Pen, mesh: Mesh, portrait: Portrait, number: Size) {
-  (from, to) = portrait.ends_of(mesh, number)
+  (line, ring) = portrait.marks_over(mesh, number) else return
+  for pencil in [rim, pencil_for(:lit)] { draw_line(pen, (line.from, line.to), pencil) }
+  paint_ring(pen, ring else return)
+}
+
+// Unless it's been turned out of sight, the lit seam goes over the seams that crowd it. A short one
+// could still be missed, so it gets a ring.
+fn Portrait.marks_over(self, mesh: Mesh, number: Size) -> (Band, Band?)? {
+  (from, to) = @ends_of(mesh, number)
   (middle, length) = (from.mix(to, 0.5), (to - from).length())
-  if seam_under(mesh, portrait.facets, middle) != number { return }
-  for pencil in [rim, pencil_for(:lit)] { draw_line(pen, (from, to), pencil) }
-  if length < short_seam { paint_ring(pen, middle, length / 2.0 + 11.0) }
+  if seam_under(mesh, @facets, middle) != number { return none }
+  ring = if length < short_seam { some(ring_at(middle, length / 2.0 + 11.0)) } else { none }
+  (Band { from, to, radius: rim.width / 2.0 }, ring)
+}
+
+// Where `paint_portrait` shows the lit seam.
+pub fn Portrait.highlight(self, mesh: Mesh, seam: Size) -> Highlight {
+  var bands = bands_along(mesh, seam, @facets, rim.width)
+  if @marks_over(mesh, seam) is some((line, ring)) {
+    bands.push(line)
+    if ring is some(inside) { bands.push(inside) }
+  }
+
+  Highlight { seam, bands }
 }
 
 pub fn Portrait.ends_of(self, mesh: Mesh, number: Size) -> (Point2, Point2) {

@@ -7,9 +7,10 @@ import ../rules/mesh { Mesh, Point3, Side, next, normal_of }
 import ../rules/pins { Pin }
 import ../rules/shed { Shed }
 import ./colors { Color, color_of }
-import ./facets { Facet, shared_part }
+import ./facets { Facet, ends_of_seam, shared_part }
 import ./marks { Mark, marks_of }
 import ./pen { Pen, Stroke, fill_dot, fill_polygon, stroke_circle, stroke_line }
+import ./picking { Band }
 
 const all_marks: List<List<List<Mark>>> = Dragon.all.map(dragon => marks_of(dragon.body()))
 
@@ -21,7 +22,10 @@ const loose_color = Color { hue: 28.0, saturation: 95.0, lightness: 56.0 }
 const colliding_color = Color { hue: 350.0, saturation: 72.0, lightness: 50.0 }
 const overlap_color = "rgb(255 228 235 / 0.6)"
 
+// These are in pixels, and the widths take in the dark rims.
 pub const ring_radius = 15.0
+pub const lit_width = 11.0
+const ring_width = 6.0
 
 // All that decides how the skin looks, on either canvas.
 pub data Look {
@@ -88,7 +92,7 @@ pub fn ends_to_draw(mesh: Mesh, facet: Facet, side: Side) -> (Point2, Point2) {
 fn strokes_for(look: Look, seam: Size) -> List<Stroke> {
   var strokes = List<Stroke>()
   if look.warned.has(seam) or look.lit.has(seam) {
-    strokes.push(Stroke { color: seam_color, width: 11.0 })
+    strokes.push(Stroke { color: seam_color, width: lit_width })
     strokes.push(Stroke {
       color: if look.warned.has(seam) { warning_color } else { pointed_color },
       width: 8.0,
@@ -147,17 +151,26 @@ pub fn paint_collisions(pen: Pen, look: Look, lying: [Facet]) {
   }
 }
 
-// Rings a seam wherever one of its edges is painted.
+// A ring is the rim of a band that has no length.
+pub fn ring_at(middle: Point2, radius: F64) -> Band {
+  Band { from: middle, to: middle, radius: radius + ring_width / 2.0 }
+}
+
+// A seam is ringed wherever one of its edges is painted.
+pub fn rings_round(mesh: Mesh, seam: Size, facets: [Facet]) -> List<Band> {
+  facets
+    .filter_map(facet => ends_of_seam(mesh, facet, seam))
+    .map(((from, to)) => ring_at(from.mix(to, 0.5), ring_radius))
+}
+
 pub fn paint_spotlight(pen: Pen, look: Look, facets: [Facet]) {
-  seam = look.dragon.body().mesh.seams[look.spotlit else return]
-  for edge in [seam.left, seam.right] {
-    for facet in facets.filter(facet => facet.face == edge.face) {
-      paint_ring(pen, facet.screen[edge.side].mix(facet.screen[next(edge.side)], 0.5), ring_radius)
-    }
+  for ring in rings_round(look.dragon.body().mesh, look.spotlit else return, facets) {
+    paint_ring(pen, ring)
   }
 }
 
-pub fn paint_ring(pen: Pen, middle: Point2, radius: F64) {
-  stroke_circle(pen, middle, radius, Stroke { color: seam_color, width: 6.0 })
-  stroke_circle(pen, middle, radius, Stroke { color: pointed_color, width: 3.0 })
+pub fn paint_ring(pen: Pen, ring: Band) {
+  radius = ring.radius - ring_width / 2.0
+  stroke_circle(pen, ring.from, radius, Stroke { color: seam_color, width: ring_width })
+  stroke_circle(pen, ring.from, radius, Stroke { color: pointed_color, width: 3.0 })
 }
