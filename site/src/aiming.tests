@@ -19,10 +19,10 @@ import ./rules/zipper { building_order }
 
 with test_tabs
 
-const desk = (1280, 800)
+pub const desk = (1280, 800)
 
 // Where a spot of the window is on a picture.
-fn spot_on(tab: BrowserTab, picture: Str, x: F64, y: F64) -> Point2 {
+pub fn spot_on(tab: BrowserTab, picture: Str, x: F64, y: F64) -> Point2 {
   box = tab.bounding_box(css(picture))
   vec2(x - box.x, y - box.y)
 }
@@ -99,7 +99,7 @@ fn risky_spots(
 }
 
 // Some of the floor is off the canvas.
-fn is_yellow_at(tab: BrowserTab, picture: Str, spot: Point2) -> Bool {
+pub fn is_yellow_at(tab: BrowserTab, picture: Str, spot: Point2) -> Bool {
   box = tab.bounding_box(css(picture))
   0.0 < spot.x < box.width
     and 0.0 < spot.y < box.height
