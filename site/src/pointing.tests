@@ -1,10 +1,14 @@
 // What's lit and forecast when a picture moves under a pointer that doesn't.
+import random
 import test_tabs { BrowserTab, css, wait }
 import vectors { vec2 }
 import ./aiming { desk, is_yellow_at, spot_on }
 import ./dragons/clutch { Dragon }
 import ./picture/camera { Camera }
+import ./plan_view { plan_in }
 import ./player { open_sized, pixel_of, saved_cuts }
+import ./rings { Onlooker }
+import ./rules/flat { Point2, incircle }
 
 with test_tabs
 
@@ -39,4 +43,91 @@ test "after three presses of + under a still pointer, the seam that's lit is the
   tab.pointer_down()
   tab.pointer_up()
   expect saved_cuts(tab) == Set.of([after])
+}
+
+// The forecast or the warning, which differ for most seams of a shed that's nearly done, and
+// whether the cursor says that there's a seam.
+fn said(tab: BrowserTab) -> (List<Text>, Int) {
+  wait(50ms)
+  (tab.texts(css(".forecast, .advice h2")), tab.count(css("canvas.pointing")))
+}
+
+fn expect_as_if_pointed_afresh(tab: BrowserTab, picture: Str, spot: Point2) {
+  before = said(tab)
+  tab.hover(css("h1"))
+  tab.point_at(css(picture), spot.x, spot.y)
+  expect said(tab) == before
+}
+
+const nearly_done: List<Size> = Dragon.pip.guide()[1..]
+
+test "however the player moves a picture, what's said is what a fresh pointer would get there" {
+  set_time_limit(240s)
+  picture = each("#stage", "#rug")
+  tab = open_sized(desk, nearly_done)
+  box = tab.bounding_box(css(picture))
+  var rng = random.new(each(0..2)), times_lit = 0
+  for _ in 0..24 {
+    // A test's wheel turns at the middle.
+    way = rng.below(8)
+    stray = if way == 0 { vec2(0.0, 0.0) } else { vec2(rng.float() - 0.5, rng.float() - 0.7) }
+    spot = vec2(box.width, box.height) / 2.0 + stray * 200.0
+    tab.point_at(css(picture), spot.x, spot.y)
+
+    // Each of these puts the light out, until the pointer or the picture moves.
+    match rng.below(6) {
+      0 => tab.press("n")
+      1 => tab.press("escape")
+      2 => {
+        tab.pointer_down()
+        tab.pointer_up()
+        tab.press(if tab.is_visible("Leave it") { "escape" } else { "ctrl+z" })
+        wait(50ms)
+      }
+      else => {}
+    }
+
+    match way {
+      0 => tab.scroll_by(css(picture), 0.0, 300.0 * rng.float() - 150.0)
+      1 if picture == "#rug" =>
+        tab.press_in(if tab.is_disabled("Zoom in") { "Zoom out" } else { "Zoom in" }, "enter")
+      else => tab.press_in(css(picture), ["left", "right", "up", "down", "+", "-"][rng.below(6)])
+    }
+
+    expect_as_if_pointed_afresh(tab, picture, spot)
+    if said(tab).1 > 0 { times_lit += 1 }
+  }
+
+  expect times_lit > 4
+}
+
+test "a light doesn't stay behind when the game itself moves a picture from under the pointer" {
+  set_time_limit(120s)
+  picture = each("#stage", "#rug")
+  tab = open_sized(desk, Dragon.pip.guide())
+  tab.click("Start over")
+  tab.click("Start over anyway")
+  tab.click("Undo")
+  lying = if picture == "#rug" { plan_in(tab).lying } else { Onlooker(tab, :pip).scene().lying }
+  spot = lying.map(facet => incircle(facet.screen).0).min_by(at => at.x) else panic("it's down")
+  tab.point_at(css(picture), spot.x, spot.y)
+  expect said(tab).1 > 0
+
+  // This takes every face off the floor.
+  tab.press("ctrl+shift+z")
+  expect_as_if_pointed_afresh(tab, picture, spot)
+}
+
+test "a pick or a hint that turns the dragon under a still pointer keeps its own forecast" {
+  set_time_limit(120s)
+  tab = open_sized(desk, [])
+  tab.set_reduced_motion(false)
+  tab.point_at(css("#stage"), 400.0, 330.0)
+  expect said(tab) == (["Split", "Pip wants to keep this skin as a rug"], 2)
+  (key, seam): (Str, Size) = each(("n", 0), ("p", 68), ("h", 0))
+  tab.press(key)
+  wait(1s)
+  expect said(tab).1 == 0 and tab.count(css(".forecast")) == if key == "h" { 0 } else { 1 }
+  tab.press("x")
+  expect saved_cuts(tab) == Set.of([seam])
 }
