@@ -164,6 +164,12 @@ there. Pointing there lights and forecasts it, and keeps its ring. In the walkth
 lit line in either picture, or in the ring round a short one, stays on that step. Anywhere else, a
 click goes to the nearest side of the face that it's on. That's all only tested.
 
+**What's lit and forecast is what a click would do, though the pointer hasn't moved.** Zooming,
+turning or sliding a picture by the wheel or the keys is like taking the pointer away and bringing it
+back, so it drops a pick if another seam comes under the pointer. If a picture moves by itself, a
+light goes to the seam that's under the pointer now, or goes out. N and Hint put the pointer's light
+out, until it or the picture is moved. That's all only tested.
+
 **A question can be seen and answered.** When the game asks before a cut, an Undo, a Redo or Start
 over, its words, both its buttons and the dragon are in view. If the page was scrolled down to the
 rug, it scrolls back, and the tap or double click that asked doesn't press what comes under it.
@@ -244,6 +250,7 @@ that very dragon. Nobody has yet built one in paper.
 | game.stet | The state, the moves that change it, and what they must prove. The files beside it are mostly views |
 
 site/test/printing.mjs has Chromium print the built site to PDF, since a page test has no pages.
+site/test/wheel.mjs turns the wheel at chosen spots, which a page test can't either.
 
 It uses Stet's look, dialog, tabs, tooltips, shortcuts, icons, undo and gestures, and the buttons of
 extra/zoomable. It leaves these parts:

@@ -16,6 +16,7 @@ pub view RugPlan(falling: Falling) {
   var canvas: HTMLCanvasElement? = none
   var size = vec2(400.0, 400.0)
   var placement = Placement {}
+  var times_moved = 0
 
   live in_view = Plan(game.mesh, game.progress, falling, @size, @placement)
 
@@ -28,6 +29,7 @@ pub view RugPlan(falling: Falling) {
 
   // The rug can't be dragged out of sight, since the zoomed picture always covers the canvas.
   fn follow(motion: Motion) {
+    @times_moved += 1
     @placement.follow(motion, min_scale: 1.0, max_scale: most_zoom)
     @placement.x = @placement.x.clamp(@size.x * (1.0 - @placement.scale), 0.0)
     @placement.y = @placement.y.clamp(@size.y * (1.0 - @placement.scale), 0.0)
@@ -38,10 +40,11 @@ pub view RugPlan(falling: Falling) {
       id="rug"
       role="img"
       aria-label="The rug from above"
-      class.pointing={game.pointed is not none}
       mesh={game.mesh}
       facets={@in_view.lying}
       highlight={game.spotlit.map(seam => @in_view.highlight(game.mesh, seam))}
+      times_moved={@times_moved}
+      is_pointing={game.pointed is not none}
       element_shown={edit @canvas}
       size={edit @size}
       on.move={follow(value)}

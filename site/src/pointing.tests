@@ -66,12 +66,16 @@ test "however the player moves a picture, what's said is what a fresh pointer wo
   picture = each("#stage", "#rug")
   tab = open_sized(desk, nearly_done)
   box = tab.bounding_box(css(picture))
+  faces = if picture == "#rug" { plan_in(tab).lying } else { Onlooker(tab, :pip).scene().raised }
   var rng = random.new(each(0..2)), times_lit = 0
   for _ in 0..24 {
+    // A rug that's zoomed far in is mostly gaps.
+    if picture == "#rug" and rng.below(2) == 0 { tab.press_in(css(picture), "0") }
+
     // A test's wheel turns at the middle.
     way = rng.below(8)
-    stray = if way == 0 { vec2(0.0, 0.0) } else { vec2(rng.float() - 0.5, rng.float() - 0.7) }
-    spot = vec2(box.width, box.height) / 2.0 + stray * 200.0
+    (on_face, _) = incircle(faces[rng.below(faces.size)].screen)
+    spot = if way == 0 { vec2(box.width, box.height) / 2.0 } else { on_face }
     tab.point_at(css(picture), spot.x, spot.y)
 
     // Each of these puts the light out, until the pointer or the picture moves.

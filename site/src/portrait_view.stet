@@ -37,10 +37,11 @@ pub view DragonPortrait(dragon: Dragon, edges: [CutEdge], on.tap: Size?) {
       id="portrait"
       role="img"
       aria-label="The paper dragon"
-      class.pointing={@is_on_cut}
       mesh={@mesh}
       facets={@in_view.facets}
       highlight={@lit.map(seam => @in_view.highlight(@mesh, seam))}
+      times_moved={@turning.times_moved}
+      is_pointing={@is_on_cut}
       element_shown={edit @canvas}
       size={edit @size}
       leaves_left_and_right={true}

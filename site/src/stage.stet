@@ -46,10 +46,11 @@ pub view Stage(falling: Falling, fold: F64) {
     id="stage"
     role="img"
     aria-label="The dragon"
-    class.pointing={game.pointed is not none}
     mesh={game.mesh}
     facets={@in_view.clickable(falling)}
     highlight={game.spotlit.map(seam => highlight_in_cave(game.mesh, seam, @in_view, @lens))}
+    times_moved={@turning.times_moved}
+    is_pointing={game.pointed is not none}
     element_shown={edit @canvas}
     size={edit @size}
     on.move={@turning.follow(value)}

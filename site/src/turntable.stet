@@ -8,6 +8,7 @@ const seconds_to_turn = 0.55
 
 pub helper turntable() {
   pub var viewpoint = Camera {}
+  pub var times_moved = 0
 
   pub action turn_to(goal: Camera) {
     restart if running
@@ -25,6 +26,7 @@ pub helper turntable() {
 
   pub fn follow(motion: Motion) {
     turn_to.stop()
+    @times_moved += 1
     @viewpoint = @viewpoint.dragged(motion.dx, motion.dy).zoomed(motion.scale)
   }
 }
