@@ -31,6 +31,13 @@ Chromium.
 - **Undo** goes back through each dragon's own moves, until the page is reloaded or another tab
   changes that dragon's cuts.
 
+## Its limits
+
+- Undo keeps 1,000 moves.
+- On a phone on its side, the walkthrough's "Get ready" may need scrolling.
+- A symmetrical rug on one sheet may need twice the tape that the table below shows.
+- Damaged saved cuts reset all three dragons.
+
 ## Its rules
 
 "Proved" is for every input, in calls that return. "Checked" means that the code tests its own
@@ -109,9 +116,8 @@ the same numbers.
   are those with its number. Just the lower numbers are joined. At the other steps none is lit.
 - Only tested: that the pictures show that list, that the whole dragon is turned to show the seam,
   that the labels are clear of the lit edges and each other, that the words say glue or tape as the
-  paper does, and that it all fits a phone of 390 by 844, either way up. On its side, only the
-  seams' steps are tested. It's also tested on one of 360 by 740 upright. On both, upright, Back and
-  Next are at least 80 pixels by 44.
+  paper does, and that it all fits an upright phone of 390 by 844 or 360 by 740, where Back and Next
+  are at least 80 pixels by 44. The seams' steps also fit the larger one on its side.
 
 **The walkthrough never changes any dragon's cuts or Undo, in any tab.** It's offered just when
 printing is, and closes if another tab changes this dragon's cuts.
