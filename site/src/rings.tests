@@ -162,3 +162,11 @@ test "the page turns a ring out from under its controls, at a hint or when the p
   expect_ring_at(tab, "#stage", ring)
   expect upright.covering(ring) == []
 }
+
+test "on a phone, no button lies over the rug, where it could cover a ring too" {
+  set_time_limit(120s)
+  tab = open_sized(each(phones), Dragon.juniper.guide(), dragon: :juniper)
+  parts = tab.bounding_boxes(css(".rug button, #rug, .advice"))
+  expect parts.size == 5
+  for i, part in parts { expect parts[..i].all(other => not part.overlaps(other)) }
+}
