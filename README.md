@@ -183,8 +183,9 @@ That's only tested, on phones of 390 by 844 and 360 by 740, either way up.
 
 **No control covers the ring that the dragon is turned to,** for a hint or a picked seam. The game
 takes another view if one would, and looks again if the window is resized. That's only tested, for
-every seam of an unzoomed dragon, on those four screens and at 1280 by 800. It isn't promised of the
-rug's own rings, or of a rug that's part way through being folded up.
+every seam of an unzoomed dragon, on those four screens and at 1280 by 800. On a phone no button lies
+over the rug either, though on a larger screen its zoom buttons take a corner. Nothing is promised
+while a rug is part way through being folded up.
 
 **Red shows while the skin is still curved,** and the advice then says that the red faces may still
 move apart. Of sheds that are a few cuts short of clean, 3 to 10 in 100 show red that those cuts

@@ -468,6 +468,11 @@ dialog.walkthrough {
     max-width: calc(100% - 11rem);
   }
 
+  /* Over so small a rug these would cover some rings, so they go beside its heading. */
+  .rug .zoomable-buttons {
+    inset: auto 0.5rem calc(100% + 0.25rem) auto;
+  }
+
   /* A touch screen's larger type would spill out of the card. */
   .advice > [role="status"] p {
     font-size: 0.875rem;
@@ -627,14 +632,15 @@ dialog.walkthrough {
     border-left: 1px solid var(--rule);
   }
 
-  .rug h2,
-  .figures {
-    padding-inline: 0.75rem;
+  .rug h2 {
+    padding-inline: 0.75rem 7rem;
+    font-size: 1rem;
   }
 
   .figures {
     grid-template-columns: repeat(4, auto);
     height: 4.5rem;
+    padding-inline: 0.75rem;
   }
 
   .figures dt {
