@@ -19,7 +19,7 @@ pub fn plan_in(tab: BrowserTab, dragon: Dragon = :pip) -> Plan {
   mesh = dragon.body().mesh
   shed = Shed(mesh, saved_cuts(tab, dragon: dragon), guide: dragon.guide())
   box = tab.bounding_box(css("#rug"))
-  Plan(mesh, shed, Falling(shed), vec2(box.width.round(), box.height.round()), Placement {})
+  Plan(mesh, shed, Falling(shed), vec2(box.width, box.height), Placement {})
 }
 
 fn outline_of(tab: BrowserTab, corners: [Size]) -> Triangle {
