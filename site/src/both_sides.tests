@@ -11,8 +11,8 @@ import ./picture/plan { Plan }
 import ./picture/scene { subject_of }
 import ./picture/viewpoints { viewpoint_for }
 import ./player {
-  at_seam, choose_dragon, click_seam, drag, figures, headline, offers, open_game, open_with,
-  phones, pick_seam, pixel_of, saved_cuts, snip_by_keys, step_title, store_cuts, way_between,
+  at_seam, choose_dragon, click_seam, drag, figures, headline, offers, open_game, open_with, phones,
+  pick_seam, pixel_of, saved_cuts, snip_by_keys, step_title, store_cuts, way_between,
 }
 import ./rules/cuts { Cuts, numbers_in, pieces }
 import ./rules/mesh { next }

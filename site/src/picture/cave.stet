@@ -8,7 +8,9 @@ import ./camera { Lens }
 import ./pen { Pen, add_polygon, fill_polygon }
 import ./picking { Highlight, bands_along }
 import ./scene { Scene }
-import ./skin { Brush, Look, lit_width, paint_collisions, paint_facet, paint_spotlight, rings_round }
+import ./skin {
+  Brush, Look, lit_width, paint_collisions, paint_facet, paint_spotlight, rings_round,
+}
 
 const paving_rings = 7
 const paving_width = 3.4

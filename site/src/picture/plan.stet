@@ -9,7 +9,9 @@ import ./facets { Facet }
 import ./falling { Falling }
 import ./pen { Pen, Stroke, add_polygon, stroke_polygon }
 import ./picking { Highlight, bands_along }
-import ./skin { Brush, Look, lit_width, paint_collisions, paint_facet, paint_spotlight, rings_round }
+import ./skin {
+  Brush, Look, lit_width, paint_collisions, paint_facet, paint_spotlight, rings_round,
+}
 import ./swing { laid_on_floor }
 
 const margin = 22.0

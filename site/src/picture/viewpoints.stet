@@ -23,7 +23,12 @@ pub data Overlay { size: Point2, subject: Subject, controls: List<Box2> }
 
 // If the camera has a clear view it stays put, or draws back to fit the seam in. Otherwise it
 // turns, and prefers to stay near and level. No view is clear if a control covers the seam's ring.
-pub fn viewpoint_for(mesh: Mesh, number: Size, current: Camera, overlay: Overlay? = none) -> Camera {
+pub fn viewpoint_for(
+  mesh: Mesh,
+  number: Size,
+  current: Camera,
+  overlay: Overlay? = none,
+) -> Camera {
   seam = mesh.seams[number]
   drawn_back = Camera { ..current, zoom: min(current.zoom, 1.0) }
   if clarity(mesh, seam, current) >= clear_enough {
