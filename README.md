@@ -37,6 +37,13 @@ Chromium.
 - On a phone on its side, the walkthrough's "Get ready" may need scrolling.
 - A symmetrical rug on one sheet may need twice the tape that the table below shows.
 - Damaged saved cuts reset all three dragons.
+- A double click on the print dialog's Close can mend a cut of the rug behind it. Undo brings it
+  back.
+- Hint runs off a screen that's 320 wide, or 390 wide with 20-pixel type.
+- After one stray mend a rug isn't clean, so Start over doesn't ask.
+- A move or a choice of dragon in another tab takes down this tab's hint or question.
+- With background graphics on, a PDF may have a line down its right margin, or at its top left
+  corner. It isn't a line to cut along.
 
 ## Its rules
 
