@@ -1,7 +1,8 @@
 import test_tabs { BrowserTab, css }
 import ./dragons/clutch { Dragon }
 import ./dragons/sheds { careless_shed }
-import ./player { build_to, figures, headline, open_with, snip_by_keys }
+import ./helpers/opening { open_with }
+import ./player { build_to, figures, headline, snip_by_keys }
 import ./rules/cuts { Cuts, with_cut }
 
 with test_tabs
@@ -26,8 +27,7 @@ test "the question about a clean rug fits its card" {
 }
 
 test "a clean rug's words fit the card beside its two buttons, and so does a warning about a hinge" {
-  tab = open_with(Set.of(Dragon.thistle.guide()), dragon: :thistle)
-  tab.set_reduced_motion(true)
+  tab = open_with(Set.of(Dragon.thistle.guide()), dragon: :thistle, is_still: true)
   build_to(tab, 20)
   tab.press("escape")
   expect tab.is_visible("Go on from seam 20")

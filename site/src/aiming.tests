@@ -5,12 +5,13 @@ import vectors { vec2 }
 import extra/space { direction }
 import ./chart_view { chart_in }
 import ./dragons/clutch { Dragon }
+import ./helpers/opening { desk, open_finished, open_with, saved_cuts, touch_screen }
 import ./picture/camera { Camera }
 import ./picture/facets { Facet }
 import ./picture/picking { seam_under }
 import ./picture/portrait { Portrait, whole_view }
 import ./plan_view { plan_in }
-import ./player { build_to, drag, open_sized, saved_cuts, step_title, touch }
+import ./player { build_to, drag, step_title, touch }
 import ./portrait_view { portrait_size }
 import ./rings { Onlooker, ask_for_hints, pick_up_to, yellow }
 import ./rules/flat { Point2 }
@@ -18,8 +19,6 @@ import ./rules/mesh { Mesh, next }
 import ./rules/zipper { building_order }
 
 with test_tabs
-
-pub const desk = (1280, 800)
 
 // Where a spot of the window is on a picture.
 pub fn spot_on(tab: BrowserTab, picture: Str, x: F64, y: F64) -> Point2 {
@@ -29,7 +28,7 @@ pub fn spot_on(tab: BrowserTab, picture: Str, x: F64, y: F64) -> Point2 {
 
 test "a click in the ring of Thistle's 21st hint cuts 49 alone, with Both sides on or off" {
   set_time_limit(240s)
-  tab = open_sized(desk, [], dragon: :thistle)
+  tab = open_with(Set(), dragon: :thistle, screen: desk, is_still: true)
   ring = ask_for_hints(tab, :thistle, 21)
   ways = [vec2(0.0, -10.0), vec2(0.0, 10.0), vec2(-10.0, 0.0), vec2(10.0, 0.0)]
   for _ in 0..2 {
@@ -46,7 +45,7 @@ test "a click in the ring of Thistle's 21st hint cuts 49 alone, with Both sides 
 
 test "a click beside the middle of the ring of Thistle's picked seam 93 cuts 93 alone" {
   set_time_limit(240s)
-  tab = open_sized(desk, [], dragon: :thistle)
+  tab = open_with(Set(), dragon: :thistle, screen: desk, is_still: true)
   spot = pick_up_to(tab, :thistle, 93)[93] + vec2(2.0, 0.0)
   drag(tab, "#stage", spot, spot)
   expect saved_cuts(tab, dragon: :thistle) == Set.of([Size(93)])
@@ -54,7 +53,7 @@ test "a click beside the middle of the ring of Thistle's picked seam 93 cuts 93 
 
 test "taps across the paper Juniper's lit line at step 36 stay on that step" {
   set_time_limit(240s)
-  tab = open_sized((390, 844), Dragon.juniper.guide(), dragon: :juniper)
+  tab = open_finished(:juniper, screen: touch_screen(390, 844), is_still: true)
   build_to(tab, 0)
   for _ in 0..36 {
     tab.press("right")
@@ -110,7 +109,7 @@ test "any spot in a picked seam's ring, or on its yellow line, forecasts and sni
   set_time_limit(240s)
   (dragon, picture) = (each(Dragon.all), each("#stage", "#rug"))
   (mesh, made) = (dragon.body().mesh, dragon.guide()[..dragon.guide().size - 1])
-  tab = open_sized(desk, made, dragon: dragon)
+  tab = open_with(Set.of(made), dragon: dragon, screen: desk, is_still: true)
   var onlooker = Onlooker(tab, dragon), rng = random.new(7), in_rings = 0, on_lines = 0
   for seam in 0..=made[5] {
     tab.press("n")
@@ -155,7 +154,8 @@ test "any spot in a picked seam's ring, or on its yellow line, forecasts and sni
 test "at any step, a tap on a lit line in either picture stays on that step" {
   set_time_limit(240s)
   dragon = each(Dragon.juniper, Dragon.thistle)
-  (mesh, tab) = (dragon.body().mesh, open_sized((390, 844), dragon.guide(), dragon: dragon))
+  mesh = dragon.body().mesh
+  tab = open_finished(dragon, screen: touch_screen(390, 844), is_still: true)
   build_to(tab, 0)
   var camera = Camera {}, rng = random.new(7), taps = Map<Text, Int>()
   for turn, seam in building_order(mesh, Set.of(dragon.guide())) {

@@ -1,8 +1,9 @@
-import test_tabs { BrowserTab, css, open_blank_tab, wait }
+import test_tabs { css, wait }
 import vectors { vec2 }
+import ./helpers/opening { open_game, open_with, saved_cuts, touch_screen }
 import ./player {
-  bridge, brow, cheek, click_along, color_on, crown, drag, headline, is_orange, is_white, figures,
-  nose, open_game, open_with, pip_cuts, saved_cuts, pixel_of, point_at_seam,
+  bridge, brow, cheek, click_along, color_on, crown, drag, figures, headline, is_orange, is_white,
+  nose, pip_cuts, pixel_of, point_at_seam,
 }
 
 with test_tabs
@@ -73,17 +74,8 @@ test "a skin that's been cut to bits is still shown" {
   expect headline(tab) == "The skin is in 104 pieces"
 }
 
-fn open_on_phone() -> BrowserTab {
-  tab = open_blank_tab()
-  tab.add_touch_screen()
-  tab.resize(360, 740)
-  tab.visit("/")
-  wait(100ms)
-  tab
-}
-
 test "on a phone the page fits, and a tap cuts or flags a seam" {
-  tab = open_on_phone()
+  tab = open_game(screen: touch_screen(360, 740))
   expect not tab.overflows_horizontally(css("html"))
   for (from, to) in [(bridge, crown), (crown, brow), (brow, bridge)] {
     pixel = pixel_of(tab, [from, to])
@@ -96,7 +88,7 @@ test "on a phone the page fits, and a tap cuts or flags a seam" {
 }
 
 test "a touch that's interrupted, or that becomes a pinch, cuts nothing" {
-  tab = open_on_phone()
+  tab = open_game(screen: touch_screen(360, 740))
   pixel = pixel_of(tab, [bridge, brow])
   tab.finger_down(css("#stage"), pixel.x, pixel.y)
   if each(true, false) {

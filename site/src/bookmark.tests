@@ -1,8 +1,6 @@
 import test_tabs { BrowserTab, css }
-import ./player {
-  build_to, choose_dragon, offers, open_finished, open_game, save_key, saved_cuts, snip_by_keys,
-  step_title, store_cuts,
-}
+import ./helpers/opening { open_finished, open_game, save_key, saved_cuts, store_cuts }
+import ./player { build_to, choose_dragon, offers, snip_by_keys, step_title }
 import ./rules/labels { pip_moved }
 
 with test_tabs
@@ -45,8 +43,7 @@ test "a size is kept for its own rug, and any other starts at the size that's su
 
 test "a place is found again on its rug, unless the walkthrough has been opened on another" {
   set_time_limit(120s)
-  tab = open_finished(:juniper)
-  tab.set_reduced_motion(true)
+  tab = open_finished(:juniper, is_still: true)
   build_to(tab, 3)
   tab.click("Close")
   choose_dragon(tab, :pip)

@@ -1,18 +1,19 @@
 // Playing with the switch that cuts both sides at once.
 import random
-import test_tabs { BoundingBox, BrowserTab, TestColor, css, open_blank_tab, role, wait }
+import test_tabs { BoundingBox, BrowserTab, TestColor, css, role, wait }
 import vectors { vec2 }
 import extra/gestures { Placement }
 import ./chart_view { click_edge }
 import ./dragons/clutch { Dragon }
+import ./helpers/opening { open_game, open_with, phones, saved_cuts, store_cuts, touch_screen }
 import ./picture/camera { Camera }
 import ./picture/falling { Falling }
 import ./picture/plan { Plan }
 import ./picture/scene { subject_of }
 import ./picture/viewpoints { viewpoint_for }
 import ./player {
-  at_seam, choose_dragon, click_seam, drag, figures, headline, offers, open_game, open_with, phones,
-  pick_seam, pixel_of, saved_cuts, snip_by_keys, step_title, store_cuts, way_between,
+  at_seam, choose_dragon, click_seam, drag, figures, headline, offers, pick_seam, pixel_of,
+  snip_by_keys, step_title, way_between,
 }
 import ./rules/cuts { Cuts, numbers_in, pieces }
 import ./rules/mesh { next }
@@ -24,8 +25,7 @@ with test_tabs
 const the_switch = "Both sides"
 
 fn open_switched_on(made: [Size] = []) -> BrowserTab {
-  tab = open_with(Set.of(made))
-  tab.set_reduced_motion(true)
+  tab = open_with(Set.of(made), is_still: true)
   tab.click(the_switch)
   tab
 }
@@ -344,18 +344,10 @@ test "B switches once however long it's held, wherever the focus is, and How to 
   expect tab.is_visible("Turn Both sides on or off")
 }
 
-fn open_on_touch_screen(width: Int, height: Int) -> BrowserTab {
-  tab = open_blank_tab()
-  tab.add_touch_screen()
-  tab.resize(width, height)
-  tab.visit("/")
-  tab
-}
-
 test "on a phone or a tablet the switch is in view, covers nothing, and takes a tap" {
   set_time_limit(120s)
-  (width, height) = each(phones + [(520, 900), (834, 1194), (900, 600)])
-  tab = open_on_touch_screen(width, height)
+  screen = each(phones + [touch_screen(520, 900), touch_screen(834, 1194), touch_screen(900, 600)])
+  tab = open_game(screen: screen)
   expect not tab.is_checked(role(:switch))
   tab.tap(the_switch)
   expect tab.is_checked(role(:switch))
@@ -365,7 +357,8 @@ test "on a phone or a tablet the switch is in view, covers nothing, and takes a 
     store_cuts(tab, Set.of(made))
     pick_seam(tab, 12)
     (box, stage) = (tab.bounding_box(css(".both-sides")), tab.bounding_box(css("#stage")))
-    expect 0.0 <= box.x <= stage.width - box.width and stage.y <= box.y <= F64(height) - box.height
+    expect 0.0 <= box.x <= stage.width - box.width
+      and stage.y <= box.y <= F64(screen.height) - box.height
     expect box.height == 44.0 and not tab.overflows_horizontally(css(".tools"))
     others = tab.bounding_boxes(css("button, .fold, .legend, .forecast"))
     expect others.all(other => not other.overlaps(box))
@@ -373,7 +366,7 @@ test "on a phone or a tablet the switch is in view, covers nothing, and takes a 
 }
 
 test "on a phone, a seam that the dragon is turned to isn't under the switch" {
-  (tab, mesh) = (open_on_touch_screen(360, 740), each(Dragon.all).body().mesh)
+  (tab, mesh) = (open_game(screen: touch_screen(360, 740)), each(Dragon.all).body().mesh)
   (box, stage) = (tab.bounding_box(css(".both-sides")), tab.bounding_box(css("#stage")))
   var camera = Camera {}
   for number, seam in mesh.seams {

@@ -1,6 +1,7 @@
 import test_tabs { BrowserTab, css, wait }
 import ./dragons/sheds { clean_shed }
-import ./player { build_to, open_finished, open_with, saved_cuts, step_title }
+import ./helpers/opening { open_finished, open_with, saved_cuts }
+import ./player { build_to, step_title }
 import ./rules/mesh { Edge }
 import ./rules/pattern { pattern_for }
 
@@ -64,8 +65,8 @@ fn middles_of(tab: BrowserTab, target: Str) -> List<Point2> {
 test "each step lights just the two edges beside which its number is printed" {
   set_time_limit(120s)
   (dragon, spread) = each((Dragon.pip, "1"), (Dragon.juniper, "2"))
-  (mesh, tab) = (dragon.body().mesh, open_with(clean_shed(dragon, 5), dragon: dragon))
-  tab.set_reduced_motion(true)
+  mesh = dragon.body().mesh
+  tab = open_with(clean_shed(dragon, 5), dragon: dragon, is_still: true)
   build_to(tab, 1)
   tab.type("Size", spread)
   wait(50ms)

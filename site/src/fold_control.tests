@@ -1,5 +1,6 @@
 import test_tabs { wait }
-import ./player { bridge, brow, color_on, crown, open_finished }
+import ./helpers/opening { open_finished }
+import ./player { bridge, brow, color_on, crown }
 
 with test_tabs
 

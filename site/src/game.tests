@@ -1,8 +1,9 @@
 import test_tabs { css, role, wait }
 import ./dragons/sheds { careless_shed, clean_shed }
+import ./helpers/opening { open_finished, open_game, open_with, save_key, saved_cuts }
 import ./player {
-  bridge, brow, cheek, choose_dragon, click_along, figures, crown, headline, open_finished,
-  open_game, open_with, pip_cuts, point_at_seam, save_key, saved_cuts,
+  bridge, brow, cheek, choose_dragon, click_along, crown, figures, headline, pip_cuts,
+  point_at_seam,
 }
 import ./rules/cuts { numbers_in, with_cut }
 
@@ -111,8 +112,8 @@ test "Start over can still be undone after a look at another dragon, in this tab
 
 test "each tab can undo its own moves on a dragon, for as long as that dragon is as it left it" {
   set_time_limit(120s)
-  (tabs, dragons) = ([open_game(), open_game()], [Dragon.pip, Dragon.juniper])
-  for tab in tabs { tab.set_reduced_motion(true) }
+  tabs = [open_game(is_still: true), open_game(is_still: true)]
+  dragons = [Dragon.pip, Dragon.juniper]
   var rng = random.new(each(0..3)), shown = [0, 0], made = [Cuts(), Cuts()]
 
   // For each tab and dragon, the cuts that its moves have led through, with the latest last.
@@ -203,8 +204,7 @@ test "Start over clears a curved, tangled or torn skin at once, and a clean one 
     (careless_shed(whose, 3), "It's flat, but it lands on itself"),
     (with_cut(clean, hinge), "The skin is in 2 pieces"),
   )
-  tab = open_with(made, dragon: whose)
-  tab.set_reduced_motion(true)
+  tab = open_with(made, dragon: whose, is_still: true)
   expect headline(tab) == words
   tab.click("Start over")
   if made == clean {
@@ -228,8 +228,7 @@ test "Redo repeats a confirmed Start over without asking again" {
 
 test "the question about a clean rug can be left, and goes with a look at another dragon" {
   set_time_limit(120s)
-  tab = open_finished(:pip)
-  tab.set_reduced_motion(true)
+  tab = open_finished(:pip, is_still: true)
   for way_out in 0..3 {
     tab.click(role(:button, "Start over"))
     wait(2s)

@@ -1,15 +1,13 @@
 import test_tabs { css }
 import ./dragons/clutch { Dragon }
-import ./player {
-  bridge, brow, click_along, color_on, crown, headline, open_game, pip_cuts, saved_cuts,
-}
+import ./helpers/opening { open_game, saved_cuts }
+import ./player { bridge, brow, click_along, color_on, crown, headline, pip_cuts }
 
 with test_tabs
 
 test "a whole shed can be done from the keyboard" {
   set_time_limit(120s)
-  tab = open_game()
-  tab.set_reduced_motion(true)
+  tab = open_game(is_still: true)
   guide = Dragon.pip.guide()
   for number in 0..=guide[guide.size - 1] {
     tab.press("n")

@@ -1,10 +1,11 @@
 import test_tabs { BrowserTab, TestColor, css, wait }
 import ./dragons/clutch { Dragon }
+import ./helpers/opening { open_game, open_with, saved_cuts }
 import ./player {
-  bridge, brow, cheek, click_along, color_on, crown, figures, headline, horn_tip, is_red, nape,
-  open_game, open_with, pip_cuts, point_at_seam, saved_cuts, skull,
+  bridge, brow, cheek, click_along, color_on, crown, figures, horn_tip, is_red, nape, pip_cuts,
+  point_at_seam, skull,
 }
-import ./rules/flat { Point2, Triangle, common_part, incircle }
+import ./rules/flat { Triangle, common_part, incircle }
 import ./rules/shed { Shed }
 
 with test_tabs

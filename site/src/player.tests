@@ -1,16 +1,14 @@
 // Helpers that play the game through the page, by pointing at the canvas as a person would.
-import json
-import test_tabs { BoundingBox, BrowserTab, TestColor, css, open_blank_tab, open_tab, wait }
+import test_tabs { BoundingBox, BrowserTab, TestColor, css, wait }
 import vectors { vec2 }
-import ./rules/cuts { Cuts }
-import ./rules/solids { cuts_along }
-import ./saving { Saved }
 import ./dragons/clutch { Dragon }
 import ./picture/camera { Camera }
 import ./picture/scene { subject_of }
 import ./picture/viewpoints { viewpoint_for }
+import ./rules/cuts { Cuts }
 import ./rules/flat { Point2 }
 import ./rules/mesh { Point3 }
+import ./rules/solids { cuts_along }
 
 // Some of Pip's corners, on the right side of the head.
 pub const nose: Size = 0
@@ -22,13 +20,6 @@ pub const brow: Size = 6
 pub const nape: Size = 8
 pub const cheek: Size = 9
 pub const horn_tip: Size = 21
-
-pub fn open_game() -> BrowserTab {
-  tab = open_tab("/")
-  tab.resize(1200, 800)
-  wait(100ms)
-  tab
-}
 
 // Where the middle of some of a dragon's corners is on the stage.
 pub fn pixel_of(
@@ -115,43 +106,7 @@ pub fn is_orange(color: TestColor) -> Bool {
 
 pub fn headline(tab: BrowserTab) -> Text { tab.texts(css(".advice h2")).join("") }
 
-pub const save_key = "shed-in-one-piece"
-
-// The cuts that the browser has kept for a dragon.
-pub fn saved_cuts(tab: BrowserTab, dragon: Dragon = :pip) -> Cuts {
-  saved =
-    json.try_decode<Saved>(tab.stored(:local, save_key) else "\{}") else panic("it can be read")
-  saved.cuts_of(dragon)
-}
-
 pub fn pip_cuts(path: [Size]) -> Cuts { cuts_along(Dragon.pip.body().mesh, path) }
-
-// Opens the game as it was left with these cuts in a dragon's skin.
-pub fn open_with(made: Cuts, dragon: Dragon = :pip) -> BrowserTab {
-  var saved = Saved { chosen: dragon.name }
-  saved.keep(dragon, made)
-  tab = open_game()
-  tab.store(:local, save_key, json.encode(saved))
-  tab.reload()
-  wait(100ms)
-  tab
-}
-
-pub const phones: List<(Int, Int)> = [(844, 390), (740, 360), (390, 844), (360, 740)]
-
-// The same in a window of some size, with nothing animated. A phone has a touch screen.
-pub fn open_sized(size: (Int, Int), made: [Size], dragon: Dragon = :pip) -> BrowserTab {
-  var saved = Saved { chosen: dragon.name }
-  saved.keep(dragon, Set.of(made))
-  tab = open_blank_tab()
-  if phones.has(size) { tab.add_touch_screen() }
-  tab.resize(size.0, size.1)
-  tab.set_reduced_motion(true)
-  tab.store(:local, save_key, json.encode(saved))
-  tab.visit("/")
-  wait(100ms)
-  tab
-}
 
 pub fn touch(tab: BrowserTab, picture: Str, pixel: Point2) {
   tab.finger_down(css(picture), pixel.x, pixel.y)
@@ -169,19 +124,6 @@ pub fn is_red(color: TestColor) -> Bool { color.r > 170 and color.g < 90 and col
 
 pub fn choose_dragon(tab: BrowserTab, dragon: Dragon) {
   tab.click(css("[role=tab] span", text: dragon.title))
-  wait(100ms)
-}
-
-pub fn open_finished(dragon: Dragon) -> BrowserTab {
-  open_with(Set.of(dragon.guide()), dragon: dragon)
-}
-
-// Changes a dragon's cuts in one go, as another tab's moves would for a tab that was asleep.
-pub fn store_cuts(tab: BrowserTab, made: Cuts, dragon: Dragon = :pip) {
-  var saved =
-    json.try_decode<Saved>(tab.stored(:local, save_key) else "\{}") else panic("it can be read")
-  saved.keep(dragon, made)
-  tab.store(:local, save_key, json.encode(saved))
   wait(100ms)
 }
 

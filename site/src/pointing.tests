@@ -2,11 +2,12 @@
 import random
 import test_tabs { BrowserTab, css, wait }
 import vectors { vec2 }
-import ./aiming { desk, is_yellow_at, spot_on }
+import ./aiming { is_yellow_at, spot_on }
 import ./dragons/clutch { Dragon }
+import ./helpers/opening { desk, open_finished, open_game, open_with, saved_cuts }
 import ./picture/camera { Camera }
 import ./plan_view { plan_in }
-import ./player { open_sized, pixel_of, saved_cuts }
+import ./player { pixel_of }
 import ./rings { Onlooker }
 import ./rules/flat { Point2, incircle }
 
@@ -26,7 +27,7 @@ test "after three presses of + under a still pointer, the seam that's lit is the
   set_time_limit(120s)
   (x, y, before, after): (F64, F64, Size?, Size) =
     each((520.0, 390.0, 38, 33), (560.0, 450.0, none, 36))
-  tab = open_sized(desk, [])
+  tab = open_game(screen: desk, is_still: true)
   spot = spot_on(tab, "#stage", x, y)
   tab.focus(css("#stage"))
   tab.point_at(css("#stage"), spot.x, spot.y)
@@ -64,7 +65,7 @@ const nearly_done: List<Size> = Dragon.pip.guide()[1..]
 test "however the player moves a picture, what's said is what a fresh pointer would get there" {
   set_time_limit(240s)
   picture = each("#stage", "#rug")
-  tab = open_sized(desk, nearly_done)
+  tab = open_with(Set.of(nearly_done), screen: desk, is_still: true)
   box = tab.bounding_box(css(picture))
   faces = if picture == "#rug" { plan_in(tab).lying } else { Onlooker(tab, :pip).scene().raised }
   var rng = random.new(each(0..2)), times_lit = 0
@@ -108,7 +109,7 @@ test "however the player moves a picture, what's said is what a fresh pointer wo
 test "a light doesn't stay behind when the game itself moves a picture from under the pointer" {
   set_time_limit(120s)
   picture = each("#stage", "#rug")
-  tab = open_sized(desk, Dragon.pip.guide())
+  tab = open_finished(:pip, screen: desk, is_still: true)
   tab.click("Start over")
   tab.click("Start over anyway")
   tab.click("Undo")
@@ -124,8 +125,7 @@ test "a light doesn't stay behind when the game itself moves a picture from unde
 
 test "a pick or a hint that turns the dragon under a still pointer keeps its own forecast" {
   set_time_limit(120s)
-  tab = open_sized(desk, [])
-  tab.set_reduced_motion(false)
+  tab = open_game(screen: desk)
   tab.point_at(css("#stage"), 400.0, 330.0)
   expect said(tab) == (["Split", "Pip wants to keep this skin as a rug"], 2)
   (key, seam): (Str, Size) = each(("n", 0), ("p", 68), ("h", 0))

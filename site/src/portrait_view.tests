@@ -1,7 +1,8 @@
 import test_tabs { BrowserTab, TestColor, css, wait }
+import ./helpers/opening { open_finished, saved_cuts }
 import ./picture/camera { Camera }
 import ./picture/picking { seam_under }
-import ./player { drag, open_finished, saved_cuts, step_title }
+import ./player { drag, step_title }
 import ./rules/flat { Point2 }
 import ./rules/labels { number_on_guide }
 
@@ -33,8 +34,7 @@ pub fn colors_along(
 
 // Opens the walkthrough on Pip's guide, and returns the camera that it starts with.
 fn open_portrait() -> (BrowserTab, Camera) {
-  tab = open_finished(:pip)
-  tab.set_reduced_motion(true)
+  tab = open_finished(:pip, is_still: true)
   tab.click("Build it")
   wait(100ms)
   (tab, whole_view(Dragon.pip.body().mesh, none, Camera {}, portrait_size(tab)))

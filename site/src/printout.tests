@@ -1,10 +1,11 @@
 import test_tabs { BrowserTab, css }
 import vectors { vec2 }
 import ./dragons/sheds { clean_shed, cramped_thistle, sprawling_thistle }
+import ./helpers/opening { open_finished, open_game, open_with }
 import ./picture/sheet { LineKind }
-import ./player { bridge, brow, click_along, crown, headline, open_finished, open_game, open_with }
+import ./player { headline }
 import ./rules/cuts { Cuts, numbers_in }
-import ./rules/flat { Point2, area_of, common_part, incircle }
+import ./rules/flat { Point2, area_of, common_part }
 import ./rules/mesh { Seam, next }
 import ./rules/pattern { pattern_for }
 import ./rules/search { completed }

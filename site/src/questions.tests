@@ -1,35 +1,38 @@
 // Being asked about a move, on a phone.
 import test_tabs { BoundingBox, BrowserTab, css, wait }
 import ./dragons/clutch { Dragon }
-import ./player {
-  bridge, color_on, headline, is_orange, is_within, lip, nose, offers, open_sized, phones, pixel_of,
-  pick_seam, saved_cuts, store_cuts, touch,
+import ./helpers/opening {
+  Screen, open_finished, open_with, phones, saved_cuts, store_cuts, touch_screen,
 }
 import ./plan_view { plan_in }
+import ./player {
+  bridge, color_on, headline, is_orange, is_within, lip, nose, offers, pick_seam, pixel_of, touch,
+}
 import ./rules/flat { Point2 }
 import ./rules/mesh { next }
 
 with test_tabs
 
 // The words, both buttons and the dragon's whole picture are on the screen, and apart.
-fn expect_in_view(tab: BrowserTab, size: (Int, Int), question: Str) {
+fn expect_in_view(tab: BrowserTab, screen: Screen, question: Str) {
   wait(100ms)
   expect headline(tab) == question and offers(tab).size == 2
 
   // A page scrolls by whole pixels, and its parts have fractions.
-  screen = BoundingBox { x: 0.0, y: -1.0, width: F64(size.0), height: F64(size.1) + 2.0 }
+  in_view = BoundingBox { ..screen.box(), y: -1.0, height: F64(screen.height) + 2.0 }
   parts = tab.bounding_boxes(css("#stage, .advice h2, .advice p, .advice button"))
-  expect parts.size == 5 and parts.filter(part => not is_within(part, screen)) == []
+  expect parts.size == 5 and parts.filter(part => not is_within(part, in_view)) == []
   for i, part in parts { expect parts[..i].all(other => not part.overlaps(other)) }
   expect parts[1..].all(part => is_within(part, tab.bounding_box(css(".advice"))))
 }
 
 test "a tap on a hinge of Pip's snout is asked about in view, with the snout orange" {
   set_time_limit(120s)
-  size = each(phones)
-  (tab, seam) = (open_sized(size, [4, 10]), Dragon.pip.body().mesh.seams[6])
+  screen = each(phones)
+  tab = open_with(Set.of([Size(4), 10]), screen: screen, is_still: true)
+  seam = Dragon.pip.body().mesh.seams[6]
   touch(tab, "#stage", pixel_of(tab, [seam.from, seam.to]))
-  expect_in_view(tab, size, "This cut would drop 3 faces")
+  expect_in_view(tab, screen, "This cut would drop 3 faces")
   expect is_orange(color_on(tab, [nose, lip, lip, bridge, bridge]))
   expect tab.bounding_box(css("header")).y == 0.0
   tab.tap("Leave it")
@@ -38,10 +41,10 @@ test "a tap on a hinge of Pip's snout is asked about in view, with the snout ora
 
 test "Start over on a clean rug is asked about in view" {
   set_time_limit(120s)
-  size = each(phones)
-  tab = open_sized(size, Dragon.pip.guide())
+  screen = each(phones)
+  tab = open_finished(:pip, screen: screen, is_still: true)
   tab.tap("Start over")
-  expect_in_view(tab, size, "Start over and lose this clean rug?")
+  expect_in_view(tab, screen, "Start over and lose this clean rug?")
   expect tab.bounding_box(css("header")).y == 0.0
 }
 
@@ -52,38 +55,38 @@ fn scroll_to_rug(tab: BrowserTab) {
 }
 
 // The second time, the question is up already, and the page has been scrolled down to the rug.
-fn ask_twice(tab: BrowserTab, size: (Int, Int), question: Str, ask: fn()) {
+fn ask_twice(tab: BrowserTab, screen: Screen, question: Str, ask: fn()) {
   ask()
-  expect_in_view(tab, size, question)
+  expect_in_view(tab, screen, question)
   scroll_to_rug(tab)
   ask()
-  expect_in_view(tab, size, question)
+  expect_in_view(tab, screen, question)
 }
 
 test "every question comes into view with the dragon, wherever the page was scrolled to" {
   set_time_limit(240s)
-  size = each(phones)
-  tab = open_sized(size, [4, 10])
+  screen = each(phones)
+  tab = open_with(Set.of([Size(4), 10]), screen: screen, is_still: true)
   pick_seam(tab, 6)
-  ask_twice(tab, size, "This cut would drop 3 faces", () => tab.press("x"))
+  ask_twice(tab, screen, "This cut would drop 3 faces", () => tab.press("x"))
   tab.tap("Cut anyway")
   tab.press("ctrl+z")
-  ask_twice(tab, size, "Redo would drop 3 faces", () => tab.press("ctrl+shift+z"))
+  ask_twice(tab, screen, "Redo would drop 3 faces", () => tab.press("ctrl+shift+z"))
   tab.tap("Redo anyway")
   tab.press("x")
-  ask_twice(tab, size, "Undo would drop 3 faces", () => tab.press("ctrl+z"))
+  ask_twice(tab, screen, "Undo would drop 3 faces", () => tab.press("ctrl+z"))
 
   store_cuts(tab, Set.of([Size(10)]))
   tab.press("b")
   pick_seam(tab, 4)
-  ask_twice(tab, size, "This cut would drop 3 faces", () => tab.press("x"))
+  ask_twice(tab, screen, "This cut would drop 3 faces", () => tab.press("x"))
 
   store_cuts(tab, Set.of(Dragon.pip.guide()))
-  ask_twice(tab, size, "Start over and lose this clean rug?", () => tab.tap("Start over"))
+  ask_twice(tab, screen, "Start over and lose this clean rug?", () => tab.tap("Start over"))
   tab.press("b")
   ask_twice(
     tab,
-    size,
+    screen,
     "This cut would drop 12 faces",
     () => touch(tab, "#rug", middle_on_rug(tab, 4)),
   )
@@ -97,7 +100,8 @@ fn middle_on_rug(tab: BrowserTab, seam: Size) -> Point2 {
 
 test "a tap or a double click on the rug doesn't press the button that's scrolled under it" {
   set_time_limit(120s)
-  (tab, guide) = (open_sized((844, 390), Dragon.pip.guide()), Dragon.pip.guide())
+  tab = open_finished(:pip, screen: touch_screen(844, 390), is_still: true)
+  guide = Dragon.pip.guide()
   scroll_to_rug(tab)
   rug = tab.bounding_box(css("#rug"))
   touch(tab, "#rug", middle_on_rug(tab, 4))

@@ -3,11 +3,14 @@ import random
 import test_tabs { BoundingBox, BrowserTab, TestColor, css, wait }
 import vectors { vec2 }
 import ./dragons/clutch { Dragon }
+import ./helpers/opening {
+  desk, open_finished, open_game, open_with, phones, saved_cuts, touch_screen,
+}
 import ./picture/camera { Camera, Subject }
 import ./picture/falling { Falling }
 import ./picture/scene { Scene, subject_in }
 import ./picture/viewpoints { Overlay, is_in_sight, viewpoint_for }
-import ./player { drag, open_sized, phones, saved_cuts, touch }
+import ./player { drag, touch }
 import ./rules/flat { Box2, Point2 }
 import ./rules/mesh { Mesh }
 import ./rules/shed { Shed }
@@ -98,7 +101,7 @@ pub fn pick_up_to(tab: BrowserTab, dragon: Dragon, seam: Size) -> List<Point2> {
 
 test "on a phone on its side, the ring of Pip's 22nd hint is clear, and a tap on it cuts 53" {
   set_time_limit(120s)
-  tab = open_sized((844, 390), [])
+  tab = open_game(screen: touch_screen(844, 390), is_still: true)
   ring = ask_for_hints(tab, :pip, 22)
   expect Onlooker(tab, :pip).covering(ring) == []
   touch(tab, "#stage", ring)
@@ -109,19 +112,18 @@ test "on a phone on its side, the ring of Pip's 22nd hint is clear, and a tap on
 test "on a phone on its side, each seam that N picks has a clear ring, up to those of the horns" {
   set_time_limit(240s)
   (dragon, last): (Dragon, Size) = each((:pip, 57), (:juniper, 80))
-  tab = open_sized((844, 390), [], dragon: dragon)
+  tab = open_with(Set(), dragon: dragon, screen: touch_screen(844, 390), is_still: true)
   onlooker = Onlooker(tab, dragon)
   for ring in pick_up_to(tab, dragon, last) { expect onlooker.covering(ring) == [] }
 }
 
-const screens: List<(Int, Int)> = phones + [(1280, 800)]
-
 test "however a dragon was turned, and clean or not, each seam's ring comes into the clear" {
   set_time_limit(240s)
-  (dragon, screen) = (each(Dragon.all), each(screens))
-  var rng = random.new(screen.0)
+  (dragon, screen) = (each(Dragon.all), each(phones + [desk]))
+  var rng = random.new(screen.width)
   for made in [List<Size>(), dragon.guide()] {
-    var onlooker = Onlooker(open_sized(screen, made, dragon: dragon), dragon)
+    tab = open_with(Set.of(made), dragon: dragon, screen: screen, is_still: true)
+    var onlooker = Onlooker(tab, dragon)
     for number in 0..onlooker.mesh.seams.size {
       for _ in 0..3 {
         onlooker.camera = Camera {}.dragged(700.0 * rng.float(), 320.0 * rng.float() - 200.0)
@@ -147,9 +149,11 @@ fn Onlooker.awkward_drag(self, start: Camera, seam: Size) -> Point2 {
 
 test "the page turns a ring out from under its controls, at a hint or when the phone is turned" {
   set_time_limit(120s)
-  (size, made) = (each((360, 740), (740, 360)), Dragon.pip.guide().filter(seam => seam != 53))
-  var upright = Onlooker(open_sized((360, 740), made), :pip)
-  tab = open_sized(size, made)
+  phone = touch_screen(360, 740)
+  screen = each(phone, touch_screen(740, 360))
+  made = Set.of(Dragon.pip.guide().filter(seam => seam != 53))
+  var upright = Onlooker(open_with(made, screen: phone, is_still: true), :pip)
+  tab = open_with(made, screen: screen, is_still: true)
   var at_first = Onlooker(tab, :pip)
   tab.click("Hint")
   expect_ring_at(tab, "#stage", at_first.turn_to(53))
@@ -157,7 +161,7 @@ test "the page turns a ring out from under its controls, at a hint or when the p
   way = upright.awkward_drag(at_first.camera, 53)
   drag(tab, "#stage", vec2(180.0, 170.0) - way / 2.0, vec2(180.0, 170.0) + way / 2.0)
   upright.camera = at_first.camera.dragged(way.x, way.y)
-  if size == (360, 740) { tab.click("Hint") } else { tab.resize(360, 740) }
+  if screen == phone { tab.click("Hint") } else { tab.resize(phone.width, phone.height) }
   ring = upright.turn_to(53)
   expect_ring_at(tab, "#stage", ring)
   expect upright.covering(ring) == []
@@ -165,7 +169,7 @@ test "the page turns a ring out from under its controls, at a hint or when the p
 
 test "on a phone, no button lies over the rug, where it could cover a ring too" {
   set_time_limit(120s)
-  tab = open_sized(each(phones), Dragon.juniper.guide(), dragon: :juniper)
+  tab = open_finished(:juniper, screen: each(phones), is_still: true)
   parts = tab.bounding_boxes(css(".rug button, #rug, .advice"))
   expect parts.size == 5
   for i, part in parts { expect parts[..i].all(other => not part.overlaps(other)) }

@@ -1,7 +1,8 @@
 import test_tabs { TestColor, css }
 import ./dragons/clutch { Dragon }
+import ./helpers/opening { open_game, saved_cuts }
 import ./picture/camera { Camera }
-import ./player { bridge, brow, click_along, color_on, crown, horn_tip, open_game, saved_cuts }
+import ./player { bridge, brow, click_along, color_on, crown, horn_tip }
 import ./rules/flat { incircle }
 import ./rules/shed { Shed }
 
@@ -13,8 +14,7 @@ fn is_olive(color: TestColor) -> Bool { color.g > color.r and color.r > color.b 
 fn is_turquoise(color: TestColor) -> Bool { color.g > color.b and color.b > color.r + 60 }
 
 test "a freed face leaves new skin behind, and comes to lie on the cave's floor" {
-  tab = open_game()
-  tab.set_reduced_motion(true)
+  tab = open_game(is_still: true)
   expect is_olive(color_on(tab, forehead))
   click_along(tab, [bridge, crown, brow])
   expect is_turquoise(color_on(tab, forehead))

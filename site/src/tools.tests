@@ -3,12 +3,10 @@ import test_tabs { css, role, wait }
 import vectors { vec2 }
 import ./dragons/clutch { Dragon }
 import ./dragons/sheds { careless_shed, tangled_thistle }
+import ./helpers/opening { open_game, open_with, saved_cuts }
 import ./picture/camera { Camera }
 import ./picture/viewpoints { viewpoint_for }
-import ./player {
-  bridge, click_along, pixel_of, drag, crown, figures, headline, open_game, open_with, pip_cuts,
-  saved_cuts,
-}
+import ./player { bridge, click_along, crown, drag, figures, headline, pip_cuts, pixel_of }
 import ./rules/cuts { numbers_in }
 import ./rules/help { clean_target }
 
@@ -58,8 +56,7 @@ test "a hint goes when the cuts change some other way" {
 }
 
 test "a hint turns the dragon to its seam, and again if it's been turned away" {
-  tab = open_with(Set.of(Dragon.pip.guide()[1..]))
-  tab.set_reduced_motion(true)
+  tab = open_with(Set.of(Dragon.pip.guide()[1..]), is_still: true)
   tab.click("Hint")
   wait(100ms)
   drag(tab, "#stage", vec2(50.0, 100.0), vec2(400.0, 100.0))
@@ -90,8 +87,7 @@ test "a shed is one click from clean, whatever moves and hints came on the way b
   var rng = random.new(seed)
   begun = Set.of(numbers_in(careless_shed(:pip, seed))[..4 + 2 * seed])
   clean = clean_target(Dragon.pip.body().mesh, begun, Dragon.pip.guide(), edit rng)
-  tab = open_with(Set.of(numbers_in(clean)[1..]))
-  tab.set_reduced_motion(true)
+  tab = open_with(Set.of(numbers_in(clean)[1..]), is_still: true)
 
   for _ in 0..4 {
     button = role(:button, ["Start over", "Wriggle out"][rng.below(2)])

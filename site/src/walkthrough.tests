@@ -1,10 +1,10 @@
-import test_tabs { BoundingBox, css, open_blank_tab, wait }
+import test_tabs { css, wait }
+import ./helpers/opening {
+  Screen, open_finished, open_game, open_with, saved_cuts, store_cuts, touch_screen,
+}
 import ./picture/camera { Camera }
 import ./picture/portrait { whole_view }
-import ./player {
-  build_to, choose_dragon, is_within, offers, open_finished, open_game, open_with, save_key,
-  saved_cuts, snip_by_keys, step_title, step_words, store_cuts,
-}
+import ./player { build_to, choose_dragon, is_within, offers, snip_by_keys, step_title, step_words }
 import ./portrait_view { colors_along, lit_color, portrait_size }
 import ./rules/labels { number_on_guide, pip_moved }
 import ./rules/zipper { building_order }
@@ -16,8 +16,7 @@ const tape = "Tape the two edges together."
 
 test "the steps run from getting ready to the finish, and a seam's is kept over a reload" {
   set_time_limit(120s)
-  tab = open_finished(:pip)
-  tab.set_reduced_motion(true)
+  tab = open_finished(:pip, is_still: true)
   expect offers(tab) == ["Print the model", "Build it"]
   tab.click("Build it")
   expect tab.is_disabled("Back") and not tab.is_disabled("Next")
@@ -65,8 +64,7 @@ test "getting ready says how to join the sheets just when there are four" {
 
 test "a step says to tape or glue as the paper has it, at the size that both dialogs share" {
   set_time_limit(120s)
-  tab = open_finished(:juniper)
-  tab.set_reduced_motion(true)
+  tab = open_finished(:juniper, is_still: true)
   expect (number_on_guide(:juniper, 79), number_on_guide(:juniper, 29)) == (5, 32)
   tab.click("Print the model")
   tab.type(css("select"), "1")
@@ -98,8 +96,7 @@ test "a step says to tape or glue as the paper has it, at the size that both dia
 test "the game's keys do nothing meanwhile, and Undo and Redo are as they were afterward" {
   set_time_limit(120s)
   guide = Set.of(Dragon.pip.guide())
-  tab = open_with(Set.of(Dragon.pip.guide()[1..]))
-  tab.set_reduced_motion(true)
+  tab = open_with(Set.of(Dragon.pip.guide()[1..]), is_still: true)
   for seam in [0, 1] { snip_by_keys(tab, Size(seam)) }
   tab.click("Undo")
   tab.press("n")
@@ -122,8 +119,7 @@ test "the game's keys do nothing meanwhile, and Undo and Redo are as they were a
 
 test "another tab's work on another dragon is left alone, and its change to this one closes it" {
   set_time_limit(120s)
-  (first, second) = (open_finished(:pip), open_game())
-  for tab in [first, second] { tab.set_reduced_motion(true) }
+  (first, second) = (open_finished(:pip, is_still: true), open_game(is_still: true))
   build_to(first, 7)
   choose_dragon(second, :juniper)
   snip_by_keys(second, 0)
@@ -158,21 +154,16 @@ test "it closes even if the cuts go straight to another clean rug, and doesn't s
 
 test "on a phone, each of Thistle's steps shows its words, its seam, its edges and the buttons" {
   set_time_limit(240s)
-  (width, height) = each((390, 844), (844, 390))
-  tab = open_blank_tab()
-  tab.add_touch_screen()
-  tab.resize(width, height)
-  tab.set_reduced_motion(true)
+  screen = each(touch_screen(390, 844), touch_screen(844, 390))
 
   // This is how the page saved it before there was a walkthrough.
   guide = Dragon.thistle.guide()
   listed = guide.map(cut => "{cut}").join(",")
-  tab.store(:local, save_key, `{"chosen":"thistle","cuts":{"thistle":[` + listed + `]}}`)
-  tab.visit("/")
+  saved = `{"chosen":"thistle","cuts":{"thistle":[` + listed + `]}}`
+  tab = open_game(screen: screen, is_still: true, saved: saved)
   tab.click("Build it")
   wait(100ms)
 
-  screen = BoundingBox { x: 0.0, y: 0.0, width: F64(width), height: F64(height) }
   var camera = Camera {}
   for turn, cut in building_order(Dragon.thistle.body().mesh, Set.of(guide)) {
     tab.tap("Next")
@@ -181,7 +172,7 @@ test "on a phone, each of Thistle's steps shows its words, its seam, its edges a
     expect step_words(tab) == [if cut == 69 { tape } else { glue }]
 
     parts = tab.bounding_boxes(css(".words [role=status], #chart, #portrait, .controls button"))
-    expect parts.size == 5 and parts.all(part => is_within(part, screen))
+    expect parts.size == 5 and parts.all(part => is_within(part, screen.box()))
     for i, part in parts { expect parts[..i].all(other => not part.overlaps(other)) }
     expect min(parts[1].height, parts[2].height) > 240.0
 
@@ -197,17 +188,10 @@ test "on a phone, each of Thistle's steps shows its words, its seam, its edges a
 test "on an upright phone, Back and Next have room for a thumb, and crowd nothing out" {
   set_time_limit(120s)
   (width, height) = each((360, 740), (390, 844), (430, 932), (520, 900))
-
-  // A touch screen gets larger words and buttons.
-  (tab, is_touch) = (open_blank_tab(), each(false, true))
-  if is_touch { tab.add_touch_screen() }
-  tab.set_reduced_motion(true)
-  tab.resize(width, height)
-  tab.visit("/")
-  store_cuts(tab, Set.of(Dragon.pip.guide()))
+  screen = Screen { width, height, has_touch: each(false, true) }
+  tab = open_finished(:pip, screen: screen, is_still: true)
   tab.click("Build it")
 
-  screen = BoundingBox { x: 0.0, y: 0.0, width: F64(width), height: F64(height) }
   for (size, key) in [("1", "left"), ("1", "right"), ("2", "left"), ("2", "right")] {
     tab.type("Size", size)
     tab.press(key)
@@ -220,11 +204,11 @@ test "on an upright phone, Back and Next have room for a thumb, and crowd nothin
     }
 
     parts = tab.bounding_boxes(css(".words [role=status], #chart, #portrait, .controls > *"))
-    expect parts.size == 6 and parts.all(part => is_within(part, screen))
+    expect parts.size == 6 and parts.all(part => is_within(part, screen.box()))
     for i, part in parts { expect parts[..i].all(other => not part.overlaps(other)) }
 
     // Getting four sheets ready has the most words.
-    is_wordiest = is_touch and size == "2" and key == "left"
+    is_wordiest = screen.has_touch and size == "2" and key == "left"
     expect min(parts[1].height, parts[2].height) > if is_wordiest { 140.0 } else { 150.0 }
   }
 }
