@@ -2,7 +2,8 @@ import test_tabs { BrowserTab, css }
 import ./dragons/clutch { Dragon }
 import ./dragons/sheds { careless_shed }
 import ./helpers/opening { open_with }
-import ./player { build_to, figures, headline, snip_by_keys }
+import ./helpers/player { build_to, snip_by_keys }
+import ./helpers/reading { figures, headline }
 import ./rules/cuts { Cuts, with_cut }
 
 with test_tabs

@@ -1,30 +1,22 @@
 // A click goes to the seam that the game shows at that spot.
 import random
-import test_tabs { BrowserTab, css, wait }
+import test_tabs { css, wait }
 import vectors { vec2 }
 import extra/space { direction }
-import ./chart_view { chart_in }
 import ./dragons/clutch { Dragon }
+import ./helpers/onlooker { Onlooker, chart_in, plan_in, portrait_size, spot_on }
 import ./helpers/opening { desk, open_finished, open_with, saved_cuts, touch_screen }
+import ./helpers/player { ask_for_hints, build_to, drag, pick_up_to, touch }
+import ./helpers/reading { is_yellow_at, step_title }
 import ./picture/camera { Camera }
 import ./picture/facets { Facet }
 import ./picture/picking { seam_under }
 import ./picture/portrait { Portrait, whole_view }
-import ./plan_view { plan_in }
-import ./player { build_to, drag, step_title, touch }
-import ./portrait_view { portrait_size }
-import ./rings { Onlooker, ask_for_hints, pick_up_to, yellow }
 import ./rules/flat { Point2 }
 import ./rules/mesh { Mesh, next }
 import ./rules/zipper { building_order }
 
 with test_tabs
-
-// Where a spot of the window is on a picture.
-pub fn spot_on(tab: BrowserTab, picture: Str, x: F64, y: F64) -> Point2 {
-  box = tab.bounding_box(css(picture))
-  vec2(x - box.x, y - box.y)
-}
 
 test "a click in the ring of Thistle's 21st hint cuts 49 alone, with Both sides on or off" {
   set_time_limit(240s)
@@ -95,14 +87,6 @@ fn risky_spots(
 
   rng.shuffle(edit spots)
   spots
-}
-
-// Some of the floor is off the canvas.
-pub fn is_yellow_at(tab: BrowserTab, picture: Str, spot: Point2) -> Bool {
-  box = tab.bounding_box(css(picture))
-  0.0 < spot.x < box.width
-    and 0.0 < spot.y < box.height
-    and tab.color_at(css(picture), spot.x, spot.y) == yellow
 }
 
 test "any spot in a picked seam's ring, or on its yellow line, forecasts and snips that seam" {

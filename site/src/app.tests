@@ -1,15 +1,12 @@
 import test_tabs { css, wait }
 import vectors { vec2 }
+import ./helpers/landmarks { bridge, brow, cheek, crown, forehead, nose, pip_cuts }
+import ./helpers/onlooker { pixel_of }
 import ./helpers/opening { open_game, open_with, saved_cuts, touch_screen }
-import ./player {
-  bridge, brow, cheek, click_along, color_on, crown, drag, figures, headline, is_orange, is_white,
-  nose, pip_cuts, pixel_of, point_at_seam,
-}
+import ./helpers/player { click_along, drag, point_at_seam }
+import ./helpers/reading { color_on, figures, headline, is_orange, is_white }
 
 with test_tabs
-
-// A spot on Pip's forehead, clear of its seams and its scales.
-const forehead: List<Size> = [bridge, bridge, bridge, bridge, crown, brow]
 
 test "a click splits a seam, and another mends it" {
   tab = open_game()

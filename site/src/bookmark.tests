@@ -1,7 +1,8 @@
 import test_tabs { BrowserTab, css }
+import ./dragons/sheds { pip_moved }
 import ./helpers/opening { open_finished, open_game, save_key, saved_cuts, store_cuts }
-import ./player { build_to, choose_dragon, offers, snip_by_keys, step_title }
-import ./rules/labels { pip_moved }
+import ./helpers/player { build_to, choose_dragon, snip_by_keys }
+import ./helpers/reading { offers, step_title }
 
 with test_tabs
 

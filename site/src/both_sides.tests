@@ -3,18 +3,18 @@ import random
 import test_tabs { BoundingBox, BrowserTab, TestColor, css, role, wait }
 import vectors { vec2 }
 import extra/gestures { Placement }
-import ./chart_view { click_edge }
 import ./dragons/clutch { Dragon }
+import ./helpers/onlooker { pixel_of }
 import ./helpers/opening { open_game, open_with, phones, saved_cuts, store_cuts, touch_screen }
+import ./helpers/player {
+  at_seam, choose_dragon, click_edge, click_seam, drag, pick_seam, snip_by_keys, way_between,
+}
+import ./helpers/reading { figures, headline, offers, step_title, yellow }
 import ./picture/camera { Camera }
 import ./picture/falling { Falling }
 import ./picture/plan { Plan }
 import ./picture/scene { subject_of }
 import ./picture/viewpoints { viewpoint_for }
-import ./player {
-  at_seam, choose_dragon, click_seam, drag, figures, headline, offers, pick_seam, pixel_of,
-  snip_by_keys, step_title, way_between,
-}
 import ./rules/cuts { Cuts, numbers_in, pieces }
 import ./rules/mesh { next }
 import ./rules/shed { Shed }
@@ -80,7 +80,6 @@ test "a twin that's already split, or whole, stays so" {
   expect cuts_in(tab).is_empty()
 }
 
-const yellow = TestColor { r: 255, g: 225, b: 77, a: 255 }
 const orange = TestColor { r: 255, g: 148, b: 25, a: 255 }
 
 // From here both sides of Pip's snout are in view.

@@ -1,9 +1,9 @@
 import test_tabs { BrowserTab, css, wait }
 import ./dragons/sheds { clean_shed }
+import ./helpers/onlooker { chart_in }
 import ./helpers/opening { open_finished, open_with, saved_cuts }
-import ./player { build_to, step_title }
-import ./rules/mesh { Edge }
-import ./rules/pattern { pattern_for }
+import ./helpers/player { build_to, click_at, click_edge }
+import ./helpers/reading { step_title }
 
 with test_tabs
 
@@ -23,25 +23,6 @@ test "the pattern and its key show which seams are joined, by more than color" {
   expect tab.count(css("#chart [stroke-dasharray][data-joint]")) == 34
   for _ in 0..18 { tab.click("Next") }
   expect edge_counts(tab) == [48, 0, 0] and tab.texts(css(".key li")) == ["24 joined", "0 open"]
-}
-
-pub fn chart_in(tab: BrowserTab, dragon: Dragon) -> Chart {
-  mesh = dragon.body().mesh
-  pattern = pattern_for(mesh, saved_cuts(tab, dragon: dragon)) else panic("those cuts are clean")
-  box = tab.bounding_box(css("#chart"))
-  Chart(mesh, Sheet(mesh, pattern, 1), vec2(box.width, box.height))
-}
-
-fn click_at(tab: BrowserTab, pixel: Point2) {
-  tab.point_at(css("#chart"), pixel.x, pixel.y)
-  tab.pointer_down()
-  tab.pointer_up()
-}
-
-pub fn click_edge(tab: BrowserTab, edge: Edge) {
-  wait(50ms)
-  [from, to] = chart_in(tab, :pip).ends_of(edge)
-  click_at(tab, from.mix(to, 0.5))
 }
 
 test "a click on either edge of a cut goes to its step, and one on a fold, a tag or the paper doesn't" {

@@ -1,6 +1,7 @@
 import test_tabs { wait }
+import ./helpers/landmarks { bridge, brow, crown }
 import ./helpers/opening { open_finished }
-import ./player { bridge, brow, color_on, crown }
+import ./helpers/reading { color_on }
 
 with test_tabs
 

@@ -1,10 +1,9 @@
 import test_tabs { css, role, wait }
 import ./dragons/sheds { careless_shed, clean_shed }
+import ./helpers/landmarks { bridge, brow, cheek, crown, pip_cuts }
 import ./helpers/opening { open_finished, open_game, open_with, save_key, saved_cuts }
-import ./player {
-  bridge, brow, cheek, choose_dragon, click_along, crown, figures, headline, pip_cuts,
-  point_at_seam,
-}
+import ./helpers/player { choose_dragon, click_along, point_at_seam }
+import ./helpers/reading { figures, headline }
 import ./rules/cuts { numbers_in, with_cut }
 
 with test_tabs

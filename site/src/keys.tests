@@ -1,7 +1,9 @@
 import test_tabs { css }
 import ./dragons/clutch { Dragon }
+import ./helpers/landmarks { bridge, brow, crown, pip_cuts }
 import ./helpers/opening { open_game, saved_cuts }
-import ./player { bridge, brow, click_along, color_on, crown, headline, pip_cuts }
+import ./helpers/player { click_along }
+import ./helpers/reading { color_on, headline }
 
 with test_tabs
 

@@ -1,10 +1,10 @@
 import test_tabs { BrowserTab, TestColor, css, wait }
 import ./dragons/clutch { Dragon }
+import ./helpers/landmarks { bridge, brow, cheek, crown, horn_tip, nape, pip_cuts, skull }
+import ./helpers/onlooker { plan_in }
 import ./helpers/opening { open_game, open_with, saved_cuts }
-import ./player {
-  bridge, brow, cheek, click_along, color_on, crown, figures, horn_tip, is_red, nape, pip_cuts,
-  point_at_seam, skull,
-}
+import ./helpers/player { click_along, point_at_seam }
+import ./helpers/reading { color_on, figures, is_red }
 import ./rules/flat { Triangle, common_part, incircle }
 import ./rules/shed { Shed }
 
@@ -13,14 +13,6 @@ with test_tabs
 fn face_with(corners: [Size]) -> Size {
   Dragon.pip.body().mesh.faces.find_where(face => corners.all(corner => face.corners.has(corner)))
     else panic("Pip has that face")
-}
-
-// The rug as it comes to rest on the small canvas.
-pub fn plan_in(tab: BrowserTab, dragon: Dragon = :pip) -> Plan {
-  mesh = dragon.body().mesh
-  shed = Shed(mesh, saved_cuts(tab, dragon: dragon), guide: dragon.guide())
-  box = tab.bounding_box(css("#rug"))
-  Plan(mesh, shed, Falling(shed), vec2(box.width, box.height), Placement {})
 }
 
 fn outline_of(tab: BrowserTab, corners: [Size]) -> Triangle {

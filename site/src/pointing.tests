@@ -2,13 +2,11 @@
 import random
 import test_tabs { BrowserTab, css, wait }
 import vectors { vec2 }
-import ./aiming { is_yellow_at, spot_on }
 import ./dragons/clutch { Dragon }
+import ./helpers/onlooker { Onlooker, pixel_of, plan_in, spot_on }
 import ./helpers/opening { desk, open_finished, open_game, open_with, saved_cuts }
+import ./helpers/reading { is_yellow_at }
 import ./picture/camera { Camera }
-import ./plan_view { plan_in }
-import ./player { pixel_of }
-import ./rings { Onlooker }
 import ./rules/flat { Point2, incircle }
 
 with test_tabs

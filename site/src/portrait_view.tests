@@ -1,36 +1,15 @@
 import test_tabs { BrowserTab, TestColor, css, wait }
+import ./dragons/sheds { number_on_guide }
+import ./helpers/onlooker { portrait_size }
 import ./helpers/opening { open_finished, saved_cuts }
+import ./helpers/player { drag }
+import ./helpers/reading { colors_along, step_title, yellow }
 import ./picture/camera { Camera }
 import ./picture/picking { seam_under }
-import ./player { drag, step_title }
-import ./rules/flat { Point2 }
-import ./rules/labels { number_on_guide }
 
 with test_tabs
 
-pub const lit_color = TestColor { r: 255, g: 225, b: 77, a: 255 }
 const joined_color = TestColor { r: 6, g: 96, b: 58, a: 255 }
-
-pub fn portrait_size(tab: BrowserTab) -> Point2 {
-  box = tab.bounding_box(css("#portrait"))
-  vec2(box.width.round(), box.height.round())
-}
-
-// The colors at some spots along the middle half of a seam.
-pub fn colors_along(
-  tab: BrowserTab,
-  dragon: Dragon,
-  camera: Camera,
-  seam: Size,
-  count: Size,
-) -> List<TestColor> {
-  mesh = dragon.body().mesh
-  (from, to) = Portrait(mesh, camera, portrait_size(tab)).ends_of(mesh, seam)
-  List.filled_by(count, i => {
-    pixel = from.mix(to, 0.25 + 0.5 * (F64(i) + 0.5) / F64(count))
-    tab.color_at(css("#portrait"), pixel.x, pixel.y)
-  })
-}
 
 // Opens the walkthrough on Pip's guide, and returns the camera that it starts with.
 fn open_portrait() -> (BrowserTab, Camera) {
@@ -74,7 +53,7 @@ test "a seam is dotted while it's open, then lit, and solid once it's joined" {
   (tab, start) = open_portrait()
   mesh = Dragon.pip.body().mesh
   camera = whole_view(mesh, 45, click_seam(tab, start, 45), portrait_size(tab))
-  expect colors_along(tab, :pip, camera, 45, 12).all(color => color == lit_color)
+  expect colors_along(tab, :pip, camera, 45, 12).all(color => color == yellow)
 
   // The focus is on the dragon now, and the arrows step without turning it.
   tab.press("right")
@@ -89,7 +68,7 @@ test "a seam is dotted while it's open, then lit, and solid once it's joined" {
   before = Dragon.pip.guide().first_where(cut => number_on_guide(:pip, cut) == 23)
     else panic("there's a 23")
   turned = whole_view(mesh, before, camera, portrait_size(tab))
-  expect colors_along(tab, :pip, turned, before, 1) == [lit_color]
+  expect colors_along(tab, :pip, turned, before, 1) == [yellow]
   expect 5 < colors_along(tab, :pip, turned, 45, 25).count(color => color.r > color.g + 80) < 20
 }
 

@@ -1,13 +1,12 @@
 import test_tabs { BrowserTab, css }
 import vectors { vec2 }
-import ./dragons/sheds { clean_shed, cramped_thistle, sprawling_thistle }
+import ./dragons/sheds { clean_shed, cramped_thistle, pattern_of, sprawling_thistle }
 import ./helpers/opening { open_finished, open_game, open_with }
+import ./helpers/reading { headline }
 import ./picture/sheet { LineKind }
-import ./player { headline }
 import ./rules/cuts { Cuts, numbers_in }
 import ./rules/flat { Point2, area_of, common_part }
 import ./rules/mesh { Seam, next }
-import ./rules/pattern { pattern_for }
 import ./rules/search { completed }
 
 with test_tabs
@@ -258,7 +257,7 @@ fn are_near(drawn: [Point2], meant: [Point2]) -> Bool {
 test "the file's tabs, cuts and folds are those of the sheet, dashed as the instructions say" {
   set_time_limit(120s)
   (mesh, made) = (Dragon.thistle.body().mesh, Set.of(cramped_thistle))
-  sheet = Sheet(mesh, pattern_for(mesh, made) else panic("those cuts are clean"), 2)
+  sheet = Sheet(mesh, pattern_of(:thistle, made), 2)
   (_, svg) = downloaded(:thistle, made, 2)
   expect are_near(points_of_class(svg, "tab"), sheet.tabs.flat_map(tab => tab.corners))
   for (kind, dashes) in [(LineKind.cut, "none"), (:ridge, "1.4 1"), (:valley, "2.2 0.8 0.3 0.8")] {

@@ -1,13 +1,13 @@
 // Being asked about a move, on a phone.
 import test_tabs { BoundingBox, BrowserTab, css, wait }
 import ./dragons/clutch { Dragon }
+import ./helpers/landmarks { bridge, lip, nose }
+import ./helpers/onlooker { pixel_of, plan_in }
 import ./helpers/opening {
   Screen, open_finished, open_with, phones, saved_cuts, store_cuts, touch_screen,
 }
-import ./plan_view { plan_in }
-import ./player {
-  bridge, color_on, headline, is_orange, is_within, lip, nose, offers, pick_seam, pixel_of, touch,
-}
+import ./helpers/player { pick_seam, touch }
+import ./helpers/reading { color_on, headline, is_orange, is_within, offers }
 import ./rules/flat { Point2 }
 import ./rules/mesh { next }
 

@@ -1,14 +1,14 @@
 import test_tabs { TestColor, css }
 import ./dragons/clutch { Dragon }
+import ./helpers/landmarks { bridge, brow, crown, forehead, horn_tip }
 import ./helpers/opening { open_game, saved_cuts }
+import ./helpers/player { click_along }
+import ./helpers/reading { color_on }
 import ./picture/camera { Camera }
-import ./player { bridge, brow, click_along, color_on, crown, horn_tip }
 import ./rules/flat { incircle }
 import ./rules/shed { Shed }
 
 with test_tabs
-
-const forehead: List<Size> = [bridge, bridge, bridge, bridge, crown, brow]
 
 fn is_olive(color: TestColor) -> Bool { color.g > color.r and color.r > color.b + 15 }
 fn is_turquoise(color: TestColor) -> Bool { color.g > color.b and color.b > color.r + 60 }

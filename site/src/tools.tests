@@ -3,10 +3,13 @@ import test_tabs { css, role, wait }
 import vectors { vec2 }
 import ./dragons/clutch { Dragon }
 import ./dragons/sheds { careless_shed, tangled_thistle }
+import ./helpers/landmarks { bridge, crown, pip_cuts }
+import ./helpers/onlooker { pixel_of }
 import ./helpers/opening { open_game, open_with, saved_cuts }
+import ./helpers/player { click_along, drag }
+import ./helpers/reading { figures, headline }
 import ./picture/camera { Camera }
 import ./picture/viewpoints { viewpoint_for }
-import ./player { bridge, click_along, crown, drag, figures, headline, pip_cuts, pixel_of }
 import ./rules/cuts { numbers_in }
 import ./rules/help { clean_target }
 

@@ -1,12 +1,13 @@
 import test_tabs { css, wait }
+import ./dragons/sheds { number_on_guide, pip_moved }
+import ./helpers/onlooker { portrait_size }
 import ./helpers/opening {
   Screen, open_finished, open_game, open_with, saved_cuts, store_cuts, touch_screen,
 }
+import ./helpers/player { build_to, choose_dragon, snip_by_keys }
+import ./helpers/reading { colors_along, is_within, offers, step_title, step_words, yellow }
 import ./picture/camera { Camera }
 import ./picture/portrait { whole_view }
-import ./player { build_to, choose_dragon, is_within, offers, snip_by_keys, step_title, step_words }
-import ./portrait_view { colors_along, lit_color, portrait_size }
-import ./rules/labels { number_on_guide, pip_moved }
 import ./rules/zipper { building_order }
 
 with test_tabs
@@ -181,7 +182,7 @@ test "on a phone, each of Thistle's steps shows its words, its seam, its edges a
     expect tab.bounding_boxes(css(".tag text")).all(digits => digits.height >= 16.0)
 
     camera = whole_view(Dragon.thistle.body().mesh, cut, camera, portrait_size(tab))
-    expect colors_along(tab, :thistle, camera, cut, 3).all(color => color == lit_color)
+    expect colors_along(tab, :thistle, camera, cut, 3).all(color => color == yellow)
   }
 }
 

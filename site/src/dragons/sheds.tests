@@ -1,6 +1,8 @@
-// Ways that players really leave a dragon, as opposed to its guide.
+// Ways that players really leave a dragon, as opposed to its guide, and their patterns.
 import random
-import ../rules/cuts { Cuts }
+import ../rules/cuts { Cuts, with_cut }
+import ../rules/labels { label_cuts }
+import ../rules/pattern { Pattern, pattern_for }
 import ../rules/search { Goal, completed, untangle }
 import ./clutch { Dragon }
 
@@ -42,3 +44,24 @@ pub const sprawling_thistle: List<Size> = [
   75, 76, 80, 81, 86, 87, 88, 89, 95, 98, 102, 105, 106, 109, 111, 113, 118, 122, 123, 129, 132,
   135, 136, 137, 146, 148, 150, 155,
 ]
+
+// Pip's guide, with one cut mended and another made.
+pub fn pip_moved(mended: Size, made: Size) -> Cuts {
+  with_cut(Set.of(Dragon.pip.guide().filter(cut => cut != mended)), made)
+}
+
+pub fn pattern_of(dragon: Dragon, cuts: Cuts) -> Pattern {
+  pattern_for(dragon.body().mesh, cuts) else panic("those cuts are clean")
+}
+
+// The number that's printed on a cut.
+pub fn number_on(dragon: Dragon, cuts: Cuts, cut: Size) -> Size {
+  mesh = dragon.body().mesh
+  label = label_cuts(mesh, cuts).first_where(label => label.edge == mesh.seams[cut].left)
+    else panic("that seam is cut")
+  label.number
+}
+
+pub fn number_on_guide(dragon: Dragon, cut: Size) -> Size {
+  number_on(dragon, Set.of(dragon.guide()), cut)
+}

@@ -1,14 +1,13 @@
 import vectors { vec2 }
 import ../dragons/clutch { Dragon }
-import ../dragons/sheds { clean_shed }
+import ../dragons/sheds { clean_shed, pattern_of }
 import ../rules/joints { edges_at }
-import ../rules/pattern { pattern_for }
 
 test "at every step, each lit edge has a tag in the frame, clear of both edges and of the other tag" {
   set_time_limit(120s)
   dragon = each(Dragon.all)
   mesh = dragon.body().mesh
-  pattern = pattern_for(mesh, clean_shed(dragon, each(0..5))) else panic("those cuts are clean")
+  pattern = pattern_of(dragon, clean_shed(dragon, each(0..5)))
   sheet = Sheet(mesh, pattern, 1)
   for size in [vec2(370.0, 385.0), vec2(300.0, 200.0), vec2(550.0, 600.0)] {
     chart = Chart(mesh, sheet, size)

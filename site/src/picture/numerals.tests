@@ -1,7 +1,6 @@
 import ../dragons/clutch { Dragon }
-import ../dragons/sheds { clean_shed }
+import ../dragons/sheds { clean_shed, pattern_of }
 import ../rules/mesh { Edge }
-import ../rules/pattern { pattern_for }
 import ./sheet { Sheet }
 
 // The corners of a number's ink, going by Arial's digits and by where drawing.stet puts the
@@ -33,7 +32,7 @@ test "however a dragon is cut, each number is wholly beside its own edge, and on
   mesh = dragon.body().mesh
   var split_count = 0
   for seed in 0..20 {
-    pattern = pattern_for(mesh, clean_shed(dragon, seed)) else panic("those cuts are clean")
+    pattern = pattern_of(dragon, clean_shed(dragon, seed))
     (one, four) = (Sheet(mesh, pattern, 1), Sheet(mesh, pattern, 2))
     for i, label in pattern.labels {
       for corner in ink_of(one.numerals[i]) + ink_of(four.numerals[i]) {
@@ -58,7 +57,7 @@ test "the smallest face's numbers find a place, wherever four sheets meet on it"
   y: Tenths,
 ) {
   mesh = Dragon.thistle.body().mesh
-  sheet = Sheet(mesh, pattern_for(mesh, Set.of(Dragon.thistle.guide())) else panic("it's clean"), 1)
+  sheet = Sheet(mesh, pattern_of(:thistle, Set.of(Dragon.thistle.guide())), 1)
   smallest = sheet.faces.min_by(face => incircle(face).1) else panic("there are faces")
   turn = direction(F64(degrees).to_radians())
   face = [smallest[0].rotate(turn), smallest[1].rotate(turn), smallest[2].rotate(turn)]

@@ -1,11 +1,11 @@
 import ../dragons/clutch { Dragon }
-import ../dragons/sheds { clean_shed, cramped_thistle, sprawling_thistle }
-import ../player { crown, horn_tip, skull }
+import ../dragons/sheds {
+  clean_shed, cramped_thistle, number_on_guide, pattern_of, sprawling_thistle,
+}
+import ../helpers/landmarks { crown, horn_tip, skull }
 import ../rules/cuts { Cuts }
 import ../rules/flat { area_of }
-import ../rules/labels { number_on_guide }
 import ../rules/mesh { middle_of, normal_of }
-import ../rules/pattern { pattern_for }
 import ../rules/solids { seam_between }
 
 // The folds that run along either edge of one of Pip's seams.
@@ -29,10 +29,6 @@ fn lies_on(line: Line, sheet: Sheet, edge: Edge) -> Bool {
 test "the edge of a horn is folded away, and the dip between the horns is folded toward" {
   expect folds_on(crown, horn_tip) == [:ridge]
   expect folds_on(crown, skull) == [:valley]
-}
-
-fn pattern_of(dragon: Dragon, cuts: Cuts) -> Pattern {
-  pattern_for(dragon.body().mesh, cuts) else panic("those cuts are clean")
 }
 
 // This tries both sizes.

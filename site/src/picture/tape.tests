@@ -1,6 +1,5 @@
 import ../dragons/clutch { Dragon }
-import ../dragons/sheds { clean_shed }
-import ../rules/pattern { pattern_for }
+import ../dragons/sheds { clean_shed, pattern_of }
 import ./numerals { ink_of, is_beside }
 import ./sheet { Sheet }
 
@@ -21,7 +20,7 @@ test "on any edge, a tape mark is beside that edge, clear of the number, whole, 
   set_time_limit(120s)
   (dragon, spread) = (each(Dragon.all), each(1, 2))
   mesh = dragon.body().mesh
-  pattern = pattern_for(mesh, clean_shed(dragon, each(0..8))) else panic("those cuts are clean")
+  pattern = pattern_of(dragon, clean_shed(dragon, each(0..8)))
   sheet = Sheet(mesh, pattern, spread)
   meeting = vec2(95.0, 127.5)
   for i, label in pattern.labels {

@@ -1,6 +1,6 @@
 import random
 import ../dragons/clutch { Dragon }
-import ../player { brow, cheek, horn_tip }
+import ../helpers/landmarks { brow, cheek, horn_tip }
 import ../rules/shed { Shed }
 import ../rules/solids { seam_between }
 import ./falling { Falling }

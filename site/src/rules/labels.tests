@@ -1,23 +1,6 @@
 import ../dragons/clutch { Dragon }
-import ../dragons/sheds { careless_shed }
-import ./cuts { numbers_in, slits, with_cut }
-
-// The number that's printed on a cut.
-pub fn number_on(dragon: Dragon, cuts: Cuts, cut: Size) -> Size {
-  mesh = dragon.body().mesh
-  label = label_cuts(mesh, cuts).first_where(label => label.edge == mesh.seams[cut].left)
-    else panic("that seam is cut")
-  label.number
-}
-
-pub fn number_on_guide(dragon: Dragon, cut: Size) -> Size {
-  number_on(dragon, Set.of(dragon.guide()), cut)
-}
-
-// Pip's guide, with one cut mended and another made.
-pub fn pip_moved(mended: Size, made: Size) -> Cuts {
-  with_cut(Set.of(Dragon.pip.guide().filter(cut => cut != mended)), made)
-}
+import ../dragons/sheds { careless_shed, number_on, number_on_guide, pip_moved }
+import ./cuts { numbers_in, slits }
 
 test "on Pip's guide, the longest cut is last, and a branch is numbered from its tip" {
   expect number_on_guide(:pip, 45) == 24 and number_on_guide(:pip, 43) is 1 | 23

@@ -1,12 +1,8 @@
 import ../dragons/clutch { Dragon }
-import ../dragons/sheds { clean_shed, cramped_thistle }
+import ../dragons/sheds { clean_shed, cramped_thistle, pattern_of }
 import ../picture/sheet { Sheet }
 import ./flat { common_part }
-import ./pattern { Pattern, pattern_for }
-
-fn pattern_of(dragon: Dragon, cuts: Cuts) -> Pattern {
-  pattern_for(dragon.body().mesh, cuts) else panic("those cuts are clean")
-}
+import ./pattern { Pattern }
 
 // A pattern's faces and tabs: its own, and then as they're printed at each size, with y turned up.
 fn faces_and_tabs(dragon: Dragon, cuts: Cuts) -> (List<Triangle>, List<Tab>) {

@@ -1,39 +1,13 @@
-// Helpers that play the game through the page, by pointing at the canvas as a person would.
-import test_tabs { BoundingBox, BrowserTab, TestColor, css, wait }
+// Playing the game through the page, by pointer, finger and keys, as a person would.
+import test_tabs { BrowserTab, css, wait }
 import vectors { vec2 }
-import ./dragons/clutch { Dragon }
-import ./picture/camera { Camera }
-import ./picture/scene { subject_of }
-import ./picture/viewpoints { viewpoint_for }
-import ./rules/cuts { Cuts }
-import ./rules/flat { Point2 }
-import ./rules/mesh { Point3 }
-import ./rules/solids { cuts_along }
-
-// Some of Pip's corners, on the right side of the head.
-pub const nose: Size = 0
-pub const lip: Size = 1
-pub const crown: Size = 4
-pub const bridge: Size = 3
-pub const skull: Size = 5
-pub const brow: Size = 6
-pub const nape: Size = 8
-pub const cheek: Size = 9
-pub const horn_tip: Size = 21
-
-// Where the middle of some of a dragon's corners is on the stage.
-pub fn pixel_of(
-  tab: BrowserTab,
-  corners: [Size],
-  camera: Camera = Camera {},
-  dragon: Dragon = :pip,
-) -> Point2 {
-  mesh = dragon.body().mesh
-  var sum = Point3.zero()
-  for corner in corners { sum += mesh.corners[corner] }
-  box = tab.bounding_box(css("#stage"))
-  camera.lens(subject_of(mesh), vec2(box.width, box.height)).project(sum / F64(corners.size))
-}
+import ../dragons/clutch { Dragon }
+import ../picture/camera { Camera }
+import ../picture/viewpoints { viewpoint_for }
+import ../rules/flat { Point2 }
+import ../rules/mesh { Edge }
+import ./onlooker { Onlooker, chart_in, pixel_of }
+import ./reading { expect_ring_at }
 
 pub fn point_at_seam(tab: BrowserTab, from: Size, to: Size) {
   pixel = pixel_of(tab, [from, to])
@@ -92,35 +66,10 @@ pub fn click_seam(tab: BrowserTab, number: Size, dragon: Dragon = :pip) {
   })
 }
 
-pub fn color_on(tab: BrowserTab, corners: [Size]) -> TestColor {
-  wait(50ms)
-  pixel = pixel_of(tab, corners)
-  tab.color_at(css("#stage"), pixel.x, pixel.y)
-}
-
-pub fn is_white(color: TestColor) -> Bool { min(color.r, min(color.g, color.b)) > 235 }
-
-pub fn is_orange(color: TestColor) -> Bool {
-  color.r > 190 and color.r > color.g + 40 and color.g > color.b + 50
-}
-
-pub fn headline(tab: BrowserTab) -> Text { tab.texts(css(".advice h2")).join("") }
-
-pub fn pip_cuts(path: [Size]) -> Cuts { cuts_along(Dragon.pip.body().mesh, path) }
-
 pub fn touch(tab: BrowserTab, picture: Str, pixel: Point2) {
   tab.finger_down(css(picture), pixel.x, pixel.y)
   tab.finger_up()
 }
-
-pub fn is_within(inner: BoundingBox, outer: BoundingBox) -> Bool {
-  outer.x <= inner.x <= outer.x + outer.width - inner.width
-    and outer.y <= inner.y <= outer.y + outer.height - inner.height
-}
-
-pub fn figures(tab: BrowserTab) -> List<Text> { tab.texts(css(".figures dd")) }
-
-pub fn is_red(color: TestColor) -> Bool { color.r > 170 and color.g < 90 and color.b < 120 }
 
 pub fn choose_dragon(tab: BrowserTab, dragon: Dragon) {
   tab.click(css("[role=tab] span", text: dragon.title))
@@ -138,14 +87,48 @@ pub fn snip_by_keys(tab: BrowserTab, seam: Size) {
   tab.press("x")
 }
 
-// The walkthrough's heading, and the sentences under it.
-pub fn step_title(tab: BrowserTab) -> Text { tab.texts(css("#walkthrough-title")).join("") }
-pub fn step_words(tab: BrowserTab) -> List<Text> { tab.texts(css(".words p, .words li")) }
-
 pub fn build_to(tab: BrowserTab, step: Int) {
   tab.click("Build it")
   for _ in 0..step { tab.press("right") }
 }
 
-// The buttons on the advice card.
-pub fn offers(tab: BrowserTab) -> List<Text> { tab.texts(css(".advice > .row > button")) }
+pub fn click_at(tab: BrowserTab, pixel: Point2) {
+  tab.point_at(css("#chart"), pixel.x, pixel.y)
+  tab.pointer_down()
+  tab.pointer_up()
+}
+
+// Clicks an edge of Pip's pattern, in the walkthrough.
+pub fn click_edge(tab: BrowserTab, edge: Edge) {
+  wait(50ms)
+  [from, to] = chart_in(tab, :pip).ends_of(edge)
+  click_at(tab, from.mix(to, 0.5))
+}
+
+// From no cuts, the hints go through the guide. This follows all but the last of so many, and
+// returns the middle of that one's ring.
+pub fn ask_for_hints(tab: BrowserTab, dragon: Dragon, count: Size) -> Point2 {
+  var onlooker = Onlooker(tab, dragon), ring = vec2(0.0, 0.0)
+  for turn, seam in dragon.guide()[..count] {
+    if turn > 0 { tab.click("Do it for me") }
+    tab.click("Hint")
+    wait(20ms)
+    ring = onlooker.turn_to(seam)
+  }
+
+  expect_ring_at(tab, "#stage", ring)
+  ring
+}
+
+// Presses N, from no pick, until this seam is ringed. Returns the middle of each ring on the way.
+pub fn pick_up_to(tab: BrowserTab, dragon: Dragon, seam: Size) -> List<Point2> {
+  var onlooker = Onlooker(tab, dragon), rings = List<Point2>()
+  for number in 0..=seam {
+    tab.press("n")
+    wait(20ms)
+    rings.push(onlooker.turn_to(number))
+  }
+
+  expect_ring_at(tab, "#stage", rings[seam])
+  rings
+}
