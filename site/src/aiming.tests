@@ -6,7 +6,7 @@ import extra/space { direction }
 import ./dragons/clutch { Dragon }
 import ./helpers/onlooker { Onlooker, chart_in, plan_in, portrait_size, spot_on }
 import ./helpers/opening { desk, open_finished, open_with, saved_cuts, touch_screen }
-import ./helpers/player { ask_for_hints, build_to, drag, pick_up_to, touch }
+import ./helpers/player { ask_for_hints, build_to, click_at, drag, pick_up_to, point_at, tap_at }
 import ./helpers/reading { is_yellow_at, step_title }
 import ./picture/camera { Camera }
 import ./picture/facets { Facet }
@@ -25,7 +25,7 @@ test "a click in the ring of Thistle's 21st hint cuts 49 alone, with Both sides 
   ways = [vec2(0.0, -10.0), vec2(0.0, 10.0), vec2(-10.0, 0.0), vec2(10.0, 0.0)]
   for _ in 0..2 {
     for spot in [spot_on(tab, "#stage", 380.0, 426.0)] + ways.map(way => ring + way) {
-      drag(tab, "#stage", spot, spot)
+      click_at(tab, "#stage", spot)
       expect saved_cuts(tab, dragon: :thistle) == Set.of(Dragon.thistle.guide()[..20] + [49])
       for key in ["ctrl+z", "h"] { tab.press(key) }
       wait(50ms)
@@ -39,7 +39,7 @@ test "a click beside the middle of the ring of Thistle's picked seam 93 cuts 93 
   set_time_limit(240s)
   tab = open_with(Set(), dragon: :thistle, screen: desk, is_still: true)
   spot = pick_up_to(tab, :thistle, 93)[93] + vec2(2.0, 0.0)
-  drag(tab, "#stage", spot, spot)
+  click_at(tab, "#stage", spot)
   expect saved_cuts(tab, dragon: :thistle) == Set.of([Size(93)])
 }
 
@@ -53,7 +53,7 @@ test "taps across the paper Juniper's lit line at step 36 stay on that step" {
   }
 
   for x in 254..=260 {
-    touch(tab, "#portrait", spot_on(tab, "#portrait", F64(x), 561.0))
+    tap_at(tab, "#portrait", spot_on(tab, "#portrait", F64(x), 561.0))
     expect step_title(tab) == "Seam 36 of 38"
   }
 }
@@ -123,9 +123,9 @@ test "any spot in a picked seam's ring, or on its yellow line, forecasts and sni
 
     forecast = tab.texts(css(".forecast"))
     for spot in [in_ring, on_line].filter_map(found => found) {
-      tab.point_at(css(picture), spot.x, spot.y)
+      point_at(tab, picture, spot)
       expect tab.texts(css(".forecast")) == forecast and forecast[0].starts_with("Mend")
-      drag(tab, picture, spot, spot)
+      click_at(tab, picture, spot)
       expect saved_cuts(tab, dragon: dragon) == Set.of(made.filter(cut => cut != seam))
       tab.press("ctrl+z")
       wait(20ms)
@@ -156,7 +156,7 @@ test "at any step, a tap on a lit line in either picture stays on that step" {
               and (picture == "#chart" or is_yellow_at(tab, picture, at))
           })
         else continue
-      touch(tab, picture, spot)
+      tap_at(tab, picture, spot)
       taps.get_or_insert(picture, 0) += 1
       expect step_title(tab) == "Seam {turn + 1} of {dragon.guide().size}"
     }

@@ -3,7 +3,7 @@ import vectors { vec2 }
 import ./helpers/landmarks { bridge, brow, cheek, crown, forehead, nose, pip_cuts }
 import ./helpers/onlooker { pixel_of }
 import ./helpers/opening { open_game, open_with, saved_cuts, touch_screen }
-import ./helpers/player { click_along, drag, point_at_seam }
+import ./helpers/player { click_along, drag, point_at_seam, tap_at }
 import ./helpers/reading { color_on, figures, headline, is_orange, is_white }
 
 with test_tabs
@@ -75,9 +75,7 @@ test "on a phone the page fits, and a tap cuts or flags a seam" {
   tab = open_game(screen: touch_screen(360, 740))
   expect not tab.overflows_horizontally(css("html"))
   for (from, to) in [(bridge, crown), (crown, brow), (brow, bridge)] {
-    pixel = pixel_of(tab, [from, to])
-    tab.finger_down(css("#stage"), pixel.x, pixel.y)
-    tab.finger_up()
+    tap_at(tab, "#stage", pixel_of(tab, [from, to]))
   }
 
   expect headline(tab) == "This cut would drop 1 face" and tab.is_visible("Cut anyway")

@@ -7,7 +7,8 @@ import ./dragons/clutch { Dragon }
 import ./helpers/onlooker { pixel_of }
 import ./helpers/opening { open_game, open_with, phones, saved_cuts, store_cuts, touch_screen }
 import ./helpers/player {
-  at_seam, choose_dragon, click_edge, click_seam, drag, pick_seam, snip_by_keys, way_between,
+  at_seam, choose_dragon, click_at, click_edge, click_seam, drag, pick_seam, point_at, snip_by_keys,
+  way_between,
 }
 import ./helpers/reading { figures, headline, offers, step_title, yellow }
 import ./picture/camera { Camera }
@@ -108,7 +109,7 @@ fn lit_in(tab: BrowserTab, color: TestColor) -> List<Size> {
 fn point_head_on(tab: BrowserTab, number: Size) {
   seam = Dragon.pip.body().mesh.seams[number]
   pixel = pixel_of(tab, [seam.from, seam.to], camera: head_on)
-  tab.point_at(css("#stage"), pixel.x, pixel.y)
+  point_at(tab, "#stage", pixel)
 }
 
 test "picking a seam lights its twin, and forecasts the whole move, as the switch is set just then" {
@@ -174,7 +175,7 @@ test "on the rug too, a click mends a seam and its twin" {
   edge = [mesh.seams[4].left, mesh.seams[4].right].first_where(its => shed.is_freed[its.face])
     else panic("the face beside it is down")
   pixel = plan.outlines[edge.face][edge.side].mix(plan.outlines[edge.face][next(edge.side)], 0.5)
-  drag(tab, "#rug", pixel, pixel)
+  click_at(tab, "#rug", pixel)
   expect cuts_in(tab) == [8, 23]
 }
 
@@ -212,7 +213,7 @@ test "each hint that's followed makes one cut, by a click, X or its button" {
     camera = viewpoint_for(mesh, number, camera)
     pixel = pixel_of(tab, [mesh.seams[number].from, mesh.seams[number].to], camera: camera)
     match turn % 3 {
-      0 => drag(tab, "#stage", pixel, pixel)
+      0 => click_at(tab, "#stage", pixel)
       1 => tab.press("x")
       else => tab.click("Do it for me")
     }

@@ -29,8 +29,8 @@ test "a click on either edge of a cut goes to its step, and one on a fold, a tag
   (tab, seams) = (open_finished(:pip), Dragon.pip.body().mesh.seams)
   build_to(tab, 7)
   click_edge(tab, seams[4].left)
-  click_at(tab, vec2(5.0, 5.0))
-  for tag in middles_of(tab, css(".tag circle")) { click_at(tab, tag) }
+  click_at(tab, "#chart", vec2(5.0, 5.0))
+  for tag in middles_of(tab, css(".tag circle")) { click_at(tab, "#chart", tag) }
   expect step_title(tab) == "Seam 7 of 24"
   click_edge(tab, each(seams[45].left, seams[45].right))
   expect step_title(tab) == "Seam 24 of 24" and saved_cuts(tab) == Set.of(Dragon.pip.guide())

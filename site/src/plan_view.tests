@@ -3,7 +3,7 @@ import ./dragons/clutch { Dragon }
 import ./helpers/landmarks { bridge, brow, cheek, crown, horn_tip, nape, pip_cuts, skull }
 import ./helpers/onlooker { plan_in }
 import ./helpers/opening { open_game, open_with, saved_cuts }
-import ./helpers/player { click_along, point_at_seam }
+import ./helpers/player { click_along, click_at, point_at_seam }
 import ./helpers/reading { color_on, figures, is_red }
 import ./rules/flat { Triangle, common_part, incircle }
 import ./rules/shed { Shed }
@@ -41,10 +41,7 @@ test "a cut can be mended by clicking its edge on the rug" {
   outline = outline_of(tab, [bridge, crown, brow])
 
   // This face's corners are brow, bridge and crown, in that order.
-  edge = outline[1].mix(outline[2], 0.5)
-  tab.point_at(css("#rug"), edge.x, edge.y)
-  tab.pointer_down()
-  tab.pointer_up()
+  click_at(tab, "#rug", outline[1].mix(outline[2], 0.5))
   expect saved_cuts(tab) == pip_cuts([crown, brow])
 }
 

@@ -5,6 +5,7 @@ import vectors { vec2 }
 import ./dragons/clutch { Dragon }
 import ./helpers/onlooker { Onlooker, pixel_of, plan_in, spot_on }
 import ./helpers/opening { desk, open_finished, open_game, open_with, saved_cuts }
+import ./helpers/player { click_here, point_at }
 import ./helpers/reading { is_yellow_at }
 import ./picture/camera { Camera }
 import ./rules/flat { Point2, incircle }
@@ -28,7 +29,7 @@ test "after three presses of + under a still pointer, the seam that's lit is the
   tab = open_game(screen: desk, is_still: true)
   spot = spot_on(tab, "#stage", x, y)
   tab.focus(css("#stage"))
-  tab.point_at(css("#stage"), spot.x, spot.y)
+  point_at(tab, "#stage", spot)
   if before is some(seam) {
     expect is_lit(tab, seam, Camera {})
   } else {
@@ -39,8 +40,7 @@ test "after three presses of + under a still pointer, the seam that's lit is the
   zoomed = Camera {}.zoomed(8.0)
   expect is_lit(tab, after, zoomed) and not is_lit(tab, 38, zoomed)
   expect tab.texts(css(".forecast")) == ["Split"]
-  tab.pointer_down()
-  tab.pointer_up()
+  click_here(tab)
   expect saved_cuts(tab) == Set.of([after])
 }
 
@@ -54,7 +54,7 @@ fn said(tab: BrowserTab) -> (List<Text>, Int) {
 fn expect_as_if_pointed_afresh(tab: BrowserTab, picture: Str, spot: Point2) {
   before = said(tab)
   tab.hover(css("h1"))
-  tab.point_at(css(picture), spot.x, spot.y)
+  point_at(tab, picture, spot)
   expect said(tab) == before
 }
 
@@ -75,15 +75,14 @@ test "however the player moves a picture, what's said is what a fresh pointer wo
     way = rng.below(8)
     (on_face, _) = incircle(faces[rng.below(faces.size)].screen)
     spot = if way == 0 { vec2(box.width, box.height) / 2.0 } else { on_face }
-    tab.point_at(css(picture), spot.x, spot.y)
+    point_at(tab, picture, spot)
 
     // Each of these puts the light out, until the pointer or the picture moves.
     match rng.below(6) {
       0 => tab.press("n")
       1 => tab.press("escape")
       2 => {
-        tab.pointer_down()
-        tab.pointer_up()
+        click_here(tab)
         tab.press(if tab.is_visible("Leave it") { "escape" } else { "ctrl+z" })
         wait(50ms)
       }
@@ -113,7 +112,7 @@ test "a light doesn't stay behind when the game itself moves a picture from unde
   tab.click("Undo")
   lying = if picture == "#rug" { plan_in(tab).lying } else { Onlooker(tab, :pip).scene().lying }
   spot = lying.map(facet => incircle(facet.screen).0).min_by(at => at.x) else panic("it's down")
-  tab.point_at(css(picture), spot.x, spot.y)
+  point_at(tab, picture, spot)
   expect said(tab).1 > 0
 
   // This takes every face off the floor.

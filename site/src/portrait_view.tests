@@ -2,7 +2,7 @@ import test_tabs { BrowserTab, TestColor, css, wait }
 import ./dragons/sheds { number_on_guide }
 import ./helpers/onlooker { portrait_size }
 import ./helpers/opening { open_finished, saved_cuts }
-import ./helpers/player { drag }
+import ./helpers/player { click_at, drag }
 import ./helpers/reading { colors_along, step_title, yellow }
 import ./picture/camera { Camera }
 import ./picture/picking { seam_under }
@@ -20,14 +20,14 @@ fn open_portrait() -> (BrowserTab, Camera) {
 }
 
 // Turns Pip by hand until a seam is in view, and clicks it.
-fn click_seam(tab: BrowserTab, camera: Camera, seam: Size) -> Camera {
+fn turn_and_click(tab: BrowserTab, camera: Camera, seam: Size) -> Camera {
   (mesh, size) = (Dragon.pip.body().mesh, portrait_size(tab))
   var turned = camera
   for _ in 0..8 {
     shown = Portrait(mesh, turned, size)
     (from, to) = shown.ends_of(mesh, seam)
     if seam_under(mesh, shown.facets, from.mix(to, 0.5)) == seam {
-      drag(tab, "#portrait", from.mix(to, 0.5), from.mix(to, 0.5))
+      click_at(tab, "#portrait", from.mix(to, 0.5))
       wait(100ms)
       return turned
     }
@@ -41,9 +41,9 @@ fn click_seam(tab: BrowserTab, camera: Camera, seam: Size) -> Camera {
 
 test "a click on a cut goes to its step, and one on a whole seam does nothing" {
   (tab, start) = open_portrait()
-  turned = click_seam(tab, start, 4)
+  turned = turn_and_click(tab, start, 4)
   expect step_title(tab) == "Get ready"
-  _ = click_seam(tab, turned, 45)
+  _ = turn_and_click(tab, turned, 45)
   expect step_title(tab) == "Seam 24 of 24" and saved_cuts(tab) == Set.of(Dragon.pip.guide())
   tab.press("escape")
   expect tab.is_disabled("Undo") and not tab.is_visible("Cut anyway")
@@ -52,7 +52,7 @@ test "a click on a cut goes to its step, and one on a whole seam does nothing" {
 test "a seam is dotted while it's open, then lit, and solid once it's joined" {
   (tab, start) = open_portrait()
   mesh = Dragon.pip.body().mesh
-  camera = whole_view(mesh, 45, click_seam(tab, start, 45), portrait_size(tab))
+  camera = whole_view(mesh, 45, turn_and_click(tab, start, 45), portrait_size(tab))
   expect colors_along(tab, :pip, camera, 45, 12).all(color => color == yellow)
 
   // The focus is on the dragon now, and the arrows step without turning it.

@@ -6,7 +6,7 @@ import ./helpers/onlooker { pixel_of, plan_in }
 import ./helpers/opening {
   Screen, open_finished, open_with, phones, saved_cuts, store_cuts, touch_screen,
 }
-import ./helpers/player { pick_seam, touch }
+import ./helpers/player { pick_seam, point_at, tap_at }
 import ./helpers/reading { color_on, headline, is_orange, is_within, offers }
 import ./rules/flat { Point2 }
 import ./rules/mesh { next }
@@ -31,7 +31,7 @@ test "a tap on a hinge of Pip's snout is asked about in view, with the snout ora
   screen = each(phones)
   tab = open_with(Set.of([Size(4), 10]), screen: screen, is_still: true)
   seam = Dragon.pip.body().mesh.seams[6]
-  touch(tab, "#stage", pixel_of(tab, [seam.from, seam.to]))
+  tap_at(tab, "#stage", pixel_of(tab, [seam.from, seam.to]))
   expect_in_view(tab, screen, "This cut would drop 3 faces")
   expect is_orange(color_on(tab, [nose, lip, lip, bridge, bridge]))
   expect tab.bounding_box(css("header")).y == 0.0
@@ -88,7 +88,7 @@ test "every question comes into view with the dragon, wherever the page was scro
     tab,
     screen,
     "This cut would drop 12 faces",
-    () => touch(tab, "#rug", middle_on_rug(tab, 4)),
+    () => tap_at(tab, "#rug", middle_on_rug(tab, 4)),
   )
 }
 
@@ -104,7 +104,7 @@ test "a tap or a double click on the rug doesn't press the button that's scrolle
   guide = Dragon.pip.guide()
   scroll_to_rug(tab)
   rug = tab.bounding_box(css("#rug"))
-  touch(tab, "#rug", middle_on_rug(tab, 4))
+  tap_at(tab, "#rug", middle_on_rug(tab, 4))
   wait(100ms)
   button = tab.bounding_box(each("Cut anyway", "Leave it"))
   spot = List
@@ -120,9 +120,9 @@ test "a tap or a double click on the rug doesn't press the button that's scrolle
     tab.press("escape")
     scroll_to_rug(tab)
     if is_finger {
-      touch(tab, "#rug", spot)
+      tap_at(tab, "#rug", spot)
     } else {
-      tab.point_at(css("#rug"), spot.x, spot.y)
+      point_at(tab, "#rug", spot)
       tab.double_click(css("#rug"))
     }
 

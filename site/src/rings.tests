@@ -7,7 +7,7 @@ import ./helpers/onlooker { Onlooker }
 import ./helpers/opening {
   desk, open_finished, open_game, open_with, phones, saved_cuts, touch_screen,
 }
-import ./helpers/player { ask_for_hints, drag, pick_up_to, touch }
+import ./helpers/player { ask_for_hints, drag, pick_up_to, tap_at }
 import ./helpers/reading { expect_ring_at }
 import ./picture/camera { Camera }
 import ./picture/viewpoints { is_in_sight }
@@ -20,7 +20,7 @@ test "on a phone on its side, the ring of Pip's 22nd hint is clear, and a tap on
   tab = open_game(screen: touch_screen(844, 390), is_still: true)
   ring = ask_for_hints(tab, :pip, 22)
   expect Onlooker(tab, :pip).covering(ring) == []
-  touch(tab, "#stage", ring)
+  tap_at(tab, "#stage", ring)
   expect saved_cuts(tab) == Set.of(Dragon.pip.guide()[..21] + [53])
   expect not tab.is_checked("Both sides")
 }

@@ -6,7 +6,7 @@ import ./dragons/sheds { careless_shed, tangled_thistle }
 import ./helpers/landmarks { bridge, crown, pip_cuts }
 import ./helpers/onlooker { pixel_of }
 import ./helpers/opening { open_game, open_with, saved_cuts }
-import ./helpers/player { click_along, drag }
+import ./helpers/player { click_along, click_at, drag }
 import ./helpers/reading { figures, headline }
 import ./picture/camera { Camera }
 import ./picture/viewpoints { viewpoint_for }
@@ -71,7 +71,7 @@ test "a hint turns the dragon to its seam, and again if it's been turned away" {
   turned_back = viewpoint_for(mesh, number, turned_away)
   expect turned_back != turned_away
   pixel = pixel_of(tab, [mesh.seams[number].from, mesh.seams[number].to], camera: turned_back)
-  drag(tab, "#stage", pixel, pixel)
+  click_at(tab, "#stage", pixel)
   expect headline(tab) == "Shed in one piece!"
 }
 

@@ -9,25 +9,42 @@ import ../rules/mesh { Edge }
 import ./onlooker { Onlooker, chart_in, pixel_of }
 import ./reading { expect_ring_at }
 
+pub fn point_at(tab: BrowserTab, picture: Str, pixel: Point2) {
+  tab.point_at(css(picture), pixel.x, pixel.y)
+}
+
+// Clicks wherever the pointer is, without moving it.
+pub fn click_here(tab: BrowserTab) {
+  tab.pointer_down()
+  tab.pointer_up()
+}
+
+pub fn click_at(tab: BrowserTab, picture: Str, pixel: Point2) {
+  point_at(tab, picture, pixel)
+  click_here(tab)
+}
+
+pub fn tap_at(tab: BrowserTab, picture: Str, pixel: Point2) {
+  tab.finger_down(css(picture), pixel.x, pixel.y)
+  tab.finger_up()
+}
+
+pub fn drag(tab: BrowserTab, picture: Str, from: Point2, to: Point2) {
+  point_at(tab, picture, from)
+  tab.pointer_down()
+  point_at(tab, picture, to)
+  tab.pointer_up()
+}
+
 pub fn point_at_seam(tab: BrowserTab, from: Size, to: Size) {
-  pixel = pixel_of(tab, [from, to])
-  tab.point_at(css("#stage"), pixel.x, pixel.y)
+  point_at(tab, "#stage", pixel_of(tab, [from, to]))
 }
 
 // Clicks each seam along a path of corners.
 pub fn click_along(tab: BrowserTab, path: [Size]) {
   for i in 1..path.size {
-    point_at_seam(tab, path[i - 1], path[i])
-    tab.pointer_down()
-    tab.pointer_up()
+    click_at(tab, "#stage", pixel_of(tab, [path[i - 1], path[i]]))
   }
-}
-
-pub fn drag(tab: BrowserTab, canvas: Str, from: Point2, to: Point2) {
-  tab.point_at(css(canvas), from.x, from.y)
-  tab.pointer_down()
-  tab.point_at(css(canvas), to.x, to.y)
-  tab.pointer_up()
 }
 
 // The drag, in whole pixels, that turns one camera to another.
@@ -50,8 +67,7 @@ pub fn at_seam(tab: BrowserTab, dragon: Dragon, number: Size, steps: fn()) {
   wait(50ms)
 
   seam = mesh.seams[number]
-  pixel = pixel_of(tab, [seam.from, seam.to], camera: goal, dragon: dragon)
-  tab.point_at(css("#stage"), pixel.x, pixel.y)
+  point_at(tab, "#stage", pixel_of(tab, [seam.from, seam.to], camera: goal, dragon: dragon))
   steps()
   if goal != start { drag(tab, "#stage", middle + way, middle) }
 
@@ -60,15 +76,7 @@ pub fn at_seam(tab: BrowserTab, dragon: Dragon, number: Size, steps: fn()) {
 }
 
 pub fn click_seam(tab: BrowserTab, number: Size, dragon: Dragon = :pip) {
-  at_seam(tab, dragon, number, () => {
-    tab.pointer_down()
-    tab.pointer_up()
-  })
-}
-
-pub fn touch(tab: BrowserTab, picture: Str, pixel: Point2) {
-  tab.finger_down(css(picture), pixel.x, pixel.y)
-  tab.finger_up()
+  at_seam(tab, dragon, number, () => click_here(tab))
 }
 
 pub fn choose_dragon(tab: BrowserTab, dragon: Dragon) {
@@ -92,17 +100,11 @@ pub fn build_to(tab: BrowserTab, step: Int) {
   for _ in 0..step { tab.press("right") }
 }
 
-pub fn click_at(tab: BrowserTab, pixel: Point2) {
-  tab.point_at(css("#chart"), pixel.x, pixel.y)
-  tab.pointer_down()
-  tab.pointer_up()
-}
-
 // Clicks an edge of Pip's pattern, in the walkthrough.
 pub fn click_edge(tab: BrowserTab, edge: Edge) {
   wait(50ms)
   [from, to] = chart_in(tab, :pip).ends_of(edge)
-  click_at(tab, from.mix(to, 0.5))
+  click_at(tab, "#chart", from.mix(to, 0.5))
 }
 
 // From no cuts, the hints go through the guide. This follows all but the last of so many, and
