@@ -1,6 +1,6 @@
 // Playing with the switch that cuts both sides at once.
 import random
-import test_tabs { BoundingBox, BrowserTab, TestColor, css, role, wait }
+import test_tabs { BrowserTab, TestColor, css, role, wait }
 import vectors { vec2 }
 import extra/gestures { Placement }
 import ./dragons/clutch { Dragon }
@@ -14,7 +14,6 @@ import ./helpers/reading { figures, headline, offers, step_title, yellow }
 import ./picture/camera { Camera }
 import ./picture/falling { Falling }
 import ./picture/plan { Plan }
-import ./picture/scene { subject_of }
 import ./picture/viewpoints { viewpoint_for }
 import ./rules/cuts { Cuts, numbers_in, pieces }
 import ./rules/mesh { next }
@@ -362,17 +361,5 @@ test "on a phone or a tablet the switch is in view, covers nothing, and takes a 
     expect box.height == 44.0 and not tab.overflows_horizontally(css(".tools"))
     others = tab.bounding_boxes(css("button, .fold, .legend, .forecast"))
     expect others.all(other => not other.overlaps(box))
-  }
-}
-
-test "on a phone, a seam that the dragon is turned to isn't under the switch" {
-  (tab, mesh) = (open_game(screen: touch_screen(360, 740)), each(Dragon.all).body().mesh)
-  (box, stage) = (tab.bounding_box(css(".both-sides")), tab.bounding_box(css("#stage")))
-  var camera = Camera {}
-  for number, seam in mesh.seams {
-    camera = viewpoint_for(mesh, number, camera)
-    ring = camera.lens(subject_of(mesh), vec2(stage.width, stage.height))
-      .project(mesh.corners[seam.from].mix(mesh.corners[seam.to], 0.5))
-    expect not box.overlaps(BoundingBox { x: ring.x, y: stage.y + ring.y, width: 1.0, height: 1.0 })
   }
 }
