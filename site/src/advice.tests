@@ -1,7 +1,7 @@
 import test_tabs { BrowserTab, css }
 import ./dragons/clutch { Dragon }
-import ./dragons/sheds { careless_shed }
-import ./helpers/opening { open_with }
+import ./dragons/sheds { careless_shed, pip_moved }
+import ./helpers/opening { desk, open_with }
 import ./helpers/player { build_to, snip_by_keys }
 import ./helpers/reading { figures, headline }
 import ./rules/cuts { Cuts, with_cut }
@@ -67,4 +67,21 @@ test "it isn't said of a skin that has no red faces, or is flat, or is in pieces
   tab = open_with(made)
   expect headline(tab) == words and (figures(tab)[3] != "0") == has_red
   expect not tab.has_text(css(".advice"), "move apart")
+}
+
+test "a flat skin that lands on itself is told of a pink corner just when it has one" {
+  (mended, made, words): (Size, Size, Str) = each(
+    (
+      15,
+      14,
+      "A pink corner needs another cut. Mend a cut near one, and then split a seam into it.",
+    ),
+    (
+      61,
+      63,
+      "Mend a cut beside a red face, then split a different seam, and it will fall another way.",
+    ),
+  )
+  tab = open_with(pip_moved(mended, made), screen: desk)
+  expect figures(tab) == ["46 of 46", "0", "1", "1"] and tab.texts(css(".advice p")) == [words]
 }

@@ -4,6 +4,7 @@ import test_tabs { css, wait }
 import vectors { vec2 }
 import extra/space { direction }
 import ./dragons/clutch { Dragon }
+import ./dragons/sheds { number_on_guide }
 import ./helpers/onlooker { Onlooker, chart_in, plan_in, portrait_size, spot_on }
 import ./helpers/opening { desk, open_finished, open_with, saved_cuts, touch_screen }
 import ./helpers/player { ask_for_hints, build_to, click_at, drag, pick_up_to, point_at, tap_at }
@@ -55,6 +56,30 @@ test "taps across the paper Juniper's lit line at step 36 stay on that step" {
   for x in 254..=260 {
     tap_at(tab, "#portrait", spot_on(tab, "#portrait", F64(x), 561.0))
     expect step_title(tab) == "Seam 36 of 38"
+  }
+}
+
+test "taps in the ring round the paper Juniper's short seam stay on its step" {
+  set_time_limit(120s)
+  tab = open_finished(:juniper, screen: touch_screen(390, 844), is_still: true)
+  build_to(tab, 0)
+  wait(100ms)
+  (mesh, size) = (Dragon.juniper.body().mesh, portrait_size(tab))
+  var camera = whole_view(mesh, none, Camera {}, size)
+  for seam in building_order(mesh, Set.of(Dragon.juniper.guide()))[..2] {
+    tab.press("right")
+    wait(50ms)
+    camera = whole_view(mesh, seam, camera, size)
+  }
+
+  // But for the ring, the tap on the left would go to step 3.
+  middle = spot_on(tab, "#portrait", 240.0, 490.0)
+  nearest = seam_under(mesh, Portrait(mesh, camera, size).facets, middle + vec2(-20.0, 0.0))
+  expect nearest.map(seam => number_on_guide(:juniper, seam)) == 3
+  for way in [vec2(0.0, -1.0), vec2(0.0, 1.0), vec2(-1.0, 0.0), vec2(1.0, 0.0)] {
+    expect (any past in 20..35 { is_yellow_at(tab, "#portrait", middle + way * F64(past)) })
+    tap_at(tab, "#portrait", middle + way * 20.0)
+    expect step_title(tab) == "Seam 2 of 38"
   }
 }
 

@@ -1,8 +1,8 @@
 import test_tabs { css, role, wait }
 import ./dragons/sheds { careless_shed, clean_shed }
 import ./helpers/landmarks { bridge, brow, cheek, crown, pip_cuts }
-import ./helpers/opening { open_finished, open_game, open_with, save_key, saved_cuts }
-import ./helpers/player { choose_dragon, click_along, point_at_seam }
+import ./helpers/opening { desk, open_finished, open_game, open_with, save_key, saved_cuts }
+import ./helpers/player { choose_dragon, click_along, pick_seam, point_at_seam, snip_by_keys }
 import ./helpers/reading { figures, headline }
 import ./rules/cuts { numbers_in, with_cut }
 
@@ -67,6 +67,28 @@ test "a damaged save gives a fresh dragon" {
   tab.store(:local, save_key, each(`{"cuts":{"pip":[-1,5000]}}`, "nonsense"))
   tab.reload()
   expect headline(tab) == "Pip wants to keep this skin as a rug"
+}
+
+// What a browser might have kept, with Juniper's guide beside whatever Pip has.
+fn saved_text(chosen: Str, pips: Str) -> Text {
+  junipers = Dragon.juniper.guide().map(cut => "{cut}").join(",")
+  `{"chosen":"` + chosen + `","cuts":{"pip":[` + pips + `],"juniper":[` + junipers + `]}}`
+}
+
+test "a saved dragon or seam that doesn't exist is passed over, and the rest is kept" {
+  tab = open_game(screen: desk, saved: saved_text("smaug", "-1,3,3,9999"))
+  expect figures(tab)[..2] == ["0 of 46", "23"]
+  expect tab.texts(css("[role=tab] small")) == ["46 faces", "shed", "104 faces"]
+  pick_seam(tab, 3)
+  expect tab.texts(css(".forecast")) == ["Mend"]
+}
+
+test "a saved cut that isn't a number costs every dragon its cuts, and the choice of dragon" {
+  tab = open_game(screen: desk, saved: saved_text("juniper", `1,"a"`))
+  expect figures(tab)[..2] == ["0 of 46", "24"]
+  expect tab.texts(css("[role=tab] small")) == ["46 faces", "74 faces", "104 faces"]
+  choose_dragon(tab, :juniper)
+  expect figures(tab)[..2] == ["0 of 74", "38"]
 }
 
 test "the game goes on when nothing can be saved" {

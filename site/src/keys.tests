@@ -1,9 +1,11 @@
 import test_tabs { css }
 import ./dragons/clutch { Dragon }
+import ./dragons/sheds { pip_moved }
 import ./helpers/landmarks { bridge, brow, crown, pip_cuts }
-import ./helpers/opening { open_game, saved_cuts }
+import ./helpers/onlooker { Onlooker }
+import ./helpers/opening { desk, open_game, open_with, saved_cuts }
 import ./helpers/player { click_along }
-import ./helpers/reading { color_on, headline }
+import ./helpers/reading { color_on, expect_ring_at, headline, offers }
 
 with test_tabs
 
@@ -64,4 +66,17 @@ test "the instructions open and close, and keep the keys from the game" {
   tab.click("Got it")
   expect not tab.is_visible("How to shed in one piece")
   expect headline(tab) == "Pip wants to keep this skin as a rug"
+}
+
+test "N takes a hint down, and picks the seam after the hint's" {
+  tab = open_with(Set.of(Dragon.pip.guide().filter(cut => cut != 43)), screen: desk, is_still: true)
+  var onlooker = Onlooker(tab, :pip)
+  tab.click("Hint")
+  expect_ring_at(tab, "#stage", onlooker.turn_to(43))
+  expect offers(tab) == ["Do it for me"]
+  tab.press("n")
+  expect_ring_at(tab, "#stage", onlooker.turn_to(44))
+  expect offers(tab) == []
+  tab.press("x")
+  expect saved_cuts(tab) == pip_moved(43, 44)
 }

@@ -1,9 +1,10 @@
 import test_tabs { TestColor, css }
 import ./dragons/clutch { Dragon }
 import ./helpers/landmarks { bridge, brow, crown, forehead, horn_tip }
-import ./helpers/opening { open_game, saved_cuts }
-import ./helpers/player { click_along }
-import ./helpers/reading { color_on }
+import ./helpers/onlooker { spot_on }
+import ./helpers/opening { desk, open_game, open_with, saved_cuts }
+import ./helpers/player { click_along, click_at, click_seam }
+import ./helpers/reading { color_on, offers }
 import ./picture/camera { Camera }
 import ./rules/flat { incircle }
 import ./rules/shed { Shed }
@@ -35,4 +36,19 @@ test "a horn's tip has a gold pin until one cut reaches it, and the brow keeps i
   expect color_on(tab, [horn_tip]) == gold and color_on(tab, [brow]) == pink
   click_along(tab, [horn_tip, brow])
   expect color_on(tab, [horn_tip]) != gold and color_on(tab, [brow]) == pink
+}
+
+test "a click on the empty cave takes down a question or a hint, and cuts nothing" {
+  made = Set.of([Size(4), 10])
+  tab = open_with(made, screen: desk, is_still: true)
+  empty_cave = spot_on(tab, "#stage", 60.0, 300.0)
+  click_seam(tab, 6)
+  expect offers(tab) == ["Cut anyway", "Leave it"]
+  click_at(tab, "#stage", empty_cave)
+  expect offers(tab) == []
+
+  tab.click("Hint")
+  expect offers(tab) == ["Do it for me"]
+  click_at(tab, "#stage", empty_cave)
+  expect offers(tab) == [] and saved_cuts(tab) == made
 }
