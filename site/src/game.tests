@@ -2,7 +2,7 @@ import test_tabs { css, role, wait }
 import ./dragons/sheds { careless_shed, clean_shed }
 import ./helpers/landmarks { bridge, brow, cheek, crown, pip_cuts }
 import ./helpers/opening { desk, open_finished, open_game, open_with, save_key, saved_cuts }
-import ./helpers/player { choose_dragon, click_along, pick_seam, point_at_seam, snip_by_keys }
+import ./helpers/player { choose_dragon, click_along, pick_seam, point_at_seam }
 import ./helpers/reading { figures, headline }
 import ./rules/cuts { numbers_in, with_cut }
 
