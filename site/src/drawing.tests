@@ -80,6 +80,15 @@ test "in the file, each number is beside the two edges of one cut" {
   }
 }
 
+test "6 and 9 are underlined on both their edges, and no other number is" {
+  svg = downloaded(open_printout(:pip, Set.of(Dragon.pip.guide())), :pip, 1)
+  underlined = svg.numbers().filter(printed => {
+    printed.texts.any(text => text.attribute("text-decoration") == "underline")
+  })
+
+  expect underlined.map(printed => printed.number) == [6, 6, 9, 9]
+}
+
 fn are_near(elements: [SvgElement], meant: [Point2]) -> Bool {
   drawn = elements.flat_map(element => element.points())
   drawn.size == meant.size and every i, point in drawn { (point - meant[i]).length() < 0.001 }

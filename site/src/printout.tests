@@ -1,8 +1,8 @@
 // The print dialog. The file that it gives is tested in drawing.tests.
 import test_tabs { css }
-import ./dragons/sheds { clean_shed, cramped_thistle, sprawling_thistle }
+import ./dragons/sheds { clean_shed, cramped_thistle, sprawling_thistle, symmetrical_thistle }
 import ./helpers/opening { open_finished, open_game, open_with }
-import ./helpers/printing { checked_download, downloaded, open_printout }
+import ./helpers/printing { checked_download, downloaded, listed_for_tape, open_printout }
 import ./helpers/reading { headline }
 import ./rules/search { completed }
 
@@ -146,6 +146,15 @@ test "the tabs, the marks and the list follow the size, and come back as they we
   expect steps[3] == "Use tape for seam 4, where there's no room for a tab."
   expect tab.has_text(css(".choices"), "Use tape for seams 1, 4, 5, 6, 15, 22, 29, 31 and 48, ")
   expect checked_download(tab, :thistle, 2) == at_first and tab.texts(css(".choices li")) == steps
+}
+
+test "a symmetrical Thistle can need tape for 19 seams on one sheet, and for none on four" {
+  set_time_limit(120s)
+  tab = open_printout(:thistle, Set.of(symmetrical_thistle))
+  for (spread, taped) in [(1, 19), (2, 0)] {
+    svg = checked_download(tab, :thistle, spread)
+    expect listed_for_tape(tab).size == taped and svg.of_class("tab").size == 53 - taped
+  }
 }
 
 test "the faces keep their colors, which are hsl(88 48% 63%) for Pip's scales, or else white" {
