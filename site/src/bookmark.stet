@@ -1,8 +1,8 @@
 // The builder's place on one rug, which the print dialog and the walkthrough share.
 import storage
 import ./dragons/clutch { Dragon }
-import ./picture/sheet { model_length }
-import ./places { Place, Places, Spread }
+import ./picture/sheet { Spread, four_sheets, model_length, one_sheet }
+import ./places { Place, Places }
 import ./rules/cuts { numbers_in }
 import ./rules/pattern { Pattern }
 
@@ -17,10 +17,12 @@ pub helper bookmark(dragon: Dragon, pattern: Pattern) {
   // The model's length on one sheet, in millimeters.
   pub live length = model_length(dragon.body().mesh, pattern)
 
+  live is_too_small = @length < least_length_per_face * F64(pattern.triangles.size)
+
   live fresh = Place {
     cuts: numbers_in(pattern.cuts),
     step: 0,
-    spread: if @length < least_length_per_face * F64(pattern.triangles.size) { 2 } else { 1 },
+    spread: if @is_too_small { four_sheets } else { one_sheet },
   }
 
   live place = @saved.value.find(@fresh.cuts) else @fresh

@@ -6,13 +6,13 @@ import ./drawing { Drawing, SheetName, points_text }
 import ./picture/chart { Chart, tag_radius }
 import ./picture/pencils { pencil_for, rim }
 import ./picture/picking { seam_under }
-import ./picture/sheet { Sheet, paper }
+import ./picture/sheet { Sheet, four_sheets, paper }
 import ./rules/flat { Point2 }
 import ./rules/joints { CutEdge, Joint }
 import ./surface { size_of }
 
 // `on.tap` is told which seam was clicked, if any.
-pub view PatternChart(dragon: Dragon, sheet: Sheet, spread: Int, edges: [CutEdge], on.tap: Size?) {
+pub view PatternChart(dragon: Dragon, sheet: Sheet, edges: [CutEdge], on.tap: Size?) {
   var size = paper
 
   // A browser nudges a finger's click toward some nearby shape, so this is where it really was.
@@ -40,7 +40,7 @@ pub view PatternChart(dragon: Dragon, sheet: Sheet, spread: Int, edges: [CutEdge
   >
     <svg id="chart" viewBox="0 0 {@size.x} {@size.y}" role="img" aria-label="The pattern">
       <g transform="translate({points_text([@fitted.origin])}) scale({@fitted.scale})">
-        <Paper dragon={dragon} sheet={sheet} spread={spread}/>
+        <Paper dragon={dragon} sheet={sheet}/>
       </g>
       for joint in [Joint.open, :joined, :lit] {
         for i, cut in edges key i {
@@ -61,10 +61,10 @@ pub view PatternChart(dragon: Dragon, sheet: Sheet, spread: Int, edges: [CutEdge
   </div>
 }
 
-view Paper(dragon: Dragon, sheet: Sheet, spread: Int) {
+view Paper(dragon: Dragon, sheet: Sheet) {
   <rect width={paper.x} height={paper.y} fill="#ffffff"/>
-  <Drawing dragon={dragon} sheet={sheet} is_colored={true} spread={spread}/>
-  if spread == 2 {
+  <Drawing dragon={dragon} sheet={sheet} is_colored={true}/>
+  if sheet.spread == four_sheets {
     <polyline class="trim" points="{paper.x / 2.0},0 {paper.x / 2.0},{paper.y}"/>
     <polyline class="trim" points="0,{paper.y / 2.0} {paper.x},{paper.y / 2.0}"/>
     for index in 0..4 { <SheetName index={index}/> }

@@ -8,8 +8,8 @@ import ./picture/sheet { LineKind, Sheet, paper }
 import ./rules/flat { Point2 }
 
 // The lines are thinner when the drawing is spread over more sheets, so that they print the same.
-pub view Drawing(dragon: Dragon, sheet: Sheet, is_colored: Bool, spread: Int) {
-  <g class="drawing" font-family="Arial, sans-serif" stroke-width={0.25 / F64(spread)}>
+pub view Drawing(dragon: Dragon, sheet: Sheet, is_colored: Bool) {
+  <g class="drawing" font-family="Arial, sans-serif" stroke-width={0.25 / F64(sheet.spread)}>
     for i, tab in sheet.tabs key i {
       <polygon class="tab" points={points_text(tab.corners)} fill="#d9d9d9"/>
     }

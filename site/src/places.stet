@@ -1,8 +1,6 @@
 // How far a builder has got with a dragon, and at which size. The browser keeps these.
 import json { Json }
-
-// A pattern is spread over this many sheets across, and as many down.
-pub type Spread = Int where 1 <= it <= 2
+import ./picture/sheet { Spread }
 
 // The cuts are in rising order. Step 0 is getting ready, each seam's step is its number, and the
 // one after those is the finish.

@@ -5,27 +5,30 @@ import widgets/dialog { Dialog }
 import ./bookmark { bookmark }
 import ./dragons/clutch { Dragon }
 import ./drawing { Drawing, SheetName, sheet_name }
-import ./picture/sheet { Sheet, paper }
+import ./picture/sheet { Sheet, Spread, four_sheets, paper }
 import ./rules/pattern { Pattern }
 
 pub view Printout(dragon: Dragon, pattern: Pattern, place: bookmark, on.close) {
   var is_colored = true
 
   live spread = place.spread
+  live is_on_four_sheets = @spread == four_sheets
   live printed = Sheet(dragon.body().mesh, pattern, @spread)
   live part = paper / F64(@spread)
 
   <Dialog class="printout" aria-labelledby="printout-title" on.close={on.close()}>
-    <div class="sheets" class.four={@spread == 2}>
+    <div class="sheets" class.four={@is_on_four_sheets}>
       for number in 0..@spread * @spread {
         (x, y) = (@part.x * F64(number % @spread), @part.y * F64(number / @spread))
         <svg
           viewBox="{x} {y} {@part.x} {@part.y}"
           role="img"
-          aria-label={if @spread == 2 { sheet_name(number) } else { "Sheet 1 of the pattern" }}
+          aria-label={
+            if @is_on_four_sheets { sheet_name(number) } else { "Sheet 1 of the pattern" }
+          }
         >
-          <Drawing dragon={dragon} sheet={@printed} is_colored={@is_colored} spread={@spread}/>
-          if @spread == 2 { <SheetName index={number}/> }
+          <Drawing dragon={dragon} sheet={@printed} is_colored={@is_colored}/>
+          if @is_on_four_sheets { <SheetName index={number}/> }
         </svg>
       }
     </div>
@@ -35,7 +38,7 @@ pub view Printout(dragon: Dragon, pattern: Pattern, place: bookmark, on.close) {
       <label>
         "Size"
         <SizeChoice place={place}/>
-        if @spread == 2 {
+        if @is_on_four_sheets {
           <small>"Trim the sheets to their frames, and tape them together first."</small>
         }
       </label>
@@ -84,7 +87,7 @@ fn seams_named(numbers: [Size]) -> Text {
 fn centimeters(millimeters: F64) -> Text { "{(millimeters / 10.0).to_fixed(1)} cm" }
 
 // The file is the very drawing that's on the screen, whole, at the size that was chosen.
-fn download(dragon: Dragon, spread: Int) {
+fn download(dragon: Dragon, spread: Spread) {
   shown = document.query_selector(".sheets .drawing") else panic("the dialog shows the drawing")
   size = paper * F64(spread)
   text = """

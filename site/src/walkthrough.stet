@@ -4,7 +4,7 @@ import widgets/dialog { Dialog }
 import ./bookmark { bookmark }
 import ./chart_view { JointKey, PatternChart }
 import ./dragons/clutch { Dragon }
-import ./picture/sheet { Sheet }
+import ./picture/sheet { Sheet, four_sheets }
 import ./portrait_view { DragonPortrait }
 import ./printout { CutAndFold, SizeChoice }
 import ./rules/joints { edges_at, number_of }
@@ -56,7 +56,7 @@ pub view Walkthrough(dragon: Dragon, pattern: Pattern, place: bookmark, on.close
         } else if place.step == 0 {
           <h2 id="walkthrough-title">"Get ready"</h2>
           <ol>
-            if place.spread == 2 {
+            if @printed.spread == four_sheets {
               <li>
                 "Trim the four sheets to their frames, lay them out as they're named, and tape them together."
               </li>
@@ -71,13 +71,7 @@ pub view Walkthrough(dragon: Dragon, pattern: Pattern, place: bookmark, on.close
       <button class="ghost" on.click={on.close()}>"Close"</button>
     </div>
     <div class="pictures">
-      <PatternChart
-        dragon={dragon}
-        sheet={@printed}
-        spread={place.spread}
-        edges={@edges}
-        on.tap={go_to_seam(value)}
-      />
+      <PatternChart dragon={dragon} sheet={@printed} edges={@edges} on.tap={go_to_seam(value)}/>
       <DragonPortrait dragon={dragon} edges={@edges} on.tap={go_to_seam(value)}/>
     </div>
     <JointKey edges={@edges}/>

@@ -47,7 +47,9 @@ pub const sprawling_thistle: List<Size> = [
 
 // This is clean, and the same on both sides. On one sheet it needs a great deal of tape.
 pub const symmetrical_thistle: List<Size> = [
-  3, 4, 6, 12, 14, 17, 21, 24, 31, 32, 33, 35, 36, 41, 42, 47, 50, 51, 52, 54, 58, 59, 65, 67, 68, 69, 74, 75, 77, 80, 83, 84, 87, 91, 95, 97, 101, 103, 109, 113, 118, 122, 123, 128, 129, 130, 134, 136, 137, 138, 146, 147, 151,
+  3, 4, 6, 12, 14, 17, 21, 24, 31, 32, 33, 35, 36, 41, 42, 47, 50, 51, 52, 54, 58, 59, 65, 67, 68,
+  69, 74, 75, 77, 80, 83, 84, 87, 91, 95, 97, 101, 103, 109, 113, 118, 122, 123, 128, 129, 130, 134,
+  136, 137, 138, 146, 147, 151,
 ]
 
 // Pip's guide, with one cut mended and another made.

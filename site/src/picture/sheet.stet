@@ -1,5 +1,4 @@
 // A pattern, turned and scaled to fill a sheet of paper. Lengths are in millimeters, with y down.
-// It may be spread over so many sheets across, and as many down, and then prints that much larger.
 import vectors { vec2 }
 import extra/space { Bounds, direction }
 import ../rules/flat { Point2, Triangle, box_around }
@@ -16,6 +15,12 @@ const caption_height = 14.0
 const room = paper - vec2(2.0 * border, 2.0 * border + caption_height)
 const middle_of_room = vec2(paper.x, paper.y - caption_height) / 2.0
 
+// A pattern is spread over this many sheets across, and as many down, and prints that much larger.
+// The browser keeps it as this number.
+pub type Spread = Int where 1 <= it <= 2
+pub const one_sheet: Spread = 1
+pub const four_sheets: Spread = 2
+
 // As printed, a tab is at least 2 mm deep. The rest allows for the rounding of a drawing's numbers.
 const least_tab_depth = 2.01
 const deepened_tab_depth = 2.02
@@ -29,6 +34,7 @@ pub table LineKind | meaning: Str  | dashes: Literal {
 pub data Line { kind: LineKind, from: Point2, to: Point2 }
 
 pub data Sheet {
+  spread: Spread,
   faces: List<Triangle>,
   tabs: List<Tab>,
   lines: List<Line>,
@@ -40,7 +46,8 @@ pub data Sheet {
 
 data Fit { turn: Point2, middle: Point2, scale: F64 }
 
-pub fn Sheet.new(mesh: Mesh, pattern: Pattern, spread: Int) -> Sheet {
+pub fn Sheet.new(mesh: Mesh, pattern: Pattern, spread: Spread) -> Sheet {
+  claim result.spread == spread
   claim result.faces.size == pattern.triangles.size
   claim result.numerals.size == pattern.labels.size
   claim every i, label in pattern.labels { result.numerals[i].number == label.number }
@@ -56,7 +63,7 @@ pub fn Sheet.new(mesh: Mesh, pattern: Pattern, spread: Int) -> Sheet {
   fit = best_fit(pattern)
   printed = with_printable_tabs(mesh, pattern, fit, spread)
   faces = pattern.triangles.map(([a, b, c]) => [fit.place(a), fit.place(b), fit.place(c)])
-  meeting = if spread == 2 { some(paper / 2.0) } else { none }
+  meeting = if spread == four_sheets { some(paper / 2.0) } else { none }
   numerals = pattern.labels.map(label => {
     numeral = numeral_for(label, faces[label.edge.face])
     if meeting is some(point) { numeral.clear_of(point) } else { numeral }
@@ -71,6 +78,7 @@ pub fn Sheet.new(mesh: Mesh, pattern: Pattern, spread: Int) -> Sheet {
   }
 
   Sheet {
+    spread,
     faces,
     tabs: printed.tabs.map(tab => fit.place_tab(tab)),
     lines: lines_of(mesh, printed)
@@ -87,7 +95,7 @@ pub fn model_length(mesh: Mesh, pattern: Pattern) -> F64 {
 }
 
 // Whether both of a tab's tips are printed at least 2 mm from its base.
-spec fn can_be_glued(tab: Tab, spread: Int) -> Bool {
+spec fn can_be_glued(tab: Tab, spread: Spread) -> Bool {
   opaque
 
   [a, b, c, d] = tab.corners
@@ -97,7 +105,7 @@ spec fn can_be_glued(tab: Tab, spread: Int) -> Bool {
 }
 
 // The pattern's own tabs come first, so that one that's deep enough never gives way to another.
-fn with_printable_tabs(mesh: Mesh, pattern: Pattern, fit: Fit, spread: Int) -> Pattern {
+fn with_printable_tabs(mesh: Mesh, pattern: Pattern, fit: Fit, spread: Spread) -> Pattern {
   claim every tab in result.tabs { can_be_glued(fit.place_tab(tab), spread) }
 
   depth = deepened_tab_depth / (fit.scale * F64(spread))
@@ -106,7 +114,7 @@ fn with_printable_tabs(mesh: Mesh, pattern: Pattern, fit: Fit, spread: Int) -> P
 }
 
 // The paper was filled by the pattern's own tabs, so a deeper one may be past the border.
-fn is_printable(tab: Tab, spread: Int) -> Bool {
+fn is_printable(tab: Tab, spread: Spread) -> Bool {
   claim if result { can_be_glued(tab, spread) }
 
   [a, b, c, d] = tab.corners
