@@ -71,8 +71,8 @@ view Paper(dragon: Dragon, sheet: Sheet) {
   }
 }
 
-view JointLine(joint: Joint, ends: [Point2; 2]) {
-  (pencil, points) = (pencil_for(joint), points_text(ends))
+view JointLine(joint: Joint, ends: (Point2, Point2)) {
+  (pencil, points) = (pencil_for(joint), points_text([ends.0, ends.1]))
 
   <g stroke-linecap="round">
     if joint == :lit {
@@ -95,7 +95,7 @@ pub view JointKey(edges: [CutEdge]) {
       if joint == :lit and count == 0 { continue }
       <li>
         <svg viewBox="0 0 32 14" aria-hidden="true">
-          <JointLine joint={joint} ends={[vec2(6.0, 7.0), vec2(26.0, 7.0)]}/>
+          <JointLine joint={joint} ends={(vec2(6.0, 7.0), vec2(26.0, 7.0))}/>
         </svg>
         if joint == :lit { "this seam" } else { "{count} {joint.name}" }
       </li>

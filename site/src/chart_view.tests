@@ -59,7 +59,7 @@ test "each step lights just the two edges beside which its number is printed" {
     lit = middles_of(tab, css("#chart [data-joint=lit]"))
     expect other == cut and lit.size == 2 and tab.texts(css(".tag")) == ["{step}", "{step}"]
     for i, edge in [mesh.seams[cut].left, mesh.seams[cut].right] {
-      [from, to] = chart.ends_of(edge)
+      (from, to) = chart.ends_of(edge)
       expect (from.mix(to, 0.5) - lit[i]).length() < 1.0
     }
 

@@ -103,7 +103,7 @@ pub fn build_to(tab: BrowserTab, step: Int) {
 // Clicks an edge of Pip's pattern, in the walkthrough.
 pub fn click_edge(tab: BrowserTab, edge: Edge) {
   wait(50ms)
-  [from, to] = chart_in(tab, :pip).ends_of(edge)
+  (from, to) = chart_in(tab, :pip).ends_of(edge)
   click_at(tab, "#chart", from.mix(to, 0.5))
 }
 

@@ -2,9 +2,9 @@
 // down.
 import math { tau }
 import extra/space { direction }
-import ../rules/flat { Point2 }
+import ../rules/flat { Point2, ends_of }
 import ../rules/joints { CutEdge }
-import ../rules/mesh { Edge, Mesh, next }
+import ../rules/mesh { Edge, Mesh }
 import ./facets { Facet }
 import ./pencils { rim }
 import ./picking { distance_to_line }
@@ -34,21 +34,20 @@ pub fn Chart.new(mesh: Mesh, sheet: Sheet, size: Point2) -> Chart {
   Chart { size, origin, scale, facets }
 }
 
-pub fn Chart.ends_of(self, edge: Edge) -> [Point2; 2] {
-  corners = @facets[edge.face].screen
-  [corners[edge.side], corners[next(edge.side)]]
+pub fn Chart.ends_of(self, edge: Edge) -> (Point2, Point2) {
+  ends_of(@facets[edge.face].screen, edge.side)
 }
 
 // The lit lines are drawn over all the others.
 pub fn Chart.is_lit_at(self, edges: [CutEdge], pixel: Point2) -> Bool {
   edges.any(cut => {
-    [from, to] = @ends_of(cut.edge)
+    (from, to) = @ends_of(cut.edge)
     cut.joint == :lit and distance_to_line(pixel, from, to) <= rim.width / 2.0
   })
 }
 
 fn Chart.middle_of(self, edge: Edge) -> Point2 {
-  [from, to] = @ends_of(edge)
+  (from, to) = @ends_of(edge)
   from.mix(to, 0.5)
 }
 
@@ -59,7 +58,7 @@ pub fn Chart.tags_for(self, edges: [CutEdge]) -> List<Tag> {
   middles = edges.map(cut => @middle_of(cut.edge))
   var tags = List<Tag>()
   for cut in lit {
-    ([from, to], middle) = (@ends_of(cut.edge), @middle_of(cut.edge))
+    ((from, to), middle) = (@ends_of(cut.edge), @middle_of(cut.edge))
     inward = (from - to).normalize_or_zero().perpendicular()
     at = places_round(middle).max_by(place => {
       hidden = middles.count(other => (other - place).length() < tag_radius + 2.0)
@@ -87,7 +86,7 @@ fn Chart.room_at(self, place: Point2, lit: [CutEdge], tags: [Tag]) -> F64 {
   to_frame = place.min(@size - place)
   var room = min(to_frame.x, to_frame.y)
   for cut in lit {
-    [from, to] = @ends_of(cut.edge)
+    (from, to) = @ends_of(cut.edge)
     room = min(room, distance_to_line(place, from, to))
   }
 

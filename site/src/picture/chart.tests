@@ -17,9 +17,9 @@ test "at every step, each lit edge has a tag in the frame, clear of both edges a
       [one, other] = chart.tags_for(edges_at(pattern, step)) else panic("there are two tags")
       expect (one.at - other.at).length() > 26.0
       for i, tag in [one, other] {
-        expect tag.number == step and tag.points_to == lines[i][0].mix(lines[i][1], 0.5)
+        expect tag.number == step and tag.points_to == lines[i].0.mix(lines[i].1, 0.5)
         expect 13.0 < tag.at.x < size.x - 13.0 and 13.0 < tag.at.y < size.y - 13.0
-        expect lines.all(([from, to]) => distance_to_line(tag.at, from, to) > 17.0)
+        expect lines.all(((from, to)) => distance_to_line(tag.at, from, to) > 17.0)
       }
     }
   }

@@ -1,6 +1,6 @@
 // Faces as they appear on a canvas, and the order in which to paint them.
-import ../rules/flat { Point2, Triangle, area_of, box_around, common_part }
-import ../rules/mesh { Mesh, Point3, next, normal_of }
+import ../rules/flat { Point2, Triangle, area_of, box_around, common_part, ends_of }
+import ../rules/mesh { Mesh, Point3, normal_of }
 import ./camera { Lens }
 
 // The old skin has an outside and a lining, and the new skin shows where it has come off.
@@ -20,8 +20,7 @@ pub fn Facet.is_facing(self) -> Bool { area_of(@screen) < 0.0 }
 
 // Where the facet's side of this seam is, if it has one.
 pub fn ends_of_seam(mesh: Mesh, facet: Facet, seam: Size) -> (Point2, Point2)? {
-  side = try mesh.faces[facet.face].seams.find(seam)
-  (facet.screen[side], facet.screen[next(side)])
+  ends_of(facet.screen, try mesh.faces[facet.face].seams.find(seam))
 }
 
 fn Facet.outline(self) -> Triangle {

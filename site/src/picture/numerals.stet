@@ -1,7 +1,7 @@
 // Where each seam's number is printed. Lengths are in millimeters on one sheet, with y down.
 import vectors { vec2 }
 import extra/space { angle_of, direction }
-import ../rules/flat { Point2, Triangle, box_around, incircle }
+import ../rules/flat { Point2, Triangle, box_around, ends_of, incircle }
 import ../rules/labels { Label }
 import ../rules/mesh { next }
 
@@ -26,7 +26,7 @@ pub data Numeral { number: Size, at: Point2, degrees: F64, height: F64, room: Tr
 pub fn numeral_for(label: Label, face: Triangle) -> Numeral {
   claim result.number == label.number
 
-  (from, to) = (face[label.edge.side], face[next(label.edge.side)])
+  (from, to) = ends_of(face, label.edge.side)
   (center, radius) = incircle(face)
   height = min(radius * 0.62, largest_digits)
   Numeral {

@@ -1,6 +1,6 @@
 // Which seam the pointer means.
-import ../rules/flat { Point2, Triangle }
-import ../rules/mesh { Mesh, next }
+import ../rules/flat { Point2, Triangle, ends_of }
+import ../rules/mesh { Mesh }
 import ./facets { Facet, ends_of_seam }
 import ./marks { weights_in }
 
@@ -51,7 +51,8 @@ pub fn seam_under(
   for facet in reverse facets {
     is_under = covers(facet.screen, pixel)
     for side in 0..3 {
-      distance = distance_to_line(pixel, facet.screen[side], facet.screen[next(side)])
+      (from, to) = ends_of(facet.screen, side)
+      distance = distance_to_line(pixel, from, to)
       if distance < least and (is_under or distance <= reach) {
         best = mesh.faces[facet.face].seams[side]
         least = distance

@@ -1,8 +1,8 @@
 // A pattern, turned and scaled to fill a sheet of paper. Lengths are in millimeters, with y down.
 import vectors { vec2 }
 import extra/space { Bounds, direction }
-import ../rules/flat { Point2, Triangle, box_around }
-import ../rules/mesh { Edge, Mesh, next }
+import ../rules/flat { Point2, Triangle, box_around, ends_of }
+import ../rules/mesh { Edge, Mesh }
 import ../rules/pattern { Pattern, lists_the_tabless }
 import ../rules/tabs { Tab, at_most_one_per_cut, choices_of_depth }
 import ./numerals { Numeral, numeral_for }
@@ -156,7 +156,7 @@ fn lines_of(mesh: Mesh, pattern: Pattern) -> List<Line> {
     if pattern.labels.any(label => label.edge == seam.left) {
       lines.extend(cut_edge(pattern, seam.left, fold) + cut_edge(pattern, seam.right, fold))
     } else {
-      (from, to) = ends_of(pattern.triangles[seam.left.face], seam.left)
+      (from, to) = ends_of(pattern.triangles[seam.left.face], seam.left.side)
       lines.push(Line { kind: fold, from, to })
     }
   }
@@ -166,15 +166,11 @@ fn lines_of(mesh: Mesh, pattern: Pattern) -> List<Line> {
 
 // The scissors go round a tab, and its base is folded.
 fn cut_edge(pattern: Pattern, edge: Edge, fold: LineKind) -> List<Line> {
-  (from, to) = ends_of(pattern.triangles[edge.face], edge)
+  (from, to) = ends_of(pattern.triangles[edge.face], edge.side)
   tab = pattern.tabs.first_where(tab => tab.edge == edge)
     else return [Line { kind: :cut, from, to }]
   [a, b, c, d] = tab.corners
   outline = [from, a, b, c, d, to]
   List.filled_by(5, i => Line { kind: :cut, from: outline[i], to: outline[i + 1] })
     + [Line { kind: fold, from: a, to: d }]
-}
-
-fn ends_of(triangle: Triangle, edge: Edge) -> (Point2, Point2) {
-  (triangle[edge.side], triangle[next(edge.side)])
 }

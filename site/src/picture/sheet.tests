@@ -5,7 +5,7 @@ import ../dragons/sheds {
 import ../helpers/landmarks { crown, horn_tip, skull }
 import ../rules/cuts { Cuts }
 import ../rules/flat { area_of }
-import ../rules/mesh { middle_of, normal_of }
+import ../rules/mesh { middle_of, next, normal_of }
 import ../rules/solids { seam_between }
 
 // The folds that run along either edge of one of Pip's seams.
@@ -21,7 +21,7 @@ fn folds_on(from: Size, to: Size) -> List<LineKind> {
 }
 
 fn lies_on(line: Line, sheet: Sheet, edge: Edge) -> Bool {
-  (from, to) = ends_of(sheet.faces[edge.face], edge)
+  (from, to) = (sheet.faces[edge.face][edge.side], sheet.faces[edge.face][next(edge.side)])
   middle = line.from.mix(line.to, 0.5)
   ((middle - from).length() + (to - middle).length()).is_near((to - from).length(), 1e-6)
 }

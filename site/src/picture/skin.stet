@@ -2,7 +2,7 @@
 import browser
 import vectors { vec2 }
 import ../dragons/clutch { Dragon }
-import ../rules/flat { Point2, area_of, box_around }
+import ../rules/flat { Point2, area_of, box_around, ends_of }
 import ../rules/mesh { Mesh, Point3, Side, next, normal_of }
 import ../rules/pins { Pin }
 import ../rules/shed { Shed }
@@ -84,7 +84,7 @@ fn paint_seams(pen: Pen, look: Look, brush: Brush, facet: Facet) {
 // Both of a seam's faces draw it. They start from the same end, so that their dashes agree.
 pub fn ends_to_draw(mesh: Mesh, facet: Facet, side: Side) -> (Point2, Point2) {
   corners = mesh.faces[facet.face].corners
-  (here, there) = (facet.screen[side], facet.screen[next(side)])
+  (here, there) = ends_of(facet.screen, side)
   if corners[side] < corners[next(side)] { (here, there) } else { (there, here) }
 }
 

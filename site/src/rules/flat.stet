@@ -5,6 +5,10 @@ import ./mesh { Point3, Side, next, previous }
 pub type Point2 = Vec2<F64>
 pub type Triangle = [Point2; 3]
 
+pub fn ends_of(triangle: Triangle, side: Side) -> (Point2, Point2) {
+  (triangle[side], triangle[next(side)])
+}
+
 // The limits on sizes in this file are far beyond any dragon's. They bound the rounding, for
 // proofs.
 type Coordinate = F64 where -1000.0 <= it <= 1000.0

@@ -1,6 +1,6 @@
 // Glue tabs. Each cut seam gets one, on either of its two edges, if there's room.
 import ./cuts { Cuts, numbers_in }
-import ./flat { Point2, Triangle, area_of, incircle }
+import ./flat { Point2, Triangle, area_of, ends_of, incircle }
 import ./mesh { Edge, Mesh, Seam, next }
 import ./overlap { Tile, overlap, share_no_floor }
 
@@ -127,7 +127,7 @@ fn choices_on(
 ) -> List<Tab> {
   claim every choice in result { choice.edge == edge }
 
-  (from, to) = (triangles[edge.face][edge.side], triangles[edge.face][next(edge.side)])
+  (from, to) = ends_of(triangles[edge.face], edge.side)
   (center, radius) = incircle(triangles[partner.face])
   reach = (center - triangles[partner.face][next(partner.side)]).length()
   ahead = (to - from).normalize_or_zero()
@@ -145,7 +145,7 @@ fn choices_on(
 }
 
 fn Tab.stands_on(self, face: Triangle) -> Bool {
-  (from, to) = (face[@edge.side], face[next(@edge.side)])
+  (from, to) = ends_of(face, @edge.side)
   [a, b, c, d] = @corners
   is_between(a, from, to)
     and is_between(d, from, to)
