@@ -6,7 +6,7 @@ import ./advice { Advice }
 import ./bookmark
 import ./dragons/clutch { Dragon }
 import ./fold_control { FoldControl }
-import ./frames { next_step, prefers_stillness }
+import ./frames { prefers_stillness, seconds_to_next_frame }
 import ./game
 import ./how_to { HowToPlay }
 import ./keys
@@ -70,7 +70,7 @@ view Lair() {
     if prefers_stillness() { @in_motion = goal }
     var last_frame = await Window.next_frame()
     while @in_motion != goal {
-      seconds = await next_step(edit last_frame)
+      seconds = await seconds_to_next_frame(edit last_frame)
       @in_motion.advance(goal, seconds)
     }
   }

@@ -1,5 +1,5 @@
 // A slider that folds a finished rug up into the model, and a button that plays that.
-import ./frames { next_step, prefers_stillness }
+import ./frames { prefers_stillness, seconds_to_next_frame }
 
 const percent_per_second = 28.0
 
@@ -10,7 +10,7 @@ pub view FoldControl(edit percent: F64) {
     if prefers_stillness() { @percent = goal }
     var last_frame = await Window.next_frame()
     while @percent != goal {
-      step = percent_per_second * (await next_step(edit last_frame))
+      step = percent_per_second * (await seconds_to_next_frame(edit last_frame))
       @percent = goal.clamp(@percent - step, @percent + step)
     }
   }

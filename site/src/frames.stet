@@ -2,7 +2,7 @@
 
 // Waits for the next frame, and returns how many seconds have passed since the last. A hidden tab
 // gets no frames, so a long gap counts as a short one.
-pub fn next_step(edit last_frame: F64) -> F64 {
+pub fn seconds_to_next_frame(edit last_frame: F64) -> F64 {
   now = await Window.next_frame()
   min(now - replace(edit last_frame, now), 100.0) / 1000.0
 }

@@ -4,7 +4,7 @@ import storage
 import ./dragons/clutch { Dragon }
 import ./picture/skin { Look }
 import ./rules/cuts { Cuts, drops_nothing, would_detach }
-import ./rules/help { clicks_between, next_step, revised_target, wriggled }
+import ./rules/help { clicks_between, revised_target, seam_to_click, wriggled }
 import ./rules/pattern { pattern_for }
 import ./rules/scissors { faces_at_risk, snip_pair }
 import ./rules/shed { Shed }
@@ -240,7 +240,7 @@ pub fn give_hint() {
   @target = aim
   @hints_given += 1
   dismiss()
-  @hint = next_step(@progress.seams, aim)
+  @hint = seam_to_click(@progress.seams, aim)
     .map(seam => Hint { seam, clicks_left: clicks_between(@made_cuts, aim) })
 }
 

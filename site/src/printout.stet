@@ -34,7 +34,7 @@ pub view Printout(dragon: Dragon, pattern: Pattern, place: bookmark, on.close) {
     </div>
     <div class="choices">
       <h2 id="printout-title">"A paper {dragon.title}"</h2>
-      <Instructions seam_count={pattern.labels.size / 2} taped={@printed.taped}/>
+      <Instructions seam_count={pattern.seam_count()} taped={@printed.taped}/>
       <label>
         "Size"
         <SizeChoice place={place}/>

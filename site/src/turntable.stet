@@ -1,6 +1,6 @@
 // A camera that can be dragged round the dragon, or sent smoothly to a viewpoint.
 import extra/gestures { Motion }
-import ./frames { next_step, prefers_stillness }
+import ./frames { prefers_stillness, seconds_to_next_frame }
 import ./picture/camera { Camera }
 import ./picture/swing { ease }
 
@@ -17,7 +17,7 @@ pub helper turntable() {
     var share = if prefers_stillness() { 1.0 } else { 0.0 }
     var last_frame = await Window.next_frame()
     while share < 1.0 {
-      share += (await next_step(edit last_frame)) / seconds_to_turn
+      share += (await seconds_to_next_frame(edit last_frame)) / seconds_to_turn
       @viewpoint = start.mix(goal, ease(share))
     }
 

@@ -14,7 +14,7 @@ import ./surface { is_left_or_right }
 pub view Walkthrough(dragon: Dragon, pattern: Pattern, place: bookmark, on.close) {
   live printed = Sheet(dragon.body().mesh, pattern, place.spread)
   live edges = edges_at(pattern, place.step)
-  live seam_count = pattern.labels.size / 2
+  live seam_count = pattern.seam_count()
   live can_go_back = place.step > 0
   live can_go_on = place.step <= @seam_count
 

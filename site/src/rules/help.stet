@@ -60,7 +60,7 @@ pub fn revised_target(
 }
 
 // The next seam to click on the way to the target. It's never one that would drop a piece.
-pub fn next_step(states: [SeamState], target: Cuts) -> Size? {
+pub fn seam_to_click(states: [SeamState], target: Cuts) -> Size? {
   if numbers_in(target).first_where(number => states[number] == :whole) is some(number) {
     return number
   }

@@ -11,7 +11,7 @@ fn follow_hints(dragon: Dragon, take cuts: Cuts, seed: Int = 1) -> Int {
   var rng = random.new(seed), clicks = 0
   target = clean_target(mesh, cuts, dragon.guide(), edit rng)
   promised = clicks_between(cuts, target)
-  while next_step(seam_states(mesh, cuts), target) is some(number) {
+  while seam_to_click(seam_states(mesh, cuts), target) is some(number) {
     expect snip(mesh, edit cuts, number) != :flagged
     clicks += 1
   }
@@ -45,7 +45,7 @@ test "hints that are revised at each click count down to a clean rug, and drop n
   mesh = dragon.body().mesh
   var rng = random.new(seed), cuts = careless_shed(dragon, seed)
   var target = revised_target(mesh, cuts, none, dragon.guide(), edit rng)
-  while next_step(seam_states(mesh, cuts), target) is some(number) {
+  while seam_to_click(seam_states(mesh, cuts), target) is some(number) {
     promised = clicks_between(cuts, target)
     expect snip(mesh, edit cuts, number) != :flagged
     target = revised_target(mesh, cuts, target, dragon.guide(), edit rng)

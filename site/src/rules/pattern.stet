@@ -49,6 +49,9 @@ pub fn pattern_for(mesh: Mesh, cuts: Cuts) -> Pattern? {
   Pattern { cuts, triangles, labels: label_cuts(mesh, cuts), tabs }
 }
 
+// How many seams there are to join. Each has a number on both its edges.
+pub fn Pattern.seam_count(self) -> Size { @labels.size / 2 }
+
 // The same pattern, with its tabs taken from these choices instead.
 pub fn Pattern.with_tabs_from(self, mesh: Mesh, choices: [Tab]) -> Pattern {
   claim identical(result, Pattern { ..self, tabs: result.tabs })
@@ -99,7 +102,7 @@ pub fn Pattern.numbers_to_tape(self) -> List<Size> {
 
   glued = @labels.filter(label => @tabs.any(tab => tab.edge == label.edge))
   var numbers = List<Size>()
-  for number in 1..=@labels.size / 2 {
+  for number in 1..=@seam_count() {
     if not glued.any(label => label.number == number) { numbers.push(number) }
   }
 
