@@ -4,7 +4,7 @@ import vectors { vec2 }
 import ./dragons/clutch { Dragon }
 import ./drawing { Drawing, SheetName, points_text }
 import ./picture/chart { Chart, tag_radius }
-import ./picture/pencils { pencil_for, rim }
+import ./picture/pencils { color_for, pencil_for, rim, rim_color }
 import ./picture/picking { seam_under }
 import ./picture/sheet { Sheet, four_sheets, paper }
 import ./rules/flat { Point2 }
@@ -76,14 +76,14 @@ view JointLine(joint: Joint, ends: (Point2, Point2)) {
 
   <g stroke-linecap="round">
     if joint == :lit {
-      <polyline points={points} stroke={rim.color} stroke-width={rim.width}/>
+      <polyline points={points} stroke={rim_color} stroke-width={rim.width}/>
     }
     <polyline
       data-joint={joint.name}
       points={points}
-      stroke={pencil.color}
+      stroke={color_for(joint)}
       stroke-width={pencil.width}
-      stroke-dasharray={pencil.dot_spacing.map(spacing => "0 {spacing}")}
+      stroke-dasharray={pencil.dashes.map(dashes => "{dashes.length} {dashes.gap}")}
     />
   </g>
 }

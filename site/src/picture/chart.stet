@@ -2,12 +2,11 @@
 // down.
 import math { tau }
 import extra/space { direction }
-import ../rules/flat { Point2, ends_of }
+import ../rules/flat { Point2, distance_to_line, ends_of }
 import ../rules/joints { CutEdge }
 import ../rules/mesh { Edge, Mesh }
 import ./facets { Facet }
 import ./pencils { rim }
-import ./picking { distance_to_line }
 import ./sheet { Sheet, paper }
 
 // A printed number is far too small to read on a phone, so a lit edge gets a tag of one size.

@@ -2,7 +2,7 @@
 import math { pi, tau }
 import vectors { vec2, vec3 }
 import ../dragons/clay { Body, Patch }
-import ../rules/flat { Point2, Triangle, incircle }
+import ../rules/flat { Point2, Triangle, incircle, weights_in }
 import ../rules/mesh { Point3, normal_of }
 
 pub table Ink | color: Literal {
@@ -76,10 +76,4 @@ fn upright(points: [Point3; 3]) -> Triangle {
   ahead = if level.x < 0.0 { -level } else { level }
   [a, b, c] = points
   [vec2(a.dot(ahead), a.dot(up)), vec2(b.dot(ahead), b.dot(up)), vec2(c.dot(ahead), c.dot(up))]
-}
-
-pub fn weights_in(triangle: Triangle, point: Point2) -> Point3 {
-  [a, b, c] = triangle
-  vec3((c - b).cross(point - b), (a - c).cross(point - c), (b - a).cross(point - a))
-    / (b - a).cross(c - a)
 }

@@ -2,6 +2,7 @@
 import browser
 import math { tau }
 import ../rules/flat { Point2 }
+import ./pencils { Pencil }
 
 pub type Pen = CanvasRenderingContext2D
 
@@ -36,34 +37,31 @@ pub fn fill_polygon(pen: Pen, points: [Point2], color: Str) {
   pen.fill()
 }
 
-// A dash of 0 makes a solid line.
-pub data Stroke { color: Text, width: F64, dash: F64 = 0.0 }
-
-pub fn stroke_line(pen: Pen, from: Point2, to: Point2, stroke: Stroke) {
+pub fn stroke_line(pen: Pen, from: Point2, to: Point2, pencil: Pencil) {
   pen.begin_path()
   pen.move_to(from.x, from.y)
   pen.line_to(to.x, to.y)
-  stroke_path(pen, stroke)
+  stroke_path(pen, pencil)
 }
 
-pub fn stroke_polygon(pen: Pen, points: [Point2], stroke: Stroke) {
+pub fn stroke_polygon(pen: Pen, points: [Point2], pencil: Pencil) {
   pen.begin_path()
   add_polygon(pen, points)
-  stroke_path(pen, stroke)
+  stroke_path(pen, pencil)
 }
 
-pub fn stroke_circle(pen: Pen, center: Point2, radius: F64, stroke: Stroke) {
+pub fn stroke_circle(pen: Pen, center: Point2, radius: F64, pencil: Pencil) {
   pen.begin_path()
   pen.arc(center.x, center.y, radius, 0, tau)
-  stroke_path(pen, stroke)
+  stroke_path(pen, pencil)
 }
 
-fn stroke_path(pen: Pen, stroke: Stroke) {
-  pen.stroke_style = stroke.color
-  pen.line_width = stroke.width
-  if stroke.dash > 0.0 { pen.set_line_dash([stroke.dash, stroke.dash * 1.4]) }
+fn stroke_path(pen: Pen, pencil: Pencil) {
+  pen.stroke_style = pencil.color
+  pen.line_width = pencil.width
+  if pencil.dashes is some(dashes) { pen.set_line_dash([dashes.length, dashes.gap]) }
   pen.stroke()
-  if stroke.dash > 0.0 { pen.set_line_dash(List<F64>()) }
+  if pencil.dashes is not none { pen.set_line_dash(List<F64>()) }
 }
 
 pub fn fill_dot(pen: Pen, center: Point2, radius: F64, color: Str) {

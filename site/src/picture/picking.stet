@@ -1,8 +1,7 @@
 // Which seam the pointer means.
-import ../rules/flat { Point2, Triangle, ends_of }
+import ../rules/flat { Point2, Triangle, covers, distance_to_line, ends_of }
 import ../rules/mesh { Mesh }
 import ./facets { Facet, ends_of_seam }
-import ./marks { weights_in }
 
 // How many pixels outside a face the pointer can be, and still mean one of its sides.
 const reach = 9.0
@@ -63,14 +62,4 @@ pub fn seam_under(
   }
 
   best
-}
-
-fn covers(triangle: Triangle, pixel: Point2) -> Bool {
-  weights = weights_in(triangle, pixel)
-  weights.x >= 0.0 and weights.y >= 0.0 and weights.z >= 0.0
-}
-
-pub fn distance_to_line(pixel: Point2, from: Point2, to: Point2) -> F64 {
-  share = (pixel - from).dot(to - from) / max((to - from).length_squared(), 1e-9)
-  (pixel - from.mix(to, share.clamp(0.0, 1.0))).length()
 }

@@ -7,7 +7,8 @@ import ../rules/mesh { Mesh }
 import ../rules/shed { Shed }
 import ./facets { Facet }
 import ./falling { Falling }
-import ./pen { Pen, Stroke, add_polygon, stroke_polygon }
+import ./pen { Pen, add_polygon, stroke_polygon }
+import ./pencils { Pencil }
 import ./picking { Highlight, bands_along }
 import ./skin {
   Brush, Look, lit_width, paint_collisions, paint_facet, paint_spotlight, rings_round,
@@ -68,7 +69,7 @@ pub fn paint_plan(pen: Pen, look: Look, plan: Plan) {
   pen.fill()
 
   for face in plan.linking {
-    stroke_polygon(pen, plan.outlines[face], Stroke { color: "rgb(190 170 255 / 0.3)", width: 1.0 })
+    stroke_polygon(pen, plan.outlines[face], Pencil { color: "rgb(190 170 255 / 0.3)", width: 1.0 })
   }
 
   brush = Brush { light: vec3(0.0, 0.8, 0.0), weight: plan.line_weight() }

@@ -9,7 +9,7 @@ import ../rules/mesh { Edge, Mesh }
 import ./camera { Camera, Lens }
 import ./colors { paper_color }
 import ./facets { Facet, back_to_front, project }
-import ./pen { Pen, Stroke, stroke_line }
+import ./pen { Pen, stroke_line }
 import ./pencils { Pencil, pencil_for, rim }
 import ./picking { Band, Highlight, bands_along, seam_under }
 import ./scene { subject_of }
@@ -62,11 +62,8 @@ pub fn paint_portrait(pen: Pen, dragon: Dragon, edges: [CutEdge], portrait: Port
     paint_skin(pen, dragon, color, portrait.lens.light(), facet)
     for side in 0..3 {
       cut = edges.first_where(cut => cut.edge == Edge { face: facet.face, side })
-      draw_line(
-        pen,
-        ends_to_draw(mesh, facet, side),
-        cut.map(its => pencil_for(its.joint)) else fold,
-      )
+      (from, to) = ends_to_draw(mesh, facet, side)
+      stroke_line(pen, from, to, cut.map(its => pencil_for(its.joint)) else fold)
     }
   }
 
@@ -77,7 +74,7 @@ pub fn paint_portrait(pen: Pen, dragon: Dragon, edges: [CutEdge], portrait: Port
 
 fn paint_lit_seam(pen: Pen, mesh: Mesh, portrait: Portrait, number: Size) {
   (line, ring) = portrait.marks_over(mesh, number) else return
-  for pencil in [rim, pencil_for(:lit)] { draw_line(pen, (line.from, line.to), pencil) }
+  for pencil in [rim, pencil_for(:lit)] { stroke_line(pen, line.from, line.to, pencil) }
   paint_ring(pen, ring else return)
 }
 
@@ -105,10 +102,4 @@ pub fn Portrait.highlight(self, mesh: Mesh, seam: Size) -> Highlight {
 pub fn Portrait.ends_of(self, mesh: Mesh, number: Size) -> (Point2, Point2) {
   seam = mesh.seams[number]
   (@lens.project(mesh.corners[seam.from]), @lens.project(mesh.corners[seam.to]))
-}
-
-fn draw_line(pen: Pen, ends: (Point2, Point2), pencil: Pencil) {
-  if pencil.dot_spacing is some(spacing) { pen.set_line_dash([0.0, spacing]) }
-  stroke_line(pen, ends.0, ends.1, Stroke { color: pencil.color, width: pencil.width })
-  pen.set_line_dash(List<F64>())
 }

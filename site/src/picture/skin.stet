@@ -9,7 +9,8 @@ import ../rules/shed { Shed }
 import ./colors { Color, color_of }
 import ./facets { Facet, ends_of_seam, shared_part }
 import ./marks { Mark, marks_of }
-import ./pen { Pen, Stroke, fill_dot, fill_polygon, stroke_circle, stroke_line }
+import ./pen { Pen, fill_dot, fill_polygon, stroke_circle, stroke_line }
+import ./pencils { Dashes, Pencil }
 import ./picking { Band }
 
 const all_marks: List<List<List<Mark>>> = Dragon.all.map(dragon => marks_of(dragon.body()))
@@ -26,6 +27,7 @@ const overlap_color = "rgb(255 228 235 / 0.6)"
 pub const ring_radius = 15.0
 pub const lit_width = 11.0
 const ring_width = 6.0
+const hinge_dashes = Dashes { length: 4.0, gap: 5.6 }
 
 // All that decides how the skin looks, on either canvas.
 pub data Look {
@@ -71,12 +73,8 @@ fn paint_seams(pen: Pen, look: Look, brush: Brush, facet: Facet) {
   mesh = look.dragon.body().mesh
   for side, seam in mesh.faces[facet.face].seams {
     (from, to) = ends_to_draw(mesh, facet, side)
-    for stroke in strokes_for(look, seam) {
-      stroke_line(pen, from, to, Stroke {
-        ..stroke,
-        width: stroke.width * brush.weight,
-        dash: stroke.dash * brush.weight,
-      })
+    for pencil in take pencils_for(look, seam) {
+      stroke_line(pen, from, to, pencil.scaled(brush.weight))
     }
   }
 }
@@ -89,29 +87,29 @@ pub fn ends_to_draw(mesh: Mesh, facet: Facet, side: Side) -> (Point2, Point2) {
 }
 
 // The lines that make up a seam, from the bottom one to the top.
-fn strokes_for(look: Look, seam: Size) -> List<Stroke> {
-  var strokes = List<Stroke>()
+fn pencils_for(look: Look, seam: Size) -> List<Pencil> {
+  var pencils = List<Pencil>()
   if look.warned.has(seam) or look.lit.has(seam) {
-    strokes.push(Stroke { color: seam_color, width: lit_width })
-    strokes.push(Stroke {
+    pencils.push(Pencil { color: seam_color, width: lit_width })
+    pencils.push(Pencil {
       color: if look.warned.has(seam) { warning_color } else { pointed_color },
       width: 8.0,
     })
   }
 
   match look.shed.seams[seam] {
-    :whole => strokes.push(Stroke { color: seam_color, width: 1.8 })
-    :hinge => strokes.push(Stroke { color: seam_color, width: 1.4, dash: 4.0 })
+    :whole => pencils.push(Pencil { color: seam_color, width: 1.8 })
+    :hinge => pencils.push(Pencil { color: seam_color, width: 1.4, dashes: hinge_dashes })
     :cut => {
-      if strokes.is_empty() {
-        strokes.push(Stroke { color: color_of(look.dragon, :fresh, :scales).css(), width: 5.5 })
+      if pencils.is_empty() {
+        pencils.push(Pencil { color: color_of(look.dragon, :fresh, :scales).css(), width: 5.5 })
       }
 
-      strokes.push(Stroke { color: cut_color, width: 2.6 })
+      pencils.push(Pencil { color: cut_color, width: 2.6 })
     }
   }
 
-  strokes
+  pencils
 }
 
 fn paint_pin(pen: Pen, pin: Pin, at: Point2, weight: F64) {
@@ -143,7 +141,7 @@ pub fn paint_collisions(pen: Pen, look: Look, lying: [Facet]) {
 
     fill_polygon(pen, shared, overlap_color)
     if area_of(shared) < 40.0 {
-      stroke_circle(pen, box_around(shared).middle(), 9.0, Stroke {
+      stroke_circle(pen, box_around(shared).middle(), 9.0, Pencil {
         color: overlap_color,
         width: 2.0,
       })
@@ -171,6 +169,6 @@ pub fn paint_spotlight(pen: Pen, look: Look, facets: [Facet]) {
 
 pub fn paint_ring(pen: Pen, ring: Band) {
   radius = ring.radius - ring_width / 2.0
-  stroke_circle(pen, ring.from, radius, Stroke { color: seam_color, width: ring_width })
-  stroke_circle(pen, ring.from, radius, Stroke { color: pointed_color, width: 3.0 })
+  stroke_circle(pen, ring.from, radius, Pencil { color: seam_color, width: ring_width })
+  stroke_circle(pen, ring.from, radius, Pencil { color: pointed_color, width: 3.0 })
 }

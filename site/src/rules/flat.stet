@@ -1,5 +1,5 @@
 // Triangles on the floor, and how one face is laid there without stretching it.
-import vectors { Vec2, vec2 }
+import vectors { Vec2, vec2, vec3 }
 import ./mesh { Point3, Side, next, previous }
 
 pub type Point2 = Vec2<F64>
@@ -139,4 +139,22 @@ pub fn incircle(triangle: Triangle) -> (Point2, F64) {
   (across_a, across_b, across_c) = ((c - b).length(), (a - c).length(), (b - a).length())
   around = across_a + across_b + across_c
   ((a * across_a + b * across_b + c * across_c) / around, 2.0 * area_of(triangle).abs() / around)
+}
+
+// The weights of a triangle's three corners that add up to this point.
+pub fn weights_in(triangle: Triangle, point: Point2) -> Point3 {
+  [a, b, c] = triangle
+  vec3((c - b).cross(point - b), (a - c).cross(point - c), (b - a).cross(point - a))
+    / (b - a).cross(c - a)
+}
+
+pub fn covers(triangle: Triangle, point: Point2) -> Bool {
+  weights = weights_in(triangle, point)
+  weights.x >= 0.0 and weights.y >= 0.0 and weights.z >= 0.0
+}
+
+// The line stops at its two ends.
+pub fn distance_to_line(point: Point2, from: Point2, to: Point2) -> F64 {
+  share = (point - from).dot(to - from) / max((to - from).length_squared(), 1e-9)
+  (point - from.mix(to, share.clamp(0.0, 1.0))).length()
 }
