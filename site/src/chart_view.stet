@@ -4,7 +4,7 @@ import vectors { vec2 }
 import ./dragons/clutch { Dragon }
 import ./drawing { Drawing, SheetName, points_text }
 import ./picture/chart { Chart, tag_radius }
-import ./picture/pencils { color_for, pencil_for, rim, rim_color }
+import ./picture/pencils { SeamLine, color_for, joint_line, rim_color }
 import ./picture/picking { seam_under }
 import ./picture/sheet { Sheet, four_sheets, paper }
 import ./rules/flat { Point2 }
@@ -19,6 +19,7 @@ pub view PatternChart(dragon: Dragon, sheet: Sheet, edges: [CutEdge], on.tap: Si
   var lifted_at = vec2(0.0, 0.0)
 
   live fitted = Chart(dragon.body().mesh, sheet, @size)
+  live lit_lines = @fitted.lines_for(edges, :lit)
   live tags = @fitted.tags_for(edges)
 
   fn watch(frame: HTMLDivElement) { ResizeObserver(_ => @size = size_of(frame)).observe(frame) }
@@ -26,7 +27,7 @@ pub view PatternChart(dragon: Dragon, sheet: Sheet, edges: [CutEdge], on.tap: Si
   // A click on a tag or a lit line isn't meant for a seam that's under it.
   fn tap(pixel: Point2) {
     if @tags.any(tag => (tag.at - pixel).length() <= tag_radius) { return }
-    if @fitted.is_lit_at(edges, pixel) { return }
+    if @lit_lines.any(line => line.covers(pixel)) { return }
     on.tap(seam_under(dragon.body().mesh, @fitted.facets, pixel))
   }
 
@@ -42,12 +43,12 @@ pub view PatternChart(dragon: Dragon, sheet: Sheet, edges: [CutEdge], on.tap: Si
       <g transform="translate({points_text([@fitted.origin])}) scale({@fitted.scale})">
         <Paper dragon={dragon} sheet={sheet}/>
       </g>
-      for joint in [Joint.open, :joined, :lit] {
-        for i, cut in edges key i {
-          if cut.joint != joint { continue }
-          <JointLine joint={joint} ends={@fitted.ends_of(cut.edge)}/>
+      for joint in [Joint.open, :joined] {
+        for i, line in @fitted.lines_for(edges, joint) key i {
+          <JointLine joint={joint} line={line}/>
         }
       }
+      for i, line in @lit_lines key i { <JointLine joint={:lit} line={line}/> }
       for i, tag in @tags key i {
         <polyline class="leader" points={points_text([tag.at, tag.points_to])}/>
       }
@@ -71,19 +72,19 @@ view Paper(dragon: Dragon, sheet: Sheet) {
   }
 }
 
-view JointLine(joint: Joint, ends: (Point2, Point2)) {
-  (pencil, points) = (pencil_for(joint), points_text([ends.0, ends.1]))
+view JointLine(joint: Joint, line: SeamLine) {
+  points = points_text([line.from, line.to])
 
   <g stroke-linecap="round">
-    if joint == :lit {
+    if line.rim is some(rim) {
       <polyline points={points} stroke={rim_color} stroke-width={rim.width}/>
     }
     <polyline
       data-joint={joint.name}
       points={points}
       stroke={color_for(joint)}
-      stroke-width={pencil.width}
-      stroke-dasharray={pencil.dashes.map(dashes => "{dashes.length} {dashes.gap}")}
+      stroke-width={line.pencil.width}
+      stroke-dasharray={line.pencil.dashes.map(dashes => "{dashes.length} {dashes.gap}")}
     />
   </g>
 }
@@ -95,7 +96,7 @@ pub view JointKey(edges: [CutEdge]) {
       if joint == :lit and count == 0 { continue }
       <li>
         <svg viewBox="0 0 32 14" aria-hidden="true">
-          <JointLine joint={joint} ends={(vec2(6.0, 7.0), vec2(26.0, 7.0))}/>
+          <JointLine joint={joint} line={joint_line(joint, (vec2(6.0, 7.0), vec2(26.0, 7.0)))}/>
         </svg>
         if joint == :lit { "this seam" } else { "{count} {joint.name}" }
       </li>

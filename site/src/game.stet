@@ -113,7 +113,6 @@ pub live look = Look {
   dragon: @dragon,
   shed: @progress,
   lit: with_partner(@pointed) + with_partner(@spotlit),
-  spotlit: @spotlit,
   warned: if @suspect is some(:cut(seam, twin)) and not @at_risk.is_empty() {
     [seam, twin]
   } else {

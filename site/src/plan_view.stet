@@ -8,6 +8,7 @@ import ./game
 import ./picture/falling { Falling }
 import ./picture/pen { fresh_pen }
 import ./picture/plan { Plan, paint_plan }
+import ./picture/skin { spotlight_on }
 import ./surface { Surface }
 
 const most_zoom = 8.0
@@ -19,12 +20,13 @@ pub view RugPlan(falling: Falling) {
   var times_moved = 0
 
   live in_view = Plan(game.mesh, game.progress, falling, @size, @placement)
+  live spotlight = game.spotlit.map(seam => spotlight_on(game.mesh, seam, @in_view.lying))
 
   task paint {
-    restart on @canvas, @in_view, game.look
+    restart on @canvas, @in_view, game.look, @spotlight
 
     pen = fresh_pen(@canvas else return, @size) else return
-    paint_plan(pen, game.look, @in_view)
+    paint_plan(pen, game.look, @in_view, @spotlight)
   }
 
   // The rug can't be dragged out of sight, since the zoomed picture always covers the canvas.
@@ -42,7 +44,7 @@ pub view RugPlan(falling: Falling) {
       aria-label="The rug from above"
       mesh={game.mesh}
       facets={@in_view.lying}
-      highlight={game.spotlit.map(seam => @in_view.highlight(game.mesh, seam))}
+      highlight={@spotlight}
       times_moved={@times_moved}
       is_pointing={game.pointed is not none}
       element_shown={edit @canvas}

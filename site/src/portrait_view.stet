@@ -18,12 +18,13 @@ pub view DragonPortrait(dragon: Dragon, edges: [CutEdge], on.tap: Size?) {
   live lit = edges.first_where(cut => cut.joint == :lit).map(cut => @mesh.seam_at(cut.edge))
   live turning = turntable()
   live in_view = Portrait(@mesh, @turning.viewpoint, @size)
+  live highlight = @lit.map(seam => @in_view.highlight(@mesh, seam))
 
   task paint {
-    restart on @canvas, @in_view, edges
+    restart on @canvas, @in_view, edges, @highlight
 
     pen = fresh_pen(@canvas else return, @size) else return
-    paint_portrait(pen, dragon, edges, @in_view)
+    paint_portrait(pen, dragon, edges, @in_view, @highlight)
   }
 
   task show_seam {
@@ -39,7 +40,7 @@ pub view DragonPortrait(dragon: Dragon, edges: [CutEdge], on.tap: Size?) {
       aria-label="The paper dragon"
       mesh={@mesh}
       facets={@in_view.facets}
-      highlight={@lit.map(seam => @in_view.highlight(@mesh, seam))}
+      highlight={@highlight}
       times_moved={@turning.times_moved}
       is_pointing={@is_on_cut}
       element_shown={edit @canvas}

@@ -3,10 +3,11 @@ import browser
 import vectors { vec2 }
 import ./advice { hold_back_click }
 import ./game
-import ./picture/cave { highlight_in_cave, paint_cave }
+import ./picture/cave { paint_cave }
 import ./picture/falling { Falling }
 import ./picture/pen { fresh_pen }
 import ./picture/scene { Scene, subject_in }
+import ./picture/skin { spotlight_on }
 import ./picture/viewpoints { Overlay, viewpoint_for }
 import ./rules/flat { Box2 }
 import ./surface { Surface }
@@ -20,12 +21,15 @@ pub view Stage(falling: Falling, fold: F64) {
   live lens =
     @turning.viewpoint.lens(subject_in(game.mesh, game.progress, falling.landing, fold), @size)
   live in_view = Scene(game.mesh, game.progress, falling, @lens, fold: fold)
+  live spotlight = game.spotlit.map(
+    seam => spotlight_on(game.mesh, seam, @in_view.raised, beneath: @in_view.lying)
+  )
 
   task paint {
-    restart on @canvas, @in_view, game.look
+    restart on @canvas, @in_view, game.look, @spotlight
 
     pen = fresh_pen(@canvas else return, @size) else return
-    paint_cave(pen, game.look, @in_view, @lens)
+    paint_cave(pen, game.look, @in_view, @lens, @spotlight)
   }
 
   // A ring also moves when the canvas is resized, and when the dragon takes off from a clean rug.
@@ -48,7 +52,7 @@ pub view Stage(falling: Falling, fold: F64) {
     aria-label="The dragon"
     mesh={game.mesh}
     facets={@in_view.clickable(falling)}
-    highlight={game.spotlit.map(seam => highlight_in_cave(game.mesh, seam, @in_view, @lens))}
+    highlight={@spotlight}
     times_moved={@turning.times_moved}
     is_pointing={game.pointed is not none}
     element_shown={edit @canvas}

@@ -3,7 +3,8 @@ import browser
 import vectors { vec2 }
 import extra/gestures { Motion }
 import ./picture/facets { Facet }
-import ./picture/picking { Highlight, seam_under }
+import ./picture/highlight { Highlight }
+import ./picture/picking { seam_under }
 import ./rules/flat { Point2 }
 import ./rules/mesh { Mesh }
 

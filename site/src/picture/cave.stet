@@ -3,53 +3,32 @@ import browser
 import math { tau }
 import vectors { vec3 }
 import ../rules/flat { area_of }
-import ../rules/mesh { Mesh, Point3 }
+import ../rules/mesh { Point3 }
 import ./camera { Lens }
+import ./highlight { Highlight }
 import ./pen { Pen, add_polygon, fill_polygon }
-import ./picking { Highlight, bands_along }
 import ./scene { Scene }
-import ./skin {
-  Brush, Look, lit_width, paint_collisions, paint_facet, paint_spotlight, rings_round,
-}
+import ./skin { Look, paint_collisions, paint_facet }
 
 const paving_rings = 7
 const paving_width = 3.4
 
-// Lines are this much thinner on the floor.
-const floor_weight = 0.6
-
-fn line_weight(lens: Lens) -> F64 {
-  (lens.focal / lens.depth(vec3(0.0, 0.0, 0.0)) / 42.0).clamp(0.55, 1.0)
-}
-
-// Where `paint_cave` shows a spotlit seam.
-pub fn highlight_in_cave(mesh: Mesh, seam: Size, scene: Scene, lens: Lens) -> Highlight {
-  width = lit_width * line_weight(lens)
-  on_floor = bands_along(mesh, seam, scene.lying, width * floor_weight, later: scene.raised)
-  above = bands_along(mesh, seam, scene.raised, width)
-  Highlight { seam, bands: on_floor + above + rings_round(mesh, seam, scene.raised) }
-}
-
-pub fn paint_cave(pen: Pen, look: Look, scene: Scene, lens: Lens) {
+pub fn paint_cave(pen: Pen, look: Look, scene: Scene, lens: Lens, spotlight: Highlight?) {
   light = lens.light()
-  weight = line_weight(lens)
 
   // From below, the floor isn't there, so that the belly can be reached. It fades on the way down.
   floor_opacity = ((lens.eye.y - scene.floor) / 8.0).clamp(0.0, 1.0)
   if floor_opacity > 0.0 {
     pen.global_alpha = floor_opacity
     paint_paving(pen, lens, scene.floor)
-    for facet in scene.lying {
-      paint_facet(pen, look, Brush { light, weight: weight * floor_weight }, facet)
-    }
-
+    for facet in scene.lying { paint_facet(pen, look, light, facet) }
     paint_shadows(pen, scene, lens)
     paint_collisions(pen, look, scene.lying)
     pen.global_alpha = 1.0
   }
 
-  for facet in scene.raised { paint_facet(pen, look, Brush { light, weight }, facet) }
-  paint_spotlight(pen, look, scene.raised)
+  for facet in scene.raised { paint_facet(pen, look, light, facet) }
+  if spotlight is some(shown) { shown.paint_on_top(pen) }
 }
 
 // Rings of flagstones, which fade into the dark.

@@ -3,10 +3,10 @@
 import math { tau }
 import extra/space { direction }
 import ../rules/flat { Point2, distance_to_line, ends_of }
-import ../rules/joints { CutEdge }
+import ../rules/joints { CutEdge, Joint }
 import ../rules/mesh { Edge, Mesh }
 import ./facets { Facet }
-import ./pencils { rim }
+import ./pencils { SeamLine, joint_line }
 import ./sheet { Sheet, paper }
 
 // A printed number is far too small to read on a phone, so a lit edge gets a tag of one size.
@@ -37,12 +37,9 @@ pub fn Chart.ends_of(self, edge: Edge) -> (Point2, Point2) {
   ends_of(@facets[edge.face].screen, edge.side)
 }
 
-// The lit lines are drawn over all the others.
-pub fn Chart.is_lit_at(self, edges: [CutEdge], pixel: Point2) -> Bool {
-  edges.any(cut => {
-    (from, to) = @ends_of(cut.edge)
-    cut.joint == :lit and distance_to_line(pixel, from, to) <= rim.width / 2.0
-  })
+// The lines along the edges that stand at this joint.
+pub fn Chart.lines_for(self, edges: [CutEdge], joint: Joint) -> List<SeamLine> {
+  edges.filter(cut => cut.joint == joint).map(cut => joint_line(joint, @ends_of(cut.edge)))
 }
 
 fn Chart.middle_of(self, edge: Edge) -> Point2 {

@@ -6,7 +6,14 @@ import ./camera { Lens }
 // The old skin has an outside and a lining, and the new skin shows where it has come off.
 pub type Layer = outside | lining | fresh
 
-pub data Facet { face: Size, layer: Layer, points: [Point3; 3], screen: Triangle }
+pub data Facet {
+  face: Size,
+  layer: Layer,
+  points: [Point3; 3],
+  screen: Triangle,
+  // This scales the widths of its seams and its pins.
+  weight: F64 = 1.0,
+}
 
 // Returns none for a face that's behind the eye.
 pub fn project(lens: Lens, face: Size, layer: Layer, points: [Point3; 3]) -> Facet? {

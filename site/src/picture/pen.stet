@@ -2,7 +2,7 @@
 import browser
 import math { tau }
 import ../rules/flat { Point2 }
-import ./pencils { Pencil }
+import ./pencils { Pencil, SeamLine }
 
 pub type Pen = CanvasRenderingContext2D
 
@@ -42,6 +42,11 @@ pub fn stroke_line(pen: Pen, from: Point2, to: Point2, pencil: Pencil) {
   pen.move_to(from.x, from.y)
   pen.line_to(to.x, to.y)
   stroke_path(pen, pencil)
+}
+
+pub fn stroke_seam(pen: Pen, line: SeamLine) {
+  if line.rim is some(rim) { stroke_line(pen, line.from, line.to, rim) }
+  stroke_line(pen, line.from, line.to, line.pencil)
 }
 
 pub fn stroke_polygon(pen: Pen, points: [Point2], pencil: Pencil) {

@@ -1,6 +1,8 @@
 import vectors { vec2 }
 import ../rules/flat { Triangle }
 import ../rules/solids { horned }
+import ./highlight { lit_edges }
+import ./pencils { Pencil, SeamLine }
 
 fn facet(face: Size, screen: Triangle) -> Facet {
   Facet { face, layer: :outside, points: horned().points_of(face), screen }
@@ -26,7 +28,9 @@ test "a highlight's line means its seam just where it shows, and the rest is as 
   under = facet(0, [vec2(0.0, 0.0), vec2(200.0, 0.0), vec2(0.0, 200.0)])
   over = facet(5, [vec2(-50.0, 50.0), vec2(50.0, 50.0), vec2(-50.0, 150.0)])
   seam = mesh.faces[0].seams[2]
-  lit = Highlight { seam, bands: bands_along(mesh, seam, [under, over], 10.0) }
+  pencil = Pencil { color: "yellow", width: 10.0 }
+  edges = lit_edges(mesh, seam, [under, over], (_, (from, to)) => SeamLine { from, to, pencil })
+  lit = Highlight { seam, edges }
   for x in -20..20 {
     for y in 0..=99 {
       pixel = vec2(F64(x) + 0.5, F64(2 * y) + 0.25)

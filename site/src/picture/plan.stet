@@ -7,15 +7,14 @@ import ../rules/mesh { Mesh }
 import ../rules/shed { Shed }
 import ./facets { Facet }
 import ./falling { Falling }
+import ./highlight { Highlight }
 import ./pen { Pen, add_polygon, stroke_polygon }
 import ./pencils { Pencil }
-import ./picking { Highlight, bands_along }
-import ./skin {
-  Brush, Look, lit_width, paint_collisions, paint_facet, paint_spotlight, rings_round,
-}
+import ./skin { Look, paint_collisions, paint_facet }
 import ./swing { laid_on_floor }
 
 const margin = 22.0
+const light = vec3(0.0, 0.8, 0.0)
 
 // A face shows here for the last part of its fall, and fades in over that.
 const first_seen = 0.6
@@ -37,11 +36,13 @@ pub fn Plan.new(mesh: Mesh, shed: Shed, falling: Falling, size: Point2, zoom: Pl
   origin = size / 2.0 * zoom.scale + vec2(zoom.x, zoom.y) - box.middle().times(vec2(scale, -scale))
   outlines = triangles.map(triangle => placed(triangle, origin, scale))
 
+  weight = (scale / 36.0).clamp(0.45, 1.0)
   var lying = List<Facet>(), opacities = List<F64>()
   for face, screen in outlines {
     opacity = (falling.progress(face) - first_seen) / (1.0 - first_seen)
     if opacity <= 0.0 { continue }
-    lying.push(Facet { face, layer: :outside, points: laid_on_floor(triangles[face], 0.0), screen })
+    points = laid_on_floor(triangles[face], 0.0)
+    lying.push(Facet { face, layer: :outside, points, screen, weight })
     opacities.push(opacity)
   }
 
@@ -54,15 +55,7 @@ fn placed(triangle: Triangle, origin: Point2, scale: F64) -> Triangle {
   [origin + a.times(flip), origin + b.times(flip), origin + c.times(flip)]
 }
 
-fn Plan.line_weight(self) -> F64 { (@pixels_per_unit / 36.0).clamp(0.45, 1.0) }
-
-// Where `paint_plan` shows a spotlit seam.
-pub fn Plan.highlight(self, mesh: Mesh, seam: Size) -> Highlight {
-  lines = bands_along(mesh, seam, @lying, lit_width * @line_weight())
-  Highlight { seam, bands: lines + rings_round(mesh, seam, @lying) }
-}
-
-pub fn paint_plan(pen: Pen, look: Look, plan: Plan) {
+pub fn paint_plan(pen: Pen, look: Look, plan: Plan, spotlight: Highlight?) {
   pen.begin_path()
   for outline in plan.outlines { add_polygon(pen, outline) }
   pen.fill_style = "rgb(190 170 255 / 0.07)"
@@ -72,13 +65,12 @@ pub fn paint_plan(pen: Pen, look: Look, plan: Plan) {
     stroke_polygon(pen, plan.outlines[face], Pencil { color: "rgb(190 170 255 / 0.3)", width: 1.0 })
   }
 
-  brush = Brush { light: vec3(0.0, 0.8, 0.0), weight: plan.line_weight() }
   for i, facet in plan.lying {
     pen.global_alpha = plan.opacities[i]
-    paint_facet(pen, look, brush, facet)
+    paint_facet(pen, look, light, facet)
   }
 
   pen.global_alpha = 1.0
   paint_collisions(pen, look, plan.lying)
-  paint_spotlight(pen, look, plan.lying)
+  if spotlight is some(shown) { shown.paint_on_top(pen) }
 }

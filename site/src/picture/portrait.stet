@@ -9,11 +9,12 @@ import ../rules/mesh { Edge, Mesh }
 import ./camera { Camera, Lens }
 import ./colors { paper_color }
 import ./facets { Facet, back_to_front, project }
+import ./highlight { Highlight, Ring, lit_edges }
 import ./pen { Pen, stroke_line }
-import ./pencils { Pencil, pencil_for, rim }
-import ./picking { Band, Highlight, bands_along, seam_under }
+import ./pencils { Pencil, joint_line }
+import ./picking { seam_under }
 import ./scene { subject_of }
-import ./skin { ends_to_draw, paint_ring, paint_skin, ring_at }
+import ./skin { ends_to_draw, paint_skin }
 import ./viewpoints { viewpoint_for }
 
 // The stage leaves room for a floor, which a portrait hasn't got.
@@ -55,48 +56,42 @@ pub fn whole_view(mesh: Mesh, seam: Size?, current: Camera, size: Point2) -> Cam
   camera.zoomed(min((size.x / 2.0 - margin) / reach.x, (size.y / 2.0 - margin) / reach.y))
 }
 
-pub fn paint_portrait(pen: Pen, dragon: Dragon, edges: [CutEdge], portrait: Portrait) {
+pub fn paint_portrait(
+  pen: Pen,
+  dragon: Dragon,
+  edges: [CutEdge],
+  portrait: Portrait,
+  lit: Highlight?,
+) {
   mesh = dragon.body().mesh
   for facet in portrait.facets {
     color = paper_color(dragon, dragon.body().patches[facet.face])
     paint_skin(pen, dragon, color, portrait.lens.light(), facet)
     for side in 0..3 {
       cut = edges.first_where(cut => cut.edge == Edge { face: facet.face, side })
-      (from, to) = ends_to_draw(mesh, facet, side)
-      stroke_line(pen, from, to, cut.map(its => pencil_for(its.joint)) else fold)
+      ends = ends_to_draw(mesh, facet, side)
+      stroke_line(pen, ends.0, ends.1, cut.map(its => joint_line(its.joint, ends).pencil) else fold)
     }
   }
 
-  if edges.first_where(cut => cut.joint == :lit) is some(lit) {
-    paint_lit_seam(pen, mesh, portrait, mesh.seam_at(lit.edge))
-  }
+  if lit is some(shown) { shown.paint_on_top(pen) }
 }
 
-fn paint_lit_seam(pen: Pen, mesh: Mesh, portrait: Portrait, number: Size) {
-  (line, ring) = portrait.marks_over(mesh, number) else return
-  for pencil in [rim, pencil_for(:lit)] { stroke_line(pen, line.from, line.to, pencil) }
-  paint_ring(pen, ring else return)
-}
-
-// Unless it's been turned out of sight, the lit seam goes over the seams that crowd it. A short one
-// could still be missed, so it gets a ring.
-fn Portrait.marks_over(self, mesh: Mesh, number: Size) -> (Band, Band?)? {
-  (from, to) = @ends_of(mesh, number)
-  (middle, length) = (from.mix(to, 0.5), (to - from).length())
-  if seam_under(mesh, @facets, middle) != number { return none }
-  ring = if length < short_seam { some(ring_at(middle, length / 2.0 + 11.0)) } else { none }
-  (Band { from, to, radius: rim.width / 2.0 }, ring)
-}
-
-// Where `paint_portrait` shows the lit seam.
+// Unless it's been turned out of sight, the lit seam goes again over the seams that crowd it. Only
+// that line's rim is painted, though the edges take clicks just as wide. A short seam could still
+// be missed, so it gets a ring.
 pub fn Portrait.highlight(self, mesh: Mesh, seam: Size) -> Highlight {
-  var bands = bands_along(mesh, seam, @facets, rim.width)
-  if @marks_over(mesh, seam) is some((line, ring)) {
-    bands.push(line)
-    if ring is some(inside) { bands.push(inside) }
-  }
+  edges = lit_edges(mesh, seam, @facets, (_, ends) => joint_line(:lit, ends))
+  (from, to) = @ends_of(mesh, seam)
+  (middle, length) = (from.mix(to, 0.5), (to - from).length())
+  if seam_under(mesh, @facets, middle) != seam { return Highlight { seam, edges } }
 
-  Highlight { seam, bands }
+  Highlight {
+    seam,
+    edges,
+    on_top: joint_line(:lit, (from, to)),
+    rings: if length < short_seam { [Ring { middle, radius: length / 2.0 + 11.0 }] } else { [] },
+  }
 }
 
 pub fn Portrait.ends_of(self, mesh: Mesh, number: Size) -> (Point2, Point2) {

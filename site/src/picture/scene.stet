@@ -14,6 +14,9 @@ import ./swing { ease, laid_on_floor, swing }
 const hover_height = 1.6
 const fold_when_gone = 0.16
 
+// Lines are this much thinner on the floor.
+const floor_weight = 0.6
+
 // The dragon stays still, so it lands by having the floor come up to it.
 pub fn floor_height(mesh: Mesh, landing: F64) -> F64 {
   Bounds.from_points(mesh.corners).low.y - hover_height * (1.0 - ease(landing))
@@ -63,7 +66,14 @@ pub fn Scene.new(mesh: Mesh, shed: Shed, falling: Falling, lens: Lens, fold: F64
   }
 
   scene.raised = back_to_front(lens, scene.raised)
+  weight = line_weight(lens)
+  for edit facet in scene.lying { facet.weight = weight * floor_weight }
+  for edit facet in scene.raised { facet.weight = weight }
   scene
+}
+
+fn line_weight(lens: Lens) -> F64 {
+  (lens.focal / lens.depth(vec3(0.0, 0.0, 0.0)) / 42.0).clamp(0.55, 1.0)
 }
 
 // A face that's in mid fall isn't clickable, or it would steal a click that's meant for the body.

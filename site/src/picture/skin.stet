@@ -8,47 +8,40 @@ import ../rules/pins { Pin }
 import ../rules/shed { Shed }
 import ./colors { Color, color_of }
 import ./facets { Facet, ends_of_seam, shared_part }
+import ./highlight { Highlight, Ring, lit_edges }
 import ./marks { Mark, marks_of }
-import ./pen { Pen, fill_dot, fill_polygon, stroke_circle, stroke_line }
-import ./pencils { Dashes, Pencil }
-import ./picking { Band }
+import ./pen { Pen, fill_dot, fill_polygon, stroke_circle, stroke_line, stroke_seam }
+import ./pencils { Dashes, Pencil, SeamLine, lit_color, seam_color }
 
 const all_marks: List<List<List<Mark>>> = Dragon.all.map(dragon => marks_of(dragon.body()))
 
-const seam_color = "#1d1726"
 const cut_color = "#ffffff"
-const pointed_color = "#ffe14d"
 const warning_color = "#ff9419"
 const loose_color = Color { hue: 28.0, saturation: 95.0, lightness: 56.0 }
 const colliding_color = Color { hue: 350.0, saturation: 72.0, lightness: 50.0 }
 const overlap_color = "rgb(255 228 235 / 0.6)"
 
-// These are in pixels, and the widths take in the dark rims.
+// These are in pixels.
 pub const ring_radius = 15.0
-pub const lit_width = 11.0
-const ring_width = 6.0
 const hinge_dashes = Dashes { length: 4.0, gap: 5.6 }
 
 // All that decides how the skin looks, on either canvas.
 pub data Look {
   dragon: Dragon,
   shed: Shed,
-  // The seams that are picked out in yellow, and the one of them that's ringed.
+  // The seams that are picked out in yellow.
   lit: List<Size>,
-  spotlit: Size?,
   // The seams whose cut would drop something, and the faces that it would drop.
   warned: List<Size>,
   at_risk: List<Size>,
 }
 
-// The light is the direction that it comes from, and the weight scales the widths of lines.
-pub data Brush { light: Point3, weight: F64 }
-
-pub fn paint_facet(pen: Pen, look: Look, brush: Brush, facet: Facet) {
-  paint_skin(pen, look.dragon, surface_color(look, facet), brush.light, facet)
-  paint_seams(pen, look, brush, facet)
+// The light is the direction that it comes from.
+pub fn paint_facet(pen: Pen, look: Look, light: Point3, facet: Facet) {
+  paint_skin(pen, look.dragon, surface_color(look, facet), light, facet)
+  paint_seams(pen, look, facet)
   for k, corner in look.dragon.body().mesh.faces[facet.face].corners {
-    if look.shed.pins[corner] is some(pin) { paint_pin(pen, pin, facet.screen[k], brush.weight) }
+    if look.shed.pins[corner] is some(pin) { paint_pin(pen, pin, facet.screen[k], facet.weight) }
   }
 }
 
@@ -69,12 +62,18 @@ fn surface_color(look: Look, facet: Facet) -> Color {
   color_of(look.dragon, facet.layer, look.dragon.body().patches[facet.face])
 }
 
-fn paint_seams(pen: Pen, look: Look, brush: Brush, facet: Facet) {
+fn paint_seams(pen: Pen, look: Look, facet: Facet) {
   mesh = look.dragon.body().mesh
   for side, seam in mesh.faces[facet.face].seams {
     (from, to) = ends_to_draw(mesh, facet, side)
-    for pencil in take pencils_for(look, seam) {
-      stroke_line(pen, from, to, pencil.scaled(brush.weight))
+    is_lit = look.warned.has(seam) or look.lit.has(seam)
+    if is_lit {
+      color = if look.warned.has(seam) { warning_color } else { lit_color }
+      stroke_seam(pen, lit_line(facet, (from, to), color))
+    }
+
+    for pencil in take pencils_for(look, seam, is_lit) {
+      stroke_line(pen, from, to, pencil.scaled(facet.weight))
     }
   }
 }
@@ -86,22 +85,33 @@ pub fn ends_to_draw(mesh: Mesh, facet: Facet, side: Side) -> (Point2, Point2) {
   if corners[side] < corners[next(side)] { (here, there) } else { (there, here) }
 }
 
-// The lines that make up a seam, from the bottom one to the top.
-fn pencils_for(look: Look, seam: Size) -> List<Pencil> {
-  var pencils = List<Pencil>()
-  if look.warned.has(seam) or look.lit.has(seam) {
-    pencils.push(Pencil { color: seam_color, width: lit_width })
-    pencils.push(Pencil {
-      color: if look.warned.has(seam) { warning_color } else { pointed_color },
-      width: 8.0,
-    })
+fn lit_line(facet: Facet, ends: (Point2, Point2), color: Str) -> SeamLine {
+  SeamLine {
+    from: ends.0,
+    to: ends.1,
+    pencil: Pencil { color, width: 8.0 * facet.weight },
+    rim: Pencil { color: seam_color, width: 11.0 * facet.weight },
   }
+}
 
+// A hinted or picked seam is ringed on these facets. It's lit on them, and on those beneath them.
+pub fn spotlight_on(mesh: Mesh, seam: Size, facets: [Facet], beneath: [Facet] = []) -> Highlight {
+  painted = beneath + facets
+  edges = lit_edges(mesh, seam, painted, (facet, ends) => lit_line(facet, ends, lit_color))
+  rings = facets
+    .filter_map(facet => ends_of_seam(mesh, facet, seam))
+    .map(((from, to)) => Ring { middle: from.mix(to, 0.5), radius: ring_radius })
+  Highlight { seam, edges, rings }
+}
+
+// The lines that say whether a seam is whole, a hinge or cut, from the bottom one to the top.
+fn pencils_for(look: Look, seam: Size, is_lit: Bool) -> List<Pencil> {
+  var pencils = List<Pencil>()
   match look.shed.seams[seam] {
     :whole => pencils.push(Pencil { color: seam_color, width: 1.8 })
     :hinge => pencils.push(Pencil { color: seam_color, width: 1.4, dashes: hinge_dashes })
     :cut => {
-      if pencils.is_empty() {
+      if not is_lit {
         pencils.push(Pencil { color: color_of(look.dragon, :fresh, :scales).css(), width: 5.5 })
       }
 
@@ -147,28 +157,4 @@ pub fn paint_collisions(pen: Pen, look: Look, lying: [Facet]) {
       })
     }
   }
-}
-
-// A ring is the rim of a band that has no length.
-pub fn ring_at(middle: Point2, radius: F64) -> Band {
-  Band { from: middle, to: middle, radius: radius + ring_width / 2.0 }
-}
-
-// A seam is ringed wherever one of its edges is painted.
-pub fn rings_round(mesh: Mesh, seam: Size, facets: [Facet]) -> List<Band> {
-  facets
-    .filter_map(facet => ends_of_seam(mesh, facet, seam))
-    .map(((from, to)) => ring_at(from.mix(to, 0.5), ring_radius))
-}
-
-pub fn paint_spotlight(pen: Pen, look: Look, facets: [Facet]) {
-  for ring in rings_round(look.dragon.body().mesh, look.spotlit else return, facets) {
-    paint_ring(pen, ring)
-  }
-}
-
-pub fn paint_ring(pen: Pen, ring: Band) {
-  radius = ring.radius - ring_width / 2.0
-  stroke_circle(pen, ring.from, radius, Pencil { color: seam_color, width: ring_width })
-  stroke_circle(pen, ring.from, radius, Pencil { color: pointed_color, width: 3.0 })
 }
