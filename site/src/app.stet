@@ -17,12 +17,18 @@ import ./stage { Stage }
 import ./tools { Tools }
 
 // The cuts are whatever is saved, so these leave no way round what game.stet requires of a move.
-claim never uses Storage.set except [game.keep, game.choose, bookmark.keep, bookmark.keep_only]
-claim never uses game.keep except [game.make_move, game.insist]
+claim never uses Storage.set except [
+  game.save_move,
+  game.choose,
+  bookmark.save_place,
+  bookmark.save_only_place,
+]
+
+claim never uses game.save_move except [game.make_harmless_move, game.insist]
 claim never uses game.insist except [advice.FlagButtons]
 
-// Only game.keep changes the cuts or the moves to undo, and the walkthrough has no way to it.
-claim never uses game.keep except [
+// Only game.save_move changes the cuts or the moves to undo, and the walkthrough has no way to it.
+claim never uses game.save_move except [
   Stage,
   RugPlan,
   Tools,

@@ -30,10 +30,13 @@ pub helper bookmark(dragon: Dragon, pattern: Pattern) {
   pub live step = @place.step
   pub live seam_number = @place.seam_number()
 
-  pub fn open() { keep_only(@saved, @place) }
-  pub fn go_to(chosen: Size) { keep(@saved, Place { ..@place, step: chosen }) }
-  pub fn choose_size(chosen: Spread) { keep(@saved, Place { ..@place, spread: chosen }) }
+  pub fn open() { save_only_place(@saved, @place) }
+  pub fn go_to(chosen: Size) { save_place(@saved, Place { ..@place, step: chosen }) }
+  pub fn choose_size(chosen: Spread) { save_place(@saved, Place { ..@place, spread: chosen }) }
 }
 
-fn keep(saved: storage.slot<Places>, place: Place) { saved.change(it => it.keep(place)) }
-fn keep_only(saved: storage.slot<Places>, place: Place) { saved.change(it => it.open_at(place)) }
+fn save_place(saved: storage.slot<Places>, place: Place) { saved.change(it => it.put(place)) }
+
+fn save_only_place(saved: storage.slot<Places>, place: Place) {
+  saved.change(it => it.open_at(place))
+}

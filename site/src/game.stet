@@ -77,14 +77,24 @@ fn partner_of(seam: Size) -> Size {
   if @is_on_both_sides and not is_hinted { twin_of(@mesh, seam) } else { seam }
 }
 
-// A partner that's cut already is no part of a cut, and nor is the whole partner of a mend.
-fn cut_at(seam: Size) -> Move {
+// A click either leaves these cuts, or is flagged as this move, since it would drop some skin.
+pub type Click = snip(Cuts) | flag(Move)
+
+// What a click on a seam means just now. The warning, the forecast and the click all go by this.
+pub fn click_on(seam: Size) -> Click {
   partner = partner_of(seam)
-  :cut(seam, if @made_cuts.has(partner) == @made_cuts.has(seam) { partner } else { seam })
+  var changed = copy @made_cuts
+  if snip_pair(@mesh, edit changed, seam, partner) != :flagged { return :snip(changed) }
+
+  // A partner that's cut already is no part of the move.
+  :flag(:cut(seam, if @made_cuts.has(partner) { seam } else { partner }))
 }
 
-// The move that the player is warned about, if it puts any faces at risk.
-pub live suspect = if @flagged is none { @considered.map(seam => cut_at(seam)) } else { @flagged }
+// While a question is up, nothing else is warned about or forecast.
+live next_click = if @flagged is none { @considered.map(seam => click_on(seam)) } else { none }
+
+// The move that the player is warned about.
+pub live suspect = if @next_click is some(:flag(move)) { some(move) } else { @flagged }
 
 pub live at_risk = if @suspect is some(move) {
   faces_at_risk(@mesh, @made_cuts, @trail_here.after(move).cuts)
@@ -93,16 +103,10 @@ pub live at_risk = if @suspect is some(move) {
 }
 
 // The seam that's pointed at or picked, and the shed that a click on it would give.
-pub live forecast = if @considered is some(seam) and @flagged is none and @at_risk.is_empty() {
-  some((seam, shed_after(seam)))
+pub live forecast = if @considered is some(seam) and @next_click is some(:snip(changed)) {
+  some((seam, Shed(@mesh, changed, guide: @dragon.guide())))
 } else {
   none
-}
-
-fn shed_after(seam: Size) -> Shed {
-  var changed = copy @made_cuts
-  _ = snip_pair(@mesh, edit changed, seam, partner_of(seam))
-  Shed(@mesh, changed, guide: @dragon.guide())
 }
 
 fn with_partner(seam: Size?) -> List<Size> {
@@ -113,11 +117,7 @@ pub live look = Look {
   dragon: @dragon,
   shed: @progress,
   lit: with_partner(@pointed) + with_partner(@spotlit),
-  warned: if @suspect is some(:cut(seam, twin)) and not @at_risk.is_empty() {
-    [seam, twin]
-  } else {
-    []
-  },
+  warned: if @suspect is some(:cut(seam, twin)) { [seam, twin] } else { [] },
   at_risk: @at_risk,
 }
 
@@ -128,7 +128,7 @@ tested claim if @flagged is some(move) {
 }
 
 tested claim if @flagged is some(:cut(seam, twin)) {
-  @flagged == cut_at(seam)
+  click_on(seam) == :flag(:cut(seam, twin))
     and not @made_cuts.has(seam)
     and (twin != seam or would_detach(@mesh, @made_cuts, seam))
     and @look.warned == [seam, twin]
@@ -136,7 +136,7 @@ tested claim if @flagged is some(:cut(seam, twin)) {
 
 // A flagged cut is what a click meant as the switch was, so its flag comes down.
 pub fn set_both_sides(is_on: Bool) {
-  claim never uses keep
+  claim never uses save_move
 
   @is_on_both_sides = is_on
   if @flagged is some(:cut(_, _)) { @flagged = none }
@@ -174,18 +174,17 @@ pub fn dismiss() {
 }
 
 pub fn press(seam: Size) {
-  var changed = copy @made_cuts
-  if snip_pair(@mesh, edit changed, seam, partner_of(seam)) == :flagged {
-    flag(cut_at(seam))
-  } else {
-    make_click(seam, @trail_here.moved_to(changed))
+  match take click_on(seam) {
+    :flag(move) => flag(move)
+    :snip(changed) => make_snip(seam, @trail_here.moved_to(changed))
   }
 
   @pointed = none
   @just_pressed = seam
 }
 
-fn make_click(seam: Size, moved: Trail) {
+// A harmless move that's proved to be just what a click on this seam should do.
+fn make_snip(seam: Size, moved: Trail) {
   spec is_hinted = (old @hint) is some(given) and given.seam == seam
   spec twin = if old @is_on_both_sides and not is_hinted { twin_of(old @mesh, seam) } else { seam }
 
@@ -200,7 +199,7 @@ fn make_click(seam: Size, moved: Trail) {
   proved require moved.after(:undo).cuts == @made_cuts
   proved require drops_nothing(@mesh, @made_cuts, moved.cuts)
 
-  make_move(moved)
+  make_harmless_move(moved)
 }
 
 pub fn tap(seam: Size?) {
@@ -212,7 +211,7 @@ fn flag(move: Move) {
   @questions_asked += 1
 }
 
-pub fn insist() { keep(@trail_here.after(@flagged else return)) }
+pub fn insist() { save_move(@trail_here.after(@flagged else return)) }
 
 pub fn start_over() {
   // A clean rug is asked about, and no move is made on it.
@@ -223,13 +222,13 @@ pub fn start_over() {
   if @progress.stage() == :clean {
     flag(:start_over)
   } else {
-    make_move(@trail_here.moved_to(Cuts()))
+    make_harmless_move(@trail_here.moved_to(Cuts()))
   }
 }
 
 pub fn wriggle() {
   var rng = random.new(Random.below(1_000_000))
-  make_move(@trail_here.moved_to(wriggled(@mesh, @made_cuts, edit rng)))
+  make_harmless_move(@trail_here.moved_to(wriggled(@mesh, @made_cuts, edit rng)))
 }
 
 pub fn give_hint() {
@@ -243,26 +242,28 @@ pub fn give_hint() {
     .map(seam => Hint { seam, clicks_left: clicks_between(@made_cuts, aim) })
 }
 
-pub fn undo_move() { make_or_flag(:undo) }
-pub fn redo_move() { make_or_flag(:redo) }
+pub fn undo_move() { undo_or_redo(:undo) }
+pub fn redo_move() { undo_or_redo(:redo) }
 
-fn make_or_flag(move: Move) {
+fn undo_or_redo(move: Move) {
   moved = @trail_here.after(move)
   if faces_at_risk(@mesh, @made_cuts, moved.cuts).is_empty() {
-    make_move(moved)
+    make_harmless_move(moved)
   } else {
     flag(move)
   }
 }
 
-fn make_move(moved: Trail) {
+// A move that needs no question, since it's proved to drop nothing.
+fn make_harmless_move(moved: Trail) {
   proved require drops_nothing(@mesh, @made_cuts, moved.cuts)
 
-  if moved.cuts != @made_cuts { keep(moved) }
+  if moved.cuts != @made_cuts { save_move(moved) }
 }
 
-// A flag or a hint is about the cuts as they were, so any change takes it down.
-fn keep(moved: Trail) {
+// Every move ends here, whether it's harmless or insisted on. A flag or a hint is about the cuts as
+// they were, so it comes down.
+fn save_move(moved: Trail) {
   // The one way to drop a piece is to make the very move that's flagged.
   proved require drops_nothing(@mesh, @made_cuts, moved.cuts)
     or (@flagged is some(move) and moved.cuts == @trail_here.after(move).cuts)
@@ -270,7 +271,7 @@ fn keep(moved: Trail) {
   (whose, changed) = (@dragon, moved.cuts)
   @hint = none
   @trails[whose] = moved
-  @saved.change(it => it.keep(whose, changed))
+  @saved.change(it => it.set_cuts(whose, changed))
   @flagged = none
   if @progress.stage() == :clean { dismiss() }
 }

@@ -22,7 +22,7 @@ pub fn Places.find(self, cuts: [Size]) -> Place? {
   @rugs.first_where(place => place.cuts == cuts)
 }
 
-pub fn Places.keep(edit self, place: Place) {
+pub fn Places.put(edit self, place: Place) {
   claim @find(place.cuts) == place
   claim every other: List<Size> {
     other == place.cuts or @find(other) == (old self).find(other)

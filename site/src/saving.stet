@@ -34,7 +34,7 @@ pub fn Saved.is_finished(self, dragon: Dragon) -> Bool {
   Shed(dragon.body().mesh, @cuts_of(dragon), guide: dragon.guide()).stage() == :clean
 }
 
-pub fn Saved.keep(edit self, dragon: Dragon, made: Cuts) {
+pub fn Saved.set_cuts(edit self, dragon: Dragon, made: Cuts) {
   // The page plays on from what's saved, so a move's proofs only count if it's read back as it was.
   claim every number in 0..dragon.body().mesh.seams.size {
     @cuts_of(dragon).has(number) == made.has(number)

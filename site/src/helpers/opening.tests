@@ -50,7 +50,7 @@ pub fn open_with(
   is_still: Bool = false,
 ) -> BrowserTab {
   var saved = Saved { chosen: dragon.name }
-  saved.keep(dragon, made)
+  saved.set_cuts(dragon, made)
   open_game(screen: screen, is_still: is_still, saved: json.encode(saved))
 }
 
@@ -73,7 +73,7 @@ pub fn saved_cuts(tab: BrowserTab, dragon: Dragon = :pip) -> Cuts { saved_in(tab
 // Changes a dragon's cuts in one go, as another tab's moves would for a tab that was asleep.
 pub fn store_cuts(tab: BrowserTab, made: Cuts, dragon: Dragon = :pip) {
   var saved = saved_in(tab)
-  saved.keep(dragon, made)
+  saved.set_cuts(dragon, made)
   tab.store(:local, save_key, json.encode(saved))
   wait(100ms)
 }
