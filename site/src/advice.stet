@@ -1,6 +1,8 @@
 // The card that says how the shed is going, and what to do next.
 import ./game
+import ./hints
 import ./model_buttons { ModelButtons }
+import ./preview
 import ./rules/shed { Shed }
 import ./rules/trail { Move }
 
@@ -37,7 +39,7 @@ fn warning_for(move: Move, face_count: Size) -> Message {
   }
 }
 
-fn hint_for(hint: game.Hint, progress: Shed) -> Message {
+fn hint_for(hint: hints.Hint, progress: Shed) -> Message {
   Message {
     tone: :plain,
     title: if progress.seams[hint.seam] == :cut {
@@ -97,9 +99,9 @@ fn message_for(progress: Shed, name: Str, cut_count: Size) -> Message {
 pub view Advice() {
   live message = if game.flagged == :start_over {
     start_over_question
-  } else if game.suspect is some(move) and not game.at_risk.is_empty() {
-    warning_for(move, game.at_risk.size)
-  } else if game.hint is some(hint) {
+  } else if preview.suspect is some(move) and not preview.at_risk.is_empty() {
+    warning_for(move, preview.at_risk.size)
+  } else if hints.hint is some(hint) {
     hint_for(hint, game.progress)
   } else {
     message_for(game.progress, game.dragon.title, game.cut_count)
@@ -120,7 +122,7 @@ pub view Advice() {
     </div>
     if game.flagged is some(move) {
       <FlagButtons move={move}/>
-    } else if game.hint is some(hint) {
+    } else if hints.hint is some(hint) {
       <HintButton seam={hint.seam}/>
     } else if game.printable is some(pattern) {
       <ModelButtons dragon={game.dragon} pattern={pattern}/>

@@ -1,10 +1,11 @@
-// The state of the game, and the moves that change it.
+// The dragon and its cuts, the moves that change them, and what each move must prove.
 import random
 import storage
 import ./dragons/clutch { Dragon }
-import ./picture/skin { Look }
-import ./rules/cuts { Cuts, drops_nothing, would_detach }
-import ./rules/help { clicks_between, revised_target, seam_to_click, wriggled }
+import ./hints
+import ./pointing
+import ./rules/cuts { Cuts, drops_nothing }
+import ./rules/help { wriggled }
 import ./rules/pattern { pattern_for }
 import ./rules/scissors { faces_at_risk, snip_pair }
 import ./rules/shed { Shed }
@@ -19,7 +20,7 @@ live saved = storage.slot("shed-in-one-piece", Saved {}, on.outside_change: forg
 
 // Each tab has its own dragon, which starts as the one that was last chosen in any.
 pub var dragon = Dragon.from_name(@saved.value.chosen) else Dragon.pip
-live made_cuts = @saved.value.cuts_of(@dragon)
+pub live made_cuts = @saved.value.cuts_of(@dragon)
 
 // If another tab has changed this dragon's cuts since, undoing a move here would erase its work.
 live trail_here = if @trails.get(@dragon) is some(mine) and mine.cuts == @made_cuts {
@@ -31,33 +32,12 @@ live trail_here = if @trails.get(@dragon) is some(mine) and mine.cuts == @made_c
 // Whether a click on a seam goes for its twin too. It isn't saved.
 pub var is_on_both_sides = false
 
-// The seam that the pointer is on.
-pub var pointed: Size? = none
-
-// The pointer has to leave a seam that it has clicked before it points there again. Otherwise a
-// warning about a freshly mended hinge would hide what the mending did.
-var just_pressed: Size? = none
-
-// The seam that the keyboard has picked.
-pub var picked: Size? = none
-
 // A move that was asked for, but that won't be made unless the player insists, as it would drop a
 // piece or clear a clean rug.
 pub var flagged: Move? = none
 
 // This lets the page scroll back to a question that's asked again.
 pub var questions_asked = 0
-
-// A seam that a hint has singled out, and how many clicks are left on the hints' way to a clean
-// rug.
-pub data Hint { seam: Size, clicks_left: Int }
-pub var hint: Hint? = none
-
-// This lets the stage turn back to a hint that's asked for again.
-pub var hints_given = 0
-
-// The clean rug that the last hint led toward.
-var target: Cuts? = none
 
 pub live mesh = @dragon.body().mesh
 pub live progress = Shed(@mesh, @made_cuts, guide: @dragon.guide())
@@ -67,13 +47,9 @@ pub live cut_count = @made_cuts.size
 pub live can_undo = @trail_here.can_undo()
 pub live can_redo = @trail_here.can_redo()
 
-pub live spotlit = if @hint is some(given) { some(given.seam) } else { @picked }
-
-live considered = if @pointed is none { @picked } else { @pointed }
-
 // The seam that a click on this one goes for too, or else this one. A hint is about one seam.
-fn partner_of(seam: Size) -> Size {
-  is_hinted = @hint is some(given) and given.seam == seam
+pub fn partner_of(seam: Size) -> Size {
+  is_hinted = hints.hint is some(given) and given.seam == seam
   if @is_on_both_sides and not is_hinted { twin_of(@mesh, seam) } else { seam }
 }
 
@@ -90,48 +66,8 @@ pub fn click_on(seam: Size) -> Click {
   :flag(:cut(seam, if @made_cuts.has(partner) { seam } else { partner }))
 }
 
-// While a question is up, nothing else is warned about or forecast.
-live next_click = if @flagged is none { @considered.map(seam => click_on(seam)) } else { none }
-
-// The move that the player is warned about.
-pub live suspect = if @next_click is some(:flag(move)) { some(move) } else { @flagged }
-
-pub live at_risk = if @suspect is some(move) {
+pub fn faces_dropped_by(move: Move) -> List<Size> {
   faces_at_risk(@mesh, @made_cuts, @trail_here.after(move).cuts)
-} else {
-  List<Size>()
-}
-
-// The seam that's pointed at or picked, and the shed that a click on it would give.
-pub live forecast = if @considered is some(seam) and @next_click is some(:snip(changed)) {
-  some((seam, Shed(@mesh, changed, guide: @dragon.guide())))
-} else {
-  none
-}
-
-fn with_partner(seam: Size?) -> List<Size> {
-  if seam is some(number) { [number, partner_of(number)] } else { [] }
-}
-
-pub live look = Look {
-  dragon: @dragon,
-  shed: @progress,
-  lit: with_partner(@pointed) + with_partner(@spotlit),
-  warned: if @suspect is some(:cut(seam, twin)) { [seam, twin] } else { [] },
-  at_risk: @at_risk,
-}
-
-// A flag is never out of date, and its move is the one that the player is being warned about.
-tested claim if @flagged is some(move) {
-  @suspect == move
-    and if move == :start_over { @progress.stage() == :clean } else { not @at_risk.is_empty() }
-}
-
-tested claim if @flagged is some(:cut(seam, twin)) {
-  click_on(seam) == :flag(:cut(seam, twin))
-    and not @made_cuts.has(seam)
-    and (twin != seam or would_detach(@mesh, @made_cuts, seam))
-    and @look.warned == [seam, twin]
 }
 
 // A flagged cut is what a click meant as the switch was, so its flag comes down.
@@ -145,32 +81,21 @@ pub fn set_both_sides(is_on: Bool) {
 pub fn choose(chosen: Dragon) {
   if chosen == @dragon { return }
   @dragon = chosen
-  @just_pressed = none
+  pointing.forget_press()
   forget_advice()
   @saved.change(it => it.chosen = chosen.name)
 }
 
-pub fn point_at(seam: Size?) {
-  if seam is not none and seam == @just_pressed { return }
-  @pointed = seam
-
-  // The picked seam keeps its ring, since that's what makes a click here go to it.
-  if seam is not none and seam != @picked { @picked = none }
-  @just_pressed = none
-}
-
-pub fn pick_along(step: Int) {
-  count = @mesh.seams.size
-  next = if @spotlit is some(seam) { seam + step } else { min(step, 0) }
-  dismiss()
-  @picked = next.floor_mod(count)
-}
-
+// Takes down the question, the hint, and whatever is pointed at or picked.
 pub fn dismiss() {
-  @pointed = none
-  @picked = none
+  pointing.let_go()
   @flagged = none
-  @hint = none
+  hints.take_down()
+}
+
+fn forget_advice() {
+  hints.forget_target()
+  dismiss()
 }
 
 pub fn press(seam: Size) {
@@ -179,36 +104,11 @@ pub fn press(seam: Size) {
     :snip(changed) => make_snip(seam, @trail_here.moved_to(changed))
   }
 
-  @pointed = none
-  @just_pressed = seam
-}
-
-// A harmless move that's proved to be just what a click on this seam should do.
-fn make_snip(seam: Size, moved: Trail) {
-  spec is_hinted = (old @hint) is some(given) and given.seam == seam
-  spec twin = if old @is_on_both_sides and not is_hinted { twin_of(old @mesh, seam) } else { seam }
-
-  // A click changes its seam, leaves the twin alike, and changes no other.
-  proved require moved.cuts.has(seam) != @made_cuts.has(seam)
-  proved require moved.cuts.has(twin) == moved.cuts.has(seam)
-  proved require every other: Size {
-    other == seam or other == twin or moved.cuts.has(other) == @made_cuts.has(other)
-  }
-
-  // One Undo takes all of that back.
-  proved require moved.after(:undo).cuts == @made_cuts
-  proved require drops_nothing(@mesh, @made_cuts, moved.cuts)
-
-  make_harmless_move(moved)
+  pointing.note_press(seam)
 }
 
 pub fn tap(seam: Size?) {
   if seam is some(number) { press(number) } else { dismiss() }
-}
-
-fn flag(move: Move) {
-  @flagged = move
-  @questions_asked += 1
 }
 
 pub fn insist() { save_move(@trail_here.after(@flagged else return)) }
@@ -231,17 +131,6 @@ pub fn wriggle() {
   make_harmless_move(@trail_here.moved_to(wriggled(@mesh, @made_cuts, edit rng)))
 }
 
-pub fn give_hint() {
-  if @progress.stage() == :clean { return }
-  var rng = random.new(Random.below(1_000_000))
-  aim = revised_target(@mesh, @made_cuts, @target, @dragon.guide(), edit rng)
-  @target = aim
-  @hints_given += 1
-  dismiss()
-  @hint = seam_to_click(@progress.seams, aim)
-    .map(seam => Hint { seam, clicks_left: clicks_between(@made_cuts, aim) })
-}
-
 pub fn undo_move() { undo_or_redo(:undo) }
 pub fn redo_move() { undo_or_redo(:redo) }
 
@@ -252,6 +141,30 @@ fn undo_or_redo(move: Move) {
   } else {
     flag(move)
   }
+}
+
+fn flag(move: Move) {
+  @flagged = move
+  @questions_asked += 1
+}
+
+// A harmless move that's proved to be just what a click on this seam should do.
+fn make_snip(seam: Size, moved: Trail) {
+  spec is_hinted = (old hints.hint) is some(given) and given.seam == seam
+  spec twin = if old @is_on_both_sides and not is_hinted { twin_of(old @mesh, seam) } else { seam }
+
+  // A click changes its seam, leaves the twin alike, and changes no other.
+  proved require moved.cuts.has(seam) != @made_cuts.has(seam)
+  proved require moved.cuts.has(twin) == moved.cuts.has(seam)
+  proved require every other: Size {
+    other == seam or other == twin or moved.cuts.has(other) == @made_cuts.has(other)
+  }
+
+  // One Undo takes all of that back.
+  proved require moved.after(:undo).cuts == @made_cuts
+  proved require drops_nothing(@mesh, @made_cuts, moved.cuts)
+
+  make_harmless_move(moved)
 }
 
 // A move that needs no question, since it's proved to drop nothing.
@@ -269,14 +182,9 @@ fn save_move(moved: Trail) {
     or (@flagged is some(move) and moved.cuts == @trail_here.after(move).cuts)
 
   (whose, changed) = (@dragon, moved.cuts)
-  @hint = none
+  hints.take_down()
   @trails[whose] = moved
   @saved.change(it => it.set_cuts(whose, changed))
   @flagged = none
   if @progress.stage() == :clean { dismiss() }
-}
-
-fn forget_advice() {
-  @target = none
-  dismiss()
 }

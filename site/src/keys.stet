@@ -1,6 +1,8 @@
 // The keyboard's shortcuts. With these, the whole game can be played without a pointer.
 import widgets/shortcuts { Command }
 import ./game
+import ./hints
+import ./pointing
 
 pub type Order = next_seam | previous_seam | snip | both_sides | hint | undo | redo | dismiss
 
@@ -20,11 +22,11 @@ var listener = shortcuts.Listener()
 pub fn hear(event: KeyEvent) {
   order = @listener.press(event, commands) else return
   match order {
-    :next_seam => game.pick_along(1)
-    :previous_seam => game.pick_along(-1)
-    :snip => if not event.repeat { game.press(game.spotlit else return) }
+    :next_seam => pointing.pick_along(1)
+    :previous_seam => pointing.pick_along(-1)
+    :snip => if not event.repeat { game.press(pointing.spotlit else return) }
     :both_sides => if not event.repeat { game.set_both_sides(not game.is_on_both_sides) }
-    :hint => if not event.repeat { game.give_hint() }
+    :hint => if not event.repeat { hints.give() }
     :undo => game.undo_move()
     :redo => game.redo_move()
     :dismiss => game.dismiss()

@@ -1,5 +1,7 @@
 // The words on the stage: a key to its marks, and what a click would do.
 import ./game
+import ./pointing
+import ./preview
 import ./rules/shed { Shed }
 
 pub view Legend() {
@@ -13,10 +15,10 @@ pub view Legend() {
 
 pub view Forecast() {
   <div aria-live="polite">
-    if game.picked is some(seam) {
+    if pointing.picked is some(seam) {
       <p class="sr-only">"Seam {seam + 1} of {game.mesh.seams.size}"</p>
     }
-    if game.forecast is some((seam, after)) {
+    if preview.forecast is some((seam, after)) {
       <p class="forecast" class.clash={after.collisions.size > game.progress.collisions.size}>
         {forecast_text(seam, game.progress, after)}
       </p>

@@ -9,6 +9,8 @@ import ./picture/falling { Falling }
 import ./picture/pen { fresh_pen }
 import ./picture/plan { Plan, paint_plan }
 import ./picture/skin { spotlight_on }
+import ./pointing
+import ./preview
 import ./surface { Surface }
 
 const most_zoom = 8.0
@@ -20,13 +22,13 @@ pub view RugPlan(falling: Falling) {
   var times_moved = 0
 
   live in_view = Plan(game.mesh, game.progress, falling, @size, @placement)
-  live spotlight = game.spotlit.map(seam => spotlight_on(game.mesh, seam, @in_view.lying))
+  live spotlight = pointing.spotlit.map(seam => spotlight_on(game.mesh, seam, @in_view.lying))
 
   task paint {
-    restart on @canvas, @in_view, game.look, @spotlight
+    restart on @canvas, @in_view, preview.look, @spotlight
 
     pen = fresh_pen(@canvas else return, @size) else return
-    paint_plan(pen, game.look, @in_view, @spotlight)
+    paint_plan(pen, preview.look, @in_view, @spotlight)
   }
 
   // The rug can't be dragged out of sight, since the zoomed picture always covers the canvas.
@@ -46,11 +48,11 @@ pub view RugPlan(falling: Falling) {
       facets={@in_view.lying}
       highlight={@spotlight}
       times_moved={@times_moved}
-      is_pointing={game.pointed is not none}
+      is_pointing={pointing.pointed is not none}
       element_shown={edit @canvas}
       size={edit @size}
       on.move={follow(value)}
-      on.point={game.point_at(value)}
+      on.point={pointing.move_to(value)}
       on.tap={game.tap(value)}
       on.touchend={hold_back_click(event)}
     />

@@ -3,12 +3,15 @@ import browser
 import vectors { vec2 }
 import ./advice { hold_back_click }
 import ./game
+import ./hints
 import ./picture/cave { paint_cave }
 import ./picture/falling { Falling }
 import ./picture/pen { fresh_pen }
 import ./picture/scene { Scene, subject_in }
 import ./picture/skin { spotlight_on }
 import ./picture/viewpoints { Overlay, viewpoint_for }
+import ./pointing
+import ./preview
 import ./rules/flat { Box2 }
 import ./surface { Surface }
 import ./turntable { turntable }
@@ -21,22 +24,22 @@ pub view Stage(falling: Falling, fold: F64) {
   live lens =
     @turning.viewpoint.lens(subject_in(game.mesh, game.progress, falling.landing, fold), @size)
   live in_view = Scene(game.mesh, game.progress, falling, @lens, fold: fold)
-  live spotlight = game.spotlit.map(
+  live spotlight = pointing.spotlit.map(
     seam => spotlight_on(game.mesh, seam, @in_view.raised, beneath: @in_view.lying)
   )
 
   task paint {
-    restart on @canvas, @in_view, game.look, @spotlight
+    restart on @canvas, @in_view, preview.look, @spotlight
 
     pen = fresh_pen(@canvas else return, @size) else return
-    paint_cave(pen, game.look, @in_view, @lens, @spotlight)
+    paint_cave(pen, preview.look, @in_view, @lens, @spotlight)
   }
 
   // A ring also moves when the canvas is resized, and when the dragon takes off from a clean rug.
   task follow_spotlight {
-    restart on game.spotlit, game.hints_given, @size, game.progress.stage() == :clean
+    restart on pointing.spotlit, hints.times_given, @size, game.progress.stage() == :clean
 
-    seam = game.spotlit else return
+    seam = pointing.spotlit else return
     overlay = Overlay {
       size: @size,
       subject: subject_in(game.mesh, game.progress, Falling(game.progress).landing, fold),
@@ -54,11 +57,11 @@ pub view Stage(falling: Falling, fold: F64) {
     facets={@in_view.clickable(falling)}
     highlight={@spotlight}
     times_moved={@turning.times_moved}
-    is_pointing={game.pointed is not none}
+    is_pointing={pointing.pointed is not none}
     element_shown={edit @canvas}
     size={edit @size}
     on.move={@turning.follow(value)}
-    on.point={game.point_at(value)}
+    on.point={pointing.move_to(value)}
     on.tap={game.tap(value)}
     on.touchend={hold_back_click(event)}
   />

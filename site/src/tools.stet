@@ -1,6 +1,7 @@
 // The buttons that float over the stage.
 import icons { Icon }
 import ./game
+import ./hints
 
 pub view Tools() {
   <div class="tools">
@@ -48,7 +49,7 @@ pub view Tools() {
     >
       <Icon name={icons.wind}/>"Wriggle out"
     </button>
-    <button disabled={game.progress.stage() == :clean} on.click={game.give_hint()}>
+    <button disabled={game.progress.stage() == :clean} on.click={hints.give()}>
       <Icon name={icons.lightbulb}/>"Hint"
     </button>
   </div>
