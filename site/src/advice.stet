@@ -3,19 +3,13 @@ import ./game
 import ./hints
 import ./model_buttons { ModelButtons }
 import ./preview
+import ./questions { FlagButtons, verb_for }
 import ./rules/shed { Shed }
 import ./rules/trail { Move }
 
 type Tone = plain | warning | danger | success
 
 data Message { tone: Tone, title: Text, detail: Text }
-
-table verb_for(move: Move) -> Str {
-  :cut(_, _)  => "Cut"
-  :undo       => "Undo"
-  :redo       => "Redo"
-  :start_over => "Start over"
-}
 
 const start_over_question = Message {
   tone: :warning,
@@ -107,14 +101,6 @@ pub view Advice() {
     message_for(game.progress, game.dragon.title, game.cut_count)
   }
 
-  // A phone may have been scrolled down to the rug. If there's no room for both, the card wins.
-  task show_question {
-    run while game.flagged is not none
-    restart on game.questions_asked
-
-    for id in ["stage", "advice"] { Window.scroll_into_view(id) }
-  }
-
   <div id="advice" class="advice" data-tone={@message.tone.name}>
     <div role="status">
       <h2>{@message.title}</h2>
@@ -130,26 +116,7 @@ pub view Advice() {
   </div>
 }
 
-// Call this as a finger leaves a picture. If that raised a question, the page may have scrolled,
-// and the click that follows would land on whatever is there now.
-pub fn hold_back_click(event: BasicEvent) {
-  if game.flagged is not none { event.prevent_default() }
-}
-
-// These two are views of their own so that app.stet can let them make moves, and not the whole
-// card.
-view FlagButtons(move: Move) {
-  // These may have been scrolled under the second half of a double click, which is no answer.
-  <div class="row">
-    <button on.click={if event.click_count < 2 { game.insist() }}>
-      "{verb_for(move)} anyway"
-    </button>
-    <button class="primary" on.click={if event.click_count < 2 { game.dismiss() }}>
-      "Leave it"
-    </button>
-  </div>
-}
-
+// This is a view of its own so that app.stet can let it make moves, and not the whole card.
 view HintButton(seam: Size) {
   <div class="row"><button on.click={game.press(seam)}>"Do it for me"</button></div>
 }

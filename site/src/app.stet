@@ -13,6 +13,7 @@ import ./keys
 import ./legend { Forecast, Legend }
 import ./picture/falling { Falling }
 import ./plan_view { Figures, RugPlan }
+import ./questions
 import ./stage { Stage }
 import ./tools { Tools }
 
@@ -25,7 +26,7 @@ claim never uses Storage.set except [
 ]
 
 claim never uses game.save_move except [game.make_harmless_move, game.insist]
-claim never uses game.insist except [advice.FlagButtons]
+claim never uses game.insist except [questions.FlagButtons]
 
 // Only game.save_move changes the cuts or the moves to undo, and the walkthrough has no way to it.
 claim never uses game.save_move except [
@@ -33,7 +34,7 @@ claim never uses game.save_move except [
   RugPlan,
   Tools,
   keys.hear,
-  advice.FlagButtons,
+  questions.FlagButtons,
   advice.HintButton,
 ]
 

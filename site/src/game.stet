@@ -107,10 +107,6 @@ pub fn press(seam: Size) {
   pointing.note_press(seam)
 }
 
-pub fn tap(seam: Size?) {
-  if seam is some(number) { press(number) } else { dismiss() }
-}
-
 pub fn insist() { save_move(@trail_here.after(@flagged else return)) }
 
 pub fn start_over() {

@@ -3,15 +3,14 @@ import browser
 import vectors { vec2 }
 import extra/gestures { Motion, Placement }
 import extra/zoomable/buttons { Buttons }
-import ./advice { hold_back_click }
 import ./game
+import ./game_surface { GameSurface }
 import ./picture/falling { Falling }
 import ./picture/pen { fresh_pen }
 import ./picture/plan { Plan, paint_plan }
 import ./picture/skin { spotlight_on }
 import ./pointing
 import ./preview
-import ./surface { Surface }
 
 const most_zoom = 8.0
 
@@ -40,21 +39,16 @@ pub view RugPlan(falling: Falling) {
   }
 
   <div class="frame">
-    <Surface
+    <GameSurface
       id="rug"
       role="img"
       aria-label="The rug from above"
-      mesh={game.mesh}
       facets={@in_view.lying}
       highlight={@spotlight}
       times_moved={@times_moved}
-      is_pointing={pointing.pointed is not none}
       element_shown={edit @canvas}
       size={edit @size}
       on.move={follow(value)}
-      on.point={pointing.move_to(value)}
-      on.tap={game.tap(value)}
-      on.touchend={hold_back_click(event)}
     />
     if game.progress.freed_count() == 0 {
       <p class="waiting">"Freed faces land here, each at its true shape."</p>

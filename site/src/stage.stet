@@ -1,8 +1,8 @@
 // The large canvas, where the dragon can be turned round.
 import browser
 import vectors { vec2 }
-import ./advice { hold_back_click }
 import ./game
+import ./game_surface { GameSurface }
 import ./hints
 import ./picture/cave { paint_cave }
 import ./picture/falling { Falling }
@@ -13,7 +13,6 @@ import ./picture/viewpoints { Overlay, viewpoint_for }
 import ./pointing
 import ./preview
 import ./rules/flat { Box2 }
-import ./surface { Surface }
 import ./turntable { turntable }
 
 pub view Stage(falling: Falling, fold: F64) {
@@ -49,21 +48,16 @@ pub view Stage(falling: Falling, fold: F64) {
     @turning.turn_to(viewpoint_for(game.mesh, seam, @turning.viewpoint, overlay: overlay))
   }
 
-  <Surface
+  <GameSurface
     id="stage"
     role="img"
     aria-label="The dragon"
-    mesh={game.mesh}
     facets={@in_view.clickable(falling)}
     highlight={@spotlight}
     times_moved={@turning.times_moved}
-    is_pointing={pointing.pointed is not none}
     element_shown={edit @canvas}
     size={edit @size}
     on.move={@turning.follow(value)}
-    on.point={pointing.move_to(value)}
-    on.tap={game.tap(value)}
-    on.touchend={hold_back_click(event)}
   />
 }
 
