@@ -15,7 +15,8 @@ pub view FoldControl(edit percent: F64) {
     }
   }
 
-  <div class="fold">
+  // The mark keeps a seam's ring from being turned to lie under this.
+  <div data-covers-stage="" class="fold">
     <button class="small" on.click={fold_to(if @percent < 100.0 { 100.0 } else { 0.0 })}>
       if @percent < 100.0 { "Fold it up" } else { "Unfold it" }
     </button>

@@ -83,6 +83,13 @@ test "the page turns a ring out from under its controls, at a hint or when the p
   expect upright.covering(ring) == []
 }
 
+test "every control over the stage is marked as one for rings to keep clear of" {
+  tab = open_finished(:pip, is_still: true)
+  controls = ".cave > .frame :is(button, input, select, label, a)"
+  expect tab.count(css(controls)) == 9
+  expect tab.count(css("{controls}:not([data-covers-stage], [data-covers-stage] *)")) == 0
+}
+
 test "on a phone, no button lies over the rug, where it could cover a ring too" {
   set_time_limit(120s)
   tab = open_finished(:juniper, screen: each(phones), is_still: true)

@@ -61,10 +61,10 @@ pub view Stage(falling: Falling, fold: F64) {
   />
 }
 
-// The boxes of the stage's controls, from the canvas's corner.
+// The boxes of the stage's controls, from the canvas's corner. Each marks itself as one.
 fn controls_over(canvas: HTMLCanvasElement) -> List<Box2> {
   corner = canvas.get_bounding_client_rect()
-  document.query_selector_all(".tools > *, .fold").map(control => {
+  document.query_selector_all("[data-covers-stage]").map(control => {
     box = control.get_bounding_client_rect()
     low = vec2(box.x - corner.x, box.y - corner.y)
     Box2 { low, high: low + vec2(box.width, box.height) }

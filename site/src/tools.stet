@@ -1,4 +1,5 @@
-// The buttons that float over the stage.
+// The buttons that float over the stage. Each has data-covers-stage, which keeps a seam's ring from
+// being turned to lie under it.
 import icons { Icon }
 import ./game
 import ./hints
@@ -6,6 +7,7 @@ import ./hints
 pub view Tools() {
   <div class="tools">
     <button
+      data-covers-stage=""
       class="icon"
       aria-label="Undo"
       data-tip="Undo"
@@ -15,6 +17,7 @@ pub view Tools() {
       <Icon name={icons.undo_2}/>
     </button>
     <button
+      data-covers-stage=""
       class="icon"
       aria-label="Redo"
       data-tip="Redo"
@@ -24,6 +27,7 @@ pub view Tools() {
       <Icon name={icons.redo_2}/>
     </button>
     <button
+      data-covers-stage=""
       class="icon"
       aria-label="Start over"
       data-tip="Start over"
@@ -32,7 +36,7 @@ pub view Tools() {
     >
       <Icon name={icons.rotate_ccw}/>
     </button>
-    <label class="both-sides" data-tip="Split or mend each seam's mirror image too">
+    <label data-covers-stage="" class="both-sides" data-tip="Split or mend each seam's mirror image too">
       <input
         type="checkbox"
         role="switch"
@@ -42,6 +46,7 @@ pub view Tools() {
       "Both sides"
     </label>
     <button
+      data-covers-stage=""
       class="end"
       data-tip="Split all the other seams, a little carelessly"
       disabled={game.progress.stage() != :curved}
@@ -49,7 +54,7 @@ pub view Tools() {
     >
       <Icon name={icons.wind}/>"Wriggle out"
     </button>
-    <button disabled={game.progress.stage() == :clean} on.click={hints.give()}>
+    <button data-covers-stage="" disabled={game.progress.stage() == :clean} on.click={hints.give()}>
       <Icon name={icons.lightbulb}/>"Hint"
     </button>
   </div>
