@@ -91,7 +91,11 @@ main {
   cursor: pointer;
 }
 
-/* The card keeps one height, so that the dragon doesn't shift under the pointer as it changes. */
+/*
+ * While the card is under the dragon it has a fixed height, so that the dragon doesn't shift under
+ * the pointer as its words change. The print dialog and the walkthrough are inside it and share
+ * these rules, so one that's for the card alone begins `.advice >`.
+ */
 .advice {
   --tone: #ffe9bd;
   display: flex;
@@ -437,22 +441,64 @@ dialog.walkthrough {
   min-width: 8rem;
 }
 
-/* Two buttons side by side would leave a narrow card no room for its words. */
-@media screen and (max-width: 75rem) {
-  .advice .models {
-    flex-direction: column;
-    align-items: stretch;
+/*
+ * The rules above are for a large screen, and those below fit the page to smaller ones. The game
+ * has three layouts, and a screen gets just one of them, so none has to undo another.
+ *
+ *   On its side   is landscape, and at most 30rem high, like 844 by 390 and 740 by 360.
+ *   Stacked       is any other screen that's at most 52rem wide, like 390 by 844.
+ *   Large         is the rest.
+ *
+ * What two layouts share comes first, and each one's own rules follow.
+ */
+
+/* Stacked or on its side, the page scrolls, and the walkthrough fills the screen. */
+@media screen and ((max-width: 52rem) or (max-height: 30rem)) {
+  .game {
+    height: auto;
+  }
+
+  .advice > [role="status"] h2 {
+    font-size: 1.05rem;
+  }
+
+  .rug {
+    border-top: 1px solid var(--rule);
+  }
+
+  /* A finger that's on the rug can still scroll the page. */
+  .rug canvas {
+    touch-action: pan-y;
+  }
+
+  .figures {
+    height: 4.5rem;
+    padding-inline: 0.75rem;
+  }
+
+  dialog.walkthrough {
+    gap: 0.5rem;
+    width: 100vw;
+    height: 100dvh;
+    margin: 0;
+    padding: 0.6rem;
+    border-radius: 0;
+  }
+
+  .walkthrough select {
+    flex: 1 1 16rem;
+  }
+
+  .walkthrough .controls button {
+    flex: 1;
+    min-width: 0;
+    min-height: 2.75rem;
   }
 }
 
-@media screen and (max-width: 56rem) {
-  .tools button:not(.icon) svg {
-    display: none;
-  }
-}
-
-/* On a phone, either way up, the row is full, so the switch goes over the floor. */
-@media screen and (max-width: 32rem), screen and (orientation: landscape) and (max-height: 30rem) {
+/* On a phone, either way up, the pictures and the card are short of room. A tablet's aren't. */
+@media screen and ((max-width: 32rem) or (max-height: 30rem)) {
+  /* The row of buttons is full, so the switch goes over the floor, beside the forecast. */
   .tools {
     bottom: 4.5rem;
     align-items: start;
@@ -479,89 +525,69 @@ dialog.walkthrough {
   }
 }
 
-/* On a narrow screen the rug goes under the dragon, and the page scrolls. */
-@media screen and (max-width: 52rem) {
-  .game {
-    grid-template-rows: auto auto;
-    height: auto;
+/* These two are for any screen that isn't on its side, where the card is under the dragon. */
+@media screen and ((orientation: portrait) or (height > 30rem)) {
+  /* Two buttons side by side would leave a narrow card no room for its words. */
+  @media (max-width: 75rem) {
+    .advice > .models {
+      flex-direction: column;
+      align-items: stretch;
+    }
   }
 
-  .game > header {
-    display: grid;
-    grid-template-columns: minmax(0, 1fr) auto;
-    gap: 0;
-    padding: 0.4rem 0.75rem 0;
-  }
+  /* Stacked, the rug goes under the card. */
+  @media (max-width: 52rem) {
+    .game {
+      grid-template-rows: auto auto;
+    }
 
-  .game [role="tablist"] {
-    grid-area: 2 / 1 / 3 / 3;
-    justify-content: space-between;
-    gap: 0;
-    margin: 0;
-  }
+    .game > header {
+      display: grid;
+      grid-template-columns: minmax(0, 1fr) auto;
+      gap: 0;
+      padding: 0.4rem 0.75rem 0;
+    }
 
-  main {
-    grid-template: max(29rem, 72svh) min(100vw + 4rem, 34rem) / minmax(0, 1fr);
-  }
+    .game [role="tablist"] {
+      grid-area: 2 / 1 / 3 / 3;
+      justify-content: space-between;
+      gap: 0;
+      margin: 0;
+    }
 
-  .advice {
-    height: 7rem;
-    padding: 0 0.75rem;
-    gap: 0.75rem;
-  }
+    main {
+      grid-template: max(29rem, 72svh) min(100vw + 4rem, 34rem) / minmax(0, 1fr);
+    }
 
-  .advice h2 {
-    font-size: 1.05rem;
-  }
+    .advice {
+      height: 7rem;
+      padding: 0 0.75rem;
+      gap: 0.75rem;
+    }
 
-  .advice .row {
-    flex-direction: column;
-    align-items: stretch;
-  }
+    .advice > .row {
+      flex-direction: column;
+      align-items: stretch;
+    }
 
-  .legend {
-    gap: 0.6rem;
-    font-size: 0.7rem;
-  }
+    .rug {
+      border-left: 0;
+    }
 
-  .rug {
-    border-top: 1px solid var(--rule);
-    border-left: 0;
-  }
-
-  .rug h2,
-  .figures {
-    padding-inline: 0.75rem;
-  }
-
-  .figures {
-    height: 4.5rem;
-  }
-
-  /* A finger that's on the rug can still scroll the page. */
-  .rug canvas {
-    touch-action: pan-y;
-  }
-
-  dialog.printout {
-    grid-template-columns: minmax(0, 1fr);
-  }
-
-  .sheets {
-    width: min(100%, 42dvh * 190 / 255);
+    .rug h2 {
+      padding-inline: 0.75rem;
+    }
   }
 }
 
-/* On a phone that lies on its side, the dragon stays in view. The card and the rug scroll beside it. */
+/* On its side, the dragon stays in view, and the card and the rug scroll beside it. */
 @media screen and (orientation: landscape) and (max-height: 30rem) {
   .game {
     grid-template-rows: 3rem auto;
-    height: auto;
     min-height: 0;
   }
 
   .game > header {
-    display: flex;
     gap: 0.75rem;
     padding: 0 0.75rem;
   }
@@ -571,7 +597,6 @@ dialog.walkthrough {
   }
 
   .game [role="tablist"] {
-    margin-inline-start: auto;
     gap: 1rem;
   }
 
@@ -602,6 +627,7 @@ dialog.walkthrough {
     justify-items: end;
   }
 
+  /* Beside the dragon, the card can grow with its words and not move it. */
   .advice {
     flex-direction: column;
     align-items: stretch;
@@ -612,15 +638,6 @@ dialog.walkthrough {
     border-left: 1px solid var(--rule);
   }
 
-  .advice > [role="status"] h2 {
-    font-size: 1.05rem;
-  }
-
-  .advice > .row,
-  .advice > .models {
-    flex-direction: row;
-  }
-
   .advice > .row > button {
     flex: auto;
     padding-inline: 0.5rem;
@@ -628,8 +645,6 @@ dialog.walkthrough {
 
   .rug {
     grid-area: 2 / 2;
-    border-top: 1px solid var(--rule);
-    border-left: 1px solid var(--rule);
   }
 
   .rug h2 {
@@ -639,8 +654,6 @@ dialog.walkthrough {
 
   .figures {
     grid-template-columns: repeat(4, auto);
-    height: 4.5rem;
-    padding-inline: 0.75rem;
   }
 
   .figures dt {
@@ -651,49 +664,7 @@ dialog.walkthrough {
     font-size: 0.95rem;
   }
 
-  .rug canvas {
-    touch-action: pan-y;
-  }
-}
-
-/* On a phone, either way up, the walkthrough fills the screen. */
-@media screen and (max-width: 52rem), screen and (max-height: 30rem) {
-  dialog.walkthrough {
-    gap: 0.5rem;
-    width: 100vw;
-    height: 100dvh;
-    margin: 0;
-    padding: 0.6rem;
-    border-radius: 0;
-  }
-
-  .walkthrough select {
-    flex: 1 1 16rem;
-  }
-
-  .walkthrough .controls button {
-    flex: 1;
-    min-width: 0;
-    min-height: 2.75rem;
-  }
-}
-
-/* Beside the choice of size, Back and Next would have no room for their words. */
-@media screen and (max-width: 32rem) {
-  .walkthrough select {
-    flex-basis: 100%;
-  }
-}
-
-@media screen and (orientation: portrait) {
-  .pictures {
-    grid-auto-flow: row;
-    grid-template-rows: minmax(0, 3fr) minmax(0, 2fr);
-  }
-}
-
-/* On a phone that lies on its side, the pictures have the whole height. */
-@media screen and (orientation: landscape) and (max-height: 30rem) {
+  /* The walkthrough's pictures have the whole height, and its words are beside them. */
   dialog.walkthrough {
     grid-template: minmax(0, 1fr) auto auto / minmax(0, 1fr) 16rem;
   }
@@ -709,6 +680,52 @@ dialog.walkthrough {
   .key {
     flex-wrap: wrap;
     row-gap: 0.2rem;
+  }
+}
+
+/* The rest go by the screen's width or shape alone, whichever layout the game has. */
+@media screen and (max-width: 56rem) {
+  .tools button:not(.icon) svg {
+    display: none;
+  }
+}
+
+@media screen and (max-width: 52rem) {
+  .legend {
+    gap: 0.6rem;
+    font-size: 0.7rem;
+  }
+
+  .printout h2,
+  .walkthrough h2 {
+    font-size: 1.05rem;
+  }
+
+  dialog.printout {
+    grid-template-columns: minmax(0, 1fr);
+  }
+
+  .printout .row {
+    flex-direction: column;
+    align-items: stretch;
+  }
+
+  .sheets {
+    width: min(100%, 42dvh * 190 / 255);
+  }
+}
+
+/* Beside the choice of size, Back and Next would have no room for their words. */
+@media screen and (max-width: 32rem) {
+  .walkthrough select {
+    flex-basis: 100%;
+  }
+}
+
+@media screen and (orientation: portrait) {
+  .pictures {
+    grid-auto-flow: row;
+    grid-template-rows: minmax(0, 3fr) minmax(0, 2fr);
   }
 }
 

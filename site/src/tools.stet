@@ -36,7 +36,11 @@ pub view Tools() {
     >
       <Icon name={icons.rotate_ccw}/>
     </button>
-    <label data-covers-stage="" class="both-sides" data-tip="Split or mend each seam's mirror image too">
+    <label
+      data-covers-stage=""
+      class="both-sides"
+      data-tip="Split or mend each seam's mirror image too"
+    >
       <input
         type="checkbox"
         role="switch"
