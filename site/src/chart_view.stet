@@ -19,7 +19,7 @@ pub view PatternChart(dragon: Dragon, sheet: Sheet, edges: [CutEdge], on.tap: Si
   var lifted_at = vec2(0.0, 0.0)
 
   live fitted = Chart(dragon.body().mesh, sheet, @size)
-  live lit_lines = @fitted.lines_for(edges, :lit)
+  live lit_lines = edges.filter(cut => cut.joint == :lit).map(cut => @fitted.line_along(cut))
   live tags = @fitted.tags_for(edges)
 
   fn watch(frame: HTMLDivElement) { ResizeObserver(_ => @size = size_of(frame)).observe(frame) }
@@ -44,8 +44,9 @@ pub view PatternChart(dragon: Dragon, sheet: Sheet, edges: [CutEdge], on.tap: Si
         <Paper dragon={dragon} sheet={sheet}/>
       </g>
       for joint in [Joint.open, :joined] {
-        for i, line in @fitted.lines_for(edges, joint) key i {
-          <JointLine joint={joint} line={line}/>
+        for i, cut in edges key i {
+          if cut.joint != joint { continue }
+          <JointLine joint={joint} line={@fitted.line_along(cut)}/>
         }
       }
       for i, line in @lit_lines key i { <JointLine joint={:lit} line={line}/> }

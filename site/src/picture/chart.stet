@@ -3,7 +3,7 @@
 import math { tau }
 import extra/space { direction }
 import ../rules/flat { Point2, distance_to_line, ends_of }
-import ../rules/joints { CutEdge, Joint }
+import ../rules/joints { CutEdge }
 import ../rules/mesh { Edge, Mesh }
 import ./facets { Facet }
 import ./pencils { SeamLine, joint_line }
@@ -37,9 +37,8 @@ pub fn Chart.ends_of(self, edge: Edge) -> (Point2, Point2) {
   ends_of(@facets[edge.face].screen, edge.side)
 }
 
-// The lines along the edges that stand at this joint.
-pub fn Chart.lines_for(self, edges: [CutEdge], joint: Joint) -> List<SeamLine> {
-  edges.filter(cut => cut.joint == joint).map(cut => joint_line(joint, @ends_of(cut.edge)))
+pub fn Chart.line_along(self, cut: CutEdge) -> SeamLine {
+  joint_line(cut.joint, @ends_of(cut.edge))
 }
 
 fn Chart.middle_of(self, edge: Edge) -> Point2 {
